@@ -1,0 +1,111 @@
+// The triangular grid. The axis q runs to the right, and r runs down and to the right, 60° from it.
+//
+// An edge is named by the sum of its two corners, and a cell by the sum of its three. So each has
+// just one name, and the same arithmetic turns and flips a corner and a cell.
+
+pub data Corner { q: Int, r: Int }
+pub data Edge { q: Int, r: Int }
+pub data Cell { q: Int, r: Int }
+
+// These go clockwise.
+pub table Direction | q: Int | r: Int {
+  right             | 1      | 0
+  down_right        | 0      | 1
+  down_left         | -1     | 1
+  left              | -1     | 0
+  up_left           | 0      | -1
+  up_right          | 1      | -1
+}
+
+pub fn Corner.step(self, direction: Direction) -> Corner {
+  Corner { q: @q + direction.q, r: @r + direction.r }
+}
+
+pub fn Corner.neighbors(self) -> List<Corner> { Direction.all.map(direction => @step(direction)) }
+
+// The six cells that meet here, clockwise.
+pub fn Corner.cells(self) -> List<Cell> {
+  offsets = [(1, 1), (-1, 2), (-2, 1), (-1, -1), (1, -2), (2, -1)]
+  offsets.map(((q, r)) => Cell { q: 3 * @q + q, r: 3 * @r + r })
+}
+
+pub fn Corner.edge_to(self, neighbor: Corner) -> Edge {
+  Edge { q: @q + neighbor.q, r: @r + neighbor.r }
+}
+
+pub fn Edge.ends(self) -> (Corner, Corner) {
+  along: Direction = if @r % 2 == 0 {
+    :right
+  } else if @q % 2 == 0 {
+    :down_right
+  } else {
+    :down_left
+  }
+
+  start = Corner { q: (@q - along.q) / 2, r: (@r - along.r) / 2 }
+  (start, start.step(along))
+}
+
+// The two cells that this edge separates.
+pub fn Edge.cells(self) -> List<Cell> {
+  (start, end) = @ends()
+  around_end = end.cells()
+  start.cells().filter(cell => around_end.has(cell))
+}
+
+pub fn Cell.points_up(self) -> Bool { @q.floor_mod(3) == 2 }
+
+// These go clockwise.
+pub fn Cell.corners(self) -> [Corner; 3] {
+  (q, r) = (@q.floor_div(3), @r.floor_div(3))
+  (top_right, bottom_left) = (Corner { q: q + 1, r }, Corner { q, r: r + 1 })
+  if @points_up() {
+    [top_right, Corner { q: q + 1, r: r + 1 }, bottom_left]
+  } else {
+    [Corner { q, r }, top_right, bottom_left]
+  }
+}
+
+// The cells that share an edge with this one. Sharing only a corner doesn't count.
+pub fn Cell.neighbors(self) -> [Cell; 3] {
+  way = if @points_up() { -1 } else { 1 }
+  [
+    Cell { q: @q + way, r: @r + way },
+    Cell { q: @q - 2 * way, r: @r + way },
+    Cell { q: @q + way, r: @r - 2 * way },
+  ]
+}
+
+pub fn Cell.edge_with(self, neighbor: Cell) -> Edge {
+  Edge { q: (@q + neighbor.q) / 3, r: (@r + neighbor.r) / 3 }
+}
+
+// The edges that have one of these cells on each side.
+pub fn inner_edges(cells: Set<Cell>) -> Set<Edge> {
+  var edges = Set<Edge>()
+  for cell in cells {
+    for neighbor in cell.neighbors() {
+      if cells.has(neighbor) { edges.add(cell.edge_with(neighbor)) }
+    }
+  }
+
+  edges
+}
+
+// The ends of each edge around these cells, in the order that keeps the cells on the right.
+pub fn border(cells: [Cell]) -> List<(Corner, Corner)> {
+  inner = inner_edges(Set.of(cells))
+  var sides = List<(Corner, Corner)>()
+  for cell in cells {
+    [a, b, c] = cell.corners()
+    for (from, to) in [(a, b), (b, c), (c, a)] {
+      if not inner.has(from.edge_to(to)) { sides.push((from, to)) }
+    }
+  }
+
+  sides
+}
+
+pub fn corners_of(cells: [Cell]) -> List<Corner> {
+  Set.of(cells.flat_map(cell => cell.corners().list())).keys()
+}
