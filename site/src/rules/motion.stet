@@ -1,0 +1,78 @@
+// The slides, turns and flips that carry the grid onto itself.
+import ./grid { Cell, Corner }
+
+// Sixths of a full turn, clockwise.
+pub type Turns = Int where 0 <= it <= 5
+
+// Which way a piece lies. It's flipped top to bottom first, and then turned.
+pub data Pose { is_flipped: Bool = false, turns: Turns = 0 }
+
+// A pose, and then a slide of so many edges along each axis.
+pub data Motion { pose: Pose = Pose {}, q: Int = 0, r: Int = 0 }
+
+// The smaller moves come first, so that they win ties.
+pub fn all_poses() -> List<Pose> {
+  claim every pose: Pose { result.has(pose) }
+
+  by_size: [Turns; 6] = [0, 1, 5, 2, 4, 3]
+  by_size.map(turns => Pose { turns }) + by_size.map(turns => Pose { is_flipped: true, turns })
+}
+
+// What a pose does to a point, for claims, where numbers have no limit.
+pub spec fn posed(pose: Pose, q: Int, r: Int) -> (Int, Int) {
+  (a, b) = if pose.is_flipped { (q + r, -r) } else { (q, r) }
+  match pose.turns {
+    0 => (a, b)
+    1 => (-b, a + b)
+    2 => (-a - b, a)
+    3 => (-a, -b)
+    4 => (b, -a - b)
+    else => (a + b, -a)
+  }
+}
+
+// Whether the motion carries one cell exactly onto the other.
+pub spec fn lands(motion: Motion, from: Cell, onto: Cell) -> Bool {
+  (q, r) = posed(motion.pose, from.q, from.r)
+  q + 3 * motion.q == onto.q and r + 3 * motion.r == onto.r
+}
+
+fn Pose.apply(self, q: Int, r: Int) -> (Int, Int) {
+  claim result == posed(self, q, r)
+
+  var point = if @is_flipped { (q + r, -r) } else { (q, r) }
+  if @turns >= 3 { point = (-point.0, -point.1) }
+  if @turns % 3 >= 1 { point = (-point.1, point.0 + point.1) }
+  if @turns % 3 == 2 { point = (-point.1, point.0 + point.1) }
+  point
+}
+
+pub fn Motion.move(self, cell: Cell) -> Cell {
+  claim lands(self, cell, result)
+
+  (q, r) = @pose.apply(cell.q, cell.r)
+  Cell { q: q + 3 * @q, r: r + 3 * @r }
+}
+
+pub fn Motion.move_corner(self, corner: Corner) -> Corner {
+  (q, r) = @pose.apply(corner.q, corner.r)
+  Corner { q: q + @q, r: r + @r }
+}
+
+// This is none if the pose leaves the two cells pointing opposite ways.
+pub fn Pose.carrying(self, from: Cell, onto: Cell) -> Motion? {
+  claim every motion: Motion {
+    (result == motion) == (motion.pose == self and lands(motion, from, onto))
+  }
+
+  (q, r) = @apply(from.q, from.r)
+  (gap_q, gap_r) = (onto.q - q, onto.r - r)
+  if gap_q % 3 != 0 or gap_r % 3 != 0 { return none }
+  Motion { pose: self, q: gap_q / 3, r: gap_r / 3 }
+}
+
+// A motion never splits a cell in two, or puts two cells in one place.
+pub proof fn lands_one_to_one(motion: Motion, a: Cell, onto_a: Cell, b: Cell, onto_b: Cell) {
+  require lands(motion, a, onto_a) and lands(motion, b, onto_b)
+  claim (a == b) == (onto_a == onto_b)
+}
