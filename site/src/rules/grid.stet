@@ -5,7 +5,7 @@
 
 pub data Corner { q: Int, r: Int }
 pub data Edge { q: Int, r: Int }
-pub data Cell { q: Int, r: Int }
+pub data Cell { q: Int, r: Int } where q.floor_mod(3) != 0 and q.floor_mod(3) == r.floor_mod(3)
 
 // These go clockwise.
 pub table Direction | q: Int | r: Int {
@@ -66,8 +66,15 @@ pub fn Cell.corners(self) -> [Corner; 3] {
   }
 }
 
-// The cells that share an edge with this one. Sharing only a corner doesn't count.
+// Whether two cells share an edge. Sharing only a corner doesn't count.
+pub spec fn touches(a: Cell, b: Cell) -> Bool {
+  (q, r) = if a.q.floor_mod(3) == 1 { (b.q - a.q, b.r - a.r) } else { (a.q - b.q, a.r - b.r) }
+  (q == 1 and r == 1) or (q == -2 and r == 1) or (q == 1 and r == -2)
+}
+
 pub fn Cell.neighbors(self) -> [Cell; 3] {
+  claim every other: Cell { result.has(other) == touches(self, other) }
+
   way = if @points_up() { -1 } else { 1 }
   [
     Cell { q: @q + way, r: @r + way },

@@ -1,0 +1,113 @@
+// The pieces that a shape falls into when it's cut.
+import ./grid { Cell, Edge, touches }
+
+// Only this file can make a Piece, so nothing that's in several bits can ever be compared.
+pub type Piece { pub readonly cells: List<Cell> }
+  claim @cells.size > 0 and @cells.all_distinct(cell => cell)
+  claim is_connected(@cells)
+
+// Each cell shares an edge with an earlier one, so all of them can be reached from the first.
+spec fn is_connected(cells: [Cell]) -> Bool {
+  every later in 1..cells.size {
+    any earlier in 0..later { touches(cells[earlier], cells[later]) }
+  }
+}
+
+// Whether two cells share an edge that hasn't been cut.
+spec fn are_joined(a: Cell, b: Cell, cut: [Edge]) -> Bool {
+  touches(a, b) and not any edge in cut { 3 * edge.q == a.q + b.q and 3 * edge.r == a.r + b.r }
+}
+
+pub fn split(shape: [Cell], cut: [Edge]) -> List<Piece> {
+  // Each cell of the shape is in just one piece, and no cell is made up.
+  claim every cell: Cell { shape.has(cell) == is_in_any(result, cell) }
+  claim are_apart(result)
+
+  // The shape comes apart where it was cut, and nowhere else.
+  claim every piece in result { holds_together(piece.cells, cut) }
+  claim every piece in result { is_closed(piece.cells, piece.cells.size, shape, cut) }
+
+  var pieces = List<Piece>(), rest = shape.list()
+  while rest.size > 0 {
+    invariant every cell: Cell {
+      shape.has(cell) == (rest.has(cell) or is_in_any(pieces, cell))
+    }
+
+    invariant are_apart(pieces) and every cell in rest { not is_in_any(pieces, cell) }
+    invariant every done in pieces { is_closed(done.cells, done.cells.size, shape, cut) }
+
+    piece = piece_around(rest[0], rest, cut)
+    prove every cell in piece.cells {
+      every other in shape {
+        if are_joined(cell, other, cut) { are_joined(other, cell, cut) and rest.has(other) }
+      }
+    }
+
+    rest = rest.filter(cell => not piece.cells.has(cell))
+    pieces.push(piece)
+  }
+
+  pieces
+}
+
+spec fn is_in_any(pieces: [Piece], cell: Cell) -> Bool {
+  any piece in pieces { piece.cells.has(cell) }
+}
+
+spec fn are_apart(pieces: [Piece]) -> Bool {
+  every later, piece in pieces {
+    every earlier in 0..later {
+      every cell in piece.cells { not pieces[earlier].cells.has(cell) }
+    }
+  }
+}
+
+// Whether uncut edges lead from the first cell to all the others.
+spec fn holds_together(cells: [Cell], cut: [Edge]) -> Bool {
+  every later in 1..cells.size {
+    any earlier in 0..later { are_joined(cells[earlier], cells[later], cut) }
+  }
+}
+
+// Whether `cells` has each cell of the shape that's joined to one of its first `count`.
+spec fn is_closed(cells: [Cell], count: Int, shape: [Cell], cut: [Edge]) -> Bool {
+  every at, cell in cells {
+    every other in shape {
+      if at < count and are_joined(cell, other, cut) { cells.has(other) }
+    }
+  }
+}
+
+fn piece_around(start: Cell, shape: [Cell], cut: [Edge]) -> Piece {
+  proved require shape.has(start)
+  claim result.cells.has(start) and every cell in result.cells { shape.has(cell) }
+  claim is_closed(result.cells, result.cells.size, shape, cut) and holds_together(result.cells, cut)
+
+  var cells: List<Cell> = [start], visited = 0
+  while visited < cells.size {
+    invariant visited <= cells.size and is_closed(cells, visited, shape, cut)
+    invariant cells.size > 0 and cells[0] == start and holds_together(cells, cut)
+
+    cell = copy cells[visited]
+    neighbors = joined_neighbors(cell, cut)
+    for at, neighbor in neighbors {
+      invariant visited < cells.size and is_closed(cells, visited, shape, cut)
+      invariant cells[visited] == cell and cells[0] == start and holds_together(cells, cut)
+      invariant every seen in neighbors[..at] {
+        if shape.has(seen) { cells.has(seen) }
+      }
+
+      if shape.has(neighbor) and not cells.has(neighbor) { cells.push(neighbor) }
+    }
+
+    visited += 1
+  }
+
+  Piece { cells }
+}
+
+fn joined_neighbors(cell: Cell, cut: [Edge]) -> List<Cell> {
+  claim every other: Cell { result.has(other) == are_joined(cell, other, cut) }
+
+  cell.neighbors().filter(neighbor => not cut.has(cell.edge_with(neighbor)))
+}
