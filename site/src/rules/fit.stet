@@ -1,0 +1,124 @@
+// Tries every slide, turn and flip, to lay pieces over as much of a target as they can cover.
+import ./grid { Cell }
+import ./motion { Motion, Pose, all_poses, lands }
+
+// One way to lay a piece down, and the cells of the target that it then covers.
+pub data Fit { motion: Motion, covered: List<Cell> }
+
+// One way to lay two pieces down, and the cells of the target that both of them cover.
+pub data DoubleFit { first: Motion, second: Motion, covered: List<Cell> }
+
+pub spec fn covers(piece: [Cell], motion: Motion, cell: Cell) -> Bool {
+  any from in piece { lands(motion, from, cell) }
+}
+
+// The cells of the target that are under the piece once it has moved.
+pub spec fn under(target: [Cell], piece: [Cell], motion: Motion) -> [Cell] {
+  target.filter(cell => covers(piece, motion, cell))
+}
+
+pub fn best_fit(target: [Cell], piece: [Cell]) -> Fit {
+  claim result.covered == under(target, piece, result.motion)
+  claim every motion: Motion { under(target, piece, motion).size <= result.covered.size }
+
+  all_fits(target, piece).min_by(fit => -fit.covered.size) else lay(target, piece, Motion {})
+}
+
+// The two motions are chosen together. Each piece's own best fit may cover a different part of the
+// target, and so leave more cells without a match.
+pub fn best_double_fit(target: [Cell], first: [Cell], second: [Cell]) -> DoubleFit {
+  claim result.covered == under(under(target, first, result.first), second, result.second)
+  claim every a: Motion {
+    every b: Motion {
+      under(under(target, first, a), second, b).size <= result.covered.size
+    }
+  }
+
+  // With the best fits first, nearly all the rest can be skipped.
+  first_fits = all_fits(target, first).sorted_by(fit => -fit.covered.size)
+  start = lay(target, first, Motion {})
+  var best = add_best_fit(start, second)
+  for at, first_fit in first_fits {
+    invariant best.covered == under(under(target, first, best.first), second, best.second)
+    invariant every seen in first_fits[..at] {
+      every b: Motion { under(seen.covered, second, b).size <= best.covered.size }
+    }
+
+    if first_fit.covered.size <= best.covered.size { continue }
+    both = add_best_fit(first_fit, second)
+    if both.covered.size > best.covered.size { best = both }
+  }
+
+  best
+}
+
+fn add_best_fit(first: Fit, piece: [Cell]) -> DoubleFit {
+  second = best_fit(first.covered, piece)
+  DoubleFit { first: first.motion, second: second.motion, covered: second.covered }
+}
+
+// Each way of laying the piece down that covers any of the target.
+pub fn all_fits(target: [Cell], piece: [Cell]) -> List<Fit> {
+  claim every fit in result { fit.covered == under(target, piece, fit.motion) }
+  claim every motion: Motion {
+    under(target, piece, motion).size == 0 or any fit in result { fit.motion == motion }
+  }
+
+  touching_motions(target, piece).keys().map(motion => lay(target, piece, motion))
+}
+
+fn touching_motions(target: [Cell], piece: [Cell]) -> Set<Motion> {
+  claim every motion: Motion {
+    if meets(target, piece, motion) { result.has(motion) }
+  }
+
+  poses = all_poses()
+  var motions = Set<Motion>()
+  for at, pose in poses {
+    invariant every motion: Motion {
+      if poses[..at].has(motion.pose) and meets(target, piece, motion) { motions.has(motion) }
+    }
+
+    motions.add_all(touching_slides(target, piece, pose))
+  }
+
+  motions
+}
+
+fn touching_slides(target: [Cell], piece: [Cell], pose: Pose) -> Set<Motion> {
+  claim every motion: Motion {
+    if motion.pose == pose and meets(target, piece, motion) { result.has(motion) }
+  }
+
+  var motions = Set<Motion>()
+  for at, onto in target {
+    invariant every motion: Motion {
+      if motion.pose == pose and meets(target[..at], piece, motion) { motions.has(motion) }
+    }
+
+    motions.extend(slides_onto(onto, piece, pose))
+  }
+
+  motions
+}
+
+fn slides_onto(onto: Cell, piece: [Cell], pose: Pose) -> List<Motion> {
+  claim every motion: Motion {
+    if motion.pose == pose and covers(piece, motion, onto) { result.has(motion) }
+  }
+
+  piece.filter_map(from => pose.carrying(from, onto))
+}
+
+spec fn meets(target: [Cell], piece: [Cell], motion: Motion) -> Bool {
+  any cell in target { covers(piece, motion, cell) }
+}
+
+fn lay(target: [Cell], piece: [Cell], motion: Motion) -> Fit {
+  claim result.motion == motion and result.covered == under(target, piece, motion)
+
+  moved = piece.map(cell => motion.move(cell))
+  prove every cell in target { moved.has(cell) == covers(piece, motion, cell) }
+  proof filter_same(target, cell => moved.has(cell), cell => covers(piece, motion, cell))
+  Fit { motion, covered: target.filter(cell => moved.has(cell)) }
+}
