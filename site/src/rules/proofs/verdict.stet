@@ -1,0 +1,71 @@
+// Shows that the more places are matched, the fewer cells are left over.
+part of verdict
+
+proof fn twins_add_up(a: Piece, b: Piece) {
+  claim every motion: Motion { twins_add_up_for(a, b, motion) } by { count_twins(a, b, motion) }
+}
+
+spec fn twins_add_up_for(a: Piece, b: Piece, motion: Motion) -> Bool {
+  mismatches = twin_mismatches(a, b, motion)
+  mismatches == a.cells.size + b.cells.size - 2 * under(a.cells, b.cells, motion).size
+    and (mismatches == 0) == coincide(a, b, motion)
+}
+
+proof fn count_twins(a: Piece, b: Piece, motion: Motion) {
+  claim twins_add_up_for(a, b, motion)
+
+  matched = under(a.cells, b.cells, motion)
+  count_strays(a.cells, stay, matched)
+  count_strays(b.cells, motion, matched)
+}
+
+proof fn triplets_add_up(a: Piece, b: Piece, c: Piece) {
+  claim every for_b: Motion {
+    every for_c: Motion { triplets_add_up_for(a, b, for_b, c, for_c) }
+  } by {
+    count_triplets(a, b, for_b, c, for_c)
+  }
+}
+
+spec fn triplets_add_up_for(a: Piece, b: Piece, for_b: Motion, c: Piece, for_c: Motion) -> Bool {
+  mismatches = triplet_mismatches(a, b, for_b, c, for_c)
+  matched = under(under(a.cells, b.cells, for_b), c.cells, for_c)
+  mismatches == a.cells.size + b.cells.size + c.cells.size - 3 * matched.size
+    and (mismatches == 0) == (coincide(a, b, for_b) and coincide(a, c, for_c))
+}
+
+proof fn count_triplets(a: Piece, b: Piece, for_b: Motion, c: Piece, for_c: Motion) {
+  claim triplets_add_up_for(a, b, for_b, c, for_c)
+
+  matched = under(under(a.cells, b.cells, for_b), c.cells, for_c)
+  count_strays(a.cells, stay, matched)
+  count_strays(b.cells, for_b, matched)
+  count_strays(c.cells, for_c, matched)
+}
+
+// Each matched place takes up exactly one of a piece's cells.
+proof fn count_strays(cells: [Cell], motion: Motion, matched: [Cell]) {
+  require cells.all_distinct(cell => cell) and matched.all_distinct(cell => cell)
+  require every place in matched { covers(cells, motion, place) }
+  claim strays(cells, motion, matched).size == cells.size - matched.size
+  claim (cells.size == matched.size) == every cell in cells { lands_in(motion, cell, matched) }
+
+  last = matched.last() else return
+  others = matched[..matched.size - 1]
+  count_strays(cells, motion, others)
+  at = cells.find_where(cell => lands(motion, cell, last)) else return
+  prove every cell in cells {
+    every place in matched {
+      if lands(motion, cell, place) { (cell == cells[at]) == (place == last) }
+    }
+  } by {
+    lands_one_to_one(motion, cell, place, cells[at], last)
+  }
+
+  count_differs_at(
+    cells,
+    at,
+    cell => not lands_in(motion, cell, others),
+    cell => not lands_in(motion, cell, matched),
+  )
+}

@@ -1,0 +1,109 @@
+// What the hare makes of a cut: the pieces are stacked, and he looks for cells that stick out.
+//
+// A cell is matched if every other piece has a cell in the same place, and is left over otherwise.
+import ./fit { best_double_fit, best_fit, covers, under }
+import ./grid { Cell }
+import ./motion { Motion, lands, lands_one_to_one }
+import ./pieces { Piece }
+
+part proofs/verdict
+
+const stay = Motion {}
+
+// One piece in the stack. Its cells and its leftovers are where they were before it moved.
+pub data Layer { cells: List<Cell>, motion: Motion, leftovers: List<Cell> }
+
+// The first layer stays where it is, and the others are laid over it.
+pub type Verdict { pub readonly layers: List<Layer>, pub readonly mismatches: Int }
+  claim @mismatches == @layers.sum(layer => layer.leftovers.size)
+
+pub fn Verdict.is_win(self) -> Bool { @mismatches == 0 }
+
+// The judge is only given the pieces, so it can't favor the cut that was planned.
+pub fn judge(pieces: [Piece]) -> Verdict {
+  match pieces {
+    [a, b] => judge_twins(a, b)
+    [a, b, c] => judge_triplets(a, b, c)
+    else => panic("hedgehogs come in twos and threes")
+  }
+}
+
+fn judge_twins(a: Piece, b: Piece) -> Verdict {
+  claim result.layers.size == 2
+  claim result.mismatches == twin_mismatches(a, b, result.layers[1].motion)
+  claim every motion: Motion { result.mismatches <= twin_mismatches(a, b, motion) }
+
+  // No valid cut ever loses, and no other cut ever wins.
+  claim result.is_win() == are_identical(a, b)
+
+  fit = best_fit(a.cells, b.cells)
+  (bottom, top) = (layer(a, stay, fit.covered), layer(b, fit.motion, fit.covered))
+  proof twins_add_up(a, b)
+  Verdict { layers: [bottom, top], mismatches: bottom.leftovers.size + top.leftovers.size }
+}
+
+fn judge_triplets(a: Piece, b: Piece, c: Piece) -> Verdict {
+  claim result.layers.size == 3
+  claim result.mismatches
+    == triplet_mismatches(a, b, result.layers[1].motion, c, result.layers[2].motion)
+  claim every for_b: Motion {
+    every for_c: Motion {
+      result.mismatches <= triplet_mismatches(a, b, for_b, c, for_c)
+    }
+  }
+
+  // No valid cut ever loses, and no other cut ever wins.
+  claim result.is_win() == (are_identical(a, b) and are_identical(a, c))
+
+  fit = best_double_fit(a.cells, b.cells, c.cells)
+  bottom = layer(a, stay, fit.covered)
+  (middle, top) = (layer(b, fit.first, fit.covered), layer(c, fit.second, fit.covered))
+  mismatches = bottom.leftovers.size + middle.leftovers.size + top.leftovers.size
+  proof triplets_add_up(a, b, c)
+  Verdict { layers: [bottom, middle, top], mismatches }
+}
+
+fn layer(piece: Piece, motion: Motion, matched: [Cell]) -> Layer {
+  claim result.cells == piece.cells and result.motion == motion
+  claim result.leftovers == strays(piece.cells, motion, matched)
+
+  var leftovers = List<Cell>()
+  for at, cell in piece.cells {
+    invariant leftovers == strays(piece.cells[..at], motion, matched)
+
+    if not matched.has(motion.move(cell)) { leftovers.push(cell) }
+  }
+
+  Layer { cells: piece.cells, motion, leftovers }
+}
+
+// The rule in the spec: they coincide cell for cell after some slide, turn or flip.
+spec fn are_identical(a: Piece, b: Piece) -> Bool {
+  any motion: Motion { coincide(a, b, motion) }
+}
+
+spec fn coincide(a: Piece, b: Piece, motion: Motion) -> Bool {
+  (every cell in a.cells { covers(b.cells, motion, cell) })
+    and every cell in b.cells { lands_in(motion, cell, a.cells) }
+}
+
+spec fn lands_in(motion: Motion, cell: Cell, places: [Cell]) -> Bool {
+  any onto in places { lands(motion, cell, onto) }
+}
+
+// The cells that the motion doesn't carry onto a matched place.
+spec fn strays(cells: [Cell], motion: Motion, matched: [Cell]) -> [Cell] {
+  cells.filter(cell => not lands_in(motion, cell, matched))
+}
+
+spec fn twin_mismatches(a: Piece, b: Piece, motion: Motion) -> Int {
+  matched = under(a.cells, b.cells, motion)
+  strays(a.cells, stay, matched).size + strays(b.cells, motion, matched).size
+}
+
+spec fn triplet_mismatches(a: Piece, b: Piece, for_b: Motion, c: Piece, for_c: Motion) -> Int {
+  matched = under(under(a.cells, b.cells, for_b), c.cells, for_c)
+  strays(a.cells, stay, matched).size
+    + strays(b.cells, for_b, matched).size
+    + strays(c.cells, for_c, matched).size
+}
