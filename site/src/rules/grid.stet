@@ -17,6 +17,9 @@ pub table Direction | q: Int | r: Int {
   up_right          | 1      | -1
 }
 
+// The square of the distance that's covered by going so far along each axis.
+pub fn length_squared(q: Int, r: Int) -> Int { q * q + q * r + r * r }
+
 pub fn Corner.step(self, direction: Direction) -> Corner {
   Corner { q: @q + direction.q, r: @r + direction.r }
 }

@@ -1,6 +1,6 @@
 // Grows identical hedgehogs that are curled up against each other.
 import random { Rng }
-import ./grid { Cell, Corner, Edge, border, corners_of, inner_edges }
+import ./grid { Cell, Corner, Edge, border, corners_of, inner_edges, length_squared }
 import ./motion { Motion, Pose }
 import ./pieces { split }
 
@@ -129,13 +129,5 @@ fn bristles_gained(copies: [Cell], taken: Set<Cell>) -> Int {
 
 // The sum of the squared distances from each cell to each of the others.
 fn spread(cells: [Cell], others: [Cell]) -> Int {
-  var total = 0
-  for cell in cells {
-    for other in others {
-      (q, r) = (cell.q - other.q, cell.r - other.r)
-      total += q * q + q * r + r * r
-    }
-  }
-
-  total
+  cells.sum(cell => others.sum(other => length_squared(cell.q - other.q, cell.r - other.r)))
 }

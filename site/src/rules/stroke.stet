@@ -1,0 +1,46 @@
+// One pull of the knife from corner to corner, which can be drawn back until it's let go.
+import ./grid { Corner, length_squared }
+import ./sheet { Sheet }
+
+// Each stop keeps the sheet as it was there, so that going back only has to drop the later stops.
+data Stop { corner: Corner, sheet: Sheet }
+
+pub type Stroke { stops: List<Stop> } where stops.size > 0
+
+pub fn Stroke.new(sheet: Sheet, corner: Corner) -> Stroke {
+  Stroke { stops: [Stop { corner, sheet }] }
+}
+
+pub fn Stroke.tip(self) -> Corner { @stops[@stops.size - 1].corner }
+pub fn Stroke.sheet(self) -> Sheet { @stops[@stops.size - 1].sheet }
+
+// A quick hand skips corners, so this fills them in. Once the cut is finished, it only goes back.
+pub fn Stroke.pull_to(edit self, target: Corner) {
+  if @sheet().is_finished() {
+    if @stop_at(target) is some(at) { @stops.truncate(at + 1) }
+    return
+  }
+
+  while @tip() != target and not @sheet().is_finished() {
+    next = @tip()
+      .neighbors()
+      .min_by(it => (length_squared(it.q - target.q, it.r - target.r), not @is_just_behind(it)))
+    @step_to(next else panic("a corner has six neighbors"))
+  }
+}
+
+fn Stroke.step_to(edit self, corner: Corner) {
+  if @is_just_behind(corner) and @stop_at(corner) is some(at) { return @stops.truncate(at + 1) }
+  var sheet = @sheet()
+  sheet.snip(@tip().edge_to(corner))
+  @stops.push(Stop { corner, sheet })
+}
+
+// Going to the stop before last would cut out a single cell, so that counts as going back too.
+fn Stroke.is_just_behind(self, corner: Corner) -> Bool {
+  @stops.last_items(3).any(stop => stop.corner == corner)
+}
+
+fn Stroke.stop_at(self, corner: Corner) -> Int? {
+  @stops.find_last_where(stop => stop.corner == corner)
+}
