@@ -1,0 +1,67 @@
+// Where the grid lies in a drawing, whose y runs down.
+import ../rules/grid { Cell, Corner }
+
+pub const edge_length = 100.0
+const row_height = edge_length * 0.75.sqrt()
+
+pub data Point { x: F64, y: F64 }
+
+pub fn Point.plus(self, other: Point) -> Point { Point { x: @x + other.x, y: @y + other.y } }
+pub fn Point.minus(self, other: Point) -> Point { Point { x: @x - other.x, y: @y - other.y } }
+pub fn Point.times(self, factor: F64) -> Point { Point { x: @x * factor, y: @y * factor } }
+pub fn Point.distance_to(self, other: Point) -> F64 { (@x - other.x).hypot(@y - other.y) }
+pub fn Point.with_length(self, length: F64) -> Point { @times(length / @x.hypot(@y)) }
+
+pub fn Point.toward(self, other: Point, share: F64) -> Point {
+  @plus(other.minus(self).times(share))
+}
+
+// The angle is in radians, clockwise.
+pub fn Point.turned(self, angle: F64) -> Point {
+  Point { x: @x * angle.cos() - @y * angle.sin(), y: @x * angle.sin() + @y * angle.cos() }
+}
+
+pub fn Point.svg(self) -> Text { "{@x.to_fixed(1)} {@y.to_fixed(1)}" }
+
+fn along_axes(q: Int, r: Int) -> Point {
+  Point { x: (F64(q) + F64(r) / 2.0) * edge_length, y: F64(r) * row_height }
+}
+
+pub fn point_of(corner: Corner) -> Point { along_axes(corner.q, corner.r) }
+pub fn center_of(cell: Cell) -> Point { middle_of([cell]) }
+
+pub fn middle_of(cells: [Cell]) -> Point {
+  along_axes(cells.sum(cell => cell.q), cells.sum(cell => cell.r)).times(1.0 / F64(3 * cells.size))
+}
+
+pub fn nearest_corner(point: Point) -> Corner {
+  r = point.y / row_height
+  q = point.x / edge_length - r / 2.0
+
+  // Rounding along slanted axes can be one corner out.
+  guess = Corner { q: q.round().to_int_clamped(), r: r.round().to_int_clamped() }
+  ([guess] + guess.neighbors()).min_by(corner => point_of(corner).distance_to(point)) else guess
+}
+
+// The square of the drawing that's in view.
+pub data Frame { middle: Point, side: F64 }
+
+pub fn Frame.around(cells: [Cell], margin: F64 = 65.0) -> Frame {
+  points = grid.corners_of(cells).map(point_of)
+  var low = points[0], high = points[0]
+  for point in points {
+    low = Point { x: min(low.x, point.x), y: min(low.y, point.y) }
+    high = Point { x: max(high.x, point.x), y: max(high.y, point.y) }
+  }
+
+  Frame { middle: low.toward(high, 0.5), side: max(high.x - low.x, high.y - low.y) + 2.0 * margin }
+}
+
+// The point that's these shares of the way across and down.
+pub fn Frame.point_at(self, across: F64, down: F64) -> Point {
+  @middle.plus(Point { x: across - 0.5, y: down - 0.5 }.times(@side))
+}
+
+pub fn Frame.view_box(self) -> Text {
+  "{@point_at(0.0, 0.0).svg()} {@side.to_fixed(1)} {@side.to_fixed(1)}"
+}

@@ -1,0 +1,13 @@
+test "a point is nearest to a corner until it's halfway to the next" (q: i8, r: i8, degrees: u16) {
+  corner = Corner { q, r }
+  offset = Point { x: 49.0, y: 0.0 }.turned(F64(degrees).to_radians())
+  expect nearest_corner(point_of(corner).plus(offset)) == corner
+  for neighbor in corner.neighbors() {
+    expect point_of(neighbor).distance_to(point_of(corner)).is_near(100.0, 0.001)
+  }
+}
+
+test "a frame is a square around the cells, with a margin" {
+  expect Frame.around(Corner { q: 3, r: 0 }.cells(), margin: 10.0).view_box()
+    == "190.0 -110.0 220.0 220.0"
+}
