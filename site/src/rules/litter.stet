@@ -11,7 +11,7 @@ pub type Kinship = mirrored | slid | upside_down | turned | flipped
 pub data Litter { body: List<Cell>, motions: List<Motion> }
 
 const first_cell = Cell { q: 1, r: 1 }
-const litters_to_choose_from = 12
+const litters_to_choose_from = 20
 
 // There's one hedgehog of `size` cells, and another for each kinship.
 pub fn breed(kinships: [Kinship], size: Size, edit rng: Rng) -> Litter {
@@ -51,11 +51,14 @@ fn is_solid(cells: [Cell]) -> Bool {
   has_no_pinch and euler == 1 and split(cells, []).size == 1
 }
 
-// A good puzzle is bristly and tightly curled, so that no waist gives the cut away.
+// A good outline is bristly and tightly curled, so that no waist gives the cut away, and good
+// hedgehogs are plump.
 fn appeal(litter: Litter) -> Int {
   cells = Set.of(litter.cells())
   bristles = cells.count(cell => is_bristle(cell, cells))
-  3 * litter.seam().size + 4 * bristles - 2 * border(cells.keys()).size
+  buried_corners = corners_of(litter.body).size - border(litter.body).size
+  thinness = max(0, litter.body.size / 8 - buried_corners)
+  4 * litter.seam().size + 4 * bristles - 3 * border(cells.keys()).size - 20 * thinness
 }
 
 fn is_bristle(cell: Cell, cells: Set<Cell>) -> Bool {
@@ -99,7 +102,7 @@ fn grow(motions: [Motion], size: Size, edit rng: Rng) -> Litter? {
     buds.retain((bud, _) => has_room(litter.copies_of(bud), taken))
 
     // The hedgehogs grow toward each other, and then spend their last cells on bristles.
-    wants_bristles = 4 * litter.body.size >= 3 * size
+    wants_bristles = 5 * litter.body.size >= 4 * size
     cell = try buds.keys().min_by(bud => {
       bristles = if wants_bristles { bristles_gained(litter.copies_of(bud), taken) } else { 0 }
       (-bristles, buds[bud])
@@ -108,7 +111,7 @@ fn grow(motions: [Motion], size: Size, edit rng: Rng) -> Litter? {
     litter.body.push(cell)
     taken.extend(litter.copies_of(cell))
     for bud in cell.neighbors() {
-      buds[bud] = spread(litter.copies_of(bud), starts) * (10 + rng.below(8))
+      buds[bud] = spread(litter.copies_of(bud), starts) * (10 + rng.below(14))
     }
   }
 

@@ -10,21 +10,22 @@ pub type RaceNumber = Int where 1 <= it <= last_race
 
 pub data Race { number: RaceNumber, name: Text, shape: List<Cell>, plan: Litter }
 
-data Recipe { name: Text, kinships: List<Kinship>, size: Size }
+data Recipe { name: Text, kinships: List<Kinship>, size: Size, seed: Int }
 
+// These seeds were picked by eye.
 const tale: List<Recipe> = [
-  Recipe { name: "Sunday Morning", kinships: [:mirrored], size: 10 },
-  Recipe { name: "Crooked Legs", kinships: [:slid], size: 12 },
-  Recipe { name: "The Wager", kinships: [:upside_down], size: 15 },
-  Recipe { name: "The Turnip Field", kinships: [:turned], size: 12 },
-  Recipe { name: "Already Here", kinships: [:flipped], size: 13 },
-  Recipe { name: "Once More!", kinships: [:turned], size: 20 },
-  Recipe { name: "Ears in the Wind", kinships: [:flipped], size: 24 },
-  Recipe { name: "A Cousin Calls", kinships: [:slid, :slid], size: 9 },
-  Recipe { name: "Three in a Furrow", kinships: [:turned, :turned], size: 10 },
-  Recipe { name: "The Sloe Bush", kinships: [:upside_down, :flipped], size: 12 },
-  Recipe { name: "Gold and Brandy", kinships: [:flipped], size: 34 },
-  Recipe { name: "Buxtehude Heath", kinships: [:turned, :flipped], size: 19 },
+  Recipe { name: "Sunday Morning", kinships: [:mirrored], size: 16, seed: 1 },
+  Recipe { name: "Crooked Legs", kinships: [:upside_down], size: 18, seed: 21 },
+  Recipe { name: "The Wager", kinships: [:slid], size: 16, seed: 13 },
+  Recipe { name: "The Turnip Field", kinships: [:turned], size: 14, seed: 33 },
+  Recipe { name: "Already Here", kinships: [:flipped], size: 16, seed: 42 },
+  Recipe { name: "Once More!", kinships: [:turned], size: 20, seed: 54 },
+  Recipe { name: "Ears in the Wind", kinships: [:flipped], size: 24, seed: 66 },
+  Recipe { name: "A Cousin Calls", kinships: [:slid, :slid], size: 14, seed: 73 },
+  Recipe { name: "Three in a Furrow", kinships: [:turned, :turned], size: 13, seed: 87 },
+  Recipe { name: "The Sloe Bush", kinships: [:upside_down, :flipped], size: 15, seed: 91 },
+  Recipe { name: "Gold and Brandy", kinships: [:flipped], size: 34, seed: 102 },
+  Recipe { name: "Buxtehude Heath", kinships: [:turned, :flipped], size: 19, seed: 116 },
 ]
 
 // The races after these are rematches.
@@ -34,18 +35,23 @@ fn recipe(number: RaceNumber) -> Recipe {
   if number <= races_in_tale { return tale[number - 1] }
   kinships: List<Kinship> = match number % 6 {
     0 => [:turned, :flipped]
-    3 => [:flipped, :slid]
+    3 => [:upside_down, :flipped]
     1 | 4 => [:turned]
     else => [:flipped]
   }
 
   cells = 32 + number * 2 / 3
-  Recipe { name: "Rematch {number - races_in_tale}", size: cells / (kinships.size + 1), kinships }
+  Recipe {
+    name: "Rematch {number - races_in_tale}",
+    size: cells / (kinships.size + 1),
+    kinships,
+    seed: number,
+  }
 }
 
 pub fn Race.new(number: RaceNumber) -> Race {
-  Recipe { name, kinships, size } = recipe(number)
-  var rng = random.new(number)
+  Recipe { name, kinships, size, seed } = recipe(number)
+  var rng = random.new(seed)
   plan = breed(kinships, size, edit rng)
 
   // Sorting leaves no trace of the plan in the order of the cells.
