@@ -10,7 +10,7 @@
   --paper: #fffaf0;
   --pencil: #e6d6b8;
   --alarm: #c42f2a;
-  --coat: #6b4a34;
+  --bark: #6b4a34;
   --field-height: clamp(110px, 19dvh, 190px);
 }
 

@@ -1,12 +1,13 @@
 import ./game
 import ./views/board { Board }
+import ./views/telling { Telling }
 
 view Page() {
-  <div class="page light">
+  <div class="page light" on.keydown.escape={game.drop_stroke()}>
     <header class="masthead"><h1>"Two Identical " <em>"Hedgehogs"</em></h1></header>
     <main>
       <div class="table"><Board/></div>
-      <section class="telling"><h2>{game.race.name}</h2></section>
+      <Telling/>
     </main>
   </div>
 }

@@ -1,5 +1,5 @@
 // Where the grid lies in a drawing, whose y runs down.
-import ../rules/grid { Cell, Corner }
+import ../rules/grid { Cell, Corner, Edge }
 
 pub const edge_length = 100.0
 const row_height = edge_length * 0.75.sqrt()
@@ -41,6 +41,12 @@ pub fn nearest_corner(point: Point) -> Corner {
   // Rounding along slanted axes can be one corner out.
   guess = Corner { q: q.round().to_int_clamped(), r: r.round().to_int_clamped() }
   ([guess] + guess.neighbors()).min_by(corner => point_of(corner).distance_to(point)) else guess
+}
+
+pub fn nearest_edge(point: Point) -> Edge {
+  corner = nearest_corner(point)
+  other = corner.neighbors().min_by(it => point_of(it).distance_to(point))
+  corner.edge_to(other else panic("a corner has six neighbors"))
 }
 
 // The square of the drawing that's in view.

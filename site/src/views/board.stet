@@ -1,17 +1,94 @@
 // The outline, while it's being cut.
 import ../game
 import ../geometry/paths
-import ../geometry/plane { Frame }
-import ../rules/grid { corners_of }
+import ../geometry/plane { Frame, Point, nearest_corner, nearest_edge, point_of }
+import ../rules/grid { Corner, corners_of }
 import ./facets { Facets }
+
+// A drag has to come this close to a corner, so that it doesn't catch on those that it passes.
+const snap_distance = 40.0
+
+// A press that stays this close to where it began is a tap.
+const tap_distance = 22.0
+
+data Press { pointer: Int, start: Point, is_tap: Bool = true }
 
 pub view Board() {
   live frame = Frame.around(game.race.shape)
+  var press: Press? = none
+  var hovered: Corner? = none
 
-  <svg id="board" viewBox={@frame.view_box()} role="img" aria-label="The outline">
+  fn point_under(event: PointerEvent) -> Point {
+    @frame.point_at(event.x / max(event.width, 1.0), event.y / max(event.height, 1.0))
+  }
+
+  fn put_down(event: PointerEvent) {
+    is_second_finger = @press is some(press) and press.pointer != event.id
+    if event.button != 0 or is_second_finger { return }
+    @press = Press { pointer: event.id, start: point_under(event) }
+    game.start_stroke(nearest_corner(point_under(event)))
+  }
+
+  fn follow(event: PointerEvent) {
+    point = point_under(event)
+    corner = nearest_corner(point)
+    @hovered = if event.touch { none } else { corner }
+    if edit @press is some(press) and press.pointer == event.id {
+      if point.distance_to(press.start) > tap_distance { press.is_tap = false }
+      if press.is_tap { return }
+      if point_of(corner).distance_to(point) < snap_distance { game.pull_stroke(corner) }
+    }
+  }
+
+  fn lift(event: PointerEvent) {
+    if @press?.pointer != event.id { return }
+    ended = @press.take() else return
+
+    // The stroke is gone if it was dropped while the pointer was still down.
+    corner = game.stroke_tip else return
+    if not ended.is_tap { return game.finish_stroke() }
+    game.drop_stroke()
+
+    // A tap on a corner could mean any of six edges.
+    if point_of(corner).distance_to(ended.start) > tap_distance {
+      game.toggle(nearest_edge(ended.start))
+    }
+  }
+
+  fn cancel(event: PointerEvent) {
+    if @press?.pointer != event.id { return }
+    @press = none
+    game.drop_stroke()
+  }
+
+  <svg
+    id="board"
+    viewBox={@frame.view_box()}
+    role="img"
+    aria-label="The outline"
+    on.pointerdown={put_down(event)}
+    on.pointermove={follow(event)}
+    on.pointerup={lift(event)}
+    on.pointercancel={cancel(event)}
+    on.pointerleave={@hovered = none}
+  >
     <path class="backdrop" d={paths.backdrop(@frame)}/>
-    <path class="bristles" d={paths.bristles(game.race.shape)}/>
-    <g class="piece"><Facets cells={game.race.shape}/></g>
-    <path class="dots" d={paths.dots(corners_of(game.race.shape))}/>
+    <Outline/>
+    if (game.stroke_tip else @hovered) is some(corner) {
+      <circle class="knife" cx={point_of(corner).x} cy={point_of(corner).y} r="14"/>
+    }
   </svg>
+}
+
+view Outline() {
+  <path class="bristles" d={paths.bristles(game.race.shape)}/>
+  for i, piece in game.sheet.pieces key i {
+    <g class="piece coat-{i}" class.whole={game.sheet.pieces.size == 1}>
+      <Facets cells={piece.cells}/>
+    </g>
+  }
+  <path class="dot-rims" d={paths.dots(corners_of(game.race.shape))}/>
+  <path class="cut-rim" d={paths.lines(game.sheet.cut)}/>
+  <path class="dots" d={paths.dots(corners_of(game.race.shape))}/>
+  <path class="cut" d={paths.lines(game.sheet.cut)}/>
 }

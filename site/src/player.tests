@@ -1,0 +1,39 @@
+// What the page tests do to a tab, and how they read its drawings. The sums here are kept apart
+// from the page's own geometry, so that they can disagree with it.
+import test_tabs { BrowserTab, css }
+
+// A corner's q and r.
+pub type Dot = (Int, Int)
+
+pub fn board() -> Text { css("#board") }
+
+pub fn numbers(text: Str) -> List<F64> {
+  var spaced = Text(text)
+  for mark in ["matrix(", ")", "M", "L", "Z"] { spaced = spaced.replace(mark, " ") }
+  spaced.words().list().filter_map(word => word.to_float())
+}
+
+pub fn drawn(tab: BrowserTab, selector: Str, attribute: Str = "d") -> List<F64> {
+  numbers(tab.attribute(css(selector), attribute) else "")
+}
+
+pub fn cut_length(tab: BrowserTab) -> Int { drawn(tab, ".cut").size / 4 }
+
+// Where a place on the grid is in the board's drawing.
+pub fn place(q: F64, r: F64) -> (F64, F64) { (100.0 * q + 50.0 * r, 86.6 * r) }
+
+pub fn point_to(tab: BrowserTab, dot: Dot) {
+  (x, y) = place(F64(dot.0), F64(dot.1))
+  tab.point_at(board(), x, y)
+}
+
+pub fn drag_and_hold(tab: BrowserTab, dots: [Dot]) {
+  point_to(tab, dots[0])
+  tab.pointer_down()
+  for dot in dots[1..] { point_to(tab, dot) }
+}
+
+pub fn drag(tab: BrowserTab, dots: [Dot]) {
+  drag_and_hold(tab, dots)
+  tab.pointer_up()
+}

@@ -1,0 +1,75 @@
+// The first outline's mirror line runs from (-2, 1) to (2, 1).
+import test_tabs { BrowserTab, css, open_blank_tab, open_tab }
+import ../player { board, cut_length, drag, drag_and_hold, drawn, place, point_to }
+
+with test_tabs
+
+fn click_at(tab: BrowserTab, q: F64, r: F64) {
+  (x, y) = place(q, r)
+  tab.point_at(board(), x, y)
+  tab.pointer_down()
+  tab.pointer_up()
+}
+
+test "a drag cuts along the grid, and dragging back mends it" {
+  tab = open_tab("/")
+  drag_and_hold(tab, [(-2, 1), (0, 1)])
+  expect drawn(tab, ".cut") == [-150.0, 86.6, -50.0, 86.6, -50.0, 86.6, 50.0, 86.6]
+  point_to(tab, (-1, 1))
+  tab.pointer_up()
+  point_to(tab, (1, 1))
+  expect drawn(tab, ".cut") == [-150.0, 86.6, -50.0, 86.6]
+}
+
+test "a tap on a line cuts or mends it, and a tap on a dot or outside does nothing" {
+  tab = open_tab("/")
+  click_at(tab, 0.0, 1.0)
+  click_at(tab, -1.5, -1.0)
+  expect cut_length(tab) == 0 and tab.is_disabled("Undo")
+  click_at(tab, 0.0, 0.5)
+  expect drawn(tab, ".cut") == [0.0, 0.0, 50.0, 86.6]
+  click_at(tab, 0.0, 0.5)
+  expect cut_length(tab) == 0
+}
+
+test "Undo takes back a whole stroke, or a Clear" {
+  tab = open_tab("/")
+  drag(tab, [(-2, 1), (-1, 1)])
+  drag(tab, [(-1, 1), (1, 1)])
+  tab.click("Clear")
+  expect cut_length(tab) == 0
+  for length in [3, 1, 0] {
+    tab.click("Undo")
+    expect cut_length(tab) == length
+  }
+
+  expect tab.is_disabled("Undo") and tab.is_disabled("Clear")
+}
+
+test "Escape drops a stroke, even one that has gone right across" {
+  tab = open_tab("/")
+  drag_and_hold(tab, [(-2, 1), (2, 1)])
+  expect tab.count(css("#board .piece")) == 2
+  tab.press("escape")
+  point_to(tab, (0, 1))
+  tab.pointer_up()
+  expect cut_length(tab) == 0 and tab.count(css("#board .piece")) == 1
+}
+
+test "a second finger is ignored, and a touch that's canceled cuts nothing" {
+  tab = open_blank_tab()
+  tab.add_touch_screen()
+  tab.visit("/")
+  (start, middle, other) = (place(-2.0, 1.0), place(0.0, 1.0), place(1.0, 0.5))
+  tab.finger_down(board(), start.0, start.1)
+  tab.finger_down(board(), other.0, other.1, finger: 2)
+  tab.finger_up(finger: 2)
+  tab.finger_move(board(), middle.0, middle.1)
+  expect cut_length(tab) == 2
+  tab.cancel_touch()
+  expect cut_length(tab) == 0
+
+  tab.finger_down(board(), other.0, other.1)
+  tab.finger_up()
+  expect cut_length(tab) == 1
+}
