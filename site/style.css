@@ -46,12 +46,16 @@ h1 em { color: #a3541c; }
 main {
   --table-side: clamp(20rem, 100dvh - var(--field-height) - 5rem, 54vw);
   display: grid;
-  grid-template-columns: var(--table-side) minmax(0, 1fr);
-  align-content: center;
-  column-gap: clamp(1.5rem, 4vw, 3rem);
+  grid-template: "table title" auto "table telling" 1fr / var(--table-side) minmax(0, 1fr);
+  align-self: center;
+  gap: 0.75rem clamp(1.5rem, 4vw, 3rem);
 }
 
+.race-title { grid-area: title; }
+.race-title h2 { font: 700 clamp(1.6rem, 3vw, 2.4rem)/1.1 var(--font-heading); }
+
 .table {
+  grid-area: table;
   align-self: start;
   overflow: hidden;
   border-radius: 24px;
@@ -62,9 +66,16 @@ main {
 .table > svg { display: block; width: 100%; aspect-ratio: 1; }
 .backdrop { fill: none; stroke: #f0e5cf; stroke-width: 1.5; }
 
+@keyframes appear { from { opacity: 0; } }
+
 @media (max-width: 720px) {
   .masthead, main { padding-inline: 0.75rem; }
   .masthead { height: 3.75rem; }
   h1 { font-size: 1.2rem; }
-  main { grid-template-columns: minmax(0, 30rem); place-content: start center; row-gap: 1rem; }
+
+  main {
+    grid-template: "title" "table" "telling" / minmax(0, 30rem);
+    align-self: start;
+    justify-content: center;
+  }
 }

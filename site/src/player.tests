@@ -1,6 +1,6 @@
 // What the page tests do to a tab, and how they read its drawings. The sums here are kept apart
 // from the page's own geometry, so that they can disagree with it.
-import test_tabs { BrowserTab, css }
+import test_tabs { BrowserTab, becomes_true, css }
 
 // A corner's q and r.
 pub type Dot = (Int, Int)
@@ -37,3 +37,14 @@ pub fn drag(tab: BrowserTab, dots: [Dot]) {
   drag_and_hold(tab, dots)
   tab.pointer_up()
 }
+
+// The first outline has rows of 2, 6, 8, 8, 6 and 2 cells, and its halves are mirror images.
+pub const mirror_cut: List<Dot> = [(-2, 1), (2, 1)]
+pub const cut_below_second_row: List<Dot> = [(-1, 0), (2, 0)]
+
+pub fn cut_and_wait(tab: BrowserTab, dots: [Dot]) {
+  drag(tab, dots)
+  expect becomes_true(5s, () => tab.count(css("h3")) == 1)
+}
+
+pub fn status(tab: BrowserTab) -> List<Text> { tab.texts(css(".status-text > *")) }

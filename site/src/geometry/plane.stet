@@ -63,6 +63,10 @@ pub fn Frame.around(cells: [Cell], margin: F64 = 65.0) -> Frame {
   Frame { middle: low.toward(high, 0.5), side: max(high.x - low.x, high.y - low.y) + 2.0 * margin }
 }
 
+pub fn Frame.toward(self, other: Frame, share: F64) -> Frame {
+  Frame { middle: @middle.toward(other.middle, share), side: @side + (other.side - @side) * share }
+}
+
 // The point that's these shares of the way across and down.
 pub fn Frame.point_at(self, across: F64, down: F64) -> Point {
   @middle.plus(Point { x: across - 0.5, y: down - 0.5 }.times(@side))

@@ -1,20 +1,74 @@
 // The words and buttons beside the outline.
 import icons { Icon }
 import ../game
+import ../playback
+import ../rules/verdict { Verdict }
+import ../words
 
 pub view Telling() {
   <section class="telling">
-    <h2>{game.race.name}</h2>
-    <p class="advice">
-      "Drag from dot to dot, from one side to another. Tap a line to cut or mend it."
-    </p>
-    <div class="row">
-      <button disabled={not game.can_undo} on.click={game.take_back()}>
-        <Icon name={icons.undo_2}/>"Undo"
-      </button>
-      <button disabled={game.sheet.cut.is_empty()} on.click={game.clear()}>
-        <Icon name={icons.eraser}/>"Clear"
-      </button>
+    <div class="status-text" role="status">
+      if game.shown_verdict is some(verdict) {
+        <h3 class.won={verdict.is_win()}>{words.headline(verdict)}</h3>
+        <p>{words.explanation(verdict)}</p>
+      } else if game.verdict is not none {
+        <p>"The hare tries every turn and flip…"</p>
+      } else {
+        <p>{words.task_for(game.race)}</p>
+      }
     </div>
+    <Tally/>
+    if game.shown_verdict is some(verdict) {
+      <AfterVerdict verdict={verdict}/>
+    } else if game.verdict is none {
+      <WhileCutting/>
+    }
   </section>
+}
+
+view Tally() {
+  <ul class="tally" aria-label="Cells">
+    if game.sheet.pieces.size == 1 {
+      cells = game.race.shape.size
+      <li class="whole">"{cells} cells, so {cells / game.race.hedgehogs()} each"</li>
+    } else {
+      for i, piece in game.sheet.pieces key i {
+        <li class="coat-{i}">"{piece.cells.size} {words.coats[i]}"</li>
+      }
+    }
+  </ul>
+}
+
+view WhileCutting() {
+  <div class="row">
+    <button disabled={not game.can_undo} on.click={game.take_back()}>
+      <Icon name={icons.undo_2}/>"Undo"
+    </button>
+    <button disabled={game.sheet.cut.is_empty()} on.click={game.clear()}>
+      <Icon name={icons.eraser}/>"Clear"
+    </button>
+  </div>
+  <p class="advice">
+    "Drag from dot to dot, all the way across. Drag back to mend the cut, or tap one line to cut or mend it."
+  </p>
+}
+
+view AfterVerdict(verdict: Verdict) {
+  <div class="row">
+    <button class="primary" autofocus on.click={game.start_again()}>
+      <Icon name={icons.scissors}/>"Cut again"
+    </button>
+    <button on.click={game.take_back()}><Icon name={icons.undo_2}/>"Undo"</button>
+  </div>
+  <div class="replay">
+    <button class="ghost" on.click={game.lay_over()}><Icon name={icons.play}/>"Replay"</button>
+    <input
+      type="range"
+      aria-label="Lay the pieces over"
+      min="0"
+      max="100"
+      value={(playback.time * 100.0).round().to_int_clamped(0, 100)}
+      on.input={playback.scrub_to(value)}
+    />
+  </div>
 }

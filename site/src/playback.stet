@@ -1,0 +1,31 @@
+// How far the pieces of a finished cut have got, on their way onto each other.
+
+// This runs from 0, where they're apart, to 1.
+pub var time = 0.0
+
+// The verdict is held back until this is true, and it stays true through a replay.
+pub var has_landed = false
+
+pub action play(duration: Duration) {
+  restart if running
+
+  @time = if Window.matches_media("(prefers-reduced-motion: reduce)") { 1.0 } else { 0.0 }
+  var last_frame = await Window.next_frame()
+  while @time < 1.0 {
+    now = await Window.next_frame()
+    @time = min(@time + (now - last_frame) / F64(duration.ms()), 1.0)
+    last_frame = now
+  }
+
+  @has_landed = true
+}
+
+pub fn scrub_to(percent: Int) {
+  play.stop()
+  @time = F64(percent) / 100.0
+}
+
+pub fn reset() {
+  scrub_to(0)
+  @has_landed = false
+}

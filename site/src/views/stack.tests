@@ -1,0 +1,67 @@
+import test_tabs { BrowserTab, css, open_tab, wait }
+import ../player { cut_and_wait, cut_below_second_row, cut_length, drag, drawn, mirror_cut, status }
+
+with test_tabs
+
+// The centers of the triangles in a moving path, to the nearest 25 units of the drawing.
+fn places(tab: BrowserTab, group: Str, path: Str) -> Set<(Int, Int)> {
+  [a, b, c, d, e, f] = drawn(tab, group, attribute: "transform") else panic("not a matrix")
+  Set.of(drawn(tab, "{group} {path}").chunks(6).list().map(it => {
+    (x, y) = ((it[0] + it[2] + it[4]) / 3.0, (it[1] + it[3] + it[5]) / 3.0)
+    (rounded(a * x + c * y + e), rounded(b * x + d * y + f))
+  }))
+}
+
+fn rounded(length: F64) -> Int { (length / 25.0).round().to_int_clamped() }
+fn layer(tab: BrowserTab, i: Int) -> Set<(Int, Int)> { places(tab, ".layer .coat-{i}", ".facets") }
+fn reds(tab: BrowserTab, i: Int) -> Set<(Int, Int)> { places(tab, ".leftovers .coat-{i}", "path") }
+
+test "a valid cut wins, once one piece has settled on the other" {
+  tab = open_tab("/")
+  expect tab.texts(css(".tally li")) == ["32 cells, so 16 each"]
+  drag(tab, mirror_cut)
+  expect status(tab) == ["The hare tries every turn and flip…"]
+  wait(2s)
+  expect status(tab)
+    == ["The hare is fooled!", "They match cell for cell, with the teal piece flipped over."]
+  expect tab.texts(css(".tally li")) == ["16 gold", "16 teal"]
+  expect layer(tab, 0).size == 16 and layer(tab, 1) == layer(tab, 0)
+  expect tab.count(css(".spot")) == 0
+}
+
+test "a failed cut is shown in its best fit, and just the cells that stick out are red" {
+  tab = open_tab("/")
+  cut_and_wait(tab, cut_below_second_row)
+  expect status(tab)[0] == "The hare notices 16 cells."
+  expect tab.texts(css(".tally li")) == ["8 gold", "24 teal"]
+  expect layer(tab, 1).has_all(layer(tab, 0))
+  expect reds(tab, 1) == layer(tab, 1).difference(layer(tab, 0))
+  expect reds(tab, 0).is_empty() and tab.count(css(".spot")) == 16
+}
+
+test "the slider takes the pieces apart, and Replay puts them back" {
+  tab = open_tab("/")
+  cut_and_wait(tab, mirror_cut)
+  tab.click("Replay")
+  wait(1s)
+  expect tab.value("Lay the pieces over") != "0"
+  tab.type("Lay the pieces over", "0")
+  wait(1s)
+  expect not layer(tab, 1).has_any(layer(tab, 0))
+  tab.click("Replay")
+  wait(2s)
+  expect layer(tab, 1) == layer(tab, 0)
+}
+
+test "after a failure, Undo takes back the last stroke and Cut again takes back all" {
+  tab = open_tab("/")
+  drag(tab, [(-2, 1), (0, 1)])
+  cut_and_wait(tab, [(0, 1), (0, 3)])
+  tab.click("Undo")
+  expect cut_length(tab) == 2
+  drag(tab, [(0, 1), (0, 3)])
+  expect status(tab) == ["The hare tries every turn and flip…"]
+  wait(2s)
+  tab.click("Cut again")
+  expect cut_length(tab) == 0 and tab.is_disabled("Undo")
+}

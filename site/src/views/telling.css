@@ -1,0 +1,23 @@
+.telling { grid-area: telling; display: grid; align-content: start; gap: 0.9rem; padding-bottom: 0.75rem; }
+
+.status-text { font: 1.2rem/1.35 var(--font-heading); }
+h3 { margin-bottom: 0.2rem; color: var(--alarm); font: 700 1.5rem/1.2 var(--font-heading); }
+h3.won { color: var(--primary-text); }
+
+.advice { max-width: 27rem; color: var(--faded-ink); }
+
+.tally { display: flex; gap: 1rem; margin: 0; padding: 0; list-style: none; font-weight: 600; }
+.tally li { display: flex; align-items: center; gap: 0.4rem; margin: 0; }
+.tally .whole { --coat: var(--bark); }
+
+.tally li::before {
+  content: "";
+  width: 1rem;
+  height: 0.87rem;
+  background: var(--coat);
+  clip-path: polygon(50% 0, 100% 100%, 0 100%);
+}
+
+.row button { min-height: 2.75rem; padding-inline: 1rem; }
+.replay { display: flex; align-items: center; gap: 0.5rem; max-width: 27rem; }
+.replay input { flex: 1; min-width: 0; }

@@ -1,0 +1,39 @@
+// What the page says about a race and a verdict.
+import ./rules/motion { Pose }
+import ./rules/races { Race }
+import ./rules/verdict { Verdict }
+
+// These name the classes coat-0 to coat-2.
+pub const coats: [Str; 3] = ["gold", "teal", "plum"]
+
+pub fn task_for(race: Race) -> Text {
+  count = if race.hedgehogs() == 2 { "two" } else { "three" }
+  "There are {count} hedgehogs curled up here. Cut them apart, into {count} pieces of exactly the same shape."
+}
+
+pub fn headline(verdict: Verdict) -> Text {
+  if verdict.is_win() { return "The hare is fooled!" }
+  "The hare notices {verdict.mismatches.with_noun("cell", "cells")}."
+}
+
+pub fn explanation(verdict: Verdict) -> Text {
+  moves = List.filled_by(verdict.layers.size - 1, i => {
+    "the {coats[i + 1]} piece {moved(verdict.layers[i + 1].motion.pose)}"
+  })
+
+  if verdict.is_win() {
+    return "They match cell for cell, with {moves.join(" and ")}."
+  }
+
+  "The closest fit has {moves.join(" and ")}. Each red spot marks a cell that’s left over."
+}
+
+pub fn moved(pose: Pose) -> Str {
+  if pose.is_flipped { return "flipped over" }
+  match pose.turns {
+    0 => "slid across"
+    1 | 5 => "turned by 60°"
+    2 | 4 => "turned by 120°"
+    else => "turned halfway round"
+  }
+}
