@@ -1,5 +1,6 @@
 import ./game
 import ./views/board { Board }
+import ./views/field { Field }
 import ./views/stack { Stack }
 import ./views/telling { Telling }
 
@@ -13,5 +14,6 @@ view Page() {
       </div>
       <Telling/>
     </main>
+    <Field/>
   </div>
 }

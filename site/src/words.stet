@@ -37,3 +37,25 @@ pub fn moved(pose: Pose) -> Str {
     else => "turned halfway round"
   }
 }
+
+const boasts: [Str; 12] = [
+  "Race me? On those legs?",
+  "Impossible! Run it again.",
+  "A gold piece says I win.",
+  "I tripped on a turnip.",
+  "How is he always there?",
+  "Once more, I say!",
+  "Now I’ll really run.",
+  "I shall watch the middle, too.",
+  "I’m seeing him everywhere.",
+  "I’m not… even… tired.",
+  "Double or nothing!",
+  "My ears are drooping.",
+]
+
+pub fn hare_says(race: Race, verdict: Verdict?) -> Text {
+  seen = verdict else return boasts[(race.number - 1) % boasts.size]
+  sizes = seen.layers.map(layer => layer.cells.size)
+  if sizes.min() == sizes.max() { return "Same size, but I know those bristles!" }
+  "Ha! The {coats[sizes.find_max_by(size => size) else 0]} one is fatter."
+}

@@ -13,6 +13,8 @@ const stay = Motion {}
 // One piece in the stack. Its cells and its leftovers are where they were before it moved.
 pub data Layer { cells: List<Cell>, motion: Motion, leftovers: List<Cell> }
 
+pub fn Layer.landed(self) -> List<Cell> { @cells.map(cell => @motion.move(cell)) }
+
 // The first layer stays where it is, and the others are laid over it.
 pub type Verdict { pub readonly layers: List<Layer>, pub readonly mismatches: Int }
   claim @mismatches == @layers.sum(layer => layer.leftovers.size)

@@ -1,15 +1,17 @@
 // The pieces of a finished cut, as they're laid over each other.
 import math { tau }
+import ../geometry/anatomy { Anatomy }
 import ../geometry/flight
 import ../geometry/paths
 import ../geometry/plane { Frame, Point, center_of }
 import ../playback
 import ../rules/verdict { Layer, Verdict }
 import ./facets { Facets }
+import ./hedgehog { Hedgehog }
 
 pub view Stack(verdict: Verdict) {
   live shape = verdict.layers.flat_map(layer => layer.cells)
-  live landed = verdict.layers.flat_map(layer => layer.cells.map(cell => layer.motion.move(cell)))
+  live landed = verdict.layers.flat_map(layer => layer.landed())
 
   // The view widens if a piece is going to land outside it.
   live first_frame = Frame.around(@shape)
@@ -31,7 +33,11 @@ pub view Stack(verdict: Verdict) {
     }
     for i, layer in verdict.layers key i {
       <Flying verdict={verdict} index={i} class="layer">
-        <Facets cells={layer.cells}/>
+        if playback.has_landed and verdict.is_win() {
+          <Hedgehog body={Anatomy(layer.cells, layer.motion)}/>
+        } else {
+          <Facets cells={layer.cells}/>
+        }
       </Flying>
     }
     if playback.has_landed { <Leftovers verdict={verdict}/> }
