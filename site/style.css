@@ -4,6 +4,7 @@
 
 :root {
   --font-heading: "Iowan Old Style", "Palatino Linotype", Palatino, Georgia, "Liberation Serif", serif;
+  --font-size: 15px;
   --radius: 12px;
   --ink: #33231a;
   --faded-ink: #6f5843;
@@ -13,6 +14,9 @@
   --bark: #6b4a34;
   --field-height: clamp(110px, 19dvh, 190px);
 }
+
+button:not(.primary, .ghost, .plain) { background: var(--paper); box-shadow: 0 0 0 1px #d9c39b; }
+button:not(.primary, .plain, :disabled):hover { background: #f1dfba; }
 
 .coat-0 { --coat: #dd922f; }
 .coat-1 { --coat: #2f8a86; }
@@ -32,17 +36,6 @@
   padding-inline: 1.5rem;
 }
 
-.masthead {
-  display: flex;
-  align-items: center;
-  justify-content: space-between;
-  gap: 0.5rem;
-  height: 4.25rem;
-}
-
-h1 { font: 700 1.7rem/1 var(--font-heading); }
-h1 em { color: #a3541c; }
-
 main {
   --table-side: clamp(20rem, 100dvh - var(--field-height) - 5rem, 54vw);
   display: grid;
@@ -52,6 +45,7 @@ main {
 }
 
 .race-title { grid-area: title; }
+.race-title p { margin: 0 0 0.15rem; color: var(--faded-ink); font-weight: 600; }
 .race-title h2 { font: 700 clamp(1.6rem, 3vw, 2.4rem)/1.1 var(--font-heading); }
 
 .table {
@@ -70,8 +64,6 @@ main {
 
 @media (max-width: 720px) {
   .masthead, main { padding-inline: 0.75rem; }
-  .masthead { height: 3.75rem; }
-  h1 { font-size: 1.2rem; }
 
   main {
     grid-template: "title" "table" "telling" / minmax(0, 30rem);

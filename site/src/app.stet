@@ -1,16 +1,24 @@
 import ./game
+import ./rules/races { last_race }
 import ./views/board { Board }
 import ./views/field { Field }
+import ./views/masthead { Masthead }
 import ./views/stack { Stack }
 import ./views/telling { Telling }
 
 view Page() {
   <div class="page light" on.keydown.escape={game.drop_stroke()}>
-    <header class="masthead"><h1>"Two Identical " <em>"Hedgehogs"</em></h1></header>
+    <Masthead/>
     <main>
-      <hgroup class="race-title"><h2>{game.race.name}</h2></hgroup>
+      <hgroup class="race-title">
+        <p>"Race {game.race.number} of {last_race}"</p><h2>{game.race.name}</h2>
+      </hgroup>
       <div class="table">
-        if game.verdict is some(verdict) { <Stack verdict={verdict}/> } else { <Board/> }
+        if game.verdict is some(verdict) {
+          <Stack verdict={verdict}/>
+        } else {
+          <Board key={game.race.number}/>
+        }
       </div>
       <Telling/>
     </main>

@@ -1,9 +1,63 @@
-import test_tabs { css, open_tab }
+import test_tabs { css, wait }
+import ./player {
+  cut_and_wait, cut_below_second_row, cut_length, drag, mirror_cut, open_game, status,
+}
 
 with test_tabs
 
 test "the page opens on the first race's 32 cells" {
-  tab = open_tab("/")
+  tab = open_game("/")
   expect tab.is_visible("Sunday Morning")
   expect tab.attribute(css("#board .facets"), "d")?.bytes.count(byte => byte == 'Z') == 32
+}
+
+test "a win is remembered and leads to the next race, but a failure isn't" {
+  tab = open_game("/")
+  cut_and_wait(tab, cut_below_second_row)
+  expect not tab.is_visible("1 won") and not tab.is_visible("Next race")
+  for _ in 0..2 {
+    tab.click("Cut again")
+    cut_and_wait(tab, mirror_cut)
+  }
+
+  tab.click("Next race")
+  expect tab.is_visible("Race 2 of 74") and tab.address() == "/?race=2"
+  expect cut_length(tab) == 0 and tab.is_disabled("Undo")
+  tab.visit("/")
+  expect tab.is_visible("Race 2 of 74") and tab.is_visible("1 won")
+}
+
+test "a cut that wasn't planned wins too" {
+  tab = open_game("/?race=2")
+  cut_and_wait(tab, [(-1, 0), (-1, 1), (0, 1), (0, 2), (1, 2), (1, 3)])
+  expect status(tab)[0] == "The hare is fooled!" and status(tab).size == 2
+  tab.click("Cut again")
+  cut_and_wait(tab, [(0, -1), (0, 4)])
+  expect status(tab)[0] == "The hare is fooled!"
+  expect status(tab)[2] == "Even the hedgehogs hadn’t thought of that cut."
+}
+
+test "leaving while a piece is in the air keeps the win, and doesn't disturb the next race" {
+  tab = open_game("/")
+  drag(tab, mirror_cut)
+  tab.click("Races")
+  tab.click("Race 8")
+  wait(3s)
+  expect tab.texts(css(".tally li")) == ["42 cells, so 14 each"]
+  expect status(tab)[0].starts_with("There are three") and tab.is_visible("1 won")
+}
+
+test "wins in two tabs are both kept" {
+  (first, second) = (open_game("/"), open_game("/?race=2"))
+  drag(first, mirror_cut)
+  drag(second, [(0, -1), (0, 4)])
+  first.reload()
+  expect first.is_visible("2 won")
+}
+
+test "an address that names no race, or a damaged save, opens the first" {
+  tab = open_game("/?race={each("0", "75", "hare")}")
+  tab.store(:local, "wins", `{"races": [900]}`)
+  tab.reload()
+  expect tab.is_visible("Race 1 of 74")
 }

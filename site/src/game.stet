@@ -1,15 +1,17 @@
 // The race that's being played, and every change that the player can make to it.
+import router
 import extra/undo
 import ./playback
+import ./progress
 import ./rules/grid { Corner, Edge }
-import ./rules/races { Race }
+import ./rules/races { Race, RaceNumber }
 import ./rules/sheet { Sheet }
 import ./rules/stroke { Stroke }
 import ./rules/verdict { judge }
 
 const flight_time = 1800ms
 
-pub var race = Race(1)
+pub var race = Race(race_in_address() else progress.race_to_resume())
 
 // The cut without the stroke that's being drawn, which may yet be dropped.
 var kept = Sheet(@race)
@@ -22,6 +24,15 @@ pub live can_undo = @history.can_undo()
 
 pub live verdict = if @kept.is_finished() { some(judge(@kept.pieces)) } else { none }
 pub live shown_verdict = if playback.has_landed { @verdict } else { none }
+
+fn race_in_address() -> RaceNumber? { RaceNumber.of(try router.query("race")?.to_int()) }
+
+pub fn open(number: RaceNumber) {
+  if number == @race.number { return }
+  @race = Race(number)
+  start_again()
+  router.replace("?race={number}")
+}
 
 pub fn start_stroke(corner: Corner) { @stroke = Stroke(@kept, corner) }
 
@@ -59,5 +70,6 @@ fn keep(take changed: Sheet) {
   drop_stroke()
   if changed.cut == @kept.cut { return }
   @history.record(replace(edit @kept, changed))
+  if @verdict?.is_win() == true { progress.record_win(@race.number) }
   if @kept.is_finished() { lay_over() }
 }

@@ -1,9 +1,16 @@
 // What the page tests do to a tab, and how they read its drawings. The sums here are kept apart
 // from the page's own geometry, so that they can disagree with it.
-import test_tabs { BrowserTab, becomes_true, css }
+import test_tabs { BrowserTab, becomes_true, css, open_tab }
 
 // A corner's q and r.
 pub type Dot = (Int, Int)
+
+// Every frame has to be drawn, so a low rate keeps the tests quick.
+pub fn open_game(address: Str) -> BrowserTab {
+  tab = open_tab(address)
+  tab.set_frame_rate(4)
+  tab
+}
 
 pub fn board() -> Text { css("#board") }
 
@@ -41,6 +48,10 @@ pub fn drag(tab: BrowserTab, dots: [Dot]) {
 // The first outline has rows of 2, 6, 8, 8, 6 and 2 cells, and its halves are mirror images.
 pub const mirror_cut: List<Dot> = [(-2, 1), (2, 1)]
 pub const cut_below_second_row: List<Dot> = [(-1, 0), (2, 0)]
+
+// The eighth outline has three hedgehogs in a row, and these are the lines between them.
+pub const first_triplet_cut: List<Dot> = [(2, 0), (1, 0), (1, 1), (-1, 3)]
+pub const second_triplet_cut: List<Dot> = [(3, 1), (2, 1), (2, 2), (0, 4)]
 
 pub fn cut_and_wait(tab: BrowserTab, dots: [Dot]) {
   drag(tab, dots)

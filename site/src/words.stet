@@ -1,6 +1,7 @@
 // What the page says about a race and a verdict.
+import ./rules/grid { Edge }
 import ./rules/motion { Pose }
-import ./rules/races { Race }
+import ./rules/races { Race, last_race, races_in_tale }
 import ./rules/verdict { Verdict }
 
 // These name the classes coat-0 to coat-2.
@@ -26,6 +27,21 @@ pub fn explanation(verdict: Verdict) -> Text {
   }
 
   "The closest fit has {moves.join(" and ")}. Each red spot marks a cell that’s left over."
+}
+
+pub fn remarks_on_win(race: Race, cut: [Edge]) -> List<Text> {
+  var remarks = List<Text>()
+  if not race.is_as_planned(cut) {
+    remarks.push("Even the hedgehogs hadn’t thought of that cut.")
+  }
+
+  if race.number == races_in_tale {
+    remarks.push("That wins the gold piece and the brandy. But the hare wants a rematch…")
+  } else if race.number == last_race {
+    remarks.push("That was his last run. No hare has raced a Buxtehude hedgehog since. The end.")
+  }
+
+  remarks
 }
 
 pub fn moved(pose: Pose) -> Str {

@@ -1,6 +1,6 @@
 // The rounds of the game. A race's number settles its outline, so everyone gets the same one.
 import random
-import ./grid { Cell }
+import ./grid { Cell, Edge }
 import ./litter { Kinship, Litter, breed }
 
 // In the Grimms' tale, the hare runs 73 times and drops on the 74th.
@@ -59,3 +59,5 @@ pub fn Race.new(number: RaceNumber) -> Race {
 }
 
 pub fn Race.hedgehogs(self) -> Size { @plan.motions.size }
+
+pub fn Race.is_as_planned(self, cut: [Edge]) -> Bool { @plan.seam().all(edge => cut.has(edge)) }

@@ -1,5 +1,7 @@
-import test_tabs { BrowserTab, css, open_tab, wait }
-import ../player { cut_and_wait, cut_below_second_row, cut_length, drag, drawn, mirror_cut, status }
+import test_tabs { BrowserTab, css, wait }
+import ../player {
+  cut_and_wait, cut_below_second_row, cut_length, drag, drawn, mirror_cut, open_game, status,
+}
 
 with test_tabs
 
@@ -17,11 +19,11 @@ fn layer(tab: BrowserTab, i: Int) -> Set<(Int, Int)> { places(tab, ".layer .coat
 fn reds(tab: BrowserTab, i: Int) -> Set<(Int, Int)> { places(tab, ".leftovers .coat-{i}", "path") }
 
 test "a valid cut wins, once one piece has settled on the other" {
-  tab = open_tab("/")
+  tab = open_game("/")
   expect tab.texts(css(".tally li")) == ["32 cells, so 16 each"]
   drag(tab, mirror_cut)
   expect status(tab) == ["The hare tries every turn and flip…"]
-  wait(2s)
+  wait(3s)
   expect status(tab)
     == ["The hare is fooled!", "They match cell for cell, with the teal piece flipped over."]
   expect tab.texts(css(".tally li")) == ["16 gold", "16 teal"]
@@ -30,7 +32,7 @@ test "a valid cut wins, once one piece has settled on the other" {
 }
 
 test "a failed cut is shown in its best fit, and just the cells that stick out are red" {
-  tab = open_tab("/")
+  tab = open_game("/")
   cut_and_wait(tab, cut_below_second_row)
   expect status(tab)[0] == "The hare notices 16 cells."
   expect tab.texts(css(".tally li")) == ["8 gold", "24 teal"]
@@ -40,7 +42,7 @@ test "a failed cut is shown in its best fit, and just the cells that stick out a
 }
 
 test "the slider takes the pieces apart, and Replay puts them back" {
-  tab = open_tab("/")
+  tab = open_game("/")
   cut_and_wait(tab, mirror_cut)
   tab.click("Replay")
   wait(1s)
@@ -49,19 +51,43 @@ test "the slider takes the pieces apart, and Replay puts them back" {
   wait(1s)
   expect not layer(tab, 1).has_any(layer(tab, 0))
   tab.click("Replay")
-  wait(2s)
+  wait(3s)
   expect layer(tab, 1) == layer(tab, 0)
 }
 
 test "after a failure, Undo takes back the last stroke and Cut again takes back all" {
-  tab = open_tab("/")
+  tab = open_game("/")
   drag(tab, [(-2, 1), (0, 1)])
   cut_and_wait(tab, [(0, 1), (0, 3)])
   tab.click("Undo")
   expect cut_length(tab) == 2
   drag(tab, [(0, 1), (0, 3)])
   expect status(tab) == ["The hare tries every turn and flip…"]
-  wait(2s)
+  wait(3s)
   tab.click("Cut again")
   expect cut_length(tab) == 0 and tab.is_disabled("Undo")
+}
+
+test "triplets aren't judged until there are three pieces" {
+  tab = open_game("/?race=8")
+  drag(tab, player.first_triplet_cut)
+  expect tab.texts(css(".tally li")) == ["14 gold", "28 teal"] and tab.count(css(".layer")) == 0
+  cut_and_wait(tab, player.second_triplet_cut)
+  expect status(tab)[1]
+    == "They match cell for cell, with the teal piece slid across and the plum piece slid across."
+  expect layer(tab, 0).size == 14
+    and layer(tab, 1) == layer(tab, 0)
+    and layer(tab, 2) == layer(tab, 0)
+}
+
+test "a triplet's cell is left over unless both of the others have it" {
+  tab = open_game("/?race=8")
+  drag(tab, player.first_triplet_cut)
+
+  // Cutting one corner off the true line moves a cell from one hedgehog to another.
+  cut_and_wait(tab, [(3, 1), (2, 2), (0, 4)])
+  expect tab.texts(css(".tally li")) == ["14 gold", "15 teal", "13 plum"]
+  expect status(tab)[0] == "The hare notices 3 cells." and tab.count(css(".spot")) == 3
+  shared = layer(tab, 0).intersection(layer(tab, 1)).intersection(layer(tab, 2))
+  for i in 0..3 { expect reds(tab, i) == layer(tab, i).difference(shared) }
 }

@@ -3,6 +3,7 @@
 .status-text { font: 1.2rem/1.35 var(--font-heading); }
 h3 { margin-bottom: 0.2rem; color: var(--alarm); font: 700 1.5rem/1.2 var(--font-heading); }
 h3.won { color: var(--primary-text); }
+.remark { margin-top: 0.5rem; color: #8f4715; font-style: italic; }
 
 .advice { max-width: 27rem; color: var(--faded-ink); }
 

@@ -2,6 +2,7 @@
 import icons { Icon }
 import ../game
 import ../playback
+import ../rules/races { RaceNumber }
 import ../rules/verdict { Verdict }
 import ../words
 
@@ -11,6 +12,11 @@ pub view Telling() {
       if game.shown_verdict is some(verdict) {
         <h3 class.won={verdict.is_win()}>{words.headline(verdict)}</h3>
         <p>{words.explanation(verdict)}</p>
+        if verdict.is_win() {
+          for remark in words.remarks_on_win(game.race, game.sheet.cut) {
+            <p class="remark">{remark}</p>
+          }
+        }
       } else if game.verdict is not none {
         <p>"The hare tries every turn and flip…"</p>
       } else {
@@ -55,10 +61,19 @@ view WhileCutting() {
 
 view AfterVerdict(verdict: Verdict) {
   <div class="row">
-    <button class="primary" autofocus on.click={game.start_again()}>
-      <Icon name={icons.scissors}/>"Cut again"
-    </button>
-    <button on.click={game.take_back()}><Icon name={icons.undo_2}/>"Undo"</button>
+    if verdict.is_win() {
+      if RaceNumber.of(game.race.number + 1) is some(next) {
+        <button class="primary" autofocus on.click={game.open(next)}>
+          "Next race" <Icon name={icons.arrow_right}/>
+        </button>
+      }
+      <button on.click={game.start_again()}><Icon name={icons.scissors}/>"Cut again"</button>
+    } else {
+      <button class="primary" autofocus on.click={game.start_again()}>
+        <Icon name={icons.scissors}/>"Cut again"
+      </button>
+      <button on.click={game.take_back()}><Icon name={icons.undo_2}/>"Undo"</button>
+    }
   </div>
   <div class="replay">
     <button class="ghost" on.click={game.lay_over()}><Icon name={icons.play}/>"Replay"</button>

@@ -1,0 +1,61 @@
+// The list of races. None is locked, so that being stuck on one doesn't end the game.
+import icons { Icon }
+import ../game
+import ../geometry/paths
+import ../geometry/plane { Frame }
+import ../progress
+import ../rules/pieces { split }
+import ../rules/races { Race, RaceNumber, last_race, races_in_tale }
+
+pub view Picker(on.pick: RaceNumber) {
+  <div class="tale">
+    for number in 1..=races_in_tale {
+      <RaceButton number={number} on.click={on.pick(number)}>
+        <Thumbnail race={Race(number)}/>
+      </RaceButton>
+    }
+  </div>
+  <p class="muted">
+    "The hare never knows when to stop, so there are rematches. Every third has triplets."
+  </p>
+  <div class="rematches">
+    for number in races_in_tale + 1..=last_race {
+      <RaceButton number={number} on.click={on.pick(number)}>"{number}"</RaceButton>
+    }
+  </div>
+}
+
+view RaceButton(number: RaceNumber, children: view(), ...button) {
+  live is_won = progress.won.has(number)
+
+  <button
+    class="plain race"
+    class.won={@is_won}
+    aria-label="Race {number}{if @is_won { ", won" } else { "" }}"
+    aria-current={if number == game.race.number { "true" }}
+    ...
+  >
+    children()
+    if @is_won { <span class="prize"><Icon name={icons.check}/></span> }
+  </button>
+}
+
+// The cut is only shown once the race has been won.
+view Thumbnail(race: Race) {
+  live is_won = progress.won.has(race.number)
+
+  <svg
+    class="thumbnail"
+    viewBox={Frame.around(race.shape, margin: 10.0).view_box()}
+    aria-hidden="true"
+  >
+    if @is_won {
+      for i, piece in split(race.shape, race.plan.seam()) key i {
+        <path class="coat-{i}" d={paths.area(piece.cells)}/>
+      }
+    } else {
+      <path d={paths.area(race.shape)}/>
+    }
+  </svg>
+  "{race.number}. {race.name}"
+}
