@@ -4,6 +4,7 @@ import extra/undo
 import ./playback
 import ./progress
 import ./rules/grid { Corner, Edge }
+import ./rules/hints { Hint }
 import ./rules/races { Race, RaceNumber }
 import ./rules/sheet { Sheet }
 import ./rules/stroke { Stroke }
@@ -12,6 +13,8 @@ import ./rules/verdict { judge }
 const flight_time = 1800ms
 
 pub var race = Race(race_in_address() else progress.race_to_resume())
+pub var hint = Hint.nothing
+pub var last_try: List<Edge> = []
 
 // The cut without the stroke that's being drawn, which may yet be dropped.
 var kept = Sheet(@race)
@@ -31,6 +34,8 @@ pub fn open(number: RaceNumber) {
   if number == @race.number { return }
   @race = Race(number)
   start_again()
+  @hint = :nothing
+  @last_try = []
   router.replace("?race={number}")
 }
 
@@ -59,10 +64,13 @@ pub fn take_back() {
 
 pub fn start_again() {
   drop_stroke()
+  @last_try = @kept.cut
   @kept = Sheet(@race)
   @history.clear()
   playback.reset()
 }
+
+pub fn give_hint() { @hint = @hint.next() }
 
 pub fn lay_over() { playback.play(flight_time * (@race.hedgehogs() - 1)) }
 

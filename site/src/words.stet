@@ -12,6 +12,12 @@ pub fn task_for(race: Race) -> Text {
   "There are {count} hedgehogs curled up here. Cut them apart, into {count} pieces of exactly the same shape."
 }
 
+pub fn kinship_hint(race: Race) -> Text {
+  second = moved(race.plan.motions[1].pose)
+  third = race.plan.motions.get(2) else return "One hedgehog is the other, {second}."
+  "Compared with one of them, another is {second} and the third is {moved(third.pose)}."
+}
+
 pub fn headline(verdict: Verdict) -> Text {
   if verdict.is_win() { return "The hare is fooled!" }
   "The hare notices {verdict.mismatches.with_noun("cell", "cells")}."

@@ -2,8 +2,8 @@
 import ../game
 import ../geometry/paths
 import ../geometry/plane { Frame, Point, nearest_corner, nearest_edge, point_of }
-import ../rules/grid { Corner, corners_of }
-import ./facets { Facets }
+import ../rules/grid { Corner }
+import ./outline { Outline }
 
 // A drag has to come this close to a corner, so that it doesn't catch on those that it passes.
 const snap_distance = 40.0
@@ -78,17 +78,4 @@ pub view Board() {
       <circle class="knife" cx={point_of(corner).x} cy={point_of(corner).y} r="14"/>
     }
   </svg>
-}
-
-view Outline() {
-  <path class="bristles" d={paths.bristles(game.race.shape)}/>
-  for i, piece in game.sheet.pieces key i {
-    <g class="piece coat-{i}" class.whole={game.sheet.pieces.size == 1}>
-      <Facets cells={piece.cells}/>
-    </g>
-  }
-  <path class="dot-rims" d={paths.dots(corners_of(game.race.shape))}/>
-  <path class="cut-rim" d={paths.lines(game.sheet.cut)}/>
-  <path class="dots" d={paths.dots(corners_of(game.race.shape))}/>
-  <path class="cut" d={paths.lines(game.sheet.cut)}/>
 }

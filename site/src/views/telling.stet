@@ -21,6 +21,7 @@ pub view Telling() {
         <p>"The hare tries every turn and flip…"</p>
       } else {
         <p>{words.task_for(game.race)}</p>
+        if game.hint != :nothing { <p class="remark">{words.kinship_hint(game.race)}</p> }
       }
     </div>
     <Tally/>
@@ -52,6 +53,9 @@ view WhileCutting() {
     </button>
     <button disabled={game.sheet.cut.is_empty()} on.click={game.clear()}>
       <Icon name={icons.eraser}/>"Clear"
+    </button>
+    <button disabled={game.hint == :whole_cut} on.click={game.give_hint()}>
+      <Icon name={icons.lightbulb}/>{game.hint.offer}
     </button>
   </div>
   <p class="advice">

@@ -1,0 +1,38 @@
+// The silhouette, with the hints and the cut that are on it.
+import ../game
+import ../geometry/anatomy { Anatomy }
+import ../geometry/flight
+import ../geometry/paths
+import ../rules/grid { corners_of }
+import ../rules/motion { Motion }
+import ./facets { Facets }
+
+pub view Outline() {
+  live dots = paths.dots(corners_of(game.race.shape))
+
+  <path class="bristles" d={paths.bristles(game.race.shape)}/>
+  for i, piece in game.sheet.pieces key i {
+    <g class="piece coat-{i}" class.whole={game.sheet.pieces.size == 1}>
+      <Facets cells={piece.cells}/>
+    </g>
+  }
+  if game.hint.shows_noses() { <Noses/> }
+  <path class="last-try" d={paths.lines(game.last_try)}/>
+  <path class="hinted" d={paths.lines(game.hint.edges(game.race))}/>
+  <path class="dot-rims" d={@dots}/>
+  <path class="cut-rim" d={paths.lines(game.sheet.cut)}/>
+  <path class="dots" d={@dots}/>
+  <path class="cut" d={paths.lines(game.sheet.cut)}/>
+}
+
+view Noses() {
+  body = Anatomy(game.race.plan.body, Motion {})
+
+  for i, motion in game.race.plan.motions key i {
+    <g class="peeking" transform={flight.in_flight(body.cells, motion, 1.0).svg()}>
+      <path class="face" d={paths.area(body.face)}/>
+      <circle cx={body.nose.x} cy={body.nose.y} r="15"/>
+      <circle cx={body.eye.x} cy={body.eye.y} r="11"/>
+    </g>
+  }
+}
