@@ -1,3 +1,4 @@
+import ./commands
 import ./game
 import ./rules/races { last_race }
 import ./views/board { Board }
@@ -7,7 +8,7 @@ import ./views/stack { Stack }
 import ./views/telling { Telling }
 
 view Page() {
-  <div class="page light" on.keydown.escape={game.drop_stroke()}>
+  <div class="page light" on.keydown={commands.hear(event)}>
     <Masthead/>
     <main>
       <hgroup class="race-title">

@@ -58,8 +58,8 @@ pub fn clear() { keep(Sheet(@race)) }
 
 pub fn take_back() {
   if @stroke is not none { return drop_stroke() }
+  if @kept.is_finished() { return_to_board() }
   @history.undo(edit @kept)
-  playback.reset()
 }
 
 pub fn start_again() {
@@ -67,7 +67,12 @@ pub fn start_again() {
   @last_try = @kept.cut
   @kept = Sheet(@race)
   @history.clear()
+  return_to_board()
+}
+
+fn return_to_board() {
   playback.reset()
+  Window.focus("board")
 }
 
 pub fn give_hint() { @hint = @hint.next() }

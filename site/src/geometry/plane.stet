@@ -63,6 +63,10 @@ pub fn Frame.around(cells: [Cell], margin: F64 = 65.0) -> Frame {
   Frame { middle: low.toward(high, 0.5), side: max(high.x - low.x, high.y - low.y) + 2.0 * margin }
 }
 
+pub fn Frame.has(self, point: Point) -> Bool {
+  max((point.x - @middle.x).abs(), (point.y - @middle.y).abs()) < @side / 2.0
+}
+
 pub fn Frame.toward(self, other: Frame, share: F64) -> Frame {
   Frame { middle: @middle.toward(other.middle, share), side: @side + (other.side - @side) * share }
 }

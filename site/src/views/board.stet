@@ -1,8 +1,9 @@
-// The outline, while it's being cut.
+// Turns the pointer and the keys into cuts.
 import ../game
 import ../geometry/paths
 import ../geometry/plane { Frame, Point, nearest_corner, nearest_edge, point_of }
-import ../rules/grid { Corner }
+import ../geometry/steering { cutting_key, steer }
+import ../rules/grid { Corner, Direction, corners_of }
 import ./outline { Outline }
 
 // A drag has to come this close to a corner, so that it doesn't catch on those that it passes.
@@ -11,12 +12,16 @@ const snap_distance = 40.0
 // A press that stays this close to where it began is a tap.
 const tap_distance = 22.0
 
+type Input = unknown | pointer | keyboard
+
 data Press { pointer: Int, start: Point, is_tap: Bool = true }
 
 pub view Board() {
   live frame = Frame.around(game.race.shape)
   var press: Press? = none
   var hovered: Corner? = none
+  var keyboard_knife = corners_of(game.race.shape)[0]
+  var input = Input.unknown
 
   fn point_under(event: PointerEvent) -> Point {
     @frame.point_at(event.x / max(event.width, 1.0), event.y / max(event.height, 1.0))
@@ -25,6 +30,7 @@ pub view Board() {
   fn put_down(event: PointerEvent) {
     is_second_finger = @press is some(press) and press.pointer != event.id
     if event.button != 0 or is_second_finger { return }
+    @input = :pointer
     @press = Press { pointer: event.id, start: point_under(event) }
     game.start_stroke(nearest_corner(point_under(event)))
   }
@@ -61,11 +67,23 @@ pub view Board() {
     game.drop_stroke()
   }
 
+  fn press_key(event: KeyEvent) {
+    if event.ctrl or event.meta or event.alt or @press is not none { return }
+    move = steer(@keyboard_knife, event.key, @frame) else return
+    event.prevent_default()
+    @input = :keyboard
+    if move.is_cut { game.toggle(@keyboard_knife.edge_to(move.to)) }
+    @keyboard_knife = move.to
+  }
+
   <svg
     id="board"
     viewBox={@frame.view_box()}
-    role="img"
-    aria-label="The outline"
+    class="by-{@input.name}"
+    tabindex="0"
+    role="application"
+    aria-label="The outline. The arrows move the knife, and W, E, A, D, Z and X cut."
+    on.keydown={press_key(event)}
     on.pointerdown={put_down(event)}
     on.pointermove={follow(event)}
     on.pointerup={lift(event)}
@@ -77,5 +95,18 @@ pub view Board() {
     if (game.stroke_tip else @hovered) is some(corner) {
       <circle class="knife" cx={point_of(corner).x} cy={point_of(corner).y} r="14"/>
     }
+    <KeyboardKnife corner={@keyboard_knife}/>
   </svg>
+}
+
+view KeyboardKnife(corner: Corner) {
+  <g class="keyboard-knife" transform="translate({point_of(corner).svg()})" aria-hidden="true">
+    <circle class="knife" r="14"/>
+    for direction in Direction.all {
+      <g transform="translate({point_of(corner.step(direction)).minus(point_of(corner)).times(0.42).svg()})">
+        <rect x="-11" y="-11" width="22" height="22" rx="5"/>
+        <text y="5">{cutting_key(direction)}</text>
+      </g>
+    }
+  </g>
 }

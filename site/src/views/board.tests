@@ -1,5 +1,5 @@
 // The first outline's mirror line runs from (-2, 1) to (2, 1).
-import test_tabs { BrowserTab, css, open_blank_tab, open_tab }
+import test_tabs { BrowserTab, css, open_blank_tab, open_tab, wait }
 import ../player { board, cut_length, drag, drag_and_hold, drawn, place, point_to }
 
 with test_tabs
@@ -72,4 +72,23 @@ test "a second finger is ignored, and a touch that's canceled cuts nothing" {
   tab.finger_down(board(), other.0, other.1)
   tab.finger_up()
   expect cut_length(tab) == 1
+}
+
+test "a race can be won, and the next begun, by the keys alone" {
+  tab = open_tab("/")
+  tab.focus(board())
+
+  // The knife starts at (-1, -1). The wrong cuts are mended by going back, and by Undo.
+  for key in ["down", "down", "d", "e", "z", "d", "x", "ctrl+z", "up", "left", "d"] {
+    tab.press(key)
+  }
+
+  expect cut_length(tab) == 3
+  tab.press("d")
+  wait(3s)
+  expect tab.is_focused("Next race")
+  tab.press("enter")
+  expect tab.is_visible("Race 2 of 74") and tab.is_focused(board())
+  tab.press("h")
+  expect tab.is_visible("One hedgehog is the other, turned halfway round.")
 }

@@ -3,10 +3,12 @@ import icons { Icon }
 import widgets/dialog { Dialog }
 import ../game
 import ../progress
+import ./help { Help }
 import ./picker { Picker }
 
 pub view Masthead() {
   var is_picking = false
+  var is_reading = false
 
   <header class="masthead">
     <h1>"Two Identical " <em>"Hedgehogs"</em></h1>
@@ -18,8 +20,14 @@ pub view Masthead() {
           <span class="badge success wide-only">"{progress.won.size} won"</span>
         }
       </button>
+      <button class="ghost" aria-label="How to play" on.click={@is_reading = true}>
+        <Icon name={icons.book_open}/><span class="wide-only">"How to play"</span>
+      </button>
     </div>
   </header>
+  if @is_reading {
+    <Leaflet title="The hare and the hedgehog" on.close={@is_reading = false}><Help/></Leaflet>
+  }
   if @is_picking {
     <Leaflet title="Choose a race" on.close={@is_picking = false}>
       <Picker

@@ -1,0 +1,22 @@
+// The shortcuts that work wherever the focus is.
+import widgets/shortcuts { Command }
+import ./game
+
+pub type Action = undo | hint | drop_stroke
+
+pub live all = [
+  Command { id: Action.undo, label: "Undo", keys: "mod+z" },
+  Command { id: Action.hint, label: "Get a hint", keys: "h" },
+  Command { id: Action.drop_stroke, label: "Cancel a drag", keys: "escape" },
+]
+
+var listener = shortcuts.Listener()
+
+pub fn hear(event: KeyEvent) {
+  chosen = @listener.press(event, @all) else return
+  match chosen {
+    :undo => game.take_back()
+    :hint => if game.verdict is none { game.give_hint() }
+    :drop_stroke => game.drop_stroke()
+  }
+}
