@@ -5,6 +5,7 @@ import ../playback
 import ../rules/races { RaceNumber }
 import ../rules/verdict { Verdict }
 import ../words
+import ./working { Working }
 
 pub view Telling() {
   <section class="telling">
@@ -90,4 +91,5 @@ view AfterVerdict(verdict: Verdict) {
       on.input={playback.scrub_to(value)}
     />
   </div>
+  if verdict.layers is [bottom, top] { <Working bottom={bottom} top={top}/> }
 }

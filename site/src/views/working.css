@@ -1,0 +1,26 @@
+.working { max-width: 27rem; margin: 0; }
+figcaption { margin: 0 0 0.4rem; color: var(--faded-ink); }
+
+ol {
+  display: grid;
+  grid-template-columns: repeat(6, 1fr);
+  gap: 0.3rem;
+  margin: 0;
+  padding: 0;
+  list-style: none;
+}
+
+li {
+  margin: 0;
+  padding: 0.35rem 0.6rem 0;
+  border-radius: 10px;
+  background: #fffaf099;
+  font-size: 0.85rem;
+  text-align: center;
+  animation: appear 0.3s backwards;
+}
+
+li.best { background: var(--paper); box-shadow: 0 0 0 2px var(--ink); font-weight: 700; }
+
+svg { display: block; width: 100%; }
+path { fill: var(--coat); }

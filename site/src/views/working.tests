@@ -1,0 +1,21 @@
+import test_tabs { css }
+import ../player { cut_and_wait, mirror_cut, open_game, status }
+
+with test_tabs
+
+test "mirror images only match by one flip, which is singled out" {
+  tab = open_game("/")
+  cut_and_wait(tab, mirror_cut)
+  counts = tab.texts(css(".working li"))
+  expect counts.size == 12 and counts.find("0") == 6 and counts.find_last("0") == 6
+  expect tab.texts(css(".working .best")) == ["0"]
+}
+
+test "pieces of the same size can fail, and the verdict is the least of the twelve counts" {
+  tab = open_game("/")
+  cut_and_wait(tab, [(-2, 1), (-1, 1), (0, 0), (0, 2), (1, 1), (2, 1)])
+  expect tab.texts(css(".tally li")) == ["16 gold", "16 teal"]
+  least = tab.texts(css(".working li")).filter_map(count => count.to_int()).min() else 0
+  expect least > 0 and status(tab)[0] == "The hare notices {least} cells."
+  expect tab.texts(css(".working .best")) == ["{least}"]
+}
