@@ -3,6 +3,7 @@ import ./rules/grid { Edge }
 import ./rules/motion { Pose }
 import ./rules/races { Race, last_race, races_in_tale }
 import ./rules/verdict { Verdict }
+import ./story
 
 // These name the classes coat-0 to coat-2.
 pub const coats: [Str; 3] = ["gold", "teal", "plum"]
@@ -60,23 +61,8 @@ pub fn moved(pose: Pose) -> Str {
   }
 }
 
-const boasts: [Str; 12] = [
-  "Race me? On those legs?",
-  "Impossible! Run it again.",
-  "A gold piece says I win.",
-  "I tripped on a turnip.",
-  "How is he always there?",
-  "Once more, I say!",
-  "Now I’ll really run.",
-  "I shall watch the middle, too.",
-  "I’m seeing him everywhere.",
-  "I’m not… even… tired.",
-  "Double or nothing!",
-  "My ears are drooping.",
-]
-
 pub fn hare_says(race: Race, verdict: Verdict?) -> Text {
-  seen = verdict else return boasts[(race.number - 1) % boasts.size]
+  seen = verdict else return story.chapter(race.number).boast
   sizes = seen.layers.map(layer => layer.cells.size)
   if sizes.min() == sizes.max() { return "Same size, but I know those bristles!" }
   "Ha! The {coats[sizes.find_max_by(size => size) else 0]} one is fatter."

@@ -7,6 +7,17 @@ h3.won { color: var(--primary-text); }
 
 .advice { max-width: 27rem; color: var(--faded-ink); }
 
+.story {
+  max-width: 27rem;
+  margin-top: 0.75rem;
+  padding-top: 1.25rem;
+  border-top: 1px solid #d9c39b;
+  color: var(--faded-ink);
+  font: italic 1.2rem/1.45 var(--font-heading);
+}
+
+.story::first-letter { color: #a3541c; font-size: 1.7em; font-weight: 700; line-height: 1; }
+
 .tally { display: flex; gap: 1rem; margin: 0; padding: 0; list-style: none; font-weight: 600; }
 .tally li { display: flex; align-items: center; gap: 0.4rem; margin: 0; }
 .tally .whole { --coat: var(--bark); }

@@ -4,6 +4,7 @@ import ../game
 import ../playback
 import ../rules/races { RaceNumber }
 import ../rules/verdict { Verdict }
+import ../story
 import ../words
 import ./working { Working }
 
@@ -62,6 +63,7 @@ view WhileCutting() {
   <p class="advice">
     "Drag from dot to dot, all the way across. Drag back to mend the cut, or tap one line to cut or mend it."
   </p>
+  <p class="story">{story.chapter(game.race.number).lines}</p>
 }
 
 view AfterVerdict(verdict: Verdict) {
