@@ -61,3 +61,15 @@ test "an address that names no race, or a damaged save, opens the first" {
   tab.reload()
   expect tab.is_visible("Race 1 of 74")
 }
+
+test "on a phone, the outline, the field and the buttons all fit on the screen" {
+  tab = open_game("/")
+  tab.resize(360, 740)
+  expect not tab.overflows_horizontally(css("html"))
+  cut_and_wait(tab, mirror_cut)
+  expect not tab.overflows_horizontally(css("html"))
+  for target in [css(".field"), css("#stack"), css("button.primary")] {
+    box = tab.bounding_box(target)
+    expect box.y >= 0.0 and box.y + box.height <= 740.0
+  }
+}

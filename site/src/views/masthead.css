@@ -7,8 +7,12 @@
 
 .masthead .row { flex-wrap: nowrap; gap: 0; }
 
-h1 { font: 700 clamp(1.1rem, 4.6vw, 1.7rem)/1 var(--font-heading); }
+h1 { margin: 0; font: 700 clamp(1.1rem, 4.6vw, 1.7rem)/1 var(--font-heading); }
 h1 em { color: #a3541c; }
 
 .leaflet { width: min(50rem, 100vw - 1.5rem); max-width: none; background: var(--paper); color: var(--ink); }
 h2 { font: 700 1.5rem/1.2 var(--font-heading); }
+
+@media (max-width: 720px) {
+  .masthead { height: 3.25rem; }
+}

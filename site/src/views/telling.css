@@ -33,3 +33,8 @@ h3.won { color: var(--primary-text); }
 .row button { min-height: 2.75rem; padding-inline: 1rem; }
 .replay { display: flex; align-items: center; gap: 0.5rem; max-width: 27rem; }
 .replay input { flex: 1; min-width: 0; }
+
+@media (max-width: 720px) {
+  .telling { gap: 0.7rem; }
+  .status-text, .story { font-size: 1.05rem; }
+}
