@@ -7,11 +7,14 @@ import ../progress
 import ../rules/pieces { split }
 import ../rules/races { Race, RaceNumber, last_race, races_in_tale }
 
+// These are grown when the page is built, since growing all of them takes a noticeable moment.
+const tale = List.filled_by(races_in_tale, i => Race(i + 1))
+
 pub view Picker(on.pick: RaceNumber) {
   <div class="tale">
-    for number in 1..=races_in_tale {
-      <RaceButton number={number} on.click={on.pick(number)}>
-        <Thumbnail race={Race(number)}/>
+    for race in tale key race.number {
+      <RaceButton number={race.number} on.click={on.pick(race.number)}>
+        <Thumbnail race={race}/>
       </RaceButton>
     }
   </div>
