@@ -23,6 +23,13 @@ pub fn Verdict.is_win(self) -> Bool { @mismatches == 0 }
 
 // The judge is only given the pieces, so it can't favor the cut that was planned.
 pub fn judge(pieces: [Piece]) -> Verdict {
+  // No valid cut ever loses, and no other cut ever wins.
+  claim result.is_win() == every i in 1..pieces.size { are_identical(pieces[0], pieces[i]) }
+  claim if pieces.size == 2 { is_closest_for_twins(result, pieces[0], pieces[1]) }
+  claim if pieces.size == 3 {
+    is_closest_for_triplets(result, pieces[0], pieces[1], pieces[2])
+  }
+
   match pieces {
     [a, b] => judge_twins(a, b)
     [a, b, c] => judge_triplets(a, b, c)
@@ -31,11 +38,7 @@ pub fn judge(pieces: [Piece]) -> Verdict {
 }
 
 fn judge_twins(a: Piece, b: Piece) -> Verdict {
-  claim result.layers.size == 2
-  claim result.mismatches == twin_mismatches(a, b, result.layers[1].motion)
-  claim every motion: Motion { result.mismatches <= twin_mismatches(a, b, motion) }
-
-  // No valid cut ever loses, and no other cut ever wins.
+  claim is_closest_for_twins(result, a, b)
   claim result.is_win() == are_identical(a, b)
 
   fit = best_fit(a.cells, b.cells)
@@ -45,16 +48,7 @@ fn judge_twins(a: Piece, b: Piece) -> Verdict {
 }
 
 fn judge_triplets(a: Piece, b: Piece, c: Piece) -> Verdict {
-  claim result.layers.size == 3
-  claim result.mismatches
-    == triplet_mismatches(a, b, result.layers[1].motion, c, result.layers[2].motion)
-  claim every for_b: Motion {
-    every for_c: Motion {
-      result.mismatches <= triplet_mismatches(a, b, for_b, c, for_c)
-    }
-  }
-
-  // No valid cut ever loses, and no other cut ever wins.
+  claim is_closest_for_triplets(result, a, b, c)
   claim result.is_win() == (are_identical(a, b) and are_identical(a, c))
 
   fit = best_double_fit(a.cells, b.cells, c.cells)
@@ -66,8 +60,7 @@ fn judge_triplets(a: Piece, b: Piece, c: Piece) -> Verdict {
 }
 
 fn layer(piece: Piece, motion: Motion, matched: [Cell]) -> Layer {
-  claim result.cells == piece.cells and result.motion == motion
-  claim result.leftovers == strays(piece.cells, motion, matched)
+  claim result.motion == motion and shows(result, piece, matched)
 
   var leftovers = List<Cell>()
   for at, cell in piece.cells {
@@ -96,6 +89,35 @@ spec fn lands_in(motion: Motion, cell: Cell, places: [Cell]) -> Bool {
 // The cells that the motion doesn't carry onto a matched place.
 spec fn strays(cells: [Cell], motion: Motion, matched: [Cell]) -> [Cell] {
   cells.filter(cell => not lands_in(motion, cell, matched))
+}
+
+// Whether the layer is this piece, and its leftovers are just the cells that aren't matched.
+spec fn shows(layer: Layer, piece: Piece, matched: [Cell]) -> Bool {
+  layer.cells == piece.cells and layer.leftovers == strays(piece.cells, layer.motion, matched)
+}
+
+// Whether the verdict marks the right cells, and no slide, turn or flip would leave fewer.
+spec fn is_closest_for_twins(verdict: Verdict, a: Piece, b: Piece) -> Bool {
+  [bottom, top] = verdict.layers else return false
+  matched = under(a.cells, b.cells, top.motion)
+  bottom.motion == stay
+    and shows(bottom, a, matched)
+    and shows(top, b, matched)
+    and every motion: Motion { verdict.mismatches <= twin_mismatches(a, b, motion) }
+}
+
+spec fn is_closest_for_triplets(verdict: Verdict, a: Piece, b: Piece, c: Piece) -> Bool {
+  [bottom, middle, top] = verdict.layers else return false
+  matched = under(under(a.cells, b.cells, middle.motion), c.cells, top.motion)
+  bottom.motion == stay
+    and shows(bottom, a, matched)
+    and shows(middle, b, matched)
+    and shows(top, c, matched)
+    and every for_b: Motion {
+      every for_c: Motion {
+        verdict.mismatches <= triplet_mismatches(a, b, for_b, c, for_c)
+      }
+    }
 }
 
 spec fn twin_mismatches(a: Piece, b: Piece, motion: Motion) -> Int {
