@@ -73,3 +73,42 @@ test "on a phone, the outline, the field and the buttons all fit on the screen" 
     expect box.y >= 0.0 and box.y + box.height <= 740.0
   }
 }
+
+test "following the last hint wins the tale's last race, and the last rematch" {
+  (number, ending) = each((12, "wants a rematch…"), (74, "The end."))
+  set_time_limit(120s)
+  tab = open_game("/?race={number}")
+  for _ in 0..4 { tab.press("h") }
+  for line in player.drawn(tab, ".hinted").chunks(4) {
+    tab.point_at(player.board(), (line[0] + line[2]) / 2.0, (line[1] + line[3]) / 2.0)
+    tab.pointer_down()
+    tab.pointer_up()
+  }
+
+  wait(5s)
+  expect status(tab).size == 3 and status(tab)[2].ends_with(ending)
+  expect tab.is_visible("Next race") == (number == 12)
+}
+
+test "with reduced motion, the verdict comes without the flight" {
+  tab = open_game("/")
+  tab.set_reduced_motion(true)
+  drag(tab, mirror_cut)
+  wait(500ms)
+  expect status(tab)[0] == "The hare is fooled!"
+}
+
+test "Undo while a piece is in the air calls the verdict off" {
+  tab = open_game("/")
+  drag(tab, cut_below_second_row)
+  tab.press("ctrl+z")
+  wait(3s)
+  expect cut_length(tab) == 0
+  drag(tab, mirror_cut)
+  expect status(tab) == ["The hare tries every turn and flip…"]
+}
+
+test "random use doesn't break the page" {
+  set_time_limit(120s)
+  open_game("/?race={each(1, 9)}").run_random_steps(60)
+}
