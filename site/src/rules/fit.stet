@@ -39,7 +39,6 @@ pub fn best_double_fit(target: [Cell], first: [Cell], second: [Cell]) -> DoubleF
   start = lay(target, first, Motion {})
   var best = add_best_fit(start, second)
   for at, first_fit in first_fits {
-    invariant best.covered == under(under(target, first, best.first), second, best.second)
     invariant every seen in first_fits[..at] {
       every b: Motion { under(seen.covered, second, b).size <= best.covered.size }
     }
@@ -91,13 +90,7 @@ fn touching_slides(target: [Cell], piece: [Cell], pose: Pose) -> Set<Motion> {
   }
 
   var motions = Set<Motion>()
-  for at, onto in target {
-    invariant every motion: Motion {
-      if motion.pose == pose and meets(target[..at], piece, motion) { motions.has(motion) }
-    }
-
-    motions.extend(slides_onto(onto, piece, pose))
-  }
+  for onto in target { motions.extend(slides_onto(onto, piece, pose)) }
 
   motions
 }
@@ -119,6 +112,5 @@ fn lay(target: [Cell], piece: [Cell], motion: Motion) -> Fit {
 
   moved = piece.map(cell => motion.move(cell))
   prove every cell in target { moved.has(cell) == covers(piece, motion, cell) }
-  proof filter_same(target, cell => moved.has(cell), cell => covers(piece, motion, cell))
   Fit { motion, covered: target.filter(cell => moved.has(cell)) }
 }

@@ -86,7 +86,6 @@ fn piece_around(start: Cell, shape: [Cell], cut: [Edge]) -> Piece {
   var cells: List<Cell> = [start], visited = 0
   while visited < cells.size {
     invariant visited <= cells.size and is_closed(cells, visited, shape, cut)
-    invariant cells.size > 0 and cells[0] == start and holds_together(cells, cut)
 
     cell = copy cells[visited]
     neighbors = joined_neighbors(cell, cut)

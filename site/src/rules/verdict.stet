@@ -3,7 +3,7 @@
 // A cell is matched if every other piece has a cell in the same place, and is left over otherwise.
 import ./fit { best_double_fit, best_fit, covers, under }
 import ./grid { Cell }
-import ./motion { Motion, lands, lands_one_to_one }
+import ./motion { Motion, lands }
 import ./pieces { Piece }
 
 part proofs/verdict

@@ -54,13 +54,6 @@ proof fn count_strays(cells: [Cell], motion: Motion, matched: [Cell]) {
   others = matched[..matched.size - 1]
   count_strays(cells, motion, others)
   at = cells.find_where(cell => lands(motion, cell, last)) else return
-  prove every cell in cells {
-    every place in matched {
-      if lands(motion, cell, place) { (cell == cells[at]) == (place == last) }
-    }
-  } by {
-    lands_one_to_one(motion, cell, place, cells[at], last)
-  }
 
   count_differs_at(
     cells,
