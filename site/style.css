@@ -62,16 +62,16 @@ main {
 
 @keyframes appear { from { opacity: 0; } }
 
-@media (max-width: 720px) {
+@media (max-width: 720px), (max-aspect-ratio: 4 / 5) {
   /* The field moves to the top, where the race can be seen without scrolling. */
-  .page { --field-height: 96px; grid-template-rows: auto var(--field-height) 1fr; }
+  .page { --field-height: max(96px, 12dvh); grid-template-rows: auto var(--field-height) 1fr; }
 
   .masthead, main { padding-inline: 0.75rem; }
   .race-title { display: flex; flex-direction: row-reverse; align-items: baseline; justify-content: space-between; }
   .race-title h2 { font-size: 1.35rem; }
 
   main {
-    grid-template: "title" "table" "telling" / minmax(0, 30rem);
+    grid-template: "title" "table" "telling" / minmax(0, max(24rem, 56dvh));
     order: 1;
     padding-block: 0.75rem;
     align-self: start;

@@ -62,15 +62,16 @@ test "an address that names no race, or a damaged save, opens the first" {
   expect tab.is_visible("Race 1 of 74")
 }
 
-test "on a phone, the outline, the field and the buttons all fit on the screen" {
+test "the outline, the field and the buttons all fit on a phone, a tablet or a small laptop" {
+  (width, height) = each((360, 740), (780, 1100), (1366, 650))
   tab = open_game("/")
-  tab.resize(360, 740)
+  tab.resize(width, height)
   expect not tab.overflows_horizontally(css("html"))
   cut_and_wait(tab, mirror_cut)
   expect not tab.overflows_horizontally(css("html"))
   for target in [css(".field"), css("#stack"), css("button.primary")] {
     box = tab.bounding_box(target)
-    expect box.y >= 0.0 and box.y + box.height <= 740.0
+    expect box.y >= 0.0 and box.y + box.height <= F64(height)
   }
 }
 

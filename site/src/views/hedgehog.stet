@@ -1,6 +1,6 @@
 import ../geometry/anatomy { Anatomy }
 import ../geometry/paths
-import ../geometry/plane { center_of, point_of }
+import ../geometry/plane { Point, center_of, point_of }
 import ../rules/grid { corners_of }
 import ./facets { Facets }
 
@@ -32,8 +32,9 @@ pub view StandingHedgehog(body: Anatomy) {
     aria-hidden="true"
   >
     for side in [-1, 1] {
-      hip = centers.max_by(center => center.y - (center.x - 0.25 * reach * F64(side)).abs())
-        else continue
+      // Each leg hangs from a low cell on its own side, and they may have to share one.
+      low = centers.max_by(it => it.y - (it.x - 0.25 * reach * F64(side)).abs()) else continue
+      hip = low.plus(Point { x: 24.0 * F64(side), y: 0.0 })
       <path class="leg" d="M{hip.svg()}L{hip.x - 14.0} {ground - 36.0}l12 28h30"/>
     }
     <g transform={upright.svg()}><Hedgehog body={body}/></g>

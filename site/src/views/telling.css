@@ -34,7 +34,7 @@ h3.won { color: var(--primary-text); }
 .replay { display: flex; align-items: center; gap: 0.5rem; max-width: 27rem; }
 .replay input { flex: 1; min-width: 0; }
 
-@media (max-width: 720px) {
+@media (max-width: 720px), (max-height: 700px) {
   .telling { gap: 0.7rem; }
   .status-text, .story { font-size: 1.05rem; }
 }

@@ -24,3 +24,10 @@ li.best { background: var(--paper); box-shadow: 0 0 0 2px var(--ink); font-weigh
 
 svg { display: block; width: 100%; }
 path { fill: var(--coat); }
+
+/* In a short window, a second row would push the field off the screen. */
+@media (min-width: 1000px) and (max-height: 780px) {
+  .working { max-width: none; }
+  ol { grid-template-columns: repeat(12, 1fr); }
+  li { padding: 0.25rem 0.15rem 0; }
+}
