@@ -10,6 +10,10 @@ test "each hint gives away more, cuts nothing, and is gone in another race" {
   expect tab.count(css(".peeking")) == 0
   tab.click("Show noses")
   expect tab.count(css(".peeking")) == 2 and drawn(tab, ".hinted").is_empty()
+
+  // The second face is the first one, mirrored in the line y = 86.6.
+  expect drawn(tab, ".peeking + .peeking", attribute: "transform")
+    == [1.0, 0.0, 0.0, -1.0, 0.0, 173.2]
   tab.click("Show half")
   expect drawn(tab, ".hinted") == [-150.0, 86.6, -50.0, 86.6, -50.0, 86.6, 50.0, 86.6]
   tab.click("Show all")

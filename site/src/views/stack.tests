@@ -91,3 +91,26 @@ test "a triplet's cell is left over unless both of the others have it" {
   shared = layer(tab, 0).intersection(layer(tab, 1)).intersection(layer(tab, 2))
   for i in 0..3 { expect reds(tab, i) == layer(tab, i).difference(shared) }
 }
+
+test "each spot is on a leftover cell, and stays in view when a piece lands outside the outline" {
+  tab = open_game("/")
+  cut_and_wait(tab, cut_below_second_row)
+  [left, top, side, _] = drawn(tab, "#stack", attribute: "viewBox") else panic("no view box")
+  var spots = Set<(Int, Int)>()
+  for n in 1..=16 {
+    [x, y] = ["cx", "cy"].map(name => drawn(tab, ".spot:nth-of-type({n})", attribute: name)[0])
+      else panic("not two")
+    expect left + 50.0 < x < left + side - 50.0 and top + 50.0 < y < top + side - 50.0
+    spots.add((rounded(x), rounded(y)))
+  }
+
+  expect spots == reds(tab, 1)
+}
+
+test "the words give the angle that the piece is drawn at" {
+  tab = open_game("/?race=4")
+  cut_and_wait(tab, [(0, 1), (2, -1), (3, -1), (3, -2)])
+  expect status(tab)[1] == "They match cell for cell, with the teal piece turned by 60°."
+  expect drawn(tab, ".layer .coat-1", attribute: "transform")[..4] == [0.5, -0.866, 0.866, 0.5]
+  expect layer(tab, 1) == layer(tab, 0)
+}

@@ -1,5 +1,5 @@
-import test_tabs { css }
-import ../player { cut_and_wait, mirror_cut, open_game, status }
+import test_tabs { BrowserTab, css }
+import ../player { cut_and_wait, drawn, mirror_cut, open_game, status }
 
 with test_tabs
 
@@ -18,4 +18,18 @@ test "pieces of the same size can fail, and the verdict is the least of the twel
   least = tab.texts(css(".working li")).filter_map(count => count.to_int()).min() else 0
   expect least > 0 and status(tab)[0] == "The hare notices {least} cells."
   expect tab.texts(css(".working .best")) == ["{least}"]
+}
+
+fn triangles(tab: BrowserTab, selector: Str) -> Set<Text> {
+  Set.of(drawn(tab, selector).chunks(6).list().map(it => it.map(n => n.to_fixed(0)).join(" ")))
+}
+
+test "each count is the number of cells that stick out in its picture" {
+  tab = open_game("/")
+  cut_and_wait(tab, mirror_cut)
+  for i, count in tab.texts(css(".working li")) {
+    gold = triangles(tab, ".working li:nth-child({i + 1}) .coat-0")
+    teal = triangles(tab, ".working li:nth-child({i + 1}) .coat-1")
+    expect count == "{gold.difference(teal).size + teal.difference(gold).size}"
+  }
 }
