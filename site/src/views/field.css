@@ -35,7 +35,8 @@
   font: italic clamp(0.8rem, 2vw, 1.05rem)/1.2 var(--font-heading);
 }
 
-.post-1 .bubble { left: auto; right: 98%; border-radius: 1em 1em 0; }
+.runner .bubble { bottom: 94%; left: 0; }
+.post-1 .bubble { left: auto; right: 0; border-radius: 1em 1em 0; }
 
 /* Each hedgehog calls out as the hare comes up to it. */
 @media (prefers-reduced-motion: no-preference) {

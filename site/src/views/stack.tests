@@ -94,17 +94,18 @@ test "a triplet's cell is left over unless both of the others have it" {
 
 test "each spot is on a leftover cell, and stays in view when a piece lands outside the outline" {
   tab = open_game("/")
-  cut_and_wait(tab, cut_below_second_row)
+  left_strip: List<player.Dot> = [(0, -1), (0, 0), (-2, 2), (-2, 3)]
+  cut_and_wait(tab, each(cut_below_second_row, left_strip, [(-1, 0), (0, -1)]))
   [left, top, side, _] = drawn(tab, "#stack", attribute: "viewBox") else panic("no view box")
   var spots = Set<(Int, Int)>()
-  for n in 1..=16 {
+  for n in 1..=tab.count(css(".spot")) {
     [x, y] = ["cx", "cy"].map(name => drawn(tab, ".spot:nth-of-type({n})", attribute: name)[0])
       else panic("not two")
     expect left + 50.0 < x < left + side - 50.0 and top + 50.0 < y < top + side - 50.0
     spots.add((rounded(x), rounded(y)))
   }
 
-  expect spots == reds(tab, 1)
+  expect spots == reds(tab, 0).union(reds(tab, 1))
 }
 
 test "the words give the angle that the piece is drawn at" {
