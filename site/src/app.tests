@@ -2,6 +2,7 @@ import test_tabs { css, wait }
 import ./player {
   cut_and_wait, cut_below_second_row, cut_length, drag, mirror_cut, open_game, status,
 }
+import ./rules/shapes { picture, published_race }
 
 with test_tabs
 
@@ -9,6 +10,18 @@ test "the page opens on the first race's 32 cells" {
   tab = open_game("/")
   expect tab.is_visible("Sunday Morning")
   expect tab.attribute(css("#board .facets"), "d")?.bytes.count(byte => byte == 'Z') == 32
+}
+
+// The rules' tests run as native code, but the outlines that people play are grown in JavaScript.
+test "the browser grows the published outline for every race" {
+  set_time_limit(120s)
+  tab = open_game("/")
+  for number in 1..=74 {
+    tab.visit("/?race={number}")
+    hedgehogs = if status(tab)[0].starts_with("There are two") { 2 } else { 3 }
+    outline = picture(player.cells_drawn(tab, "#board .facets"))
+    expect "{number} {hedgehogs} {outline}" == published_race(number)
+  }
 }
 
 test "a win is remembered and leads to the next race, but a failure isn't" {

@@ -1,6 +1,7 @@
 // What the page tests do to a tab, and how they read its drawings. The sums here are kept apart
 // from the page's own geometry, so that they can disagree with it.
 import test_tabs { BrowserTab, becomes_true, css, open_tab }
+import ./rules/grid { Cell }
 
 // A corner's q and r.
 pub type Dot = (Int, Int)
@@ -28,6 +29,29 @@ pub fn cut_length(tab: BrowserTab) -> Int { drawn(tab, ".cut").size / 4 }
 
 // Where a place on the grid is in the board's drawing.
 pub fn place(q: F64, r: F64) -> (F64, F64) { (100.0 * q + 50.0 * r, 86.6 * r) }
+
+// The cells that a path draws, once the matrix has moved them. Each has to lie on the grid.
+pub fn cells_drawn(
+  tab: BrowserTab,
+  selector: Str,
+  matrix: [F64] = [1.0, 0.0, 0.0, 1.0, 0.0, 0.0],
+) -> List<Cell> {
+  [a, b, c, d, e, f] = matrix else panic("not a matrix")
+  drawn(tab, selector).chunks(6).list().map(triangle => {
+    corners = triangle.chunks(2)
+      .list()
+      .map(it => { dot_at(a * it[0] + c * it[1] + e, b * it[0] + d * it[1] + f) })
+
+    Cell { q: corners.sum(dot => dot.0), r: corners.sum(dot => dot.1) }
+  })
+}
+
+fn dot_at(x: F64, y: F64) -> Dot {
+  r = (y / 86.6).round()
+  q = (x / 100.0 - r / 2.0).round()
+  expect place(q, r).0.is_near(x, 1.0) and place(q, r).1.is_near(y, 1.0)
+  (q.to_int_clamped(), r.to_int_clamped())
+}
 
 pub fn point_to(tab: BrowserTab, dot: Dot) {
   (x, y) = place(F64(dot.0), F64(dot.1))
