@@ -1,5 +1,7 @@
 // The slides, turns and flips that carry the grid onto itself.
-import ./grid { Cell, Corner }
+import ./grid { Cell, Corner, gap, is_triangle, norm, six_steps }
+
+part proofs/motion
 
 // Sixths of a full turn, clockwise.
 pub type Turns = Int where 0 <= it <= 5
@@ -37,6 +39,12 @@ pub spec fn lands(motion: Motion, from: Cell, onto: Cell) -> Bool {
   q + 3 * motion.q == onto.q and r + 3 * motion.r == onto.r
 }
 
+// Whether the motion carries one corner exactly onto the other.
+spec fn carries(motion: Motion, from: Corner, onto: Corner) -> Bool {
+  (q, r) = posed(motion.pose, from.q, from.r)
+  q + motion.q == onto.q and r + motion.r == onto.r
+}
+
 fn Pose.apply(self, q: Int, r: Int) -> (Int, Int) {
   claim result == posed(self, q, r)
 
@@ -55,6 +63,8 @@ pub fn Motion.move(self, cell: Cell) -> Cell {
 }
 
 pub fn Motion.move_corner(self, corner: Corner) -> Corner {
+  claim carries(self, corner, result)
+
   (q, r) = @pose.apply(corner.q, corner.r)
   Corner { q: q + @q, r: r + @r }
 }
@@ -75,4 +85,61 @@ pub fn Pose.carrying(self, from: Cell, onto: Cell) -> Motion? {
 pub proof fn lands_one_to_one(motion: Motion, a: Cell, onto_a: Cell, b: Cell, onto_b: Cell) {
   require lands(motion, a, onto_a) and lands(motion, b, onto_b)
   claim (a == b) == (onto_a == onto_b)
+}
+
+// What follows shows that the motions are just the rigid moves of the grid: the ways of putting
+// corners onto corners that keep every distance.
+
+pub proof fn every_motion_is_rigid(
+  motion: Motion,
+  a: Corner,
+  onto_a: Corner,
+  b: Corner,
+  onto_b: Corner,
+) {
+  require carries(motion, a, onto_a) and carries(motion, b, onto_b)
+  claim gap(onto_a, onto_b) == gap(a, b)
+
+  keeps_length(motion.pose, b.q - a.q, b.r - a.r)
+  prove posed(motion.pose, b.q - a.q, b.r - a.r) == (onto_b.q - onto_a.q, onto_b.r - onto_a.r)
+}
+
+// Say that a rigid move puts the triangle at the origin onto a, b and c. It has to leave each
+// corner as far from those as it was from that triangle's corners, and there's a motion that does
+// the same.
+pub proof fn every_rigid_move_is_a_motion(a: Corner, b: Corner, c: Corner) {
+  require is_triangle(a, b, c)
+  claim any motion: Motion { is_the_rigid_move(motion, a, b, c) }
+
+  motion = Motion { pose: pose_of(a, b, c), q: a.q, r: a.r }
+  finds_the_pose(a, b, c)
+  prove every from: Corner {
+    every onto: Corner {
+      if keeps_its_distances(from, onto, a, b, c) { carries(motion, from, onto) }
+    }
+  } by {
+    one_place_fits(motion.pose, from.q, from.r, onto.q - a.q, onto.r - a.r)
+  }
+
+  prove is_the_rigid_move(motion, a, b, c)
+}
+
+spec fn is_the_rigid_move(motion: Motion, a: Corner, b: Corner, c: Corner) -> Bool {
+  every from: Corner {
+    every onto: Corner {
+      if keeps_its_distances(from, onto, a, b, c) { carries(motion, from, onto) }
+    }
+  }
+}
+
+spec fn keeps_its_distances(from: Corner, onto: Corner, a: Corner, b: Corner, c: Corner) -> Bool {
+  gap(a, onto) == gap(Corner { q: 0, r: 0 }, from)
+    and gap(b, onto) == gap(Corner { q: 1, r: 0 }, from)
+    and gap(c, onto) == gap(Corner { q: 0, r: 1 }, from)
+}
+
+pub proof fn a_cell_goes_where_its_corners_go(motion: Motion, from: Cell, onto: Cell) {
+  claim lands(motion, from, onto) == every corner in from.corners() {
+    any moved in onto.corners() { carries(motion, corner, moved) }
+  }
 }
