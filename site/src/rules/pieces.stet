@@ -1,5 +1,7 @@
 // The pieces that a shape falls into when it's cut.
-import ./grid { Cell, Edge, touches }
+import ./grid { Cell, Edge, is_between, touches }
+
+part proofs/pieces
 
 // Only this file can make a Piece, so nothing that's in several bits can ever be compared.
 pub type Piece { pub readonly cells: List<Cell> }
@@ -18,14 +20,18 @@ spec fn are_joined(a: Cell, b: Cell, cut: [Edge]) -> Bool {
   touches(a, b) and not any edge in cut { 3 * edge.q == a.q + b.q and 3 * edge.r == a.r + b.r }
 }
 
-pub fn split(shape: [Cell], cut: [Edge]) -> List<Piece> {
+// Whether these are the pieces that the cut makes of the shape.
+pub spec fn is_split(pieces: [Piece], shape: [Cell], cut: [Edge]) -> Bool {
   // Each cell of the shape is in just one piece, and no cell is made up.
-  claim every cell: Cell { shape.has(cell) == is_in_any(result, cell) }
-  claim are_apart(result)
+  (every cell: Cell { shape.has(cell) == is_in_any(pieces, cell) })
+    and are_apart(pieces)
+    // The shape comes apart where it was cut, and nowhere else.
+    and (every piece in pieces { holds_together(piece.cells, cut) })
+    and every piece in pieces { is_closed(piece.cells, piece.cells.size, shape, cut) }
+}
 
-  // The shape comes apart where it was cut, and nowhere else.
-  claim every piece in result { holds_together(piece.cells, cut) }
-  claim every piece in result { is_closed(piece.cells, piece.cells.size, shape, cut) }
+pub fn split(shape: [Cell], cut: [Edge]) -> List<Piece> {
+  claim is_split(result, shape, cut)
 
   var pieces = List<Piece>(), rest = shape.list()
   while rest.size > 0 {
@@ -109,4 +115,70 @@ fn joined_neighbors(cell: Cell, cut: [Edge]) -> List<Cell> {
   claim every other: Cell { result.has(other) == are_joined(cell, other, cut) }
 
   cell.neighbors().filter(neighbor => not cut.has(cell.edge_with(neighbor)))
+}
+
+// Whether the edge has a cell of the shape on each side.
+pub spec fn is_inner(edge: Edge, shape: [Cell]) -> Bool {
+  any a in shape {
+    any b in shape { is_between(edge, a, b) }
+  }
+}
+
+// Whether `more` cuts the shape wherever `less` does.
+pub spec fn is_part_of(less: [Edge], more: [Edge], shape: [Cell]) -> Bool {
+  every edge in less { more.has(edge) or not is_inner(edge, shape) }
+}
+
+pub spec fn have_same_cells(a: Piece, b: Piece) -> Bool {
+  every cell: Cell { a.cells.has(cell) == b.cells.has(cell) }
+}
+
+pub proof fn one_edge_adds_at_most_one_piece(
+  shape: [Cell],
+  cut: [Edge],
+  edge: Edge,
+  before: [Piece],
+  after: [Piece],
+) {
+  require is_split(before, shape, cut) and is_split(after, shape, cut + [edge])
+  claim after.size <= before.size + 1
+
+  prove every i, piece in after {
+    every j in 0..i { slot(before, edge, after[j]) != slot(before, edge, piece) }
+  } by {
+    slots_differ(shape, cut, edge, before, after, j, i)
+  }
+
+  pigeonhole_in_range(after, piece => slot(before, edge, piece), 0, before.size + 1)
+}
+
+// Cutting more never leaves fewer pieces. If it leaves as many, they're the same ones.
+pub proof fn cutting_more_only_divides(
+  shape: [Cell],
+  less: [Edge],
+  more: [Edge],
+  before: [Piece],
+  after: [Piece],
+) {
+  require is_split(before, shape, less) and is_split(after, shape, more)
+  require is_part_of(less, more, shape)
+  claim before.size <= after.size
+  claim if before.size == after.size {
+    every piece in before {
+      any same in after { have_same_cells(piece, same) }
+    }
+  }
+
+  prove every piece in before { has_heir(piece, after) } by {
+    finds_heir(shape, less, more, before, after, piece)
+  }
+
+  pigeonhole_in_range(before, piece => home(after, piece), 0, after.size)
+  if before.size == after.size {
+    prove every piece in before { have_same_cells(piece, after[home(after, piece)]) } by {
+      prove every cell in piece.cells { after[home(after, piece)].cells.has(cell) } by {
+        heir_gets(cell, piece, before, after)
+      }
+    }
+  }
 }

@@ -8,6 +8,8 @@ pub const last_race = 74
 
 pub type RaceNumber = Int where 1 <= it <= last_race
 
+pub type Hedgehogs = Size where 2 <= it <= 3
+
 pub data Race { number: RaceNumber, name: Text, shape: List<Cell>, plan: Litter }
 
 data Recipe { name: Text, kinships: List<Kinship>, size: Size, seed: Int }
@@ -58,6 +60,6 @@ pub fn Race.new(number: RaceNumber) -> Race {
   Race { number, name, shape: plan.cells().sorted_by(cell => (2 * cell.q + cell.r, cell.r)), plan }
 }
 
-pub fn Race.hedgehogs(self) -> Size { @plan.motions.size }
+pub fn Race.hedgehogs(self) -> Hedgehogs { @plan.motions.size }
 
 pub fn Race.is_as_planned(self, cut: [Edge]) -> Bool { @plan.seam().all(edge => cut.has(edge)) }
