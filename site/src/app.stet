@@ -1,11 +1,15 @@
 import ./commands
 import ./game
+import ./progress
 import ./rules/races { last_race }
 import ./views/board { Board }
 import ./views/field { Field }
 import ./views/masthead { Masthead }
 import ./views/stack { Stack }
 import ./views/telling { Telling }
+
+// Nothing is saved but by record_win, whose callers have to prove that the race was solved.
+claim never uses Storage.set except [progress.record_win]
 
 view Page() {
   <div class="page light" on.keydown={commands.hear(event)}>

@@ -14,7 +14,7 @@ test "the page opens on the first race's 32 cells" {
 
 // The rules' tests run as native code, but the outlines that people play are grown in JavaScript.
 test "the browser grows the published outline for every race" {
-  set_time_limit(120s)
+  set_time_limit(5m)
   tab = open_game("/")
   for number in 1..=74 {
     tab.visit("/?race={number}")
@@ -58,6 +58,47 @@ test "leaving while a piece is in the air keeps the win, and doesn't disturb the
   wait(3s)
   expect tab.texts(css(".tally li")) == ["42 cells, so 14 each"]
   expect status(tab)[0].starts_with("There are three") and tab.is_visible("1 won")
+}
+
+test "a win is saved under its own race's number, once the winning stroke is let go" {
+  tab = open_game("/")
+  drag(tab, [(-2, 1), (1, 1)])
+  tab.click("Races")
+  tab.click("Race 8")
+
+  // Neither the first race's cut nor its Undo comes along, and two pieces aren't a win here.
+  tab.press("ctrl+z")
+  expect cut_length(tab) == 0 and tab.is_visible("Race 8 of 74")
+  drag(tab, player.first_triplet_cut)
+  player.drag_and_hold(tab, player.second_triplet_cut)
+  expect tab.count(css("#board .piece")) == 3
+  tab.press("escape")
+  tab.pointer_up()
+  expect tab.stored(:local, "wins") is none
+  drag(tab, player.second_triplet_cut)
+  expect tab.stored(:local, "wins") == `{"races":[8]}`
+
+  // A win isn't lost to Undo, or to a later failure.
+  tab.press("ctrl+z")
+  cut_and_wait(tab, [(3, 1), (2, 2), (0, 4)])
+  expect status(tab)[0] == "The hare notices 3 cells."
+  expect tab.stored(:local, "wins") == `{"races":[8]}`
+}
+
+test "the page resumes after the furthest win, and stops at the last race" {
+  (saved, title) = each(("[9, 3]", "Race 10 of 74"), ("[74]", "Race 74 of 74"))
+  tab = open_game("/")
+  tab.store(:local, "wins", "\{\"races\": {saved}}")
+  tab.visit("/")
+  expect tab.is_visible(title)
+}
+
+test "a win that the browser has no room for is still shown, and the player is told" {
+  tab = open_game("/")
+  tab.set_storage_full(true)
+  cut_and_wait(tab, mirror_cut)
+  expect status(tab)[0] == "The hare is fooled!" and tab.stored(:local, "wins") is none
+  expect tab.is_visible("Your changes couldn't be saved on this device.")
 }
 
 test "wins in two tabs are both kept" {

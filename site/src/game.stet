@@ -8,32 +8,30 @@ import ./rules/hints { Hint }
 import ./rules/races { Race, RaceNumber }
 import ./rules/sheet { Sheet }
 import ./rules/stroke { Stroke }
-import ./rules/verdict { judge }
 
 const flight_time = 1800ms
 
-pub var race = Race(race_in_address() else progress.race_to_resume())
 pub var hint = Hint.nothing
 pub var last_try: List<Edge> = []
 
 // The cut without the stroke that's being drawn, which may yet be dropped.
-var kept = Sheet(@race)
+var kept = Sheet(Race(race_in_address() else progress.race_to_resume()))
 var stroke: Stroke? = none
 var history = undo.History<Sheet>.new()
 
+pub live race = @kept.race
 pub live sheet = @stroke?.sheet() else @kept
 pub live stroke_tip = @stroke?.tip()
 pub live can_undo = @history.can_undo()
 
-pub live verdict = if @kept.is_finished() { some(judge(@kept.pieces)) } else { none }
+pub live verdict = @kept.verdict()
 pub live shown_verdict = if playback.has_landed { @verdict } else { none }
 
 fn race_in_address() -> RaceNumber? { RaceNumber.of(try router.query("race")?.to_int()) }
 
 pub fn open(number: RaceNumber) {
   if number == @race.number { return }
-  @race = Race(number)
-  start_again()
+  lay_out(Race(number))
   @hint = :nothing
   @last_try = []
   router.replace("?race={number}")
@@ -63,9 +61,13 @@ pub fn take_back() {
 }
 
 pub fn start_again() {
-  drop_stroke()
   @last_try = @kept.cut
-  @kept = Sheet(@race)
+  lay_out(@race)
+}
+
+fn lay_out(take next: Race) {
+  drop_stroke()
+  @kept = Sheet(next)
   @history.clear()
   return_to_board()
 }
@@ -77,12 +79,19 @@ fn return_to_board() {
 
 pub fn give_hint() { @hint = @hint.next() }
 
-pub fn lay_over() { playback.play(flight_time * (@race.hedgehogs() - 1)) }
+pub fn lay_over() { playback.play(flight_time * (@race.hedgehogs - 1)) }
 
 fn keep(take changed: Sheet) {
   drop_stroke()
   if changed.cut == @kept.cut { return }
   @history.record(replace(edit @kept, changed))
-  if @verdict?.is_win() == true { progress.record_win(@race.number) }
+  reward(@kept, @verdict?.is_win() == true)
   if @kept.is_finished() { lay_over() }
+}
+
+// record_win refuses a cut that isn't a win. The condition here shows that none is passed over.
+fn reward(judged: Sheet, is_win: Bool) {
+  proved require is_win == judged.is_solved()
+
+  if is_win { progress.record_win(judged) }
 }

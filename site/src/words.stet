@@ -9,7 +9,7 @@ import ./story
 pub const coats: [Str; 3] = ["gold", "teal", "plum"]
 
 pub fn task_for(race: Race) -> Text {
-  count = if race.hedgehogs() == 2 { "two" } else { "three" }
+  count = if race.hedgehogs == 2 { "two" } else { "three" }
   "There are {count} hedgehogs curled up here. Cut them apart, into {count} pieces of exactly the same shape."
 }
 

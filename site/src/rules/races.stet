@@ -10,7 +10,16 @@ pub type RaceNumber = Int where 1 <= it <= last_race
 
 pub type Hedgehogs = Size where 2 <= it <= 3
 
-pub data Race { number: RaceNumber, name: Text, shape: List<Cell>, plan: Litter }
+// Wins are saved by number, so no race can be made with one number and another's outline.
+pub type Race {
+  pub readonly number: RaceNumber,
+  pub readonly name: Text,
+  pub readonly shape: List<Cell>,
+  pub readonly hedgehogs: Hedgehogs,
+  pub readonly plan: Litter,
+}
+  claim @plan == plan_for(@number) and @shape == outline_of(@plan)
+  claim @hedgehogs == @plan.motions.size
 
 data Recipe { name: Text, kinships: List<Kinship>, size: Size, seed: Int }
 
@@ -52,14 +61,27 @@ fn recipe(number: RaceNumber) -> Recipe {
 }
 
 pub fn Race.new(number: RaceNumber) -> Race {
-  Recipe { name, kinships, size, seed } = recipe(number)
-  var rng = random.new(seed)
-  plan = breed(kinships, size, edit rng)
+  claim result.number == number
 
-  // Sorting leaves no trace of the plan in the order of the cells.
-  Race { number, name, shape: plan.cells().sorted_by(cell => (2 * cell.q + cell.r, cell.r)), plan }
+  plan = plan_for(number)
+  Race {
+    number,
+    name: recipe(number).name,
+    shape: outline_of(plan),
+    hedgehogs: plan.motions.size,
+    plan,
+  }
 }
 
-pub fn Race.hedgehogs(self) -> Hedgehogs { @plan.motions.size }
+fn plan_for(number: RaceNumber) -> Litter {
+  Recipe { kinships, size, seed, .. } = recipe(number)
+  var rng = random.new(seed)
+  breed(kinships, size, edit rng)
+}
+
+// Sorting leaves no trace of the plan in the order of the cells.
+fn outline_of(plan: Litter) -> List<Cell> {
+  plan.cells().sorted_by(cell => (2 * cell.q + cell.r, cell.r))
+}
 
 pub fn Race.is_as_planned(self, cut: [Edge]) -> Bool { @plan.seam().all(edge => cut.has(edge)) }

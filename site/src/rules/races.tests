@@ -10,20 +10,20 @@ test "every race is one outline, and its planned cut wins" {
     expect Set.of(race.shape).size == race.shape.size
     expect split(race.shape, []).size == 1
     pieces = split(race.shape, race.plan.seam())
-    expect pieces.size == race.hedgehogs()
+    expect pieces.size == race.hedgehogs
     expect judge(pieces).is_win()
   }
 }
 
 test "twins come first, and triplets later" {
   expect tale.size == races_in_tale
-  counts = List.filled_by(15, i => Int(Race(i + 1).hedgehogs()))
+  counts = List.filled_by(15, i => Int(Race(i + 1).hedgehogs))
   expect counts == [2, 2, 2, 2, 2, 2, 2, 3, 3, 3, 2, 3, 2, 2, 3]
 }
 
 test "each race still has the outline that people have won it on" {
   race = Race(each(1..=last_race))
-  expect "{race.number} {race.hedgehogs()} {picture(race.shape)}" == published_race(race.number)
+  expect "{race.number} {race.hedgehogs} {picture(race.shape)}" == published_race(race.number)
 }
 
 test "no outline has a hole or a pinch" {

@@ -1,54 +1,70 @@
-// An outline, and the cut that has been made in it so far.
-import ./grid { Cell, Edge }
+// A race's outline, and the cut that has been made in it so far.
+import ./grid { Edge }
 import ./pieces {
   Piece, cutting_more_only_divides, is_inner, is_split, one_edge_adds_at_most_one_piece, split,
 }
-import ./races { Hedgehogs, Race }
+import ./races { Race }
+import ./verdict { Verdict, are_all_identical, is_closest, judge }
 
 pub type Sheet {
-  shape: List<Cell>,
-  hedgehogs: Hedgehogs,
+  pub readonly race: Race,
   pub readonly cut: List<Edge>,
   pub readonly pieces: List<Piece>,
 }
-  claim @pieces == split(@shape, @cut) and is_split(@pieces, @shape, @cut)
-  claim @pieces.size <= @hedgehogs
-  claim @cut.all_distinct(edge => edge) and every edge in @cut { is_inner(edge, @shape) }
+  claim @pieces == split(@race.shape, @cut) and is_split(@pieces, @race.shape, @cut)
+  claim @pieces.size <= @race.hedgehogs
+  claim @cut.all_distinct(edge => edge) and every edge in @cut { is_inner(edge, @race.shape) }
 
 pub fn Sheet.new(race: Race) -> Sheet {
-  claim result.cut.is_empty() and result.pieces.size == 1
+  claim result.race == race and result.cut.is_empty() and result.pieces.size == 1
 
   pieces = split(race.shape, [])
   if pieces.size != 1 { panic("an outline is in one piece") }
-  Sheet { shape: race.shape, hedgehogs: race.hedgehogs(), cut: [], pieces }
+  Sheet { race, cut: [], pieces }
 }
 
-pub fn Sheet.is_finished(self) -> Bool { @pieces.size == @hedgehogs }
+pub fn Sheet.is_finished(self) -> Bool { @pieces.size == @race.hedgehogs }
+
+// Whether the outline has been cut into identical pieces, one for each hedgehog.
+pub spec fn Sheet.is_solved(self) -> Bool {
+  @pieces.size == @race.hedgehogs and are_all_identical(@pieces)
+}
+
+// This is none until the cut is finished.
+pub fn Sheet.verdict(self) -> Verdict? {
+  claim (result is none) == (@pieces.size < @race.hedgehogs)
+  claim if result is some(verdict) {
+    verdict.is_win() == @is_solved() and is_closest(verdict, @pieces)
+  }
+
+  if not @is_finished() { return none }
+  judge(@pieces)
+}
 
 // The knife refuses nothing but the outline, what's outside it, and cuts after the last piece.
 spec fn Sheet.can_take(self, edge: Edge) -> Bool {
-  is_inner(edge, @shape) and not @cut.has(edge) and @pieces.size < @hedgehogs
+  is_inner(edge, @race.shape) and not @cut.has(edge) and @pieces.size < @race.hedgehogs
 }
 
 pub fn Sheet.snip(edit self, edge: Edge) {
   claim if old @can_take(edge) { @cut == old @cut + [edge] } else { identical(self, old self) }
-  claim @shape == old @shape and @hedgehogs == old @hedgehogs
+  claim @race == old @race
 
-  is_inside = edge.cells().all(cell => @shape.has(cell))
+  is_inside = edge.cells().all(cell => @race.shape.has(cell))
   if not is_inside or @is_finished() or @cut.has(edge) { return }
   @cut.push(edge)
-  @pieces = split(@shape, @cut)
-  proof one_edge_adds_at_most_one_piece(@shape, old @cut, edge, old @pieces, @pieces)
+  @pieces = split(@race.shape, @cut)
+  proof one_edge_adds_at_most_one_piece(@race.shape, old @cut, edge, old @pieces, @pieces)
 }
 
 // Mends an edge that's cut, and cuts one that isn't.
 pub fn Sheet.toggle(edit self, edge: Edge) {
   claim @cut.has(edge) == old @can_take(edge)
   claim every other: Edge { other == edge or @cut.has(other) == (old @cut).has(other) }
-  claim @shape == old @shape and @hedgehogs == old @hedgehogs
+  claim @race == old @race
 
   if not @cut.has(edge) { return @snip(edge) }
   @cut.retain(other => other != edge)
-  @pieces = split(@shape, @cut)
-  proof cutting_more_only_divides(@shape, @cut, old @cut, @pieces, old @pieces)
+  @pieces = split(@race.shape, @cut)
+  proof cutting_more_only_divides(@race.shape, @cut, old @cut, @pieces, old @pieces)
 }

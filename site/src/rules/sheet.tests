@@ -21,7 +21,7 @@ test "cutting every edge never makes more pieces than there are hedgehogs" {
   var rng = random.new(each(0..3))
   rng.shuffle(edit edges)
   for edge in edges { sheet.snip(edge) }
-  expect sheet.pieces.size == race.hedgehogs()
+  expect sheet.pieces.size == race.hedgehogs
 }
 
 test "the outline can't be cut, and an edge that's cut twice is mended once" {

@@ -1,12 +1,11 @@
 import ./grid { Edge }
 import ./races { Race }
 
-fn at(q: Int, r: Int) -> Corner { Corner { q, r } }
+// Counts from the middle of the first race's mirror line, which is four edges long.
+fn at(q: Int, r: Int) -> Corner { Corner { q, r: r + 1 } }
 
-// Pulls the knife through a hexagon that's two edges to a side, and that should make two pieces.
 fn pulled(corners: [Corner]) -> Sheet {
-  shape = Set.of(at(0, 0).neighbors().flat_map(corner => corner.cells())).keys()
-  var stroke = Stroke(Sheet(Race { ..Race(1), shape }), corners[0])
+  var stroke = Stroke(Sheet(Race(1)), corners[0])
   for corner in corners { stroke.pull_to(corner) }
   stroke.sheet()
 }
@@ -18,7 +17,7 @@ fn along(corners: [Corner]) -> List<Edge> {
 test "one quick pull from outside cuts straight across" {
   sheet = pulled([at(-5, 0), at(5, 0)])
   expect sheet.cut == along([at(-2, 0), at(-1, 0), at(0, 0), at(1, 0), at(2, 0)])
-  expect sheet.pieces.map(piece => Int(piece.cells.size)) == [12, 12]
+  expect sheet.pieces.map(piece => Int(piece.cells.size)) == [16, 16]
 }
 
 test "going back mends the cut, but a sharp turn doesn't" {

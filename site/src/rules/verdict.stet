@@ -23,12 +23,11 @@ pub fn Verdict.is_win(self) -> Bool { @mismatches == 0 }
 
 // The judge is only given the pieces, so it can't favor the cut that was planned.
 pub fn judge(pieces: [Piece]) -> Verdict {
+  proved require 2 <= pieces.size <= 3
+
   // No valid cut ever loses, and no other cut ever wins.
-  claim result.is_win() == every i in 1..pieces.size { are_identical(pieces[0], pieces[i]) }
-  claim if pieces.size == 2 { is_closest_for_twins(result, pieces[0], pieces[1]) }
-  claim if pieces.size == 3 {
-    is_closest_for_triplets(result, pieces[0], pieces[1], pieces[2])
-  }
+  claim result.is_win() == are_all_identical(pieces)
+  claim is_closest(result, pieces)
 
   match pieces {
     [a, b] => judge_twins(a, b)
@@ -72,6 +71,10 @@ fn layer(piece: Piece, motion: Motion, matched: [Cell]) -> Layer {
   Layer { cells: piece.cells, motion, leftovers }
 }
 
+pub spec fn are_all_identical(pieces: [Piece]) -> Bool {
+  every i in 1..pieces.size { are_identical(pieces[0], pieces[i]) }
+}
+
 // The rule in the spec: they coincide cell for cell after some slide, turn or flip.
 spec fn are_identical(a: Piece, b: Piece) -> Bool {
   any motion: Motion { coincide(a, b, motion) }
@@ -97,6 +100,14 @@ spec fn shows(layer: Layer, piece: Piece, matched: [Cell]) -> Bool {
 }
 
 // Whether the verdict marks the right cells, and no slide, turn or flip would leave fewer.
+pub spec fn is_closest(verdict: Verdict, pieces: [Piece]) -> Bool {
+  match pieces {
+    [a, b] => is_closest_for_twins(verdict, a, b)
+    [a, b, c] => is_closest_for_triplets(verdict, a, b, c)
+    else => false
+  }
+}
+
 spec fn is_closest_for_twins(verdict: Verdict, a: Piece, b: Piece) -> Bool {
   [bottom, top] = verdict.layers else return false
   matched = under(a.cells, b.cells, top.motion)

@@ -4,11 +4,18 @@ import ../game
 import ../geometry/paths
 import ../geometry/plane { Frame }
 import ../progress
+import ../rules/grid { Cell, Edge }
 import ../rules/pieces { split }
 import ../rules/races { Race, RaceNumber, last_race, races_in_tale }
 
+data Preview { number: RaceNumber, name: Text, shape: List<Cell>, seam: List<Edge> }
+
 // These are grown when the page is built, since growing all of them takes a noticeable moment.
-const tale = List.filled_by(races_in_tale, i => Race(i + 1))
+const tale = List.filled_by(races_in_tale, i => preview_of(Race(i + 1)))
+
+fn preview_of(race: Race) -> Preview {
+  Preview { number: race.number, name: race.name, shape: race.shape, seam: race.plan.seam() }
+}
 
 pub view Picker(on.pick: RaceNumber) {
   <div class="tale">
@@ -44,7 +51,7 @@ view RaceButton(number: RaceNumber, children: view(), ...button) {
 }
 
 // The cut is only shown once the race has been won.
-view Thumbnail(race: Race) {
+view Thumbnail(race: Preview) {
   live is_won = progress.won.has(race.number)
 
   <svg
@@ -53,7 +60,7 @@ view Thumbnail(race: Race) {
     aria-hidden="true"
   >
     if @is_won {
-      for i, piece in split(race.shape, race.plan.seam()) key i {
+      for i, piece in split(race.shape, race.seam) key i {
         <path class="coat-{i}" d={paths.area(piece.cells)}/>
       }
     } else {

@@ -39,7 +39,7 @@ view Tally() {
   <ul class="tally" aria-label="Cells">
     if game.sheet.pieces.size == 1 {
       cells = game.race.shape.size
-      <li class="whole">"{cells} cells, so {cells / game.race.hedgehogs()} each"</li>
+      <li class="whole">"{cells} cells, so {cells / game.race.hedgehogs} each"</li>
     } else {
       for i, piece in game.sheet.pieces key i {
         <li class="coat-{i}">"{piece.cells.size} {words.coats[i]}"</li>
