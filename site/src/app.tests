@@ -50,6 +50,22 @@ test "a cut that wasn't planned wins too" {
   expect status(tab)[2] == "Even the hedgehogs hadn’t thought of that cut."
 }
 
+test "a stray slit in a twin or a triplet doesn't spoil the win" {
+  tab = open_game("/")
+  drag(tab, [(0, 0), (0, -1)])
+  expect cut_length(tab) == 1 and tab.count(css("#board .piece")) == 1
+  cut_and_wait(tab, mirror_cut)
+  expect status(tab)[0] == "The hare is fooled!" and status(tab).size == 2
+
+  tab.visit("/?race=8")
+  drag(tab, player.first_triplet_cut)
+  drag(tab, [(2, 2), (2, 3)])
+  expect cut_length(tab) == 5 and tab.count(css("#board .piece")) == 2
+  cut_and_wait(tab, player.second_triplet_cut)
+  expect status(tab)[0] == "The hare is fooled!" and status(tab).size == 2
+  expect tab.is_visible("2 won")
+}
+
 test "leaving while a piece is in the air keeps the win, and doesn't disturb the next race" {
   tab = open_game("/")
   drag(tab, mirror_cut)

@@ -130,7 +130,7 @@ pub spec fn is_part_of(less: [Edge], more: [Edge], shape: [Cell]) -> Bool {
 }
 
 pub spec fn have_same_cells(a: Piece, b: Piece) -> Bool {
-  every cell: Cell { a.cells.has(cell) == b.cells.has(cell) }
+  (every cell in a.cells { b.cells.has(cell) }) and every cell in b.cells { a.cells.has(cell) }
 }
 
 pub proof fn one_edge_adds_at_most_one_piece(

@@ -4,7 +4,7 @@
 import ./fit { best_double_fit, best_fit, covers, under }
 import ./grid { Cell }
 import ./motion { Motion, lands }
-import ./pieces { Piece }
+import ./pieces { Piece, have_same_cells }
 
 part proofs/verdict
 
@@ -76,7 +76,7 @@ pub spec fn are_all_identical(pieces: [Piece]) -> Bool {
 }
 
 // The rule in the spec: they coincide cell for cell after some slide, turn or flip.
-spec fn are_identical(a: Piece, b: Piece) -> Bool {
+pub spec fn are_identical(a: Piece, b: Piece) -> Bool {
   any motion: Motion { coincide(a, b, motion) }
 }
 

@@ -1,5 +1,5 @@
-import ./grid { Corner }
-import ./motion { Pose }
+import ./grid { Corner, Edge }
+import ./motion { Pose, Turns }
 import ./pieces { split }
 import ./shapes { Walk, blob, strip }
 
@@ -17,6 +17,27 @@ test "a piece matches itself however it has been moved" (walk: Walk, pose: Pose,
   twice = once.map(cell => Motion { pose, q, r }.move(cell))
   expect judged([cells, once]).is_win()
   expect judged([twice, cells, once]).is_win()
+}
+
+// None of the triplets' races has a second answer, so this cuts an outline that has many.
+test "any pinwheel cuts a large hexagon into triplets, but not if one blade differs" {
+  middle = Corner { q: 0, r: 0 }
+  shape = Set.of(middle.neighbors().flat_map(corner => corner.cells())).keys()
+  bend = each(middle.neighbors())
+  tips = bend.neighbors().filter(it => it != middle and not middle.neighbors().has(it))
+  tip = tips[each(0..3)]
+  two_blades = blade(bend, tip, 0) + blade(bend, tip, 2)
+  expect judge(split(shape, two_blades + blade(bend, tip, 4))).is_win()
+  for other in tips.filter(it => it != tip) {
+    expect not judge(split(shape, two_blades + blade(bend, other, 4))).is_win()
+  }
+}
+
+// Two edges out from the origin, turned about it.
+fn blade(bend: Corner, tip: Corner, turns: Turns) -> List<Edge> {
+  motion = Motion { pose: Pose { turns } }
+  (from, to) = (motion.move_corner(bend), motion.move_corner(tip))
+  [Corner { q: 0, r: 0 }.edge_to(from), from.edge_to(to)]
 }
 
 test "pieces of the same size but different shapes don't match" {

@@ -1,0 +1,58 @@
+// Shows that every valid cut can be made, and wins: the knife never refuses an edge that the cut
+// needs, and never stops at pieces other than the cut's. The page doesn't call this, but it makes
+// the same calls of Sheet, one edge at a time.
+import ./grid { Edge }
+import ./pieces { Piece, cutting_more_only_divides, have_same_cells, is_part_of, is_split, split }
+import ./races { Race }
+import ./sheet { Sheet }
+import ./verdict { are_all_identical, are_identical, depends_only_on_cells }
+
+// Whether cutting these edges, in this order, gets a verdict that's a win. They may include
+// repeats, slits that separate nothing, and edges that miss the outline.
+pub fn wins(race: Race, edges: [Edge]) -> Bool {
+  claim if is_valid(split(race.shape, edges), race) { result }
+
+  spec wanted = split(race.shape, edges)
+  var sheet = Sheet(race)
+  for at, edge in edges {
+    invariant sheet.race == race and is_part_of(sheet.cut, edges, race.shape)
+    invariant sheet.is_finished() or is_part_of(edges[..at], sheet.cut, race.shape)
+
+    sheet.snip(edge)
+  }
+
+  proof ends_as_wanted(race, edges, wanted, sheet.cut, sheet.pieces)
+  sheet.verdict()?.is_win() == true
+}
+
+// There's a piece for each hedgehog, and any two of them coincide.
+spec fn is_valid(pieces: [Piece], race: Race) -> Bool {
+  pieces.size == race.hedgehogs and every a in pieces {
+    every b in pieces { are_identical(a, b) }
+  }
+}
+
+proof fn ends_as_wanted(race: Race, edges: [Edge], wanted: [Piece], cut: [Edge], made: [Piece]) {
+  require is_split(wanted, race.shape, edges) and is_split(made, race.shape, cut)
+  require is_part_of(cut, edges, race.shape)
+  require made.size == race.hedgehogs or is_part_of(edges, cut, race.shape)
+  claim if is_valid(wanted, race) { made.size == race.hedgehogs and are_all_identical(made) }
+
+  if not is_valid(wanted, race) { return }
+  cutting_more_only_divides(race.shape, cut, edges, made, wanted)
+  if made.size != race.hedgehogs {
+    cutting_more_only_divides(race.shape, edges, cut, wanted, made)
+  }
+
+  prove every i in 1..made.size { are_identical(made[0], made[i]) } by {
+    prove every a in wanted {
+      every b in wanted {
+        if have_same_cells(made[0], a) and have_same_cells(made[i], b) {
+          are_identical(made[0], made[i])
+        }
+      }
+    } by {
+      depends_only_on_cells(a, b, made[0], made[i])
+    }
+  }
+}
