@@ -1,15 +1,36 @@
 // The hare's working for a pair of pieces: how close he can get with each turn and flip.
-import ./fit { all_fits }
-import ./grid { Cell }
-import ./motion { Motion, all_poses }
+import ./fit { Fit, all_fits, are_all_fits }
+import ./motion { Motion, Pose, all_poses }
+import ./pieces { Piece }
+import ./verdict { twin_mismatches, twins_add_up }
 
 pub data Attempt { motion: Motion, mismatches: Int }
 
-pub fn best_in_each_pose(target: [Cell], piece: [Cell]) -> List<Attempt> {
-  fits = all_fits(target, piece)
-  all_poses().filter_map(pose => {
-    in_pose = fits.filter(fit => fit.motion.pose == pose)
-    best = try in_pose.min_by(fit => -fit.covered.size)
-    Attempt { motion: best.motion, mismatches: target.size + piece.size - 2 * best.covered.size }
-  })
+pub fn best_in_each_pose(target: Piece, piece: Piece) -> List<Attempt> {
+  claim result.size == all_poses().size
+  claim every at, attempt in result { is_best_in(all_poses()[at], attempt, target, piece) }
+
+  fits = all_fits(target.cells, piece.cells)
+  all_poses().map(pose => best_in(pose, fits, target, piece))
+}
+
+// Whether the attempt counts the cells that it leaves over, and no slide of that pose leaves fewer.
+spec fn is_best_in(pose: Pose, attempt: Attempt, target: Piece, piece: Piece) -> Bool {
+  attempt.motion.pose == pose
+    and attempt.mismatches == twin_mismatches(target, piece, attempt.motion)
+    and every motion: Motion {
+      if motion.pose == pose { attempt.mismatches <= twin_mismatches(target, piece, motion) }
+    }
+}
+
+fn best_in(pose: Pose, fits: [Fit], target: Piece, piece: Piece) -> Attempt {
+  proved require are_all_fits(fits, target.cells, piece.cells)
+  claim is_best_in(pose, result, target, piece)
+
+  // Two lone cells that point opposite ways can't be slid onto each other at all.
+  best = fits.filter(fit => fit.motion.pose == pose).min_by(fit => -fit.covered.size)
+    else Fit { motion: Motion { pose }, covered: [] }
+  proof twins_add_up(target, piece)
+  cells = target.cells.size + piece.cells.size
+  Attempt { motion: best.motion, mismatches: cells - 2 * best.covered.size }
 }

@@ -56,12 +56,16 @@ fn add_best_fit(first: Fit, piece: [Cell]) -> DoubleFit {
   DoubleFit { first: first.motion, second: second.motion, covered: second.covered }
 }
 
-// Each way of laying the piece down that covers any of the target.
+// Whether these are each way of laying the piece down that covers any of the target.
+pub spec fn are_all_fits(fits: [Fit], target: [Cell], piece: [Cell]) -> Bool {
+  (every fit in fits { fit.covered == under(target, piece, fit.motion) })
+    and every motion: Motion {
+      under(target, piece, motion).size == 0 or any fit in fits { fit.motion == motion }
+    }
+}
+
 pub fn all_fits(target: [Cell], piece: [Cell]) -> List<Fit> {
-  claim every fit in result { fit.covered == under(target, piece, fit.motion) }
-  claim every motion: Motion {
-    under(target, piece, motion).size == 0 or any fit in result { fit.motion == motion }
-  }
+  claim are_all_fits(result, target, piece)
 
   touching_motions(target, piece).keys().map(motion => lay(target, piece, motion))
 }

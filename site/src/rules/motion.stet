@@ -14,7 +14,7 @@ pub data Motion { pose: Pose = Pose {}, q: Int = 0, r: Int = 0 }
 
 // The smaller moves come first, so that they win ties.
 pub fn all_poses() -> List<Pose> {
-  claim every pose: Pose { result.has(pose) }
+  claim result.size == 12 and every pose: Pose { result.has(pose) }
 
   by_size: [Turns; 6] = [0, 1, 5, 2, 4, 3]
   by_size.map(turns => Pose { turns }) + by_size.map(turns => Pose { is_flipped: true, turns })

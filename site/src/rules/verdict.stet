@@ -131,7 +131,7 @@ spec fn is_closest_for_triplets(verdict: Verdict, a: Piece, b: Piece, c: Piece) 
     }
 }
 
-spec fn twin_mismatches(a: Piece, b: Piece, motion: Motion) -> Int {
+pub spec fn twin_mismatches(a: Piece, b: Piece, motion: Motion) -> Int {
   matched = under(a.cells, b.cells, motion)
   strays(a.cells, stay, matched).size + strays(b.cells, motion, matched).size
 }

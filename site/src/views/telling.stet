@@ -93,5 +93,7 @@ view AfterVerdict(verdict: Verdict) {
       on.input={playback.scrub_to(value)}
     />
   </div>
-  if verdict.layers is [bottom, top] { <Working bottom={bottom} top={top}/> }
+  if game.sheet.pieces is [bottom, top] and verdict.layers is [_, moved] {
+    <Working bottom={bottom} top={top} best={moved.motion.pose}/>
+  }
 }

@@ -1,7 +1,7 @@
 // Shows that the more places are matched, the fewer cells are left over.
 part of verdict
 
-proof fn twins_add_up(a: Piece, b: Piece) {
+pub proof fn twins_add_up(a: Piece, b: Piece) {
   claim every motion: Motion { twins_add_up_for(a, b, motion) } by { count_twins(a, b, motion) }
 }
 
