@@ -46,7 +46,7 @@ pub fn cells_drawn(
   })
 }
 
-fn dot_at(x: F64, y: F64) -> Dot {
+pub fn dot_at(x: F64, y: F64) -> Dot {
   r = (y / 86.6).round()
   q = (x / 100.0 - r / 2.0).round()
   expect place(q, r).0.is_near(x, 1.0) and place(q, r).1.is_near(y, 1.0)

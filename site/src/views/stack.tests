@@ -1,7 +1,9 @@
 import test_tabs { BrowserTab, css, wait }
 import ../player {
-  cut_and_wait, cut_below_second_row, cut_length, drag, drawn, mirror_cut, open_game, status,
+  Dot, cells_drawn, cut_and_wait, cut_below_second_row, cut_length, drag, drawn, mirror_cut,
+  open_game, status,
 }
+import ../rules/grid { Cell }
 
 with test_tabs
 
@@ -94,7 +96,7 @@ test "a triplet's cell is left over unless both of the others have it" {
 
 test "each spot is on a leftover cell, and stays in view when a piece lands outside the outline" {
   tab = open_game("/")
-  left_strip: List<player.Dot> = [(0, -1), (0, 0), (-2, 2), (-2, 3)]
+  left_strip: List<Dot> = [(0, -1), (0, 0), (-2, 2), (-2, 3)]
   cut_and_wait(tab, each(cut_below_second_row, left_strip, [(-1, 0), (0, -1)]))
   [left, top, side, _] = drawn(tab, "#stack", attribute: "viewBox") else panic("no view box")
   var spots = Set<(Int, Int)>()
@@ -114,4 +116,135 @@ test "the words give the angle that the piece is drawn at" {
   expect status(tab)[1] == "They match cell for cell, with the teal piece turned by 60°."
   expect drawn(tab, ".layer .coat-1", attribute: "transform")[..4] == [0.5, -0.866, 0.866, 0.5]
   expect layer(tab, 1) == layer(tab, 0)
+}
+
+// The cells of a moving path, where they are now.
+fn landed(tab: BrowserTab, group: Str, path: Str) -> Set<Cell> {
+  Set.of(cells_drawn(tab, "{group} {path}", matrix: drawn(tab, group, attribute: "transform")))
+}
+
+// Checks that the layers are the outline's pieces, and that the red cells and the spots are just
+// the cells that some layer lacks. It returns how many there are.
+fn count_leftovers(tab: BrowserTab, outline: [Cell]) -> Int {
+  indexes = List.filled_by(tab.count(css(".layer")), i => i)
+  starts = indexes.flat_map(i => cells_drawn(tab, ".layer .coat-{i} .facets"))
+  expect starts.size == outline.size and Set.of(starts) == Set.of(outline)
+
+  layers = indexes.map(i => landed(tab, ".layer .coat-{i}", ".facets"))
+  var spots = 0
+  for i, cells in layers {
+    leftovers = cells.filter(cell => not layers.all(other => other.has(cell)))
+    expect landed(tab, ".leftovers .coat-{i}", "path") == leftovers
+    spotted = List.filled_by(leftovers.size, n => cell_under_spot(tab, spots + n + 1))
+    expect Set.of(spotted) == leftovers
+    spots += leftovers.size
+  }
+
+  expect tab.count(css(".spot")) == spots
+  spots
+}
+
+// The spot has to be near the cell's center, though triplets' spots are a little to one side.
+fn cell_under_spot(tab: BrowserTab, n: Int) -> Cell {
+  [x, y] = ["cx", "cy"].map(name => drawn(tab, ".spot:nth-of-type({n})", attribute: name)[0])
+    else panic("not two")
+  r = (3.0 * y / 86.6).round()
+  q = (3.0 * x / 100.0 - r / 2.0).round()
+  center = player.place(q / 3.0, r / 3.0)
+  expect (center.0 - x).hypot(center.1 - y) < 12.5
+  Cell { q: q.to_int_clamped(), r: r.to_int_clamped() }
+}
+
+// What a layer's matrix does, in the page's words.
+fn move_drawn(tab: BrowserTab, i: Int) -> Text {
+  [a, b, c, d, _, _] =
+    drawn(tab, ".layer .coat-{i}", attribute: "transform") else panic("no matrix")
+  if a * d < b * c { return "flipped over" }
+  match (2.0 * a).round().to_int_clamped() {
+    2 => "slid across"
+    1 => "turned by 60°"
+    -1 => "turned by 120°"
+    else => "turned halfway round"
+  }
+}
+
+fn moves_drawn(tab: BrowserTab) -> Text {
+  "the teal piece {move_drawn(tab, 1)} and the plum piece {move_drawn(tab, 2)}"
+}
+
+fn nose(tab: BrowserTab, i: Int) -> (Int, Int) {
+  [a, b, c, d, e, f] =
+    drawn(tab, ".layer .coat-{i}", attribute: "transform") else panic("no matrix")
+  [x, y] = ["cx", "cy"].map(name => drawn(tab, ".layer .coat-{i} .nose", attribute: name)[0])
+    else panic("not two")
+  player.dot_at(a * x + c * y + e, b * x + d * y + f)
+}
+
+// `first` cuts one piece off, and `winning` or `failing` then parts the other two. `moves` is how
+// the winners land.
+data Triplets { race: Int, first: List<Dot>, winning: List<Dot>, failing: List<Dot>, moves: Text }
+
+const turned_triplets: List<Triplets> = [
+  Triplets {
+    race: 9,
+    first: [(-3, -1), (0, -1), (0, -2), (1, -2), (1, -3)],
+    winning: [(-1, 0), (0, -1)],
+    failing: [(-1, -1), (-1, -3)],
+    moves: "the teal piece turned halfway round and the plum piece turned by 120°",
+  },
+  Triplets {
+    race: 10,
+    first: [(-2, 0), (-1, 0), (-1, -1), (0, -1), (0, -2), (1, -2)],
+    winning: [(-2, 3), (0, 1), (0, 0), (2, -2)],
+    failing: [(-2, 3), (0, 1), (3, -2)],
+    moves: "the teal piece flipped over and the plum piece flipped over",
+  },
+  Triplets {
+    race: 12,
+    first: [(-2, 1), (-1, 0), (0, 0), (1, -1), (2, -1), (2, -2)],
+    winning: [(2, -1), (1, 0), (1, 1), (0, 2), (0, 3)],
+    failing: [(0, 0), (0, 4)],
+    moves: "the teal piece turned by 60° and the plum piece flipped over",
+  },
+]
+
+test "triplets that are turned or flipped land on each other, nose on nose" {
+  triplets = each(turned_triplets)
+  tab = open_game("/?race={triplets.race}")
+  outline = cells_drawn(tab, "#board .facets")
+  drag(tab, triplets.first)
+  cut_and_wait(tab, triplets.winning)
+  expect count_leftovers(tab, outline) == 0
+  expect nose(tab, 1) == nose(tab, 0) and nose(tab, 2) == nose(tab, 0)
+  expect moves_drawn(tab) == triplets.moves
+  expect status(tab)[1] == "They match cell for cell, with {triplets.moves}."
+  for i in 1..=2 {
+    expect drawn(tab, ".post-{i} .quills") == drawn(tab, ".post-0 .quills")
+  }
+}
+
+test "failed triplets that are turned or flipped have just their leftovers marked" {
+  triplets = each(turned_triplets)
+  tab = open_game("/?race={triplets.race}")
+  outline = cells_drawn(tab, "#board .facets")
+  drag(tab, triplets.first)
+  cut_and_wait(tab, triplets.failing)
+  expect status(tab)[0] == "The hare notices {count_leftovers(tab, outline)} cells."
+  expect status(tab)[1].starts_with("The closest fit has {moves_drawn(tab)}.")
+  expect moves_drawn(tab).contains("turned") or moves_drawn(tab).contains("flipped")
+}
+
+test "a loop round a dot leaves a piece with a hole, which is drawn and judged with its hole" {
+  tab = open_game("/")
+  outline = cells_drawn(tab, "#board .facets")
+  rim = drawn(tab, "#board .rim").size / 4
+  cut_and_wait(tab, [(1, 1), (0, 2), (-1, 2), (-1, 1), (0, 0), (1, 0), (1, 1)])
+  expect tab.texts(css(".tally li")) == ["26 gold", "6 teal"]
+  expect drawn(tab, ".layer .coat-0 .rim").size / 4 == rim + 6
+  expect drawn(tab, ".layer .coat-1 .rim").size / 4 == 6
+
+  // The hexagon can cover only five cells of the ring. If the hole were filled, it would cover six.
+  expect count_leftovers(tab, outline) == 26 + 6 - 2 * 5
+  expect status(tab)[0] == "The hare notices 22 cells."
+  expect tab.texts(css(".working li")) == List.filled(12, Text("22"))
 }
