@@ -11,3 +11,17 @@ test "a frame is a square around the cells, with a margin" {
   expect Frame.around(Corner { q: 3, r: 0 }.cells(), margin: 10.0).view_box()
     == "190.0 -110.0 220.0 220.0"
 }
+
+test "a point on a line, or a little to one side, picks that line" (q: i8, r: i8) {
+  corner = Corner { q, r }
+  for neighbor in corner.neighbors() {
+    (start, end) = (point_of(corner), point_of(neighbor))
+    across = end.minus(start).turned(90.0.to_radians())
+    for share in [0.25, 0.5, 0.75] {
+      for aside in [-0.12, 0.0, 0.12] {
+        point = start.toward(end, share).plus(across.times(aside))
+        expect nearest_edge(point) == corner.edge_to(neighbor)
+      }
+    }
+  }
+}

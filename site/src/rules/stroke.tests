@@ -1,4 +1,5 @@
-import ./grid { Edge }
+import ./grid { Direction, Edge, inner_edges }
+import ./pieces { split }
 import ./races { Race }
 
 // Counts from the middle of the first race's mirror line, which is four edges long.
@@ -30,4 +31,36 @@ test "going back mends the cut, but a sharp turn doesn't" {
 test "a finished cut goes no further, but can be drawn back" {
   expect pulled([at(-2, 0), at(2, 0), at(0, 1)]).cut.size == 4
   expect pulled([at(-2, 0), at(2, 0), at(-1, 0)]).cut == along([at(-2, 0), at(-1, 0)])
+}
+
+test "a slow drag cuts the inner edges of its trail, until the pieces are all there" (
+  steps: List<Direction>,
+) {
+  race = Race(each(1, 9))
+  inner = inner_edges(Set.of(race.shape))
+  var trail: List<Corner> = [at(0, 0)], stroke = Stroke(Sheet(race), at(0, 0))
+  var cut = List<Edge>()
+  for step in steps {
+    next = trail[trail.size - 1].step(step)
+    is_finished = split(race.shape, cut).size == race.hedgehogs
+    can_go_back_to = if is_finished { trail[..] } else { trail.last_items(3) }
+    if can_go_back_to.has(next) {
+      while trail.last() != next { _ = trail.pop() }
+    } else if not is_finished {
+      trail.push(next)
+    }
+
+    stroke.pull_to(next)
+    cut = Set.of(along(trail).filter(edge => inner.has(edge))).keys()
+    expect stroke.tip() == trail.last() and stroke.sheet().cut == cut
+  }
+}
+
+test "a quick pull in any direction takes a shortest way to the pointer" (q: i8, r: i8) {
+  var stroke = Stroke(Sheet(Race(1)), at(0, 0))
+  stroke.pull_to(at(q, r))
+
+  // From the middle, a pull only makes a slit.
+  expect stroke.tip() == at(q, r)
+  expect 2 * (stroke.stops.size - 1) == Int(q).abs() + Int(r).abs() + (Int(q) + Int(r)).abs()
 }
