@@ -101,6 +101,18 @@ test "a win is saved under its own race's number, once the winning stroke is let
   expect tab.stored(:local, "wins") == `{"races":[8]}`
 }
 
+test "a winning stroke that's still held when the race changes wins neither race" {
+  tab = open_game("/")
+  player.drag_and_hold(tab, mirror_cut)
+  expect tab.count(css("#board .piece")) == 2
+  tab.press_in("Races", "enter")
+  tab.press_in("Race 2", "enter")
+  expect tab.is_visible("Race 2 of 74") and cut_length(tab) == 0
+  tab.pointer_up()
+  expect tab.texts(css(".tally li")) == ["36 cells, so 18 each"]
+  expect tab.stored(:local, "wins") is none
+}
+
 test "the page resumes after the furthest win, and stops at the last race" {
   (saved, title) = each(("[9, 3]", "Race 10 of 74"), ("[74]", "Race 74 of 74"))
   tab = open_game("/")
@@ -159,6 +171,7 @@ test "following the last hint wins the tale's last race, and the last rematch" {
   wait(5s)
   expect status(tab).size == 3 and status(tab)[2].ends_with(ending)
   expect tab.is_visible("Next race") == (number == 12)
+  expect tab.stored(:local, "wins") == "\{\"races\":[{number}]}"
 }
 
 test "with reduced motion, the verdict comes without the flight" {
