@@ -33,3 +33,13 @@ test "each count is the number of cells that stick out in its picture" {
     expect count == "{gold.difference(teal).size + teal.difference(gold).size}"
   }
 }
+
+test "each picture keeps the gold piece where it was cut, and moves the teal one" {
+  tab = open_game("/")
+  cut_and_wait(tab, player.cut_below_second_row)
+  gold = triangles(tab, ".layer .coat-0 .facets")
+  for n in 1..=12 {
+    expect triangles(tab, ".working li:nth-child({n}) .coat-0") == gold
+    expect triangles(tab, ".working li:nth-child({n}) .coat-1").size == 24
+  }
+}
