@@ -58,10 +58,9 @@ fn add_best_fit(first: Fit, piece: [Cell]) -> DoubleFit {
 
 // Whether these are each way of laying the piece down that covers any of the target.
 pub spec fn are_all_fits(fits: [Fit], target: [Cell], piece: [Cell]) -> Bool {
-  (every fit in fits { fit.covered == under(target, piece, fit.motion) })
-    and every motion: Motion {
-      under(target, piece, motion).size == 0 or any fit in fits { fit.motion == motion }
-    }
+  (every fit in fits { fit.covered == under(target, piece, fit.motion) }) and every motion: Motion {
+    under(target, piece, motion).size == 0 or any fit in fits { fit.motion == motion }
+  }
 }
 
 pub fn all_fits(target: [Cell], piece: [Cell]) -> List<Fit> {

@@ -175,7 +175,4 @@ spec fn has_both(cell: Cell, ends: (Corner, Corner)) -> Bool {
 // Only the six directions are one edge long.
 pub proof fn six_steps(q: Int, r: Int) {
   claim (norm(q, r) == 1) == (-1 <= q <= 1 and -1 <= r <= 1 and q != r)
-
-  prove (2 * q + r) * (2 * q + r) + 3 * r * r == 4 * norm(q, r)
-  prove (2 * r + q) * (2 * r + q) + 3 * q * q == 4 * norm(q, r)
 }

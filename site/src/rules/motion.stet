@@ -101,7 +101,6 @@ pub proof fn every_motion_is_rigid(
   claim gap(onto_a, onto_b) == gap(a, b)
 
   keeps_length(motion.pose, b.q - a.q, b.r - a.r)
-  prove posed(motion.pose, b.q - a.q, b.r - a.r) == (onto_b.q - onto_a.q, onto_b.r - onto_a.r)
 }
 
 // Say that a rigid move puts the triangle at the origin onto a, b and c. It has to leave each
@@ -120,8 +119,6 @@ pub proof fn every_rigid_move_is_a_motion(a: Corner, b: Corner, c: Corner) {
   } by {
     one_place_fits(motion.pose, from.q, from.r, onto.q - a.q, onto.r - a.r)
   }
-
-  prove is_the_rigid_move(motion, a, b, c)
 }
 
 spec fn is_the_rigid_move(motion: Motion, a: Corner, b: Corner, c: Corner) -> Bool {

@@ -15,6 +15,7 @@ pub fn wins(race: Race, edges: [Edge]) -> Bool {
   spec wanted = split(race.shape, edges)
   var sheet = Sheet(race)
   for at, edge in edges {
+    // The knife has cut only the given edges, and has skipped none unless it's finished.
     invariant sheet.race == race and is_part_of(sheet.cut, edges, race.shape)
     invariant sheet.is_finished() or is_part_of(edges[..at], sheet.cut, race.shape)
 

@@ -2,7 +2,7 @@
 part of motion
 
 proof fn keeps_length(pose: Pose, q: Int, r: Int) {
-  claim norm(posed(pose, q, r).0, posed(pose, q, r).1) == norm(q, r) by { cases pose.turns }
+  claim norm(posed(pose, q, r).0, posed(pose, q, r).1) == norm(q, r)
 }
 
 spec fn pose_of(a: Corner, b: Corner, c: Corner) -> Pose {
@@ -24,7 +24,6 @@ proof fn finds_the_pose(a: Corner, b: Corner, c: Corner) {
   claim posed(pose_of(a, b, c), 0, 1) == (c.q - a.q, c.r - a.r)
 
   six_steps(b.q - a.q, b.r - a.r)
-  six_steps(c.q - b.q, c.r - b.r)
   six_steps(a.q - c.q, a.r - c.r)
 }
 
@@ -33,5 +32,5 @@ proof fn one_place_fits(pose: Pose, q: Int, r: Int, onto_q: Int, onto_r: Int) {
   require norm(onto_q, onto_r) == norm(q, r)
   require norm(onto_q - posed(pose, 1, 0).0, onto_r - posed(pose, 1, 0).1) == norm(q - 1, r)
   require norm(onto_q - posed(pose, 0, 1).0, onto_r - posed(pose, 0, 1).1) == norm(q, r - 1)
-  claim posed(pose, q, r) == (onto_q, onto_r) by { cases pose.turns }
+  claim posed(pose, q, r) == (onto_q, onto_r)
 }

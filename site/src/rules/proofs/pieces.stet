@@ -76,7 +76,6 @@ proof fn heir_gets(cell: Cell, piece: Piece, before: [Piece], after: [Piece]) {
   at = after.find_where(other => other.cells.has(cell)) else return
   owner = before.first_where(other => home(after, other) == at) else return
   prove owner.cells.has(cell)
-  prove owner == piece
 }
 
 spec fn borders(piece: Piece, edge: Edge) -> Bool {
@@ -87,15 +86,11 @@ spec fn is_beside(edge: Edge, cell: Cell) -> Bool {
   any other: Cell { is_between(edge, cell, other) }
 }
 
-// The piece on one side of the new edge gets the spare slot.
+// Numbers each later piece by the earlier one that it came from. A piece that was parted would use
+// its number twice, so whichever has the new edge's downward cell gets a spare number instead.
 spec fn slot(before: [Piece], edge: Edge, piece: Piece) -> Int {
   is_new = any cell in piece.cells { cell.q.floor_mod(3) == 1 and is_beside(edge, cell) }
   if is_new { before.size } else { home(before, piece) }
-}
-
-proof fn one_cell_a_side(edge: Edge, a: Cell, b: Cell) {
-  require is_beside(edge, a) and is_beside(edge, b)
-  claim a == b or (a.q.floor_mod(3) == 1) != (b.q.floor_mod(3) == 1)
 }
 
 proof fn slots_differ(
@@ -117,8 +112,6 @@ proof fn slots_differ(
         (a.q.floor_mod(3) == 1) != (b.q.floor_mod(3) == 1)
       }
     }
-  } by {
-    one_cell_a_side(edge, a, b)
   }
 
   prove shape.has(after[i].cells[0]) and shape.has(after[j].cells[0])
@@ -132,12 +125,6 @@ proof fn far_piece_is_whole(shape: [Cell], cut: [Edge], edge: Edge, before: [Pie
   require is_split(before, shape, cut) and shape.has(piece.cells[0]) and not borders(piece, edge)
   require is_closed(piece.cells, piece.cells.size, shape, cut + [edge])
   claim has_heir(piece, before)
-
-  prove every cell in piece.cells {
-    every other in shape {
-      if are_joined(cell, other, cut) { are_joined(cell, other, cut + [edge]) }
-    }
-  }
 
   closed_piece_has_heir(shape, cut, before, piece)
 }

@@ -66,13 +66,4 @@ proof fn count_strays(cells: [Cell], motion: Motion, matched: [Cell]) {
 pub proof fn depends_only_on_cells(a: Piece, b: Piece, like_a: Piece, like_b: Piece) {
   require are_identical(a, b) and have_same_cells(like_a, a) and have_same_cells(like_b, b)
   claim are_identical(like_a, like_b)
-
-  prove every motion: Motion {
-    if coincide(a, b, motion) { coincide(like_a, like_b, motion) }
-  } by {
-    prove every cell in like_a.cells { a.cells.has(cell) and covers(b.cells, motion, cell) }
-    prove every cell in like_b.cells { b.cells.has(cell) and lands_in(motion, cell, a.cells) }
-    prove every cell in like_a.cells { covers(like_b.cells, motion, cell) }
-    prove every cell in like_b.cells { lands_in(motion, cell, like_a.cells) }
-  }
 }
