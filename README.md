@@ -26,21 +26,31 @@ Where SPEC.md is silent, the page does this:
 
 ## What's proved
 
-These hold for any shape and any cut, whenever the code returns. It isn't proved never to panic or hang.
+These hold for any race and any cut, whenever the code returns. It isn't proved never to panic or hang. The files are in site/src/rules.
 
-- **The pieces are the ones that you cut.** Each cell is in exactly one piece, each piece is connected, and the shape comes apart along the cut and nowhere else (`split` in rules/pieces.stet).
-- **Two or three pieces win if, and only if, they coincide** after some slide, turn or flip (`judge` in rules/verdict.stet). The judge never sees the plan.
-- **No alignment has fewer mismatched cells than the verdict's,** and the cells that it lists as left over are exactly the mismatched ones. For triplets, that covers both moving pieces together.
+- **The knife cuts or mends just the edge that it's given.** It refuses only an edge that isn't inside the outline, or one that comes after the last piece, and there are never more pieces than hedgehogs (sheet.stet).
+- **The pieces are the ones that you cut.** Each cell is in exactly one piece, each piece is connected, and the shape comes apart along the cut and nowhere else (`split` in pieces.stet).
+- **There's a verdict just when each hedgehog has a piece, and it's a win if, and only if, they coincide** after some slide, turn or flip (`Sheet.verdict`, and `judge` in verdict.stet). The judge never sees the plan.
+- **Every valid cut can be made, and wins.** Give the knife its edges on a fresh outline, in any order and with any stray slits, and the verdict is a win (winning.stet).
+- **No alignment has fewer mismatched cells than the verdict's,** and the cells that it lists as left over are exactly the mismatched ones. The first piece stays where it is, and for triplets, that covers both moving pieces together.
+- **Each of the twelve counts that twins are shown is right for its alignment,** and is the least for its turn and flip (attempts.stet).
+- **The slides, turns and flips are exactly the moves of the grid that keep every distance,** and a cell goes where its corners go (motion.stet). Two cells are neighbors just when they share two corners, and an edge parts just the two cells that have both its ends (grid.stet).
+- **A cut is handed over to be saved only if it solves its own race,** whose outline is the generator's for that number, and no other code may save anything. When a changed cut is kept, the condition for saving it is true just if it's a win (`reward` in ../game.stet, and `record_win` in ../progress.stet). This relies on Stet's model of a page, which is experimental.
 
-There, "a slide, turn or flip" is one of six turns, with or without a flip, and then any slide along the grid.
+The proofs begin at an edge, and end at a verdict or at the call that saves a win. No claim covers the pointer, the keys, what's drawn, or the browser's storage.
+
+## What's checked as it runs
+
+When a race opens, the page checks that its outline is in one piece and has two or three hedgehogs, and would panic if not. The tests open all 74.
 
 ## What's only tested
 
-- That those twelve turns and flips are all that the grid has, and that its cells, edges and corners fit together.
-- That each of the 74 races is one outline, and can be won.
-- That the pointer and the keys make the cut that you meant, and never too many pieces, even when a gesture is interrupted.
-- That the page draws and says what the verdict holds, including where the pieces land, the spots and the twelve small pictures.
-- Hints, Undo, saved wins, and fitting on a small screen.
+- That each of the 74 outlines has no hole or pinch, and can be won.
+- That each is still the outline in rules/outlines.txt, in the browser too. Wins are saved by race number, so **a change to the generator mustn't change that file.**
+- That a tap, a drag or a key picks the edges that you meant, even when a gesture is interrupted.
+- That the page draws and says what the verdict holds, including where the pieces land, the spots and the twelve small pictures. The tests have triplets that are slid, turned and flipped, and a piece with a hole.
+- That a win is then written under its race's number and read back, and that you're told if there's no room for it.
+- Hints, Undo, and fitting on a small screen.
 
 The hare's run and the other decorations have only been looked at, in still pictures.
 
@@ -52,6 +62,7 @@ The hare's run and the other decorations have only been looked at, in still pict
 | In site/src | What it has |
 |-|-|
 | rules/ | The grid, cuts, the judge and the generator, with no vars or views |
+| rules/proofs/ | The lemmas that the rules' claims need |
 | geometry/ | Points, SVG paths, a piece's flight, and finding a face for any piece |
 | game.stet, playback.stet, progress.stet, commands.stet | The page's state, and its shortcuts |
 | words.stet, story.stet | What the page says |
