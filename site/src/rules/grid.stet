@@ -108,6 +108,8 @@ pub fn Cell.neighbors(self) -> [Cell; 3] {
 }
 
 pub fn Cell.edge_with(self, neighbor: Cell) -> Edge {
+  claim if touches(self, neighbor) { is_between(result, self, neighbor) }
+
   Edge { q: (@q + neighbor.q) / 3, r: (@r + neighbor.r) / 3 }
 }
 

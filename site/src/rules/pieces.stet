@@ -17,7 +17,7 @@ spec fn is_connected(cells: [Cell]) -> Bool {
 
 // Whether two cells share an edge that hasn't been cut.
 spec fn are_joined(a: Cell, b: Cell, cut: [Edge]) -> Bool {
-  touches(a, b) and not any edge in cut { 3 * edge.q == a.q + b.q and 3 * edge.r == a.r + b.r }
+  touches(a, b) and not any edge in cut { is_between(edge, a, b) }
 }
 
 // Whether these are the pieces that the cut makes of the shape.
@@ -114,7 +114,13 @@ fn piece_around(start: Cell, shape: [Cell], cut: [Edge]) -> Piece {
 fn joined_neighbors(cell: Cell, cut: [Edge]) -> List<Cell> {
   claim every other: Cell { result.has(other) == are_joined(cell, other, cut) }
 
-  cell.neighbors().filter(neighbor => not cut.has(cell.edge_with(neighbor)))
+  cell.neighbors().filter(neighbor => not is_cut(cell, neighbor, cut))
+}
+
+fn is_cut(cell: Cell, neighbor: Cell, cut: [Edge]) -> Bool {
+  claim if touches(cell, neighbor) { result == not are_joined(cell, neighbor, cut) }
+
+  cut.has(cell.edge_with(neighbor))
 }
 
 // Whether the edge has a cell of the shape on each side.
