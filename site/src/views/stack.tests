@@ -248,3 +248,11 @@ test "a loop round a dot leaves a piece with a hole, which is drawn and judged w
   expect status(tab)[0] == "The hare notices 22 cells."
   expect tab.texts(css(".working li")) == List.filled(12, Text("22"))
 }
+
+test "on a short phone, the spots are in view when they appear" {
+  tab = open_game("/")
+  tab.resize(375, 553)
+  cut_and_wait(tab, cut_below_second_row)
+  spots = tab.bounding_boxes(css(".spot"))
+  expect spots.count(spot => spot.y >= 0.0 and spot.y + spot.height <= 553.0) == 16
+}
