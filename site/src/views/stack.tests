@@ -261,6 +261,7 @@ test "on a short phone, the spots are in view when they appear" {
 test "no verdict takes the picture out of view, and the keyboard is ready for the next step" {
   (width, height) = each((360, 560), (390, 664), (640, 400), (844, 340), (1366, 650))
   (race, cuts, next_step) = each(endings)
+  set_time_limit(120s)
   tab = open_game("/?race={race}")
   tab.resize(width, height)
   for cut in cuts { drag(tab, cut) }

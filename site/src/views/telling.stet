@@ -1,4 +1,5 @@
 // The words and buttons beside the outline.
+import browser
 import icons { Icon }
 import ../game
 import ../playback
@@ -70,15 +71,11 @@ view AfterVerdict(verdict: Verdict) {
   <div class="row">
     if verdict.is_win() {
       if RaceNumber.of(game.race.number + 1) is some(next) {
-        <button class="primary" autofocus on.click={game.open(next)}>
-          "Next race" <Icon name={icons.arrow_right}/>
-        </button>
+        <NextStep on.click={game.open(next)}>"Next race" <Icon name={icons.arrow_right}/></NextStep>
       }
       <button on.click={game.start_again()}><Icon name={icons.scissors}/>"Cut again"</button>
     } else {
-      <button class="primary" autofocus on.click={game.start_again()}>
-        <Icon name={icons.scissors}/>"Cut again"
-      </button>
+      <NextStep on.click={game.start_again()}><Icon name={icons.scissors}/>"Cut again"</NextStep>
       <button on.click={game.take_back()}><Icon name={icons.undo_2}/>"Undo"</button>
     }
   </div>
@@ -96,4 +93,10 @@ view AfterVerdict(verdict: Verdict) {
   if game.sheet.pieces is [bottom, top] and verdict.layers is [_, moved] {
     <Working bottom={bottom} top={top} best={moved.motion.pose}/>
   }
+}
+
+// This takes the focus as it appears. On a short screen, `autofocus` would also scroll to it, and
+// away from the pieces that have just landed.
+view NextStep(children: view(), ...button) {
+  <button class="primary" on.mount={element.focus(prevent_scroll: true)} ...>children()</button>
 }
