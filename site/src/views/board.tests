@@ -92,3 +92,15 @@ test "a race can be won, and the next begun, by the keys alone" {
   tab.press("h")
   expect tab.is_visible("One hedgehog is the other, turned halfway round.")
 }
+
+test "a flick right across the outline cuts all the way, though it ends between two dots" {
+  tab = open_tab("/")
+  point_to(tab, (-2, 1))
+  tab.pointer_down()
+  for q in [-0.5, 1.0, 2.5] {
+    (x, y) = place(q, 1.0)
+    tab.point_at(board(), x, y)
+  }
+
+  expect cut_length(tab) == 4
+}
