@@ -1,6 +1,7 @@
 // The first outline's mirror line runs from (-2, 1) to (2, 1).
 import test_tabs { BrowserTab, css, open_blank_tab, open_tab, wait }
-import ../player { board, cut_length, drag, drag_and_hold, drawn, place, point_to }
+import ../player { Dot, board, cut_length, drag, drag_and_hold, drawn, place, point_to }
+import ../rules/grid { Direction }
 
 with test_tabs
 
@@ -103,4 +104,35 @@ test "a flick right across the outline cuts all the way, though it ends between 
   }
 
   expect cut_length(tab) == 4
+}
+
+// Drags straight from a dot to any place, in so many moves, and returns the cut before dropping it.
+fn cut_by_sweep(tab: BrowserTab, from: Dot, by: (F64, F64), moves: Int) -> List<F64> {
+  drag_and_hold(tab, [from])
+  for move in 1..=moves {
+    share = F64(move) / F64(moves)
+    (x, y) = place(F64(from.0) + by.0 * share, F64(from.1) + by.1 * share)
+    tab.point_at(board(), x, y)
+  }
+
+  cut = drawn(tab, ".cut")
+  tab.press("escape")
+  tab.pointer_up()
+  cut
+}
+
+// Each drag goes by the middle of the outline. It runs along a line, drifts off one or crosses
+// them, and ends away from any dot.
+test "a drag cuts the same edges however fast it goes, in every direction" {
+  set_time_limit(120s)
+  (along, aside) = each((2.5, 0.0), (3.3, 0.35), (1.7, 1.6), (2.4, -0.8))
+  tab = open_tab("/")
+  for i, ahead in Direction.all {
+    right = Direction.all[(i + 1) % 6]
+    from = (-ahead.q, 1 - ahead.r)
+    by = (along * F64(ahead.q) + aside * F64(right.q), along * F64(ahead.r) + aside * F64(right.r))
+    slow = cut_by_sweep(tab, from, by, 20)
+    expect not slow.is_empty()
+    for moves in 1..=3 { expect cut_by_sweep(tab, from, by, moves) == slow }
+  }
 }
