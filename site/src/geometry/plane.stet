@@ -43,6 +43,21 @@ pub fn nearest_corner(point: Point) -> Corner {
   ([guess] + guess.neighbors()).min_by(corner => point_of(corner).distance_to(point)) else guess
 }
 
+// The corners that a straight move comes within reach of, in order. It looks at points along the
+// way, so it may miss one that it barely grazes.
+pub fn corners_passed(from: Point, to: Point, reach: F64) -> List<Corner> {
+  steps = max(1, (20.0 * from.distance_to(to) / edge_length).ceil().to_int_clamped())
+  var passed = List<Corner>()
+  for step in 1..=steps {
+    point = from.toward(to, F64(step) / F64(steps))
+    corner = nearest_corner(point)
+    is_in_reach = point_of(corner).distance_to(point) < reach
+    if is_in_reach and passed.last() != corner { passed.push(corner) }
+  }
+
+  passed
+}
+
 pub fn nearest_edge(point: Point) -> Edge {
   corner = nearest_corner(point)
   other = corner.neighbors().min_by(it => point_of(it).distance_to(point))

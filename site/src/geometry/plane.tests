@@ -25,3 +25,12 @@ test "a point on a line, or a little to one side, picks that line" (q: i8, r: i8
     }
   }
 }
+
+test "a move passes the corners that it comes near, in order, and not those that it goes between" {
+  (a, b, c) = (Corner { q: 0, r: 0 }, Corner { q: 1, r: 0 }, Corner { q: 2, r: 0 })
+  (left, right) = (Point { x: -50.0, y: 30.0 }, Point { x: 250.0, y: 30.0 })
+  expect corners_passed(left, right, 40.0) == [a, b, c]
+  expect corners_passed(right, left, 40.0) == [c, b, a]
+  expect corners_passed(left, right, 25.0).is_empty()
+  expect corners_passed(point_of(b), point_of(b), 40.0) == [b]
+}

@@ -14,7 +14,7 @@ pub fn Stroke.new(sheet: Sheet, corner: Corner) -> Stroke {
 pub fn Stroke.tip(self) -> Corner { @stops[@stops.size - 1].corner }
 pub fn Stroke.sheet(self) -> Sheet { @stops[@stops.size - 1].sheet }
 
-// A quick hand skips corners, so this fills them in. Once the cut is finished, it only goes back.
+// A drag can slip between corners, so this fills them in. A finished cut can only be drawn back.
 pub fn Stroke.pull_to(edit self, target: Corner) {
   if @sheet().is_finished() {
     if @stop_at(target) is some(at) { @stops.truncate(at + 1) }

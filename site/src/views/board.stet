@@ -1,7 +1,7 @@
 // Turns the pointer and the keys into cuts.
 import ../game
 import ../geometry/paths
-import ../geometry/plane { Frame, Point, nearest_corner, nearest_edge, point_of }
+import ../geometry/plane { Frame, Point, corners_passed, nearest_corner, nearest_edge, point_of }
 import ../geometry/steering { cutting_key, steer }
 import ../rules/grid { Corner, Direction, corners_of }
 import ./outline { Outline }
@@ -14,7 +14,8 @@ const tap_distance = 22.0
 
 type Input = unknown | pointer | keyboard
 
-data Press { pointer: Int, start: Point, is_tap: Bool = true }
+// The knife has followed the pointer from `start` as far as `reached`.
+data Press { pointer: Int, start: Point, reached: Point, is_tap: Bool = true }
 
 pub view Board() {
   live frame = Frame.around(game.race.shape)
@@ -31,18 +32,21 @@ pub view Board() {
     is_second_finger = @press is some(press) and press.pointer != event.id
     if event.button != 0 or is_second_finger { return }
     @input = :pointer
-    @press = Press { pointer: event.id, start: point_under(event) }
-    game.start_stroke(nearest_corner(point_under(event)))
+    start = point_under(event)
+    @press = Press { pointer: event.id, start, reached: start }
+    game.start_stroke(nearest_corner(start))
   }
 
   fn follow(event: PointerEvent) {
     point = point_under(event)
-    corner = nearest_corner(point)
-    @hovered = if event.touch { none } else { corner }
+    @hovered = if event.touch { none } else { nearest_corner(point) }
     if edit @press is some(press) and press.pointer == event.id {
       if point.distance_to(press.start) > tap_distance { press.is_tap = false }
       if press.is_tap { return }
-      if point_of(corner).distance_to(point) < snap_distance { game.pull_stroke(corner) }
+
+      // A quick hand can go past several corners between one event and the next.
+      for corner in corners_passed(press.reached, point, snap_distance) { game.pull_stroke(corner) }
+      press.reached = point
     }
   }
 
