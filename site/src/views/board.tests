@@ -136,3 +136,13 @@ test "a drag cuts the same edges however fast it goes, in every direction" {
     for moves in 1..=3 { expect cut_by_sweep(tab, from, by, moves) == slow }
   }
 }
+
+// A menu that opens during a press takes the release for itself. All that the page hears is that
+// it has lost the pointer.
+test "the knife doesn't go on cutting after a menu has taken the mouse" {
+  tab = open_tab("/")
+  drag_and_hold(tab, [(-2, 1), (-1, 1)])
+  tab.fire_event(board(), "lostpointercapture")
+  point_to(tab, (1, 1))
+  expect cut_length(tab) == 0
+}
