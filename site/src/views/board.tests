@@ -146,3 +146,22 @@ test "the knife doesn't go on cutting after a menu has taken the mouse" {
   point_to(tab, (1, 1))
   expect cut_length(tab) == 0
 }
+
+// The browser has these two ways to say that no release is coming. The press may not have moved
+// yet, or may have gone part or all of the way across.
+test "a press that's taken away cuts nothing, and leaves the keys and the next drag working" {
+  (loss, reached) = (each("pointercancel", "lostpointercapture"), each(-2, -1, 2))
+  tab = open_tab("/")
+  drag(tab, [(0, 0), (1, 0)])
+  before = drawn(tab, ".cut")
+  drag_and_hold(tab, [(-2, 1), (reached, 1)])
+  tab.fire_event(board(), loss)
+  point_to(tab, (1, 1))
+  expect drawn(tab, ".cut") == before
+
+  for key in ["down", "down", "d", "d"] { tab.press(key) }
+  expect cut_length(tab) == 3
+  tab.pointer_up()
+  drag(tab, [(0, 2), (-1, 2)])
+  expect cut_length(tab) == 4
+}
