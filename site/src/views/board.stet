@@ -65,6 +65,7 @@ pub view Board() {
     }
   }
 
+  // No release is coming, because the browser or one of its menus has taken the pointer.
   fn cancel(event: PointerEvent) {
     if @press?.pointer != event.id { return }
     @press = none
@@ -92,6 +93,7 @@ pub view Board() {
     on.pointermove={follow(event)}
     on.pointerup={lift(event)}
     on.pointercancel={cancel(event)}
+    on.lostpointercapture={if event.target_is_self { cancel(event) }}
     on.pointerleave={@hovered = none}
   >
     <path class="backdrop" d={paths.backdrop(@frame)}/>
