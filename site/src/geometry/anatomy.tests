@@ -1,3 +1,4 @@
+import ../rules/motion { Pose }
 import ../rules/shapes { Walk, blob }
 
 test "a hexagon with one spike has its nose on the spike" {
@@ -11,4 +12,12 @@ test "any piece, even one cell, has a face and can stand with its nose to the ri
   nose = anatomy.upright().apply(anatomy.nose)
   expect anatomy.face.size > 0 and nose.x > 0.0 and nose.y.is_near(0.0, 0.001)
   expect not anatomy.quills().lower_ascii().contains("nan")
+}
+
+// A symmetrical piece has corners that tie for the nose.
+test "a piece's nose lands on that of a twin that's already there" (walk: Walk, pose: Pose) {
+  motion = Motion { pose, q: 2, r: -1 }
+  twin = blob(walk).map(cell => motion.move(cell)).reversed()
+  nose = plane.nearest_corner(Anatomy(blob(walk), motion).nose)
+  expect point_of(motion.move_corner(nose)) == Anatomy(twin, Motion {}).nose
 }
