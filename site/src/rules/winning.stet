@@ -7,10 +7,11 @@ import ./races { Race }
 import ./sheet { Sheet }
 import ./verdict { are_all_identical, are_identical, depends_only_on_cells }
 
-// Whether cutting these edges, in this order, gets a verdict that's a win. They may include
-// repeats, slits that separate nothing, and edges that miss the outline.
-pub fn wins(race: Race, edges: [Edge]) -> Bool {
-  claim if is_valid(split(race.shape, edges), race) { result }
+// Cuts these edges, in this order. They may include repeats, slits that separate nothing, and edges
+// that miss the outline. Sheet.verdict's claim says that a solved sheet wins.
+pub fn cut_along(race: Race, edges: [Edge]) -> Sheet {
+  claim result.race == race and is_part_of(result.cut, edges, race.shape)
+  claim if is_valid(split(race.shape, edges), race) { result.is_solved() }
 
   spec wanted = split(race.shape, edges)
   var sheet = Sheet(race)
@@ -23,7 +24,7 @@ pub fn wins(race: Race, edges: [Edge]) -> Bool {
   }
 
   proof ends_as_wanted(race, edges, wanted, sheet.cut, sheet.pieces)
-  sheet.verdict()?.is_win() == true
+  sheet
 }
 
 // There's a piece for each hedgehog, and any two of them coincide.

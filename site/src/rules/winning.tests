@@ -2,6 +2,8 @@ import random
 import ./grid { Corner, Direction, corners_of, inner_edges }
 import ./races { last_race }
 
+fn wins(race: Race, edges: [Edge]) -> Bool { cut_along(race, edges).verdict()?.is_win() == true }
+
 test "every race is won by its seam, shuffled in with slits, repeats and edges that miss" {
   race = Race(each(1..=last_race))
   var edges = race.plan.seam(), rng = random.new(race.number), slits = 0
