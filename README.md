@@ -4,7 +4,7 @@ A puzzle after the tale of the hare and the hedgehog. Cut one bristly outline in
 
     stet run    # serves the page, and prints its address
 
-- **Drag** from dot to dot to cut, and drag back to mend. **Tap** a line to cut or mend just that one.
+- **Drag** from dot to dot to cut, and drag back before you let go to mend. **Tap** a line to cut or mend just that one.
 - **With a keyboard,** tab to the outline. The arrows move the knife, and W, E, A, D, Z and X cut.
 - **Hint** first says how the hedgehogs lie, then shows their noses, half the cut, and all of it.
 - **Races** opens any race, as does an address such as `?race=8`. The browser remembers your wins.

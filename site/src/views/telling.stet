@@ -62,7 +62,7 @@ view WhileCutting() {
     </button>
   </div>
   <p class="advice">
-    "Drag from dot to dot, all the way across. Drag back to mend the cut, or tap one line to cut or mend it."
+    "Drag from dot to dot, all the way across. Drag back before you let go to mend the cut, or tap one line to cut or mend it."
   </p>
   <p class="story">{story.chapter(game.race.number).lines}</p>
 }
