@@ -11,6 +11,16 @@ A puzzle after the tale of the hare and the hedgehog. Cut one bristly outline in
 
 It's written in Stet, whose pages are experimental, and it has only been tried in Chromium. It needs eyesight: a screen reader is given the verdicts, but not the outline.
 
+## Questions for the owner
+
+SPEC.md doesn't settle these.
+
+1. **Should failed triplets be compared by cells or by places?** Today each piece's leftover cells count, so two in one place count twice. Alignments that tie by that count can differ in how many triangles turn red, and the one shown may not have the fewest.
+2. **Should a half-made cut be kept?** Today a reload or a change of race drops it without asking, and Cut again can't be undone.
+3. **Should the knife's keys go by position?** Today they go by letter, so they're scattered on a French keyboard, and do nothing in a layout such as Russian.
+4. **Should a hint be harder to overshoot?** Today holding H runs through all four, and they stay until the race changes or the page is reloaded.
+5. **Does it have to work without eyesight?** Today it doesn't.
+
 ## The rules
 
 1. Pieces match only if they're connected, and coincide cell for cell after a slide, a turn or a flip.
@@ -22,7 +32,9 @@ Where SPEC.md is silent, the page does this:
 - Cells are connected by edges, and not by corners.
 - A cell is mismatched unless every other piece has a cell in the same place. So if two triplets share a cell that the third lacks, that counts as two.
 - The knife stops once there's a piece for each hedgehog, and the cut is judged when you let go. A slit that separates nothing is ignored.
-- A win counts whether or not you took hints. A cut that's half made doesn't last through a reload.
+- A drag is dropped if the browser takes the pointer away, as a context menu does.
+- A verdict doesn't scroll the page, so on a short screen its words and buttons may be below the fold.
+- A win counts whether or not you took hints.
 
 ## What's proved
 
@@ -47,12 +59,12 @@ When a race opens, the page checks that its outline is in one piece and has two 
 
 - That each of the 74 outlines has no hole or pinch, and can be won.
 - That each is still the outline in rules/outlines.txt, in the browser too. Wins are saved by race number, so **a change to the generator mustn't change that file.**
-- That a tap, a drag or a key picks the edges that you meant, even when a gesture is interrupted.
+- That a tap, a drag or a key picks the edges that you meant, even when a gesture is quick or is interrupted.
 - That the page draws and says what the verdict holds, including where the pieces land, the spots and the twelve small pictures. The tests have triplets that are slid, turned and flipped, and a piece with a hole.
 - That a win is then written under its race's number and read back, and that you're told if there's no room for it.
-- Hints, Undo, and fitting on a small screen.
+- Hints, Undo, fitting on a small screen, and that the pieces stay in view when the verdict comes.
 
-The hare's run and the other decorations have only been looked at, in still pictures.
+The hare's run and the other decorations have only been looked at.
 
     stet prove --thorough
     stet test --thorough --scripts    # the pointer's tests need Chromium
