@@ -1,4 +1,4 @@
-import test_tabs { css }
+import test_tabs { BrowserTab, css }
 import ../player { cut_and_wait, cut_below_second_row, cut_length, drawn, open_game, status }
 
 with test_tabs
@@ -37,4 +37,20 @@ test "a failed cut leaves a faint trace, until the race changes" {
   tab.click("Races")
   tab.click("Race 2")
   expect drawn(tab, ".last-try").is_empty()
+}
+
+fn hold(tab: BrowserTab, key: Str, repeats: Int) {
+  tab.key_down(key)
+  for _ in 0..repeats { tab.key_repeat(key) }
+  tab.key_up(key)
+}
+
+test "holding H gives one hint, and pressing it again gives the next" {
+  tab = open_game("/")
+  hold(tab, "h", 10)
+  expect status(tab)[1] == "One hedgehog is the other, flipped over."
+  expect tab.is_visible("Show noses")
+  expect tab.count(css(".peeking")) == 0 and drawn(tab, ".hinted").is_empty()
+  tab.press("h")
+  expect tab.count(css(".peeking")) == 2 and drawn(tab, ".hinted").is_empty()
 }
