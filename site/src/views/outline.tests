@@ -54,3 +54,30 @@ test "holding H gives one hint, and pressing it again gives the next" {
   tab.press("h")
   expect tab.count(css(".peeking")) == 2 and drawn(tab, ".hinted").is_empty()
 }
+
+// How many of the first race's hints are showing.
+fn hints_shown(tab: BrowserTab) -> Int {
+  (status(tab).size - 1) + tab.count(css(".peeking")) / 2 + drawn(tab, ".hinted").size / 8
+}
+
+// These are all the keys that ask for a hint. Shift and Enter presses a button too.
+test "each press of a key gives one hint, however long it's held" {
+  (key, has_shift) = each(("h", false), ("enter", false), ("enter", true), ("space", false))
+  tab = open_game("/")
+  tab.focus("Hint")
+  if has_shift { tab.key_down("shift") }
+  for presses, repeats in [1, 10, 0, 3] {
+    expect hints_shown(tab) == presses
+    hold(tab, key, repeats)
+  }
+
+  expect hints_shown(tab) == 4
+}
+
+test "holding the key for Undo goes on taking steps back" {
+  tab = open_game("/")
+  for q in -2..1 { player.drag(tab, [(q, 1), (q + 1, 1)]) }
+  tab.key_down("control")
+  hold(tab, "z", 1)
+  expect cut_length(tab) == 1
+}
