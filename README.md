@@ -18,8 +18,7 @@ SPEC.md doesn't settle these.
 1. **Should failed triplets be compared by cells or by places?** Today each piece's leftover cells count, so two in one place count twice. Alignments that tie by that count can differ in how many triangles turn red, and the one shown may not have the fewest.
 2. **Should a half-made cut be kept?** Today a reload or a change of race drops it without asking, and Cut again can't be undone.
 3. **Should the knife's keys go by position?** Today they go by letter, so they're scattered on a French keyboard, and do nothing in a layout such as Russian.
-4. **Should a hint be harder to overshoot?** Today holding H runs through all four, and they stay until the race changes or the page is reloaded.
-5. **Does it have to work without eyesight?** Today it doesn't.
+4. **Does it have to work without eyesight?** Today it doesn't.
 
 ## The rules
 
@@ -34,6 +33,7 @@ Where SPEC.md is silent, the page does this:
 - The knife stops once there's a piece for each hedgehog, and the cut is judged when you let go. A slit that separates nothing is ignored.
 - A drag is dropped if the browser takes the pointer away, as a context menu does.
 - A verdict doesn't scroll the page, so on a short screen its words and buttons may be below the fold.
+- One press of a key gives one hint, however long it's held.
 - A win counts whether or not you took hints.
 
 ## What's proved

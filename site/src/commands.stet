@@ -16,7 +16,7 @@ pub fn hear(event: KeyEvent) {
   chosen = @listener.press(event, @all) else return
   match chosen {
     :undo => game.take_back()
-    :hint => if game.verdict is none { game.give_hint() }
+    :hint => if game.verdict is none and not event.repeat { game.give_hint() }
     :drop_stroke => game.drop_stroke()
   }
 }

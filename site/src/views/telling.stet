@@ -57,7 +57,12 @@ view WhileCutting() {
     <button disabled={game.sheet.cut.is_empty()} on.click={game.clear()}>
       <Icon name={icons.eraser}/>"Clear"
     </button>
-    <button disabled={game.hint == :whole_cut} on.click={game.give_hint()}>
+    // A browser clicks a button again each time that a held Enter repeats.
+    <button
+      disabled={game.hint == :whole_cut}
+      on.click={game.give_hint()}
+      on.keydown={if event.key == "Enter" and event.repeat { event.prevent_default() }}
+    >
       <Icon name={icons.lightbulb}/>{game.hint.offer}
     </button>
   </div>
