@@ -165,3 +165,28 @@ test "a press that's taken away cuts nothing, and leaves the keys and the next d
   drag(tab, [(0, 2), (-1, 2)])
   expect cut_length(tab) == 4
 }
+
+fn knife_at(tab: BrowserTab) -> Dot {
+  [x, y] = player.numbers(
+    (tab.attribute(css(".keyboard-knife"), "transform") else "").replace("translate(", "")
+  ) else panic("no knife")
+  player.dot_at(x, y)
+}
+
+// This cuts the first outline below its second row, and leaves the knife at (2, 0).
+fn fail_by_keys(tab: BrowserTab) {
+  tab.focus(board())
+  for key in ["down", "d", "d", "d", "d"] { tab.press(key) }
+}
+
+test "after Undo at a verdict, the knife is where the cut ended" {
+  tab = player.open_game("/")
+  fail_by_keys(tab)
+  wait(3s)
+  expect tab.is_visible("The hare notices 16 cells.")
+  tab.click("Undo")
+  expect cut_length(tab) == 2 and knife_at(tab) == (2, 0)
+  tab.press("a")
+  wait(3s)
+  expect tab.is_visible("The hare notices 16 cells.")
+}
