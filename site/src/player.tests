@@ -83,3 +83,8 @@ pub fn cut_and_wait(tab: BrowserTab, dots: [Dot]) {
 }
 
 pub fn status(tab: BrowserTab) -> List<Text> { tab.texts(css(".status-text > *")) }
+
+pub fn choose_race(tab: BrowserTab, number: Int) {
+  tab.click("Races")
+  tab.click(css(".race[aria-label='Race {number}'], .race[aria-label='Race {number}, won']"))
+}

@@ -173,15 +173,15 @@ fn knife_at(tab: BrowserTab) -> Dot {
   player.dot_at(x, y)
 }
 
-// This cuts the first outline below its second row, and leaves the knife at (2, 0).
-fn fail_by_keys(tab: BrowserTab) {
+// This goes down a row and cuts to the right. From the first corner, it ends at (2, 0).
+fn cut_across_by_keys(tab: BrowserTab) {
   tab.focus(board())
   for key in ["down", "d", "d", "d", "d"] { tab.press(key) }
 }
 
 test "after Undo at a verdict, the knife is where the cut ended" {
   tab = player.open_game("/")
-  fail_by_keys(tab)
+  cut_across_by_keys(tab)
   wait(3s)
   expect tab.is_visible("The hare notices 16 cells.")
   tab.click("Undo")
@@ -189,4 +189,33 @@ test "after Undo at a verdict, the knife is where the cut ended" {
   tab.press("a")
   wait(3s)
   expect tab.is_visible("The hare notices 16 cells.")
+}
+
+type Leaving = undo | undo_in_flight | cut_again | same_race | other_race | reload
+
+test "the knife stays where it was through any verdict, until the race changes or is reloaded" {
+  (is_win, leaving) = (each(false, true), each(Leaving.all))
+  tab = player.open_game("/?race=1")
+  tab.focus(board())
+  if is_win { tab.press("down") }
+  cut_across_by_keys(tab)
+  if leaving != :undo_in_flight { wait(3s) }
+  expect tab.count(board()) == 0
+  match leaving {
+    :undo | :undo_in_flight => tab.press("ctrl+z")
+    :cut_again => tab.press_in("Cut again", "enter")
+    :same_race => {
+      player.choose_race(tab, 1)
+      tab.press("ctrl+z")
+    }
+    :other_race => for number in [8, 1] { player.choose_race(tab, number) }
+    :reload => tab.reload()
+  }
+
+  if leaving is :other_race | :reload {
+    expect knife_at(tab) == (-1, -1)
+  } else {
+    expect knife_at(tab) == if is_win { (2, 1) } else { (2, 0) }
+    expect tab.is_focused(board()) and tab.is_visible(css(".keyboard-knife"))
+  }
 }
