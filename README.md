@@ -34,6 +34,7 @@ Where SPEC.md is silent, the page does this:
 - A drag is dropped if the browser takes the pointer away, as a context menu does.
 - A verdict doesn't scroll the page, so on a short screen its words and buttons may be below the fold.
 - One press of a key gives one hint, however long it's held.
+- The keyboard's knife stays where it was through a verdict, Undo and Cut again. Only a change of race or a reload starts it afresh.
 - A win counts whether or not you took hints.
 
 ## What's proved

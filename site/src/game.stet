@@ -3,7 +3,7 @@ import router
 import extra/undo
 import ./playback
 import ./progress
-import ./rules/grid { Corner, Edge }
+import ./rules/grid { Corner, Edge, corners_of }
 import ./rules/hints { Hint }
 import ./rules/races { Race, RaceNumber }
 import ./rules/sheet { Sheet }
@@ -19,6 +19,9 @@ var kept = Sheet(Race(race_in_address() else progress.race_to_resume()))
 var stroke: Stroke? = none
 var history = undo.History<Sheet>.new()
 
+// This is kept here because the board isn't drawn during a verdict.
+pub var keyboard_knife = first_corner(@kept.race)
+
 pub live race = @kept.race
 pub live sheet = @stroke?.sheet() else @kept
 pub live stroke_tip = @stroke?.tip()
@@ -29,13 +32,18 @@ pub live shown_verdict = if playback.has_landed { @verdict } else { none }
 
 fn race_in_address() -> RaceNumber? { RaceNumber.of(try router.query("race")?.to_int()) }
 
+fn first_corner(race: Race) -> Corner { corners_of(race.shape)[0] }
+
 pub fn open(number: RaceNumber) {
   if number == @race.number { return }
   lay_out(Race(number))
   @hint = :nothing
   @last_try = []
+  @keyboard_knife = first_corner(@race)
   router.replace("?race={number}")
 }
+
+pub fn move_knife(corner: Corner) { @keyboard_knife = corner }
 
 pub fn start_stroke(corner: Corner) { @stroke = Stroke(@kept, corner) }
 

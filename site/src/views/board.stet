@@ -3,7 +3,7 @@ import ../game
 import ../geometry/paths
 import ../geometry/plane { Frame, Point, corners_passed, nearest_corner, nearest_edge, point_of }
 import ../geometry/steering { cutting_key, steer }
-import ../rules/grid { Corner, Direction, corners_of }
+import ../rules/grid { Corner, Direction }
 import ./outline { Outline }
 
 // A drag has to come this close to a corner, so that it doesn't catch on those that it passes.
@@ -21,7 +21,6 @@ pub view Board() {
   live frame = Frame.around(game.race.shape)
   var press: Press? = none
   var hovered: Corner? = none
-  var keyboard_knife = corners_of(game.race.shape)[0]
   var input = Input.unknown
 
   fn point_under(event: PointerEvent) -> Point {
@@ -74,11 +73,11 @@ pub view Board() {
 
   fn press_key(event: KeyEvent) {
     if event.ctrl or event.meta or event.alt or @press is not none { return }
-    move = steer(@keyboard_knife, event.key, @frame) else return
+    move = steer(game.keyboard_knife, event.key, @frame) else return
     event.prevent_default()
     @input = :keyboard
-    if move.is_cut { game.toggle(@keyboard_knife.edge_to(move.to)) }
-    @keyboard_knife = move.to
+    if move.is_cut { game.toggle(game.keyboard_knife.edge_to(move.to)) }
+    game.move_knife(move.to)
   }
 
   <svg
@@ -101,7 +100,7 @@ pub view Board() {
     if (game.stroke_tip else @hovered) is some(corner) {
       <circle class="knife" cx={point_of(corner).x} cy={point_of(corner).y} r="14"/>
     }
-    <KeyboardKnife corner={@keyboard_knife}/>
+    <KeyboardKnife corner={game.keyboard_knife}/>
   </svg>
 }
 
