@@ -1,6 +1,6 @@
 // Where the board and the verdict are, in windows of every size.
-import test_tabs { BrowserTab, css }
-import ./player { board, cut_and_wait, cut_below_second_row, open_game }
+import test_tabs { BrowserTab, css, wait }
+import ./player { Dot, board, cut_and_wait, cut_below_second_row, open_game }
 
 with test_tabs
 
@@ -21,4 +21,38 @@ test "a phone shows the whole board either way up, and then the spots and the he
   cut_and_wait(tab, cut_below_second_row)
   expect tab.count(css(".spot")) == 16 and tab.texts(css("h3")) == ["The hare notices 16 cells."]
   expect shows_without_scrolling(tab, css(".spot, h3"), width, height)
+}
+
+// These have the smallest windows, each side of every point where the styles change, and a spread
+// of others, from a slot to a tower.
+fn windows() -> List<(Int, Int)> {
+  widths = [360, 440, 567, 568, 720, 721, 1000, 2560]
+  heights = [320, 390, 450, 451, 549, 550, 700, 701, 901, 902, 1600]
+  widths
+    .flat_map(width => heights.map(height => (width, height)).list())
+    .filter(((width, height)) => width >= 568 or height >= 550)
+}
+
+// Race 9 has the longest name, and failed twins have the most beside their headline.
+const stages: List<(Int, List<List<Dot>>)> = [
+  (9, []),
+  (9, [[(-3, -1), (0, -1), (0, -2), (1, -2), (1, -3)], [(-1, -1), (-1, -3)]]),
+  (1, [cut_below_second_row]),
+  (1, [player.mirror_cut]),
+]
+
+test "every window that's big enough shows the whole board, and a verdict's headline with it" {
+  (race, cuts) = each(stages)
+  set_time_limit(180s)
+  tab = open_game("/?race={race}")
+  for cut in cuts { player.drag(tab, cut) }
+  wait(5s)
+  expect tab.count(css("h3")) == min(cuts.size, 1)
+  misfits = windows().filter(((width, height)) => {
+    tab.resize(width, height)
+    not shows_without_scrolling(tab, css(".table > svg, h3"), width, height)
+      or tab.bounding_box(css(".table > svg")).width < 240.0
+  })
+
+  expect misfits == []
 }
