@@ -32,7 +32,7 @@ Where SPEC.md is silent, the page does this:
 - A cell is mismatched unless every other piece has a cell in the same place. So if two triplets share a cell that the third lacks, that counts as two.
 - The knife stops once there's a piece for each hedgehog, and the cut is judged when you let go. A slit that separates nothing is ignored.
 - A drag is dropped if the browser takes the pointer away, as a context menu does.
-- A verdict doesn't scroll the page, so on a short screen its words and buttons may be below the fold.
+- In any window of at least 568 by 320, or at least 360 by 550, the whole board shows without scrolling, and is at least 240 pixels wide. A verdict's headline shows with it. A verdict doesn't scroll the page, so its other words and its buttons may be below the fold.
 - One press of a key gives one hint, however long it's held.
 - The keyboard's knife stays where it was through a verdict, Undo and Cut again. Only a change of race or a reload starts it afresh.
 - A win counts whether or not you took hints.

@@ -12,6 +12,7 @@
   --pencil: #e6d6b8;
   --alarm: #c42f2a;
   --bark: #6b4a34;
+  --masthead-height: 4.25rem;
   --field-height: clamp(110px, 19dvh, 190px);
 }
 
@@ -37,7 +38,11 @@ button:not(.primary, .plain, :disabled):hover { background: #f1dfba; }
 }
 
 main {
-  --table-side: clamp(20rem, 100dvh - var(--field-height) - 5rem, 54vw);
+  /* In a short window the field goes below the fold, so that the board doesn't have to. */
+  --room-above-field: calc(100dvh - var(--field-height) - 5rem);
+  --room-in-window: calc(100dvh - var(--masthead-height) - 0.5rem);
+  --room-across: min(54vw, 100vw - 20rem);
+  --table-side: clamp(240px, max(var(--room-above-field), min(20rem, var(--room-in-window))), var(--room-across));
   display: grid;
   grid-template: "table title" auto "table telling" 1fr / var(--table-side) minmax(0, 1fr);
   align-self: center;
@@ -62,7 +67,12 @@ main {
 
 @keyframes appear { from { opacity: 0; } }
 
-@media (max-width: 720px), (max-aspect-ratio: 4 / 5) {
+@media (max-width: 720px), (max-height: 450px) {
+  :root { --masthead-height: 3.25rem; }
+}
+
+/* One column, unless it's a phone on its side. */
+@media (width < 568px), (max-width: 720px) and (min-height: 550px), (max-aspect-ratio: 4 / 5) {
   /* The field moves to the top, where the race can be seen without scrolling. */
   .page { --field-height: max(96px, 12dvh); grid-template-rows: auto var(--field-height) 1fr; }
 
@@ -76,5 +86,11 @@ main {
     padding-block: 0.75rem;
     align-self: start;
     justify-content: center;
+  }
+
+  /* This leaves room for the titles above the board, and a verdict's headline below it. */
+  .table {
+    justify-self: center;
+    width: clamp(240px, 100dvh - var(--masthead-height) - var(--field-height) - 7rem, 100%);
   }
 }

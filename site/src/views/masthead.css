@@ -2,7 +2,7 @@
   display: flex;
   align-items: center;
   justify-content: space-between;
-  height: 4.25rem;
+  height: var(--masthead-height);
 }
 
 .masthead .row { flex-wrap: nowrap; gap: 0; }
@@ -12,7 +12,3 @@ h1 em { color: #a3541c; }
 
 .leaflet { width: min(50rem, 100vw - 1.5rem); max-width: none; background: var(--paper); color: var(--ink); }
 h2 { font: 700 1.5rem/1.2 var(--font-heading); }
-
-@media (max-width: 720px) {
-  .masthead { height: 3.25rem; }
-}
