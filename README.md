@@ -9,33 +9,38 @@ A puzzle after the tale of the hare and the hedgehog. Cut one bristly outline in
 - **Hint** first says how the hedgehogs lie, then shows their noses, half the cut, and all of it.
 - **Races** opens any race, as does an address such as `?race=8`. The browser remembers your wins.
 
-It's written in Stet, whose pages are experimental, and it has only been tried in Chromium. It needs eyesight: a screen reader is given the verdicts, but not the outline.
-
-## Questions for the owner
-
-SPEC.md doesn't settle these.
-
-1. **Should failed triplets be compared by cells or by places?** Today each piece's leftover cells count, so two in one place count twice. Alignments that tie by that count can differ in how many triangles turn red, and the one shown may not have the fewest.
-2. **Should a half-made cut be kept?** Today a reload or a change of race drops it without asking, and Cut again can't be undone.
-3. **Should the knife's keys go by position?** Today they go by letter, so they're scattered on a French keyboard, and do nothing in a layout such as Russian.
-4. **Does it have to work without eyesight?** Today it doesn't.
+It's written in Stet, whose pages are experimental, and it has only been tried in Chromium.
 
 ## The rules
 
 1. Pieces match only if they're connected, and coincide cell for cell after a slide, a turn or a flip.
 2. Every valid cut wins, including those that the generator didn't plan.
-3. A failed cut is shown in the alignment with the fewest mismatched cells.
+3. A failed cut is shown in the alignment with the fewest mismatched cells, and for triplets, with the fewest red triangles that this count allows.
+4. A race is marked as won only when the player finishes a valid cut of it, whatever is stored among the kept cuts.
+5. A race opens with just the unfinished cut that the player left in it, or uncut, and never with another race's.
 
 Where SPEC.md is silent, the page does this:
 
 - Cells are connected by edges, and not by corners.
-- A cell is mismatched unless every other piece has a cell in the same place. So if two triplets share a cell that the third lacks, that counts as two.
+- A cell is mismatched unless every other piece has a cell in the same place. So if two triplets share a cell that the third lacks, that counts as two cells, in one red triangle.
+- A verdict takes under a second to work out, however lopsided the cut.
 - The knife stops once there's a piece for each hedgehog, and the cut is judged when you let go. A slit that separates nothing is ignored.
 - A drag is dropped if the browser takes the pointer away, as a context menu does.
 - In any window of at least 568 by 320, or at least 360 by 550, the whole board shows without scrolling, and is at least 240 pixels wide. A verdict's headline shows with it. A verdict doesn't scroll the page, so its other words and its buttons may be below the fold.
 - One press of a key gives one hint, however long it's held.
 - The keyboard's knife stays where it was through a verdict, Undo and Cut again. Only a change of race or a reload starts it afresh.
+- Keys go by letter, as the knife's labels say. A key that doesn't type a letter from A to Z, as on a Russian keyboard, counts as the letter in its position on a US keyboard. That covers the knife's six keys, H and Ctrl+Z.
 - A win counts whether or not you took hints.
+- The page needs eyesight: a screen reader is given the verdicts, but not the outline.
+
+A half-made cut is kept:
+
+- Each race keeps its own unfinished cut, slits included, through a reload or a visit to another race. Undo, Clear and Cut again change what's kept.
+- A race that's left at a verdict opens uncut.
+- A drag that's still held isn't kept. Nor are hints, the faint last try, or the steps that Undo could take back. Cut again can't be undone.
+- With two tabs on one race, the later change is the one kept. A tab never drops another race's cut.
+- If a kept cut is damaged, isn't all inside its outline, or would already be finished, that race opens uncut. Other races and the wins are unharmed.
+- If storage is full or blocked, play goes on, and cuts last until a reload.
 
 ## What's proved
 
