@@ -1,5 +1,5 @@
 // The hare's working for a pair of pieces: how close he can get with each turn and flip.
-import ./fit { Fit, all_fits, are_all_fits }
+import ./fit { Fit, all_fits, are_all_fits, lay }
 import ./motion { Motion, Pose, all_poses }
 import ./pieces { Piece }
 import ./verdict { twin_mismatches, twins_add_up }
@@ -29,7 +29,7 @@ fn best_in(pose: Pose, fits: [Fit], target: Piece, piece: Piece) -> Attempt {
 
   // Two lone cells that point opposite ways can't be slid onto each other at all.
   best = fits.filter(fit => fit.motion.pose == pose).min_by(fit => -fit.covered.size)
-    else Fit { motion: Motion { pose }, covered: [] }
+    else lay(target.cells, piece.cells, Motion { pose })
   proof twins_add_up(target, piece)
   cells = target.cells.size + piece.cells.size
   Attempt { motion: best.motion, mismatches: cells - 2 * best.covered.size }

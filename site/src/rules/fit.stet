@@ -2,11 +2,13 @@
 import ./grid { Cell }
 import ./motion { Motion, Pose, all_poses, lands }
 
-// One way to lay a piece down, and the cells of the target that it then covers.
-pub data Fit { motion: Motion, covered: List<Cell> }
+// One way to lay a piece down, the cells of the target that it then covers, and the places outside
+// the target that it covers.
+pub data Fit { motion: Motion, covered: List<Cell>, outside: List<Cell> }
 
-// One way to lay two pieces down, and the cells of the target that both of them cover.
-pub data DoubleFit { first: Motion, second: Motion, covered: List<Cell> }
+// One way to lay two pieces down, and the cells of the target that both of them cover. `spilled` is
+// how many places outside the target either of them covers.
+pub data DoubleFit { first: Motion, second: Motion, covered: List<Cell>, spilled: Int }
 
 pub spec fn covers(piece: [Cell], motion: Motion, cell: Cell) -> Bool {
   any from in piece { lands(motion, from, cell) }
@@ -25,7 +27,7 @@ pub fn best_fit(target: [Cell], piece: [Cell]) -> Fit {
 }
 
 // The two motions are chosen together. Each piece's own best fit may cover a different part of the
-// target, and so leave more cells without a match.
+// target, and so leave more cells without a match. Of the pairs that cover most, this spills least.
 pub fn best_double_fit(target: [Cell], first: [Cell], second: [Cell]) -> DoubleFit {
   claim result.covered == under(under(target, first, result.first), second, result.second)
   claim every a: Motion {
@@ -36,24 +38,28 @@ pub fn best_double_fit(target: [Cell], first: [Cell], second: [Cell]) -> DoubleF
 
   // With the best fits first, nearly all the rest can be skipped.
   first_fits = all_fits(target, first).sorted_by(fit => -fit.covered.size)
-  start = lay(target, first, Motion {})
-  var best = add_best_fit(start, second)
-  for at, first_fit in first_fits {
-    invariant every seen in first_fits[..at] {
-      every b: Motion { under(seen.covered, second, b).size <= best.covered.size }
-    }
-
-    if first_fit.covered.size <= best.covered.size { continue }
-    both = add_best_fit(first_fit, second)
-    if both.covered.size > best.covered.size { best = both }
+  second_fits = all_fits(target, second)
+  var best = DoubleFit { first: Motion {}, second: Motion {}, covered: [], spilled: 0 }
+  for first_fit in first_fits {
+    if first_fit.covered.size >= best.covered.size { improve(edit best, first_fit, second_fits) }
   }
 
+  if best.covered.is_empty() { panic("any cell can be laid on any other") }
   best
 }
 
-fn add_best_fit(first: Fit, piece: [Cell]) -> DoubleFit {
-  second = best_fit(first.covered, piece)
-  DoubleFit { first: first.motion, second: second.motion, covered: second.covered }
+// Tries one fit of the first piece with each fit of the second.
+fn improve(edit best: DoubleFit, first: Fit, seconds: [Fit]) {
+  taken = Set.of(first.outside)
+  for second in seconds {
+    if second.covered.size < best.covered.size { continue }
+    covered = first.covered.filter(cell => second.covered.has(cell))
+    if covered.size < best.covered.size { continue }
+    spilled = first.outside.size + second.outside.count(cell => not taken.has(cell))
+    if covered.size > best.covered.size or spilled < best.spilled {
+      best = DoubleFit { first: first.motion, second: second.motion, covered, spilled }
+    }
+  }
 }
 
 // Whether these are each way of laying the piece down that covers any of the target.
@@ -110,10 +116,11 @@ spec fn meets(target: [Cell], piece: [Cell], motion: Motion) -> Bool {
   any cell in target { covers(piece, motion, cell) }
 }
 
-fn lay(target: [Cell], piece: [Cell], motion: Motion) -> Fit {
+pub fn lay(target: [Cell], piece: [Cell], motion: Motion) -> Fit {
   claim result.motion == motion and result.covered == under(target, piece, motion)
 
   moved = piece.map(cell => motion.move(cell))
   prove every cell in target { moved.has(cell) == covers(piece, motion, cell) }
-  Fit { motion, covered: target.filter(cell => moved.has(cell)) }
+  covered = target.filter(cell => moved.has(cell))
+  Fit { motion, covered, outside: moved.filter(cell => not covered.has(cell)) }
 }

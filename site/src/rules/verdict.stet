@@ -1,6 +1,7 @@
 // What the hare makes of a cut: the pieces are stacked, and he looks for cells that stick out.
 //
 // A cell is matched if every other piece has a cell in the same place, and is left over otherwise.
+// A place that has any leftovers is shown as one red triangle.
 import ./fit { best_double_fit, best_fit, covers, under }
 import ./grid { Cell }
 import ./motion { Motion, lands }

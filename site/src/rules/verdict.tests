@@ -56,3 +56,47 @@ test "two of a kind aren't triplets" {
   expect leftover_counts(judged([strip(3), strip(4), strip(4)])) == [0, 1, 1]
   expect judged([strip(6), hexagon, strip(6)]).mismatches == 9
 }
+
+// The mismatched cells and the red triangles of pieces that lie like this.
+fn faults_in(layers: [List<Cell>]) -> (Int, Int) {
+  leftovers = layers.flat_map(cells => cells.filter(cell => not layers.all(it => it.has(cell))))
+  (leftovers.size, Set.of(leftovers).size)
+}
+
+// Each place in a wide box where the piece could lie, and have some cell on the bottom one.
+fn placings(piece: [Cell], bottom: [Cell]) -> List<List<Cell>> {
+  var found = List<List<Cell>>()
+  for pose in motion.all_poses() {
+    for q in -7..=7 {
+      for r in -7..=7 {
+        cells = piece.map(cell => Motion { pose, q, r }.move(cell))
+        if cells.any(cell => bottom.has(cell)) { found.push(cells) }
+      }
+    }
+  }
+
+  found
+}
+
+test "triplets have as few mismatches as a blind search finds, and then as few red triangles" (
+  a: Walk,
+  b: Walk,
+  c: Walk,
+) {
+  set_time_limit(120s)
+  bottom = blob(a)
+  (middles, tops) = (placings(blob(b), bottom), placings(blob(c), bottom))
+  fewest = middles.flat_map(middle => tops.map(top => faults_in([bottom, middle, top]))).min()
+  verdict = judged([bottom, blob(b), blob(c)])
+  expect faults_in(verdict.layers.map(it => it.landed())) == fewest
+  expect verdict.mismatches == fewest?.0
+}
+
+test "two triplets that are alike have their leftovers in the same triangles" {
+  shapes = each([
+    [strip(1), strip(6), strip(6)],
+    [hexagon, strip(1), hexagon],
+    [hexagon, hexagon, strip(1)],
+  ])
+  expect faults_in(judged(shapes).layers.map(it => it.landed())) == (10, 5)
+}

@@ -283,3 +283,22 @@ fn height_in_view(tab: BrowserTab, window_height: Int) -> F64 {
   box = tab.bounding_box(css("#stack"))
   min(box.y + box.height, F64(window_height)) - max(box.y, 0.0)
 }
+
+fn red_triangles(tab: BrowserTab) -> Int {
+  reds(tab, 0).union(reds(tab, 1)).union(reds(tab, 2)).size
+}
+
+test "failed triplets turn as few triangles red as their count allows" {
+  tab = open_game("/?race=8")
+  outline = cells_drawn(tab, "#board .facets")
+  drag(tab, [(-1, 2), (3, 2)])
+  cut_and_wait(tab, [(2, -1), (-1, 2)])
+  expect tab.texts(css(".tally li")) == ["9 gold", "17 teal", "16 plum"]
+  expect status(tab)[0] == "The hare notices 15 cells."
+  expect count_leftovers(tab, outline) == 15 and red_triangles(tab) == 8
+
+  tab.click("Cut again")
+  drag(tab, [(1, -1), (1, 4)])
+  cut_and_wait(tab, [(2, 0), (2, 4)])
+  expect count_leftovers(tab, outline) == 18 and red_triangles(tab) == 12
+}
