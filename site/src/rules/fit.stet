@@ -1,6 +1,8 @@
 // Tries every slide, turn and flip, to lay pieces over as much of a target as they can cover.
 import ./grid { Cell }
-import ./motion { Motion, Pose, all_poses, lands }
+import ./motion { Motion, Pose, all_poses, lands, place }
+
+part proofs/fit
 
 // One way to lay a piece down, the cells of the target that it then covers, and the places outside
 // the target that it covers.
@@ -19,6 +21,21 @@ pub spec fn under(target: [Cell], piece: [Cell], motion: Motion) -> [Cell] {
   target.filter(cell => covers(piece, motion, cell))
 }
 
+pub spec fn lands_in(motion: Motion, cell: Cell, places: [Cell]) -> Bool {
+  any onto in places { lands(motion, cell, onto) }
+}
+
+// Whether the cell lands in the same place as one of the others, which have a motion of their own.
+pub spec fn lands_on(motion: Motion, cell: Cell, others: [Cell], for_others: Motion) -> Bool {
+  any other in others { place(for_others, other) == place(motion, cell) }
+}
+
+// How many places outside the target are under one of the two pieces, or both.
+pub spec fn spill(target: [Cell], first: [Cell], a: Motion, second: [Cell], b: Motion) -> Int {
+  first.count(cell => not lands_in(a, cell, target))
+    + second.count(cell => not lands_in(b, cell, target) and not lands_on(b, cell, first, a))
+}
+
 pub fn best_fit(target: [Cell], piece: [Cell]) -> Fit {
   claim result.covered == under(target, piece, result.motion)
   claim every motion: Motion { under(target, piece, motion).size <= result.covered.size }
@@ -30,28 +47,74 @@ pub fn best_fit(target: [Cell], piece: [Cell]) -> Fit {
 // target, and so leave more cells without a match. Of the pairs that cover most, this spills least.
 pub fn best_double_fit(target: [Cell], first: [Cell], second: [Cell]) -> DoubleFit {
   claim result.covered == under(under(target, first, result.first), second, result.second)
+  claim result.spilled == spill(target, first, result.first, second, result.second)
   claim every a: Motion {
     every b: Motion {
-      under(under(target, first, a), second, b).size <= result.covered.size
+      is_as_good(
+        result,
+        under(under(target, first, a), second, b).size,
+        spill(target, first, a, second, b),
+      )
     }
   }
 
   // With the best fits first, nearly all the rest can be skipped.
   first_fits = all_fits(target, first).sorted_by(fit => -fit.covered.size)
   second_fits = all_fits(target, second)
+  proof pairs_add_up(target, first, first_fits, second, second_fits)
   var best = DoubleFit { first: Motion {}, second: Motion {}, covered: [], spilled: 0 }
-  for first_fit in first_fits {
+  for at, first_fit in first_fits {
+    invariant best.covered.is_empty() and best.spilled == 0 or any one in first_fits {
+      any other in second_fits { is_pair(best, one, other) }
+    }
+
+    invariant every seen in first_fits[..at] { is_as_good_as_all(best, seen, second_fits) }
+
     if first_fit.covered.size >= best.covered.size { improve(edit best, first_fit, second_fits) }
   }
 
   if best.covered.is_empty() { panic("any cell can be laid on any other") }
+  prove are_all_fits(first_fits, target, first)
+  prove every a: Motion {
+    every b: Motion {
+      is_as_good(
+        best,
+        under(under(target, first, a), second, b).size,
+        spill(target, first, a, second, b),
+      )
+    }
+  } by {
+    tries_every_pair(best, target, first, first_fits, a, second, second_fits, b)
+  }
+
   best
+}
+
+spec fn is_as_good(best: DoubleFit, covered: Int, spilled: Int) -> Bool {
+  covered < best.covered.size or covered == best.covered.size and best.spilled <= spilled
+}
+
+// Whether the fit has the right cells for its motion.
+spec fn is_laid(fit: Fit, target: [Cell], piece: [Cell]) -> Bool {
+  overhang = piece.filter(cell => not lands_in(fit.motion, cell, target))
+  fit.covered == under(target, piece, fit.motion)
+    and fit.outside.size == overhang.size
+    and every at, cell in overhang { lands(fit.motion, cell, fit.outside[at]) }
 }
 
 // Tries one fit of the first piece with each fit of the second.
 fn improve(edit best: DoubleFit, first: Fit, seconds: [Fit]) {
+  proved require every second in seconds { covered_by(first, second).size <= second.covered.size }
+  claim is_as_good_as_all(best, first, seconds)
+    and is_as_good(best, (old best).covered.size, (old best).spilled)
+  claim best == old best or any second in seconds { is_pair(best, first, second) }
+
   taken = Set.of(first.outside)
-  for second in seconds {
+  for at, second in seconds {
+    invariant is_as_good_as_all(best, first, seconds[..at])
+      and is_as_good(best, (old best).covered.size, (old best).spilled)
+    invariant best == old best or any other in seconds { is_pair(best, first, other) }
+
     if second.covered.size < best.covered.size { continue }
     covered = first.covered.filter(cell => second.covered.has(cell))
     if covered.size < best.covered.size { continue }
@@ -64,7 +127,7 @@ fn improve(edit best: DoubleFit, first: Fit, seconds: [Fit]) {
 
 // Whether these are each way of laying the piece down that covers any of the target.
 pub spec fn are_all_fits(fits: [Fit], target: [Cell], piece: [Cell]) -> Bool {
-  (every fit in fits { fit.covered == under(target, piece, fit.motion) }) and every motion: Motion {
+  (every fit in fits { is_laid(fit, target, piece) }) and every motion: Motion {
     under(target, piece, motion).size == 0 or any fit in fits { fit.motion == motion }
   }
 }
@@ -117,10 +180,12 @@ spec fn meets(target: [Cell], piece: [Cell], motion: Motion) -> Bool {
 }
 
 pub fn lay(target: [Cell], piece: [Cell], motion: Motion) -> Fit {
-  claim result.motion == motion and result.covered == under(target, piece, motion)
+  claim result.motion == motion and is_laid(result, target, piece)
 
   moved = piece.map(cell => motion.move(cell))
   prove every cell in target { moved.has(cell) == covers(piece, motion, cell) }
   covered = target.filter(cell => moved.has(cell))
-  Fit { motion, covered, outside: moved.filter(cell => not covered.has(cell)) }
+  overhang = piece.filter(cell => not covered.has(motion.move(cell)))
+  prove overhang == piece.filter(cell => not lands_in(motion, cell, target))
+  Fit { motion, covered, outside: overhang.map(cell => motion.move(cell)) }
 }

@@ -33,6 +33,12 @@ pub spec fn posed(pose: Pose, q: Int, r: Int) -> (Int, Int) {
   }
 }
 
+// Where the motion puts a cell.
+pub spec fn place(motion: Motion, cell: Cell) -> (Int, Int) {
+  (q, r) = posed(motion.pose, cell.q, cell.r)
+  (q + 3 * motion.q, r + 3 * motion.r)
+}
+
 // Whether the motion carries one cell exactly onto the other.
 pub spec fn lands(motion: Motion, from: Cell, onto: Cell) -> Bool {
   (q, r) = posed(motion.pose, from.q, from.r)

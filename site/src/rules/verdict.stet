@@ -2,7 +2,7 @@
 //
 // A cell is matched if every other piece has a cell in the same place, and is left over otherwise.
 // A place that has any leftovers is shown as one red triangle.
-import ./fit { best_double_fit, best_fit, covers, under }
+import ./fit { best_double_fit, best_fit, covers, lands_in, lands_on, spill, under }
 import ./grid { Cell }
 import ./motion { Motion, lands }
 import ./pieces { Piece, have_same_cells }
@@ -86,10 +86,6 @@ spec fn coincide(a: Piece, b: Piece, motion: Motion) -> Bool {
     and every cell in b.cells { lands_in(motion, cell, a.cells) }
 }
 
-spec fn lands_in(motion: Motion, cell: Cell, places: [Cell]) -> Bool {
-  any onto in places { lands(motion, cell, onto) }
-}
-
 // The cells that the motion doesn't carry onto a matched place.
 spec fn strays(cells: [Cell], motion: Motion, matched: [Cell]) -> [Cell] {
   cells.filter(cell => not lands_in(motion, cell, matched))
@@ -100,7 +96,8 @@ spec fn shows(layer: Layer, piece: Piece, matched: [Cell]) -> Bool {
   layer.cells == piece.cells and layer.leftovers == strays(piece.cells, layer.motion, matched)
 }
 
-// Whether the verdict marks the right cells, and no slide, turn or flip would leave fewer.
+// Whether the verdict marks the right cells, and no slide, turn or flip would leave fewer. For
+// triplets, none that leaves as many turns fewer triangles red.
 pub spec fn is_closest(verdict: Verdict, pieces: [Piece]) -> Bool {
   match pieces {
     [a, b] => is_closest_for_twins(verdict, a, b)
@@ -128,6 +125,10 @@ spec fn is_closest_for_triplets(verdict: Verdict, a: Piece, b: Piece, c: Piece) 
     and every for_b: Motion {
       every for_c: Motion {
         verdict.mismatches <= triplet_mismatches(a, b, for_b, c, for_c)
+          and if verdict.mismatches == triplet_mismatches(a, b, for_b, c, for_c) {
+            red_triangles(a, b, middle.motion, c, top.motion)
+              <= red_triangles(a, b, for_b, c, for_c)
+          }
       }
     }
 }
@@ -142,4 +143,16 @@ spec fn triplet_mismatches(a: Piece, b: Piece, for_b: Motion, c: Piece, for_c: M
   strays(a.cells, stay, matched).size
     + strays(b.cells, for_b, matched).size
     + strays(c.cells, for_c, matched).size
+}
+
+// The places that have a leftover. One that has two is only counted for the lower layer.
+spec fn red_triangles(a: Piece, b: Piece, for_b: Motion, c: Piece, for_c: Motion) -> Int {
+  matched = under(under(a.cells, b.cells, for_b), c.cells, for_c)
+  bottom = strays(a.cells, stay, matched)
+  (middle, top) = (strays(b.cells, for_b, matched), strays(c.cells, for_c, matched))
+  bottom.size
+    + middle.count(cell => not lands_on(for_b, cell, bottom, stay))
+    + top.count(
+      cell => not lands_on(for_c, cell, bottom, stay) and not lands_on(for_c, cell, middle, for_b)
+    )
 }
