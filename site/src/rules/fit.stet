@@ -48,15 +48,7 @@ pub fn best_fit(target: [Cell], piece: [Cell]) -> Fit {
 pub fn best_double_fit(target: [Cell], first: [Cell], second: [Cell]) -> DoubleFit {
   claim result.covered == under(under(target, first, result.first), second, result.second)
   claim result.spilled == spill(target, first, result.first, second, result.second)
-  claim every a: Motion {
-    every b: Motion {
-      is_as_good(
-        result,
-        under(under(target, first, a), second, b).size,
-        spill(target, first, a, second, b),
-      )
-    }
-  }
+  claim is_best(result, target, first, second)
 
   // With the best fits first, nearly all the rest can be skipped.
   first_fits = all_fits(target, first).sorted_by(fit => -fit.covered.size)
@@ -74,8 +66,13 @@ pub fn best_double_fit(target: [Cell], first: [Cell], second: [Cell]) -> DoubleF
   }
 
   if best.covered.is_empty() { panic("any cell can be laid on any other") }
-  prove are_all_fits(first_fits, target, first)
-  prove every a: Motion {
+  proof tries_every_pair(best, target, first, first_fits, second, second_fits)
+  best
+}
+
+// Whether no two motions cover more of the target, or cover as much and spill less.
+pub spec fn is_best(best: DoubleFit, target: [Cell], first: [Cell], second: [Cell]) -> Bool {
+  every a: Motion {
     every b: Motion {
       is_as_good(
         best,
@@ -83,11 +80,7 @@ pub fn best_double_fit(target: [Cell], first: [Cell], second: [Cell]) -> DoubleF
         spill(target, first, a, second, b),
       )
     }
-  } by {
-    tries_every_pair(best, target, first, first_fits, a, second, second_fits, b)
   }
-
-  best
 }
 
 spec fn is_as_good(best: DoubleFit, covered: Int, spilled: Int) -> Bool {

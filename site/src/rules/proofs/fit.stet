@@ -83,7 +83,6 @@ proof fn meet_outside(target: [Cell], first: [Cell], one: Fit, cell: Cell, b: Mo
   claim one.outside.has(onto) == lands_on(b, cell, first, one.motion)
 
   overhang = first.filter(from => not lands_in(one.motion, from, target))
-  prove one.outside.has(onto) == covers(overhang, one.motion, onto)
   prove covers(overhang, one.motion, onto) == covers(first, one.motion, onto)
 }
 
@@ -94,7 +93,7 @@ proof fn counts_agree(xs: [Cell], ys: [Cell], f: fn(Cell) -> Bool, g: fn(Cell) -
   if xs.size > 0 { counts_agree(xs[..xs.size - 1], ys[..ys.size - 1], f, g) }
 }
 
-pub proof fn count_of_filter(
+proof fn count_of_filter(
   xs: [Cell],
   f: fn(Cell) -> Bool,
   g: fn(Cell) -> Bool,
@@ -106,6 +105,31 @@ pub proof fn count_of_filter(
 
 // No pair of motions is left out, apart from those that match no cell at all.
 proof fn tries_every_pair(
+  best: DoubleFit,
+  target: [Cell],
+  first: [Cell],
+  ones: [Fit],
+  second: [Cell],
+  others: [Fit],
+) {
+  require are_all_fits(ones, target, first) and are_all_fits(others, target, second)
+  require best.covered.size > 0 and every one in ones { is_as_good_as_all(best, one, others) }
+  claim is_best(best, target, first, second)
+
+  prove every a: Motion {
+    every b: Motion {
+      is_as_good(
+        best,
+        under(under(target, first, a), second, b).size,
+        spill(target, first, a, second, b),
+      )
+    }
+  } by {
+    tries_pair(best, target, first, ones, a, second, others, b)
+  }
+}
+
+proof fn tries_pair(
   best: DoubleFit,
   target: [Cell],
   first: [Cell],

@@ -50,18 +50,6 @@ proof fn count_reds(a: Piece, b: Piece, for_b: Motion, c: Piece, for_c: Motion) 
   count_top(a.cells, b.cells, for_b, c.cells, for_c, matched)
 }
 
-// A cell lands on the bottom piece just if it's matched, or shares a place with a leftover there.
-proof fn lands_on_bottom(a: [Cell], matched: [Cell], motion: Motion, cell: Cell) {
-  require every onto in matched { a.has(onto) }
-  claim lands_in(motion, cell, a)
-    == (lands_in(motion, cell, matched) or lands_on(motion, cell, strays(a, stay, matched), stay))
-}
-
-proof fn lands_on_middle(b: [Cell], for_b: Motion, matched: [Cell], motion: Motion, cell: Cell) {
-  claim lands_in(motion, cell, matched)
-    or lands_on(motion, cell, strays(b, for_b, matched), for_b) == lands_on(motion, cell, b, for_b)
-}
-
 proof fn count_middle(a: [Cell], b: [Cell], for_b: Motion, matched: [Cell]) {
   require every cell in matched { a.has(cell) }
   claim strays(b, for_b, matched)
@@ -72,16 +60,7 @@ proof fn count_middle(a: [Cell], b: [Cell], for_b: Motion, matched: [Cell]) {
   prove every cell in b {
     lands_in(for_b, cell, a)
       == (lands_in(for_b, cell, matched) or lands_on(for_b, cell, bottom, stay))
-  } by {
-    lands_on_bottom(a, matched, for_b, cell)
   }
-
-  fit.count_of_filter(
-    b,
-    cell => not lands_in(for_b, cell, matched),
-    cell => not lands_on(for_b, cell, bottom, stay),
-    cell => not lands_in(for_b, cell, a),
-  )
 }
 
 proof fn count_top(a: [Cell], b: [Cell], for_b: Motion, c: [Cell], for_c: Motion, matched: [Cell]) {
@@ -95,23 +74,12 @@ proof fn count_top(a: [Cell], b: [Cell], for_b: Motion, c: [Cell], for_c: Motion
   prove every cell in c {
     lands_in(for_c, cell, a)
       == (lands_in(for_c, cell, matched) or lands_on(for_c, cell, bottom, stay))
-  } by {
-    lands_on_bottom(a, matched, for_c, cell)
   }
 
   prove every cell in c {
     lands_in(for_c, cell, matched)
       or lands_on(for_c, cell, middle, for_b) == lands_on(for_c, cell, b, for_b)
-  } by {
-    lands_on_middle(b, for_b, matched, for_c, cell)
   }
-
-  fit.count_of_filter(
-    c,
-    cell => not lands_in(for_c, cell, matched),
-    cell => not lands_on(for_c, cell, bottom, stay) and not lands_on(for_c, cell, middle, for_b),
-    cell => not lands_in(for_c, cell, a) and not lands_on(for_c, cell, b, for_b),
-  )
 }
 
 spec fn triplets_add_up_for(a: Piece, b: Piece, for_b: Motion, c: Piece, for_c: Motion) -> Bool {
