@@ -29,7 +29,7 @@ Where SPEC.md is silent, the page does this:
 - In any window of at least 568 by 320, or at least 360 by 550, the whole board shows without scrolling, and is at least 240 pixels wide. A verdict's headline shows with it. A verdict doesn't scroll the page, so its other words and its buttons may be below the fold.
 - One press of a key gives one hint, however long it's held.
 - The keyboard's knife stays where it was through a verdict, Undo and Cut again. Only a change of race or a reload starts it afresh.
-- Keys go by letter, as the knife's labels say. A key that doesn't type a letter from A to Z, as on a Russian keyboard, counts as the letter in its position on a US keyboard. That covers the knife's six keys, H and Ctrl+Z.
+- Keys go by letter, as the knife's labels say. A key that doesn't type a letter from A to Z, as on a Russian keyboard, counts as the letter in its position on a US keyboard. That covers the knife's six keys, H and Ctrl+Z. The arrows, Escape, Tab and Enter keep their jobs, even where a layout puts them among the letters.
 - A win counts whether or not you took hints.
 - The page needs eyesight: a screen reader is given the verdicts, but not the outline.
 

@@ -1,6 +1,7 @@
 // The shortcuts that work wherever the focus is.
 import widgets/shortcuts { Command }
 import ./game
+import ./keys
 
 pub type Action = undo | hint | drop_stroke
 
@@ -13,7 +14,7 @@ pub live all = [
 var listener = shortcuts.Listener()
 
 pub fn hear(event: KeyEvent) {
-  chosen = @listener.press(event, @all) else return
+  chosen = @listener.press(KeyEvent { ..event, key: keys.counted(event) }, @all) else return
   match chosen {
     :undo => game.take_back()
     :hint => if game.verdict is none and not event.repeat { game.give_hint() }

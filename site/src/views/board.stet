@@ -3,6 +3,7 @@ import ../game
 import ../geometry/paths
 import ../geometry/plane { Frame, Point, corners_passed, nearest_corner, nearest_edge, point_of }
 import ../geometry/steering { cutting_key, steer }
+import ../keys
 import ../rules/grid { Corner, Direction }
 import ./outline { Outline }
 
@@ -73,7 +74,7 @@ pub view Board() {
 
   fn press_key(event: KeyEvent) {
     if event.ctrl or event.meta or event.alt or @press is not none { return }
-    move = steer(game.keyboard_knife, event.key, @frame) else return
+    move = steer(game.keyboard_knife, keys.counted(event), @frame) else return
     event.prevent_default()
     @input = :keyboard
     if move.is_cut { game.toggle(game.keyboard_knife.edge_to(move.to)) }
