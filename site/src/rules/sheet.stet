@@ -1,5 +1,5 @@
 // A race's outline, and the cut that has been made in it so far.
-import ./grid { Edge }
+import ./grid { Edge, inner_edges }
 import ./pieces {
   Piece, cutting_more_only_divides, is_inner, is_split, one_edge_adds_at_most_one_piece, split,
 }
@@ -21,6 +21,25 @@ pub fn Sheet.new(race: Race) -> Sheet {
   pieces = split(race.shape, [])
   if pieces.size != 1 { panic("an outline is in one piece") }
   Sheet { race, cut: [], pieces }
+}
+
+// Takes up a cut that was left unfinished. Any other list of edges gives an uncut sheet.
+pub fn Sheet.resume(race: Race, cut: [Edge]) -> Sheet {
+  claim result.race == race and not result.is_finished()
+  claim if is_unfinished(cut, race) { result.cut == cut } else { result.cut.is_empty() }
+
+  // The edges may be so far away that sums on them would overflow, so they're only looked up.
+  inner = inner_edges(Set.of(race.shape))
+  if not cut.all(edge => inner.has(edge)) or Set.of(cut).size < cut.size { return Sheet(race) }
+  pieces = split(race.shape, cut)
+  if pieces.size >= race.hedgehogs { return Sheet(race) }
+  Sheet { race, cut, pieces }
+}
+
+pub spec fn is_unfinished(cut: [Edge], race: Race) -> Bool {
+  cut.all_distinct(edge => edge)
+    and (every edge in cut { is_inner(edge, race.shape) })
+    and split(race.shape, cut).size < race.hedgehogs
 }
 
 pub fn Sheet.is_finished(self) -> Bool { @pieces.size == @race.hedgehogs }

@@ -1,0 +1,32 @@
+// A race's unfinished cut, as the text that the browser keeps.
+import json { Json }
+import ./grid { Edge }
+import ./races { Race, RaceNumber }
+import ./sheet { Sheet }
+
+data SavedCut { race: RaceNumber, edges: List<Edge> }
+SavedCut is Json { is_saved = true }
+
+pub fn to_text(sheet: Sheet) -> Text {
+  edges: List<Edge> = if sheet.is_finished() { [] } else { sheet.cut }
+  json.encode(SavedCut { race: sheet.race.number, edges })
+}
+
+// The text may be anything at all, and still can't bring a verdict or a win.
+pub fn from_text(race: Race, text: Str) -> Sheet {
+  claim result.race == race and not result.is_finished()
+
+  saved = json.try_decode<SavedCut>(text) else return Sheet(race)
+  if saved.race == race.number { Sheet.resume(race, saved.edges) } else { Sheet(race) }
+}
+
+// An unfinished cut comes back whole in its own race. A finished one doesn't, and nor does another
+// race's.
+pub proof fn reads_back(left: Sheet, race: Race) {
+  spec opened = from_text(race, to_text(left))
+  claim if race.number == left.race.number and not left.is_finished() {
+    opened.cut == left.cut
+  } else {
+    opened.cut.is_empty()
+  }
+}
