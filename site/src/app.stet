@@ -2,14 +2,16 @@ import ./commands
 import ./game
 import ./progress
 import ./rules/races { last_race }
+import ./saved_cuts
 import ./views/board { Board }
 import ./views/field { Field }
 import ./views/masthead { Masthead }
 import ./views/stack { Stack }
 import ./views/telling { Telling }
 
-// Nothing is saved but by record_win, whose callers have to prove that the race was solved.
-claim never uses Storage.set except [progress.record_win]
+// Wins are only saved by record_win, whose callers have to prove that the race was solved. Nothing
+// else is saved but cuts, and `save` claims to write only its own race's key.
+claim never uses Storage.set except [progress.record_win, saved_cuts.save]
 
 view Page() {
   <div class="page light" on.keydown={commands.hear(event)}>

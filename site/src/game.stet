@@ -8,6 +8,7 @@ import ./rules/hints { Hint }
 import ./rules/races { Race, RaceNumber }
 import ./rules/sheet { Sheet }
 import ./rules/stroke { Stroke }
+import ./saved_cuts
 
 const flight_time = 1800ms
 
@@ -15,7 +16,7 @@ pub var hint = Hint.nothing
 pub var last_try: List<Edge> = []
 
 // The cut without the stroke that's being drawn, which may yet be dropped.
-var kept = Sheet(Race(race_in_address() else progress.race_to_resume()))
+var kept = saved_cuts.load(Race(race_in_address() else progress.race_to_resume()))
 var stroke: Stroke? = none
 var history = undo.History<Sheet>.new()
 
@@ -36,7 +37,7 @@ fn first_corner(race: Race) -> Corner { corners_of(race.shape)[0] }
 
 pub fn open(number: RaceNumber) {
   if number == @race.number { return }
-  lay_out(Race(number))
+  lay_out(saved_cuts.load(Race(number)))
   @hint = :nothing
   @last_try = []
   @keyboard_knife = first_corner(@race)
@@ -65,17 +66,18 @@ pub fn clear() { keep(Sheet(@race)) }
 pub fn take_back() {
   if @stroke is not none { return drop_stroke() }
   if @kept.is_finished() { return_to_board() }
-  @history.undo(edit @kept)
+  if @history.undo(edit @kept) { saved_cuts.save(@kept) }
 }
 
 pub fn start_again() {
   @last_try = @kept.cut
-  lay_out(@race)
+  lay_out(Sheet(@race))
+  saved_cuts.save(@kept)
 }
 
-fn lay_out(take next: Race) {
+fn lay_out(take next: Sheet) {
   drop_stroke()
-  @kept = Sheet(next)
+  @kept = next
   @history.clear()
   return_to_board()
 }
@@ -93,6 +95,7 @@ fn keep(take changed: Sheet) {
   drop_stroke()
   if changed.cut == @kept.cut { return }
   @history.record(replace(edit @kept, changed))
+  saved_cuts.save(@kept)
   reward(@kept, @verdict?.is_win() == true)
   if @kept.is_finished() { lay_over() }
 }
