@@ -2,12 +2,16 @@
 import json { Json }
 import ./grid { Edge }
 import ./races { Race, RaceNumber }
-import ./sheet { Sheet }
+import ./sheet { Sheet, is_unfinished }
 
 data SavedCut { race: RaceNumber, edges: List<Edge> }
 SavedCut is Json { is_saved = true }
 
 pub fn to_text(sheet: Sheet) -> Text {
+  claim json.try_decode<SavedCut>(result) is some(saved)
+    and saved.race == sheet.race.number
+    and if sheet.is_finished() { saved.edges.is_empty() } else { saved.edges == sheet.cut }
+
   edges: List<Edge> = if sheet.is_finished() { [] } else { sheet.cut }
   json.encode(SavedCut { race: sheet.race.number, edges })
 }
@@ -23,10 +27,21 @@ pub fn from_text(race: Race, text: Str) -> Sheet {
 // An unfinished cut comes back whole in its own race. A finished one doesn't, and nor does another
 // race's.
 pub proof fn reads_back(left: Sheet, race: Race) {
-  spec opened = from_text(race, to_text(left))
-  claim if race.number == left.race.number and not left.is_finished() {
-    opened.cut == left.cut
-  } else {
-    opened.cut.is_empty()
+  claim if to_text(left) returns text {
+    if from_text(race, text) returns opened {
+      if race.number == left.race.number and not left.is_finished() {
+        opened.cut == left.cut
+      } else {
+        opened.cut.is_empty()
+      }
+    }
+  }
+
+  prove if race.number == left.race.number {
+    race.shape == left.race.shape and race.hedgehogs == left.race.hedgehogs
+  }
+
+  prove if race.number == left.race.number and not left.is_finished() {
+    is_unfinished(left.cut, race)
   }
 }

@@ -1,5 +1,5 @@
 // A race's outline, and the cut that has been made in it so far.
-import ./grid { Edge, inner_edges }
+import ./grid { Cell, Edge }
 import ./pieces {
   Piece, cutting_more_only_divides, is_inner, is_split, one_edge_adds_at_most_one_piece, split,
 }
@@ -28,12 +28,20 @@ pub fn Sheet.resume(race: Race, cut: [Edge]) -> Sheet {
   claim result.race == race and not result.is_finished()
   claim if is_unfinished(cut, race) { result.cut == cut } else { result.cut.is_empty() }
 
-  // The edges may be so far away that sums on them would overflow, so they're only looked up.
-  inner = inner_edges(Set.of(race.shape))
-  if not cut.all(edge => inner.has(edge)) or Set.of(cut).size < cut.size { return Sheet(race) }
+  is_inside = cut.all(edge => is_among(edge, race.shape))
+  if not is_inside or Set.of(cut).size < cut.size { return Sheet(race) }
   pieces = split(race.shape, cut)
   if pieces.size >= race.hedgehogs { return Sheet(race) }
   Sheet { race, cut, pieces }
+}
+
+// This does no sums on the edge, which may be so far away that they would overflow.
+fn is_among(edge: Edge, shape: [Cell]) -> Bool {
+  claim result == is_inner(edge, shape)
+
+  shape.any(
+    cell => cell.neighbors().any(other => cell.edge_with(other) == edge and shape.has(other))
+  )
 }
 
 pub spec fn is_unfinished(cut: [Edge], race: Race) -> Bool {
