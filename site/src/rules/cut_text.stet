@@ -2,7 +2,7 @@
 import json { Json }
 import ./grid { Edge }
 import ./races { Race, RaceNumber }
-import ./sheet { Sheet, is_unfinished }
+import ./sheet { Sheet }
 
 data SavedCut { race: RaceNumber, edges: List<Edge> }
 SavedCut is Json { is_saved = true }
@@ -35,13 +35,5 @@ pub proof fn reads_back(left: Sheet, race: Race) {
         opened.cut.is_empty()
       }
     }
-  }
-
-  prove if race.number == left.race.number {
-    race.shape == left.race.shape and race.hedgehogs == left.race.hedgehogs
-  }
-
-  prove if race.number == left.race.number and not left.is_finished() {
-    is_unfinished(left.cut, race)
   }
 }

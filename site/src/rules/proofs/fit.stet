@@ -70,12 +70,6 @@ proof fn count_spill(target: [Cell], first: [Cell], one: Fit, second: [Cell], ot
     cell => not one.outside.has(cell),
     cell => not lands_on(b, cell, first, a),
   )
-  count_of_filter(
-    second,
-    cell => not lands_in(b, cell, target),
-    cell => not lands_on(b, cell, first, a),
-    cell => not lands_in(b, cell, target) and not lands_on(b, cell, first, a),
-  )
 }
 
 proof fn meet_outside(target: [Cell], first: [Cell], one: Fit, cell: Cell, b: Motion, onto: Cell) {
@@ -91,16 +85,6 @@ proof fn counts_agree(xs: [Cell], ys: [Cell], f: fn(Cell) -> Bool, g: fn(Cell) -
   claim xs.count(f) == ys.count(g)
 
   if xs.size > 0 { counts_agree(xs[..xs.size - 1], ys[..ys.size - 1], f, g) }
-}
-
-proof fn count_of_filter(
-  xs: [Cell],
-  f: fn(Cell) -> Bool,
-  g: fn(Cell) -> Bool,
-  both: fn(Cell) -> Bool,
-) {
-  require every x in xs { both(x) == (f(x) and g(x)) }
-  claim xs.filter(f).count(g) == xs.count(both)
 }
 
 // No pair of motions is left out, apart from those that match no cell at all.
