@@ -1,0 +1,38 @@
+#!/usr/bin/env node
+// A page test can't read colors, so this checks that a button's label stands out from what's behind it.
+import assert from "node:assert/strict";
+import { withRace } from "./chromium.mjs";
+
+// This runs in the page. It gives each button's label, and how far its lightness is from the
+// button's own, out of 255.
+function contrasts() {
+  const pen = document.createElement("canvas").getContext("2d");
+  function paint(color) {
+    pen.fillStyle = color;
+    pen.fillRect(0, 0, 1, 1);
+    const [r, g, b] = pen.getImageData(0, 0, 1, 1).data;
+    return 0.3 * r + 0.6 * g + 0.1 * b;
+  }
+
+  // The page's gradient is about as light as its paper.
+  function paintBehind(element) {
+    if (element.matches(".page, html")) return paint(getComputedStyle(element).getPropertyValue("--paper"));
+    paintBehind(element.parentElement);
+    return paint(getComputedStyle(element).backgroundColor);
+  }
+
+  return [...document.querySelectorAll("button:enabled")]
+    .map(button => [button.textContent, Math.abs(paintBehind(button) - paint(getComputedStyle(button).color))]);
+}
+
+await withRace(1, async ({ send, read, waitFor }) => {
+  // A win that can't be saved brings up the notice.
+  await read(`Storage.prototype.setItem = () => { throw new DOMException("Full", "QuotaExceededError") }`);
+  await read(`document.querySelector("#board").focus()`);
+  for (const key of ["ArrowDown", "ArrowDown", "d", "d", "d", "d"]) {
+    for (const type of ["keyDown", "keyUp"]) await send("Input.dispatchKeyEvent", { type, key });
+  }
+
+  await waitFor("h3");
+  assert.ok(new Map(await read(`(${contrasts})()`)).get("Dismiss") > 100);
+});
