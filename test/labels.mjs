@@ -26,6 +26,17 @@ function contrasts() {
 }
 
 await withRace(1, async ({ send, read, waitFor }) => {
+  async function checkEveryButton(oneOfThem) {
+    for (const value of ["light", "dark"]) {
+      await send("Emulation.setEmulatedMedia", { features: [{ name: "prefers-color-scheme", value }] });
+      const buttons = await read(`(${contrasts})()`);
+      assert.ok(buttons.some(([label]) => label === oneOfThem));
+      assert.deepEqual(buttons.filter(([, contrast]) => contrast < 100).map(([label]) => label), []);
+    }
+  }
+
+  await checkEveryButton("Hint");
+
   // A win that can't be saved brings up the notice.
   await read(`Storage.prototype.setItem = () => { throw new DOMException("Full", "QuotaExceededError") }`);
   await read(`document.querySelector("#board").focus()`);
@@ -34,5 +45,8 @@ await withRace(1, async ({ send, read, waitFor }) => {
   }
 
   await waitFor("h3");
-  assert.ok(new Map(await read(`(${contrasts})()`)).get("Dismiss") > 100);
+  await checkEveryButton("Dismiss");
+  await read(`document.querySelector("[aria-label=Races]").click()`);
+  await waitFor(".leaflet");
+  await checkEveryButton("74");
 });
