@@ -16,8 +16,9 @@
   --field-height: clamp(110px, 19dvh, 190px);
 }
 
-button:not(.primary, .ghost, .plain) { background: var(--paper); box-shadow: 0 0 0 1px #d9c39b; }
-button:not(.primary, .plain, :disabled):hover { background: #f1dfba; }
+/* Stet's notice is an alert, and has light words on its own dark ground. */
+button:not(.primary, .ghost, .plain, [role="alert"] *) { background: var(--paper); box-shadow: 0 0 0 1px #d9c39b; }
+button:not(.primary, .plain, :disabled, [role="alert"] *):hover { background: #f1dfba; }
 
 .coat-0 { --coat: #dd922f; }
 .coat-1 { --coat: #2f8a86; }
