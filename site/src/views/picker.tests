@@ -16,7 +16,7 @@ test "the list shows each outline, and only gives away the cuts that have been f
     and tab.count(css(".thumbnail .coat-1")) == 1
 }
 
-test "choosing the race that's open keeps its cut, and choosing another doesn't" {
+test "choosing the race that's open keeps its cut, and another race doesn't get it" {
   tab = open_game("/")
   drag(tab, [(-2, 1), (0, 1)])
   tab.click("Races")
