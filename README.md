@@ -6,8 +6,9 @@ A puzzle after the tale of the hare and the hedgehog. Cut one bristly outline in
 
 - **Drag** from dot to dot to cut, and drag back before you let go to mend. **Tap** a line to cut or mend just that one.
 - **With a keyboard,** tab to the outline. The arrows move the knife, and W, E, A, D, Z and X cut.
+- **Pencil and Paper** let you shade one hedgehog and watch its twin grow on a tracing, which you slide, turn and flip. **Cut it out** cuts between the colors, and **Sketch it** turns a failed cut into a sketch.
 - **Hint** first says how the hedgehogs lie, then shows their noses, half the cut, and all of it.
-- **Races** opens any race, as does an address such as `?race=8`. The browser remembers your wins, and each race's unfinished cut.
+- **Races** opens any race, as does an address such as `?race=8`. The browser remembers your wins, and each race's unfinished cut and sketch.
 
 It's written in Stet, whose pages are experimental, and it has only been tried in Chromium.
 
@@ -16,8 +17,11 @@ It's written in Stet, whose pages are experimental, and it has only been tried i
 1. Pieces match only if they're connected, and coincide cell for cell after a slide, a turn or a flip.
 2. Every valid cut wins, including those that the generator didn't plan.
 3. A failed cut is shown in the alignment with the fewest mismatched cells, and for triplets, with the fewest red triangles that this count allows.
-4. A race is marked as won only when the player finishes a valid cut of it, whatever is stored among the kept cuts.
-5. A race opens with just the unfinished cut that the player left in it, or uncut, and never with another race's.
+4. A race is marked as won only when the player finishes a valid cut of it, whatever is stored among the kept cuts and sketches.
+5. A race opens with just the unfinished cut that the player left in it, or uncut, and never with another race's. The same goes for its sketch.
+6. Cut it out is enabled just when the shading and its copies divide the outline into connected, identical hedgehogs, and it then wins.
+7. Every valid cut can be sketched and cut out, planned or not.
+8. The pencil, the paper and a stored sketch never change the cut or win a race by themselves.
 
 Where SPEC.md is silent, the page does this:
 
@@ -26,20 +30,40 @@ Where SPEC.md is silent, the page does this:
 - A verdict takes under a second to work out, however lopsided the cut.
 - The knife stops once there's a piece for each hedgehog, and the cut is judged when you let go. A slit that separates nothing is ignored.
 - A drag is dropped if the browser takes the pointer away, as a context menu does.
-- In any window of at least 568 by 320, or at least 360 by 550, the whole board shows without scrolling, and is at least 240 pixels wide. A verdict's headline shows with it. A verdict doesn't scroll the page, so its other words and its buttons may be below the fold.
+- In any window of at least 568 by 320, or at least 360 by 550, the whole board shows without scrolling, and is at least 240 pixels wide. The tools, Turn, Flip and the counts show with it, or else a verdict's headline does. A verdict doesn't scroll the page, so its other words and its buttons may be below the fold.
 - One press of a key gives one hint, however long it's held.
 - The keyboard's knife stays where it was through a verdict, Undo and Cut again. Only a change of race or a reload starts it afresh.
-- Keys go by letter, as the knife's labels say. A key that doesn't type a letter from A to Z, as on a Russian keyboard, counts as the letter in its position on a US keyboard. That covers the knife's six keys, H and Ctrl+Z. The arrows, Escape, Tab and Enter keep their jobs, even where a layout puts them among the letters.
+- Keys go by letter, as the knife's labels say. A key that doesn't type a letter from A to Z, as on a Russian keyboard, counts as the letter in its position on a US keyboard. That covers the knife's six keys and all the shortcuts. The arrows, Escape, Tab and Enter keep their jobs, even where a layout puts them among the letters.
 - A win counts whether or not you took hints.
 - The page needs eyesight: a screen reader is given the verdicts, but not the outline.
+- A failed verdict's spots are red, and each is ringed with its piece's coat. The page explains two spots in one triangle whenever there are any.
+- Each of the twelve small pictures is labeled with what was done to the teal piece. As with the paper, a flip is left to right, and it comes before the turn.
+- Races shows every outline, and marks each race that would open with a cut or a sketch.
 
-A half-made cut is kept:
+The pencil and the paper:
+
+- The player holds the knife, the pencil or a sheet of paper. Twins have a teal sheet, and triplets a plum one too. A race opens with the knife, and Cut again hands it back.
+- The sketch always shows on the board, and never hides the cut or a hint.
+- A tap of the pencil shades one of the outline's cells gold, or rubs it out. A drag does to every cell that it crosses what it did to the first of the outline's.
+- A sheet is a copy of the outline, and shows the shading in its own color. Taking it up doesn't lay it. Lay does, squarely on the outline, as does a press on the board, and Lift takes it off.
+- A drag from anywhere on the board slides the sheet that's held. Turn turns it 60° clockwise, and Flip flips it left to right, both about the dot nearest its middle.
+- A sheet can lie anywhere that it shares a cell with the outline. A drag, a turn or a flip that would take it off leaves it in the nearest such place.
+- A clash is a triangle that has several colors, or has a color and is outside the outline. Each is marked and counts once, and one that's out of view is marked at the board's edge. A bare cell is one of the outline's that has no color.
+- Cut it out replaces any cut with the borders between the colors. It needs every sheet laid, no clash, no bare cell and the shading in one piece. If only the last is missing, the page says so.
+- Sketch it, at a failed verdict, clears the cut, shades just the gold piece, lays each sheet as in the closest fit, and hands over the pencil.
+- Undo steps back through cuts and sketching in one order. A drag is one step, as is Sketch it, Cut it out, or one press of a key or a button. Changing tools is none.
+- Any drag can be dropped, by Escape, Undo or a change of tools. Turn, Flip, Lay, Lift and Cut it out act on the sketch as it shows, so they first end a drag of the pencil or the paper where it is.
+- Clear clears the cut if the knife is held, and otherwise the sketch, lifting the sheets.
+- Any win wipes the sketch, and Undo brings it back. A failed verdict and Cut again leave it.
+
+A half-made cut is kept, and so is a sketch:
 
 - Each race keeps its own unfinished cut, slits included, through a reload or a visit to another race. Undo, Clear and Cut again change what's kept.
 - A race that's left at a verdict opens uncut.
 - A drag that's still held isn't kept. Nor are hints, the faint last try, or the steps that Undo could take back. Cut again can't be undone.
 - With two tabs on one race, the later change is the one kept. A tab never drops another race's cut.
 - If a kept cut is damaged, isn't all inside its outline, or would already be finished, that race opens uncut. Other races and the wins are unharmed.
+- A sketch is kept in the same way, sheets included, and apart from the cut. It outlasts a failed verdict. One that's damaged, is shaded outside its outline or has a sheet off it is dropped whole, and the cut is unharmed.
 - If storage is full or blocked, play goes on without a notice, and cuts last until a reload. A race whose last change couldn't be saved then opens uncut, and not with an earlier cut.
 
 ## What's proved
