@@ -87,6 +87,38 @@ pub fn Pose.carrying(self, from: Cell, onto: Cell) -> Motion? {
   Motion { pose: self, q: gap_q / 3, r: gap_r / 3 }
 }
 
+// This pose, and then a sixth of a turn clockwise.
+pub fn Pose.turned(self) -> Pose {
+  claim every q: Int {
+    every r: Int {
+      (across, down) = posed(self, q, r)
+      posed(result, q, r) == (-down, across + down)
+    }
+  }
+
+  Pose { ..self, turns: (@turns + 1) % 6 }
+}
+
+// This pose, and then a flip from left to right.
+pub fn Pose.mirrored(self) -> Pose {
+  claim every q: Int {
+    every r: Int {
+      (across, down) = posed(self, q, r)
+      posed(result, q, r) == (-across - down, down)
+    }
+  }
+
+  Pose { is_flipped: not @is_flipped, turns: (9 - @turns) % 6 }
+}
+
+// The motion with another pose that puts the pivot in the same place.
+pub fn Motion.reposed(self, pose: Pose, pivot: Corner) -> Motion {
+  claim result.pose == pose
+
+  (onto, (q, r)) = (@move_corner(pivot), pose.apply(pivot.q, pivot.r))
+  Motion { pose, q: onto.q - q, r: onto.r - r }
+}
+
 // A motion never splits a cell in two, or puts two cells in one place.
 pub proof fn lands_one_to_one(motion: Motion, a: Cell, onto_a: Cell, b: Cell, onto_b: Cell) {
   require lands(motion, a, onto_a) and lands(motion, b, onto_b)

@@ -49,3 +49,10 @@ expect picture(strip(3) + [Cell { q: 2, r: -1 }]) == "^.. v^v"
 const outlines: [u8] = embed "outlines.txt"
 
 pub fn published_race(number: Int) -> Text { outlines.utf8_lossy().lines()[number - 1] }
+
+// The cells in rows from the top, each from the left.
+pub fn rows_of(cells: [Cell]) -> List<List<Cell>> {
+  Set.of(cells.map(cell => cell.r.floor_div(3)).sorted())
+    .keys()
+    .map(row => cells.filter(cell => cell.r.floor_div(3) == row).sorted_by(cell => cell.q))
+}
