@@ -119,6 +119,17 @@ pub fn Motion.reposed(self, pose: Pose, pivot: Corner) -> Motion {
   Motion { pose, q: onto.q - q, r: onto.r - r }
 }
 
+// The motion that puts every cell back.
+pub fn Motion.reversed(self) -> Motion {
+  claim every from: Cell {
+    every onto: Cell { lands(result, onto, from) == lands(self, from, onto) }
+  }
+
+  pose = if @pose.is_flipped { @pose } else { Pose { turns: (6 - @pose.turns) % 6 } }
+  (q, r) = pose.apply(@q, @r)
+  Motion { pose, q: -q, r: -r }
+}
+
 // A motion never splits a cell in two, or puts two cells in one place.
 pub proof fn lands_one_to_one(motion: Motion, a: Cell, onto_a: Cell, b: Cell, onto_b: Cell) {
   require lands(motion, a, onto_a) and lands(motion, b, onto_b)

@@ -1,5 +1,5 @@
 // Shows that every valid cut can be made, and wins: the knife never refuses an edge that the cut
-// needs, and never stops at pieces other than the cut's. The page doesn't call this, but it makes
+// needs, and never stops at pieces other than the cut's. Cut it out calls this, and the knife makes
 // the same calls of Sheet, one edge at a time.
 import ./grid { Edge }
 import ./pieces { Piece, cutting_more_only_divides, have_same_cells, is_part_of, is_split, split }

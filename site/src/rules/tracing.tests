@@ -1,0 +1,68 @@
+import random
+import ./grid { Corner, inner_edges }
+import ./motion { Motion }
+import ./races { last_race, races_in_tale }
+import ./shapes { rows_of }
+import ./sketch { shaded }
+
+// Brings a sheet to a place with just Lay, Flip, Turn and one drag.
+fn lay_by_hand(edit sketch: Sketch, paper: Int, wanted: Motion) {
+  sketch.lay_or_lift(paper)
+  if wanted.pose.is_flipped { sketch.flip(paper) }
+  for _ in 0..5 {
+    if sketch.papers[paper]?.pose != wanted.pose { sketch.turn(paper) }
+  }
+
+  lie = sketch.papers[paper] else panic("not laid")
+  sketch.slide(paper, wanted.q - lie.q, wanted.r - lie.r)
+}
+
+test "every race's plan can be sketched by hand, and cutting it out cuts just its seam, and wins" {
+  race = Race(each(1..=last_race))
+  var sketch = shaded(race, race.plan.body)
+  for paper, motion in race.plan.motions[1..] {
+    expect readiness(sketch) == :unfinished and cut_out(sketch) is none
+    lay_by_hand(edit sketch, paper, motion)
+  }
+
+  sheet = cut_out(sketch) else panic("not ready")
+  expect Set.of(sheet.cut) == Set.of(race.plan.seam()) and sheet.verdict()?.is_win() == true
+}
+
+test "colors that fill the outline aren't enough, unless they're in one piece and every sheet is laid" {
+  race = Race(1)
+  rows = rows_of(race.shape)
+  var sketch = shaded(race, rows[0][1..] + rows[1] + rows[2])
+  sketch.lay(0, race.plan.motions[1])
+  expect readiness(sketch) == :unfinished
+  sketch.shade(rows[5][0], true)
+  expect readiness(sketch) == :scattered and cut_out(sketch) is none
+  expect readiness(shaded(race, race.shape)) == :unfinished
+
+  // The plum sheet isn't laid, and two halves aren't three hedgehogs.
+  triplets = Race(8)
+  expect readiness(shaded(triplets, triplets.shape)) == :unfinished
+}
+
+test "a verdict's sketch has each copy meeting its own piece just where the closest fit did" {
+  race = Race(each(1..=races_in_tale))
+  var edges = inner_edges(Set.of(race.shape)).keys(), rng = random.new(each(0..3))
+  rng.shuffle(edit edges)
+  verdict = cut_along(race, edges).verdict() else panic("not finished")
+  colors = traced(race, verdict).colors()
+  gold = verdict.layers[0].cells
+  expect colors[0] == gold and colors.size == race.hedgehogs
+  for i, layer in verdict.layers {
+    met = layer.cells.filter(cell => gold.has(layer.motion.move(cell)))
+    expect not met.is_empty()
+    expect Set.of(colors[i].filter(cell => layer.cells.has(cell))) == Set.of(met)
+  }
+}
+
+test "a cut that wasn't planned is traced, and cut out again" {
+  race = Race(2)
+  dots = List.filled_by(6, i => Corner { q: 0, r: i - 1 })
+  sheet = cut_along(race, List.filled_by(5, i => dots[i].edge_to(dots[i + 1])))
+  again = cut_out(traced(race, sheet.verdict() else panic("not finished"))) else panic("not ready")
+  expect Set.of(again.cut) == Set.of(sheet.cut) and not race.is_as_planned(again.cut)
+}
