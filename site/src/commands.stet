@@ -3,12 +3,12 @@ import widgets/shortcuts { Command }
 import ./game
 import ./keys
 
-pub type Action = undo | hint | drop_stroke
+pub type Action = undo | hint | drop_drag
 
 pub live all = [
   Command { id: Action.undo, label: "Undo", keys: "mod+z" },
   Command { id: Action.hint, label: "Get a hint", keys: "h" },
-  Command { id: Action.drop_stroke, label: "Cancel a drag", keys: "escape" },
+  Command { id: Action.drop_drag, label: "Cancel a drag", keys: "escape" },
 ]
 
 var listener = shortcuts.Listener()
@@ -18,6 +18,6 @@ pub fn hear(event: KeyEvent) {
   match chosen {
     :undo => game.take_back()
     :hint => if game.verdict is none and not event.repeat { game.give_hint() }
-    :drop_stroke => game.drop_stroke()
+    :drop_drag => game.drop_drag()
   }
 }

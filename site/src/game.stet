@@ -3,30 +3,50 @@ import router
 import extra/undo
 import ./playback
 import ./progress
-import ./rules/grid { Corner, Edge, corners_of }
+import ./rules/grid { Cell, Corner, Edge, corners_of }
 import ./rules/hints { Hint }
 import ./rules/races { Race, RaceNumber }
 import ./rules/sheet { Sheet }
+import ./rules/sketch { Sketch }
 import ./rules/stroke { Stroke }
 import ./saved_cuts
 
 const flight_time = 1800ms
 
+pub type Tool = knife | pencil
+
+// The sketch as a drag that's still held has left it. `is_shading` is what the pencil did to its
+// first cell.
+data Draft { sketch: Sketch, is_shading: Bool? = none }
+
+// What Undo goes back to.
+data Step { sheet: Sheet, sketch: Sketch }
+
+pub var tool = Tool.knife
 pub var hint = Hint.nothing
 pub var last_try: List<Edge> = []
 
-// The cut without the stroke that's being drawn, which may yet be dropped.
+// The cut and the sketch without the drag that's held, which may yet be dropped.
 var kept = saved_cuts.load(Race(race_in_address() else progress.race_to_resume()))
+var kept_sketch = Sketch(@kept.race)
 var stroke: Stroke? = none
-var history = undo.History<Sheet>.new()
+var draft: Draft? = none
+var history = undo.History<Step>.new()
 
 // This is kept here because the board isn't drawn during a verdict.
 pub var keyboard_knife = first_corner(@kept.race)
 
 pub live race = @kept.race
 pub live sheet = @stroke?.sheet() else @kept
+pub live sketch = @draft?.sketch else @kept_sketch
 pub live stroke_tip = @stroke?.tip()
 pub live can_undo = @history.can_undo()
+
+pub live can_clear = if @tool == :knife {
+  not @sheet.cut.is_empty()
+} else {
+  not @sketch.is_blank()
+}
 
 pub live verdict = @kept.verdict()
 pub live shown_verdict = if playback.has_landed { @verdict } else { none }
@@ -38,10 +58,16 @@ fn first_corner(race: Race) -> Corner { corners_of(race.shape)[0] }
 pub fn open(number: RaceNumber) {
   if number == @race.number { return }
   lay_out(saved_cuts.load(Race(number)))
+  @kept_sketch = Sketch(@race)
   @hint = :nothing
   @last_try = []
   @keyboard_knife = first_corner(@race)
   router.replace("?race={number}")
+}
+
+pub fn take_up(next: Tool) {
+  drop_drag()
+  @tool = next
 }
 
 pub fn move_knife(corner: Corner) { @keyboard_knife = corner }
@@ -53,7 +79,26 @@ pub fn pull_stroke(corner: Corner) {
 }
 
 pub fn finish_stroke() { keep(@sheet) }
-pub fn drop_stroke() { @stroke = none }
+
+pub fn start_draft() { @draft = Draft { sketch: @kept_sketch } }
+
+pub fn shade_across(cells: [Cell]) {
+  if edit @draft is some(draft) {
+    for cell in cells {
+      if not draft.sketch.race.shape.has(cell) { continue }
+      is_shading = draft.is_shading else (not draft.sketch.shading.has(cell))
+      draft.is_shading = is_shading
+      draft.sketch.shade(cell, is_shading)
+    }
+  }
+}
+
+pub fn finish_draft() { keep_sketch(@sketch) }
+
+pub fn drop_drag() {
+  @stroke = none
+  @draft = none
+}
 
 pub fn toggle(edge: Edge) {
   var changed = @kept
@@ -61,13 +106,22 @@ pub fn toggle(edge: Edge) {
   keep(changed)
 }
 
-pub fn clear() { keep(Sheet(@race)) }
+pub fn clear() {
+  if @tool == :knife { keep(Sheet(@race)) } else { keep_sketch(Sketch(@race)) }
+}
 
 pub fn take_back() {
-  if @stroke is not none { return drop_stroke() }
+  if @stroke is not none or @draft is not none { return drop_drag() }
   if @kept.is_finished() { return_to_board() }
-  if @history.undo(edit @kept) { saved_cuts.save(@kept) }
+  var step = this_step()
+  @history.undo(edit step)
+  @kept_sketch = step.sketch
+  if step.sheet.cut == @kept.cut { return }
+  @kept = step.sheet
+  saved_cuts.save(@kept)
 }
+
+fn this_step() -> Step { Step { sheet: @kept, sketch: @kept_sketch } }
 
 pub fn start_again() {
   @last_try = @kept.cut
@@ -76,8 +130,9 @@ pub fn start_again() {
 }
 
 fn lay_out(take next: Sheet) {
-  drop_stroke()
+  drop_drag()
   @kept = next
+  @tool = :knife
   @history.clear()
   return_to_board()
 }
@@ -92,12 +147,22 @@ pub fn give_hint() { @hint = @hint.next() }
 pub fn lay_over() { playback.play(flight_time * (@race.hedgehogs - 1)) }
 
 fn keep(take changed: Sheet) {
-  drop_stroke()
+  drop_drag()
   if changed.cut == @kept.cut { return }
-  @history.record(replace(edit @kept, changed))
+  @history.record(this_step())
+  @kept = changed
   saved_cuts.save(@kept)
-  reward(@kept, @verdict?.is_win() == true)
+  is_win = @verdict?.is_win() == true
+  reward(@kept, is_win)
+  if is_win { @kept_sketch = Sketch(@race) }
   if @kept.is_finished() { lay_over() }
+}
+
+fn keep_sketch(take changed: Sketch) {
+  drop_drag()
+  if changed == @kept_sketch { return }
+  @history.record(this_step())
+  @kept_sketch = changed
 }
 
 // record_win refuses a cut that isn't a win. The condition here shows that none is passed over.

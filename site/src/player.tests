@@ -2,6 +2,7 @@
 // from the page's own geometry, so that they can disagree with it.
 import test_tabs { BrowserTab, becomes_true, css, open_tab }
 import ./rules/grid { Cell }
+import ./rules/shapes { rows_of }
 
 // A corner's q and r.
 pub type Dot = (Int, Int)
@@ -88,3 +89,44 @@ pub fn choose_race(tab: BrowserTab, number: Int) {
   tab.click("Races")
   tab.click(css(".race[aria-label='Race {number}'], .race[aria-label='Race {number}, won']"))
 }
+
+// The outline's cells, in rows from the top.
+pub fn rows(tab: BrowserTab) -> List<List<Cell>> {
+  pieces = List.filled_by(tab.count(css("#board .piece")), i => i)
+  rows_of(pieces.flat_map(i => cells_drawn(tab, "#board .piece.coat-{i} .facets")))
+}
+
+pub fn point_in(tab: BrowserTab, cell: Cell) {
+  (x, y) = place(F64(cell.q) / 3.0, F64(cell.r) / 3.0)
+  tab.point_at(board(), x, y)
+}
+
+// Presses in the first of these cells, which are in one row, and goes straight to the last.
+pub fn sweep_and_hold(tab: BrowserTab, cells: [Cell]) {
+  point_in(tab, cells[0])
+  tab.pointer_down()
+  point_in(tab, cells[cells.size - 1])
+}
+
+pub fn sweep(tab: BrowserTab, cells: [Cell]) {
+  sweep_and_hold(tab, cells)
+  tab.pointer_up()
+}
+
+// The cells that a path has a smaller triangle in.
+pub fn marked(tab: BrowserTab, selector: Str) -> Set<Cell> {
+  Set.of(drawn(tab, selector).chunks(6).list().map(it => {
+    (q, r) = dot_at(it[0] + it[2] + it[4], it[1] + it[3] + it[5])
+    Cell { q, r }
+  }))
+}
+
+// How many cells the page says are shaded, clash and are bare.
+pub fn counts(tab: BrowserTab) -> (Int, Int, Int) {
+  [shaded, _, clashes, bare] = numbers(tab.texts(css(".counts"))[0].replace(",", ""))
+      .map(number => number.to_int_clamped())
+    else panic("no counts")
+  (shaded, clashes, bare)
+}
+
+pub fn held(tab: BrowserTab) -> Text { tab.name_of(css(".tool[aria-pressed=true]")) }

@@ -1,7 +1,9 @@
 // What the page says about a race and a verdict.
+import ./game { Tool }
 import ./rules/grid { Edge }
 import ./rules/motion { Pose }
 import ./rules/races { Race, last_race, races_in_tale }
+import ./rules/sketch { Sketch }
 import ./rules/verdict { Verdict }
 import ./story
 
@@ -11,6 +13,17 @@ pub const coats: [Str; 3] = ["gold", "teal", "plum"]
 pub fn task_for(race: Race) -> Text {
   count = if race.hedgehogs == 2 { "two" } else { "three" }
   "There are {count} hedgehogs curled up here. Cut them apart, into {count} pieces of exactly the same shape."
+}
+
+pub table advice(tool: Tool) -> Str {
+  :knife  => "Drag from dot to dot, all the way across. Drag back before you let go to mend the cut, or tap one line to cut or mend it."
+  :pencil => "Tap or drag to shade one hedgehog, and do it again to rub it out. The paper copies what you shade."
+}
+
+pub fn counts(sketch: Sketch) -> Text {
+  share = sketch.race.shape.size / sketch.race.hedgehogs
+  clashes = sketch.clashes().size.with_noun("clash", "clashes")
+  "{sketch.shading.size} shaded of {share}, {clashes}, {sketch.bare().size} bare"
 }
 
 pub fn kinship_hint(race: Race) -> Text {

@@ -1,10 +1,15 @@
 // SVG path data for things on the grid.
 import math { pi }
 import ../rules/grid { Cell, Corner, Edge, border }
-import ./plane { Frame, middle_of, nearest_corner, point_of }
+import ./plane { Frame, center_of, middle_of, nearest_corner, point_of }
 
 pub fn area(cells: [Cell]) -> Text {
   cells.map(cell => "M{cell.corners().map(it => point_of(it).svg()).join("L")}Z").join("")
+}
+
+// The cell, shrunk about its center to this share of its size.
+pub fn inset(cell: Cell, share: F64) -> Text {
+  "M{cell.corners().map(it => center_of(cell).toward(point_of(it), share).svg()).join("L")}Z"
 }
 
 pub fn outline(cells: [Cell]) -> Text { border(cells).map(line).join("") }

@@ -34,9 +34,14 @@ pub fn middle_of(cells: [Cell]) -> Point {
   along_axes(cells.sum(cell => cell.q), cells.sum(cell => cell.r)).times(1.0 / F64(3 * cells.size))
 }
 
+// How far along each axis the point is.
+fn Point.on_axes(self) -> (F64, F64) {
+  r = @y / row_height
+  (@x / edge_length - r / 2.0, r)
+}
+
 pub fn nearest_corner(point: Point) -> Corner {
-  r = point.y / row_height
-  q = point.x / edge_length - r / 2.0
+  (q, r) = point.on_axes()
 
   // Rounding along slanted axes can be one corner out.
   guess = Corner { q: q.round().to_int_clamped(), r: r.round().to_int_clamped() }
@@ -62,6 +67,36 @@ pub fn nearest_edge(point: Point) -> Edge {
   corner = nearest_corner(point)
   other = corner.neighbors().min_by(it => point_of(it).distance_to(point))
   corner.edge_to(other else panic("a corner has six neighbors"))
+}
+
+pub fn cell_at(point: Point) -> Cell {
+  (q, r) = point.on_axes()
+  offset = if (q - q.floor()) + (r - r.floor()) < 1.0 { 1 } else { 2 }
+  Cell { q: 3 * q.floor().to_int_clamped() + offset, r: 3 * r.floor().to_int_clamped() + offset }
+}
+
+// Each cell that a straight move goes through, in order, however little of it.
+pub fn cells_crossed(from: Point, to: Point) -> List<Cell> {
+  ((q, r), (to_q, to_r)) = (from.on_axes(), to.on_axes())
+
+  // The grid's lines are where q, r or their sum is whole. These are the shares of the move there.
+  var shares: List<F64> = [0.0, 1.0]
+  for (start, end) in [(q, to_q), (r, to_r), (q + r, to_q + to_r)] {
+    for line in min(start, end).floor().to_int_clamped() + 1
+        ..max(start, end).ceil().to_int_clamped() {
+      shares.push((F64(line) - start) / (end - start))
+    }
+  }
+
+  shares.sort_with((a, b) => a < b)
+  var cells = List<Cell>()
+  for i in 1..shares.size {
+    // Three lines meet at a dot, with no cell between them.
+    if shares[i] - shares[i - 1] < 1e-9 { continue }
+    cells.push(cell_at(from.toward(to, (shares[i - 1] + shares[i]) / 2.0)))
+  }
+
+  cells
 }
 
 // The square of the drawing that's in view.

@@ -34,3 +34,29 @@ test "a move passes the corners that it comes near, in order, and not those that
   expect corners_passed(left, right, 25.0).is_empty()
   expect corners_passed(point_of(b), point_of(b), 40.0) == [b]
 }
+
+test "a move crosses the cell under every point on its way, and goes from neighbor to neighbor" (
+  x: i8,
+  y: i8,
+  across: i8,
+  down: i8,
+) {
+  from = Point { x: 3.0 * F64(x) + 0.37, y: 3.0 * F64(y) + 0.11 }
+  to = from.plus(Point { x: F64(across), y: F64(down) }.times(4.0))
+  cells = cells_crossed(from, to)
+  expect cells.first() == cell_at(from) and cells.last() == cell_at(to)
+  for i in 1..cells.size { expect cells[i - 1].neighbors().has(cells[i]) }
+  for step in 0..=200 {
+    point = from.toward(to, F64(step) / 200.0)
+    cell = cell_at(point)
+    expect cells.has(cell)
+    for other in cell.neighbors() {
+      expect center_of(cell).distance_to(point) <= center_of(other).distance_to(point)
+    }
+  }
+}
+
+test "a move through a dot crosses just the cells on each side of it" {
+  (above, below) = (Cell { q: 1, r: -2 }, Cell { q: -1, r: 2 })
+  expect cells_crossed(center_of(above), center_of(below)) == [above, below]
+}

@@ -23,8 +23,8 @@ pub fn settled(wanted: Motion, shape: [Cell]) -> Motion {
 
   if can_lie(wanted, shape) { return wanted }
   shape
-    .flat_map(from => shape.filter_map(onto => wanted.pose.carrying(from, onto)))
-    .min_by(lie => length_squared(lie.q - wanted.q, lie.r - wanted.r))
+      .flat_map(from => shape.filter_map(onto => wanted.pose.carrying(from, onto)))
+      .min_by(lie => length_squared(lie.q - wanted.q, lie.r - wanted.r))
     else panic("an outline has cells that point each way")
 }
 

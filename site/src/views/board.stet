@@ -1,7 +1,9 @@
-// Turns the pointer and the keys into cuts.
+// Turns the pointer and the keys into cuts and sketches.
 import ../game
 import ../geometry/paths
-import ../geometry/plane { Frame, Point, corners_passed, nearest_corner, nearest_edge, point_of }
+import ../geometry/plane {
+  Frame, Point, cell_at, cells_crossed, corners_passed, nearest_corner, nearest_edge, point_of,
+}
 import ../geometry/steering { cutting_key, steer }
 import ../keys
 import ../rules/grid { Corner, Direction }
@@ -15,7 +17,7 @@ const tap_distance = 22.0
 
 type Input = unknown | pointer | keyboard
 
-// The knife has followed the pointer from `start` as far as `reached`.
+// The tool has followed the pointer from `start` as far as `reached`.
 data Press { pointer: Int, start: Point, reached: Point, is_tap: Bool = true }
 
 pub view Board() {
@@ -34,7 +36,9 @@ pub view Board() {
     @input = :pointer
     start = point_under(event)
     @press = Press { pointer: event.id, start, reached: start }
-    game.start_stroke(nearest_corner(start))
+    if game.tool == :knife { return game.start_stroke(nearest_corner(start)) }
+    game.start_draft()
+    game.shade_across([cell_at(start)])
   }
 
   fn follow(event: PointerEvent) {
@@ -44,8 +48,14 @@ pub view Board() {
       if point.distance_to(press.start) > tap_distance { press.is_tap = false }
       if press.is_tap { return }
 
-      // A quick hand can go past several corners between one event and the next.
-      for corner in corners_passed(press.reached, point, snap_distance) { game.pull_stroke(corner) }
+      // A quick hand can go past several corners or cells between one event and the next.
+      match game.tool {
+        :knife => for corner in corners_passed(press.reached, point, snap_distance) {
+          game.pull_stroke(corner)
+        }
+        :pencil => game.shade_across(cells_crossed(press.reached, point))
+      }
+
       press.reached = point
     }
   }
@@ -53,11 +63,12 @@ pub view Board() {
   fn lift(event: PointerEvent) {
     if @press?.pointer != event.id { return }
     ended = @press.take() else return
+    if game.tool != :knife { return game.finish_draft() }
 
     // The stroke is gone if it was dropped while the pointer was still down.
     corner = game.stroke_tip else return
     if not ended.is_tap { return game.finish_stroke() }
-    game.drop_stroke()
+    game.drop_drag()
 
     // A tap on a corner could mean any of six edges.
     if point_of(corner).distance_to(ended.start) > tap_distance {
@@ -69,11 +80,11 @@ pub view Board() {
   fn cancel(event: PointerEvent) {
     if @press?.pointer != event.id { return }
     @press = none
-    game.drop_stroke()
+    game.drop_drag()
   }
 
   fn press_key(event: KeyEvent) {
-    if event.ctrl or event.meta or event.alt or @press is not none { return }
+    if event.ctrl or event.meta or event.alt or @press is not none or game.tool != :knife { return }
     move = steer(game.keyboard_knife, keys.counted(event), @frame) else return
     event.prevent_default()
     @input = :keyboard
@@ -98,10 +109,12 @@ pub view Board() {
   >
     <path class="backdrop" d={paths.backdrop(@frame)}/>
     <Outline/>
-    if (game.stroke_tip else @hovered) is some(corner) {
-      <circle class="knife" cx={point_of(corner).x} cy={point_of(corner).y} r="14"/>
+    if game.tool == :knife {
+      if (game.stroke_tip else @hovered) is some(corner) {
+        <circle class="knife" cx={point_of(corner).x} cy={point_of(corner).y} r="14"/>
+      }
+      <KeyboardKnife corner={game.keyboard_knife}/>
     }
-    <KeyboardKnife corner={game.keyboard_knife}/>
   </svg>
 }
 

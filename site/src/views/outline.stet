@@ -1,4 +1,4 @@
-// The silhouette, with the hints and the cut that are on it.
+// The silhouette, with the sketch, the hints and the cut that are on it.
 import ../game
 import ../geometry/anatomy { Anatomy }
 import ../geometry/flight
@@ -6,16 +6,22 @@ import ../geometry/paths
 import ../rules/grid { corners_of }
 import ../rules/motion { Motion }
 import ./facets { Facets }
+import ./shading { Shading }
 
 pub view Outline() {
   live dots = paths.dots(corners_of(game.race.shape))
 
   <path class="bristles" d={paths.bristles(game.race.shape)}/>
   for i, piece in game.sheet.pieces key i {
-    <g class="piece coat-{i}" class.whole={game.sheet.pieces.size == 1}>
+    <g
+      class="piece coat-{i}"
+      class.whole={game.sheet.pieces.size == 1}
+      class.dimmed={not game.sketch.is_blank()}
+    >
       <Facets cells={piece.cells}/>
     </g>
   }
+  <Shading sketch={game.sketch}/>
   if game.hint.shows_noses() { <Noses/> }
   <path class="last-try" d={paths.lines(game.last_try)}/>
   <path class="hinted" d={paths.lines(game.hint.edges(game.race))}/>
@@ -30,7 +36,7 @@ view Noses() {
 
   for i, motion in game.race.plan.motions key i {
     <g class="peeking" transform={flight.in_flight(body.cells, motion, 1.0).svg()}>
-      <path class="face" d={paths.area(body.face)}/>
+      <path class="face" class.see-through={not game.sketch.is_blank()} d={paths.area(body.face)}/>
       <circle cx={body.nose.x} cy={body.nose.y} r="15"/>
       <circle cx={body.eye.x} cy={body.eye.y} r="11"/>
     </g>

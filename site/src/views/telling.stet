@@ -7,10 +7,12 @@ import ../rules/races { RaceNumber }
 import ../rules/verdict { Verdict }
 import ../story
 import ../words
+import ./toolbox { Toolbox }
 import ./working { Working }
 
 pub view Telling() {
   <section class="telling">
+    if game.verdict is none { <Toolbox/> }
     <div class="status-text" role="status">
       if game.shown_verdict is some(verdict) {
         <h3 class.won={verdict.is_win()}>{words.headline(verdict)}</h3>
@@ -54,7 +56,7 @@ view WhileCutting() {
     <button disabled={not game.can_undo} on.click={game.take_back()}>
       <Icon name={icons.undo_2}/>"Undo"
     </button>
-    <button disabled={game.sheet.cut.is_empty()} on.click={game.clear()}>
+    <button disabled={not game.can_clear} on.click={game.clear()}>
       <Icon name={icons.eraser}/>"Clear"
     </button>
     // A browser clicks a button again each time that a held Enter repeats.
@@ -66,9 +68,7 @@ view WhileCutting() {
       <Icon name={icons.lightbulb}/>{game.hint.offer}
     </button>
   </div>
-  <p class="advice">
-    "Drag from dot to dot, all the way across. Drag back before you let go to mend the cut, or tap one line to cut or mend it."
-  </p>
+  <p class="advice">{words.advice(game.tool)}</p>
   <p class="story">{story.chapter(game.race.number).lines}</p>
 }
 

@@ -1,0 +1,22 @@
+.toolbox { display: flex; flex-wrap: wrap; align-items: center; gap: 0.4rem 0.5rem; max-width: 27rem; }
+.tools { display: flex; flex: 1 1 auto; gap: 2px; }
+
+.tools button {
+  display: grid;
+  flex: 1;
+  place-content: center;
+  justify-items: center;
+  min-width: 2.75rem;
+  height: 2.75rem;
+  padding: 0;
+  border-radius: 10px;
+  font-size: 0.8rem;
+  line-height: 1.25;
+}
+
+.tool { background: var(--paper); box-shadow: inset 0 0 0 1px #d9c39b; }
+.tool :global(svg) { color: var(--coat); }
+.tool[aria-pressed="true"] { background: var(--ink); box-shadow: none; color: var(--paper); }
+.tool[aria-pressed="true"] :global(svg) { color: color-mix(in srgb, var(--coat), white 40%); }
+
+.counts { flex: 1 1 100%; margin: 0; font-weight: 600; }
