@@ -13,7 +13,8 @@ import ./saved_cuts
 
 const flight_time = 1800ms
 
-pub type Tool = knife | pencil
+// Paper 0 is the teal sheet, and paper 1 is the plum one.
+pub type Tool = knife | pencil | paper(Int)
 
 // The sketch as a drag that's still held has left it. `is_shading` is what the pencil did to its
 // first cell.
@@ -39,6 +40,8 @@ pub var keyboard_knife = first_corner(@kept.race)
 pub live race = @kept.race
 pub live sheet = @stroke?.sheet() else @kept
 pub live sketch = @draft?.sketch else @kept_sketch
+pub live held_paper = if @tool is :paper(paper) { some(paper) } else { none }
+pub live holds_laid_paper = @held_paper is some(paper) and @sketch.papers[paper] is not none
 pub live stroke_tip = @stroke?.tip()
 pub live can_undo = @history.can_undo()
 
@@ -93,6 +96,14 @@ pub fn shade_across(cells: [Cell]) {
   }
 }
 
+// The slide is the whole drag's, so a sheet that was held back by the outline catches up again.
+pub fn slide_draft(paper: Int, by: Corner) {
+  if edit @draft is some(draft) {
+    draft.sketch = @kept_sketch
+    draft.sketch.slide(paper, by.q, by.r)
+  }
+}
+
 pub fn finish_draft() { keep_sketch(@sketch) }
 
 pub fn drop_drag() {
@@ -104,6 +115,21 @@ pub fn toggle(edge: Edge) {
   var changed = @kept
   changed.toggle(edge)
   keep(changed)
+}
+
+pub fn lay_or_lift() {
+  move_paper((edit sketch, paper) => sketch.lay_or_lift(paper))
+}
+
+pub fn turn() { move_paper((edit sketch, paper) => sketch.turn(paper)) }
+pub fn flip() { move_paper((edit sketch, paper) => sketch.flip(paper)) }
+
+fn move_paper(move: fn(edit Sketch, Int)) {
+  paper = @held_paper else return
+  finish_draft()
+  var changed = @kept_sketch
+  move(edit changed, paper)
+  keep_sketch(changed)
 }
 
 pub fn clear() {

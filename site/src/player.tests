@@ -130,3 +130,22 @@ pub fn counts(tab: BrowserTab) -> (Int, Int, Int) {
 }
 
 pub fn held(tab: BrowserTab) -> Text { tab.name_of(css(".tool[aria-pressed=true]")) }
+
+// The cells of the teal sheet, whose coat is 1, or of the plum one.
+pub fn paper(tab: BrowserTab, coat: Int) -> List<Cell> {
+  cells_drawn(tab, ".paper.coat-{coat} .tissue")
+}
+
+// How far the teal sheet has to slide, to have its middle on the outline's.
+pub fn way_home(tab: BrowserTab) -> Dot {
+  (outline, sheet) = (rows(tab).flat_map(row => row), paper(tab, 1))
+  q = outline.sum(cell => cell.q) - sheet.sum(cell => cell.q)
+  r = outline.sum(cell => cell.r) - sheet.sum(cell => cell.r)
+  (q / (3 * sheet.size), r / (3 * sheet.size))
+}
+
+pub fn cover_outline(tab: BrowserTab) {
+  (q, r) = way_home(tab)
+  drag(tab, [(-q / 2, 1 - r / 2), (q - q / 2, 1 + r - r / 2)])
+  expect Set.of(paper(tab, 1)) == Set.of(rows(tab).flat_map(row => row))
+}

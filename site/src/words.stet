@@ -16,8 +16,9 @@ pub fn task_for(race: Race) -> Text {
 }
 
 pub table advice(tool: Tool) -> Str {
-  :knife  => "Drag from dot to dot, all the way across. Drag back before you let go to mend the cut, or tap one line to cut or mend it."
-  :pencil => "Tap or drag to shade one hedgehog, and do it again to rub it out. The paper copies what you shade."
+  :knife    => "Drag from dot to dot, all the way across. Drag back before you let go to mend the cut, or tap one line to cut or mend it."
+  :pencil   => "Tap or drag to shade one hedgehog, and do it again to rub it out. The paper copies what you shade."
+  :paper(_) => "Lay the sheet, and drag to slide it. Turn and flip it until its copy fits beside your shading, with no clashes and nothing bare."
 }
 
 pub fn counts(sketch: Sketch) -> Text {

@@ -37,6 +37,13 @@ pub fn backdrop(frame: Frame) -> Text {
   path
 }
 
+// An arrowhead at the frame's edge, which points to a cell that's out of view.
+pub fn pointer_to(cell: Cell, frame: Frame) -> Text {
+  tip = frame.edge_toward(center_of(cell), 8.0)
+  back = frame.middle.minus(tip).with_length(28.0)
+  "M{tip.svg()}L{tip.plus(back.turned(0.4)).svg()}L{tip.plus(back.turned(-0.4)).svg()}Z"
+}
+
 // Fine hairs along the outline, which lean away from the middle.
 pub fn bristles(cells: [Cell]) -> Text {
   middle = middle_of(cells)

@@ -117,6 +117,12 @@ pub fn Frame.has(self, point: Point) -> Bool {
   max((point.x - @middle.x).abs(), (point.y - @middle.y).abs()) < @side / 2.0
 }
 
+// Where a line from the middle to a point that's out of view comes this close to the frame's edge.
+pub fn Frame.edge_toward(self, point: Point, margin: F64) -> Point {
+  away = point.minus(@middle)
+  @middle.toward(point, (@side / 2.0 - margin) / max(away.x.abs(), away.y.abs()))
+}
+
 pub fn Frame.toward(self, other: Frame, share: F64) -> Frame {
   Frame { middle: @middle.toward(other.middle, share), side: @side + (other.side - @side) * share }
 }

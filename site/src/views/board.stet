@@ -36,9 +36,12 @@ pub view Board() {
     @input = :pointer
     start = point_under(event)
     @press = Press { pointer: event.id, start, reached: start }
-    if game.tool == :knife { return game.start_stroke(nearest_corner(start)) }
-    game.start_draft()
-    game.shade_across([cell_at(start)])
+    if game.tool != :knife { game.start_draft() }
+    match game.tool {
+      :knife => game.start_stroke(nearest_corner(start))
+      :pencil => game.shade_across([cell_at(start)])
+      :paper(paper) => game.slide_draft(paper, Corner { q: 0, r: 0 })
+    }
   }
 
   fn follow(event: PointerEvent) {
@@ -54,6 +57,7 @@ pub view Board() {
           game.pull_stroke(corner)
         }
         :pencil => game.shade_across(cells_crossed(press.reached, point))
+        :paper(paper) => game.slide_draft(paper, nearest_corner(point.minus(press.start)))
       }
 
       press.reached = point
@@ -96,6 +100,7 @@ pub view Board() {
     id="board"
     viewBox={@frame.view_box()}
     class="by-{@input.name}"
+    class.sliding={game.held_paper is not none}
     tabindex="0"
     role="application"
     aria-label="The outline. The arrows move the knife, and W, E, A, D, Z and X cut."
@@ -108,7 +113,7 @@ pub view Board() {
     on.pointerleave={@hovered = none}
   >
     <path class="backdrop" d={paths.backdrop(@frame)}/>
-    <Outline/>
+    <Outline frame={@frame}/>
     if game.tool == :knife {
       if (game.stroke_tip else @hovered) is some(corner) {
         <circle class="knife" cx={point_of(corner).x} cy={point_of(corner).y} r="14"/>

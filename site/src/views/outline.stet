@@ -3,12 +3,13 @@ import ../game
 import ../geometry/anatomy { Anatomy }
 import ../geometry/flight
 import ../geometry/paths
+import ../geometry/plane { Frame }
 import ../rules/grid { corners_of }
 import ../rules/motion { Motion }
 import ./facets { Facets }
 import ./shading { Shading }
 
-pub view Outline() {
+pub view Outline(frame: Frame) {
   live dots = paths.dots(corners_of(game.race.shape))
 
   <path class="bristles" d={paths.bristles(game.race.shape)}/>
@@ -21,7 +22,7 @@ pub view Outline() {
       <Facets cells={piece.cells}/>
     </g>
   }
-  <Shading sketch={game.sketch}/>
+  <Shading sketch={game.sketch} held={game.held_paper} frame={frame}/>
   if game.hint.shows_noses() { <Noses/> }
   <path class="last-try" d={paths.lines(game.last_try)}/>
   <path class="hinted" d={paths.lines(game.hint.edges(game.race))}/>

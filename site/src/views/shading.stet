@@ -1,8 +1,32 @@
 // The sketch, as it's drawn on the board.
 import ../geometry/paths
+import ../geometry/plane { Frame, center_of }
+import ../rules/grid { Cell }
 import ../rules/sketch { Sketch }
 
-// Each mark stops short of its cell's edges, where the cut and the hints are.
-pub view Shading(sketch: Sketch) {
-  <path class="shading coat-0" d={sketch.shading.map(cell => paths.inset(cell, 0.8)).join("")}/>
+pub view Shading(sketch: Sketch, held: Int?, frame: Frame) {
+  live colors = sketch.colors()
+  live clashes = sketch.clashes()
+  live unseen = @clashes.filter(cell => not frame.has(center_of(cell)))
+
+  for i, paper in sketch.papers key i {
+    lie = paper else continue
+    cells = sketch.race.shape.map(cell => lie.move(cell))
+    <g class="paper coat-{i + 1}" class.held={held == i}>
+      <path class="tissue" d={paths.area(cells)}/>
+      <path class="hem" d={paths.outline(cells)}/>
+    </g>
+  }
+  for i, cells in @colors key i {
+    <path class="shading coat-{i}" d={marks(cells, @colors[..i])}/>
+  }
+  <path class="clashes" d={@clashes.map(cell => paths.inset(cell, 0.8)).join("")}/>
+  <path class="unseen" d={@unseen.map(cell => paths.pointer_to(cell, frame)).join("")}/>
+}
+
+// A mark stops short of its cell's edges, where the cut and the hints are. It's smaller for each
+// color that's under it, so that those still show.
+fn marks(cells: [Cell], under: [List<Cell>]) -> Text {
+  sizes = [0.8, 0.46, 0.24]
+  cells.map(cell => paths.inset(cell, sizes[under.count(color => color.has(cell))])).join("")
 }

@@ -1,4 +1,4 @@
-// The pencil. The first outline has rows of 2, 6, 8, 8, 6 and 2 cells.
+// The pencil and the paper. The first outline has rows of 2, 6, 8, 8, 6 and 2 cells.
 import test_tabs { BrowserTab, css }
 import ../player {
   board, counts, cut_and_wait, cut_length, drag, held, marked, open_game, point_in, point_to, rows,
@@ -43,11 +43,14 @@ test "a drag does to every cell that it crosses what it did to the first" {
 
 type Dropping = escape | undo | pointercancel | lostpointercapture | other_tool
 
-test "a pencil's drag that's dropped leaves no mark, and no step" {
+test "a drag of the pencil or the paper that's dropped leaves no mark, and no step" {
+  set_time_limit(120s)
+  (tool, while_held) = each(("Pencil", (6, 0, 26)), ("Paper", (2, 2, 30)))
   (tab, row) = with_pencil()
   sweep(tab, row[0])
-  sweep_and_hold(tab, row[2][..4])
-  expect counts(tab) == (6, 0, 26)
+  tab.click(tool)
+  sweep_and_hold(tab, row[2][..if tool == "Pencil" { 4 } else { 5 }])
+  expect counts(tab) == while_held
   match each(Dropping.all) {
     :escape => tab.press("escape")
     :undo => tab.press("ctrl+z")
@@ -58,7 +61,7 @@ test "a pencil's drag that's dropped leaves no mark, and no step" {
 
   point_to(tab, (2, 1))
   tab.pointer_up()
-  expect gold(tab) == Set.of(row[0]) and cut_length(tab) == 0
+  expect gold(tab) == Set.of(row[0]) and cut_length(tab) == 0 and tab.count(css(".paper")) == 0
   tab.click("Undo")
   expect gold(tab).is_empty() and tab.is_disabled("Undo")
 }
@@ -97,4 +100,79 @@ test "another race opens with the knife, and without the sketch" {
   sweep(tab, row[2])
   player.choose_race(tab, 2)
   expect held(tab) == "Knife" and tab.is_visible("0 shaded of 18, 0 clashes, 36 bare")
+}
+
+test "Undo steps back through the cut, the shading and the sheet in one order" {
+  tab = open_game("/")
+  drag(tab, [(-2, 1), (0, 1)])
+  tab.click("Pencil")
+  sweep(tab, rows(tab)[2])
+  for step in ["Paper", "Lay", "Pencil", "Clear"] { tab.click(step) }
+  expect cut_length(tab) == 2 and counts(tab) == (0, 0, 32) and tab.count(css(".paper")) == 0
+  for (edges, left, sheets) in [
+    (2, (8, 8, 24), 1),
+    (2, (8, 0, 24), 0),
+    (2, (0, 0, 32), 0),
+    (0, (0, 0, 32), 0),
+  ] {
+    tab.click("Undo")
+    expect cut_length(tab) == edges and counts(tab) == left and tab.count(css(".paper")) == sheets
+  }
+
+  expect tab.is_disabled("Undo")
+}
+
+test "a sheet is laid squarely, snaps to the grid, copies later shading, and is lifted" {
+  (tab, row) = with_pencil()
+  tab.click("Paper")
+  expect tab.is_disabled("Turn") and tab.is_disabled("Flip") and tab.is_disabled("Undo")
+  tab.click("Lay")
+  expect Set.of(player.paper(tab, 1)) == Set.of(row.flat_map(cells => cells))
+
+  // This goes most of the way to the next dot down and to the right.
+  tab.point_at(board(), 10.0, 20.0)
+  tab.pointer_down()
+  tab.point_at(board(), 45.0, 90.0)
+  tab.pointer_up()
+  tab.click("Pencil")
+  expect tab.is_disabled("Turn") and tab.is_disabled("Lay")
+  sweep(tab, row[0][..1])
+  expect marked(tab, ".shading.coat-1") == Set.of([Cell { q: row[0][0].q, r: row[0][0].r + 3 }])
+  for step in ["Paper", "Lift"] { tab.click(step) }
+  expect counts(tab) == (1, 0, 31) and tab.count(css(".paper")) == 0
+  tab.click("Lay")
+  expect tab.is_visible("1 shaded of 16, 1 clash, 31 bare")
+  expect marked(tab, ".clashes") == gold(tab) and marked(tab, ".shading.coat-1") == gold(tab)
+}
+
+test "a sheet can't be dragged off the outline, and clashes that are out of view count, with arrows" {
+  (tab, row) = with_pencil()
+  sweep(tab, row[2])
+  tab.click("Paper")
+  for _ in 0..3 { drag(tab, [(-2, 1), (2, 1)]) }
+  outline = row.flat_map(cells => cells)
+  expect player.paper(tab, 1).any(cell => outline.has(cell))
+  clashes = marked(tab, ".clashes")
+  expect clashes.size == counts(tab).1 and clashes.size >= 7
+  [left, top, side, _] = player.drawn(tab, "#board", attribute: "viewBox") else panic("no view box")
+  unseen = clashes.count(cell => player.place(F64(cell.q) / 3.0, F64(cell.r) / 3.0).0 > left + side)
+  arrows = player.drawn(tab, ".unseen")
+  expect unseen > 0 and arrows.size == 6 * unseen
+  for it in arrows.chunks(2) {
+    expect left < it[0] < left + side and top < it[1] < top + side
+  }
+}
+
+test "Turn during a drag ends the drag where it is, as a step of its own" {
+  (tab, row) = with_pencil()
+  for step in ["Paper", "Lay"] { tab.click(step) }
+  player.drag_and_hold(tab, [(0, 1), (1, 1)])
+  slid = player.paper(tab, 1)
+  tab.press_in("Turn", "enter")
+  turned = player.paper(tab, 1)
+  point_to(tab, (-1, 1))
+  tab.pointer_up()
+  expect player.paper(tab, 1) == turned and turned != slid
+  tab.click("Undo")
+  expect player.paper(tab, 1) == slid
 }

@@ -8,6 +8,7 @@
   justify-items: center;
   min-width: 2.75rem;
   height: 2.75rem;
+  gap: 0;
   padding: 0;
   border-radius: 10px;
   font-size: 0.8rem;

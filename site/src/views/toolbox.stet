@@ -8,6 +8,32 @@ pub view Toolbox() {
     <div class="tools" role="group" aria-label="Tools">
       <ToolButton tool={:knife}><Icon name={icons.slice}/>"Knife"</ToolButton>
       <ToolButton tool={:pencil} class="coat-0"><Icon name={icons.pencil}/>"Pencil"</ToolButton>
+      if game.race.hedgehogs == 2 {
+        <ToolButton tool={:paper(0)} class="coat-1">
+          <Icon name={icons.sticky_note}/>"Paper"
+        </ToolButton>
+      } else {
+        for paper, color in ["Teal", "Plum"] key paper {
+          <ToolButton tool={:paper(paper)} class="coat-{paper + 1}" aria-label="{color} paper">
+            <Icon name={icons.sticky_note}/>{color}
+          </ToolButton>
+        }
+      }
+    </div>
+    <div class="tools" role="group" aria-label="The sheet that’s held">
+      <button disabled={game.held_paper is none} on.click={game.lay_or_lift()}>
+        if game.holds_laid_paper {
+          <Icon name={icons.arrow_up_from_line}/>"Lift"
+        } else {
+          <Icon name={icons.arrow_down_to_line}/>"Lay"
+        }
+      </button>
+      <button disabled={not game.holds_laid_paper} on.click={game.turn()}>
+        <Icon name={icons.rotate_cw}/>"Turn"
+      </button>
+      <button disabled={not game.holds_laid_paper} on.click={game.flip()}>
+        <Icon name={icons.flip_horizontal_2}/>"Flip"
+      </button>
     </div>
     <p class="counts" role="status">{words.counts(game.sketch)}</p>
   </div>
