@@ -9,6 +9,7 @@ import ./rules/races { Race, RaceNumber }
 import ./rules/sheet { Sheet }
 import ./rules/sketch { Sketch }
 import ./rules/stroke { Stroke }
+import ./rules/tracing
 import ./saved_cuts
 
 const flight_time = 1800ms
@@ -40,6 +41,7 @@ pub var keyboard_knife = first_corner(@kept.race)
 pub live race = @kept.race
 pub live sheet = @stroke?.sheet() else @kept
 pub live sketch = @draft?.sketch else @kept_sketch
+pub live readiness = tracing.readiness(@sketch)
 pub live held_paper = if @tool is :paper(paper) { some(paper) } else { none }
 pub live holds_laid_paper = @held_paper is some(paper) and @sketch.papers[paper] is not none
 pub live stroke_tip = @stroke?.tip()
@@ -132,6 +134,22 @@ fn move_paper(move: fn(edit Sketch, Int)) {
   keep_sketch(changed)
 }
 
+pub fn cut_it_out() {
+  cut = tracing.cut_out(@sketch) else return
+  finish_draft()
+  keep(cut)
+}
+
+pub fn sketch_it() {
+  traced = tracing.traced(@race, @verdict else return)
+  @history.record(this_step())
+  @kept = Sheet(@race)
+  @kept_sketch = traced
+  saved_cuts.save(@kept)
+  @tool = :pencil
+  return_to_board()
+}
+
 pub fn clear() {
   if @tool == :knife { keep(Sheet(@race)) } else { keep_sketch(Sketch(@race)) }
 }
@@ -145,6 +163,9 @@ pub fn take_back() {
   if step.sheet.cut == @kept.cut { return }
   @kept = step.sheet
   saved_cuts.save(@kept)
+
+  // Sketch it has been taken back, and the player has already watched this verdict's flight.
+  if @kept.is_finished() { playback.land() }
 }
 
 fn this_step() -> Step { Step { sheet: @kept, sketch: @kept_sketch } }

@@ -10,3 +10,8 @@ pub fn counted(event: KeyEvent) -> Text {
   if types_letter or reserved.has(event.key) { return event.key }
   event.code.strip_prefix("Key")?.lower_ascii() else event.key
 }
+
+// A browser clicks a button again each time that a held Enter repeats, unless this is called.
+pub fn ignore_held_enter(event: KeyEvent) {
+  if event.key == "Enter" and event.repeat { event.prevent_default() }
+}

@@ -25,6 +25,11 @@ pub fn scrub_to(percent: Int) {
   @time = F64(percent) / 100.0
 }
 
+pub fn land() {
+  scrub_to(100)
+  @has_landed = true
+}
+
 pub fn reset() {
   scrub_to(0)
   @has_landed = false

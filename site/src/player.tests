@@ -149,3 +149,11 @@ pub fn cover_outline(tab: BrowserTab) {
   drag(tab, [(-q / 2, 1 - r / 2), (q - q / 2, 1 + r - r / 2)])
   expect Set.of(paper(tab, 1)) == Set.of(rows(tab).flat_map(row => row))
 }
+
+// Shades the top half of the first outline, and lays the sheet so that it colors the bottom half.
+pub fn sketch_mirror_halves(tab: BrowserTab) {
+  tab.click("Pencil")
+  for row in rows(tab)[..3] { sweep(tab, row) }
+  for step in ["Paper", "Lay", "Flip", "Turn", "Turn", "Turn"] { tab.click(step) }
+  cover_outline(tab)
+}

@@ -59,6 +59,18 @@ test "a verdict's sketch has each copy meeting its own piece just where the clos
   }
 }
 
+test "the first race is cut out in four edges, and the eighth in eight" {
+  (number, edges) = each((1, 4), (8, 8))
+  race = Race(number)
+  var sketch = shaded(race, race.plan.body)
+  for paper, motion in race.plan.motions[1..] { sketch.lay(paper, motion) }
+  cut = cut_out(sketch)?.cut else panic("not ready")
+  expect cut.size == edges
+  if number == 1 {
+    expect Set.of(cut) == Set.of([-3, -1, 1, 3].map(q => Edge { q, r: 2 }))
+  }
+}
+
 test "a cut that wasn't planned is traced, and cut out again" {
   race = Race(2)
   dots = List.filled_by(6, i => Corner { q: 0, r: i - 1 })

@@ -2,6 +2,7 @@
 import browser
 import icons { Icon }
 import ../game
+import ../keys { ignore_held_enter }
 import ../playback
 import ../rules/races { RaceNumber }
 import ../rules/verdict { Verdict }
@@ -59,11 +60,10 @@ view WhileCutting() {
     <button disabled={not game.can_clear} on.click={game.clear()}>
       <Icon name={icons.eraser}/>"Clear"
     </button>
-    // A browser clicks a button again each time that a held Enter repeats.
     <button
       disabled={game.hint == :whole_cut}
       on.click={game.give_hint()}
-      on.keydown={if event.key == "Enter" and event.repeat { event.prevent_default() }}
+      on.keydown={ignore_held_enter(event)}
     >
       <Icon name={icons.lightbulb}/>{game.hint.offer}
     </button>
@@ -81,6 +81,7 @@ view AfterVerdict(verdict: Verdict) {
       <button on.click={game.start_again()}><Icon name={icons.scissors}/>"Cut again"</button>
     } else {
       <NextStep on.click={game.start_again()}><Icon name={icons.scissors}/>"Cut again"</NextStep>
+      <button on.click={game.sketch_it()}><Icon name={icons.pencil}/>"Sketch it"</button>
       <button on.click={game.take_back()}><Icon name={icons.undo_2}/>"Undo"</button>
     }
   </div>
@@ -101,7 +102,15 @@ view AfterVerdict(verdict: Verdict) {
 }
 
 // This takes the focus as it appears. On a short screen, `autofocus` would also scroll to it, and
-// away from the pieces that have just landed.
+// away from the pieces that have just landed. An Enter that's still held from the last button, such
+// as Undo, mustn't press it.
 view NextStep(children: view(), ...button) {
-  <button class="primary" on.mount={element.focus(prevent_scroll: true)} ...>children()</button>
+  <button
+    class="primary"
+    on.mount={element.focus(prevent_scroll: true)}
+    on.keydown={ignore_held_enter(event)}
+    ...
+  >
+    children()
+  </button>
 }

@@ -20,4 +20,7 @@
 .tool[aria-pressed="true"] { background: var(--ink); box-shadow: none; color: var(--paper); }
 .tool[aria-pressed="true"] :global(svg) { color: color-mix(in srgb, var(--coat), white 40%); }
 
-.counts { flex: 1 1 100%; margin: 0; font-weight: 600; }
+.reckoning { display: flex; flex: 1 1 100%; align-items: center; justify-content: space-between; gap: 0.5rem; }
+.reckoning p { margin: 0; font-size: 0.9rem; font-weight: 600; line-height: 1.25; }
+.reckoning button { flex: none; height: 2.5rem; min-height: 0; padding-inline: 0.7rem; }
+.scattered { color: var(--alarm); }

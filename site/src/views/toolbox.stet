@@ -35,7 +35,21 @@ pub view Toolbox() {
         <Icon name={icons.flip_horizontal_2}/>"Flip"
       </button>
     </div>
-    <p class="counts" role="status">{words.counts(game.sketch)}</p>
+    <div class="reckoning">
+      <div role="status">
+        <p class="counts">{words.counts(game.sketch)}</p>
+        if game.readiness == :scattered {
+          <p class="scattered">"The shading isn't in one piece."</p>
+        }
+      </div>
+      <button
+        class.primary={game.readiness == :ready}
+        disabled={game.readiness != :ready}
+        on.click={game.cut_it_out()}
+      >
+        "Cut it out"
+      </button>
+    </div>
   </div>
 }
 

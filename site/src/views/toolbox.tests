@@ -1,0 +1,132 @@
+// From a sketch to a cut, and from a failed cut to a sketch.
+import test_tabs { BrowserTab, css, wait }
+import ../player {
+  counts, cover_outline, cut_and_wait, cut_length, drag, drawn, held, marked, open_game, rows,
+  status, sweep,
+}
+
+with test_tabs
+
+const in_pieces = "The shading isn't in one piece."
+
+fn cut_it_out(tab: BrowserTab) {
+  tab.click("Cut it out")
+  wait(5s)
+  expect status(tab)[0] == "The hare is fooled!" and not tab.is_visible("Sketch it")
+}
+
+test "a hedgehog is sketched, its twin grows, and only Cut it out cuts or wins" {
+  tab = open_game("/?race=1")
+  row = rows(tab)
+  tab.click("Pencil")
+  sweep(tab, row[2])
+  expect tab.is_visible("8 shaded of 16, 0 clashes, 24 bare")
+  for step in ["Paper", "Lay"] { tab.click(step) }
+  expect counts(tab) == (8, 8, 24)
+  drag(tab, [(-1, 1), (2, 1)])
+  expect counts(tab) == (8, 8, 24)
+  expect marked(tab, ".clashes").difference(Set.of(row[2])).size == 6
+  for step in ["Flip", "Turn", "Turn", "Turn"] { tab.click(step) }
+  cover_outline(tab)
+  expect counts(tab) == (8, 0, 16) and marked(tab, ".shading.coat-1") == Set.of(row[3])
+  expect tab.is_disabled("Cut it out")
+  tab.click("Pencil")
+  for cells in row[..2] { sweep(tab, cells) }
+  wait(3s)
+  expect counts(tab) == (16, 0, 0) and cut_length(tab) == 0 and tab.stored(:local, "wins") is none
+
+  cut_it_out(tab)
+  expect Set.of(player.cells_drawn(tab, ".layer .coat-0 .facets"))
+    == Set.of(row[0] + row[1] + row[2])
+  tab.reload()
+  expect tab.is_visible("1 won") and cut_length(tab) == 0 and counts(tab) == (0, 0, 32)
+}
+
+test "shading that's in two pieces, or has no sheet, can't be cut out" {
+  tab = open_game("/")
+  row = rows(tab)
+  player.sketch_mirror_halves(tab)
+  expect tab.is_enabled("Cut it out") and not tab.is_visible(in_pieces)
+  tab.click("Pencil")
+  sweep(tab, row[0][..1])
+  expect counts(tab) == (15, 0, 2) and tab.is_disabled("Cut it out")
+  sweep(tab, row[5][..1])
+  expect counts(tab) == (16, 0, 0) and tab.is_disabled("Cut it out") and tab.is_visible(in_pieces)
+  for step in ["Paper", "Lift", "Pencil"] { tab.click(step) }
+  expect not tab.is_visible(in_pieces)
+  for cells in [row[0][..1], row[3], row[4], row[5][1..]] { sweep(tab, cells) }
+  expect counts(tab) == (32, 0, 0) and tab.is_disabled("Cut it out")
+}
+
+test "a sketch that wasn't planned wins too" {
+  tab = open_game("/?race=2")
+  row = rows(tab)
+  tab.click("Pencil")
+  for cells in [row[0][..], row[1], row[2], row[3][4..]] { sweep(tab, cells) }
+  for step in ["Paper", "Lay", "Turn", "Turn", "Turn"] { tab.click(step) }
+  cover_outline(tab)
+  expect counts(tab) == (18, 0, 0)
+  cut_it_out(tab)
+  expect status(tab)[2] == "Even the hedgehogs hadn’t thought of that cut."
+  tab.click("Cut again")
+  expect held(tab) == "Knife" and counts(tab) == (0, 0, 36)
+}
+
+test "triplets are cut out in place of a slit, and Undo brings back the slit and the sketch" {
+  tab = open_game("/?race=8")
+  row = rows(tab)
+  drag(tab, [(2, 2), (3, 2)])
+  slit = drawn(tab, ".cut")
+  tab.click("Pencil")
+  for i, size in [1, 4, 3, 4, 2] { sweep(tab, row[i][..size]) }
+  for step in ["Teal paper", "Lay", "Plum paper", "Lay"] { tab.click(step) }
+  expect counts(tab) == (14, 14, 28)
+  for sheet in ["Teal paper", "Plum paper"] {
+    tab.click(sheet)
+    drag(tab, [(0, 0), (1, 1)])
+  }
+
+  expect counts(tab) == (14, 14, 14)
+  drag(tab, [(1, 1), (2, 2)])
+  expect counts(tab) == (14, 0, 0)
+  cut_it_out(tab)
+  tab.press("ctrl+z")
+  expect drawn(tab, ".cut") == slit and slit.size == 4 and counts(tab) == (14, 0, 0)
+  expect tab.stored(:local, "wins") == `{"races":[8]}`
+}
+
+fn fail_race_4() -> BrowserTab {
+  tab = open_game("/?race=4")
+  cut_and_wait(tab, [(0, 1), (3, -2)])
+  expect status(tab)[0] == "The hare notices 2 cells."
+  tab
+}
+
+test "Sketch it turns a near miss into a sketch, which one tap mends" {
+  tab = fail_race_4()
+  tab.click("Sketch it")
+  expect cut_length(tab) == 0 and held(tab) == "Pencil"
+  expect tab.is_visible("13 shaded of 14, 0 clashes, 2 bare")
+  row = rows(tab)
+  colored = marked(tab, ".shading.coat-0").union(marked(tab, ".shading.coat-1"))
+  expect row.flat_map(cells => cells.filter(cell => not colored.has(cell)))
+    == [row[2][4], row[5][0]]
+  tab.click("Undo")
+  expect status(tab)[0] == "The hare notices 2 cells." and tab.count(css(".spot")) == 2
+  expect tab.texts(css(".tally li")) == ["13 gold", "15 teal"]
+  tab.click("Sketch it")
+  sweep(tab, row[2][4..5])
+  expect counts(tab) == (14, 0, 0)
+  cut_it_out(tab)
+}
+
+test "an Enter that's held on Undo stops at the verdict that it brings back" {
+  tab = fail_race_4()
+  tab.click("Sketch it")
+  tab.focus("Undo")
+  tab.key_down("enter")
+  expect tab.is_focused("Cut again")
+  for _ in 0..3 { tab.key_repeat("enter") }
+  tab.key_up("enter")
+  expect status(tab)[0] == "The hare notices 2 cells."
+}
