@@ -89,9 +89,9 @@ main {
     justify-content: center;
   }
 
-  /* This leaves room for the titles above the board, and a verdict's headline below it. */
+  /* This leaves room for the titles above the board, and the tools or a verdict's headline below it. */
   .table {
     justify-self: center;
-    width: clamp(240px, 100dvh - var(--masthead-height) - var(--field-height) - 7rem, 100%);
+    width: clamp(240px, 100dvh - var(--masthead-height) - var(--field-height) - 10rem, 100%);
   }
 }

@@ -27,7 +27,7 @@ test "a phone shows the whole board either way up, and then the spots and the he
 // of others, from a slot to a tower.
 fn windows() -> List<(Int, Int)> {
   widths = [360, 440, 567, 568, 720, 721, 1000, 2560]
-  heights = [320, 390, 450, 451, 549, 550, 700, 701, 901, 902, 1600]
+  heights = [320, 390, 450, 451, 549, 550, 599, 600, 700, 701, 901, 902, 1600]
   widths
     .flat_map(width => heights.map(height => (width, height)).list())
     .filter(((width, height)) => width >= 568 or height >= 550)
@@ -52,6 +52,44 @@ test "every window that's big enough shows the whole board, and a verdict's head
     tab.resize(width, height)
     not shows_without_scrolling(tab, css(".table > svg, h3"), width, height)
       or tab.bounding_box(css(".table > svg")).width < 240.0
+  })
+
+  expect misfits == []
+}
+
+const tools_and_counts = ".toolbox button, .toolbox p"
+
+test "a small phone shows the whole board with the tools, Turn, Flip and the counts" {
+  (width, height) = each((568, 320), (360, 550))
+  tab = open_game("/?race=8")
+  player.drag(tab, [(-1, 2), (3, 2)])
+  cut_and_wait(tab, [(2, -1), (-1, 2)])
+  for step in ["Sketch it", "Teal paper"] { tab.click(step) }
+  tab.resize(width, height)
+  expect tab.bounding_box(board()).width >= 240.0 and tab.is_enabled("Turn")
+  for target in [
+    board(), "Knife", "Pencil", "Teal paper", "Plum paper", "Turn", "Flip", css(".counts"),
+  ] {
+    expect shows_without_scrolling(tab, target, width, height)
+  }
+}
+
+// Race 9 has the longest name and the most tools. A hint adds to the words that share their column.
+test "every window that's big enough shows the tools and the counts, whatever else is said" {
+  set_time_limit(180s)
+  is_scattered = each(false, true)
+  tab = open_game(if is_scattered { "/?race=1" } else { "/?race=9" })
+  tab.press("h")
+  if is_scattered {
+    player.sketch_mirror_halves(tab)
+    tab.click("Pencil")
+    for row in [0, 5] { player.sweep(tab, player.rows(tab)[row][..1]) }
+  }
+
+  expect tab.count(css(".scattered")) == Int(is_scattered)
+  misfits = windows().filter(((width, height)) => {
+    tab.resize(width, height)
+    not shows_without_scrolling(tab, css("#board, {tools_and_counts}"), width, height)
   })
 
   expect misfits == []

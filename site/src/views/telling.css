@@ -38,3 +38,8 @@ h3.won { color: var(--primary-text); }
   .telling { gap: 0.7rem; }
   .status-text, .story { font-size: 1.05rem; }
 }
+
+/* Elsewhere the tools come first, so that they show with the board. */
+@media (min-width: 721px) and (min-height: 600px) and (min-aspect-ratio: 1) {
+  .status-text { order: -1; }
+}
