@@ -16,4 +16,4 @@ path { fill: none; stroke-linecap: round; stroke-linejoin: round; }
 
 .peeking { fill: var(--ink); animation: appear 0.5s; }
 .face { fill: #dcbb8c; stroke: #a9865a; stroke-width: 2; }
-.face.see-through { fill-opacity: 0.2; stroke: #f7e3c0; stroke-width: 7; }
+.face.see-through { fill-opacity: 0.35; stroke: #f7e3c0; stroke-width: 3; }

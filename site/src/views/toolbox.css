@@ -15,9 +15,10 @@
   line-height: 1.25;
 }
 
-.tool { background: var(--paper); box-shadow: inset 0 0 0 1px #d9c39b; }
+.toolbox .tools button:not([aria-pressed="true"]) { box-shadow: inset 0 0 0 1px #d9c39b; }
+.tool { background: var(--paper); }
 .tool :global(svg) { color: var(--coat); }
-.tool[aria-pressed="true"] { background: var(--ink); box-shadow: none; color: var(--paper); }
+.tool[aria-pressed="true"] { background: var(--ink); color: var(--paper); }
 .tool[aria-pressed="true"] :global(svg) { color: color-mix(in srgb, var(--coat), white 40%); }
 
 .reckoning { display: flex; flex: 1 1 100%; align-items: center; justify-content: space-between; gap: 0.5rem; }
