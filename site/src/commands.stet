@@ -3,21 +3,39 @@ import widgets/shortcuts { Command }
 import ./game
 import ./keys
 
-pub type Action = undo | hint | drop_drag
+pub type Action = undo | hint | drop_drag | knife | pencil | paper | turn | flip | cut_out
 
 pub live all = [
   Command { id: Action.undo, label: "Undo", keys: "mod+z" },
   Command { id: Action.hint, label: "Get a hint", keys: "h" },
   Command { id: Action.drop_drag, label: "Cancel a drag", keys: "escape" },
+  Command { id: Action.knife, label: "Take up the knife", keys: "k" },
+  Command { id: Action.pencil, label: "Take up the pencil", keys: "p" },
+  Command { id: Action.paper, label: "Take up the tracing paper, or its other sheet", keys: "t" },
+  Command { id: Action.turn, label: "Turn the sheet", keys: "r" },
+  Command { id: Action.flip, label: "Flip the sheet", keys: "f" },
+  Command { id: Action.cut_out, label: "Cut it out", keys: "c" },
 ]
 
 var listener = shortcuts.Listener()
 
 pub fn hear(event: KeyEvent) {
   chosen = @listener.press(KeyEvent { ..event, key: keys.counted(event) }, @all) else return
+  if chosen != :undo and (game.verdict is not none or event.repeat) { return }
   match chosen {
     :undo => game.take_back()
-    :hint => if game.verdict is none and not event.repeat { game.give_hint() }
+    :hint => game.give_hint()
     :drop_drag => game.drop_drag()
+    :knife => take_to_board(:knife)
+    :pencil => take_to_board(:pencil)
+    :paper => take_to_board(:paper(((game.held_paper else -1) + 1) % game.sketch.papers.size))
+    :turn => game.turn()
+    :flip => game.flip()
+    :cut_out => game.cut_it_out()
   }
+}
+
+fn take_to_board(tool: game.Tool) {
+  game.take_up(tool)
+  Window.focus("board")
 }

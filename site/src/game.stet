@@ -3,7 +3,7 @@ import router
 import extra/undo
 import ./playback
 import ./progress
-import ./rules/grid { Cell, Corner, Edge, corners_of }
+import ./rules/grid { Cell, Corner, Direction, Edge, corners_of }
 import ./rules/hints { Hint }
 import ./rules/races { Race, RaceNumber }
 import ./rules/sheet { Sheet }
@@ -35,8 +35,9 @@ var stroke: Stroke? = none
 var draft: Draft? = none
 var history = undo.History<Step>.new()
 
-// This is kept here because the board isn't drawn during a verdict.
+// These are kept here because the board isn't drawn during a verdict.
 pub var keyboard_knife = first_corner(@kept.race)
+pub var keyboard_pencil = @kept.race.shape[0]
 
 pub live race = @kept.race
 pub live sheet = @stroke?.sheet() else @kept
@@ -67,6 +68,7 @@ pub fn open(number: RaceNumber) {
   @hint = :nothing
   @last_try = []
   @keyboard_knife = first_corner(@race)
+  @keyboard_pencil = @race.shape[0]
   router.replace("?race={number}")
 }
 
@@ -76,6 +78,7 @@ pub fn take_up(next: Tool) {
 }
 
 pub fn move_knife(corner: Corner) { @keyboard_knife = corner }
+pub fn move_pencil(cell: Cell) { @keyboard_pencil = cell }
 
 pub fn start_stroke(corner: Corner) { @stroke = Stroke(@kept, corner) }
 
@@ -117,6 +120,16 @@ pub fn toggle(edge: Edge) {
   var changed = @kept
   changed.toggle(edge)
   keep(changed)
+}
+
+pub fn toggle_shading(cell: Cell) {
+  var changed = @kept_sketch
+  changed.shade(cell, not changed.shading.has(cell))
+  keep_sketch(changed)
+}
+
+pub fn slide(way: Direction) {
+  move_paper((edit sketch, paper) => sketch.slide(paper, way.q, way.r))
 }
 
 pub fn lay_or_lift() {

@@ -21,6 +21,12 @@ pub table advice(tool: Tool) -> Str {
   :paper(_) => "Lay the sheet, and drag to slide it. Turn and flip it until its copy fits beside your shading, with no clashes and nothing bare."
 }
 
+pub table keys_for(tool: Tool) -> Str {
+  :knife    => "The arrows move the knife, and W, E, A, D, Z and X cut."
+  :pencil   => "The arrows move the pencil, and Space shades a cell or rubs it out."
+  :paper(_) => "Space lays or lifts the sheet, and the arrows or W, E, A, D, Z and X slide it."
+}
+
 pub fn counts(sketch: Sketch) -> Text {
   share = sketch.race.shape.size / sketch.race.hedgehogs
   clashes = sketch.clashes().size.with_noun("clash", "clashes")

@@ -6,7 +6,9 @@ svg.sliding { cursor: move; }
 svg:focus { outline: none; }
 svg:focus-visible { border-radius: 24px; outline: 2px solid var(--primary); outline-offset: -2px; }
 
-.keyboard-knife { display: none; }
-.by-unknown:focus-visible .keyboard-knife, .by-keyboard:focus .keyboard-knife { display: inline; }
+.keyboard-knife, .keyboard-pencil { display: none; }
+:is(.by-unknown:focus-visible, .by-keyboard:focus) :is(.keyboard-knife, .keyboard-pencil) { display: inline; }
 .keyboard-knife rect { fill: var(--paper); stroke: var(--ink); }
 .keyboard-knife text { fill: var(--ink); font-size: 14px; font-weight: 700; text-anchor: middle; }
+.keyboard-pencil { fill: none; stroke: #fff; stroke-width: 5; stroke-dasharray: 12 8; stroke-linejoin: round; }
+.keyboard-pencil .rim { stroke: #1f5fd6; stroke-width: 11; stroke-dasharray: none; }

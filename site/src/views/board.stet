@@ -4,9 +4,11 @@ import ../geometry/paths
 import ../geometry/plane {
   Frame, Point, cell_at, cells_crossed, corners_passed, nearest_corner, nearest_edge, point_of,
 }
-import ../geometry/steering { cutting_key, steer }
+import ../geometry/steering { cutting_key, slide_direction, steer, steer_pencil }
 import ../keys
 import ../rules/grid { Corner, Direction }
+import ../rules/motion { Motion }
+import ../words
 import ./outline { Outline }
 
 // A drag has to come this close to a corner, so that it doesn't catch on those that it passes.
@@ -88,12 +90,45 @@ pub view Board() {
   }
 
   fn press_key(event: KeyEvent) {
-    if event.ctrl or event.meta or event.alt or @press is not none or game.tool != :knife { return }
-    move = steer(game.keyboard_knife, keys.counted(event), @frame) else return
+    if event.ctrl or event.meta or event.alt or @press is not none { return }
+    key = keys.counted(event)
+    is_used = match game.tool {
+      :knife => work_knife(key)
+      :pencil => work_pencil(key, event.repeat)
+      :paper(paper) => work_paper(paper, key, event.repeat)
+    }
+
+    if not is_used { return }
     event.prevent_default()
     @input = :keyboard
+  }
+
+  fn work_knife(key: Str) -> Bool {
+    move = steer(game.keyboard_knife, key, @frame) else return false
     if move.is_cut { game.toggle(game.keyboard_knife.edge_to(move.to)) }
     game.move_knife(move.to)
+    true
+  }
+
+  fn work_pencil(key: Str, is_repeat: Bool) -> Bool {
+    if key is " " | "Enter" {
+      if not is_repeat { game.toggle_shading(game.keyboard_pencil) }
+    } else {
+      game.move_pencil(steer_pencil(game.keyboard_pencil, key, @frame) else return false)
+    }
+
+    true
+  }
+
+  fn work_paper(paper: Int, key: Str, is_repeat: Bool) -> Bool {
+    if key is " " | "Enter" {
+      if not is_repeat { game.lay_or_lift() }
+    } else {
+      lie = game.sketch.papers[paper] else Motion {}
+      game.slide(slide_direction(key, Corner { q: lie.q, r: lie.r }) else return false)
+    }
+
+    true
   }
 
   <svg
@@ -103,7 +138,7 @@ pub view Board() {
     class.sliding={game.held_paper is not none}
     tabindex="0"
     role="application"
-    aria-label="The outline. The arrows move the knife, and W, E, A, D, Z and X cut."
+    aria-label="The outline. {words.keys_for(game.tool)}"
     on.keydown={press_key(event)}
     on.pointerdown={put_down(event)}
     on.pointermove={follow(event)}
@@ -119,6 +154,11 @@ pub view Board() {
         <circle class="knife" cx={point_of(corner).x} cy={point_of(corner).y} r="14"/>
       }
       <KeyboardKnife corner={game.keyboard_knife}/>
+    } else if game.tool == :pencil {
+      <g class="keyboard-pencil">
+        <path class="rim" d={paths.area([game.keyboard_pencil])}/>
+        <path d={paths.area([game.keyboard_pencil])}/>
+      </g>
     }
   </svg>
 }

@@ -1,7 +1,7 @@
 // The first outline's mirror line runs from (-2, 1) to (2, 1).
 import test_tabs { BrowserTab, css, open_blank_tab, open_tab, wait }
 import ../player { Dot, board, cut_length, drag, drag_and_hold, drawn, place, point_to }
-import ../rules/grid { Direction }
+import ../rules/grid { Cell, Direction }
 
 with test_tabs
 
@@ -217,5 +217,96 @@ test "the knife stays where it was through any verdict, until the race changes o
   } else {
     expect knife_at(tab) == if is_win { (2, 1) } else { (2, 0) }
     expect tab.is_focused(board()) and tab.is_visible(css(".keyboard-knife"))
+  }
+}
+
+// Walks the keyboard's pencil to a cell with the arrows.
+fn walk_pencil(tab: BrowserTab, to: Cell) {
+  at = player.cells_drawn(tab, ".keyboard-pencil .rim")[0]
+  down = to.r.floor_div(3) - at.r.floor_div(3)
+  across = (2 * (to.q - at.q) + to.r - at.r) / 3
+  for _ in 0..down.abs() {
+    tab.press(if down > 0 { "down" } else { "up" })
+  }
+
+  for _ in 0..across.abs() {
+    tab.press(if across > 0 { "right" } else { "left" })
+  }
+}
+
+test "a cut that wasn't planned is sketched and cut out by the keys alone" {
+  set_time_limit(120s)
+  tab = player.open_game("/?race=2")
+  row = player.rows(tab)
+  tab.press("p")
+  for cell in row[0] + row[1] + row[2] + row[3][4..] {
+    walk_pencil(tab, cell)
+    tab.press("space")
+  }
+
+  expect tab.is_visible(css(".keyboard-pencil")) and not tab.is_visible(css(".keyboard-knife"))
+  for key in ["c", "t", "enter", "r", "r", "r", "d", "down", "down"] { tab.press(key) }
+  (q, r) = player.way_home(tab)
+  for _ in 0..q.abs() {
+    tab.press(if q > 0 { "right" } else { "left" })
+  }
+
+  for _ in 0..r.abs() {
+    tab.press(if r > 0 { "x" } else { "w" })
+  }
+
+  expect player.counts(tab) == (18, 0, 0) and cut_length(tab) == 0
+  tab.press("c")
+  wait(3s)
+  expect player.status(tab)[2] == "Even the hedgehogs hadn’t thought of that cut."
+
+  // The tools' keys do nothing at a verdict.
+  for key in ["k", "r", "f", "c", "ctrl+z"] { tab.press(key) }
+  expect player.counts(tab) == (18, 0, 0) and player.held(tab) == "Paper"
+}
+
+test "T takes up each sheet in turn, the knife's letters only cut with the knife, and a held key acts once" {
+  tab = player.open_game("/?race=8")
+  for (key, tool) in [
+    ("t", "Teal paper"), ("t", "Plum paper"), ("t", "Teal paper"), ("p", "Pencil"),
+  ] {
+    tab.press(key)
+    expect player.held(tab) == tool and tab.is_focused(board())
+  }
+
+  for key in ["space", "t", "space", "f"] {
+    tab.key_down(key)
+    tab.key_repeat(key)
+    tab.key_up(key)
+  }
+
+  expect player.counts(tab).0 == 1 and player.held(tab) == "Teal paper"
+  tab.press("f")
+  expect Set.of(player.paper(tab, 1)) == Set.of(player.rows(tab).flat_map(row => row))
+  for key in ["d", "x", "p", "d", "x"] { tab.press(key) }
+  expect cut_length(tab) == 0
+  for key in ["k", "right", "d"] { tab.press(key) }
+  expect cut_length(tab) == 1
+}
+
+test "a finger shades and slides, and a second finger or a canceled touch changes nothing" {
+  tab = open_blank_tab()
+  tab.add_touch_screen()
+  tab.visit("/")
+  tab.tap("Pencil")
+  (start, end) = (place(-1.33, 0.67), place(2.33, 0.33))
+  tab.finger_down(board(), start.0, start.1)
+  tab.finger_down(board(), 0.0, 200.0, finger: 2)
+  tab.finger_up(finger: 2)
+  tab.finger_move(board(), end.0, end.1)
+  tab.finger_up()
+  expect player.counts(tab) == (8, 0, 24)
+
+  tab.tap("Paper")
+  for is_canceled in [true, false] {
+    tab.finger_down(board(), 0.0, 0.0)
+    tab.finger_move(board(), 50.0, 86.6)
+    if is_canceled { tab.cancel_touch() } else { tab.finger_up() }
+    expect player.counts(tab) == if is_canceled { (8, 0, 24) } else { (8, 1, 17) }
   }
 }
