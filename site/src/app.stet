@@ -3,6 +3,7 @@ import ./game
 import ./progress
 import ./rules/races { last_race }
 import ./saved_cuts
+import ./saved_sketches
 import ./views/board { Board }
 import ./views/field { Field }
 import ./views/masthead { Masthead }
@@ -10,8 +11,8 @@ import ./views/stack { Stack }
 import ./views/telling { Telling }
 
 // Wins are only saved by record_win, whose callers have to prove that the race was solved. Nothing
-// else is saved but cuts, and `save` claims to write only its own race's key.
-claim never uses Storage.set except [progress.record_win, saved_cuts.save]
+// else is saved but cuts and sketches, and each `save` claims to write only its own race's key.
+claim never uses Storage.set except [progress.record_win, saved_cuts.save, saved_sketches.save]
 
 view Page() {
   <div class="page light" on.keydown={commands.hear(event)}>

@@ -11,6 +11,7 @@ import ./rules/sketch { Sketch }
 import ./rules/stroke { Stroke }
 import ./rules/tracing
 import ./saved_cuts
+import ./saved_sketches
 
 const flight_time = 1800ms
 
@@ -30,7 +31,7 @@ pub var last_try: List<Edge> = []
 
 // The cut and the sketch without the drag that's held, which may yet be dropped.
 var kept = saved_cuts.load(Race(race_in_address() else progress.race_to_resume()))
-var kept_sketch = Sketch(@kept.race)
+var kept_sketch = saved_sketches.load(@kept.race)
 var stroke: Stroke? = none
 var draft: Draft? = none
 var history = undo.History<Step>.new()
@@ -64,7 +65,7 @@ fn first_corner(race: Race) -> Corner { corners_of(race.shape)[0] }
 pub fn open(number: RaceNumber) {
   if number == @race.number { return }
   lay_out(saved_cuts.load(Race(number)))
-  @kept_sketch = Sketch(@race)
+  @kept_sketch = saved_sketches.load(@race)
   @hint = :nothing
   @last_try = []
   @keyboard_knife = first_corner(@race)
@@ -157,8 +158,8 @@ pub fn sketch_it() {
   traced = tracing.traced(@race, @verdict else return)
   @history.record(this_step())
   @kept = Sheet(@race)
-  @kept_sketch = traced
   saved_cuts.save(@kept)
+  set_sketch(traced)
   @tool = :pencil
   return_to_board()
 }
@@ -172,7 +173,9 @@ pub fn take_back() {
   if @kept.is_finished() { return_to_board() }
   var step = this_step()
   @history.undo(edit step)
-  @kept_sketch = step.sketch
+
+  // Only what changes is saved, since another tab may have changed the rest.
+  if step.sketch != @kept_sketch { set_sketch(step.sketch) }
   if step.sheet.cut == @kept.cut { return }
   @kept = step.sheet
   saved_cuts.save(@kept)
@@ -214,7 +217,7 @@ fn keep(take changed: Sheet) {
   saved_cuts.save(@kept)
   is_win = @verdict?.is_win() == true
   reward(@kept, is_win)
-  if is_win { @kept_sketch = Sketch(@race) }
+  if is_win { set_sketch(Sketch(@race)) }
   if @kept.is_finished() { lay_over() }
 }
 
@@ -222,7 +225,12 @@ fn keep_sketch(take changed: Sketch) {
   drop_drag()
   if changed == @kept_sketch { return }
   @history.record(this_step())
-  @kept_sketch = changed
+  set_sketch(changed)
+}
+
+fn set_sketch(take next: Sketch) {
+  @kept_sketch = next
+  saved_sketches.save(@kept_sketch)
 }
 
 // record_win refuses a cut that isn't a win. The condition here shows that none is passed over.

@@ -3,12 +3,7 @@
 import ./rules/cut_text
 import ./rules/races { Race, RaceNumber }
 import ./rules/sheet { Sheet }
-
-// A cut that storage wouldn't take, and what storage held instead. If that changes, another tab has
-// made a later change.
-data Refused { text: Text, held: Text? }
-
-var refused = Map<RaceNumber, Refused>()
+import ./shelf
 
 fn key_for(number: RaceNumber) -> Text { "cut/{number}" }
 
@@ -17,23 +12,11 @@ pub fn save(sheet: Sheet) {
     written == key_for(sheet.race.number) and written != "wins"
   }
 
-  number = sheet.race.number
-  (key, text) = (key_for(number), cut_text.to_text(sheet))
-  _ = @refused.swap_remove(number)
-  if Storage.set(:local, key, text) { return }
-
-  // Otherwise a reload would bring back an earlier cut, which isn't the one that was left.
-  _ = Storage.set(:local, key, none)
-  @refused[number] = Refused { text, held: Storage.get(:local, key) }
+  shelf.put(key_for(sheet.race.number), cut_text.to_text(sheet))
 }
 
 pub fn load(race: Race) -> Sheet {
   claim result.race == race and not result.is_finished()
 
-  held = Storage.get(:local, key_for(race.number))
-  if @refused.get(race.number) is some(cut) and cut.held == held {
-    return cut_text.from_text(race, cut.text)
-  }
-
-  cut_text.from_text(race, held else return Sheet(race))
+  cut_text.from_text(race, shelf.get(key_for(race.number)) else return Sheet(race))
 }

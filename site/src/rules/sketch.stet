@@ -1,7 +1,7 @@
 // The cells that have been shaded in a race's outline, and the sheets of paper that copy them.
 import ./grid { Cell }
 import ./motion { Motion }
-import ./paper { overlaps, pivot, settled }
+import ./paper { can_lie, overlaps, pivot, settled }
 import ./races { Race }
 
 // `papers` has the teal sheet, and for triplets the plum one. Each is none until it's laid.
@@ -25,6 +25,24 @@ pub fn Sketch.new(race: Race) -> Sketch {
   claim result.race == race and result.is_blank()
 
   Sketch { race, shading: [], papers: List.filled(race.hedgehogs - 1, none) }
+}
+
+// Takes up a sketch that was left. Anything that isn't one gives a blank sketch.
+pub fn Sketch.resume(race: Race, shading: [Cell], papers: [Motion?]) -> Sketch {
+  claim result.race == race
+  claim if is_sound(race, shading, papers) {
+    result.shading == shading and result.papers == papers
+  } else {
+    result.is_blank()
+  }
+
+  is_inside = shading.all(cell => race.shape.has(cell)) and Set.of(shading).size == shading.size
+  if not is_inside or papers.size != race.hedgehogs - 1 { return Sketch(race) }
+  if papers.any(paper => paper is some(lie) and not can_lie(lie, race.shape)) {
+    return Sketch(race)
+  }
+
+  Sketch { race, shading, papers }
 }
 
 pub fn Sketch.is_blank(self) -> Bool { @shading.is_empty() and @papers.all(paper => paper is none) }

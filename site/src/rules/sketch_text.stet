@@ -1,0 +1,26 @@
+// A race's sketch, as the text that the browser keeps.
+import json { Json }
+import ./grid { Cell }
+import ./motion { Motion }
+import ./races { Race, RaceNumber }
+import ./sketch { Sketch }
+
+data SavedSketch { race: RaceNumber, shading: List<Cell>, papers: List<Motion?> }
+SavedSketch is Json { is_saved = true }
+
+pub fn to_text(sketch: Sketch) -> Text {
+  json.encode(SavedSketch {
+    race: sketch.race.number,
+    shading: sketch.shading,
+    papers: sketch.papers,
+  })
+}
+
+// The text may be anything at all.
+pub fn from_text(race: Race, text: Str) -> Sketch {
+  claim result.race == race
+
+  saved = json.try_decode<SavedSketch>(text) else return Sketch(race)
+  if saved.race != race.number { return Sketch(race) }
+  Sketch.resume(race, saved.shading, saved.papers)
+}
