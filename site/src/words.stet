@@ -53,7 +53,14 @@ pub fn explanation(verdict: Verdict) -> Text {
     return "They match cell for cell, with {moves.join(" and ")}."
   }
 
-  "The closest fit has {moves.join(" and ")}. Each red spot marks a cell that’s left over."
+  var text = "The closest fit has {moves.join(" and ")}. "
+  text += "Each red spot marks a cell that’s left over, and is ringed with its piece’s color."
+  places = verdict.layers.flat_map(layer => layer.leftovers.map(cell => layer.motion.move(cell)))
+  if Set.of(places).size < places.size {
+    text += " Two spots in one triangle mean that two pieces have a cell there, and the third doesn’t."
+  }
+
+  text
 }
 
 pub fn remarks_on_win(race: Race, cut: [Edge]) -> List<Text> {

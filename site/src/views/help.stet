@@ -11,7 +11,9 @@ pub view Help() {
   <p>
     "Cut the outline along the grid into identical hedgehogs. Each has to be in one piece, and they "
     "have to match cell for cell after a slide, a turn or a flip. Any cut that does that wins. If "
-    "yours doesn’t, you’re shown the closest fit, with a red spot on each cell that’s left over."
+    "yours doesn’t, you’re shown the closest fit, with a red spot on each cell that’s left over, "
+    "ringed with its piece’s color. A triangle has two spots if two triplets have a cell there, and "
+    "the third doesn’t."
   </p>
   <h3>"With the pencil and paper"</h3>
   <p>

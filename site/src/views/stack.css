@@ -17,4 +17,5 @@
 
 .leftover { fill: #fffaf070; stroke: var(--alarm); stroke-width: 2; stroke-linejoin: round; }
 .spot { fill: var(--alarm); stroke: var(--paper); stroke-width: 3; }
-.leftovers, .spot { animation: appear 0.5s; }
+.spot-rings { stroke: var(--coat); stroke-width: 40; stroke-linecap: round; }
+.leftovers, .spot, .spot-rings { animation: appear 0.5s; }

@@ -55,24 +55,28 @@ view Flying(verdict: Verdict, index: Int, children: view(), ...g) {
   </g>
 }
 
-// The spots are drawn after all the cells, so that none is hidden.
+// The spots are drawn after all the cells and all the rings of their coats, so that none is hidden.
 view Leftovers(verdict: Verdict) {
+  live centers = List.filled_by(verdict.layers.size, i => spots_of(verdict, i, playback.time))
+
   for i, layer in verdict.layers key i {
     <Flying verdict={verdict} index={i} class="leftovers">
       <path class="leftover" d={paths.area(layer.leftovers)}/>
     </Flying>
   }
-  for i, layer in verdict.layers key i {
-    time = flight.time_for_layer(playback.time, i, verdict.layers.size)
-    transform = flight.in_flight(layer.cells, layer.motion, time)
-
-    // Two triplets can have a leftover in the same place, so each has its own side of the cell.
-    nudge = Point { x: if verdict.layers.size > 2 { 12.0 } else { 0.0 }, y: 0.0 }.turned(
-      tau * F64(i) / 3.0
-    )
-    for at, cell in layer.leftovers key at {
-      spot = transform.apply(center_of(cell)).plus(nudge)
-      <circle class="spot" cx={spot.x} cy={spot.y} r="11"/>
-    }
+  for i, spots in @centers key i {
+    <path class="spot-rings coat-{i}" d={spots.map(spot => "M{spot.svg()}L{spot.svg()}").join("")}/>
   }
+  for i, spots in @centers key i {
+    for at, spot in spots key at { <circle class="spot" cx={spot.x} cy={spot.y} r="11"/> }
+  }
+}
+
+fn spots_of(verdict: Verdict, index: Int, time: F64) -> List<Point> {
+  (layer, count) = (verdict.layers[index], verdict.layers.size)
+  transform = flight.in_flight(layer.cells, layer.motion, flight.time_for_layer(time, index, count))
+
+  // Two triplets can have a leftover in the same place, so each has its own side of the cell.
+  nudge = Point { x: if count > 2 { 12.0 } else { 0.0 }, y: 0.0 }.turned(tau * F64(index) / 3.0)
+  layer.leftovers.map(cell => transform.apply(center_of(cell)).plus(nudge))
 }

@@ -124,7 +124,8 @@ fn landed(tab: BrowserTab, group: Str, path: Str) -> Set<Cell> {
 }
 
 // Checks that the layers are the outline's pieces, and that the red cells and the spots are just
-// the cells that some layer lacks. It returns how many there are.
+// the cells that some layer lacks, with each spot ringed in its own layer's coat. It returns how
+// many there are.
 fn count_leftovers(tab: BrowserTab, outline: [Cell]) -> Int {
   indexes = List.filled_by(tab.count(css(".layer")), i => i)
   starts = indexes.flat_map(i => cells_drawn(tab, ".layer .coat-{i} .facets"))
@@ -137,6 +138,15 @@ fn count_leftovers(tab: BrowserTab, outline: [Cell]) -> Int {
     expect landed(tab, ".leftovers .coat-{i}", "path") == leftovers
     spotted = List.filled_by(leftovers.size, n => cell_under_spot(tab, spots + n + 1))
     expect Set.of(spotted) == leftovers
+    rings = drawn(tab, ".spot-rings.coat-{i}").chunks(4).list()
+    expect rings.size == leftovers.size
+    for n, ring in rings {
+      for axis, name in ["cx", "cy"] {
+        spot = drawn(tab, ".spot:nth-of-type({spots + n + 1})", attribute: name)
+        expect ring[axis].is_near(spot[0], 0.1)
+      }
+    }
+
     spots += leftovers.size
   }
 
@@ -301,4 +311,19 @@ test "failed triplets turn as few triangles red as their count allows" {
   drag(tab, [(1, -1), (1, 4)])
   cut_and_wait(tab, [(2, 0), (2, 4)])
   expect count_leftovers(tab, outline) == 18 and red_triangles(tab) == 12
+}
+
+test "each spot shows its coat, and two in one triangle are explained just when there are any" {
+  tab = open_game("/?race=8")
+  drag(tab, [(-1, 2), (3, 2)])
+  cut_and_wait(tab, [(2, -1), (-1, 2)])
+  expect tab.count(css(".spot")) == 15
+  expect [0, 1, 2].map(i => drawn(tab, ".spot-rings.coat-{i}").size / 4) == [0, 8, 7]
+  expect status(tab)[1].ends_with(
+    "Two spots in one triangle mean that two pieces have a cell there, and the third doesn’t."
+  )
+
+  tab.visit("/?race=1")
+  cut_and_wait(tab, cut_below_second_row)
+  expect status(tab)[1].ends_with("is ringed with its piece’s color.")
 }
