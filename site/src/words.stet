@@ -88,6 +88,23 @@ pub fn moved(pose: Pose) -> Str {
   }
 }
 
+// What has been done to a piece, as the paper's buttons would do it: any flip is left to right, and
+// comes before the turn.
+pub fn pose_label(pose: Pose) -> Text {
+  turns = if pose.is_flipped { (pose.turns + 3) % 6 } else { pose.turns }
+  if turns == 0 {
+    return if pose.is_flipped { "flip" } else { "slide" }
+  }
+
+  angle = match turns {
+    1 | 2 => "↻{60 * turns}°"
+    3 => "180°"
+    else => "↺{60 * (6 - turns)}°"
+  }
+
+  if pose.is_flipped { "flip {angle}" } else { "turn {angle}" }
+}
+
 pub fn hare_says(race: Race, verdict: Verdict?) -> Text {
   seen = verdict else return story.chapter(race.number).boast
   sizes = seen.layers.map(layer => layer.cells.size)

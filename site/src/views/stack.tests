@@ -256,7 +256,7 @@ test "a loop round a dot leaves a piece with a hole, which is drawn and judged w
   // The hexagon can cover only five cells of the ring. If the hole were filled, it would cover six.
   expect count_leftovers(tab, outline) == 26 + 6 - 2 * 5
   expect status(tab)[0] == "The hare notices 22 cells."
-  expect tab.texts(css(".working li")) == List.filled(12, Text("22"))
+  expect tab.texts(css(".working .count")) == List.filled(12, Text("22"))
 }
 
 test "on a short phone, the spots are in view when they appear" {

@@ -1,23 +1,25 @@
 import test_tabs { BrowserTab, css }
-import ../player { cut_and_wait, drawn, mirror_cut, open_game, status }
+import ../player { cells_drawn, cut_and_wait, drawn, mirror_cut, open_game, status }
+import ../rules/grid { Cell }
+import ../rules/shapes { picture }
 
 with test_tabs
 
 test "mirror images only match by one flip, which is singled out" {
   tab = open_game("/")
   cut_and_wait(tab, mirror_cut)
-  counts = tab.texts(css(".working li"))
+  counts = tab.texts(css(".working .count"))
   expect counts.size == 12 and counts.find("0") == 6 and counts.find_last("0") == 6
-  expect tab.texts(css(".working .best")) == ["0"]
+  expect tab.texts(css(".working .best .count")) == ["0"]
 }
 
 test "pieces of the same size can fail, and the verdict is the least of the twelve counts" {
   tab = open_game("/")
   cut_and_wait(tab, [(-2, 1), (-1, 1), (0, 0), (0, 2), (1, 1), (2, 1)])
   expect tab.texts(css(".tally li")) == ["16 gold", "16 teal"]
-  least = tab.texts(css(".working li")).filter_map(count => count.to_int()).min() else 0
+  least = tab.texts(css(".working .count")).filter_map(count => count.to_int()).min() else 0
   expect least > 0 and status(tab)[0] == "The hare notices {least} cells."
-  expect tab.texts(css(".working .best")) == ["{least}"]
+  expect tab.texts(css(".working .best .count")) == ["{least}"]
 }
 
 fn triangles(tab: BrowserTab, selector: Str) -> Set<Text> {
@@ -27,7 +29,7 @@ fn triangles(tab: BrowserTab, selector: Str) -> Set<Text> {
 test "each count is the number of cells that stick out in its picture" {
   tab = open_game("/")
   cut_and_wait(tab, mirror_cut)
-  for i, count in tab.texts(css(".working li")) {
+  for i, count in tab.texts(css(".working .count")) {
     gold = triangles(tab, ".working li:nth-child({i + 1}) .coat-0")
     teal = triangles(tab, ".working li:nth-child({i + 1}) .coat-1")
     expect count == "{gold.difference(teal).size + teal.difference(gold).size}"
@@ -41,5 +43,28 @@ test "each picture keeps the gold piece where it was cut, and moves the teal one
   for n in 1..=12 {
     expect triangles(tab, ".working li:nth-child({n}) .coat-0") == gold
     expect triangles(tab, ".working li:nth-child({n}) .coat-1").size == 24
+  }
+}
+
+// A shape's cells, wherever it lies, once it's been flipped left to right or not, and turned.
+fn form(cells: [Cell], is_flipped: Bool = false, clockwise: Int = 0) -> Text {
+  picture(cells.map(cell => {
+    var (q, r) = if is_flipped { (-cell.q - cell.r, cell.r) } else { (cell.q, cell.r) }
+    for _ in 0..clockwise / 60 { (q, r) = (-r, q + r) }
+    Cell { q, r }
+  }))
+}
+
+test "each picture has a label of its own, which says what was done to the teal piece" {
+  tab = open_game("/?race=4")
+  cut_and_wait(tab, [(0, 1), (3, -2)])
+  teal = cells_drawn(tab, ".layer .coat-1 .facets")
+  labels = tab.texts(css(".working .pose"))
+  expect Set.of(labels).size == 12
+  angles = [("↻60°", 60), ("↻120°", 120), ("180°", 180), ("↺120°", 240), ("↺60°", 300)]
+  for i, label in labels {
+    clockwise = angles.first_where(angle => label.ends_with(angle.0))?.1 else 0
+    expect form(cells_drawn(tab, ".working li:nth-child({i + 1}) .coat-1"))
+      == form(teal, is_flipped: label.starts_with("flip"), clockwise: clockwise)
   }
 }
