@@ -1,6 +1,6 @@
 .tale, .rematches { display: grid; gap: 0.5rem; }
 .tale { grid-template-columns: repeat(auto-fill, minmax(max(5.5rem, 15%), 1fr)); }
-.rematches { grid-template-columns: repeat(auto-fill, minmax(2.75rem, 1fr)); }
+.rematches { grid-template-columns: repeat(auto-fill, minmax(4rem, 1fr)); }
 
 .race {
   position: relative;
@@ -21,5 +21,6 @@
 .race[aria-current] { box-shadow: inset 0 0 0 2px var(--ink); }
 
 .thumbnail { width: 4.5rem; height: 4.5rem; }
+.rematches .thumbnail { width: 3rem; height: 3rem; }
 .thumbnail path { fill: var(--coat, var(--bark)); }
 .prize { position: absolute; top: 3px; right: 3px; color: var(--primary-text); line-height: 0; }

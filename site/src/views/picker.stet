@@ -5,6 +5,7 @@ import ../geometry/paths
 import ../geometry/plane { Frame }
 import ../progress
 import ../rules/grid { Cell, Edge }
+import ../rules/outlines { silhouette }
 import ../rules/pieces { split }
 import ../rules/races { Race, RaceNumber, last_race, races_in_tale }
 
@@ -30,7 +31,10 @@ pub view Picker(on.pick: RaceNumber) {
   </p>
   <div class="rematches">
     for number in races_in_tale + 1..=last_race {
-      <RaceButton number={number} on.click={on.pick(number)}>"{number}"</RaceButton>
+      <RaceButton number={number} on.click={on.pick(number)}>
+        <Silhouette cells={silhouette(number)}/>
+        "{number}"
+      </RaceButton>
     }
   </div>
 }
@@ -68,4 +72,10 @@ view Thumbnail(race: Preview) {
     }
   </svg>
   "{race.number}. {race.name}"
+}
+
+view Silhouette(cells: [Cell]) {
+  <svg class="thumbnail" viewBox={Frame.around(cells, margin: 10.0).view_box()} aria-hidden="true">
+    <path d={paths.area(cells)}/>
+  </svg>
 }

@@ -1,5 +1,6 @@
 import test_tabs { css }
 import ../player { cut_length, drag, drawn, mirror_cut, open_game }
+import ../rules/shapes { picture, published_race }
 
 with test_tabs
 
@@ -25,4 +26,13 @@ test "choosing the race that's open keeps its cut, and another race doesn't get 
   tab.click("Races")
   tab.click("Race 40")
   expect tab.is_visible("Rematch 28") and cut_length(tab) == 0 and tab.is_disabled("Undo")
+}
+
+test "each rematch shows its own outline" {
+  tab = open_game("/")
+  tab.click("Races")
+  for number in 13..=74 {
+    cells = player.cells_drawn(tab, ".race[aria-label='Race {number}'] .thumbnail path")
+    expect published_race(number).ends_with(" {picture(cells)}")
+  }
 }
