@@ -20,3 +20,7 @@ pub fn load(race: Race) -> Sheet {
 
   cut_text.from_text(race, shelf.get(key_for(race.number)) else return Sheet(race))
 }
+
+pub fn may_have(number: RaceNumber) -> Bool {
+  cut_text.has_edges(shelf.get(key_for(number)) else return false)
+}

@@ -20,3 +20,7 @@ pub fn load(race: Race) -> Sketch {
 
   sketch_text.from_text(race, shelf.get(key_for(race.number)) else return Sketch(race))
 }
+
+pub fn may_have(number: RaceNumber) -> Bool {
+  sketch_text.has_marks(shelf.get(key_for(number)) else return false)
+}

@@ -24,6 +24,11 @@ pub fn from_text(race: Race, text: Str) -> Sheet {
   if saved.race == race.number { Sheet.resume(race, saved.edges) } else { Sheet(race) }
 }
 
+// Whether the text might give a cut. This is quick, since it needs no outline.
+pub fn has_edges(text: Str) -> Bool {
+  json.try_decode<SavedCut>(text) is some(saved) and not saved.edges.is_empty()
+}
+
 // An unfinished cut comes back whole in its own race. A finished one doesn't, and nor does another
 // race's.
 pub proof fn reads_back(left: Sheet, race: Race) {

@@ -24,3 +24,9 @@ pub fn from_text(race: Race, text: Str) -> Sketch {
   if saved.race != race.number { return Sketch(race) }
   Sketch.resume(race, saved.shading, saved.papers)
 }
+
+// Whether the text might give a sketch that isn't blank. This is quick, since it needs no outline.
+pub fn has_marks(text: Str) -> Bool {
+  saved = json.try_decode<SavedSketch>(text) else return false
+  not saved.shading.is_empty() or saved.papers.any(paper => paper is not none)
+}

@@ -24,3 +24,4 @@
 .rematches .thumbnail { width: 3rem; height: 3rem; }
 .thumbnail path { fill: var(--coat, var(--bark)); }
 .prize { position: absolute; top: 3px; right: 3px; color: var(--primary-text); line-height: 0; }
+.begun { position: absolute; top: 3px; left: 3px; color: #a3541c; line-height: 0; }

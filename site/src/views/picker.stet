@@ -8,6 +8,8 @@ import ../rules/grid { Cell, Edge }
 import ../rules/outlines { silhouette }
 import ../rules/pieces { split }
 import ../rules/races { Race, RaceNumber, last_race, races_in_tale }
+import ../saved_cuts
+import ../saved_sketches
 
 data Preview { number: RaceNumber, name: Text, shape: List<Cell>, seam: List<Edge> }
 
@@ -19,9 +21,30 @@ fn preview_of(race: Race) -> Preview {
 }
 
 pub view Picker(on.pick: RaceNumber) {
+  var begun = Set<RaceNumber>()
+
+  // Only its outline shows whether a race's work is sound, and those are slow to grow. So this
+  // grows just the ones that it has to, and one at a time.
+  task find_work {
+    for number in 1..=last_race {
+      if not saved_cuts.may_have(number) and not saved_sketches.may_have(number) { continue }
+      race = Race(number)
+      is_blank = saved_cuts.load(race).cut.is_empty() and saved_sketches.load(race).is_blank()
+      if not is_blank { @begun.add(number) }
+      _ = await Window.next_frame()
+    }
+  }
+
+  <p class="muted">
+    "A pencil marks each race that has a cut or a sketch kept, and a tick each that’s won."
+  </p>
   <div class="tale">
     for race in tale key race.number {
-      <RaceButton number={race.number} on.click={on.pick(race.number)}>
+      <RaceButton
+        number={race.number}
+        has_work={@begun.has(race.number)}
+        on.click={on.pick(race.number)}
+      >
         <Thumbnail race={race}/>
       </RaceButton>
     }
@@ -31,7 +54,7 @@ pub view Picker(on.pick: RaceNumber) {
   </p>
   <div class="rematches">
     for number in races_in_tale + 1..=last_race {
-      <RaceButton number={number} on.click={on.pick(number)}>
+      <RaceButton number={number} has_work={@begun.has(number)} on.click={on.pick(number)}>
         <Silhouette cells={silhouette(number)}/>
         "{number}"
       </RaceButton>
@@ -39,17 +62,19 @@ pub view Picker(on.pick: RaceNumber) {
   </div>
 }
 
-view RaceButton(number: RaceNumber, children: view(), ...button) {
+view RaceButton(number: RaceNumber, has_work: Bool, children: view(), ...button) {
   live is_won = progress.won.has(number)
 
   <button
     class="plain race"
     class.won={@is_won}
     aria-label="Race {number}{if @is_won { ", won" } else { "" }}"
+    title={if has_work { "Work kept" }}
     aria-current={if number == game.race.number { "true" }}
     ...
   >
     children()
+    if has_work { <span class="begun"><Icon name={icons.pencil}/></span> }
     if @is_won { <span class="prize"><Icon name={icons.check}/></span> }
   </button>
 }

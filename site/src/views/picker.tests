@@ -1,4 +1,4 @@
-import test_tabs { css }
+import test_tabs { BrowserTab, css, wait }
 import ../player { cut_length, drag, drawn, mirror_cut, open_game }
 import ../rules/shapes { picture, published_race }
 
@@ -35,4 +35,34 @@ test "each rematch shows its own outline" {
     cells = player.cells_drawn(tab, ".race[aria-label='Race {number}'] .thumbnail path")
     expect published_race(number).ends_with(" {picture(cells)}")
   }
+}
+
+fn with_work_kept(tab: BrowserTab) -> List<Text> {
+  tab.click("Races")
+  wait(2s)
+  names = tab.texts(css(".race[title='Work kept']:has(.begun)"))
+  expect tab.count(css(".begun")) == names.size
+  tab.click("Close")
+  names
+}
+
+test "a race is marked just while it would open with a cut or a sketch" {
+  tab = open_game("/")
+  expect with_work_kept(tab) == []
+  drag(tab, [(-2, 1), (0, 1)])
+  player.sketch_mirror_halves(tab)
+  player.choose_race(tab, 40)
+  for step in ["Paper", "Lay"] { tab.click(step) }
+  player.choose_race(tab, 8)
+  drag(tab, player.first_triplet_cut)
+  tab.store(:local, "cut/2", `{"race":2,"edges":[{"q":41,"r":2}]}`)
+  tab.store(:local, "sketch/3", `{"race":3,"shading":[{"q":31,"r":1}],"papers":[null]}`)
+  tab.reload()
+  expect with_work_kept(tab) == ["1. Sunday Morning", "8. A Cousin Calls", "40"]
+  expect not tab.is_visible("1 won")
+
+  tab.click("Clear")
+  player.choose_race(tab, 1)
+  tab.click("Cut it out")
+  expect with_work_kept(tab) == ["40"] and tab.is_visible("1 won")
 }
