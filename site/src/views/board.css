@@ -10,5 +10,5 @@ svg:focus-visible { border-radius: 24px; outline: 2px solid var(--primary); outl
 :is(.by-unknown:focus-visible, .by-keyboard:focus) :is(.keyboard-knife, .keyboard-pencil) { display: inline; }
 .keyboard-knife rect { fill: var(--paper); stroke: var(--ink); }
 .keyboard-knife text { fill: var(--ink); font-size: 14px; font-weight: 700; text-anchor: middle; }
-.keyboard-pencil { fill: none; stroke: #fff; stroke-width: 5; stroke-dasharray: 12 8; stroke-linejoin: round; }
-.keyboard-pencil .rim { stroke: #1f5fd6; stroke-width: 11; stroke-dasharray: none; }
+.keyboard-pencil { fill: none; stroke: #1f5fd6; stroke-width: 5; }
+.keyboard-pencil .rim { stroke: var(--paper); stroke-width: 10; }

@@ -2,7 +2,8 @@
 import ../game
 import ../geometry/paths
 import ../geometry/plane {
-  Frame, Point, cell_at, cells_crossed, corners_passed, nearest_corner, nearest_edge, point_of,
+  Frame, Point, cell_at, cells_crossed, center_of, corners_passed, nearest_corner, nearest_edge,
+  point_of,
 }
 import ../geometry/steering { cutting_key, slide_direction, steer, steer_pencil }
 import ../keys
@@ -155,9 +156,9 @@ pub view Board() {
       }
       <KeyboardKnife corner={game.keyboard_knife}/>
     } else if game.tool == :pencil {
-      <g class="keyboard-pencil">
-        <path class="rim" d={paths.area([game.keyboard_pencil])}/>
-        <path d={paths.area([game.keyboard_pencil])}/>
+      <g class="keyboard-pencil" transform="translate({center_of(game.keyboard_pencil).svg()})">
+        <circle class="rim" r="17"/>
+        <circle r="17"/>
       </g>
     }
   </svg>

@@ -166,10 +166,12 @@ test "a press that's taken away cuts nothing, and leaves the keys and the next d
   expect cut_length(tab) == 4
 }
 
+fn translation(tab: BrowserTab, selector: Str) -> List<F64> {
+  player.numbers((tab.attribute(css(selector), "transform") else "").replace("translate(", ""))
+}
+
 fn knife_at(tab: BrowserTab) -> Dot {
-  [x, y] = player.numbers(
-    (tab.attribute(css(".keyboard-knife"), "transform") else "").replace("translate(", "")
-  ) else panic("no knife")
+  [x, y] = translation(tab, ".keyboard-knife") else panic("no knife")
   player.dot_at(x, y)
 }
 
@@ -222,9 +224,10 @@ test "the knife stays where it was through any verdict, until the race changes o
 
 // Walks the keyboard's pencil to a cell with the arrows.
 fn walk_pencil(tab: BrowserTab, to: Cell) {
-  at = player.cells_drawn(tab, ".keyboard-pencil .rim")[0]
-  down = to.r.floor_div(3) - at.r.floor_div(3)
-  across = (2 * (to.q - at.q) + to.r - at.r) / 3
+  [x, y] = translation(tab, ".keyboard-pencil") else panic("no pencil")
+  (q, r) = player.dot_at(3.0 * x, 3.0 * y)
+  down = to.r.floor_div(3) - r.floor_div(3)
+  across = (2 * (to.q - q) + to.r - r) / 3
   for _ in 0..down.abs() {
     tab.press(if down > 0 { "down" } else { "up" })
   }

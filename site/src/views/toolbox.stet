@@ -1,10 +1,11 @@
 // The tools, and what the sketch adds up to.
 import icons { Icon }
 import ../game { Tool }
+import ../keys { ignore_held_enter }
 import ../words
 
 pub view Toolbox() {
-  <div class="toolbox">
+  <div class="toolbox" on.keydown={ignore_held_enter(event)}>
     <div class="tools" role="group" aria-label="Tools">
       <ToolButton tool={:knife}><Icon name={icons.slice}/>"Knife"</ToolButton>
       <ToolButton tool={:pencil} class="coat-0"><Icon name={icons.pencil}/>"Pencil"</ToolButton>
@@ -32,7 +33,7 @@ pub view Toolbox() {
         <Icon name={icons.rotate_cw}/>"Turn"
       </button>
       <button disabled={not game.holds_laid_paper} on.click={game.flip()}>
-        <Icon name={icons.flip_horizontal_2}/>"Flip"
+        <Icon name={icons.flip_vertical_2}/>"Flip"
       </button>
     </div>
     <div class="reckoning">

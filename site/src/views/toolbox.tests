@@ -130,3 +130,13 @@ test "an Enter that's held on Undo stops at the verdict that it brings back" {
   tab.key_up("enter")
   expect status(tab)[0] == "The hare notices 2 cells."
 }
+
+test "an Enter that's held on Lay lays the sheet once" {
+  tab = open_game("/")
+  tab.click("Paper")
+  tab.focus("Lay")
+  tab.key_down("enter")
+  tab.key_repeat("enter")
+  tab.key_up("enter")
+  expect tab.count(css(".paper")) == 1
+}
