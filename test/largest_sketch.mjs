@@ -1,0 +1,57 @@
+#!/usr/bin/env node
+// Times sketching on the largest triplets, and the list of races when every one has work kept.
+import assert from "node:assert/strict";
+import { setTimeout as sleep } from "node:timers/promises";
+import { withRace } from "./chromium.mjs";
+
+await withRace(72, async ({ send, read }) => {
+  // This is the processor's time, so a busy machine doesn't add to it.
+  await send("Performance.enable", { timeDomain: "threadTicks" });
+  const secondsBusy = async () =>
+    (await send("Performance.getMetrics")).metrics.find(metric => metric.name === "TaskDuration").value;
+
+  async function time(what, limit, steps, times = 1) {
+    const before = await secondsBusy();
+    await steps();
+    await read("new Promise(requestAnimationFrame)");
+    const seconds = (await secondsBusy() - before) / times;
+    console.log(`${what} took ${seconds.toFixed(3)} s.`);
+    assert.ok(seconds < limit);
+  }
+
+  async function mouse(type, [q, r]) {
+    const { x, y } = await read(`new DOMPoint(${100 * q + 50 * r}, ${86.6 * r})
+      .matrixTransform(document.querySelector("#board").getScreenCTM()).toJSON()`);
+    await send("Input.dispatchMouseEvent", { type, x, y, button: "left", buttons: type === "mouseReleased" ? 0 : 1 });
+  }
+
+  async function drag(dots) {
+    await mouse("mousePressed", dots[0]);
+    for (const dot of dots.slice(1)) await mouse("mouseMoved", dot);
+    await mouse("mouseReleased", dots.at(-1));
+  }
+
+  const click = label =>
+    read(`[...document.querySelectorAll("button")].find(it => it.textContent === "${label}").click()`);
+  const counts = () => read(`document.querySelector(".counts").textContent`);
+
+  await click("Pencil");
+  const rows = [-5, -4, -3, -2, -1, 0, 1, 2, 3, 4, 5].map(r => [-6, 6].map(q => [q - r / 2, r + 0.5]));
+  await drag([[0, 0], ...rows.flat()]);
+  for (const label of ["Teal", "Lay", "Plum", "Lay"]) await click(label);
+  assert.equal(await counts(), "78 shaded of 26, 78 clashes, 0 bare");
+
+  // Most of these moves would take the sheet off the outline, which is the slowest case.
+  const dots = Array.from({ length: 30 }, (_, i) => [i / 2 - 3, 0]);
+  await time("A move of the sheet", 0.05, () => drag(dots), dots.length);
+
+  await read(`for (let race = 1; race <= 74; race++) {
+    const papers = race >= 8 && race <= 10 || race >= 12 && race % 3 === 0 ? [null] : [];
+    papers.push({ pose: { is_flipped: false, turns: 0 }, q: 0, r: 0 });
+    localStorage.setItem("sketch/" + race, JSON.stringify({ race, shading: [], papers }));
+  }`);
+  await time("Opening the list", 1, () => click("Races"));
+  await time("Marking each race", 0.2, async () => {
+    while (await read(`document.querySelectorAll(".begun").length`) < 74) await sleep(50);
+  }, 74);
+});
