@@ -221,7 +221,10 @@ fn keep(take changed: Sheet) {
   if @kept.is_finished() { lay_over() }
 }
 
+// The pencil and the paper make all their changes through this.
 fn keep_sketch(take changed: Sketch) {
+  claim saved_cuts.save never called and progress.record_win never called
+
   drop_drag()
   if changed == @kept_sketch { return }
   @history.record(this_step())

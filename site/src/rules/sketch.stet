@@ -1,4 +1,5 @@
 // The cells that have been shaded in a race's outline, and the sheets of paper that copy them.
+import ./fit { covers }
 import ./grid { Cell }
 import ./motion { Motion }
 import ./paper { can_lie, overlaps, pivot, settled }
@@ -95,26 +96,86 @@ pub fn Sketch.flip(edit self, paper: Int) {
   @lay(paper, lie.reposed(lie.pose.mirrored(), pivot(@race.shape)))
 }
 
-// The triangles that have each color, beginning with gold. A sheet that isn't laid colors none.
+// Color 0 is the gold of the shading, and the others are its copies. A sheet that isn't laid colors
+// nothing.
+pub spec fn Sketch.has_color(self, cell: Cell, color: Int) -> Bool {
+  if color == 0 { @shading.has(cell) } else { is_copy(cell, @shading, @papers[color - 1]) }
+}
+
+spec fn is_copy(cell: Cell, shading: [Cell], paper: Motion?) -> Bool {
+  paper is some(lie) and covers(shading, lie, cell)
+}
+
+pub spec fn Sketch.is_colored(self, cell: Cell) -> Bool {
+  any color in 0..@race.hedgehogs { @has_color(cell, color) }
+}
+
+pub spec fn Sketch.has_several_colors(self, cell: Cell) -> Bool {
+  any color in 0..@race.hedgehogs {
+    any other in 0..color { @has_color(cell, color) and @has_color(cell, other) }
+  }
+}
+
+// The triangles that have each color.
 pub fn Sketch.colors(self) -> List<List<Cell>> {
+  claim result.size == @race.hedgehogs and every color, cells in result {
+    every cell: Cell { cells.has(cell) == @has_color(cell, color) }
+  }
+
   [@shading] + @papers.map(paper => copied(@shading, paper))
 }
 
 fn copied(shading: [Cell], paper: Motion?) -> List<Cell> {
+  claim every cell: Cell { result.has(cell) == is_copy(cell, shading, paper) }
+
   lie = paper else return []
   shading.map(cell => lie.move(cell))
 }
 
-// The triangles that have several colors, or have one and are outside the outline.
 pub fn Sketch.clashes(self) -> List<Cell> {
+  claim result.all_distinct(cell => cell) and every cell: Cell {
+    result.has(cell)
+      == (@has_several_colors(cell) or @is_colored(cell) and not @race.shape.has(cell))
+  }
+
   colors = @colors()
-  Set.of(colors.flat_map(cells => cells))
-    .keys()
-    .filter(cell => not @race.shape.has(cell) or colors.count(cells => cells.has(cell)) > 1)
+  colored = cells_in_any(colors)
+  prove every cell: Cell { colored.has(cell) == @is_colored(cell) }
+  prove every cell: Cell { is_in_several(cell, colors) == @has_several_colors(cell) }
+  colored.filter(cell => not @race.shape.has(cell) or is_in_several(cell, colors))
 }
 
-// The outline's cells that have no color.
+fn cells_in_any(colors: [List<Cell>]) -> List<Cell> {
+  claim result.all_distinct(cell => cell)
+  claim every cell: Cell {
+    result.has(cell) == any cells in colors { cells.has(cell) }
+  }
+
+  var found = Set<Cell>()
+  for at, cells in colors {
+    invariant every cell: Cell {
+      found.has(cell) == any seen in colors[..at] { seen.has(cell) }
+    }
+
+    found.extend(cells)
+  }
+
+  found.keys()
+}
+
+fn is_in_several(cell: Cell, colors: [List<Cell>]) -> Bool {
+  claim result == any at, cells in colors {
+    any other in 0..at { cells.has(cell) and colors[other].has(cell) }
+  }
+
+  colors.find_where(cells => cells.has(cell)) != colors.find_last_where(cells => cells.has(cell))
+}
+
 pub fn Sketch.bare(self) -> List<Cell> {
+  claim every cell: Cell {
+    result.has(cell) == (@race.shape.has(cell) and not @is_colored(cell))
+  }
+
   colors = @colors()
   @race.shape.filter(cell => not colors.any(cells => cells.has(cell)))
 }

@@ -9,6 +9,11 @@ data SavedSketch { race: RaceNumber, shading: List<Cell>, papers: List<Motion?> 
 SavedSketch is Json { is_saved = true }
 
 pub fn to_text(sketch: Sketch) -> Text {
+  claim json.try_decode<SavedSketch>(result) is some(saved)
+    and saved.race == sketch.race.number
+    and saved.shading == sketch.shading
+    and saved.papers == sketch.papers
+
   json.encode(SavedSketch {
     race: sketch.race.number,
     shading: sketch.shading,
@@ -29,4 +34,17 @@ pub fn from_text(race: Race, text: Str) -> Sketch {
 pub fn has_marks(text: Str) -> Bool {
   saved = json.try_decode<SavedSketch>(text) else return false
   not saved.shading.is_empty() or saved.papers.any(paper => paper is not none)
+}
+
+// A sketch comes back whole in its own race, and not in another.
+pub proof fn reads_back(left: Sketch, race: Race) {
+  claim if to_text(left) returns text {
+    if from_text(race, text) returns opened {
+      if race.number == left.race.number {
+        opened.shading == left.shading and opened.papers == left.papers
+      } else {
+        opened.is_blank()
+      }
+    }
+  }
 }
