@@ -1,5 +1,5 @@
 // The slides, turns and flips that carry the grid onto itself.
-import ./grid { Cell, Corner, gap, is_triangle, norm, six_steps }
+import ./grid { Cell, Corner, gap, is_triangle, norm, six_steps, touches }
 
 part proofs/motion
 
@@ -134,6 +134,55 @@ pub fn Motion.reversed(self) -> Motion {
 pub proof fn lands_one_to_one(motion: Motion, a: Cell, onto_a: Cell, b: Cell, onto_b: Cell) {
   require lands(motion, a, onto_a) and lands(motion, b, onto_b)
   claim (a == b) == (onto_a == onto_b)
+}
+
+pub proof fn neighbors_stay_neighbors(
+  motion: Motion,
+  a: Cell,
+  onto_a: Cell,
+  b: Cell,
+  onto_b: Cell,
+) {
+  require lands(motion, a, onto_a) and lands(motion, b, onto_b) and touches(a, b)
+  claim touches(onto_a, onto_b)
+}
+
+// Whether the motion carries each cell of one copy onto the same cell of another.
+pub spec fn leads_between(motion: Motion, from: Motion, onto: Motion) -> Bool {
+  every cell: Cell {
+    every a: Cell {
+      every b: Cell {
+        if lands(from, cell, a) and lands(onto, cell, b) { lands(motion, a, b) }
+      }
+    }
+  }
+}
+
+pub proof fn a_motion_leads_between_any_two(
+  from: Motion,
+  onto: Motion,
+  cell: Cell,
+  a: Cell,
+  b: Cell,
+) {
+  require lands(from, cell, a) and lands(onto, cell, b)
+  claim any motion: Motion { leads_between(motion, from, onto) }
+
+  pose = pose_between(from.pose, onto.pose)
+  (q, r) = posed(pose, from.q, from.r)
+  lands_between(from, onto, cell, a, b)
+  motion = Motion { pose, q: onto.q - q, r: onto.r - r }
+  prove every other: Cell {
+    every c: Cell {
+      every d: Cell {
+        if lands(from, other, c) and lands(onto, other, d) { lands(motion, c, d) }
+      }
+    }
+  } by {
+    lands_between(from, onto, other, c, d)
+  }
+
+  prove leads_between(motion, from, onto)
 }
 
 // What follows shows that the motions are just the rigid moves of the grid: the ways of putting

@@ -1,5 +1,7 @@
 // The pieces that a shape falls into when it's cut.
+import ./fit { covers, lands_in }
 import ./grid { Cell, Edge, is_between, touches }
+import ./motion { Motion, lands, lands_one_to_one, neighbors_stay_neighbors }
 
 part proofs/pieces
 
@@ -121,6 +123,117 @@ fn is_cut(cell: Cell, neighbor: Cell, cut: [Edge]) -> Bool {
   claim if touches(cell, neighbor) { result == not are_joined(cell, neighbor, cut) }
 
   cut.has(cell.edge_with(neighbor))
+}
+
+// Whether there's a piece with just these cells.
+pub spec fn is_one_piece(cells: [Cell]) -> Bool {
+  any piece: Piece { has_just(piece, cells) }
+}
+
+spec fn has_just(piece: Piece, cells: [Cell]) -> Bool {
+  every cell: Cell { piece.cells.has(cell) == cells.has(cell) }
+}
+
+pub fn one_piece(cells: [Cell]) -> Piece? {
+  claim (result is not none) == is_one_piece(cells)
+  claim if result is some(piece) { has_just(piece, cells) }
+
+  pieces = split(cells, [])
+  prove every piece: Piece {
+    if has_just(piece, cells) { pieces.size == 1 }
+  } by {
+    is_never_split_uncut(piece, cells, pieces)
+  }
+
+  if pieces.size != 1 { return none }
+  prove has_just(pieces[0], cells)
+  pieces[0]
+}
+
+pub fn Piece.moved(self, motion: Motion) -> Piece {
+  claim every cell: Cell { result.cells.has(cell) == covers(@cells, motion, cell) }
+  claim every cell in @cells { lands_in(motion, cell, result.cells) }
+
+  cells = @cells.map(cell => motion.move(cell))
+  proof a_copy_is_a_piece(self, motion, cells)
+  Piece { cells }
+}
+
+// The edges round each of the pieces, which may have repeats.
+pub fn borders_of(pieces: [Piece]) -> List<Edge> {
+  claim are_borders(result, pieces)
+
+  var edges = List<Edge>()
+  for at, piece in pieces {
+    invariant are_borders(edges, pieces[..at])
+
+    edges.extend(edges_round(piece.cells))
+  }
+
+  edges
+}
+
+fn edges_round(cells: [Cell]) -> List<Edge> {
+  claim every edge: Edge { result.has(edge) == leads_out(edge, cells, cells) }
+
+  var edges = List<Edge>()
+  for at, cell in cells {
+    invariant every edge: Edge { edges.has(edge) == leads_out(edge, cells[..at], cells) }
+
+    edges.extend(ways_out(cell, cells))
+  }
+
+  edges
+}
+
+fn ways_out(cell: Cell, cells: [Cell]) -> List<Edge> {
+  claim every edge: Edge { result.has(edge) == is_way_out(edge, cell, cells) }
+
+  cell.neighbors().filter(other => not cells.has(other)).map(other => cell.edge_with(other))
+}
+
+spec fn is_way_out(edge: Edge, cell: Cell, cells: [Cell]) -> Bool {
+  any other: Cell { is_between(edge, cell, other) and not cells.has(other) }
+}
+
+spec fn leads_out(edge: Edge, from: [Cell], cells: [Cell]) -> Bool {
+  any cell in from { is_way_out(edge, cell, cells) }
+}
+
+pub spec fn are_borders(edges: [Edge], pieces: [Piece]) -> Bool {
+  every edge: Edge {
+    edges.has(edge) == any piece in pieces { leads_out(edge, piece.cells, piece.cells) }
+  }
+}
+
+// Whether each cell of the shape is in just one of the pieces, and they have no others.
+pub spec fn are_parts_of(pieces: [Piece], shape: [Cell]) -> Bool {
+  (every cell: Cell { shape.has(cell) == is_in_any(pieces, cell) }) and are_apart(pieces)
+}
+
+pub proof fn borders_split_off_the_parts(pieces: [Piece], shape: [Cell], cut: [Edge]) {
+  require are_parts_of(pieces, shape) and are_borders(cut, pieces)
+  claim is_split(pieces, shape, cut)
+
+  prove every piece in pieces { holds_together(piece.cells, cut) } by {
+    prove every a in piece.cells {
+      every b in piece.cells {
+        if touches(a, b) { are_joined(a, b, cut) }
+      }
+    } by {
+      no_border_is_inside(pieces, cut, piece, a, b)
+    }
+  }
+
+  prove every piece in pieces { is_closed(piece.cells, piece.cells.size, shape, cut) } by {
+    prove every a in piece.cells {
+      every b in shape {
+        if are_joined(a, b, cut) { piece.cells.has(b) }
+      }
+    } by {
+      every_way_out_is_cut(pieces, cut, piece, a, b)
+    }
+  }
 }
 
 // Whether the edge has a cell of the shape on each side.

@@ -1,6 +1,5 @@
 import random
-import ./grid { Corner, inner_edges }
-import ./motion { Motion }
+import ./grid { Corner, Edge, inner_edges }
 import ./races { last_race, races_in_tale }
 import ./shapes { rows_of }
 import ./sketch { shaded }

@@ -4,7 +4,7 @@
 // A place that has any leftovers is shown as one red triangle.
 import ./fit { best_double_fit, best_fit, covers, lands_in, lands_on, spill, under }
 import ./grid { Cell }
-import ./motion { Motion, lands }
+import ./motion { Motion, a_motion_leads_between_any_two, lands, leads_between }
 import ./pieces { Piece, have_same_cells }
 
 part proofs/verdict
@@ -81,9 +81,15 @@ pub spec fn are_identical(a: Piece, b: Piece) -> Bool {
   any motion: Motion { coincide(a, b, motion) }
 }
 
-spec fn coincide(a: Piece, b: Piece, motion: Motion) -> Bool {
+pub spec fn coincide(a: Piece, b: Piece, motion: Motion) -> Bool {
   (every cell in a.cells { covers(b.cells, motion, cell) })
     and every cell in b.cells { lands_in(motion, cell, a.cells) }
+}
+
+// Whether the piece is just where the motion puts these cells.
+pub spec fn is_copy_of(piece: Piece, cells: [Cell], motion: Motion) -> Bool {
+  (every cell: Cell { piece.cells.has(cell) == covers(cells, motion, cell) })
+    and every cell in cells { lands_in(motion, cell, piece.cells) }
 }
 
 // The cells that the motion doesn't carry onto a matched place.

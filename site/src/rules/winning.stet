@@ -12,6 +12,7 @@ import ./verdict { are_all_identical, are_identical, depends_only_on_cells }
 pub fn cut_along(race: Race, edges: [Edge]) -> Sheet {
   claim result.race == race and is_part_of(result.cut, edges, race.shape)
   claim if is_valid(split(race.shape, edges), race) { result.is_solved() }
+  claim result.is_finished() or is_part_of(edges, result.cut, race.shape)
 
   spec wanted = split(race.shape, edges)
   var sheet = Sheet(race)
@@ -28,17 +29,28 @@ pub fn cut_along(race: Race, edges: [Edge]) -> Sheet {
 }
 
 // There's a piece for each hedgehog, and any two of them coincide.
-spec fn is_valid(pieces: [Piece], race: Race) -> Bool {
+pub spec fn is_valid(pieces: [Piece], race: Race) -> Bool {
   pieces.size == race.hedgehogs and every a in pieces {
     every b in pieces { are_identical(a, b) }
   }
 }
 
-proof fn ends_as_wanted(race: Race, edges: [Edge], wanted: [Piece], cut: [Edge], made: [Piece]) {
+pub proof fn ends_as_wanted(
+  race: Race,
+  edges: [Edge],
+  wanted: [Piece],
+  cut: [Edge],
+  made: [Piece],
+) {
   require is_split(wanted, race.shape, edges) and is_split(made, race.shape, cut)
   require is_part_of(cut, edges, race.shape)
   require made.size == race.hedgehogs or is_part_of(edges, cut, race.shape)
   claim if is_valid(wanted, race) { made.size == race.hedgehogs and are_all_identical(made) }
+  claim if is_valid(wanted, race) {
+    every piece in made {
+      any same in wanted { have_same_cells(piece, same) }
+    }
+  }
 
   if not is_valid(wanted, race) { return }
   cutting_more_only_divides(race.shape, cut, edges, made, wanted)

@@ -122,3 +122,17 @@ pub proof fn depends_only_on_cells(a: Piece, b: Piece, like_a: Piece, like_b: Pi
   require are_identical(a, b) and have_same_cells(like_a, a) and have_same_cells(like_b, b)
   claim are_identical(like_a, like_b)
 }
+
+pub proof fn copies_are_identical(cells: [Cell], a: Piece, for_a: Motion, b: Piece, for_b: Motion) {
+  require is_copy_of(a, cells, for_a) and is_copy_of(b, cells, for_b)
+  claim are_identical(a, b)
+
+  prove covers(cells, for_a, a.cells[0])
+
+  cell = cells.first_where(cell => lands(for_a, cell, a.cells[0])) else return
+  in_b = b.cells.first_where(onto => lands(for_b, cell, onto)) else return
+  a_motion_leads_between_any_two(for_b, for_a, cell, in_b, a.cells[0])
+  prove every motion: Motion {
+    if leads_between(motion, for_b, for_a) { coincide(a, b, motion) }
+  }
+}
