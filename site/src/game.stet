@@ -155,7 +155,7 @@ pub fn cut_it_out() {
 }
 
 pub fn sketch_it() {
-  traced = tracing.traced(@race, @verdict else return)
+  traced = tracing.traced(@kept, @verdict else return)
   @history.record(this_step())
   @kept = Sheet(@race)
   saved_cuts.save(@kept)

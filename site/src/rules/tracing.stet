@@ -1,14 +1,17 @@
 // Turns a sketch into a cut, and a verdict into a sketch.
 import ./fit { covers }
 import ./grid { Cell }
-import ./motion { Motion }
+import ./motion { Motion, lands }
+import ./paper { overlaps }
 import ./pieces {
   Piece, are_parts_of, borders_of, borders_split_off_the_parts, is_one_piece, one_piece,
 }
 import ./races { Race }
 import ./sheet { Sheet }
 import ./sketch { Sketch }
-import ./verdict { Verdict, are_identical, copies_are_identical, is_copy_of }
+import ./verdict {
+  Verdict, a_win_coincides, are_identical, coincide, copies_are_identical, is_closest, is_copy_of,
+}
 import ./winning { cut_along, ends_as_wanted, is_valid }
 
 part proofs/tracing
@@ -87,9 +90,59 @@ fn hedgehogs(sketch: Sketch, gold: Piece) -> List<Piece> {
 }
 
 // The verdict lays each piece on the gold one, so each sheet has to go the opposite way.
-pub fn traced(race: Race, verdict: Verdict) -> Sketch {
+pub fn traced(sheet: Sheet, verdict: Verdict) -> Sketch {
+  proved require sheet.is_finished() and is_closest(verdict, sheet.pieces)
+  claim result.race == sheet.race and is_color(sheet.pieces[0], result, 0)
+
+  // The page only traces failures. This shows that the pencil and the paper can make any valid cut.
+  claim if verdict.is_win() {
+    divides_outline(result)
+      and every color, piece in sheet.pieces { is_color(piece, result, color) }
+  }
+
+  gold = sheet.pieces[0]
+  var sketch = shaded_in(gold, sheet.race)
+  for paper in 0..sheet.race.hedgehogs - 1 {
+    invariant sketch.race == sheet.race and is_color(gold, sketch, 0)
+    invariant if verdict.is_win() {
+      every laid in 0..paper {
+        sketch.papers[laid] is some(lie) and is_copy_of(sheet.pieces[laid + 1], gold.cells, lie)
+      }
+    }
+
+    motion = verdict.layers[paper + 1].motion
+    lie = motion.reversed()
+    prove if verdict.is_win() {
+      is_copy_of(sheet.pieces[paper + 1], gold.cells, lie) and overlaps(lie, sheet.race.shape)
+    } by {
+      a_win_coincides(verdict, sheet.pieces, paper + 1)
+      the_way_back_makes_a_copy(gold, sheet.pieces[paper + 1], motion, lie, sheet.race.shape)
+    }
+
+    sketch.lay(paper, lie)
+  }
+
+  prove if verdict.is_win() {
+    divides_outline(sketch)
+      and every color, piece in sheet.pieces { is_color(piece, sketch, color) }
+  } by {
+    copies_divide_the_outline(sketch, sheet.pieces)
+  }
+
+  sketch
+}
+
+fn shaded_in(piece: Piece, race: Race) -> Sketch {
+  proved require every cell in piece.cells { race.shape.has(cell) }
+  claim result.race == race and is_color(piece, result, 0)
+
   var sketch = Sketch(race)
-  for cell in verdict.layers[0].cells { sketch.shade(cell, true) }
-  for paper, layer in verdict.layers[1..] { sketch.lay(paper, layer.motion.reversed()) }
+  for at, cell in piece.cells {
+    invariant sketch.race == race
+    invariant every other: Cell { sketch.shading.has(other) == piece.cells[..at].has(other) }
+
+    sketch.shade(cell, true)
+  }
+
   sketch
 }

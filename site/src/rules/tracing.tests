@@ -47,8 +47,9 @@ test "a verdict's sketch has each copy meeting its own piece just where the clos
   race = Race(each(1..=races_in_tale))
   var edges = inner_edges(Set.of(race.shape)).keys(), rng = random.new(each(0..3))
   rng.shuffle(edit edges)
-  verdict = cut_along(race, edges).verdict() else panic("not finished")
-  colors = traced(race, verdict).colors()
+  sheet = cut_along(race, edges)
+  verdict = sheet.verdict() else panic("not finished")
+  colors = traced(sheet, verdict).colors()
   gold = verdict.layers[0].cells
   expect colors[0] == gold and colors.size == race.hedgehogs
   for i, layer in verdict.layers {
@@ -74,6 +75,6 @@ test "a cut that wasn't planned is traced, and cut out again" {
   race = Race(2)
   dots = List.filled_by(6, i => Corner { q: 0, r: i - 1 })
   sheet = cut_along(race, List.filled_by(5, i => dots[i].edge_to(dots[i + 1])))
-  again = cut_out(traced(race, sheet.verdict() else panic("not finished"))) else panic("not ready")
+  again = cut_out(traced(sheet, sheet.verdict() else panic("not finished"))) else panic("not ready")
   expect Set.of(again.cut) == Set.of(sheet.cut) and not race.is_as_planned(again.cut)
 }

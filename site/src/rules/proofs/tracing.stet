@@ -30,3 +30,40 @@ proof fn colors_are_parts(sketch: Sketch, pieces: [Piece]) {
     }
   }
 }
+
+proof fn the_way_back_makes_a_copy(
+  gold: Piece,
+  piece: Piece,
+  motion: Motion,
+  back: Motion,
+  shape: [Cell],
+) {
+  require coincide(gold, piece, motion)
+  require every from: Cell {
+    every onto: Cell { lands(back, onto, from) == lands(motion, from, onto) }
+  }
+
+  require (every cell in gold.cells { shape.has(cell) })
+    and every cell in piece.cells { shape.has(cell) }
+  claim is_copy_of(piece, gold.cells, back) and overlaps(back, shape)
+
+  prove covers(piece.cells, motion, gold.cells[0])
+}
+
+proof fn copies_divide_the_outline(sketch: Sketch, pieces: [Piece]) {
+  require pieces.size == sketch.race.hedgehogs and are_parts_of(pieces, sketch.race.shape)
+  require is_color(pieces[0], sketch, 0)
+  require every laid in 0..pieces.size - 1 {
+    sketch.papers[laid] is some(lie) and is_copy_of(pieces[laid + 1], pieces[0].cells, lie)
+  }
+
+  claim divides_outline(sketch) and every color, piece in pieces { is_color(piece, sketch, color) }
+
+  prove every color, piece in pieces { is_color(piece, sketch, color) } by {
+    if color > 0 and sketch.papers[color - 1] is some(lie) {
+      a_copy_is_a_color(sketch, pieces[0], lie, piece, color)
+    }
+  }
+
+  colors_are_parts(sketch, pieces)
+}

@@ -136,3 +136,20 @@ pub proof fn copies_are_identical(cells: [Cell], a: Piece, for_a: Motion, b: Pie
     if leads_between(motion, for_b, for_a) { coincide(a, b, motion) }
   }
 }
+
+pub proof fn a_win_coincides(verdict: Verdict, pieces: [Piece], at: Int) {
+  require is_closest(verdict, pieces) and verdict.is_win() and 0 < at < pieces.size
+  claim coincide(pieces[0], pieces[at], verdict.layers[at].motion)
+
+  if pieces.size == 2 {
+    count_twins(pieces[0], pieces[1], verdict.layers[1].motion)
+  } else {
+    count_triplets(
+      pieces[0],
+      pieces[1],
+      verdict.layers[1].motion,
+      pieces[2],
+      verdict.layers[2].motion,
+    )
+  }
+}
