@@ -6,8 +6,12 @@ with test_tabs
 
 // A test's pointer scrolls to its target, so this also asks that the page is still at its top.
 fn shows_without_scrolling(tab: BrowserTab, target: Str, width: Int, height: Int) -> Bool {
+  tab.bounding_box(css(".page")).y == 0.0 and is_in_window(tab, target, width, height)
+}
+
+fn is_in_window(tab: BrowserTab, target: Str, width: Int, height: Int) -> Bool {
   boxes = tab.bounding_boxes(target)
-  tab.bounding_box(css(".page")).y == 0.0 and not boxes.is_empty() and boxes.all(box => {
+  not boxes.is_empty() and boxes.all(box => {
     0.0 <= box.x <= F64(width) - box.width and 0.0 <= box.y <= F64(height) - box.height
   })
 }
@@ -62,15 +66,21 @@ const tools_and_counts = ".toolbox button, .toolbox p"
 test "a small phone shows the whole board with the tools, Turn, Flip and the counts" {
   (width, height) = each((568, 320), (360, 550))
   tab = open_game("/?race=8")
+  tab.resize(width, height)
   player.drag(tab, [(-1, 2), (3, 2)])
   cut_and_wait(tab, [(2, -1), (-1, 2)])
   for step in ["Sketch it", "Teal paper"] { tab.click(step) }
-  tab.resize(width, height)
-  expect tab.bounding_box(board()).width >= 240.0 and tab.is_enabled("Turn")
-  for target in [
-    board(), "Knife", "Pencil", "Teal paper", "Plum paper", "Turn", "Flip", css(".counts"),
-  ] {
-    expect shows_without_scrolling(tab, target, width, height)
+  wanted = [board(), "Knife", "Pencil", "Teal paper", "Plum paper", "Turn", "Flip", css(".counts")]
+
+  // The player has scrolled down to Sketch it, which has to bring the board back.
+  for target in wanted { expect is_in_window(tab, target, width, height) }
+
+  unscrolled = open_game("/?race=8")
+  unscrolled.resize(width, height)
+  unscrolled.click("Teal paper")
+  expect unscrolled.bounding_box(board()).width >= 240.0 and unscrolled.is_enabled("Turn")
+  for target in wanted {
+    expect shows_without_scrolling(unscrolled, target, width, height)
   }
 }
 

@@ -81,3 +81,14 @@ test "holding the key for Undo goes on taking steps back" {
   hold(tab, "z", 1)
   expect cut_length(tab) == 1
 }
+
+test "the sketch is drawn over the pieces and under the cut and the hints, whichever tool is held" {
+  tab = open_game("/")
+  for key in ["p", "space", "t", "space", "h", "h", "h", each("k", "p", "t")] { tab.press(key) }
+  for mark in [".paper", ".shading.coat-0", ".shading.coat-1", ".clashes"] {
+    expect tab.is_visible(css(".piece ~ {mark}"))
+    for over in [".cut", ".hinted", ".peeking + .peeking"] {
+      expect tab.count(css("{mark} ~ {over}")) == 1
+    }
+  }
+}
