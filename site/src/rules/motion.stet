@@ -181,8 +181,6 @@ pub proof fn a_motion_leads_between_any_two(
   } by {
     lands_between(from, onto, other, c, d)
   }
-
-  prove leads_between(motion, from, onto)
 }
 
 // What follows shows that the motions are just the rigid moves of the grid: the ways of putting

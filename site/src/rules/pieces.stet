@@ -146,7 +146,6 @@ pub fn one_piece(cells: [Cell]) -> Piece? {
   }
 
   if pieces.size != 1 { return none }
-  prove has_just(pieces[0], cells)
   pieces[0]
 }
 
@@ -164,11 +163,7 @@ pub fn borders_of(pieces: [Piece]) -> List<Edge> {
   claim are_borders(result, pieces)
 
   var edges = List<Edge>()
-  for at, piece in pieces {
-    invariant are_borders(edges, pieces[..at])
-
-    edges.extend(edges_round(piece.cells))
-  }
+  for piece in pieces { edges.extend(edges_round(piece.cells)) }
 
   edges
 }
@@ -214,16 +209,6 @@ pub spec fn are_parts_of(pieces: [Piece], shape: [Cell]) -> Bool {
 pub proof fn borders_split_off_the_parts(pieces: [Piece], shape: [Cell], cut: [Edge]) {
   require are_parts_of(pieces, shape) and are_borders(cut, pieces)
   claim is_split(pieces, shape, cut)
-
-  prove every piece in pieces { holds_together(piece.cells, cut) } by {
-    prove every a in piece.cells {
-      every b in piece.cells {
-        if touches(a, b) { are_joined(a, b, cut) }
-      }
-    } by {
-      no_border_is_inside(pieces, cut, piece, a, b)
-    }
-  }
 
   prove every piece in pieces { is_closed(piece.cells, piece.cells.size, shape, cut) } by {
     prove every a in piece.cells {

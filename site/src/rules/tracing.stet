@@ -74,7 +74,6 @@ fn hedgehogs(sketch: Sketch, gold: Piece) -> List<Piece> {
   lies = [Motion {}] + sketch.papers.map(paper => paper else panic("every sheet is laid"))
   pieces = lies.map(lie => gold.moved(lie))
   prove every color, piece in pieces { is_copy_of(piece, gold.cells, lies[color]) }
-  prove every color in 1..lies.size { sketch.papers[color - 1] == lies[color] }
   prove every color, piece in pieces { is_color(piece, sketch, color) } by {
     a_copy_is_a_color(sketch, gold, lies[color], piece, color)
   }
@@ -103,13 +102,6 @@ pub fn traced(sheet: Sheet, verdict: Verdict) -> Sketch {
   gold = sheet.pieces[0]
   var sketch = shaded_in(gold, sheet.race)
   for paper in 0..sheet.race.hedgehogs - 1 {
-    invariant sketch.race == sheet.race and is_color(gold, sketch, 0)
-    invariant if verdict.is_win() {
-      every laid in 0..paper {
-        sketch.papers[laid] is some(lie) and is_copy_of(sheet.pieces[laid + 1], gold.cells, lie)
-      }
-    }
-
     motion = verdict.layers[paper + 1].motion
     lie = motion.reversed()
     prove if verdict.is_win() {
@@ -137,12 +129,7 @@ fn shaded_in(piece: Piece, race: Race) -> Sketch {
   claim result.race == race and is_color(piece, result, 0)
 
   var sketch = Sketch(race)
-  for at, cell in piece.cells {
-    invariant sketch.race == race
-    invariant every other: Cell { sketch.shading.has(other) == piece.cells[..at].has(other) }
-
-    sketch.shade(cell, true)
-  }
+  for cell in piece.cells { sketch.shade(cell, true) }
 
   sketch
 }

@@ -50,19 +50,10 @@ proof fn lands_between(from: Motion, onto: Motion, cell: Cell, a: Cell, b: Cell)
   claim posed(pose, a.q, a.r).0 + 3 * (onto.q - posed(pose, from.q, from.r).0) == b.q
   claim posed(pose, a.q, a.r).1 + 3 * (onto.r - posed(pose, from.q, from.r).1) == b.r
 
-  (q, r) = posed(from.pose, cell.q, cell.r)
   finds_the_pose_between(from.pose, onto.pose, cell.q, cell.r)
-  keeps_sums(pose, q, r, from.q, from.r)
 }
 
 proof fn finds_the_pose_between(from: Pose, onto: Pose, q: Int, r: Int) {
   claim posed(pose_between(from, onto), posed(from, q, r).0, posed(from, q, r).1)
     == posed(onto, q, r)
-}
-
-proof fn keeps_sums(pose: Pose, q: Int, r: Int, by_q: Int, by_r: Int) {
-  claim posed(pose, q + 3 * by_q, r + 3 * by_r).0
-    == posed(pose, q, r).0 + 3 * posed(pose, by_q, by_r).0
-  claim posed(pose, q + 3 * by_q, r + 3 * by_r).1
-    == posed(pose, q, r).1 + 3 * posed(pose, by_q, by_r).1
 }

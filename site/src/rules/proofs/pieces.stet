@@ -133,10 +133,7 @@ proof fn is_never_split_uncut(piece: Piece, cells: [Cell], pieces: [Piece]) {
   require has_just(piece, cells) and is_split(pieces, cells, [])
   claim pieces.size == 1
 
-  prove is_split([piece], cells, [])
-
   cutting_more_only_divides(cells, [], [], pieces, [piece])
-  cutting_more_only_divides(cells, [], [], [piece], pieces)
 }
 
 proof fn a_copy_is_a_piece(piece: Piece, motion: Motion, cells: [Cell]) {
@@ -154,23 +151,6 @@ proof fn a_copy_is_a_piece(piece: Piece, motion: Motion, cells: [Cell]) {
   }
 }
 
-proof fn no_border_is_inside(pieces: [Piece], cut: [Edge], piece: Piece, a: Cell, b: Cell) {
-  require are_apart(pieces) and are_borders(cut, pieces) and pieces.has(piece)
-  require piece.cells.has(a) and piece.cells.has(b) and touches(a, b)
-  claim are_joined(a, b, cut)
-
-  prove every other in pieces { other.cells.has(a) == other.cells.has(b) }
-  prove every edge: Edge {
-    every c: Cell {
-      every d: Cell {
-        if is_between(edge, a, b) and is_between(edge, c, d) {
-          c == a and d == b or c == b and d == a
-        }
-      }
-    }
-  }
-}
-
 proof fn every_way_out_is_cut(pieces: [Piece], cut: [Edge], piece: Piece, a: Cell, b: Cell) {
   require are_borders(cut, pieces) and pieces.has(piece)
   require piece.cells.has(a) and are_joined(a, b, cut)
@@ -178,6 +158,4 @@ proof fn every_way_out_is_cut(pieces: [Piece], cut: [Edge], piece: Piece, a: Cel
 
   edge = Edge { q: (a.q + b.q) / 3, r: (a.r + b.r) / 3 }
   prove is_between(edge, a, b)
-  prove piece.cells.has(b) or is_way_out(edge, a, piece.cells)
-  prove piece.cells.has(b) or leads_out(edge, piece.cells, piece.cells)
 }

@@ -21,10 +21,6 @@ proof fn colors_are_parts(sketch: Sketch, pieces: [Piece]) {
       and every cell: Cell { not sketch.has_several_colors(cell) })
 
   prove every cell: Cell {
-    sketch.is_colored(cell) == any piece in pieces { piece.cells.has(cell) }
-  }
-
-  prove every cell: Cell {
     sketch.has_several_colors(cell) == any later, piece in pieces {
       any earlier in 0..later { piece.cells.has(cell) and pieces[earlier].cells.has(cell) }
     }
