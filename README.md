@@ -5,7 +5,7 @@ A puzzle after the tale of the hare and the hedgehog. Cut one bristly outline in
     stet run    # serves the page, and prints its address
 
 - **Drag** from dot to dot to cut, and drag back before you let go to mend. **Tap** a line to cut or mend just that one.
-- **With a keyboard,** tab to the outline. The arrows move the knife, and W, E, A, D, Z and X cut.
+- **With a keyboard,** tab to the outline. The arrows move the knife, and W, E, A, D, Z and X cut. K, P and T take up the tools, and How to play has their keys.
 - **Pencil and Paper** let you shade one hedgehog and watch its twin grow on a tracing, which you slide, turn and flip. **Cut it out** cuts between the colors, and **Sketch it** turns a failed cut into a sketch.
 - **Hint** first says how the hedgehogs lie, then shows their noses, half the cut, and all of it.
 - **Races** opens any race, as does an address such as `?race=8`. The browser remembers your wins, and each race's unfinished cut and sketch.
@@ -31,8 +31,8 @@ Where SPEC.md is silent, the page does this:
 - The knife stops once there's a piece for each hedgehog, and the cut is judged when you let go. A slit that separates nothing is ignored.
 - A drag is dropped if the browser takes the pointer away, as a context menu does.
 - In any window of at least 568 by 320, or at least 360 by 550, the whole board shows without scrolling, and is at least 240 pixels wide. The tools, Turn, Flip and the counts show with it, or else a verdict's headline does. A verdict doesn't scroll the page, so its other words and its buttons may be below the fold.
-- One press of a key gives one hint, however long it's held.
-- The keyboard's knife stays where it was through a verdict, Undo and Cut again. Only a change of race or a reload starts it afresh.
+- One press of a key gives one hint, however long it's held. The same goes for shading a cell, Lay, Lift, Turn and Flip.
+- The keyboard's knife and pencil stay where they were through a verdict, Undo and Cut again. Only a change of race or a reload starts them afresh.
 - Keys go by letter, as the knife's labels say. A key that doesn't type a letter from A to Z, as on a Russian keyboard, counts as the letter in its position on a US keyboard. That covers the knife's six keys and all the shortcuts. The arrows, Escape, Tab and Enter keep their jobs, even where a layout puts them among the letters.
 - A win counts whether or not you took hints.
 - The page needs eyesight: a screen reader is given the verdicts, but not the outline.
@@ -78,28 +78,38 @@ These hold for any race and any cut, whenever the code returns. It isn't proved 
 - **For triplets, no alignment with as few mismatched cells turns fewer triangles red** (`red_triangles` in verdict.stet).
 - **Each of the twelve counts that twins are shown is right for its alignment,** and is the least for its turn and flip (attempts.stet).
 - **The slides, turns and flips are exactly the moves of the grid that keep every distance,** and a cell goes where its corners go (motion.stet). Two cells are neighbors just when they share two corners, and an edge parts just the two cells that have both its ends (grid.stet).
-- **A cut is handed over as a win only if it solves its own race,** whose outline is the generator's for that number. When a cut changes, the condition for handing it over is true just if it's a win (`reward` in ../game.stet, and `record_win` in ../progress.stet). The only other code that may save anything is that for kept cuts, which writes only its own race's key, and never the wins (../saved_cuts.stet). This relies on Stet's model of a page, which is experimental.
+- **A cut is handed over as a win only if it solves its own race,** whose outline is the generator's for that number. When a cut changes, the condition for handing it over is true just if it's a win (`reward` in ../game.stet, and `record_win` in ../progress.stet). The only other code that may save anything is that for kept cuts and sketches, which writes only its own race's key, and never the wins (../saved_cuts.stet and ../saved_sketches.stet). This relies on Stet's model of a page, which is experimental.
 - **Whatever is stored, a kept cut is never loaded finished,** so it can't bring a verdict or a win (`load` in ../saved_cuts.stet). Its edges are taken up whole if they're all inside the outline, none is repeated and they leave too few pieces, and otherwise none is (`Sheet.resume`).
 - **The text of an unfinished cut reads back as just that cut in its own race, and as uncut in any other.** That of a finished cut reads back as uncut (cut_text.stet). Saving that text at each change, and fetching it again, is only tested.
+- **A sketch is ready to cut out just when** every sheet is laid, each of the outline's cells has exactly one color, no other triangle has any, and the shading is in one piece. It's called scattered just when only the last fails (`readiness` in tracing.stet). That the button and the words follow this is only tested.
+- **Cutting out a ready sketch always gives a win, whose pieces are just its colors.** No other sketch gives a cut (`cut_out`).
+- **Every valid cut has a sketch that's ready, and whose colors are just its pieces.** It's made by shading cells and laying sheets (`traced`). That Turn, Flip, a drag and the keys can bring a sheet to any such place is only tested.
+- **The clashes and the bare cells are exactly those that the rules name,** and no clash is listed twice (sketch.stet).
+- **The pencil changes just the cell that it's given, and only inside the outline. A laid sheet always overlaps the outline,** and goes exactly where it's put whenever that overlaps (sketch.stet and paper.stet).
+- **The text of a sketch reads back whole in its own race, and as blank in any other.** Stored cells and sheets are taken up whole if they're sound, and otherwise none is (sketch_text.stet, and `Sketch.resume`).
+- **Keeping a change to the sketch never saves a cut or records a win** (`keep_sketch` in ../game.stet), and saving a sketch never writes a cut's key. That the pencil and the paper leave the cut on the board alone is only tested.
 
-The proofs begin at an edge or a stored text, and end at a verdict or at a call that saves. No claim covers the pointer, the keys, what's drawn, or what the browser's storage does.
+The proofs begin at an edge, a cell, a sheet's place or a stored text, and end at a verdict or at a call that saves. No claim covers the pointer, the keys, what's drawn, or what the browser's storage does.
 
 ## What's checked as it runs
 
-When a race opens, the page checks that its outline is in one piece and has two or three hedgehogs, and would panic if not. The tests open all 74. The judge of triplets would panic if it found no alignment that matched even one cell.
+When a race opens, the page checks that its outline is in one piece and has two or three hedgehogs, and would panic if not. The tests open all 74. The judge of triplets would panic if it found no alignment that matched even one cell, and a sheet would if no slide could bring it back onto the outline.
 
 ## What's only tested
 
 - That each of the 74 outlines has no hole or pinch, and can be won.
-- That each is still the outline in rules/outlines.txt, in the browser too. Wins are saved by race number, so **a change to the generator mustn't change that file.**
-- That a tap, a drag or a key picks the edges that you meant, even when a gesture is quick or is interrupted.
-- That the page draws and says what the verdict holds, including where the pieces land, the spots and the twelve small pictures. The tests have triplets that are slid, turned and flipped, and a piece with a hole.
+- That each is still the outline in rules/outlines.txt, in the browser too. Wins are saved by race number, so **a change to the generator mustn't change that file.** The rematches' pictures are drawn from it.
+- That a tap, a drag or a key picks the edges, the cells or the slide that you meant, even when a gesture is quick or is interrupted.
+- That the page draws and says what the verdict holds, including where the pieces land, the spots and their rings, and the twelve small pictures and their labels. The tests have triplets that are slid, turned and flipped, and a piece with a hole.
+- That Turn and Flip go the right way, and that Sketch it lays each sheet as in the closest fit.
+- That the board draws the sketch and its clashes, under the cut and the hints, and that the page says its counts.
 - That a win is then written under its race's number and read back, and that you're told if there's no room for it.
-- That a cut is saved at each change and at no other time, and comes back, with two tabs or a full storage too. Blocked storage has only been tried by hand.
+- That a cut or a sketch is saved at each change and at no other time, and comes back, with two tabs or a full storage too. Blocked storage has only been tried by hand, with cuts.
+- That Races marks just the races that have work kept. The marks come one race to a frame, since each needs its outline grown.
 - That Russian, German and Dvorak keys count as they should, and that a held key gives one hint.
-- That a verdict takes under a second, on the slowest cut that was found.
-- That the board and a verdict's headline fit, in 73 sizes of window, and that the pieces stay in view when the verdict comes.
-- Hints, Undo, where the keyboard's knife is left, and that the buttons' labels can be seen.
+- That a verdict takes under a second, on the slowest cut that was found, and that the paper keeps up with the pointer in the largest race.
+- That the board, the tools, the counts and a verdict's headline fit, in 89 sizes of window, and that the pieces stay in view when the verdict comes.
+- Hints, Undo, Clear, that a win wipes the sketch, where the keyboard's knife is left, and that the buttons' labels can be seen.
 
 The hare's run and the other decorations have only been looked at.
 
@@ -110,13 +120,13 @@ The hare's run and the other decorations have only been looked at.
 
 | In site/src | What it has |
 |-|-|
-| rules/ | The grid, cuts, the judge and the generator, with no vars or views |
+| rules/ | The grid, cuts, sketches, the judge and the generator, with no vars or views |
 | rules/proofs/ | The lemmas that the rules' claims need |
 | geometry/ | Points, SVG paths, a piece's flight, and finding a face for any piece |
 | game.stet, playback.stet | The page's state |
-| progress.stet, saved_cuts.stet | What the browser keeps: the wins under `wins`, and race 8's cut under `cut/8` |
+| progress.stet, saved_cuts.stet, saved_sketches.stet, shelf.stet | What the browser keeps: the wins under `wins`, and race 8's work under `cut/8` and `sketch/8` |
 | commands.stet, keys.stet | The shortcuts, and which letter a key counts as |
 | words.stet, story.stet | What the page says |
 | views/ | The drawings and controls, each with its styles |
 
-The page uses Stet's look, icons, dialog, shortcuts and extra/undo. It leaves out extra/zoomable, whose drag would compete with the knife's, and toasts, since a verdict should stay until it has been studied. Cuts go straight into `Storage`, because a slot's key is fixed and `storage.records` only loads after the page has opened.
+The page uses Stet's look, icons, dialog, shortcuts and extra/undo. It leaves out extra/zoomable, whose drag would compete with the knife's, and toasts, since a verdict should stay until it has been studied. It leaves out extra/gestures, since a second finger mustn't join a drag, and tabs, since the tools all work on one board and have no panels. Cuts and sketches go straight into `Storage`, because a slot's key is fixed and `storage.records` only loads after the page has opened.
