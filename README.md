@@ -49,7 +49,7 @@ The pencil and the paper:
 - A drag from anywhere on the board slides the sheet that's held. Turn turns it 60° clockwise, and Flip flips it left to right, both about the dot nearest its middle.
 - A sheet can lie anywhere that it shares a cell with the outline. A drag, a turn or a flip that would take it off leaves it in the nearest such place.
 - A clash is a triangle that has several colors, or has a color and is outside the outline. Each is marked and counts once, and one that's out of view is marked at the board's edge. A bare cell is one of the outline's that has no color.
-- Cut it out replaces any cut with the borders between the colors. It needs every sheet laid, no clash, no bare cell and the shading in one piece. If only the last is missing, the page says so.
+- Cut it out replaces any cut with the borders between the colors. It needs every sheet laid, no clash, no bare cell and the shading in one piece. If only the last is missing, the page says so. The verdict gives out the coats as it always does, so the shaded hedgehog may not stay gold.
 - Sketch it, at a failed verdict, clears the cut, shades just the gold piece, lays each sheet as in the closest fit, and hands over the pencil.
 - Undo steps back through cuts and sketching in one order. A drag is one step, as is Sketch it, Cut it out, or one press of a key or a button. Changing tools is none.
 - Any drag can be dropped, by Escape, Undo or a change of tools. Turn, Flip, Lay, Lift and Cut it out act on the sketch as it shows, so they first end a drag of the pencil or the paper where it is.
