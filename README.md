@@ -22,6 +22,8 @@ It's written in Stet, whose pages are experimental, and it has only been tried i
 6. Cut it out is enabled just when the shading and its copies divide the outline into connected, identical hedgehogs, and it then wins.
 7. Every valid cut can be sketched and cut out, planned or not.
 8. The pencil, the paper and a stored sketch never change the cut or win a race by themselves.
+9. After Cut it out, every cell keeps its color from the sketch, and each piece goes back the way that its sheet was laid.
+10. With no sketch, a verdict depends on the pieces alone: the first is gold, and the judge chooses the fit.
 
 Where SPEC.md is silent, the page does this:
 
@@ -49,12 +51,22 @@ The pencil and the paper:
 - A drag from anywhere on the board slides the sheet that's held. Turn turns it 60° clockwise, and Flip flips it left to right, both about the dot nearest its middle.
 - A sheet can lie anywhere that it shares a cell with the outline. A drag, a turn or a flip that would take it off leaves it in the nearest such place.
 - A clash is a triangle that has several colors, or has a color and is outside the outline. Each is marked and counts once, and one that's out of view is marked at the board's edge. A bare cell is one of the outline's that has no color.
-- Cut it out replaces any cut with the borders between the colors. It needs every sheet laid, no clash, no bare cell and the shading in one piece. If only the last is missing, the page says so. The verdict gives out the coats as it always does, so the shaded hedgehog may not stay gold.
+- Cut it out replaces any cut with the borders between the colors. It needs every sheet laid, no clash, no bare cell and the shading in one piece. If only the last is missing, the page says so.
 - Sketch it, at a failed verdict, clears the cut, shades just the gold piece, lays each sheet as in the closest fit, and hands over the pencil.
 - Undo steps back through cuts and sketching in one order. A drag is one step, as is Sketch it, Cut it out, or one press of a key or a button. Changing tools is none.
 - Any drag can be dropped, by Escape, Undo or a change of tools. Turn, Flip, Lay, Lift and Cut it out act on the sketch as it shows, so they first end a drag of the pencil or the paper where it is.
 - Clear clears the cut if the knife is held, and otherwise the sketch, lifting the sheets.
 - Any win wipes the sketch, and Undo brings it back. A failed verdict and Cut again leave it.
+- The counts may wrap, but never between a number and its word.
+
+A verdict follows the sketch that was on the board when the cut was finished, by the knife or by Cut it out:
+
+- Gold goes to the piece with the most gold cells, and it stays put. For triplets, teal goes to whichever of the other two has more teal cells. A cell with several colors counts for each.
+- A tie goes to the piece that comes first, which is the one with the leftmost cell, or the highest of those. Until the verdict, the board colors the pieces in that order, whatever is sketched.
+- With every sheet laid, the player's own fit is preferred. In it, each piece goes back by just the reverse of its sheet's slide, turn and flip.
+- **Rule 3 outranks that preference.** The player's fit is shown only if no other has fewer mismatched cells, or for triplets, as few in fewer red triangles. Otherwise, or with a sheet lifted, the judge chooses the whole fit, and the coats still follow the sketch.
+- The words, the tally, the spots, the hedgehogs in the field, the twelve small pictures and Sketch it all go by these coats and this fit. The marked picture shows just the fit that's on the board.
+- A verdict doesn't change when a win wipes the sketch, on Replay, or when Undo brings it back.
 
 A half-made cut is kept, and so is a sketch:
 
