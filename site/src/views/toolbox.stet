@@ -40,7 +40,7 @@ pub view Toolbox() {
       <div role="status">
         <p class="counts">{words.counts(game.sketch)}</p>
         if game.readiness == :scattered {
-          <p class="scattered">"The shading isn't in one piece."</p>
+          <p class="scattered">"The shading isn’t in one piece."</p>
         }
       </div>
       <button

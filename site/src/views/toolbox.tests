@@ -7,7 +7,7 @@ import ../player {
 
 with test_tabs
 
-const in_pieces = "The shading isn't in one piece."
+const in_pieces = "The shading isn’t in one piece."
 
 fn cut_it_out(tab: BrowserTab) {
   tab.click("Cut it out")
