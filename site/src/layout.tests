@@ -104,3 +104,12 @@ test "every window that's big enough shows the tools and the counts, whatever el
 
   expect misfits == []
 }
+
+test "on a phone on its side, the counts wrap without parting a number from its word" {
+  tab = open_game("/")
+  tab.resize(568, 320)
+  expect tab.texts(css(".counts span")) == ["0 shaded of 16", "0 clashes", "32 bare"]
+  two_lines = tab.bounding_box(css(".counts")).height
+  expect two_lines > 30.0
+  for box in tab.bounding_boxes(css(".counts span")) { expect box.height < 0.6 * two_lines }
+}

@@ -27,10 +27,10 @@ pub table keys_for(tool: Tool) -> Str {
   :paper(_) => "Space lays or lifts the sheet, and the arrows or W, E, A, D, Z and X slide it."
 }
 
-pub fn counts(sketch: Sketch) -> Text {
+pub fn counts(sketch: Sketch) -> [Text; 3] {
   share = sketch.race.shape.size / sketch.race.hedgehogs
   clashes = sketch.clashes().size.with_noun("clash", "clashes")
-  "{sketch.shading.size} shaded of {share}, {clashes}, {sketch.bare().size} bare"
+  ["{sketch.shading.size} shaded of {share}", clashes, "{sketch.bare().size} bare"]
 }
 
 pub fn kinship_hint(race: Race) -> Text {

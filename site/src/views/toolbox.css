@@ -24,4 +24,5 @@
 .reckoning { display: flex; flex: 1 1 100%; align-items: center; justify-content: space-between; gap: 0.5rem; }
 .reckoning p { margin: 0; font-size: 0.9rem; font-weight: 600; line-height: 1.25; }
 .reckoning button { flex: none; height: 2.5rem; min-height: 0; padding-inline: 0.7rem; }
+.counts span { white-space: nowrap; }
 .scattered { color: var(--alarm); }

@@ -38,7 +38,12 @@ pub view Toolbox() {
     </div>
     <div class="reckoning">
       <div role="status">
-        <p class="counts">{words.counts(game.sketch)}</p>
+        <p class="counts">
+          for i, count in words.counts(game.sketch) key i {
+            if i > 0 { ", " }
+            <span>{count}</span>
+          }
+        </p>
         if game.readiness == :scattered {
           <p class="scattered">"The shading isn’t in one piece."</p>
         }
