@@ -36,6 +36,10 @@ var stroke: Stroke? = none
 var draft: Draft? = none
 var history = undo.History<Step>.new()
 
+// The sketch as it was when the cut last changed. A verdict follows this, since a win wipes the
+// other.
+var sketch_at_cut = @kept_sketch
+
 // These are kept here because the board isn't drawn during a verdict.
 pub var keyboard_knife = first_corner(@kept.race)
 pub var keyboard_pencil = @kept.race.shape[0]
@@ -55,7 +59,7 @@ pub live can_clear = if @tool == :knife {
   not @sketch.is_blank()
 }
 
-pub live verdict = @kept.verdict()
+pub live verdict = @kept.verdict(@sketch_at_cut)
 pub live shown_verdict = if playback.has_landed { @verdict } else { none }
 
 fn race_in_address() -> RaceNumber? { RaceNumber.of(try router.query("race")?.to_int()) }
@@ -157,8 +161,7 @@ pub fn cut_it_out() {
 pub fn sketch_it() {
   traced = tracing.traced(@kept, @verdict else return)
   @history.record(this_step())
-  @kept = Sheet(@race)
-  saved_cuts.save(@kept)
+  set_cut(Sheet(@race))
   set_sketch(traced)
   @tool = :pencil
   return_to_board()
@@ -177,8 +180,7 @@ pub fn take_back() {
   // Only what changes is saved, since another tab may have changed the rest.
   if step.sketch != @kept_sketch { set_sketch(step.sketch) }
   if step.sheet.cut == @kept.cut { return }
-  @kept = step.sheet
-  saved_cuts.save(@kept)
+  set_cut(step.sheet)
 
   // Sketch it has been taken back, and the player has already watched this verdict's flight.
   if @kept.is_finished() { playback.land() }
@@ -213,8 +215,7 @@ fn keep(take changed: Sheet) {
   drop_drag()
   if changed.cut == @kept.cut { return }
   @history.record(this_step())
-  @kept = changed
-  saved_cuts.save(@kept)
+  set_cut(changed)
   is_win = @verdict?.is_win() == true
   reward(@kept, is_win)
   if is_win { set_sketch(Sketch(@race)) }
@@ -229,6 +230,12 @@ fn keep_sketch(take changed: Sketch) {
   if changed == @kept_sketch { return }
   @history.record(this_step())
   set_sketch(changed)
+}
+
+fn set_cut(take next: Sheet) {
+  @kept = next
+  @sketch_at_cut = @kept_sketch
+  saved_cuts.save(@kept)
 }
 
 fn set_sketch(take next: Sketch) {

@@ -47,6 +47,11 @@ pub fn cells_drawn(
   })
 }
 
+// The cells of a moving path, where they are now.
+pub fn landed(tab: BrowserTab, group: Str, path: Str) -> Set<Cell> {
+  Set.of(cells_drawn(tab, "{group} {path}", matrix: drawn(tab, group, attribute: "transform")))
+}
+
 pub fn dot_at(x: F64, y: F64) -> Dot {
   r = (y / 86.6).round()
   q = (x / 100.0 - r / 2.0).round()

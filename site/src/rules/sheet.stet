@@ -1,9 +1,11 @@
 // A race's outline, and the cut that has been made in it so far.
+import ./coats { coated }
 import ./grid { Cell, Edge }
 import ./pieces {
   Piece, cutting_more_only_divides, is_inner, is_split, one_edge_adds_at_most_one_piece, split,
 }
 import ./races { Race }
+import ./sketch { Sketch }
 import ./verdict { Verdict, are_all_identical, is_closest, judge }
 
 pub type Sheet {
@@ -58,14 +60,16 @@ pub spec fn Sheet.is_solved(self) -> Bool {
 }
 
 // This is none until the cut is finished.
-pub fn Sheet.verdict(self) -> Verdict? {
+pub fn Sheet.verdict(self, sketch: Sketch) -> Verdict? {
   claim (result is none) == (@pieces.size < @race.hedgehogs)
   claim if result is some(verdict) {
-    verdict.is_win() == @is_solved() and is_closest(verdict, @pieces)
+    verdict.is_win() == @is_solved()
+      and verdict.pieces == coated(@pieces, sketch)
+      and is_closest(verdict, verdict.pieces)
   }
 
   if not @is_finished() { return none }
-  judge(@pieces)
+  judge(coated(@pieces, sketch))
 }
 
 // The knife refuses nothing but the outline, what's outside it, and cuts after the last piece.

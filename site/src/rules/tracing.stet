@@ -90,25 +90,26 @@ fn hedgehogs(sketch: Sketch, gold: Piece) -> List<Piece> {
 
 // The verdict lays each piece on the gold one, so each sheet has to go the opposite way.
 pub fn traced(sheet: Sheet, verdict: Verdict) -> Sketch {
-  proved require sheet.is_finished() and is_closest(verdict, sheet.pieces)
-  claim result.race == sheet.race and is_color(sheet.pieces[0], result, 0)
+  proved require sheet.is_finished() and is_permutation(verdict.pieces, sheet.pieces)
+  proved require is_closest(verdict, verdict.pieces)
+  claim result.race == sheet.race and is_color(verdict.pieces[0], result, 0)
 
   // The page only traces failures. This shows that the pencil and the paper can make any valid cut.
   claim if verdict.is_win() {
     divides_outline(result)
-      and every color, piece in sheet.pieces { is_color(piece, result, color) }
+      and every color, piece in verdict.pieces { is_color(piece, result, color) }
   }
 
-  gold = sheet.pieces[0]
+  gold = verdict.pieces[0]
   var sketch = shaded_in(gold, sheet.race)
   for paper in 0..sheet.race.hedgehogs - 1 {
     motion = verdict.layers[paper + 1].motion
     lie = motion.reversed()
     prove if verdict.is_win() {
-      is_copy_of(sheet.pieces[paper + 1], gold.cells, lie) and overlaps(lie, sheet.race.shape)
+      is_copy_of(verdict.pieces[paper + 1], gold.cells, lie) and overlaps(lie, sheet.race.shape)
     } by {
-      a_win_coincides(verdict, sheet.pieces, paper + 1)
-      the_way_back_makes_a_copy(gold, sheet.pieces[paper + 1], motion, lie, sheet.race.shape)
+      a_win_coincides(verdict, verdict.pieces, paper + 1)
+      the_way_back_makes_a_copy(gold, verdict.pieces[paper + 1], motion, lie, sheet.race.shape)
     }
 
     sketch.lay(paper, lie)
@@ -116,9 +117,9 @@ pub fn traced(sheet: Sheet, verdict: Verdict) -> Sketch {
 
   prove if verdict.is_win() {
     divides_outline(sketch)
-      and every color, piece in sheet.pieces { is_color(piece, sketch, color) }
+      and every color, piece in verdict.pieces { is_color(piece, sketch, color) }
   } by {
-    copies_divide_the_outline(sketch, sheet.pieces)
+    copies_divide_the_outline(sketch, verdict.pieces)
   }
 
   sketch

@@ -25,7 +25,7 @@ test "every race's plan can be sketched by hand, and cutting it out cuts just it
   }
 
   sheet = cut_out(sketch) else panic("not ready")
-  expect Set.of(sheet.cut) == Set.of(race.plan.seam()) and sheet.verdict()?.is_win() == true
+  expect Set.of(sheet.cut) == Set.of(race.plan.seam()) and sheet.verdict(sketch)?.is_win() == true
 }
 
 test "colors that fill the outline aren't enough, unless they're in one piece and every sheet is laid" {
@@ -48,7 +48,7 @@ test "a verdict's sketch has each copy meeting its own piece just where the clos
   var edges = inner_edges(Set.of(race.shape)).keys(), rng = random.new(each(0..3))
   rng.shuffle(edit edges)
   sheet = cut_along(race, edges)
-  verdict = sheet.verdict() else panic("not finished")
+  verdict = sheet.verdict(Sketch(race)) else panic("not finished")
   colors = traced(sheet, verdict).colors()
   gold = verdict.layers[0].cells
   expect colors[0] == gold and colors.size == race.hedgehogs
@@ -75,6 +75,7 @@ test "a cut that wasn't planned is traced, and cut out again" {
   race = Race(2)
   dots = List.filled_by(6, i => Corner { q: 0, r: i - 1 })
   sheet = cut_along(race, List.filled_by(5, i => dots[i].edge_to(dots[i + 1])))
-  again = cut_out(traced(sheet, sheet.verdict() else panic("not finished"))) else panic("not ready")
+  again = cut_out(traced(sheet, sheet.verdict(Sketch(race)) else panic("not finished")))
+    else panic("not ready")
   expect Set.of(again.cut) == Set.of(sheet.cut) and not race.is_as_planned(again.cut)
 }

@@ -16,8 +16,13 @@ pub data Layer { cells: List<Cell>, motion: Motion, leftovers: List<Cell> }
 
 pub fn Layer.landed(self) -> List<Cell> { @cells.map(cell => @motion.move(cell)) }
 
-// The first layer stays where it is, and the others are laid over it.
-pub type Verdict { pub readonly layers: List<Layer>, pub readonly mismatches: Int }
+// Each piece has a layer, and both lists are in the order of the coats. The first layer stays where
+// it is, and the others are laid over it.
+pub type Verdict {
+  pub readonly pieces: List<Piece>,
+  pub readonly layers: List<Layer>,
+  pub readonly mismatches: Int,
+}
   claim @mismatches == @layers.sum(layer => layer.leftovers.size)
 
 pub fn Verdict.is_win(self) -> Bool { @mismatches == 0 }
@@ -28,7 +33,7 @@ pub fn judge(pieces: [Piece]) -> Verdict {
 
   // No valid cut ever loses, and no other cut ever wins.
   claim result.is_win() == are_all_identical(pieces)
-  claim is_closest(result, pieces)
+  claim result.pieces == pieces and is_closest(result, pieces)
 
   match pieces {
     [a, b] => judge_twins(a, b)
@@ -38,17 +43,18 @@ pub fn judge(pieces: [Piece]) -> Verdict {
 }
 
 fn judge_twins(a: Piece, b: Piece) -> Verdict {
-  claim is_closest_for_twins(result, a, b)
+  claim result.pieces == [a, b] and is_closest_for_twins(result, a, b)
   claim result.is_win() == are_identical(a, b)
 
   fit = best_fit(a.cells, b.cells)
   (bottom, top) = (layer(a, stay, fit.covered), layer(b, fit.motion, fit.covered))
   proof twins_add_up(a, b)
-  Verdict { layers: [bottom, top], mismatches: bottom.leftovers.size + top.leftovers.size }
+  mismatches = bottom.leftovers.size + top.leftovers.size
+  Verdict { pieces: [a, b], layers: [bottom, top], mismatches }
 }
 
 fn judge_triplets(a: Piece, b: Piece, c: Piece) -> Verdict {
-  claim is_closest_for_triplets(result, a, b, c)
+  claim result.pieces == [a, b, c] and is_closest_for_triplets(result, a, b, c)
   claim result.is_win() == (are_identical(a, b) and are_identical(a, c))
 
   fit = best_double_fit(a.cells, b.cells, c.cells)
@@ -56,7 +62,7 @@ fn judge_triplets(a: Piece, b: Piece, c: Piece) -> Verdict {
   (middle, top) = (layer(b, fit.first, fit.covered), layer(c, fit.second, fit.covered))
   mismatches = bottom.leftovers.size + middle.leftovers.size + top.leftovers.size
   proof triplets_add_up(a, b, c)
-  Verdict { layers: [bottom, middle, top], mismatches }
+  Verdict { pieces: [a, b, c], layers: [bottom, middle, top], mismatches }
 }
 
 fn layer(piece: Piece, motion: Motion, matched: [Cell]) -> Layer {

@@ -1,8 +1,11 @@
 import random
 import ./grid { Corner, Direction, corners_of, inner_edges }
 import ./races { last_race }
+import ./sketch { Sketch }
 
-fn wins(race: Race, edges: [Edge]) -> Bool { cut_along(race, edges).verdict()?.is_win() == true }
+fn wins(race: Race, edges: [Edge]) -> Bool {
+  cut_along(race, edges).verdict(Sketch(race))?.is_win() == true
+}
 
 test "every race is won by its seam, shuffled in with slits, repeats and edges that miss" {
   race = Race(each(1..=last_race))

@@ -1,6 +1,6 @@
 import test_tabs { BrowserTab, css, wait }
 import ../player {
-  Dot, cells_drawn, cut_and_wait, cut_below_second_row, cut_length, drag, drawn, mirror_cut,
+  Dot, cells_drawn, cut_and_wait, cut_below_second_row, cut_length, drag, drawn, landed, mirror_cut,
   open_game, status,
 }
 import ../rules/grid { Cell }
@@ -116,11 +116,6 @@ test "the words give the angle that the piece is drawn at" {
   expect status(tab)[1] == "They match cell for cell, with the teal piece turned by 60°."
   expect drawn(tab, ".layer .coat-1", attribute: "transform")[..4] == [0.5, -0.866, 0.866, 0.5]
   expect layer(tab, 1) == layer(tab, 0)
-}
-
-// The cells of a moving path, where they are now.
-fn landed(tab: BrowserTab, group: Str, path: Str) -> Set<Cell> {
-  Set.of(cells_drawn(tab, "{group} {path}", matrix: drawn(tab, group, attribute: "transform")))
 }
 
 // Checks that the layers are the outline's pieces, and that the red cells and the spots are just

@@ -45,7 +45,7 @@ view Tally() {
       cells = game.race.shape.size
       <li class="whole">"{cells} cells, so {cells / game.race.hedgehogs} each"</li>
     } else {
-      for i, piece in game.sheet.pieces key i {
+      for i, piece in (game.verdict?.pieces else game.sheet.pieces) key i {
         <li class="coat-{i}">"{piece.cells.size} {words.coats[i]}"</li>
       }
     }
@@ -96,7 +96,7 @@ view AfterVerdict(verdict: Verdict) {
       on.input={playback.scrub_to(value)}
     />
   </div>
-  if game.sheet.pieces is [bottom, top] and verdict.layers is [_, moved] {
+  if verdict.pieces is [bottom, top] and verdict.layers is [_, moved] {
     <Working bottom={bottom} top={top} best={moved.motion.pose}/>
   }
 }

@@ -1,0 +1,136 @@
+// How a verdict follows the sketch that was on the board.
+import test_tabs { BrowserTab, css, wait }
+import ./player {
+  cells_drawn, counts, cover_outline, cut_and_wait, drag, drawn, landed, marked, open_game, rows,
+  status, sweep,
+}
+import ./rules/grid { Cell }
+
+with test_tabs
+
+// The cells of the piece with this coat, where they were cut.
+fn piece(tab: BrowserTab, coat: Int) -> Set<Cell> {
+  Set.of(cells_drawn(tab, ".layer .coat-{coat} .facets"))
+}
+
+fn landing(tab: BrowserTab, coat: Int) -> Set<Cell> {
+  landed(tab, ".layer .coat-{coat}", ".facets")
+}
+
+fn cells_of(rows: [List<Cell>]) -> Set<Cell> { Set.of(rows.flat_map(row => row)) }
+fn marked_picture(tab: BrowserTab) -> List<Text> { tab.texts(css(".working .best .pose")) }
+fn tally(tab: BrowserTab) -> List<Text> { tab.texts(css(".tally li")) }
+
+// All that a verdict says, and where it puts the twins.
+fn twins_verdict(tab: BrowserTab) -> (List<Text>, List<Set<Cell>>) {
+  said = status(tab) + tally(tab) + marked_picture(tab) + tab.texts(css(".bubble"))
+  (said, [piece(tab, 0), piece(tab, 1), landing(tab, 0), landing(tab, 1)])
+}
+
+fn shade(tab: BrowserTab, rows: [List<Cell>]) {
+  tab.click("Pencil")
+  for row in rows { sweep(tab, row) }
+}
+
+fn lay_sheet(tab: BrowserTab, is_flipped: Bool = false, turns: Int = 0) {
+  for step in ["Paper", "Lay"] { tab.click(step) }
+  if is_flipped { tab.click("Flip") }
+  for _ in 0..turns { tab.click("Turn") }
+}
+
+fn cut_it_out(tab: BrowserTab) {
+  tab.click("Cut it out")
+  wait(5s)
+  expect status(tab)[0] == "The hare is fooled!"
+}
+
+test "the shaded hedgehog stays gold and stays put, though the win wipes the sketch" {
+  set_time_limit(120s)
+  tab = open_game("/?race=1")
+  row = rows(tab)
+  (top, bottom) = (cells_of(row[..3]), cells_of(row[3..]))
+  shade(tab, row[3..])
+  lay_sheet(tab, is_flipped: true, turns: 3)
+  cover_outline(tab)
+  expect counts(tab) == (16, 0, 0)
+  cut_it_out(tab)
+  seen = twins_verdict(tab)
+  expect seen.1 == [bottom, top, bottom, bottom] and marked_picture(tab) == ["flip 180°"]
+  tab.click("Replay")
+  wait(3s)
+  expect twins_verdict(tab) == seen
+  tab.press("ctrl+z")
+  expect counts(tab) == (16, 0, 0)
+  expect marked(tab, ".shading.coat-0") == bottom and marked(tab, ".shading.coat-1") == top
+}
+
+test "triplets keep the colors of the shading and of both sheets" {
+  set_time_limit(120s)
+  tab = open_game("/?race=8")
+  row = rows(tab).reversed()
+  shading = List.filled_by(5, i => row[i][row[i].size - [2, 4, 3, 4, 1][i]..].list())
+  shade(tab, shading)
+  for (sheet, dot) in [("Teal paper", 0), ("Plum paper", 1)] {
+    tab.click(sheet)
+    drag(tab, [(2, 2), (dot, dot)])
+  }
+
+  expect counts(tab) == (14, 0, 0)
+  cut_it_out(tab)
+  gold = cells_of(shading)
+  for coat, dots in [0, 2, 1] {
+    expect piece(tab, coat) == Set.of(gold.keys().map(cell => slid(cell, -dots, -dots)))
+    expect landing(tab, coat) == gold
+  }
+}
+
+fn slid(cell: Cell, q: Int, r: Int) -> Cell { Cell { q: cell.q + 3 * q, r: cell.r + 3 * r } }
+
+fn fail_race_4(shaded_rows: [Int]) -> BrowserTab {
+  tab = open_game("/?race=4")
+  row = rows(tab)
+  shade(tab, shaded_rows.map(at => row[at]))
+  expect counts(tab).0 == shaded_rows.size
+  tab.click("Knife")
+
+  // The board doesn't follow the sketch, even when the last edge has been cut.
+  player.drag_and_hold(tab, [(0, 1), (3, -2)])
+  expect tally(tab) == ["13 gold", "15 teal"]
+  expect cells_drawn(tab, "#board .piece.coat-0 .facets").size == 13
+  tab.pointer_up()
+  in_flight = tally(tab)
+  wait(3s)
+  expect status(tab)[0] == "The hare notices 2 cells." and tally(tab) == in_flight
+  tab
+}
+
+test "one shaded cell settles the coats of a failed cut, and Undo brings back the same verdict" {
+  set_time_limit(120s)
+  tab = fail_race_4([5])
+  expect tab.texts(css(".bubble")) == ["Ha! The gold one is fatter."]
+  expect tally(tab) == ["15 gold", "13 teal"] and marked_picture(tab) == ["turn ↻60°"]
+  expect [0, 1].map(coat => drawn(tab, ".spot-rings.coat-{coat}").size / 4) == [2, 0]
+  expect [0, 1].map(coat => drawn(tab, ".post-{coat}.coat-{coat} .facets").size / 6) == [15, 13]
+  for n in 1..=12 {
+    expect Set.of(cells_drawn(tab, ".working li:nth-child({n}) .coat-0")) == piece(tab, 0)
+  }
+
+  seen = twins_verdict(tab)
+  tab.click("Sketch it")
+  expect tab.is_visible("15 shaded of 14, 2 clashes, 0 bare")
+  tab.click("Undo")
+  expect twins_verdict(tab) == seen
+
+  // A verdict on another sketch comes between, and doesn't linger.
+  for step in ["Sketch it", "Clear", "Knife"] { tab.click(step) }
+  cut_and_wait(tab, [(0, 1), (3, -2)])
+  expect tally(tab) == ["13 gold", "15 teal"]
+  for _ in 0..3 { tab.click("Undo") }
+  expect twins_verdict(tab) == seen
+}
+
+test "pieces that tie get the coats that they would with no sketch" {
+  set_time_limit(120s)
+  tab = fail_race_4(each<List<Int>>([0, 5], []))
+  expect tally(tab) == ["13 gold", "15 teal"] and marked_picture(tab) == ["turn ↺60°"]
+}
