@@ -134,3 +134,73 @@ test "pieces that tie get the coats that they would with no sketch" {
   tab = fail_race_4(each<List<Int>>([0, 5], []))
   expect tally(tab) == ["13 gold", "15 teal"] and marked_picture(tab) == ["turn ↺60°"]
 }
+
+// Slides the sheet until the middle of its copy is on the middle of the cells that aren't gold.
+fn slide_onto_unshaded(tab: BrowserTab) {
+  wanted = cells_of(rows(tab)).difference(marked(tab, ".shading.coat-0")).keys()
+  teal = marked(tab, ".shading.coat-1").keys()
+  q = (wanted.sum(cell => cell.q) - teal.sum(cell => cell.q)) / (3 * teal.size)
+  r = (wanted.sum(cell => cell.r) - teal.sum(cell => cell.r)) / (3 * teal.size)
+  drag(tab, [(0, 1), (q, 1 + r)])
+}
+
+test "a hedgehog that fits its twin in two ways goes back the way that its sheet was laid" {
+  (is_flipped, turns, words, label) =
+    each((true, 5, "flipped over", "flip ↺60°"), (false, 3, "turned halfway round", "turn 180°"))
+  set_time_limit(120s)
+  tab = open_game("/?race=20")
+  row = rows(tab)
+  shading = [row[2][..3].list(), row[3][..5].list(), row[4][..6].list()] + row[row.size - 2..]
+  shade(tab, shading)
+  lay_sheet(tab, is_flipped: is_flipped, turns: turns)
+  if is_flipped { slide_onto_unshaded(tab) } else { cover_outline(tab) }
+  expect counts(tab) == (22, 0, 0)
+  cut_it_out(tab)
+  expect status(tab)[1] == "They match cell for cell, with the teal piece {words}."
+  expect marked_picture(tab) == [label]
+  expect piece(tab, 0) == cells_of(shading) and landing(tab, 1) == cells_of(shading)
+}
+
+fn shade_top_two_rows() -> BrowserTab {
+  tab = open_game("/?race=1")
+  shade(tab, rows(tab)[..2])
+  tab
+}
+
+fn cut_them_off(tab: BrowserTab) {
+  tab.click("Knife")
+  cut_and_wait(tab, player.cut_below_second_row)
+  expect status(tab)[0] == "The hare notices 16 cells."
+}
+
+test "a failed cut is shown in the player's own fit, and Sketch it leaves the sheet where it was" {
+  set_time_limit(120s)
+  tab = shade_top_two_rows()
+  row = rows(tab)
+  lay_sheet(tab, is_flipped: true, turns: 3)
+  cover_outline(tab)
+  expect counts(tab) == (8, 0, 16)
+  sheet = player.paper(tab, 1)
+  cut_them_off(tab)
+  expect status(tab)[1].starts_with("The closest fit has the teal piece flipped over.")
+  expect marked_picture(tab) == ["flip 180°"]
+  expect Set.of(cells_drawn(tab, ".leftovers .coat-1 path")) == cells_of(row[2..4])
+  seen = twins_verdict(tab)
+  tab.click("Sketch it")
+  expect counts(tab) == (8, 0, 16) and player.paper(tab, 1) == sheet
+  tab.click("Undo")
+  expect twins_verdict(tab) == seen
+}
+
+test "a sheet that's lifted, or isn't in a closest fit, leaves the choice to the hare" {
+  set_time_limit(120s)
+  plain = open_game("/?race=1")
+  cut_them_off(plain)
+  expect marked_picture(plain) == ["slide"]
+  tab = shade_top_two_rows()
+  lay_sheet(tab, is_flipped: true, turns: 3)
+  cover_outline(tab)
+  if each(false, true) { tab.click("Lift") } else { drag(tab, [(0, 0), (1, 0)]) }
+  cut_them_off(tab)
+  expect twins_verdict(tab) == twins_verdict(plain)
+}

@@ -182,3 +182,14 @@ pub fn lay(target: [Cell], piece: [Cell], motion: Motion) -> Fit {
   prove overhang == piece.filter(cell => not lands_in(motion, cell, target))
   Fit { motion, covered, outside: overhang.map(cell => motion.move(cell)) }
 }
+
+pub fn lay_both(target: [Cell], first: [Cell], a: Motion, second: [Cell], b: Motion) -> DoubleFit {
+  claim result.first == a and result.second == b
+  claim result.covered == under(under(target, first, a), second, b)
+  claim result.spilled == spill(target, first, a, second, b)
+
+  (one, other) = (lay(target, first, a), lay(target, second, b))
+  covered = one.covered.filter(cell => other.covered.has(cell))
+  spilled = one.outside.size + other.outside.count(cell => not one.outside.has(cell))
+  DoubleFit { first: a, second: b, covered, spilled }
+}

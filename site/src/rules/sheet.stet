@@ -6,7 +6,7 @@ import ./pieces {
 }
 import ./races { Race }
 import ./sketch { Sketch }
-import ./verdict { Verdict, are_all_identical, is_closest, judge }
+import ./verdict { Verdict, are_all_identical, is_closest, judge_preferring }
 
 pub type Sheet {
   pub readonly race: Race,
@@ -69,7 +69,7 @@ pub fn Sheet.verdict(self, sketch: Sketch) -> Verdict? {
   }
 
   if not @is_finished() { return none }
-  judge(coated(@pieces, sketch))
+  judge_preferring(coated(@pieces, sketch), sketch.own_fit())
 }
 
 // The knife refuses nothing but the outline, what's outside it, and cuts after the last piece.

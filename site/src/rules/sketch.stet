@@ -96,6 +96,13 @@ pub fn Sketch.flip(edit self, paper: Int) {
   @lay(paper, lie.reposed(lie.pose.mirrored(), pivot(@race.shape)))
 }
 
+// The motions that take each sheet's copy back onto the shading. It has none while a sheet is
+// lifted.
+pub fn Sketch.own_fit(self) -> List<Motion> {
+  if @papers.has(none) { return [] }
+  @papers.map(paper => (paper else panic("every sheet is laid")).reversed())
+}
+
 // Color 0 is the gold of the shading, and the others are its copies. A sheet that isn't laid colors
 // nothing.
 pub spec fn Sketch.has_color(self, cell: Cell, color: Int) -> Bool {

@@ -79,3 +79,23 @@ test "a cut that wasn't planned is traced, and cut out again" {
     else panic("not ready")
   expect Set.of(again.cut) == Set.of(sheet.cut) and not race.is_as_planned(again.cut)
 }
+
+test "each hedgehog can be the shaded one, keeps its color, and goes back the way its sheet came" {
+  race = Race(each(1..=races_in_tale))
+  planned = race.plan.motions.map(motion => race.plan.body.map(cell => motion.move(cell)))
+  gold = each(0..race.hedgehogs)
+  var others = List.filled_by(race.hedgehogs, i => i).filter(i => i != gold)
+  if each(false, true) { others.reverse() }
+  var sketch = shaded(race, planned[gold])
+  for paper, other in others {
+    lies = motion.all_poses().filter_map(pose => pose.carrying(planned[gold][0], planned[other][0]))
+    lie = lies.first_where(it => planned[gold].map(cell => it.move(cell)) == planned[other])
+    sketch.lay(paper, lie else panic("not alike"))
+  }
+
+  verdict = cut_out(sketch)?.verdict(sketch) else panic("not ready")
+  for color, cells in sketch.colors() {
+    expect Set.of(verdict.pieces[color].cells) == Set.of(cells)
+    expect cells.map(cell => verdict.layers[color].motion.move(cell)) == sketch.shading
+  }
+}

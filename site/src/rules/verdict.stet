@@ -2,7 +2,10 @@
 //
 // A cell is matched if every other piece has a cell in the same place, and is left over otherwise.
 // A place that has any leftovers is shown as one red triangle.
-import ./fit { best_double_fit, best_fit, covers, lands_in, lands_on, spill, under }
+import ./fit {
+  DoubleFit, Fit, best_double_fit, best_fit, covers, lands_in, lands_on, lay, lay_both, spill,
+  under,
+}
 import ./grid { Cell }
 import ./motion { Motion, a_motion_leads_between_any_two, lands, leads_between }
 import ./pieces { Piece, have_same_cells }
@@ -42,26 +45,54 @@ pub fn judge(pieces: [Piece]) -> Verdict {
   }
 }
 
+// `motions` has one for each piece but the first. They're only taken if no others are closer.
+pub fn judge_preferring(pieces: [Piece], motions: [Motion]) -> Verdict {
+  proved require 2 <= pieces.size <= 3
+  claim result.is_win() == are_all_identical(pieces)
+  claim result.pieces == pieces and is_closest(result, pieces)
+
+  closest = judge(pieces)
+  match (pieces, motions) {
+    ([a, b], [for_b]) => {
+      own = stack_twins(a, b, lay(a.cells, b.cells, for_b))
+      if own.mismatches == closest.mismatches { own } else { closest }
+    }
+    ([a, b, c], [for_b, for_c]) => {
+      own = lay_both(a.cells, b.cells, for_b, c.cells, for_c)
+      best = lay_both(a.cells, b.cells, closest.layers[1].motion, c.cells, closest.layers[2].motion)
+      is_as_close = own.covered.size == best.covered.size and own.spilled == best.spilled
+      if is_as_close { stack_triplets(a, b, c, own) } else { closest }
+    }
+    else => closest
+  }
+}
+
 fn judge_twins(a: Piece, b: Piece) -> Verdict {
   claim result.pieces == [a, b] and is_closest_for_twins(result, a, b)
   claim result.is_win() == are_identical(a, b)
 
-  fit = best_fit(a.cells, b.cells)
-  (bottom, top) = (layer(a, stay, fit.covered), layer(b, fit.motion, fit.covered))
   proof twins_add_up(a, b)
-  mismatches = bottom.leftovers.size + top.leftovers.size
-  Verdict { pieces: [a, b], layers: [bottom, top], mismatches }
+  stack_twins(a, b, best_fit(a.cells, b.cells))
 }
 
 fn judge_triplets(a: Piece, b: Piece, c: Piece) -> Verdict {
   claim result.pieces == [a, b, c] and is_closest_for_triplets(result, a, b, c)
   claim result.is_win() == (are_identical(a, b) and are_identical(a, c))
 
-  fit = best_double_fit(a.cells, b.cells, c.cells)
+  proof triplets_add_up(a, b, c)
+  stack_triplets(a, b, c, best_double_fit(a.cells, b.cells, c.cells))
+}
+
+fn stack_twins(a: Piece, b: Piece, fit: Fit) -> Verdict {
+  (bottom, top) = (layer(a, stay, fit.covered), layer(b, fit.motion, fit.covered))
+  mismatches = bottom.leftovers.size + top.leftovers.size
+  Verdict { pieces: [a, b], layers: [bottom, top], mismatches }
+}
+
+fn stack_triplets(a: Piece, b: Piece, c: Piece, fit: DoubleFit) -> Verdict {
   bottom = layer(a, stay, fit.covered)
   (middle, top) = (layer(b, fit.first, fit.covered), layer(c, fit.second, fit.covered))
   mismatches = bottom.leftovers.size + middle.leftovers.size + top.leftovers.size
-  proof triplets_add_up(a, b, c)
   Verdict { pieces: [a, b, c], layers: [bottom, middle, top], mismatches }
 }
 

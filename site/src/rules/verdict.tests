@@ -100,3 +100,39 @@ test "two triplets that are alike have their leftovers in the same triangles" {
   ])
   expect faults_in(judged(shapes).layers.map(it => it.landed())) == (10, 5)
 }
+
+fn motions_of(verdict: Verdict) -> List<Motion> { verdict.layers[1..].map(layer => layer.motion) }
+
+// Each motion that has some of the piece on the bottom one, and one that has none.
+fn motions_onto(bottom: Piece, piece: Piece) -> List<Motion> {
+  fit.all_fits(bottom.cells, piece.cells).map(it => it.motion) + [Motion { q: 50 }]
+}
+
+// Returns the faults of the preferred motions, and those of the judge's own choice.
+fn try_preferring(pieces: [Piece], motions: [Motion]) -> ((Int, Int), (Int, Int)) {
+  (plain, verdict) = (judge(pieces), judge_preferring(pieces, motions))
+  moved = List.filled_by(motions.size, i => pieces[i + 1].moved(motions[i]).cells)
+  own = faults_in([pieces[0].cells] + moved)
+  fewest = faults_in(plain.layers.map(it => it.landed()))
+  if own == fewest {
+    expect motions_of(verdict) == motions and verdict.mismatches == own.0
+  } else {
+    expect verdict == plain
+  }
+
+  (own, fewest)
+}
+
+test "twins take the preferred fit just when none is closer" (a: Walk, b: Walk) {
+  pieces = [a, b].map(walk => split(blob(walk), [])[0])
+  for motion in motions_onto(pieces[0], pieces[1]) { _ = try_preferring(pieces, [motion]) }
+}
+
+test "triplets don't take a preferred fit that has more mismatches, or as many in more triangles" {
+  pieces = [strip(2), strip(3), strip(3)].map(cells => split(cells, [])[0])
+  motions = motions_onto(pieces[0], pieces[1])
+  faults = motions.flat_map(for_b => motions.map(for_c => try_preferring(pieces, [for_b, for_c])))
+  expect faults.count(((own, fewest)) => own == fewest) > 1
+  expect faults.any(((own, fewest)) => own.0 == fewest.0 and own.1 > fewest.1)
+  expect faults.any(((own, fewest)) => own.0 > fewest.0)
+}
