@@ -18,8 +18,16 @@ fn landing(tab: BrowserTab, coat: Int) -> Set<Cell> {
 }
 
 fn cells_of(rows: [List<Cell>]) -> Set<Cell> { Set.of(rows.flat_map(row => row)) }
-fn marked_picture(tab: BrowserTab) -> List<Text> { tab.texts(css(".working .best .pose")) }
 fn tally(tab: BrowserTab) -> List<Text> { tab.texts(css(".tally li")) }
+
+// The marked picture's label. That picture has to show just the fit that's on the board.
+fn marked_picture(tab: BrowserTab) -> List<Text> {
+  for coat in 0..2 {
+    expect Set.of(cells_drawn(tab, ".working .best .coat-{coat}")) == landing(tab, coat)
+  }
+
+  tab.texts(css(".working .best .pose"))
+}
 
 // All that a verdict says, and where it puts the twins.
 fn twins_verdict(tab: BrowserTab) -> (List<Text>, List<Set<Cell>>) {
@@ -203,4 +211,15 @@ test "a sheet that's lifted, or isn't in a closest fit, leaves the choice to the
   if each(false, true) { tab.click("Lift") } else { drag(tab, [(0, 0), (1, 0)]) }
   cut_them_off(tab)
   expect twins_verdict(tab) == twins_verdict(plain)
+}
+
+test "of the slides that tie, the board and the marked picture both show the player's" {
+  (q, r) = each((0, 2), (-1, 2))
+  set_time_limit(120s)
+  tab = shade_top_two_rows()
+  lay_sheet(tab)
+  drag(tab, [(0, 0), (q, r)])
+  cut_them_off(tab)
+  expect landing(tab, 1) == Set.of(piece(tab, 1).keys().map(cell => slid(cell, -q, -r)))
+  expect marked_picture(tab) == ["slide"]
 }

@@ -6,12 +6,13 @@ import ./verdict { twin_mismatches, twins_add_up }
 
 pub data Attempt { motion: Motion, mismatches: Int }
 
-pub fn best_in_each_pose(target: Piece, piece: Piece) -> List<Attempt> {
+// The preferred motion wins a tie with the other slides of its pose.
+pub fn best_in_each_pose(target: Piece, piece: Piece, preferred: Motion) -> List<Attempt> {
   claim result.size == all_poses().size
   claim every at, attempt in result { is_best_in(all_poses()[at], attempt, target, piece) }
 
   fits = all_fits(target.cells, piece.cells)
-  all_poses().map(pose => best_in(pose, fits, target, piece))
+  all_poses().map(pose => best_in(pose, fits, target, piece, preferred))
 }
 
 // Whether the attempt counts the cells that it leaves over, and no slide of that pose leaves fewer.
@@ -23,12 +24,14 @@ spec fn is_best_in(pose: Pose, attempt: Attempt, target: Piece, piece: Piece) ->
     }
 }
 
-fn best_in(pose: Pose, fits: [Fit], target: Piece, piece: Piece) -> Attempt {
+fn best_in(pose: Pose, fits: [Fit], target: Piece, piece: Piece, preferred: Motion) -> Attempt {
   proved require are_all_fits(fits, target.cells, piece.cells)
   claim is_best_in(pose, result, target, piece)
 
   // Two lone cells that point opposite ways can't be slid onto each other at all.
-  best = fits.filter(fit => fit.motion.pose == pose).min_by(fit => -fit.covered.size)
+  best = fits
+      .filter(fit => fit.motion.pose == pose)
+      .min_by(fit => (-fit.covered.size, fit.motion != preferred))
     else lay(target.cells, piece.cells, Motion { pose })
   proof twins_add_up(target, piece)
   cells = target.cells.size + piece.cells.size

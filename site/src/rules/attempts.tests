@@ -3,7 +3,7 @@ import ./pieces { split }
 import ./shapes { Walk, blob, strip }
 
 fn counts(target: [Cell], piece: [Cell]) -> List<Int> {
-  attempts = best_in_each_pose(split(target, [])[0], split(piece, [])[0])
+  attempts = best_in_each_pose(split(target, [])[0], split(piece, [])[0], Motion {})
   attempts.map(attempt => attempt.mismatches)
 }
 
@@ -33,4 +33,13 @@ fn fewest_left_over(target: [Cell], piece: [Cell], pose: Pose) -> Int {
   }
 
   fewest
+}
+
+test "a preferred slide is shown for its pose just when no other leaves fewer" (a: Walk, b: Walk) {
+  (target, piece) = (split(blob(a), [])[0], split(blob(b), [])[0])
+  for fit in all_fits(target.cells, piece.cells).filter(it => it.motion.pose.turns == 2) {
+    left_over = target.cells.size + piece.cells.size - 2 * fit.covered.size
+    is_shown = best_in_each_pose(target, piece, fit.motion).any(it => it.motion == fit.motion)
+    expect is_shown == (left_over == fewest_left_over(target.cells, piece.cells, fit.motion.pose))
+  }
 }

@@ -97,7 +97,7 @@ view AfterVerdict(verdict: Verdict) {
     />
   </div>
   if verdict.pieces is [bottom, top] and verdict.layers is [_, moved] {
-    <Working bottom={bottom} top={top} best={moved.motion.pose}/>
+    <Working bottom={bottom} top={top} best={moved.motion}/>
   }
 }
 

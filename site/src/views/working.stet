@@ -2,17 +2,17 @@
 import ../geometry/paths
 import ../geometry/plane { Frame }
 import ../rules/attempts { best_in_each_pose }
-import ../rules/motion { Pose }
+import ../rules/motion { Motion }
 import ../rules/pieces { Piece }
 import ../words
 
-pub view Working(bottom: Piece, top: Piece, best: Pose) {
+pub view Working(bottom: Piece, top: Piece, best: Motion) {
   <figure class="working">
     <figcaption>"Cells left over by each turn and flip of the teal piece"</figcaption>
     <ol>
-      for i, attempt in best_in_each_pose(bottom, top) key i {
+      for i, attempt in best_in_each_pose(bottom, top, best) key i {
         landed = top.cells.map(cell => attempt.motion.move(cell))
-        <li class.best={attempt.motion.pose == best} style.animation-delay="{i * 40}ms">
+        <li class.best={attempt.motion == best} style.animation-delay="{i * 40}ms">
           <svg
             viewBox={Frame.around(bottom.cells + landed, margin: 0.0).view_box()}
             aria-hidden="true"
