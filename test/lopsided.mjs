@@ -1,17 +1,33 @@
 #!/usr/bin/env node
 // Times the verdict on the largest triplets, cut into one cell and two halves of the rest. That's
-// the slowest kind of cut, since every way of laying both halves on that cell ties.
+// the slowest kind of cut, since every way of laying both halves on that cell ties. A sketch can
+// give out the coats in any order, so each is timed.
 import assert from "node:assert/strict";
 import { withRace } from "./chromium.mjs";
 
 // These go through dots, given as q and r.
 const cuts = [[[-1, -3], [0, -3]], [[0, -3], [0, 4]]];
 
-await withRace(72, async ({ send, read, waitFor }) => {
+// Each piece's size, and one of its cells.
+const lone = { size: 1, q: -1, r: -10 }, left = { size: 36, q: -4, r: -1 }, right = { size: 41, q: 2, r: -1 };
+
+function sketchFor([gold, teal]) {
+  const pose = { is_flipped: false, turns: 0 };
+  const slide = { pose, q: (teal.q - gold.q) / 3, r: (teal.r - gold.r) / 3 };
+  return { race: 72, shading: [{ q: gold.q, r: gold.r }], papers: [slide, { pose, q: 0, r: 0 }] };
+}
+
+const timeVerdict = (pieces, sketch) => withRace(72, async ({ send, read, waitFor }) => {
   async function mouse(type, [q, r]) {
     const { x, y } = await read(`new DOMPoint(${100 * q + 50 * r}, ${86.6 * r})
       .matrixTransform(document.querySelector("#board").getScreenCTM()).toJSON()`);
     await send("Input.dispatchMouseEvent", { type, x, y, button: "left", buttons: type === "mouseReleased" ? 0 : 1 });
+  }
+
+  if (sketch) {
+    await read(`localStorage.setItem("sketch/72", '${JSON.stringify(sketch)}')`);
+    await send("Page.reload");
+    await waitFor(".paper");
   }
 
   // This is the processor's time, so a busy machine doesn't add to it.
@@ -29,9 +45,15 @@ await withRace(72, async ({ send, read, waitFor }) => {
 
   await waitFor("#stack");
   const seconds = await secondsInScript() - before;
-  console.log(`The verdict took ${seconds.toFixed(2)} s.`);
+  const tally = ["gold", "teal", "plum"].map((coat, i) => `${pieces[i].size} ${coat}`);
+  console.log(`The verdict on ${tally.join(", ")} took ${seconds.toFixed(2)} s.`);
   assert.ok(seconds < 1);
   await waitFor("h3");
   assert.deepEqual(await read(`[...document.querySelectorAll("h3, .tally li")].map(it => it.textContent)`),
-    ["The hare notices 75 cells.", "1 gold", "36 teal", "41 plum"]);
+    ["The hare notices 75 cells.", ...tally]);
 });
+
+await timeVerdict([lone, left, right]);
+for (const pieces of [
+  [lone, right, left], [left, lone, right], [left, right, lone], [right, lone, left], [right, left, lone],
+]) await timeVerdict(pieces, sketchFor(pieces));
