@@ -1,8 +1,8 @@
 // The hare's working for a pair of pieces: how close he can get with each turn and flip.
-import ./fit { Fit, all_fits, are_all_fits, lay }
+import ./fit { Fit, all_fits, are_all_fits, lay, some_fit_covers_a_cell }
 import ./motion { Motion, Pose, all_poses }
 import ./pieces { Piece }
-import ./verdict { twin_mismatches, twins_add_up }
+import ./verdict { is_closest_fit, twin_mismatches, twins_add_up }
 
 pub data Attempt { motion: Motion, mismatches: Int }
 
@@ -10,6 +10,11 @@ pub data Attempt { motion: Motion, mismatches: Int }
 pub fn best_in_each_pose(target: Piece, piece: Piece, preferred: Motion) -> List<Attempt> {
   claim result.size == all_poses().size
   claim every at, attempt in result { is_best_in(all_poses()[at], attempt, target, piece) }
+  claim if is_closest_fit([preferred], [target, piece]) {
+    every attempt in result {
+      (attempt.motion == preferred) == (attempt.motion.pose == preferred.pose)
+    }
+  }
 
   fits = all_fits(target.cells, piece.cells)
   all_poses().map(pose => best_in(pose, fits, target, piece, preferred))
@@ -27,6 +32,9 @@ spec fn is_best_in(pose: Pose, attempt: Attempt, target: Piece, piece: Piece) ->
 fn best_in(pose: Pose, fits: [Fit], target: Piece, piece: Piece, preferred: Motion) -> Attempt {
   proved require are_all_fits(fits, target.cells, piece.cells)
   claim is_best_in(pose, result, target, piece)
+  claim if pose == preferred.pose and is_closest_fit([preferred], [target, piece]) {
+    result.motion == preferred
+  }
 
   // Two lone cells that point opposite ways can't be slid onto each other at all.
   best = fits
@@ -34,6 +42,7 @@ fn best_in(pose: Pose, fits: [Fit], target: Piece, piece: Piece, preferred: Moti
       .min_by(fit => (-fit.covered.size, fit.motion != preferred))
     else lay(target.cells, piece.cells, Motion { pose })
   proof twins_add_up(target, piece)
+  proof some_fit_covers_a_cell(target.cells, piece.cells)
   cells = target.cells.size + piece.cells.size
   Attempt { motion: best.motion, mismatches: cells - 2 * best.covered.size }
 }

@@ -189,6 +189,7 @@ pub fn lay_both(target: [Cell], first: [Cell], a: Motion, second: [Cell], b: Mot
   claim result.spilled == spill(target, first, a, second, b)
 
   (one, other) = (lay(target, first, a), lay(target, second, b))
+  proof count_pair(target, first, one, second, other)
   covered = one.covered.filter(cell => other.covered.has(cell))
   spilled = one.outside.size + other.outside.count(cell => not one.outside.has(cell))
   DoubleFit { first: a, second: b, covered, spilled }

@@ -119,11 +119,15 @@ pub fn Motion.reposed(self, pose: Pose, pivot: Corner) -> Motion {
   Motion { pose, q: onto.q - q, r: onto.r - r }
 }
 
-// The motion that puts every cell back.
-pub fn Motion.reversed(self) -> Motion {
-  claim every from: Cell {
-    every onto: Cell { lands(result, onto, from) == lands(self, from, onto) }
+// Whether one motion puts every cell back where it was before the other.
+pub spec fn undoes(back: Motion, motion: Motion) -> Bool {
+  every from: Cell {
+    every onto: Cell { lands(back, onto, from) == lands(motion, from, onto) }
   }
+}
+
+pub fn Motion.reversed(self) -> Motion {
+  claim undoes(result, self)
 
   pose = if @pose.is_flipped { @pose } else { Pose { turns: (6 - @pose.turns) % 6 } }
   (q, r) = pose.apply(@q, @r)

@@ -1,12 +1,15 @@
 // A race's outline, and the cut that has been made in it so far.
-import ./coats { coated }
+import ./coats { are_coated, coated }
 import ./grid { Cell, Edge }
 import ./pieces {
   Piece, cutting_more_only_divides, is_inner, is_split, one_edge_adds_at_most_one_piece, split,
 }
 import ./races { Race }
 import ./sketch { Sketch }
-import ./verdict { Verdict, are_all_identical, is_closest, judge_preferring }
+import ./verdict {
+  Verdict, are_all_identical, is_closest, is_closest_fit, judge, judge_preferring,
+  order_is_no_matter,
+}
 
 pub type Sheet {
   pub readonly race: Race,
@@ -64,12 +67,26 @@ pub fn Sheet.verdict(self, sketch: Sketch) -> Verdict? {
   claim (result is none) == (@pieces.size < @race.hedgehogs)
   claim if result is some(verdict) {
     verdict.is_win() == @is_solved()
-      and verdict.pieces == coated(@pieces, sketch)
+      and is_permutation(verdict.pieces, @pieces)
       and is_closest(verdict, verdict.pieces)
   }
 
+  // It follows the sketch as far as that allows, and with no sketch it's the judge's own.
+  claim if result is some(verdict) {
+    are_coated(verdict.pieces, @pieces, sketch)
+      and if is_closest_fit(sketch.own_fit(), verdict.pieces) {
+        verdict.moves_by(sketch.own_fit())
+      } else {
+        verdict == judge(verdict.pieces)
+      }
+  }
+
+  claim if @is_finished() and sketch.is_blank() { result == judge(@pieces) }
+
   if not @is_finished() { return none }
-  judge_preferring(coated(@pieces, sketch), sketch.own_fit())
+  pieces = coated(@pieces, sketch)
+  proof order_is_no_matter(pieces, @pieces)
+  judge_preferring(pieces, sketch.own_fit())
 }
 
 // The knife refuses nothing but the outline, what's outside it, and cuts after the last piece.

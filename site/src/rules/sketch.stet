@@ -1,7 +1,7 @@
 // The cells that have been shaded in a race's outline, and the sheets of paper that copy them.
 import ./fit { covers }
 import ./grid { Cell }
-import ./motion { Motion }
+import ./motion { Motion, undoes }
 import ./paper { can_lie, overlaps, pivot, settled }
 import ./races { Race }
 
@@ -99,6 +99,9 @@ pub fn Sketch.flip(edit self, paper: Int) {
 // The motions that take each sheet's copy back onto the shading. It has none while a sheet is
 // lifted.
 pub fn Sketch.own_fit(self) -> List<Motion> {
+  claim result.size == if @papers.has(none) { 0 } else { @papers.size }
+  claim every at, back in result { @papers[at] is some(lie) and undoes(back, lie) }
+
   if @papers.has(none) { return [] }
   @papers.map(paper => (paper else panic("every sheet is laid")).reversed())
 }

@@ -1,7 +1,8 @@
 // Turns a sketch into a cut, and a verdict into a sketch.
-import ./fit { covers }
+import ./coats { are_coated, cells_colored }
+import ./fit { covers, lands_in }
 import ./grid { Cell }
-import ./motion { Motion, lands }
+import ./motion { Motion, lands, undoes }
 import ./paper { overlaps }
 import ./pieces {
   Piece, are_parts_of, borders_of, borders_split_off_the_parts, is_one_piece, one_piece,
@@ -10,7 +11,8 @@ import ./races { Race }
 import ./sheet { Sheet }
 import ./sketch { Sketch }
 import ./verdict {
-  Verdict, a_win_coincides, are_identical, coincide, copies_are_identical, is_closest, is_copy_of,
+  Verdict, a_win_coincides, coinciding_is_closest, is_closest_fit, are_identical, coincide,
+  copies_are_identical, is_closest, is_copy_of,
 }
 import ./winning { cut_along, ends_as_wanted, is_valid }
 
@@ -29,6 +31,15 @@ spec fn fills_outline(sketch: Sketch) -> Bool {
 // Whether the shading and its copies divide the outline into connected hedgehogs.
 spec fn divides_outline(sketch: Sketch) -> Bool {
   fills_outline(sketch) and is_one_piece(sketch.shading)
+}
+
+// Whether each laid sheet has a copy of every shaded cell in the outline.
+spec fn copies_are_whole(sketch: Sketch) -> Bool {
+  every paper in sketch.papers {
+    if paper is some(lie) {
+      every cell in sketch.shading { lands_in(lie, cell, sketch.race.shape) }
+    }
+  }
 }
 
 spec fn is_color(piece: Piece, sketch: Sketch, color: Int) -> Bool {
@@ -57,6 +68,8 @@ pub fn cut_out(sketch: Sketch) -> Sheet? {
     }
   }
 
+  claim result is none or copies_are_whole(sketch)
+
   if readiness(sketch) != :ready { return none }
   wanted = hedgehogs(sketch, try one_piece(sketch.shading))
   edges = borders_of(wanted)
@@ -66,10 +79,27 @@ pub fn cut_out(sketch: Sketch) -> Sheet? {
   sheet
 }
 
+// After Cut it out, every cell keeps its color, and each piece goes back the way that its sheet was
+// laid.
+pub proof fn cutting_out_keeps_the_sketch(sketch: Sketch, sheet: Sheet, verdict: Verdict) {
+  require cut_out(sketch) == sheet and sheet.verdict(sketch) == verdict
+  claim verdict.layers.size == sketch.race.hedgehogs and every color, layer in verdict.layers {
+    every cell: Cell { layer.cells.has(cell) == sketch.has_color(cell, color) }
+  }
+
+  claim verdict.layers[0].motion == Motion {} and every at, paper in sketch.papers {
+    paper is some(lie) and undoes(verdict.layers[at + 1].motion, lie)
+  }
+
+  colors_get_their_coats(sketch, sheet.pieces, verdict.pieces)
+  own_fit_is_closest(sketch, sketch.own_fit(), verdict.pieces)
+}
+
 fn hedgehogs(sketch: Sketch, gold: Piece) -> List<Piece> {
   proved require fills_outline(sketch) and is_color(gold, sketch, 0)
   claim is_valid(result, sketch.race) and are_parts_of(result, sketch.race.shape)
   claim every color, piece in result { is_color(piece, sketch, color) }
+  claim copies_are_whole(sketch)
 
   lies = [Motion {}] + sketch.papers.map(paper => paper else panic("every sheet is laid"))
   pieces = lies.map(lie => gold.moved(lie))
@@ -79,6 +109,14 @@ fn hedgehogs(sketch: Sketch, gold: Piece) -> List<Piece> {
   }
 
   proof colors_are_parts(sketch, pieces)
+  prove every at, paper in sketch.papers {
+    if paper is some(lie) {
+      every cell in sketch.shading { lands_in(lie, cell, sketch.race.shape) }
+    }
+  } by {
+    a_copy_is_whole(sketch, gold, lies[at + 1], pieces[at + 1])
+  }
+
   prove every i, a in pieces {
     every j, b in pieces { are_identical(a, b) }
   } by {

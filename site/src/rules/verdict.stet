@@ -50,21 +50,61 @@ pub fn judge_preferring(pieces: [Piece], motions: [Motion]) -> Verdict {
   proved require 2 <= pieces.size <= 3
   claim result.is_win() == are_all_identical(pieces)
   claim result.pieces == pieces and is_closest(result, pieces)
+  claim if is_closest_fit(motions, pieces) {
+    result.moves_by(motions)
+  } else {
+    result == judge(pieces)
+  }
 
   closest = judge(pieces)
   match (pieces, motions) {
-    ([a, b], [for_b]) => {
-      own = stack_twins(a, b, lay(a.cells, b.cells, for_b))
-      if own.mismatches == closest.mismatches { own } else { closest }
-    }
-    ([a, b, c], [for_b, for_c]) => {
-      own = lay_both(a.cells, b.cells, for_b, c.cells, for_c)
-      best = lay_both(a.cells, b.cells, closest.layers[1].motion, c.cells, closest.layers[2].motion)
-      is_as_close = own.covered.size == best.covered.size and own.spilled == best.spilled
-      if is_as_close { stack_triplets(a, b, c, own) } else { closest }
-    }
+    ([a, b], [for_b]) => twins_as_close(closest, a, b, for_b) else closest
+    ([a, b, c], [for_b, for_c]) => triplets_as_close(closest, a, b, for_b, c, for_c) else closest
     else => closest
   }
+}
+
+fn twins_as_close(closest: Verdict, a: Piece, b: Piece, for_b: Motion) -> Verdict? {
+  proved require is_closest_for_twins(closest, a, b)
+  claim (result is not none) == is_closest_fit([for_b], [a, b])
+  claim if result is some(own) {
+    own.pieces == [a, b]
+      and own.moves_by([for_b])
+      and own.mismatches == closest.mismatches
+      and is_closest_for_twins(own, a, b)
+  }
+
+  own = stack_twins(a, b, lay(a.cells, b.cells, for_b))
+  if own.mismatches == closest.mismatches { own } else { none }
+}
+
+fn triplets_as_close(
+  closest: Verdict,
+  a: Piece,
+  b: Piece,
+  for_b: Motion,
+  c: Piece,
+  for_c: Motion,
+) -> Verdict? {
+  proved require is_closest_for_triplets(closest, a, b, c)
+  claim (result is not none) == is_closest_fit([for_b, for_c], [a, b, c])
+  claim if result is some(own) {
+    own.pieces == [a, b, c]
+      and own.moves_by([for_b, for_c])
+      and own.mismatches == closest.mismatches
+      and is_closest_for_triplets(own, a, b, c)
+  }
+
+  (best_b, best_c) = (closest.layers[1].motion, closest.layers[2].motion)
+  best = lay_both(a.cells, b.cells, best_b, c.cells, best_c)
+  own = lay_both(a.cells, b.cells, for_b, c.cells, for_c)
+  proof count_triplets(a, b, best_b, c, best_c)
+  proof count_triplets(a, b, for_b, c, for_c)
+  proof count_reds(a, b, best_b, c, best_c)
+  proof count_reds(a, b, for_b, c, for_c)
+  proof counts_its_own_fit(closest, a, b, c)
+  if own.covered.size != best.covered.size or own.spilled != best.spilled { return none }
+  stack_triplets(a, b, c, own)
 }
 
 fn judge_twins(a: Piece, b: Piece) -> Verdict {
@@ -174,6 +214,31 @@ spec fn is_closest_for_triplets(verdict: Verdict, a: Piece, b: Piece, c: Piece) 
           }
       }
     }
+}
+
+pub spec fn Verdict.moves_by(self, motions: [Motion]) -> Bool {
+  @layers.size == motions.size + 1
+    and every at, motion in motions { @layers[at + 1].motion == motion }
+}
+
+// Whether there's a motion for each piece but the first, and no others would leave fewer cells
+// over, or for triplets, as many in fewer red triangles.
+pub spec fn is_closest_fit(motions: [Motion], pieces: [Piece]) -> Bool {
+  match (pieces, motions) {
+    ([a, b], [for_b]) => every other: Motion {
+      twin_mismatches(a, b, for_b) <= twin_mismatches(a, b, other)
+    }
+    ([a, b, c], [for_b, for_c]) => every other_b: Motion {
+      every other_c: Motion {
+        lead =
+          triplet_mismatches(a, b, other_b, c, other_c) - triplet_mismatches(a, b, for_b, c, for_c)
+        lead > 0
+          or lead == 0
+            and red_triangles(a, b, for_b, c, for_c) <= red_triangles(a, b, other_b, c, other_c)
+      }
+    }
+    else => false
+  }
 }
 
 pub spec fn twin_mismatches(a: Piece, b: Piece, motion: Motion) -> Int {

@@ -136,3 +136,18 @@ proof fn tries_pair(
   other = others.first_where(fit => fit.motion == b) else return
   count_pair(target, first, one, second, other)
 }
+
+pub proof fn some_fit_covers_a_cell(target: [Cell], piece: [Cell]) {
+  require target.size > 0 and piece.size > 0
+  claim any motion: Motion { under(target, piece, motion).size > 0 }
+
+  (from, onto) = (piece[0], target[0])
+  motion = if from.points_up() == onto.points_up() {
+    Motion { q: (onto.q - from.q) / 3, r: (onto.r - from.r) / 3 }
+  } else {
+    Motion { pose: Pose { turns: 3 }, q: (onto.q + from.q) / 3, r: (onto.r + from.r) / 3 }
+  }
+
+  prove lands(motion, from, onto)
+  prove under(target, piece, motion).size > 0
+}

@@ -153,3 +153,59 @@ pub proof fn a_win_coincides(verdict: Verdict, pieces: [Piece], at: Int) {
     )
   }
 }
+
+pub proof fn order_is_no_matter(order: [Piece], pieces: [Piece]) {
+  require is_permutation(order, pieces) and pieces.size > 0
+  claim are_all_identical(order) == are_all_identical(pieces)
+
+  if are_all_identical(order) { any_two_are_identical(order) }
+  if are_all_identical(pieces) { any_two_are_identical(pieces) }
+}
+
+proof fn any_two_are_identical(pieces: [Piece]) {
+  require are_all_identical(pieces)
+  claim every a in pieces {
+    every b in pieces { are_identical(a, b) }
+  } by {
+    first = pieces[0]
+    prove coincide(first, first, stay) and coincide(a, a, stay) and coincide(b, b, stay)
+    both_match_a_third(a, first, a)
+    both_match_a_third(b, first, b)
+    both_match_a_third(a, b, first)
+  }
+}
+
+proof fn both_match_a_third(a: Piece, b: Piece, third: Piece) {
+  require are_identical(a, third) and are_identical(b, third)
+  claim are_identical(a, b)
+
+  prove every for_a: Motion {
+    every for_b: Motion {
+      if coincide(a, third, for_a) and coincide(b, third, for_b) { are_identical(a, b) }
+    }
+  } by {
+    copies_are_identical(third.cells, a, for_a, b, for_b)
+  }
+}
+
+pub proof fn coinciding_is_closest(motions: [Motion], pieces: [Piece]) {
+  require 2 <= pieces.size <= 3 and motions.size == pieces.size - 1
+  require every at, motion in motions { coincide(pieces[0], pieces[at + 1], motion) }
+  claim is_closest_fit(motions, pieces)
+
+  if pieces.size == 2 {
+    twins_add_up(pieces[0], pieces[1])
+  } else {
+    triplets_add_up(pieces[0], pieces[1], pieces[2])
+  }
+}
+
+proof fn counts_its_own_fit(verdict: Verdict, a: Piece, b: Piece, c: Piece) {
+  require is_closest_for_triplets(verdict, a, b, c)
+  claim verdict.mismatches
+    == triplet_mismatches(a, b, verdict.layers[1].motion, c, verdict.layers[2].motion)
+
+  [bottom, middle, top] = verdict.layers else return
+  prove verdict.layers == [bottom, middle, top]
+  prove verdict.mismatches == bottom.leftovers.size + middle.leftovers.size + top.leftovers.size
+}
