@@ -1,5 +1,4 @@
 // Which piece of a finished cut is gold, which is teal and which is plum.
-import ./grid { Cell }
 import ./pieces { Piece }
 import ./sketch { Sketch }
 
@@ -59,14 +58,8 @@ fn fullest(pieces: [Piece], sketch: Sketch, color: Int) -> Int {
   claim if sketch.shading.is_empty() { result == 0 }
 
   cells = sketch.colors()[color]
-  prove every piece in pieces {
-    piece.cells.count(cell => cells.has(cell)) == cells_colored(piece, sketch, color)
-  }
-
   prove if sketch.shading.is_empty() {
     every piece in pieces { cells_colored(piece, sketch, color) == 0 }
-  } by {
-    prove every cell: Cell { not sketch.has_color(cell, color) }
   }
 
   pieces.find_max_by(piece => piece.cells.count(cell => cells.has(cell)))

@@ -11,8 +11,8 @@ import ./races { Race }
 import ./sheet { Sheet }
 import ./sketch { Sketch }
 import ./verdict {
-  Verdict, a_win_coincides, coinciding_is_closest, is_closest_fit, are_identical, coincide,
-  copies_are_identical, is_closest, is_copy_of,
+  Verdict, a_win_coincides, are_identical, coincide, coinciding_is_closest, copies_are_identical,
+  is_closest, is_closest_fit, is_copy_of,
 }
 import ./winning { cut_along, ends_as_wanted, is_valid }
 

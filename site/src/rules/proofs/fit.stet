@@ -149,5 +149,4 @@ pub proof fn some_fit_covers_a_cell(target: [Cell], piece: [Cell]) {
   }
 
   prove lands(motion, from, onto)
-  prove under(target, piece, motion).size > 0
 }

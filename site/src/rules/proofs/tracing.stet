@@ -80,8 +80,6 @@ proof fn has_one_color(sketch: Sketch, piece: Piece, own: Int) {
 
   prove every color in 0..sketch.race.hedgehogs {
     every cell in piece.cells { sketch.has_color(cell, color) == (color == own) }
-  } by {
-    prove not sketch.has_several_colors(cell)
   }
 }
 

@@ -171,6 +171,8 @@ proof fn any_two_are_identical(pieces: [Piece]) {
     prove coincide(first, first, stay) and coincide(a, a, stay) and coincide(b, b, stay)
     both_match_a_third(a, first, a)
     both_match_a_third(b, first, b)
+
+    // Those two turn each match round, so that both pieces now match the first.
     both_match_a_third(a, b, first)
   }
 }
@@ -206,6 +208,5 @@ proof fn counts_its_own_fit(verdict: Verdict, a: Piece, b: Piece, c: Piece) {
     == triplet_mismatches(a, b, verdict.layers[1].motion, c, verdict.layers[2].motion)
 
   [bottom, middle, top] = verdict.layers else return
-  prove verdict.layers == [bottom, middle, top]
   prove verdict.mismatches == bottom.leftovers.size + middle.leftovers.size + top.leftovers.size
 }
