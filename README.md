@@ -6,7 +6,7 @@ A puzzle after the tale of the hare and the hedgehog. Cut one bristly outline in
 
 - **Drag** from dot to dot to cut, and drag back before you let go to mend. **Tap** a line to cut or mend just that one.
 - **With a keyboard,** tab to the outline. The arrows move the knife, and W, E, A, D, Z and X cut. K, P and T take up the tools, and How to play has their keys.
-- **Pencil and Paper** let you shade one hedgehog and watch its twin grow on a tracing, which you slide, turn and flip. **Cut it out** cuts between the colors, and **Sketch it** turns a failed cut into a sketch.
+- **Pencil and Paper** let you shade one hedgehog and watch its twin grow on a tracing, which you slide, turn and flip. **Cut it out** cuts between the colors, the verdict follows your sketch, and **Sketch it** turns a failed cut into a sketch.
 - **Hint** first says how the hedgehogs lie, then shows their noses, half the cut, and all of it.
 - **Races** opens any race, as does an address such as `?race=8`. The browser remembers your wins, and each race's unfinished cut and sketch.
 
@@ -86,9 +86,12 @@ These hold for any race and any cut, whenever the code returns. It isn't proved 
 - **The pieces are the ones that you cut.** Each cell is in exactly one piece, each piece is connected, and the shape comes apart along the cut and nowhere else (`split` in pieces.stet).
 - **There's a verdict just when each hedgehog has a piece, and it's a win if, and only if, they coincide** after some slide, turn or flip (`Sheet.verdict`, and `judge` in verdict.stet). The judge never sees the plan.
 - **Every valid cut can be made, and wins.** Give the knife its edges on a fresh outline, in any order and with any stray slits, and the verdict is a win (winning.stet).
-- **No alignment has fewer mismatched cells than the verdict's,** and the cells that it lists as left over are exactly the mismatched ones. The first piece stays where it is, and for triplets, that covers both moving pieces together.
+- **No alignment has fewer mismatched cells than the verdict's,** and the cells that it lists as left over are exactly the mismatched ones. The gold piece stays where it is, and for triplets, that covers both moving pieces together. It holds whatever is sketched.
 - **For triplets, no alignment with as few mismatched cells turns fewer triangles red** (`red_triangles` in verdict.stet).
-- **Each of the twelve counts that twins are shown is right for its alignment,** and is the least for its turn and flip (attempts.stet).
+- **The verdict has just the pieces that were cut, with gold and teal given out by the sketch as the rules say,** and a tie going to the piece that's listed first (coats.stet). That this is the leftmost is only tested.
+- **With every sheet laid, the verdict has the player's own fit whenever no other is closer.** Otherwise it's the judge's own for those coats. **With no sketch, it's just the judge's verdict on the pieces as they were cut** (`Sheet.verdict`, and `own_fit` in sketch.stet).
+- **After Cut it out, every cell keeps its color, and each piece goes back by just the reverse of its sheet's motion** (`cutting_out_keeps_the_sketch` in tracing.stet). That the page hands the verdict the right sketch is only tested.
+- **Each of the twelve counts that twins are shown is right for its alignment,** and is the least for its turn and flip. Given a closest fit, the alignment for its turn and flip is just that fit (attempts.stet).
 - **The slides, turns and flips are exactly the moves of the grid that keep every distance,** and a cell goes where its corners go (motion.stet). Two cells are neighbors just when they share two corners, and an edge parts just the two cells that have both its ends (grid.stet).
 - **A cut is handed over as a win only if it solves its own race,** whose outline is the generator's for that number. When a cut changes, the condition for handing it over is true just if it's a win (`reward` in ../game.stet, and `record_win` in ../progress.stet). The only other code that may save anything is that for kept cuts and sketches, which writes only its own race's key, and never the wins (../saved_cuts.stet and ../saved_sketches.stet). This relies on Stet's model of a page, which is experimental.
 - **Whatever is stored, a kept cut is never loaded finished,** so it can't bring a verdict or a win (`load` in ../saved_cuts.stet). Its edges are taken up whole if they're all inside the outline, none is repeated and they leave too few pieces, and otherwise none is (`Sheet.resume`).
@@ -113,14 +116,15 @@ When a race opens, the page checks that its outline is in one piece and has two 
 - That each is still the outline in rules/outlines.txt, in the browser too. Wins are saved by race number, so **a change to the generator mustn't change that file.** The rematches' pictures are drawn from it.
 - That a tap, a drag or a key picks the edges, the cells or the slide that you meant, even when a gesture is quick or is interrupted.
 - That the page draws and says what the verdict holds, including where the pieces land, the spots and their rings, and the twelve small pictures and their labels. The tests have triplets that are slid, turned and flipped, and a piece with a hole.
+- That a verdict follows the sketch that was on the board, through a win's wiping it, Replay and Undo, and that the tally, the field and the marked picture go by it.
 - That Turn and Flip go the right way, and that Sketch it lays each sheet as in the closest fit.
 - That the board draws the sketch and its clashes, under the cut and the hints, and that the page says its counts.
 - That a win is then written under its race's number and read back, and that you're told if there's no room for it.
 - That a cut or a sketch is saved at each change and at no other time, and comes back, with two tabs or a full storage too. Blocked storage has only been tried by hand, with cuts.
 - That Races marks just the races that have work kept. The marks come one race to a frame, since each needs its outline grown.
 - That Russian, German and Dvorak keys count as they should, and that a held key gives one hint.
-- That a verdict takes under a second, on the slowest cut that was found, and that the paper keeps up with the pointer in the largest race.
-- That the board, the tools, the counts and a verdict's headline fit, in 89 sizes of window, and that the pieces stay in view when the verdict comes.
+- That a verdict takes under a second, on the slowest cut that was found with its coats in any order, and that the paper keeps up with the pointer in the largest race.
+- That the board, the tools, the counts and a verdict's headline fit, in 89 sizes of window, and that the pieces stay in view when the verdict comes. At 568 by 320, each count stays with its word.
 - Hints, Undo, Clear, that a win wipes the sketch, where the keyboard's knife is left, and that the buttons' labels can be seen.
 
 The hare's run and the other decorations have only been looked at.
