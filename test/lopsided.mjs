@@ -17,17 +17,11 @@ function sketchFor([gold, teal]) {
   return { race: 72, shading: [{ q: gold.q, r: gold.r }], papers: [slide, { pose, q: 0, r: 0 }] };
 }
 
-const timeVerdict = (pieces, sketch) => withRace(72, async ({ send, read, waitFor }) => {
+await withRace(72, async ({ send, read, waitFor }) => {
   async function mouse(type, [q, r]) {
     const { x, y } = await read(`new DOMPoint(${100 * q + 50 * r}, ${86.6 * r})
       .matrixTransform(document.querySelector("#board").getScreenCTM()).toJSON()`);
     await send("Input.dispatchMouseEvent", { type, x, y, button: "left", buttons: type === "mouseReleased" ? 0 : 1 });
-  }
-
-  if (sketch) {
-    await read(`localStorage.setItem("sketch/72", '${JSON.stringify(sketch)}')`);
-    await send("Page.reload");
-    await waitFor(".paper");
   }
 
   // This is the processor's time, so a busy machine doesn't add to it.
@@ -35,25 +29,33 @@ const timeVerdict = (pieces, sketch) => withRace(72, async ({ send, read, waitFo
   const secondsInScript = async () =>
     (await send("Performance.getMetrics")).metrics.find(metric => metric.name === "ScriptDuration").value;
 
-  let before;
-  for (const dots of cuts) {
-    await mouse("mousePressed", dots[0]);
-    for (const dot of dots.slice(1)) await mouse("mouseMoved", dot);
-    before = await secondsInScript();
-    await mouse("mouseReleased", dots.at(-1));
+  async function timeVerdict(pieces, sketch) {
+    if (sketch) {
+      await read(`localStorage.setItem("sketch/72", '${JSON.stringify(sketch)}')`);
+      await send("Page.reload");
+      await waitFor(".paper");
+    }
+
+    let before;
+    for (const dots of cuts) {
+      await mouse("mousePressed", dots[0]);
+      for (const dot of dots.slice(1)) await mouse("mouseMoved", dot);
+      before = await secondsInScript();
+      await mouse("mouseReleased", dots.at(-1));
+    }
+
+    await waitFor("#stack");
+    const seconds = await secondsInScript() - before;
+    const tally = ["gold", "teal", "plum"].map((coat, i) => `${pieces[i].size} ${coat}`);
+    console.log(`The verdict on ${tally.join(", ")} took ${seconds.toFixed(2)} s.`);
+    assert.ok(seconds < 1);
+    await waitFor("h3");
+    assert.deepEqual(await read(`[...document.querySelectorAll("h3, .tally li")].map(it => it.textContent)`),
+      ["The hare notices 75 cells.", ...tally]);
   }
 
-  await waitFor("#stack");
-  const seconds = await secondsInScript() - before;
-  const tally = ["gold", "teal", "plum"].map((coat, i) => `${pieces[i].size} ${coat}`);
-  console.log(`The verdict on ${tally.join(", ")} took ${seconds.toFixed(2)} s.`);
-  assert.ok(seconds < 1);
-  await waitFor("h3");
-  assert.deepEqual(await read(`[...document.querySelectorAll("h3, .tally li")].map(it => it.textContent)`),
-    ["The hare notices 75 cells.", ...tally]);
+  await timeVerdict([lone, left, right]);
+  for (const pieces of [
+    [lone, right, left], [left, lone, right], [left, right, lone], [right, lone, left], [right, left, lone],
+  ]) await timeVerdict(pieces, sketchFor(pieces));
 });
-
-await timeVerdict([lone, left, right]);
-for (const pieces of [
-  [lone, right, left], [left, lone, right], [left, right, lone], [right, lone, left], [right, left, lone],
-]) await timeVerdict(pieces, sketchFor(pieces));
