@@ -32,7 +32,9 @@ await withRace(72, async ({ send, read, waitFor }) => {
   async function timeVerdict(pieces, sketch) {
     if (sketch) {
       await read(`localStorage.setItem("sketch/72", '${JSON.stringify(sketch)}')`);
-      await send("Page.reload");
+
+      // Page.reload would answer while the old page is still there.
+      await send("Page.navigate", { url: await read("location.href") });
       await waitFor(".paper");
     }
 
