@@ -80,31 +80,43 @@ A half-made cut is kept, and so is a sketch:
 
 ## What's proved
 
-These hold for any race and any cut, whenever the code returns. It isn't proved never to panic or hang. The files are in site/src/rules.
+These rules are proved for every race, cut and sketch. The files are in site/src/rules, and those marked ../ are in site/src.
 
-- **The knife cuts or mends just the edge that it's given.** It refuses only an edge that isn't inside the outline, or one that comes after the last piece, and there are never more pieces than hedgehogs (sheet.stet).
-- **The pieces are the ones that you cut.** Each cell is in exactly one piece, each piece is connected, and the shape comes apart along the cut and nowhere else (`split` in pieces.stet).
-- **There's a verdict just when each hedgehog has a piece, and it's a win if, and only if, they coincide** after some slide, turn or flip (`Sheet.verdict`, and `judge` in verdict.stet). The judge never sees the plan.
-- **Every valid cut can be made, and wins.** Give the knife its edges on a fresh outline, in any order and with any stray slits, and the verdict is a win (winning.stet).
-- **No alignment has fewer mismatched cells than the verdict's,** and the cells that it lists as left over are exactly the mismatched ones. The gold piece stays where it is, and for triplets, that covers both moving pieces together. It holds whatever is sketched.
-- **For triplets, no alignment with as few mismatched cells turns fewer triangles red** (`red_triangles` in verdict.stet).
-- **The verdict has just the pieces that were cut, with gold and teal given out by the sketch as the rules say,** and a tie going to the piece that's listed first (coats.stet). That this is the leftmost is only tested.
-- **With every sheet laid, the verdict has the player's own fit whenever no other is closer.** Otherwise it's the judge's own for those coats. **With no sketch, it's just the judge's verdict on the pieces as they were cut** (`Sheet.verdict`, and `own_fit` in sketch.stet).
-- **After Cut it out, every cell keeps its color, and each piece goes back by just the reverse of its sheet's motion** (`cutting_out_keeps_the_sketch` in tracing.stet). That the page hands the verdict the right sketch is only tested.
-- **Each of the twelve counts that twins are shown is right for its alignment,** and is the least for its turn and flip. Given a closest fit, the alignment for its turn and flip is just that fit (attempts.stet).
-- **The slides, turns and flips are exactly the moves of the grid that keep every distance,** and a cell goes where its corners go (motion.stet). Two cells are neighbors just when they share two corners, and an edge parts just the two cells that have both its ends (grid.stet).
-- **A cut is handed over as a win only if it solves its own race,** whose outline is the generator's for that number. When a cut changes, the condition for handing it over is true just if it's a win (`reward` in ../game.stet, and `record_win` in ../progress.stet). The only other code that may save anything is that for kept cuts and sketches, which writes only its own race's key, and never the wins (../saved_cuts.stet and ../saved_sketches.stet). This relies on Stet's model of a page, which is experimental.
-- **Whatever is stored, a kept cut is never loaded finished,** so it can't bring a verdict or a win (`load` in ../saved_cuts.stet). Its edges are taken up whole if they're all inside the outline, none is repeated and they leave too few pieces, and otherwise none is (`Sheet.resume`).
-- **The text of an unfinished cut reads back as just that cut in its own race, and as uncut in any other.** That of a finished cut reads back as uncut (cut_text.stet). Saving that text at each change, and fetching it again, is only tested.
-- **A sketch is ready to cut out just when** every sheet is laid, each of the outline's cells has exactly one color, no other triangle has any, and the shading is in one piece. It's called scattered just when only the last fails (`readiness` in tracing.stet). That the button and the words follow this is only tested.
-- **Cutting out a ready sketch always gives a win, whose pieces are just its colors.** No other sketch gives a cut (`cut_out`).
-- **Every valid cut has a sketch that's ready, and whose colors are just its pieces.** It's made by shading cells and laying sheets (`traced`). That Turn, Flip, a drag and the keys can bring a sheet to any such place is only tested.
-- **The clashes and the bare cells are exactly those that the rules name,** and no clash is listed twice (sketch.stet).
-- **The pencil changes just the cell that it's given, and only inside the outline. A laid sheet always overlaps the outline,** and goes exactly where it's put whenever that overlaps (sketch.stet and paper.stet).
-- **The text of a sketch reads back whole in its own race, and as blank in any other.** Stored cells and sheets are taken up whole if they're sound, and otherwise none is (sketch_text.stet, and `Sketch.resume`).
-- **Keeping a change to the sketch never saves a cut or records a win** (`keep_sketch` in ../game.stet), and saving a sketch never writes a cut's key. That the pencil and the paper leave the cut on the board alone is only tested.
+**The proofs don't cover the pointer, the keys, the buttons, Undo, what's drawn, or the browser's storage.** So it's only tested that the page hands these rules the right cut and sketch, and shows and saves their answers. Nor is the code proved never to panic or hang.
 
-The proofs begin at an edge, a cell, a sheet's place or a stored text, and end at a verdict or at a call that saves. No claim covers the pointer, the keys, what's drawn, or what the browser's storage does.
+Cutting:
+
+- **The knife cuts or mends just the edge that it's given.** It refuses only an edge that isn't inside the outline, or a further cut once each hedgehog has a piece. There are never more pieces than hedgehogs (sheet.stet).
+- **The pieces are the ones that you cut.** Each cell is in exactly one piece, each piece is connected, and the outline comes apart along the cut and nowhere else (pieces.stet).
+- **Every valid cut can be made, and wins,** from an uncut outline, in any order and with any stray slits (winning.stet).
+
+The verdict:
+
+- **There's a verdict just when each hedgehog has a piece. It's a win just when the pieces coincide** after a slide, a turn or a flip, whether or not that cut was planned (sheet.stet and verdict.stet).
+- **No alignment has fewer mismatched cells than the verdict's,** whatever is sketched, and its leftovers are exactly those cells. The gold piece stays put. For triplets, no alignment with as few mismatched cells has fewer red triangles (verdict.stet).
+- **Gold goes to the piece with the most gold cells,** and for triplets, teal to whichever of the other two has more teal cells. A tie goes to the piece that's listed first (coats.stet). That this is the leftmost is only tested.
+- **With every sheet laid, the verdict has your own fit whenever no other is closer.** Otherwise the judge chooses the fit. With no sketch, the verdict depends on the pieces alone (sheet.stet).
+- **Each of the twelve small pictures has the right count,** which is the least for its turn and flip. The one with the verdict's turn and flip has just the verdict's fit (attempts.stet).
+- **No slide, turn or flip is missed, and none distorts a piece.** Cells are neighbors just when they share an edge (motion.stet and grid.stet).
+
+The pencil and the paper:
+
+- **The pencil changes just the cell that it's given,** and only inside the outline (sketch.stet).
+- **A laid sheet always overlaps the outline,** and goes exactly where it's put if that place overlaps it (sketch.stet and paper.stet).
+- **The clashes and the bare cells are exactly those described above,** and no clash counts twice (sketch.stet).
+- **A sketch can be cut out just when** every sheet is laid, nothing clashes or is bare, and the shading is in one piece. The rules also tell when only the last is missing (tracing.stet).
+- **Cutting it out always wins.** Every cell keeps its color, and each piece goes back the way that its sheet was laid (tracing.stet).
+- **Every valid cut has a sketch that cuts out into just its pieces** (tracing.stet). That you can move the sheets to the places it needs is only tested.
+
+What's kept:
+
+- **Only a valid cut of a race can be recorded as a win** (../progress.stet and ../game.stet). That every win does get recorded, and under the right race, is only tested.
+- **Saving a cut or a sketch never touches the wins, and saving a sketch never touches a cut.** Nothing but those three is saved (../app.stet, ../saved_cuts.stet and ../saved_sketches.stet). That one race's work never overwrites another's is only tested.
+- **Whatever is stored, a race never opens with a finished cut,** so it can't open at a verdict or a win (../saved_cuts.stet).
+- **The text that's saved for an unfinished cut, or for a sketch, reads back whole in its own race,** and as blank in any other. A finished cut reads back as uncut (cut_text.stet and sketch_text.stet).
+- **A kept cut or sketch that doesn't fit its race is dropped whole,** and never used in part (sheet.stet and sketch.stet). Reading it out of a damaged text is only tested.
+
+The first two rules on what's kept rely on Stet's model of a page, which is experimental.
 
 ## What's checked as it runs
 
@@ -118,8 +130,9 @@ When a race opens, the page checks that its outline is in one piece and has two 
 - That the page draws and says what the verdict holds, including where the pieces land, the spots and their rings, and the twelve small pictures and their labels. The tests have triplets that are slid, turned and flipped, and a piece with a hole.
 - That a verdict follows the sketch that was on the board, through a win's wiping it, Replay and Undo, and that the tally, the field and the marked picture go by it.
 - That Turn and Flip go the right way, and that Sketch it lays each sheet as in the closest fit.
-- That the board draws the sketch and its clashes, under the cut and the hints, and that the page says its counts.
-- That a win is then written under its race's number and read back, and that you're told if there's no room for it.
+- That the board draws the sketch and its clashes, under the cut and the hints, and that the page says its counts, and enables Cut it out just when the sketch is ready.
+- That the pencil and the paper never change the cut or win a race by themselves. It's proved only of the step that keeps their changes, which saves no cut and records no win.
+- That each win is written under its race's number and read back, and that you're told if there's no room for it.
 - That a cut or a sketch is saved at each change and at no other time, and comes back, with two tabs or a full storage too. Blocked storage has only been tried by hand, with cuts.
 - That Races marks just the races that have work kept. The marks come one race to a frame, since each needs its outline grown.
 - That Russian, German and Dvorak keys count as they should, and that a held key gives one hint.
