@@ -75,6 +75,26 @@ pub fn drag(tab: BrowserTab, dots: [Dot]) {
   tab.pointer_up()
 }
 
+// This is in pixels, from the window's top left corner.
+pub fn middle_of(tab: BrowserTab, target: Str) -> (F64, F64) {
+  box = tab.bounding_box(target)
+  (box.x + box.width / 2.0, box.y + box.height / 2.0)
+}
+
+// Clicks or taps whatever is at this place in the window.
+pub fn press_at(tab: BrowserTab, at: (F64, F64), is_finger: Bool) {
+  page = tab.bounding_box(css(".page"))
+  (x, y) = (at.0 - page.x, at.1 - page.y)
+  if is_finger {
+    tab.finger_down(css(".page"), x, y)
+    tab.finger_up()
+  } else {
+    tab.point_at(css(".page"), x, y)
+    tab.pointer_down()
+    tab.pointer_up()
+  }
+}
+
 // The first outline has rows of 2, 6, 8, 8, 6 and 2 cells, and its halves are mirror images.
 pub const mirror_cut: List<Dot> = [(-2, 1), (2, 1)]
 pub const cut_below_second_row: List<Dot> = [(-1, 0), (2, 0)]
