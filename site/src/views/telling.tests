@@ -50,3 +50,39 @@ test "a second click or tap where Undo was isn't Cut again" {
 
   expect tab.is_enabled("Undo")
 }
+
+type Move = slit | shade | fail_and_sketch
+
+// The verdict's words, or else the cut and the shading.
+fn work(tab: BrowserTab) -> Text {
+  if tab.count(css("h3")) == 1 { return status(tab).join(" ") }
+  "{tab.attribute(css(".cut"), "d") else ""}, {tab.attribute(css(".shading.coat-0"), "d") else ""}"
+}
+
+test "however the work was made, pressing one key on Undo retraces every step of it" {
+  set_time_limit(120s)
+  (moves, key) = ([each(Move.all), Move.fail_and_sketch, each(Move.all)], each("enter", "space"))
+  tab = open_game("/?race=1")
+  var earlier = List<Text>()
+  for i, move in moves {
+    earlier.push(work(tab))
+    tab.click(if move == :shade { "Pencil" } else { "Knife" })
+    match move {
+      :slit => drag(tab, [(0, 2), (i / 2, 1)])
+      :shade => player.sweep(tab, player.rows(tab)[2 + i])
+      :fail_and_sketch => {
+        cut_and_wait(tab, player.cut_below_second_row)
+        earlier.push(work(tab))
+        tab.click("Sketch it")
+      }
+    }
+  }
+
+  tab_to_undo(tab)
+  for step in reverse earlier {
+    tab.press(key)
+    expect work(tab) == step
+  }
+
+  expect tab.is_disabled("Undo")
+}
