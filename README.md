@@ -54,6 +54,7 @@ The pencil and the paper:
 - Cut it out replaces any cut with the borders between the colors. It needs every sheet laid, no clash, no bare cell and the shading in one piece. If only the last is missing, the page says so.
 - Sketch it, at a failed verdict, clears the cut, shades just the gold piece, lays each sheet as in the closest fit, and hands over the pencil.
 - Undo steps back through cuts and sketching in one order. A drag is one step, as is Sketch it, Cut it out, or one press of a key or a button. Changing tools is none.
+- **Pressing Undo again never throws away the cut, or the steps of Undo.** The button keeps the focus when it brings back a verdict, and as it steps back past it. It's first in its row, and Cut again and Sketch it stay to its right in every window. Any other verdict gives the focus to Cut again or Next race.
 - Any drag can be dropped, by Escape, Undo or a change of tools. Turn, Flip, Lay, Lift and Cut it out act on the sketch as it shows, so they first end a drag of the pencil or the paper where it is.
 - Clear clears the cut if the knife is held, and otherwise the sketch, lifting the sheets.
 - Any win wipes the sketch, and Undo brings it back. A failed verdict and Cut again leave it.
@@ -138,6 +139,7 @@ When a race opens, the page checks that its outline is in one piece and has two 
 - That Russian, German and Dvorak keys count as they should, and that a held key gives one hint.
 - That a verdict takes under a second, on the slowest cut that was found with its coats in any order, and that the paper keeps up with the pointer in the largest race.
 - That the board, the tools, the counts and a verdict's headline fit, in 89 sizes of window, and that the pieces stay in view when the verdict comes. At 568 by 320, each count stays with its word.
+- That one key on Undo retraces every step, verdicts included, and that in those 89 sizes Cut again is never above or below where Undo was.
 - Hints, Undo, Clear, that a win wipes the sketch, where the keyboard's knife is left, and that the buttons' labels can be seen.
 
 The hare's run and the other decorations have only been looked at.

@@ -171,9 +171,12 @@ pub fn clear() {
   if @tool == :knife { keep(Sheet(@race)) } else { keep_sketch(Sketch(@race)) }
 }
 
-pub fn take_back() {
+pub fn take_back(keeps_focus: Bool = false) {
   if @stroke is not none or @draft is not none { return drop_drag() }
-  if @kept.is_finished() { return_to_board() }
+  if @kept.is_finished() {
+    if keeps_focus { playback.reset() } else { return_to_board() }
+  }
+
   var step = this_step()
   @history.undo(edit step)
 

@@ -31,6 +31,11 @@ h3.won { color: var(--primary-text); }
 }
 
 .row button { min-height: 2.75rem; padding-inline: 1rem; }
+
+/* These wrap in their own column, so that neither ever comes under a pointer that was on Undo. */
+.ways-on { flex: 1; min-width: 0; }
+#undo:has(+ .ways-on) { align-self: start; margin-right: 0.25rem; }
+
 .replay { display: flex; align-items: center; gap: 0.5rem; max-width: 27rem; }
 .replay input { flex: 1; min-width: 0; }
 

@@ -1,6 +1,7 @@
 // The words and buttons beside the outline.
 import browser
 import icons { Icon }
+import page
 import ../game
 import ../keys { ignore_held_enter }
 import ../playback
@@ -31,10 +32,12 @@ pub view Telling() {
       }
     </div>
     <Tally/>
+    if game.verdict is none or playback.has_landed { <Buttons/> }
     if game.shown_verdict is some(verdict) {
       <AfterVerdict verdict={verdict}/>
     } else if game.verdict is none {
-      <WhileCutting/>
+      <p class="advice">{words.advice(game.tool)}</p>
+      <p class="story">{story.chapter(game.race.number).lines}</p>
     }
   </section>
 }
@@ -52,39 +55,54 @@ view Tally() {
   </ul>
 }
 
-view WhileCutting() {
+// Undo is the same button with a verdict and without one, so that it keeps the focus and its
+// column.
+view Buttons() {
   <div class="row">
-    <button disabled={not game.can_undo} on.click={game.take_back()}>
-      <Icon name={icons.undo_2}/>"Undo"
-    </button>
-    <button disabled={not game.can_clear} on.click={game.clear()}>
-      <Icon name={icons.eraser}/>"Clear"
-    </button>
-    <button
-      disabled={game.hint == :whole_cut}
-      on.click={game.give_hint()}
-      on.keydown={ignore_held_enter(event)}
-    >
-      <Icon name={icons.lightbulb}/>{game.hint.offer}
-    </button>
+    if game.verdict?.is_win() != true { <Undo/> }
+    if game.verdict is some(verdict) {
+      <div class="row ways-on"><WaysOn is_win={verdict.is_win()}/></div>
+    } else {
+      <button disabled={not game.can_clear} on.click={game.clear()}>
+        <Icon name={icons.eraser}/>"Clear"
+      </button>
+      <button
+        disabled={game.hint == :whole_cut}
+        on.click={game.give_hint()}
+        on.keydown={ignore_held_enter(event)}
+      >
+        <Icon name={icons.lightbulb}/>{game.hint.offer}
+      </button>
+    }
   </div>
-  <p class="advice">{words.advice(game.tool)}</p>
-  <p class="story">{story.chapter(game.race.number).lines}</p>
+}
+
+view Undo() {
+  var has_brought_back_verdict = false
+
+  fn step_back() {
+    game.take_back(keeps_focus: @has_brought_back_verdict)
+    @has_brought_back_verdict = game.verdict is not none
+  }
+
+  <button id="undo" disabled={not game.can_undo} on.click={step_back()}>
+    <Icon name={icons.undo_2}/>"Undo"
+  </button>
+}
+
+view WaysOn(is_win: Bool) {
+  if is_win {
+    if RaceNumber.of(game.race.number + 1) is some(next) {
+      <NextStep on.click={game.open(next)}>"Next race" <Icon name={icons.arrow_right}/></NextStep>
+    }
+    <button on.click={game.start_again()}><Icon name={icons.scissors}/>"Cut again"</button>
+  } else {
+    <NextStep on.click={game.start_again()}><Icon name={icons.scissors}/>"Cut again"</NextStep>
+    <button on.click={game.sketch_it()}><Icon name={icons.pencil}/>"Sketch it"</button>
+  }
 }
 
 view AfterVerdict(verdict: Verdict) {
-  <div class="row">
-    if verdict.is_win() {
-      if RaceNumber.of(game.race.number + 1) is some(next) {
-        <NextStep on.click={game.open(next)}>"Next race" <Icon name={icons.arrow_right}/></NextStep>
-      }
-      <button on.click={game.start_again()}><Icon name={icons.scissors}/>"Cut again"</button>
-    } else {
-      <NextStep on.click={game.start_again()}><Icon name={icons.scissors}/>"Cut again"</NextStep>
-      <button on.click={game.sketch_it()}><Icon name={icons.pencil}/>"Sketch it"</button>
-      <button on.click={game.take_back()}><Icon name={icons.undo_2}/>"Undo"</button>
-    }
-  </div>
   <div class="replay">
     <button class="ghost" on.click={game.lay_over()}><Icon name={icons.play}/>"Replay"</button>
     <input
@@ -101,13 +119,13 @@ view AfterVerdict(verdict: Verdict) {
   }
 }
 
-// This takes the focus as it appears. On a short screen, `autofocus` would also scroll to it, and
-// away from the pieces that have just landed. An Enter that's still held from the last button, such
-// as Undo, mustn't press it.
+// This takes the focus as it appears, though never from Undo. On a short screen, `autofocus` would
+// also scroll to it, and away from the pieces that have just landed. An Enter that's still held
+// from the last button, such as Cut it out, mustn't press it.
 view NextStep(children: view(), ...button) {
   <button
     class="primary"
-    on.mount={element.focus(prevent_scroll: true)}
+    on.mount={if not page.exists("#undo:focus") { element.focus(prevent_scroll: true) }}
     on.keydown={ignore_held_enter(event)}
     ...
   >

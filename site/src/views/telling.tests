@@ -42,12 +42,8 @@ test "a second click or tap where Undo was isn't Cut again" {
     wait(pause)
   }
 
-  if tab.count(css("h3")) == 1 {
-    expect status(tab)[0] == "The hare notices 15 cells."
-  } else {
-    expect cut_length(tab) == 4 and tab.texts(css(".tally li")) == ["26 gold", "16 teal"]
-  }
-
+  expect status(tab)[0] == "The hare notices 15 cells."
+    or (cut_length(tab) == 4 and tab.texts(css(".tally li")) == ["26 gold", "16 teal"])
   expect tab.is_enabled("Undo")
 }
 

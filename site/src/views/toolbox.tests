@@ -125,7 +125,7 @@ test "an Enter that's held on Undo stops at the verdict that it brings back" {
   tab.click("Sketch it")
   tab.focus("Undo")
   tab.key_down("enter")
-  expect tab.is_focused("Cut again")
+  expect tab.is_focused("Undo")
   for _ in 0..3 { tab.key_repeat("enter") }
   tab.key_up("enter")
   expect status(tab)[0] == "The hare notices 2 cells."
