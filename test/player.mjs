@@ -1,0 +1,49 @@
+// What the scripts do to a tab, and how they read it back.
+import assert from "node:assert/strict";
+import { setTimeout as sleep } from "node:timers/promises";
+
+export function player({ send, read, waitFor }) {
+  const button = label => `[...document.querySelectorAll("button")].find(it => it.textContent === "${label}")`;
+  const click = label => read(`${button(label)}.click()`);
+
+  // Where a place on the grid is in the window.
+  const place = ([q, r]) => read(`new DOMPoint(${100 * q + 50 * r}, ${86.6 * r})
+    .matrixTransform(document.querySelector("#board").getScreenCTM()).toJSON()`);
+
+  async function mouse(type, dot) {
+    const { x, y } = await place(dot);
+    await send("Input.dispatchMouseEvent", { type, x, y, button: "left", buttons: type === "mouseReleased" ? 0 : 1 });
+  }
+
+  async function drag(dots) {
+    await mouse("mousePressed", dots[0]);
+    for (const dot of dots.slice(1)) await mouse("mouseMoved", dot);
+    await mouse("mouseReleased", dots.at(-1));
+  }
+
+  // If that race is open, this reloads it. Page.reload would answer while the old page is still there.
+  async function visit(race) {
+    await send("Page.navigate", { url: await read(`location.origin + "/?race=${race}"`) });
+    await waitFor("#board");
+  }
+
+  // Goes Back or Forward, to a page that the browser has to have kept.
+  async function go(steps) {
+    const loadedAt = () => read("performance.timeOrigin").catch(() => undefined);
+    const [left, now] = [await loadedAt(), await read("performance.timeOrigin + performance.now()")];
+    const { currentIndex, entries } = await send("Page.getNavigationHistory");
+    await send("Page.navigateToHistoryEntry", { entryId: entries[currentIndex + steps].id });
+    while ([left, undefined].includes(await loadedAt())) await sleep(50);
+    assert.ok(await loadedAt() < now, "The page was loaded afresh.");
+    await read("new Promise(requestAnimationFrame)");
+  }
+
+  // The counts are of the cells that are shaded, clash and are bare.
+  async function work() {
+    const [shaded, , clashes, bare] = await read(`document.querySelector(".counts").textContent.match(/\\d+/g).map(Number)`);
+    const edges = await read(`document.querySelector(".cut").getAttribute("d").split("M").length - 1`);
+    return { edges, counts: [shaded, clashes, bare], canUndo: await read(`!${button("Undo")}.disabled`) };
+  }
+
+  return { click, drag, go, mouse, place, visit, work };
+}
