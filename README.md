@@ -73,6 +73,7 @@ A half-made cut is kept, and so is a sketch:
 
 - Each race keeps its own unfinished cut, slits included, through a reload or a visit to another race. Undo, Clear and Cut again change what's kept.
 - A race that's left at a verdict opens uncut.
+- **In one tab, a race shows the work that was last left in it, however you come back.** If its kept cut or sketch has changed since its page was left, Back and Forward open it as a reload would, with nothing to undo. Otherwise a page that the browser has held on to is just as it was.
 - A drag that's still held isn't kept. Nor are hints, the faint last try, or the steps that Undo could take back. Cut again can't be undone.
 - With two tabs on one race, the later change is the one kept. A tab never drops another race's cut.
 - If a kept cut is damaged, isn't all inside its outline, or would already be finished, that race opens uncut. Other races and the wins are unharmed.
@@ -135,6 +136,7 @@ When a race opens, the page checks that its outline is in one piece and has two 
 - That the pencil and the paper never change the cut or win a race by themselves. It's proved only of the step that keeps their changes, which saves no cut and records no win.
 - That each win is written under its race's number and read back, and that you're told if there's no room for it.
 - That a cut or a sketch is saved at each change and at no other time, and comes back, with two tabs or a full storage too. Blocked storage has only been tried by hand, with cuts.
+- That Back and Forward show a race's latest work, on a random walk among five pages, and leave a page alone if its race hasn't changed.
 - That Races marks just the races that have work kept. The marks come one race to a frame, since each needs its outline grown.
 - That Russian, German and Dvorak keys count as they should, and that a held key gives one hint.
 - That a verdict takes under a second, on the slowest cut that was found with its coats in any order, and that the paper keeps up with the pointer in the largest race.

@@ -4,7 +4,7 @@ import assert from "node:assert/strict";
 import { withRace } from "./chromium.mjs";
 import { player } from "./player.mjs";
 
-const fourthRow = [[-7 / 3, 5 / 3], [4 / 3, 4 / 3]], firstCell = [[-2 / 3, -5 / 3]];
+const fourthRow = [[-5 / 3, 4 / 3], [5 / 3, 5 / 3]], firstCell = [[2 / 3, -4 / 3]];
 
 await withRace(1, async tab => {
   const { click, drag, go, visit, work } = player(tab);

@@ -68,14 +68,31 @@ fn first_corner(race: Race) -> Corner { corners_of(race.shape)[0] }
 
 pub fn open(number: RaceNumber) {
   if number == @race.number { return }
-  lay_out(saved_cuts.load(Race(number)))
+  load(Race(number))
+  router.replace("?race={number}")
+}
+
+fn load(next: Race) {
+  lay_out(saved_cuts.load(next))
   @kept_sketch = saved_sketches.load(@race)
   @hint = :nothing
   @last_try = []
   @keyboard_knife = first_corner(@race)
   @keyboard_pencil = @race.shape[0]
-  router.replace("?race={number}")
 }
+
+// Back and Forward can bring a page back just as it was left, though a later page has worked on its
+// race since. What's saved is compared with what was saved, since a verdict shows but isn't kept.
+task catch_up {
+  loop {
+    await Window.wait_for(["pagehide"])
+    left = saved_work()
+    await Window.wait_for(["pageshow"])
+    if saved_work() != left { load(@race) }
+  }
+}
+
+fn saved_work() -> (List<Edge>, Sketch) { (saved_cuts.load(@race).cut, saved_sketches.load(@race)) }
 
 pub fn take_up(next: Tool) {
   drop_drag()
