@@ -1,6 +1,6 @@
 // What the page tests do to a tab, and how they read its drawings. The sums here are kept apart
 // from the page's own geometry, so that they can disagree with it.
-import test_tabs { BrowserTab, becomes_true, css, open_tab }
+import test_tabs { BrowserTab, becomes_true, css, open_tab, wait }
 import ./rules/grid { Cell }
 import ./rules/shapes { rows_of }
 
@@ -83,16 +83,25 @@ pub fn middle_of(tab: BrowserTab, target: Str) -> (F64, F64) {
 
 // Clicks or taps whatever is at this place in the window.
 pub fn press_at(tab: BrowserTab, at: (F64, F64), is_finger: Bool) {
-  page = tab.bounding_box(css(".page"))
-  (x, y) = (at.0 - page.x, at.1 - page.y)
+  front = css(if tab.count(css("dialog")) > 0 { "dialog" } else { ".page" })
+  box = tab.bounding_box(front)
+  (x, y) = (at.0 - box.x, at.1 - box.y)
   if is_finger {
-    tab.finger_down(css(".page"), x, y)
+    tab.finger_down(front, x, y)
     tab.finger_up()
   } else {
-    tab.point_at(css(".page"), x, y)
+    tab.point_at(front, x, y)
     tab.pointer_down()
     tab.pointer_up()
   }
+}
+
+pub fn double_press(tab: BrowserTab, target: Str, is_finger: Bool) {
+  tab.hover(target)
+  at = middle_of(tab, target)
+  press_at(tab, at, is_finger)
+  wait(150ms)
+  press_at(tab, at, is_finger)
 }
 
 // The first outline has rows of 2, 6, 8, 8, 6 and 2 cells, and its halves are mirror images.

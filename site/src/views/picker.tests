@@ -66,3 +66,14 @@ test "a race is marked just while it would open with a cut or a sketch" {
   tab.click("Cut it out")
   expect with_work_kept(tab) == ["40"] and tab.is_visible("1 won")
 }
+
+test "a double click or tap opens a race uncut" {
+  (race, tally, is_finger) =
+    each((9, "39 cells, so 13 each", false), (7, "cells, so", false), (5, "cells, so", true))
+  tab = open_game("/?race=1")
+  if is_finger { tab.resize(390, 844) }
+  tab.click("Races")
+  player.double_press(tab, "Race {race}", is_finger)
+  expect tab.is_visible("Race {race} of 74") and tab.has_text(css(".tally"), tally)
+  expect cut_length(tab) == 0 and tab.is_disabled("Undo") and with_work_kept(tab) == []
+}
