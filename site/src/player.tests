@@ -8,8 +8,8 @@ import ./rules/shapes { rows_of }
 pub type Dot = (Int, Int)
 
 // Every frame has to be drawn, so a low rate keeps the tests quick.
-pub fn open_game(address: Str) -> BrowserTab {
-  tab = open_tab(address)
+pub fn open_game(address: Str, browser: Str = "tab") -> BrowserTab {
+  tab = open_tab(address, browser: browser)
   tab.set_frame_rate(4)
   tab
 }
