@@ -31,6 +31,7 @@ Where SPEC.md is silent, the page does this:
 - A cell is mismatched unless every other piece has a cell in the same place. So if two triplets share a cell that the third lacks, that counts as two cells, in one red triangle.
 - A verdict takes under a second to work out, however lopsided the cut.
 - The knife stops once there's a piece for each hedgehog, and the cut is judged when you let go. A slit that separates nothing is ignored.
+- **Choosing a race never changes a cut or a sketch.** The board ignores the rest of a double click or tap that began on a button, or that closed a dialog. That's a press in the same place within half a second, or one that the browser counts as part of a double click.
 - A drag is dropped if the browser takes the pointer away, as a context menu does.
 - In any window of at least 568 by 320, or at least 360 by 550, the whole board shows without scrolling, and is at least 240 pixels wide. The tools, Turn, Flip and the counts show with it, or else a verdict's headline does. A verdict doesn't scroll the page, so its other words and its buttons may be below the fold.
 - One press of a key gives one hint, however long it's held. The same goes for shading a cell, Lay, Lift, Turn and Flip.
@@ -129,6 +130,7 @@ When a race opens, the page checks that its outline is in one piece and has two 
 - That each of the 74 outlines has no hole or pinch, and can be won.
 - That each is still the outline in rules/outlines.txt, in the browser too. Wins are saved by race number, so **a change to the generator mustn't change that file.** The rematches' pictures are drawn from it.
 - That a tap, a drag or a key picks the edges, the cells or the slide that you meant, even when a gesture is quick or is interrupted.
+- That a double click or tap on a race, on a verdict's buttons or beside a dialog does just what one press does.
 - That the page draws and says what the verdict holds, including where the pieces land, the spots and their rings, and the twelve small pictures and their labels. The tests have triplets that are slid, turned and flipped, and a piece with a hole.
 - That a verdict follows the sketch that was on the board, through a win's wiping it, Replay and Undo, and that the tally, the field and the marked picture go by it.
 - That Turn and Flip go the right way, and that Sketch it lays each sheet as in the closest fit.
@@ -159,6 +161,7 @@ The hare's run and the other decorations have only been looked at.
 | game.stet, playback.stet | The page's state |
 | progress.stet, saved_cuts.stet, saved_sketches.stet, shelf.stet | What the browser keeps: the wins under `wins`, and race 8's work under `cut/8` and `sketch/8` |
 | commands.stet, keys.stet | The shortcuts, and which letter a key counts as |
+| double_press.stet | Which presses are just the rest of a double click or tap |
 | words.stet, story.stet | What the page says |
 | views/ | The drawings and controls, each with its styles |
 

@@ -1,4 +1,5 @@
 import ./commands
+import ./double_press
 import ./game
 import ./progress
 import ./rules/races { last_race }
@@ -15,7 +16,7 @@ import ./views/telling { Telling }
 claim never uses Storage.set except [progress.record_win, saved_cuts.save, saved_sketches.save]
 
 view Page() {
-  <div class="page light" on.keydown={commands.hear(event)}>
+  <div class="page light" on.keydown={commands.hear(event)} on.mousedown={double_press.hear_mouse_down(event)}>
     <Masthead/>
     <main>
       <hgroup class="race-title">

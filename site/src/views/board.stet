@@ -1,4 +1,5 @@
 // Turns the pointer and the keys into cuts and sketches.
+import ../double_press
 import ../game
 import ../geometry/paths
 import ../geometry/plane {
@@ -35,7 +36,7 @@ pub view Board() {
 
   fn put_down(event: PointerEvent) {
     is_second_finger = @press is some(press) and press.pointer != event.id
-    if event.button != 0 or is_second_finger { return }
+    if event.button != 0 or is_second_finger or double_press.follows_on(event) { return }
     @input = :pointer
     start = point_under(event)
     @press = Press { pointer: event.id, start, reached: start }
