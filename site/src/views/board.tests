@@ -313,3 +313,30 @@ test "a finger shades and slides, and a second finger or a canceled touch change
     expect player.counts(tab) == if is_canceled { (8, 0, 24) } else { (8, 1, 17) }
   }
 }
+
+fn open_phone() -> BrowserTab {
+  tab = open_blank_tab()
+  tab.add_touch_screen()
+  tab.visit("/?race=1")
+  tab.set_frame_rate(4)
+  tab
+}
+
+test "a second finger drops the drag, and the next drag of one finger works" {
+  tab = open_phone()
+  (start, middle, end) = (place(-2.0, 1.0), place(0.0, 1.0), place(2.0, 1.0))
+  tab.finger_down(board(), start.0, start.1)
+  tab.finger_move(board(), middle.0, middle.1)
+  expect cut_length(tab) == 2
+  tab.finger_down(board(), 0.0, 200.0, finger: 2)
+  tab.finger_up(finger: 2)
+  tab.finger_move(board(), end.0, end.1)
+  tab.finger_up()
+  expect tab.count(board()) == 1 and cut_length(tab) == 0 and tab.is_disabled("Undo")
+
+  tab.finger_down(board(), start.0, start.1)
+  tab.finger_move(board(), end.0, end.1)
+  tab.finger_up()
+  wait(3s)
+  expect player.status(tab)[0] == "The hare is fooled!"
+}
