@@ -340,3 +340,31 @@ test "a second finger drops the drag, and the next drag of one finger works" {
   wait(3s)
   expect player.status(tab)[0] == "The hare is fooled!"
 }
+
+// The browser may or may not cancel the first finger, depending on how far it had gone. A finger
+// beside the board zooms too, and one that lands while any other is down is no fresh start.
+test "once two fingers are down, nothing changes until they have all lifted" {
+  set_time_limit(120s)
+  (tool, has_moved) = (each("Knife", "Pencil", "Paper"), each(false, true))
+  (target, x, y, lifted) = each(
+    (board(), 0.0, 200.0, 1),
+    (board(), 0.0, 200.0, 2),
+    (css(".story"), 9.0, 30.0, 1),
+    ("Clear", 20.0, 20.0, 2),
+  )
+  tab = open_phone()
+  tab.tap(tool)
+  tab.finger_down(board(), -100.0, 86.6)
+  if has_moved { tab.finger_move(board(), 50.0, 86.6) }
+  tab.finger_down(target, x, y, finger: 2)
+  if has_moved { tab.finger_move(board(), 150.0, 86.6) }
+  tab.finger_up(finger: lifted)
+  tab.finger_down(board(), 50.0, 0.0, finger: 3)
+  for finger in [3, 3 - lifted] { tab.finger_up(finger: finger) }
+  expect tab.is_disabled("Undo") and tab.stored_keys(:local) == []
+  expect cut_length(tab) == 0 and player.counts(tab) == (0, 0, 32) and tab.count(css(".paper")) == 0
+
+  tab.finger_down(board(), 50.0, 0.0)
+  tab.finger_up()
+  expect tab.is_enabled("Undo")
+}
