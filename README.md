@@ -32,6 +32,7 @@ Where SPEC.md is silent, the page does this:
 - A verdict takes under a second to work out, however lopsided the cut.
 - The knife stops once there's a piece for each hedgehog, and the cut is judged when you let go. A slit that separates nothing is ignored.
 - **Choosing a race never changes a cut or a sketch.** The board ignores the rest of a double click or tap that began on a button, or that closed a dialog. That's a press in the same place within half a second, or one that the browser counts as part of a double click.
+- **Zooming never changes a cut or a sketch.** Two fingers zoom the page, on the board as beside it. A second finger drops the drag wherever it lands, and nothing more changes until every finger has lifted. One finger on the board never scrolls the page.
 - A drag is dropped if the browser takes the pointer away, as a context menu does.
 - In any window of at least 568 by 320, or at least 360 by 550, the whole board shows without scrolling, and is at least 240 pixels wide. The tools, Turn, Flip and the counts show with it, or else a verdict's headline does. A verdict doesn't scroll the page, so its other words and its buttons may be below the fold.
 - One press of a key gives one hint, however long it's held. The same goes for shading a cell, Lay, Lift, Turn and Flip.
@@ -131,6 +132,7 @@ When a race opens, the page checks that its outline is in one piece and has two 
 - That each is still the outline in rules/outlines.txt, in the browser too. Wins are saved by race number, so **a change to the generator mustn't change that file.** The rematches' pictures are drawn from it.
 - That a tap, a drag or a key picks the edges, the cells or the slide that you meant, even when a gesture is quick or is interrupted.
 - That a double click or tap on a race, on a verdict's buttons or beside a dialog does just what one press does.
+- That a pinch zooms, that several fingers change nothing, and that one still works when zoomed. Touch has only been emulated.
 - That the page draws and says what the verdict holds, including where the pieces land, the spots and their rings, and the twelve small pictures and their labels. The tests have triplets that are slid, turned and flipped, and a piece with a hole.
 - That a verdict follows the sketch that was on the board, through a win's wiping it, Replay and Undo, and that the tally, the field and the marked picture go by it.
 - That Turn and Flip go the right way, and that Sketch it lays each sheet as in the closest fit.

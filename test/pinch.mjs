@@ -7,13 +7,14 @@ import { player } from "./player.mjs";
 
 for (const tool of ["Knife", "Pencil", "Teal"]) {
   await withRace(72, async tab => {
-    const { send, read } = tab, { click, visit, work } = player(tab);
+    const { send, read } = tab, { click, place, visit, work } = player(tab);
     const view = () => read("[visualViewport.scale, visualViewport.pageLeft, visualViewport.pageTop]");
 
-    // `fingers` gives their places, as its argument goes from 0 to 1.
+    // `fingers` gives their places on the screen, as its argument goes from 0 to 1.
     async function gesture(fingers) {
       for (let step = 0; step <= 16; step++) {
-        const touchPoints = fingers(step / 16).map(([x, y], id) => ({ x, y, id }));
+        const [scale] = await view();
+        const touchPoints = fingers(step / 16).map(([x, y], id) => ({ x: x / scale, y: y / scale, id }));
         await send("Input.dispatchTouchEvent", { type: step === 0 ? "touchStart" : "touchMove", touchPoints });
         await read("new Promise(requestAnimationFrame)");
       }
@@ -32,11 +33,14 @@ for (const tool of ["Knife", "Pencil", "Teal"]) {
     assert.deepEqual(await work(), { edges: 0, counts: [0, 0, 78], canUndo: false });
     assert.deepEqual(await read(`[localStorage.length, document.querySelectorAll(".paper").length]`), [0, 0]);
     const zoomed = await view();
-    assert.ok(zoomed[0] > 2);
+    assert.ok(zoomed[0] > 1.2, "This pinch zooms by 1.44 beside the board.");
 
     // One finger still works the board, and doesn't scroll.
-    await gesture(share => [[x, y - 150 * share]]);
-    assert.equal((await work()).canUndo, true);
+    const [[scale, left, top], from, to] = [zoomed, await place([0, 0]), await place([0, -2])];
+    const along = (share, axis) => from[axis] + (to[axis] - from[axis]) * share;
+    await gesture(share => [[(along(share, "x") - left) * scale, (along(share, "y") - top) * scale]]);
+    const { edges, canUndo } = await work();
+    assert.deepEqual([edges, canUndo], [tool === "Knife" ? 2 : 0, true]);
     assert.deepEqual(await view(), zoomed);
   });
 }

@@ -1,4 +1,4 @@
-svg { cursor: crosshair; touch-action: none; user-select: none; }
+svg { cursor: crosshair; touch-action: pinch-zoom; user-select: none; }
 svg.sliding { cursor: move; }
 
 .knife { fill: #fffaf066; stroke: #e8641b; stroke-width: 5; }

@@ -1,4 +1,5 @@
 // Turns the pointer and the keys into cuts and sketches.
+import browser
 import ../double_press
 import ../game
 import ../geometry/paths
@@ -24,6 +25,14 @@ type Input = unknown | pointer | keyboard
 // The tool has followed the pointer from `start` as far as `reached`.
 data Press { pointer: Int, start: Point, reached: Point, is_tap: Bool = true }
 
+// The whole page hears this, after the board has. Two fingers zoom even if one is beside the board,
+// and the browser doesn't cancel a drag that's under way. No finger is primary until all have
+// lifted.
+pub fn drop_drag_for_second_finger(event: PointerEvent) {
+  is_primary = browser.event_of(event.handle)?.as<browser.PointerEvent>()?.is_primary
+  if event.touch and is_primary == false { game.drop_drag() }
+}
+
 pub view Board() {
   live frame = Frame.around(game.race.shape)
   var press: Press? = none
@@ -35,8 +44,8 @@ pub view Board() {
   }
 
   fn put_down(event: PointerEvent) {
-    is_second_finger = @press is some(press) and press.pointer != event.id
-    if event.button != 0 or is_second_finger or double_press.follows_on(event) { return }
+    is_other_pointer = @press is some(press) and press.pointer != event.id
+    if event.button != 0 or is_other_pointer or double_press.follows_on(event) { return }
     @input = :pointer
     start = point_under(event)
     @press = Press { pointer: event.id, start, reached: start }

@@ -57,14 +57,12 @@ test "Escape drops a stroke, even one that has gone right across" {
   expect cut_length(tab) == 0 and tab.count(css("#board .piece")) == 1
 }
 
-test "a second finger is ignored, and a touch that's canceled cuts nothing" {
+test "a touch that's canceled cuts nothing" {
   tab = open_blank_tab()
   tab.add_touch_screen()
   tab.visit("/")
   (start, middle, other) = (place(-2.0, 1.0), place(0.0, 1.0), place(1.0, 0.5))
   tab.finger_down(board(), start.0, start.1)
-  tab.finger_down(board(), other.0, other.1, finger: 2)
-  tab.finger_up(finger: 2)
   tab.finger_move(board(), middle.0, middle.1)
   expect cut_length(tab) == 2
   tab.cancel_touch()
@@ -292,15 +290,13 @@ test "T takes up each sheet in turn, the knife's letters only cut with the knife
   expect cut_length(tab) == 1
 }
 
-test "a finger shades and slides, and a second finger or a canceled touch changes nothing" {
+test "a finger shades and slides, and a canceled touch changes nothing" {
   tab = open_blank_tab()
   tab.add_touch_screen()
   tab.visit("/")
   tab.tap("Pencil")
   (start, end) = (place(-1.33, 0.67), place(2.33, 0.33))
   tab.finger_down(board(), start.0, start.1)
-  tab.finger_down(board(), 0.0, 200.0, finger: 2)
-  tab.finger_up(finger: 2)
   tab.finger_move(board(), end.0, end.1)
   tab.finger_up()
   expect player.counts(tab) == (8, 0, 24)
@@ -350,7 +346,7 @@ test "once two fingers are down, nothing changes until they have all lifted" {
     (board(), 0.0, 200.0, 1),
     (board(), 0.0, 200.0, 2),
     (css(".story"), 9.0, 30.0, 1),
-    ("Clear", 20.0, 20.0, 2),
+    ("Hint", 20.0, 20.0, 2),
   )
   tab = open_phone()
   tab.tap(tool)
