@@ -364,3 +364,30 @@ test "once two fingers are down, nothing changes until they have all lifted" {
   tab.finger_up()
   expect tab.is_enabled("Undo")
 }
+
+fn hold(tab: BrowserTab, key: Str, presses: Int) {
+  tab.key_down(key)
+  for _ in 1..presses { tab.key_repeat(key) }
+  tab.key_up(key)
+}
+
+fn has_scrolled(tab: BrowserTab) -> Bool { tab.bounding_box(css(".page")).y != 0.0 }
+
+test "the knife stops at the board's edge, with the board in view" {
+  tab = player.open_game("/?race=1")
+  tab.resize(640, 400)
+  tab.press("k")
+  hold(tab, "down", 15)
+  expect knife_at(tab) == (-4, 4) and not has_scrolled(tab)
+  for key in ["space", "up", "up", "up", "d"] { tab.press(key) }
+  expect drawn(tab, ".cut") == [-150.0, 86.6, -50.0, 86.6] and not has_scrolled(tab)
+}
+
+test "the pencil stops at the board's edge too" {
+  (width, height) = each((640, 400), (568, 320), (360, 550))
+  tab = player.open_game("/?race=1")
+  tab.resize(width, height)
+  tab.press("p")
+  hold(tab, "down", 15)
+  expect not has_scrolled(tab)
+}
