@@ -391,3 +391,32 @@ test "the pencil stops at the board's edge too" {
   hold(tab, "down", 15)
   expect not has_scrolled(tab)
 }
+
+// The page starts a little way down, so that it could scroll either way.
+test "no arrow or Space scrolls from the board, whatever is held, but other keys still do" {
+  set_time_limit(120s)
+  (tool, is_dragging) = (each("k", "p", "t"), each(false, true))
+  tab = player.open_game("/?race=1")
+  tab.resize(640, 400)
+  tab.press(tool)
+  tab.scroll_by(board(), 0.0, 20.0)
+  if is_dragging { drag_and_hold(tab, [(-2, 1), (-1, 1)]) }
+  page = tab.bounding_box(css(".page"))
+  expect page.y == -20.0
+  for key in ["up", "left", "down", "right", "space"] {
+    hold(tab, key, 16)
+    expect tab.bounding_box(css(".page")) == page
+    tab.press("shift+{key}")
+    expect tab.bounding_box(css(".page")) == page
+  }
+
+  tab.press("end")
+  expect tab.bounding_box(css(".page")).y < page.y
+}
+
+test "the arrows and Space still scroll when the board hasn't the focus" {
+  tab = player.open_game("/?race=1")
+  tab.resize(640, 400)
+  tab.press(each("down", "space"))
+  expect has_scrolled(tab)
+}
