@@ -35,6 +35,7 @@ Where SPEC.md is silent, the page does this:
 - **Zooming never changes a cut or a sketch.** Two fingers zoom the page, on the board as beside it. A second finger drops the drag wherever it lands, and nothing more changes until every finger has lifted. One finger on the board never scrolls the page.
 - A drag is dropped if the browser takes the pointer away, as a context menu does.
 - In any window of at least 568 by 320, or at least 360 by 550, the whole board shows without scrolling, and is at least 240 pixels wide. The tools, Turn, Flip and the counts show with it, or else a verdict's headline does. A verdict doesn't scroll the page, so its other words and its buttons may be below the fold.
+- While the board has the focus, the arrows and Space never scroll the page. With Ctrl, Alt or Command they're the browser's own shortcuts, and are left to it.
 - One press of a key gives one hint, however long it's held. The same goes for shading a cell, Lay, Lift, Turn and Flip.
 - The keyboard's knife and pencil stay where they were through a verdict, Undo and Cut again. Only a change of race or a reload starts them afresh.
 - Keys go by letter, as the knife's labels say. A key that doesn't type a letter from A to Z, as on a Russian keyboard, counts as the letter in its position on a US keyboard. That covers the knife's six keys and all the shortcuts. The arrows, Escape, Tab and Enter keep their jobs, even where a layout puts them among the letters.
@@ -142,6 +143,7 @@ When a race opens, the page checks that its outline is in one piece and has two 
 - That a cut or a sketch is saved at each change and at no other time, and comes back, with two tabs or a full storage too. Blocked storage has only been tried by hand, with cuts.
 - That Back and Forward show a race's latest work, on a random walk among five pages, and leave a page alone if its race hasn't changed.
 - That Races marks just the races that have work kept. The marks come one race to a frame, since each needs its outline grown.
+- That the arrows and Space don't scroll from the board, with any tool.
 - That Russian, German and Dvorak keys count as they should, and that a held key gives one hint.
 - That a verdict takes under a second, on the slowest cut that was found with its coats in any order, and that the paper keeps up with the pointer in the largest race.
 - That the board, the tools, the counts and a verdict's headline fit, in 89 sizes of window, and that the pieces stay in view when the verdict comes. At 568 by 320, each count stays with its word.

@@ -101,7 +101,11 @@ pub view Board() {
   }
 
   fn press_key(event: KeyEvent) {
-    if event.ctrl or event.meta or event.alt or @press is not none { return }
+    if event.ctrl or event.meta or event.alt { return }
+
+    // These would scroll the page whenever the tool has no use for them.
+    if event.key == " " or event.key.starts_with("Arrow") { event.prevent_default() }
+    if @press is not none { return }
     key = keys.counted(event)
     is_used = match game.tool {
       :knife => work_knife(key)
