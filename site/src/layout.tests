@@ -1,5 +1,5 @@
 // Where the board and the verdict are, in windows of every size.
-import test_tabs { BrowserTab, css, wait }
+import test_tabs { BrowserTab, css, role, wait }
 import ./player { Dot, board, cut_and_wait, cut_below_second_row, open_game }
 
 with test_tabs
@@ -145,4 +145,24 @@ test "in every window, nothing that clears the cut can come under a pointer that
 
     expect misfits == []
   }
+}
+
+const unsaved = "Your changes couldn't be saved on this device."
+
+fn is_under_notice(tab: BrowserTab, target: Str) -> Bool {
+  notice = tab.bounding_box(role(:alert))
+  tab.bounding_boxes(target).any(box => box.overlaps(notice))
+}
+
+test "a phone shows at once that a win couldn't be saved, and then all of the win too" {
+  (width, height) = each((360, 550), (390, 664), (568, 320))
+  tab = open_game("/")
+  tab.resize(width, height)
+  tab.set_storage_full(true)
+  player.drag(tab, player.mirror_cut)
+  expect tab.is_visible(unsaved) and shows_without_scrolling(tab, role(:alert), width, height)
+  wait(3s)
+  expect tab.texts(css("h3")) == ["The hare is fooled!"]
+  expect shows_without_scrolling(tab, css("#stack, h3, [role=alert]"), width, height)
+  expect not is_under_notice(tab, css("#stack, h3"))
 }
