@@ -166,3 +166,28 @@ test "a phone shows at once that a win couldn't be saved, and then all of the wi
   expect shows_without_scrolling(tab, css("#stack, h3, [role=alert]"), width, height)
   expect not is_under_notice(tab, css("#stack, h3"))
 }
+
+// The notice stays until it's dismissed, so it may be there at any stage of any later race.
+test "in every window, a notice neither covers nor pushes out anything that has to be in view" {
+  (race, cuts) = each(stages)
+  set_time_limit(180s)
+  tab = open_game("/?race=2")
+  tab.set_storage_full(true)
+  player.drag(tab, [(0, -1), (0, 4)])
+  player.choose_race(tab, race)
+  tab.press("h")
+  for cut in cuts { player.drag(tab, cut) }
+  wait(5s)
+  expect tab.is_visible(unsaved) and tab.count(css("h3")) == min(cuts.size, 1)
+  promised = css(".table > svg, h3, {tools_and_counts}")
+  misfits = windows().filter(((width, height)) => {
+    tab.resize(width, height)
+    not shows_without_scrolling(tab, promised, width, height)
+      or is_under_notice(tab, promised)
+      or (not cuts.is_empty() and not is_in_window(tab, role(:alert), width, height))
+  })
+
+  expect misfits == []
+  tab.click("Dismiss")
+  expect not tab.is_visible(unsaved)
+}
