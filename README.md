@@ -35,6 +35,7 @@ Where SPEC.md is silent, the page does this:
 - **Zooming never changes a cut or a sketch.** Two fingers zoom the page, on the board as beside it. A second finger drops the drag wherever it lands, and nothing more changes until every finger has lifted. One finger on the board never scrolls the page.
 - A drag is dropped if the browser takes the pointer away, as a context menu does.
 - In any window of at least 568 by 320, or at least 360 by 550, the whole board shows without scrolling, and is at least 240 pixels wide. The tools, Turn, Flip and the counts show with it, or else a verdict's headline does. A verdict doesn't scroll the page, so its other words and its buttons may be below the fold.
+- A notice, such as that a win couldn't be saved, comes at once and stays until it's dismissed. It has its own place by the verdict's headline or after the tools, so it covers nothing, and all of the above is still in view. The page scrolls to a new notice only if it would be out of sight.
 - While the board has the focus, the arrows and Space never scroll the page. With Ctrl, Alt or Command they're the browser's own shortcuts, and are left to it.
 - One press of a key gives one hint, however long it's held. The same goes for shading a cell, Lay, Lift, Turn and Flip.
 - The keyboard's knife and pencil stay where they were through a verdict, Undo and Cut again. Only a change of race or a reload starts them afresh.
@@ -146,7 +147,7 @@ When a race opens, the page checks that its outline is in one piece and has two 
 - That the arrows and Space don't scroll from the board, with any tool.
 - That Russian, German and Dvorak keys count as they should, and that a held key gives one hint.
 - That a verdict takes under a second, on the slowest cut that was found with its coats in any order, and that the paper keeps up with the pointer in the largest race.
-- That the board, the tools, the counts and a verdict's headline fit, in 89 sizes of window, and that the pieces stay in view when the verdict comes. At 568 by 320, each count stays with its word.
+- That the board, the tools, the counts and a verdict's headline fit, in 89 sizes of window, and that the pieces stay in view when the verdict comes. They fit with a notice showing too, and it covers none of them. At 568 by 320, each count stays with its word.
 - That one key on Undo retraces every step, verdicts included, and that in those 89 sizes Cut again is never above or below where Undo was.
 - Hints, Undo, Clear, that a win wipes the sketch, where the keyboard's knife is left, and that the buttons' labels can be seen.
 
@@ -169,4 +170,4 @@ The hare's run and the other decorations have only been looked at.
 | words.stet, story.stet | What the page says |
 | views/ | The drawings and controls, each with its styles |
 
-The page uses Stet's look, icons, dialog, shortcuts and extra/undo. It leaves out extra/zoomable, whose drag would compete with the knife's, and toasts, since a verdict should stay until it has been studied. It leaves out extra/gestures, since a second finger mustn't join a drag, and tabs, since the tools all work on one board and have no panels. Cuts and sketches go straight into `Storage`, because a slot's key is fixed and `storage.records` only loads after the page has opened.
+The page uses Stet's look, icons, dialog, notices, shortcuts and extra/undo. It leaves out extra/zoomable, whose drag would compete with the knife's, and toasts, since a verdict should stay until it has been studied. It leaves out extra/gestures, since a second finger mustn't join a drag, and tabs, since the tools all work on one board and have no panels. Cuts and sketches go straight into `Storage`, because a slot's key is fixed and `storage.records` only loads after the page has opened.

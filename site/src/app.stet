@@ -16,7 +16,12 @@ import ./views/telling { Telling }
 claim never uses Storage.set except [progress.record_win, saved_cuts.save, saved_sketches.save]
 
 view Page() {
-  <div class="page light" on.keydown={commands.hear(event)} on.pointerdown={drop_drag_for_second_finger(event)} on.mousedown={double_press.hear_mouse_down(event)}>
+  <div
+    class="page light"
+    on.keydown={commands.hear(event)}
+    on.pointerdown={drop_drag_for_second_finger(event)}
+    on.mousedown={double_press.hear_mouse_down(event)}
+  >
     <Masthead/>
     <main>
       <hgroup class="race-title">

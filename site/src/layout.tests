@@ -191,3 +191,11 @@ test "in every window, a notice neither covers nor pushes out anything that has 
   tab.click("Dismiss")
   expect not tab.is_visible(unsaved)
 }
+
+test "a window that's too small for everything scrolls to a new notice" {
+  tab = open_game("/")
+  tab.resize(400, 300)
+  tab.set_storage_full(true)
+  player.drag(tab, player.mirror_cut)
+  expect is_in_window(tab, css(".notice span"), 400, 300)
+}

@@ -5,6 +5,22 @@ h3 { margin-bottom: 0.2rem; color: var(--alarm); font: 700 1.5rem/1.2 var(--font
 h3.won { color: var(--primary-text); }
 .remark { margin-top: 0.5rem; color: #8f4715; font-style: italic; }
 
+.notice {
+  display: flex;
+  align-items: center;
+  justify-content: space-between;
+  max-width: 27rem;
+  gap: 0.25rem;
+  padding: 0.25rem 0.25rem 0.25rem 0.75rem;
+  border-radius: var(--radius);
+  background: var(--ink);
+  color: var(--paper);
+  font-size: 0.875rem;
+  line-height: 1.25;
+}
+
+.notice :global(button) { flex: none; background: none; color: inherit; text-decoration: underline; }
+
 .advice { max-width: 27rem; color: var(--faded-ink); }
 
 .story {

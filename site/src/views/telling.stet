@@ -1,6 +1,7 @@
 // The words and buttons beside the outline.
 import browser
 import icons { Icon }
+import notices { Notices }
 import page
 import ../game
 import ../keys { ignore_held_enter }
@@ -15,6 +16,7 @@ import ./working { Working }
 pub view Telling() {
   <section class="telling">
     if game.verdict is none { <Toolbox/> }
+    for status in [false, true] { <Notices status={status} show={Notice}/> }
     <div class="status-text" role="status">
       if game.shown_verdict is some(verdict) {
         <h3 class.won={verdict.is_win()}>{words.headline(verdict)}</h3>
@@ -40,6 +42,15 @@ pub view Telling() {
       <p class="story">{story.chapter(game.race.number).lines}</p>
     }
   </section>
+}
+
+// Left to itself, this would float over the foot of the window. A verdict's headline needs less
+// room than the tools, which leaves enough for this.
+view Notice(notice: notices.Notice) {
+  <div class="notice" on.mount={element.scroll_into_view(block: :nearest)}>
+    <span>{notice.text}</span>
+    <notices.Buttons notice={notice}/>
+  </div>
 }
 
 view Tally() {
