@@ -3,8 +3,11 @@
 import assert from "node:assert/strict";
 import { setTimeout as sleep } from "node:timers/promises";
 import { withRace } from "./chromium.mjs";
+import { player } from "./player.mjs";
 
-await withRace(72, async ({ send, read }) => {
+await withRace(72, async tab => {
+  const { send, read } = tab, { click, drag } = player(tab);
+
   // This is the processor's time, so a busy machine doesn't add to it.
   await send("Performance.enable", { timeDomain: "threadTicks" });
   const secondsBusy = async () =>
@@ -19,20 +22,6 @@ await withRace(72, async ({ send, read }) => {
     assert.ok(seconds < limit);
   }
 
-  async function mouse(type, [q, r]) {
-    const { x, y } = await read(`new DOMPoint(${100 * q + 50 * r}, ${86.6 * r})
-      .matrixTransform(document.querySelector("#board").getScreenCTM()).toJSON()`);
-    await send("Input.dispatchMouseEvent", { type, x, y, button: "left", buttons: type === "mouseReleased" ? 0 : 1 });
-  }
-
-  async function drag(dots) {
-    await mouse("mousePressed", dots[0]);
-    for (const dot of dots.slice(1)) await mouse("mouseMoved", dot);
-    await mouse("mouseReleased", dots.at(-1));
-  }
-
-  const click = label =>
-    read(`[...document.querySelectorAll("button")].find(it => it.textContent === "${label}").click()`);
   const counts = () => read(`document.querySelector(".counts").textContent`);
 
   await click("Pencil");

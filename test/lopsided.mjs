@@ -4,6 +4,7 @@
 // give out the coats in any order, so each is timed.
 import assert from "node:assert/strict";
 import { withRace } from "./chromium.mjs";
+import { player } from "./player.mjs";
 
 // These go through dots, given as q and r.
 const cuts = [[[-1, -3], [0, -3]], [[0, -3], [0, 4]]];
@@ -17,12 +18,8 @@ function sketchFor([gold, teal]) {
   return { race: 72, shading: [{ q: gold.q, r: gold.r }], papers: [slide, { pose, q: 0, r: 0 }] };
 }
 
-await withRace(72, async ({ send, read, waitFor }) => {
-  async function mouse(type, [q, r]) {
-    const { x, y } = await read(`new DOMPoint(${100 * q + 50 * r}, ${86.6 * r})
-      .matrixTransform(document.querySelector("#board").getScreenCTM()).toJSON()`);
-    await send("Input.dispatchMouseEvent", { type, x, y, button: "left", buttons: type === "mouseReleased" ? 0 : 1 });
-  }
+await withRace(72, async tab => {
+  const { send, read, waitFor } = tab, { mouse, visit } = player(tab);
 
   // This is the processor's time, so a busy machine doesn't add to it.
   await send("Performance.enable", { timeDomain: "threadTicks" });
@@ -32,9 +29,7 @@ await withRace(72, async ({ send, read, waitFor }) => {
   async function timeVerdict(pieces, sketch) {
     if (sketch) {
       await read(`localStorage.setItem("sketch/72", '${JSON.stringify(sketch)}')`);
-
-      // Page.reload would answer while the old page is still there.
-      await send("Page.navigate", { url: await read("location.href") });
+      await visit(72);
       await waitFor(".paper");
     }
 
