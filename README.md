@@ -35,7 +35,7 @@ Where SPEC.md is silent, the page does this:
 - **Zooming never changes a cut or a sketch.** Two fingers zoom the page, on the board as beside it. A second finger drops the drag wherever it lands, and nothing more changes until every finger has lifted. One finger on the board never scrolls the page.
 - A drag is dropped if the browser takes the pointer away, as a context menu does.
 - In any window of at least 568 by 320, or at least 360 by 550, the whole board shows without scrolling, and is at least 240 pixels wide. The tools, Turn, Flip and the counts show with it, or else a verdict's headline does. A verdict doesn't scroll the page, so its other words and its buttons may be below the fold.
-- A notice, such as that a win couldn't be saved, comes at once and stays until it's dismissed. It has its own place by the verdict's headline or after the tools, so it covers nothing, and all of the above is still in view. The page scrolls to a new notice only if it would be out of sight.
+- A notice, such as that a win couldn't be saved, comes at once. It has its own place by the verdict's headline or after the tools, so it covers nothing, and all of the above is still in view. The page scrolls to a new notice only if it would be out of sight.
 - While the board has the focus, the arrows and Space never scroll the page. With Ctrl, Alt or Command they're the browser's own shortcuts, and are left to it.
 - One press of a key gives one hint, however long it's held. The same goes for shading a cell, Lay, Lift, Turn and Flip.
 - The keyboard's knife and pencil stay where they were through a verdict, Undo and Cut again. Only a change of race or a reload starts them afresh.
@@ -133,7 +133,7 @@ When a race opens, the page checks that its outline is in one piece and has two 
 - That each of the 74 outlines has no hole or pinch, and can be won.
 - That each is still the outline in rules/outlines.txt, in the browser too. Wins are saved by race number, so **a change to the generator mustn't change that file.** The rematches' pictures are drawn from it.
 - That a tap, a drag or a key picks the edges, the cells or the slide that you meant, even when a gesture is quick or is interrupted.
-- That a double click or tap on a race, on a verdict's buttons or beside a dialog does just what one press does.
+- That a double click or tap on a race, Next race, Cut again or Sketch it, or beside a dialog, does just what one press does.
 - That a pinch zooms, that several fingers change nothing, and that one still works when zoomed. Touch has only been emulated.
 - That the page draws and says what the verdict holds, including where the pieces land, the spots and their rings, and the twelve small pictures and their labels. The tests have triplets that are slid, turned and flipped, and a piece with a hole.
 - That a verdict follows the sketch that was on the board, through a win's wiping it, Replay and Undo, and that the tally, the field and the marked picture go by it.
@@ -170,4 +170,4 @@ The hare's run and the other decorations have only been looked at.
 | words.stet, story.stet | What the page says |
 | views/ | The drawings and controls, each with its styles |
 
-The page uses Stet's look, icons, dialog, notices, shortcuts and extra/undo. It leaves out extra/zoomable, whose drag would compete with the knife's, and toasts, since a verdict should stay until it has been studied. It leaves out extra/gestures, since a second finger mustn't join a drag, and tabs, since the tools all work on one board and have no panels. Cuts and sketches go straight into `Storage`, because a slot's key is fixed and `storage.records` only loads after the page has opened.
+The page uses Stet's look, icons, dialog, notices, shortcuts and extra/undo. It leaves out extra/zoomable, whose drag would compete with the knife's, and toasts, since a verdict should stay until it has been studied. It leaves out extra/gestures, since a second finger mustn't join a drag and the browser does the zooming, and tabs, since the tools all work on one board and have no panels. Cuts and sketches go straight into `Storage`, because a slot's key is fixed and `storage.records` only loads after the page has opened.

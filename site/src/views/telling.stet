@@ -88,6 +88,8 @@ view Buttons() {
   </div>
 }
 
+// Undo at a verdict hands the focus to the board, unless the player is stepping back through it.
+// Their next Enter would then shade a cell.
 view Undo() {
   var has_brought_back_verdict = false
 
