@@ -10,79 +10,74 @@ A puzzle after the tale of the hare and the hedgehog. Cut one bristly outline in
 - **Hint** first says how the hedgehogs lie, then shows their noses, half the cut, and all of it.
 - **Races** opens any race, as does an address such as `?race=8`. The browser remembers your wins, and each race's unfinished cut and sketch.
 
-It's written in Stet, whose pages are experimental, and it has only been tried in Chromium.
+It's written in Stet, whose pages are experimental, and it has only been tried in Chromium. It needs eyesight, since a screen reader is given the verdicts but not the outline.
 
-## The rules
+## Rules that must always hold
 
-1. Pieces match only if they're connected, and coincide cell for cell after a slide, a turn or a flip.
-2. Every valid cut wins, including those that the generator didn't plan.
+1. Pieces match only if they're connected by edges, and coincide cell for cell after a slide, a turn or a flip.
+2. Every valid cut wins, planned or not, and can also be sketched and cut out.
 3. A failed cut is shown in the alignment with the fewest mismatched cells, and for triplets, with the fewest red triangles that this count allows.
-4. A race is marked as won only when the player finishes a valid cut of it, whatever is stored among the kept cuts and sketches.
-5. A race opens with just the unfinished cut that the player left in it, or uncut, and never with another race's. The same goes for its sketch.
-6. Cut it out is enabled just when the shading and its copies divide the outline into connected, identical hedgehogs, and it then wins.
-7. Every valid cut can be sketched and cut out, planned or not.
-8. The pencil, the paper and a stored sketch never change the cut or win a race by themselves.
-9. After Cut it out, every cell keeps its color from the sketch, and each piece goes back the way that its sheet was laid.
-10. With no sketch, a verdict depends on the pieces alone: the first is gold, and the judge chooses the fit.
+4. A race is marked as won only when the player finishes a valid cut of it, whatever is stored. The pencil, the paper and a stored sketch never change the cut or win a race by themselves.
+5. Cut it out is enabled just when the shading and its copies divide the outline into connected, identical hedgehogs. It then wins, every cell keeps its color, and each piece goes back the way that its sheet was laid.
+6. A verdict depends only on the pieces and on any sketch that was there when the cut was finished. It's the same on Replay, when Undo brings it back, and once a win has wiped the sketch.
+7. In one tab, a race shows just the unfinished cut and the sketch that were last left in it, however you come back, Back and Forward included. It never shows another race's work, and no tab drops another race's.
+8. Pressing Undo again never throws away the cut, or the steps of Undo.
+9. Choosing a race never changes a cut or a sketch.
+10. Zooming never changes a cut or a sketch.
 
-Where SPEC.md is silent, the page does this:
+## The other rules
 
-- Cells are connected by edges, and not by corners.
-- A cell is mismatched unless every other piece has a cell in the same place. So if two triplets share a cell that the third lacks, that counts as two cells, in one red triangle.
-- A verdict takes under a second to work out, however lopsided the cut.
-- The knife stops once there's a piece for each hedgehog, and the cut is judged when you let go. A slit that separates nothing is ignored.
-- **Choosing a race never changes a cut or a sketch.** The board ignores the rest of a double click or tap that began on a button, or that closed a dialog. That's a press in the same place within half a second, or one that the browser counts as part of a double click.
-- **Zooming never changes a cut or a sketch.** Two fingers zoom the page, on the board as beside it. A second finger drops the drag wherever it lands, and nothing more changes until every finger has lifted. One finger on the board never scrolls the page.
-- A drag is dropped if the browser takes the pointer away, as a context menu does.
-- In any window of at least 568 by 320, or at least 360 by 550, the whole board shows without scrolling, and is at least 240 pixels wide. The tools, Turn, Flip and the counts show with it, or else a verdict's headline does. A verdict doesn't scroll the page, so its other words and its buttons may be below the fold.
-- A notice, such as that a win couldn't be saved, comes at once. It has its own place by the verdict's headline or after the tools, so it covers nothing, and all of the above is still in view. The page scrolls to a new notice only if it would be out of sight.
-- While the board has the focus, the arrows and Space never scroll the page. With Ctrl, Alt or Command they're the browser's own shortcuts, and are left to it.
-- One press of a key gives one hint, however long it's held. The same goes for shading a cell, Lay, Lift, Turn and Flip.
-- The keyboard's knife and pencil stay where they were through a verdict, Undo and Cut again. Only a change of race or a reload starts them afresh.
-- Keys go by letter, as the knife's labels say. A key that doesn't type a letter from A to Z, as on a Russian keyboard, counts as the letter in its position on a US keyboard. That covers the knife's six keys and all the shortcuts. The arrows, Escape, Tab and Enter keep their jobs, even where a layout puts them among the letters.
-- A win counts whether or not you took hints.
-- The page needs eyesight: a screen reader is given the verdicts, but not the outline.
-- A failed verdict's spots are red, and each is ringed with its piece's coat. The page explains two spots in one triangle whenever there are any.
-- Each of the twelve small pictures is labeled with what was done to the teal piece. As with the paper, a flip is left to right, and it comes before the turn.
-- Races shows every outline, and marks each race that would open with a cut or a sketch.
+### Cuts and verdicts
 
-The pencil and the paper:
+- The knife stops once there's a piece for each hedgehog, and the cut is judged when you let go, in under a second. Neither a stray slit nor a hint spoils a win.
+- A cell is mismatched unless every other piece has a cell in the same place. Each gets a red spot, ringed with its piece's coat. If two triplets share a cell that the third lacks, that red triangle has two spots, and the page explains them.
+- Gold goes to the piece with the most gold cells in the sketch, and it stays put. For triplets, teal goes to whichever of the other two has more teal cells. A cell with several colors counts for each. A tie goes to the piece with the leftmost cell, or the highest of those, and the board colors the pieces in that order until the verdict.
+- With every sheet laid, each piece goes back by the reverse of its sheet's slide, turn and flip, if rule 3 allows that fit. Otherwise the judge chooses the whole fit.
+- The words, the tally, the spots, the field, the twelve small pictures and Sketch it all go by these coats and this fit. Each picture's label says what was done to the teal piece, with any flip first, and the marked one shows the fit that's on the board.
 
-- The player holds the knife, the pencil or a sheet of paper. Twins have a teal sheet, and triplets a plum one too. A race opens with the knife, and Cut again hands it back.
-- The sketch always shows on the board, and never hides the cut or a hint.
-- A tap of the pencil shades one of the outline's cells gold, or rubs it out. A drag does to every cell that it crosses what it did to the first of the outline's.
-- A sheet is a copy of the outline, and shows the shading in its own color. Taking it up doesn't lay it. Lay does, squarely on the outline, as does a press on the board, and Lift takes it off.
-- A drag from anywhere on the board slides the sheet that's held. Turn turns it 60° clockwise, and Flip flips it left to right, both about the dot nearest its middle.
-- A sheet can lie anywhere that it shares a cell with the outline. A drag, a turn or a flip that would take it off leaves it in the nearest such place.
-- A clash is a triangle that has several colors, or has a color and is outside the outline. Each is marked and counts once, and one that's out of view is marked at the board's edge. A bare cell is one of the outline's that has no color.
+### The pencil and the paper
+
+- You hold the knife, the pencil or a sheet of paper. Twins have a teal sheet, and triplets a plum one too. A race opens with the knife, and Cut again hands it back.
+- A tap of the pencil shades one of the outline's cells gold, or rubs it out. A drag does to every cell that it crosses what it did to the first of the outline's. The sketch always shows, and never hides the cut or a hint.
+- A sheet is a copy of the outline, and shows the shading in its own color. It stays off the board until Lay or a press on the board puts it squarely on the outline, and Lift takes it off.
+- A drag from anywhere on the board slides the sheet that's held. Turn turns it 60° clockwise, and Flip flips it left to right, both about the dot nearest its middle. If it would then share no cell with the outline, it goes to the nearest place where it does.
+- A clash is a triangle that has several colors, or has a color and is outside the outline. Each counts once and is marked, at the board's edge if it's out of view. A bare cell is one of the outline's that has no color.
 - Cut it out replaces any cut with the borders between the colors. It needs every sheet laid, no clash, no bare cell and the shading in one piece. If only the last is missing, the page says so.
 - Sketch it, at a failed verdict, clears the cut, shades just the gold piece, lays each sheet as in the closest fit, and hands over the pencil.
-- Undo steps back through cuts and sketching in one order. A drag is one step, as is Sketch it, Cut it out, or one press of a key or a button. Changing tools is none.
-- **Pressing Undo again never throws away the cut, or the steps of Undo.** The button keeps the focus when it brings back a verdict, and as it steps back past it. It's first in its row, and Cut again and Sketch it stay to its right in every window. Any other verdict gives the focus to Cut again or Next race.
-- Any drag can be dropped, by Escape, Undo or a change of tools. Turn, Flip, Lay, Lift and Cut it out act on the sketch as it shows, so they first end a drag of the pencil or the paper where it is.
-- Clear clears the cut if the knife is held, and otherwise the sketch, lifting the sheets.
-- Any win wipes the sketch, and Undo brings it back. A failed verdict and Cut again leave it.
-- The counts may wrap, but never between a number and its word.
+- Clear clears the cut if the knife is held, and otherwise the sketch, lifting the sheets. A win wipes the sketch too, but a failed verdict and Cut again don't.
 
-A verdict follows the sketch that was on the board when the cut was finished, by the knife or by Cut it out:
+### Undo, drags and keys
 
-- Gold goes to the piece with the most gold cells, and it stays put. For triplets, teal goes to whichever of the other two has more teal cells. A cell with several colors counts for each.
-- A tie goes to the piece that comes first, which is the one with the leftmost cell, or the highest of those. Until the verdict, the board colors the pieces in that order, whatever is sketched.
-- With every sheet laid, the player's own fit is preferred. In it, each piece goes back by just the reverse of its sheet's slide, turn and flip.
-- **Rule 3 outranks that preference.** The player's fit is shown only if no other has fewer mismatched cells, or for triplets, as few in fewer red triangles. Otherwise, or with a sheet lifted, the judge chooses the whole fit, and the coats still follow the sketch.
-- The words, the tally, the spots, the hedgehogs in the field, the twelve small pictures and Sketch it all go by these coats and this fit. The marked picture shows just the fit that's on the board.
-- A verdict doesn't change when a win wipes the sketch, on Replay, or when Undo brings it back.
+- Undo steps back through cuts and sketching in one order, and brings back a sketch that a win wiped. A step is a drag, or one press of a key or a button that changes either. Cut again can't be undone.
+- A verdict gives the focus to Cut again or Next race, and leaving it gives the focus to the board. But the Undo button keeps the focus when it brings back a verdict, and as it steps back past that one. Cut again and Sketch it stay to its right in every window.
+- A drag is dropped by Escape, Undo, a change of tools, a second finger anywhere on the page, or the browser's taking the pointer. Turn, Flip, Lay, Lift and Cut it out first end a drag of the pencil or the paper where it is.
+- Two fingers zoom the page, and nothing more changes until every finger has lifted. One finger on the board never scrolls.
+- The board ignores every mouse button but the main one, and the rest of a double click or tap that began on a button or closed a dialog. That's a press in the same place within half a second, or one that the browser counts as a double click.
+- The arrows and Space never scroll the page from the board. With Ctrl, Alt or Command, the board's keys are the browser's. No shortcut works while a dialog is open.
+- A key that's held gives one hint, shades one cell, or lays, lifts, turns or flips a sheet once.
+- The keyboard's knife and pencil start afresh only when a race is opened.
+- Keys go by letter. One that doesn't type a letter from A to Z, as on a Russian keyboard, counts as the letter in its position on a US keyboard, unless it's an arrow, Escape, Tab or Enter.
 
-A half-made cut is kept, and so is a sketch:
+### What's kept
 
-- Each race keeps its own unfinished cut, slits included, through a reload or a visit to another race. Undo, Clear and Cut again change what's kept.
-- A race that's left at a verdict opens uncut.
-- **In one tab, a race shows the work that was last left in it, however you come back.** If its kept cut or sketch has changed since its page was left, Back and Forward open it as a reload would, with nothing to undo. Otherwise a page that the browser has held on to is just as it was.
-- A drag that's still held isn't kept. Nor are hints, the faint last try, or the steps that Undo could take back. Cut again can't be undone.
-- With two tabs on one race, the later change is the one kept. A tab never drops another race's cut.
-- If a kept cut is damaged, isn't all inside its outline, or would already be finished, that race opens uncut. Other races and the wins are unharmed.
-- A sketch is kept in the same way, sheets included, and apart from the cut. It outlasts a failed verdict. One that's damaged, is shaded outside its outline or has a sheet off it is dropped whole, and the cut is unharmed.
-- If storage is full or blocked, play goes on without a notice, and cuts last until a reload. A race whose last change couldn't be saved then opens uncut, and not with an earlier cut.
+- The browser keeps the wins, and each race's unfinished cut and sketch, slits and sheets included. It keeps each change, even Undo's. A race that's left at a verdict opens uncut.
+- A held drag, the hints, the faint trace of the last try and the steps of Undo aren't kept.
+- Races shows every outline, and marks each race that would open with a cut or a sketch.
+- If a race's kept work has changed since its page was left, Back and Forward open it as a reload would, and otherwise they bring back the page that the browser held on to. With two tabs on one race, the later change is kept.
+- A kept cut or sketch that's damaged or doesn't fit its outline is dropped whole, as is a cut that's already finished. Nothing else is lost with it.
+- If storage is full or blocked, cuts and sketches last until a reload, without a notice. One whose last change couldn't be saved then opens blank.
+
+### Small windows
+
+- In a window of at least 568 by 320, or at least 360 by 550, the whole board shows without scrolling, and is at least 240 pixels wide. The tools, Turn, Flip and the counts show with it, or else a verdict's headline does. The counts never wrap between a number and its word.
+- A verdict doesn't scroll the page, so its other words and its buttons may be below the fold.
+- A notice, such as that a win couldn't be saved, comes at once, and neither covers those things nor pushes them out of view. The page scrolls to a new one only if it would be out of sight.
+
+There are three known limits:
+
+- With a larger font, the counts can be below the fold (size 20, race 1, 360 by 550), and a failed verdict can be too wide (1000 by 701).
+- The triplets' counts are below the fold at 360 by 550 if a scroll bar takes up room.
+- On a small board, a clash beyond a corner can have no visible mark (race 51, 375 by 553).
 
 ## What's proved
 
