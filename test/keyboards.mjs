@@ -2,20 +2,13 @@
 // A page test only has a US keyboard, so this presses the keys of others.
 import assert from "node:assert/strict";
 import { withRace } from "./chromium.mjs";
+import { ctrl, player } from "./player.mjs";
 
-const ctrl = 2;
+await withRace(1, async tab => {
+  const { cut, focusBoard, press } = player(tab);
+  const hintOffered = () => tab.read(`document.querySelector(".telling .row > :last-child").textContent`);
 
-await withRace(1, async ({ send, read }) => {
-  async function press(key, code = key, more = {}) {
-    for (const type of ["keyDown", "keyUp"]) await send("Input.dispatchKeyEvent", { type, key, code, ...more });
-    await read("new Promise(requestAnimationFrame)");
-  }
-
-  // The cut's edges, each as the x and y of both ends.
-  const cut = () => read(`(document.querySelector(".cut").getAttribute("d").match(/-?[\\d.]+/g) ?? []).map(Number)`);
-  const hintOffered = () => read(`document.querySelector(".telling .row > :last-child").textContent`);
-
-  await read(`document.querySelector("#board").focus()`);
+  await focusBoard();
   await press("ArrowDown");
   await press("ArrowRight");
 

@@ -2,6 +2,7 @@
 // A page test can't read colors, so this checks that a button's label stands out from what's behind it.
 import assert from "node:assert/strict";
 import { withRace } from "./chromium.mjs";
+import { player } from "./player.mjs";
 
 // This runs in the page. It gives each button's label, and how far its lightness is from the
 // button's own, out of 255.
@@ -25,7 +26,9 @@ function contrasts() {
     .map(button => [button.textContent, Math.abs(paintBehind(button) - paint(getComputedStyle(button).color))]);
 }
 
-await withRace(1, async ({ send, read, waitFor }) => {
+await withRace(1, async tab => {
+  const { send, read, waitFor } = tab, { focusBoard, press } = player(tab);
+
   async function checkEveryButton(oneOfThem) {
     for (const value of ["light", "dark"]) {
       await send("Emulation.setEmulatedMedia", { features: [{ name: "prefers-color-scheme", value }] });
@@ -39,11 +42,8 @@ await withRace(1, async ({ send, read, waitFor }) => {
 
   // A win that can't be saved brings up the notice.
   await read(`Storage.prototype.setItem = () => { throw new DOMException("Full", "QuotaExceededError") }`);
-  await read(`document.querySelector("#board").focus()`);
-  for (const key of ["ArrowDown", "ArrowDown", "d", "d", "d", "d"]) {
-    for (const type of ["keyDown", "keyUp"]) await send("Input.dispatchKeyEvent", { type, key });
-  }
-
+  await focusBoard();
+  for (const key of ["ArrowDown", "ArrowDown", "d", "d", "d", "d"]) await press(key);
   await waitFor("h3");
   await checkEveryButton("Dismiss");
   await read(`document.querySelector("[aria-label=Races]").click()`);

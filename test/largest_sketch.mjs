@@ -3,20 +3,16 @@
 import assert from "node:assert/strict";
 import { setTimeout as sleep } from "node:timers/promises";
 import { withRace } from "./chromium.mjs";
-import { player } from "./player.mjs";
+import { player, processorClock } from "./player.mjs";
 
 await withRace(72, async tab => {
-  const { send, read } = tab, { click, drag } = player(tab);
-
-  // This is the processor's time, so a busy machine doesn't add to it.
-  await send("Performance.enable", { timeDomain: "threadTicks" });
-  const secondsBusy = async () =>
-    (await send("Performance.getMetrics")).metrics.find(metric => metric.name === "TaskDuration").value;
+  const { read } = tab, { click, drag, nextFrame } = player(tab);
+  const secondsBusy = await processorClock(tab, "TaskDuration");
 
   async function time(what, limit, steps, times = 1) {
     const before = await secondsBusy();
     await steps();
-    await read("new Promise(requestAnimationFrame)");
+    await nextFrame();
     const seconds = (await secondsBusy() - before) / times;
     console.log(`${what} took ${seconds.toFixed(3)} s.`);
     assert.ok(seconds < limit);

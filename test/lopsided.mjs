@@ -4,7 +4,7 @@
 // give out the coats in any order, so each is timed.
 import assert from "node:assert/strict";
 import { withRace } from "./chromium.mjs";
-import { player } from "./player.mjs";
+import { player, processorClock } from "./player.mjs";
 
 // These go through dots, given as q and r.
 const cuts = [[[-1, -3], [0, -3]], [[0, -3], [0, 4]]];
@@ -19,12 +19,8 @@ function sketchFor([gold, teal]) {
 }
 
 await withRace(72, async tab => {
-  const { send, read, waitFor } = tab, { mouse, visit } = player(tab);
-
-  // This is the processor's time, so a busy machine doesn't add to it.
-  await send("Performance.enable", { timeDomain: "threadTicks" });
-  const secondsInScript = async () =>
-    (await send("Performance.getMetrics")).metrics.find(metric => metric.name === "ScriptDuration").value;
+  const { read, waitFor } = tab, { mouse, visit } = player(tab);
+  const secondsInScript = await processorClock(tab, "ScriptDuration");
 
   async function timeVerdict(pieces, sketch) {
     if (sketch) {

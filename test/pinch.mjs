@@ -7,7 +7,7 @@ import { player } from "./player.mjs";
 
 for (const tool of ["Knife", "Pencil", "Teal"]) {
   await withRace(72, async tab => {
-    const { send, read } = tab, { click, place, visit, work } = player(tab);
+    const { send, read } = tab, { click, nextFrame, place, visit, work } = player(tab);
     const view = () => read("[visualViewport.scale, visualViewport.pageLeft, visualViewport.pageTop]");
 
     // `fingers` gives their places on the screen, as its argument goes from 0 to 1.
@@ -16,7 +16,7 @@ for (const tool of ["Knife", "Pencil", "Teal"]) {
         const [scale] = await view();
         const touchPoints = fingers(step / 16).map(([x, y], id) => ({ x: x / scale, y: y / scale, id }));
         await send("Input.dispatchTouchEvent", { type: step === 0 ? "touchStart" : "touchMove", touchPoints });
-        await read("new Promise(requestAnimationFrame)");
+        await nextFrame();
       }
 
       await send("Input.dispatchTouchEvent", { type: "touchEnd", touchPoints: [] });

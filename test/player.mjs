@@ -2,9 +2,27 @@
 import assert from "node:assert/strict";
 import { setTimeout as sleep } from "node:timers/promises";
 
+// Chromium's numbers for the keys that can be held with another.
+export const alt = 1, ctrl = 2, command = 4;
+
+// Returns a function that reads one of Chromium's durations, in seconds. That's the processor's time, so a
+// busy machine doesn't add to it.
+export async function processorClock({ send }, duration) {
+  await send("Performance.enable", { timeDomain: "threadTicks" });
+  return async () => (await send("Performance.getMetrics")).metrics.find(metric => metric.name === duration).value;
+}
+
 export function player({ send, read, waitFor }) {
   const button = label => `[...document.querySelectorAll("button")].find(it => it.textContent === "${label}")`;
   const click = label => read(`${button(label)}.click()`);
+  const nextFrame = () => read("new Promise(requestAnimationFrame)");
+  const focusBoard = () => read(`document.querySelector("#board").focus()`);
+
+  // `key` is what the key types, and `code` is its position.
+  async function press(key, code = key, more = {}) {
+    for (const type of ["keyDown", "keyUp"]) await send("Input.dispatchKeyEvent", { type, key, code, ...more });
+    await nextFrame();
+  }
 
   // Where a place on the grid is in the window.
   const place = ([q, r]) => read(`new DOMPoint(${100 * q + 50 * r}, ${86.6 * r})
@@ -35,15 +53,18 @@ export function player({ send, read, waitFor }) {
     await send("Page.navigateToHistoryEntry", { entryId: entries[currentIndex + steps].id });
     while ([left, undefined].includes(await loadedAt())) await sleep(50);
     assert.ok(await loadedAt() < now, "The page was loaded afresh.");
-    await read("new Promise(requestAnimationFrame)");
+    await nextFrame();
   }
+
+  // The cut's edges, each as the x and y of both ends.
+  const cut = () => read(`(document.querySelector(".cut").getAttribute("d").match(/-?[\\d.]+/g) ?? []).map(Number)`);
 
   // The counts are of the cells that are shaded, clash and are bare.
   async function work() {
     const [shaded, , clashes, bare] = await read(`document.querySelector(".counts").textContent.match(/\\d+/g).map(Number)`);
-    const edges = await read(`document.querySelector(".cut").getAttribute("d").split("M").length - 1`);
+    const edges = (await cut()).length / 4;
     return { edges, counts: [shaded, clashes, bare], canUndo: await read(`!${button("Undo")}.disabled`) };
   }
 
-  return { click, drag, go, mouse, place, visit, work };
+  return { click, cut, drag, focusBoard, go, mouse, nextFrame, place, press, visit, work };
 }
