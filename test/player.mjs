@@ -13,8 +13,8 @@ export async function processorClock({ send }, duration) {
 }
 
 export function player({ send, read, waitFor }) {
-  const button = label => `[...document.querySelectorAll("button")].find(it => it.textContent === "${label}")`;
-  const click = label => read(`${button(label)}.click()`);
+  const labeled = label => `[...document.querySelectorAll("button")].find(it => it.textContent === "${label}")`;
+  const click = label => read(`${labeled(label)}.click()`);
   const nextFrame = () => read("new Promise(requestAnimationFrame)");
   const focusBoard = () => read(`document.querySelector("#board").focus()`);
 
@@ -28,15 +28,16 @@ export function player({ send, read, waitFor }) {
   const place = ([q, r]) => read(`new DOMPoint(${100 * q + 50 * r}, ${86.6 * r})
     .matrixTransform(document.querySelector("#board").getScreenCTM()).toJSON()`);
 
-  async function mouse(type, dot) {
+  async function mouse(type, dot, button = "left") {
     const { x, y } = await place(dot);
-    await send("Input.dispatchMouseEvent", { type, x, y, button: "left", buttons: type === "mouseReleased" ? 0 : 1 });
+    const buttons = type === "mouseReleased" ? 0 : { left: 1, right: 2, middle: 4 }[button];
+    await send("Input.dispatchMouseEvent", { type, x, y, button, buttons });
   }
 
-  async function drag(dots) {
-    await mouse("mousePressed", dots[0]);
-    for (const dot of dots.slice(1)) await mouse("mouseMoved", dot);
-    await mouse("mouseReleased", dots.at(-1));
+  async function drag(dots, button) {
+    await mouse("mousePressed", dots[0], button);
+    for (const dot of dots.slice(1)) await mouse("mouseMoved", dot, button);
+    await mouse("mouseReleased", dots.at(-1), button);
   }
 
   // If that race is open, this reloads it. Page.reload would answer while the old page is still there.
@@ -63,7 +64,7 @@ export function player({ send, read, waitFor }) {
   async function work() {
     const [shaded, , clashes, bare] = await read(`document.querySelector(".counts").textContent.match(/\\d+/g).map(Number)`);
     const edges = (await cut()).length / 4;
-    return { edges, counts: [shaded, clashes, bare], canUndo: await read(`!${button("Undo")}.disabled`) };
+    return { edges, counts: [shaded, clashes, bare], canUndo: await read(`!${labeled("Undo")}.disabled`) };
   }
 
   return { click, cut, drag, focusBoard, go, mouse, nextFrame, place, press, visit, work };

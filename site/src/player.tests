@@ -191,3 +191,11 @@ pub fn sketch_mirror_halves(tab: BrowserTab) {
   for step in ["Paper", "Lay", "Flip", "Turn", "Turn", "Turn"] { tab.click(step) }
   cover_outline(tab)
 }
+
+pub fn tab_to_undo(tab: BrowserTab) {
+  for _ in 0..12 {
+    if not tab.is_focused("Undo") { tab.press("tab") }
+  }
+
+  expect tab.is_focused("Undo")
+}

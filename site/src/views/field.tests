@@ -1,5 +1,5 @@
 import test_tabs { css }
-import ../player { cut_and_wait, cut_below_second_row, drawn, mirror_cut, open_game }
+import ../player { cut_and_wait, cut_below_second_row, drag, drawn, mirror_cut, open_game, status }
 
 with test_tabs
 
@@ -19,4 +19,22 @@ test "after a failure, the hare stays put and says what he saw" {
   expect tab.texts(css(".bubble")) == ["Ha! The teal one is fatter."]
   expect drawn(tab, ".post-0 .facets").size == 8 * 6
   expect drawn(tab, ".post-1 .facets").size == 24 * 6
+}
+
+test "the hare names the fattest of three" {
+  tab = open_game("/?race=8")
+  drag(tab, player.first_triplet_cut)
+  cut_and_wait(tab, [(1, 1), (1, 4)])
+  expect tab.texts(css(".tally li")) == ["14 gold", "8 teal", "20 plum"]
+  expect status(tab)[0] == "The hare notices 18 cells."
+  expect tab.texts(css(".bubble")) == ["Ha! The plum one is fatter."]
+}
+
+test "after a win, each triplet calls out, and the hare says nothing" {
+  tab = open_game("/?race=8")
+  drag(tab, player.first_triplet_cut)
+  cut_and_wait(tab, player.second_triplet_cut)
+  expect tab.texts(css(".runner .bubble"))
+    == ["I’m already here!", "I’m already here!", "And here!"]
+  expect tab.count(css(".hare .bubble")) == 0
 }

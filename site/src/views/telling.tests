@@ -1,16 +1,8 @@
 // Pressing Undo again and again.
 import test_tabs { BrowserTab, css, wait }
-import ../player { counts, cut_and_wait, cut_length, drag, open_game, status }
+import ../player { counts, cut_and_wait, cut_length, drag, open_game, status, tab_to_undo }
 
 with test_tabs
-
-fn tab_to_undo(tab: BrowserTab) {
-  for _ in 0..12 {
-    if not tab.is_focused("Undo") { tab.press("tab") }
-  }
-
-  expect tab.is_focused("Undo")
-}
 
 test "the key that brings back a verdict steps back again" {
   key = each("enter", "space")

@@ -1,0 +1,50 @@
+// What Cut again clears, and what it leaves.
+import test_tabs { css }
+import ../player { cut_and_wait, cut_below_second_row, drawn, marked, open_game, rows, status }
+
+with test_tabs
+
+test "the hints that were given stay through a verdict and Cut again, and H gives none meanwhile" {
+  tab = open_game("/?race=1")
+  for step in ["Hint", "Show noses"] { tab.click(step) }
+  cut_and_wait(tab, cut_below_second_row)
+  tab.press("h")
+  tab.click("Cut again")
+  expect tab.count(css(".peeking")) == 2 and drawn(tab, ".hinted").is_empty()
+  expect tab.is_visible("Show half")
+}
+
+test "the faint last try has the latest cut, and nothing of the one before" {
+  tab = open_game("/?race=1")
+  cut_and_wait(tab, cut_below_second_row)
+  tab.click("Cut again")
+  cut_and_wait(tab, [(-2, 1), (-1, 1), (0, 0), (0, 2), (1, 1), (2, 1)])
+  expect status(tab)[0] == "The hare notices 4 cells."
+  expect tab.texts(css(".bubble")) == ["Same size, but I know those bristles!"]
+  tab.click("Cut again")
+  edges = drawn(tab, ".last-try").chunks(4).list().map(it => {
+    [player.dot_at(it[0], it[1]), player.dot_at(it[2], it[3])].sorted()
+  })
+
+  expect edges == [
+    [(-2, 1), (-1, 1)],
+    [(-1, 1), (0, 0)],
+    [(0, 0), (0, 1)],
+    [(0, 1), (0, 2)],
+    [(0, 2), (1, 1)],
+    [(1, 1), (2, 1)],
+  ]
+}
+
+test "the keyboard's pencil stays where it was through a verdict and Cut again, until a reload" {
+  tab = open_game("/?race=1")
+  row = rows(tab)
+  for key in ["p", "right", "right", "down", "k"] { tab.press(key) }
+  cut_and_wait(tab, cut_below_second_row)
+  tab.click("Cut again")
+  for key in ["p", "space"] { tab.press(key) }
+  expect marked(tab, ".shading.coat-0") == Set.of([row[2][2]])
+  tab.reload()
+  for key in ["p", "space"] { tab.press(key) }
+  expect marked(tab, ".shading.coat-0") == Set.of([row[2][2], row[1][0]])
+}
