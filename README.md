@@ -87,16 +87,16 @@ These rules are proved for every race, cut and sketch. The files are in site/src
 
 Cutting:
 
-- **The knife cuts or mends just the edge that it's given.** It refuses only an edge that isn't inside the outline, or a further cut once each hedgehog has a piece. There are never more pieces than hedgehogs (sheet.stet).
+- **The knife cuts or mends just the edge that it's given.** It refuses only an edge that isn't inside the outline, or a further cut once each hedgehog has a piece. There are never more pieces than hedgehogs (cut.stet).
 - **The pieces are the ones that you cut.** Each cell is in exactly one piece, each piece is connected, and the outline comes apart along the cut and nowhere else (pieces.stet).
 - **Every valid cut can be made, and wins,** from an uncut outline, in any order and with any stray slits (winning.stet).
 
 The verdict:
 
-- **There's a verdict just when each hedgehog has a piece. It's a win just when the pieces coincide** after a slide, a turn or a flip, whether or not that cut was planned (sheet.stet and verdict.stet).
+- **There's a verdict just when each hedgehog has a piece. It's a win just when the pieces coincide** after a slide, a turn or a flip, whether or not that cut was planned (cut.stet and verdict.stet).
 - **No alignment has fewer mismatched cells than the verdict's,** whatever is sketched, and its leftovers are exactly those cells. The gold piece stays put. For triplets, no alignment with as few mismatched cells has fewer red triangles (verdict.stet).
 - **Gold goes to the piece with the most gold cells,** and for triplets, teal to whichever of the other two has more teal cells. A tie goes to the piece that's listed first (coats.stet). That this is the leftmost is only tested.
-- **With every sheet laid, the verdict has your own fit whenever no other is closer.** Otherwise the judge chooses the fit. With no sketch, the verdict depends on the pieces alone (sheet.stet).
+- **With every sheet laid, the verdict has your own fit whenever no other is closer.** Otherwise the judge chooses the fit. With no sketch, the verdict depends on the pieces alone (cut.stet).
 - **Each of the twelve small pictures has the right count,** which is the least for its turn and flip. The one with the verdict's turn and flip has just the verdict's fit (attempts.stet).
 - **No slide, turn or flip is missed, and none distorts a piece.** Cells are neighbors just when they share an edge (motion.stet and grid.stet).
 
@@ -115,7 +115,7 @@ What's kept:
 - **Saving a cut or a sketch never touches the wins, and saving a sketch never touches a cut.** Nothing but those three is saved (../app.stet, ../saved_cuts.stet and ../saved_sketches.stet). That one race's work never overwrites another's is only tested.
 - **Whatever is stored, a race never opens with a finished cut,** so it can't open at a verdict or a win (../saved_cuts.stet).
 - **The text that's saved for an unfinished cut, or for a sketch, reads back whole in its own race,** and as blank in any other. A finished cut reads back as uncut (cut_text.stet and sketch_text.stet).
-- **A kept cut or sketch that doesn't fit its race is dropped whole,** and never used in part (sheet.stet and sketch.stet). Reading it out of a damaged text is only tested.
+- **A kept cut or sketch that doesn't fit its race is dropped whole,** and never used in part (cut.stet and sketch.stet). Reading it out of a damaged text is only tested.
 
 The first two rules on what's kept rely on Stet's model of a page, which is experimental.
 

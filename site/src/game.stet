@@ -6,7 +6,7 @@ import ./progress
 import ./rules/grid { Cell, Corner, Direction, Edge, corners_of }
 import ./rules/hints { Hint }
 import ./rules/races { Race, RaceNumber }
-import ./rules/sheet { Sheet }
+import ./rules/cut { Cut }
 import ./rules/sketch { Sketch }
 import ./rules/stroke { Stroke }
 import ./rules/tracing
@@ -23,7 +23,7 @@ pub type Tool = knife | pencil | paper(Int)
 data Draft { sketch: Sketch, is_shading: Bool? = none }
 
 // What Undo goes back to.
-data Step { sheet: Sheet, sketch: Sketch }
+data Step { cut: Cut, sketch: Sketch }
 
 pub var tool = Tool.knife
 pub var hint = Hint.nothing
@@ -45,7 +45,7 @@ pub var keyboard_knife = first_corner(@kept.race)
 pub var keyboard_pencil = @kept.race.shape[0]
 
 pub live race = @kept.race
-pub live sheet = @stroke?.sheet() else @kept
+pub live cut = @stroke?.cut() else @kept
 pub live sketch = @draft?.sketch else @kept_sketch
 pub live readiness = tracing.readiness(@sketch)
 pub live held_paper = if @tool is :paper(paper) { some(paper) } else { none }
@@ -54,7 +54,7 @@ pub live stroke_tip = @stroke?.tip()
 pub live can_undo = @history.can_undo()
 
 pub live can_clear = if @tool == :knife {
-  not @sheet.cut.is_empty()
+  not @cut.edges.is_empty()
 } else {
   not @sketch.is_blank()
 }
@@ -92,7 +92,9 @@ task catch_up {
   }
 }
 
-fn saved_work() -> (List<Edge>, Sketch) { (saved_cuts.load(@race).cut, saved_sketches.load(@race)) }
+fn saved_work() -> (List<Edge>, Sketch) {
+  (saved_cuts.load(@race).edges, saved_sketches.load(@race))
+}
 
 pub fn take_up(next: Tool) {
   drop_drag()
@@ -108,7 +110,7 @@ pub fn pull_stroke(corner: Corner) {
   if edit @stroke is some(stroke) { stroke.pull_to(corner) }
 }
 
-pub fn finish_stroke() { keep(@sheet) }
+pub fn finish_stroke() { keep(@cut) }
 
 pub fn start_draft() { @draft = Draft { sketch: @kept_sketch } }
 
@@ -170,22 +172,22 @@ fn move_paper(move: fn(edit Sketch, Int)) {
 }
 
 pub fn cut_it_out() {
-  cut = tracing.cut_out(@sketch) else return
+  changed = tracing.cut_out(@sketch) else return
   finish_draft()
-  keep(cut)
+  keep(changed)
 }
 
 pub fn sketch_it() {
   traced = tracing.traced(@kept, @verdict else return)
   @history.record(this_step())
-  set_cut(Sheet(@race))
+  set_cut(Cut(@race))
   set_sketch(traced)
   @tool = :pencil
   return_to_board()
 }
 
 pub fn clear() {
-  if @tool == :knife { keep(Sheet(@race)) } else { keep_sketch(Sketch(@race)) }
+  if @tool == :knife { keep(Cut(@race)) } else { keep_sketch(Sketch(@race)) }
 }
 
 pub fn take_back(keeps_focus: Bool = false) {
@@ -199,22 +201,22 @@ pub fn take_back(keeps_focus: Bool = false) {
 
   // Only what changes is saved, since another tab may have changed the rest.
   if step.sketch != @kept_sketch { set_sketch(step.sketch) }
-  if step.sheet.cut == @kept.cut { return }
-  set_cut(step.sheet)
+  if step.cut.edges == @kept.edges { return }
+  set_cut(step.cut)
 
   // Sketch it has been taken back, and the player has already watched this verdict's flight.
   if @kept.is_finished() { playback.land() }
 }
 
-fn this_step() -> Step { Step { sheet: @kept, sketch: @kept_sketch } }
+fn this_step() -> Step { Step { cut: @kept, sketch: @kept_sketch } }
 
 pub fn start_again() {
-  @last_try = @kept.cut
-  lay_out(Sheet(@race))
+  @last_try = @kept.edges
+  lay_out(Cut(@race))
   saved_cuts.save(@kept)
 }
 
-fn lay_out(take next: Sheet) {
+fn lay_out(take next: Cut) {
   drop_drag()
   @kept = next
   @tool = :knife
@@ -231,9 +233,9 @@ pub fn give_hint() { @hint = @hint.next() }
 
 pub fn lay_over() { playback.play(flight_time * (@race.hedgehogs - 1)) }
 
-fn keep(take changed: Sheet) {
+fn keep(take changed: Cut) {
   drop_drag()
-  if changed.cut == @kept.cut { return }
+  if changed.edges == @kept.edges { return }
   @history.record(this_step())
   set_cut(changed)
   is_win = @verdict?.is_win() == true
@@ -252,7 +254,7 @@ fn keep_sketch(take changed: Sketch) {
   set_sketch(changed)
 }
 
-fn set_cut(take next: Sheet) {
+fn set_cut(take next: Cut) {
   @kept = next
   @sketch_at_cut = @kept_sketch
   saved_cuts.save(@kept)
@@ -264,7 +266,7 @@ fn set_sketch(take next: Sketch) {
 }
 
 // record_win refuses a cut that isn't a win. The condition here shows that none is passed over.
-fn reward(judged: Sheet, is_win: Bool) {
+fn reward(judged: Cut, is_win: Bool) {
   proved require is_win == judged.is_solved()
 
   if is_win { progress.record_win(judged) }

@@ -2,7 +2,7 @@
 import json { Json }
 import storage
 import ./rules/races { RaceNumber, last_race }
-import ./rules/sheet { Sheet }
+import ./rules/cut { Cut }
 
 data Wins { races: Set<RaceNumber> = Set() }
 Wins is Json
@@ -11,10 +11,10 @@ live wins = storage.slot("wins", Wins {})
 
 pub live won = @wins.value.races
 
-pub fn record_win(sheet: Sheet) {
-  proved require sheet.is_solved()
+pub fn record_win(cut: Cut) {
+  proved require cut.is_solved()
 
-  number = sheet.race.number
+  number = cut.race.number
   _ = @wins.change(it => it.races.add(number))
 }
 

@@ -2,23 +2,23 @@
 // neither another tab nor a damaged text can cost any other race its cut.
 import ./rules/cut_text
 import ./rules/races { Race, RaceNumber }
-import ./rules/sheet { Sheet }
+import ./rules/cut { Cut }
 import ./shelf
 
 fn key_for(number: RaceNumber) -> Text { "cut/{number}" }
 
-pub fn save(sheet: Sheet) {
+pub fn save(cut: Cut) {
   claim before Storage.set(_, written, _) {
-    written == key_for(sheet.race.number) and written != "wins"
+    written == key_for(cut.race.number) and written != "wins"
   }
 
-  shelf.put(key_for(sheet.race.number), cut_text.to_text(sheet))
+  shelf.put(key_for(cut.race.number), cut_text.to_text(cut))
 }
 
-pub fn load(race: Race) -> Sheet {
+pub fn load(race: Race) -> Cut {
   claim result.race == race and not result.is_finished()
 
-  cut_text.from_text(race, shelf.get(key_for(race.number)) else return Sheet(race))
+  cut_text.from_text(race, shelf.get(key_for(race.number)) else return Cut(race))
 }
 
 pub fn may_have(number: RaceNumber) -> Bool {

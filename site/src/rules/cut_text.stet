@@ -2,26 +2,26 @@
 import json { Json }
 import ./grid { Edge }
 import ./races { Race, RaceNumber }
-import ./sheet { Sheet }
+import ./cut { Cut }
 
 data SavedCut { race: RaceNumber, edges: List<Edge> }
 SavedCut is Json { is_saved = true }
 
-pub fn to_text(sheet: Sheet) -> Text {
+pub fn to_text(cut: Cut) -> Text {
   claim json.try_decode<SavedCut>(result) is some(saved)
-    and saved.race == sheet.race.number
-    and if sheet.is_finished() { saved.edges.is_empty() } else { saved.edges == sheet.cut }
+    and saved.race == cut.race.number
+    and if cut.is_finished() { saved.edges.is_empty() } else { saved.edges == cut.edges }
 
-  edges: List<Edge> = if sheet.is_finished() { [] } else { sheet.cut }
-  json.encode(SavedCut { race: sheet.race.number, edges })
+  edges: List<Edge> = if cut.is_finished() { [] } else { cut.edges }
+  json.encode(SavedCut { race: cut.race.number, edges })
 }
 
 // The text may be anything at all, and still can't bring a verdict or a win.
-pub fn from_text(race: Race, text: Str) -> Sheet {
+pub fn from_text(race: Race, text: Str) -> Cut {
   claim result.race == race and not result.is_finished()
 
-  saved = json.try_decode<SavedCut>(text) else return Sheet(race)
-  if saved.race == race.number { Sheet.resume(race, saved.edges) } else { Sheet(race) }
+  saved = json.try_decode<SavedCut>(text) else return Cut(race)
+  if saved.race == race.number { Cut.resume(race, saved.edges) } else { Cut(race) }
 }
 
 // Whether the text might give a cut. This is quick, since it needs no outline.
@@ -31,13 +31,13 @@ pub fn has_edges(text: Str) -> Bool {
 
 // An unfinished cut comes back whole in its own race. A finished one doesn't, and nor does another
 // race's.
-pub proof fn reads_back(left: Sheet, race: Race) {
+pub proof fn reads_back(left: Cut, race: Race) {
   claim if to_text(left) returns text {
     if from_text(race, text) returns opened {
       if race.number == left.race.number and not left.is_finished() {
-        opened.cut == left.cut
+        opened.edges == left.edges
       } else {
-        opened.cut.is_empty()
+        opened.edges.is_empty()
       }
     }
   }

@@ -8,7 +8,7 @@ import ./pieces {
   Piece, are_parts_of, borders_of, borders_split_off_the_parts, is_one_piece, one_piece,
 }
 import ./races { Race }
-import ./sheet { Sheet }
+import ./cut { Cut }
 import ./sketch { Sketch }
 import ./verdict {
   Verdict, a_win_coincides, are_identical, coincide, coinciding_is_closest, copies_are_identical,
@@ -60,10 +60,10 @@ pub fn readiness(sketch: Sketch) -> Readiness {
 
 // A fresh outline, cut along the borders between the colors. The knife refuses those that are on
 // the outline itself.
-pub fn cut_out(sketch: Sketch) -> Sheet? {
+pub fn cut_out(sketch: Sketch) -> Cut? {
   claim (result is not none) == divides_outline(sketch)
-  claim if result is some(sheet) {
-    sheet.race == sketch.race and sheet.is_solved() and every piece in sheet.pieces {
+  claim if result is some(cut) {
+    cut.race == sketch.race and cut.is_solved() and every piece in cut.pieces {
       any color in 0..sketch.race.hedgehogs { is_color(piece, sketch, color) }
     }
   }
@@ -73,16 +73,16 @@ pub fn cut_out(sketch: Sketch) -> Sheet? {
   if readiness(sketch) != :ready { return none }
   wanted = hedgehogs(sketch, try one_piece(sketch.shading))
   edges = borders_of(wanted)
-  sheet = cut_along(sketch.race, edges)
+  cut = cut_along(sketch.race, edges)
   proof borders_split_off_the_parts(wanted, sketch.race.shape, edges)
-  proof ends_as_wanted(sketch.race, edges, wanted, sheet.cut, sheet.pieces)
-  sheet
+  proof ends_as_wanted(sketch.race, edges, wanted, cut.edges, cut.pieces)
+  cut
 }
 
 // After Cut it out, every cell keeps its color, and each piece goes back the way that its sheet was
 // laid.
-pub proof fn cutting_out_keeps_the_sketch(sketch: Sketch, sheet: Sheet, verdict: Verdict) {
-  require cut_out(sketch) == sheet and sheet.verdict(sketch) == verdict
+pub proof fn cutting_out_keeps_the_sketch(sketch: Sketch, cut: Cut, verdict: Verdict) {
+  require cut_out(sketch) == cut and cut.verdict(sketch) == verdict
   claim verdict.layers.size == sketch.race.hedgehogs and every color, layer in verdict.layers {
     every cell: Cell { layer.cells.has(cell) == sketch.has_color(cell, color) }
   }
@@ -91,7 +91,7 @@ pub proof fn cutting_out_keeps_the_sketch(sketch: Sketch, sheet: Sheet, verdict:
     paper is some(lie) and undoes(verdict.layers[at + 1].motion, lie)
   }
 
-  colors_get_their_coats(sketch, sheet.pieces, verdict.pieces)
+  colors_get_their_coats(sketch, cut.pieces, verdict.pieces)
   own_fit_is_closest(sketch, sketch.own_fit(), verdict.pieces)
 }
 
@@ -101,7 +101,7 @@ fn hedgehogs(sketch: Sketch, gold: Piece) -> List<Piece> {
   claim every color, piece in result { is_color(piece, sketch, color) }
   claim copies_are_whole(sketch)
 
-  lies = [Motion {}] + sketch.papers.map(paper => paper else panic("every sheet is laid"))
+  lies = [Motion {}] + sketch.papers.map(paper => paper else panic("every cut is laid"))
   pieces = lies.map(lie => gold.moved(lie))
   prove every color, piece in pieces { is_copy_of(piece, gold.cells, lies[color]) }
   prove every color, piece in pieces { is_color(piece, sketch, color) } by {
@@ -127,10 +127,10 @@ fn hedgehogs(sketch: Sketch, gold: Piece) -> List<Piece> {
 }
 
 // The verdict lays each piece on the gold one, so each sheet has to go the opposite way.
-pub fn traced(sheet: Sheet, verdict: Verdict) -> Sketch {
-  proved require sheet.is_finished() and is_permutation(verdict.pieces, sheet.pieces)
+pub fn traced(cut: Cut, verdict: Verdict) -> Sketch {
+  proved require cut.is_finished() and is_permutation(verdict.pieces, cut.pieces)
   proved require is_closest(verdict, verdict.pieces)
-  claim result.race == sheet.race and is_color(verdict.pieces[0], result, 0)
+  claim result.race == cut.race and is_color(verdict.pieces[0], result, 0)
 
   // The page only traces failures. This shows that the pencil and the paper can make any valid cut.
   claim if verdict.is_win() {
@@ -139,15 +139,15 @@ pub fn traced(sheet: Sheet, verdict: Verdict) -> Sketch {
   }
 
   gold = verdict.pieces[0]
-  var sketch = shaded_in(gold, sheet.race)
-  for paper in 0..sheet.race.hedgehogs - 1 {
+  var sketch = shaded_in(gold, cut.race)
+  for paper in 0..cut.race.hedgehogs - 1 {
     motion = verdict.layers[paper + 1].motion
     lie = motion.reversed()
     prove if verdict.is_win() {
-      is_copy_of(verdict.pieces[paper + 1], gold.cells, lie) and overlaps(lie, sheet.race.shape)
+      is_copy_of(verdict.pieces[paper + 1], gold.cells, lie) and overlaps(lie, cut.race.shape)
     } by {
       a_win_coincides(verdict, verdict.pieces, paper + 1)
-      the_way_back_makes_a_copy(gold, verdict.pieces[paper + 1], motion, lie, sheet.race.shape)
+      the_way_back_makes_a_copy(gold, verdict.pieces[paper + 1], motion, lie, cut.race.shape)
     }
 
     sketch.lay(paper, lie)

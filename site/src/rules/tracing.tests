@@ -24,8 +24,8 @@ test "every race's plan can be sketched by hand, and cutting it out cuts just it
     lay_by_hand(edit sketch, paper, motion)
   }
 
-  sheet = cut_out(sketch) else panic("not ready")
-  expect Set.of(sheet.cut) == Set.of(race.plan.seam()) and sheet.verdict(sketch)?.is_win() == true
+  cut = cut_out(sketch) else panic("not ready")
+  expect Set.of(cut.edges) == Set.of(race.plan.seam()) and cut.verdict(sketch)?.is_win() == true
 }
 
 test "colors that fill the outline aren't enough, unless they're in one piece and every sheet is laid" {
@@ -47,9 +47,9 @@ test "a verdict's sketch has each copy meeting its own piece just where the clos
   race = Race(each(1..=races_in_tale))
   var edges = inner_edges(Set.of(race.shape)).keys(), rng = random.new(each(0..3))
   rng.shuffle(edit edges)
-  sheet = cut_along(race, edges)
-  verdict = sheet.verdict(Sketch(race)) else panic("not finished")
-  colors = traced(sheet, verdict).colors()
+  cut = cut_along(race, edges)
+  verdict = cut.verdict(Sketch(race)) else panic("not finished")
+  colors = traced(cut, verdict).colors()
   gold = verdict.layers[0].cells
   expect colors[0] == gold and colors.size == race.hedgehogs
   for i, layer in verdict.layers {
@@ -64,7 +64,7 @@ test "the first race is cut out in four edges, and the eighth in eight" {
   race = Race(number)
   var sketch = shaded(race, race.plan.body)
   for paper, motion in race.plan.motions[1..] { sketch.lay(paper, motion) }
-  cut = cut_out(sketch)?.cut else panic("not ready")
+  cut = cut_out(sketch)?.edges else panic("not ready")
   expect cut.size == edges
   if number == 1 {
     expect Set.of(cut) == Set.of([-3, -1, 1, 3].map(q => Edge { q, r: 2 }))
@@ -74,10 +74,10 @@ test "the first race is cut out in four edges, and the eighth in eight" {
 test "a cut that wasn't planned is traced, and cut out again" {
   race = Race(2)
   dots = List.filled_by(6, i => Corner { q: 0, r: i - 1 })
-  sheet = cut_along(race, List.filled_by(5, i => dots[i].edge_to(dots[i + 1])))
-  again = cut_out(traced(sheet, sheet.verdict(Sketch(race)) else panic("not finished")))
+  cut = cut_along(race, List.filled_by(5, i => dots[i].edge_to(dots[i + 1])))
+  again = cut_out(traced(cut, cut.verdict(Sketch(race)) else panic("not finished")))
     else panic("not ready")
-  expect Set.of(again.cut) == Set.of(sheet.cut) and not race.is_as_planned(again.cut)
+  expect Set.of(again.edges) == Set.of(cut.edges) and not race.is_as_planned(again.edges)
 }
 
 test "each hedgehog can be the shaded one, keeps its color, and goes back the way its sheet came" {

@@ -1,31 +1,31 @@
 // Shows that every valid cut can be made, and wins: the knife never refuses an edge that the cut
 // needs, and never stops at pieces other than the cut's. Cut it out calls this, and the knife makes
-// the same calls of Sheet, one edge at a time.
+// the same calls of Cut, one edge at a time.
 import ./grid { Edge }
 import ./pieces { Piece, cutting_more_only_divides, have_same_cells, is_part_of, is_split, split }
 import ./races { Race }
-import ./sheet { Sheet }
+import ./cut { Cut }
 import ./verdict { are_all_identical, are_identical, depends_only_on_cells }
 
 // Cuts these edges, in this order. They may include repeats, slits that separate nothing, and edges
-// that miss the outline. Sheet.verdict's claim says that a solved sheet wins.
-pub fn cut_along(race: Race, edges: [Edge]) -> Sheet {
-  claim result.race == race and is_part_of(result.cut, edges, race.shape)
+// that miss the outline. Cut.verdict's claim says that a solved cut wins.
+pub fn cut_along(race: Race, edges: [Edge]) -> Cut {
+  claim result.race == race and is_part_of(result.edges, edges, race.shape)
   claim if is_valid(split(race.shape, edges), race) { result.is_solved() }
-  claim result.is_finished() or is_part_of(edges, result.cut, race.shape)
+  claim result.is_finished() or is_part_of(edges, result.edges, race.shape)
 
   spec wanted = split(race.shape, edges)
-  var sheet = Sheet(race)
+  var cut = Cut(race)
   for at, edge in edges {
     // The knife has cut only the given edges, and has skipped none unless it's finished.
-    invariant sheet.race == race and is_part_of(sheet.cut, edges, race.shape)
-    invariant sheet.is_finished() or is_part_of(edges[..at], sheet.cut, race.shape)
+    invariant cut.race == race and is_part_of(cut.edges, edges, race.shape)
+    invariant cut.is_finished() or is_part_of(edges[..at], cut.edges, race.shape)
 
-    sheet.snip(edge)
+    cut.snip(edge)
   }
 
-  proof ends_as_wanted(race, edges, wanted, sheet.cut, sheet.pieces)
-  sheet
+  proof ends_as_wanted(race, edges, wanted, cut.edges, cut.pieces)
+  cut
 }
 
 // There's a piece for each hedgehog, and any two of them coincide.

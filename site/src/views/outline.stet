@@ -13,10 +13,10 @@ pub view Outline(frame: Frame) {
   live dots = paths.dots(corners_of(game.race.shape))
 
   <path class="bristles" d={paths.bristles(game.race.shape)}/>
-  for i, piece in game.sheet.pieces key i {
+  for i, piece in game.cut.pieces key i {
     <g
       class="piece coat-{i}"
-      class.whole={game.sheet.pieces.size == 1}
+      class.whole={game.cut.pieces.size == 1}
       class.dimmed={not game.sketch.is_blank()}
     >
       <Facets cells={piece.cells}/>
@@ -27,9 +27,9 @@ pub view Outline(frame: Frame) {
   <path class="last-try" d={paths.lines(game.last_try)}/>
   <path class="hinted" d={paths.lines(game.hint.edges(game.race))}/>
   <path class="dot-rims" d={@dots}/>
-  <path class="cut-rim" d={paths.lines(game.sheet.cut)}/>
+  <path class="cut-rim" d={paths.lines(game.cut.edges)}/>
   <path class="dots" d={@dots}/>
-  <path class="cut" d={paths.lines(game.sheet.cut)}/>
+  <path class="cut" d={paths.lines(game.cut.edges)}/>
 }
 
 view Noses() {

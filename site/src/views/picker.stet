@@ -29,7 +29,7 @@ pub view Picker(on.pick: RaceNumber) {
     for number in 1..=last_race {
       if not saved_cuts.may_have(number) and not saved_sketches.may_have(number) { continue }
       race = Race(number)
-      is_blank = saved_cuts.load(race).cut.is_empty() and saved_sketches.load(race).is_blank()
+      is_blank = saved_cuts.load(race).edges.is_empty() and saved_sketches.load(race).is_blank()
       if not is_blank { @begun.add(number) }
       _ = await Window.next_frame()
     }

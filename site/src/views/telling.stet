@@ -22,7 +22,7 @@ pub view Telling() {
         <h3 class.won={verdict.is_win()}>{words.headline(verdict)}</h3>
         <p>{words.explanation(verdict)}</p>
         if verdict.is_win() {
-          for remark in words.remarks_on_win(game.race, game.sheet.cut) {
+          for remark in words.remarks_on_win(game.race, game.cut.edges) {
             <p class="remark">{remark}</p>
           }
         }
@@ -55,11 +55,11 @@ view Notice(notice: notices.Notice) {
 
 view Tally() {
   <ul class="tally" aria-label="Cells">
-    if game.sheet.pieces.size == 1 {
+    if game.cut.pieces.size == 1 {
       cells = game.race.shape.size
       <li class="whole">"{cells} cells, so {cells / game.race.hedgehogs} each"</li>
     } else {
-      for i, piece in (game.verdict?.pieces else game.sheet.pieces) key i {
+      for i, piece in (game.verdict?.pieces else game.cut.pieces) key i {
         <li class="coat-{i}">"{piece.cells.size} {words.coats[i]}"</li>
       }
     }
