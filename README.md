@@ -103,7 +103,7 @@ The verdict:
 The pencil and the paper:
 
 - **The pencil changes just the cell that it's given,** and only inside the outline (sketch.stet).
-- **A laid sheet always overlaps the outline,** and goes exactly where it's put if that place overlaps it (sketch.stet and paper.stet).
+- **A laid sheet always overlaps the outline,** and goes exactly where it's put if that place overlaps it (sketch.stet and placing.stet).
 - **The clashes and the bare cells are exactly those described above,** and no clash counts twice (sketch.stet).
 - **A sketch can be cut out just when** every sheet is laid, nothing clashes or is bare, and the shading is in one piece. The rules also tell when only the last is missing (tracing.stet).
 - **Cutting it out always wins.** Every cell keeps its color, and each piece goes back the way that its sheet was laid (tracing.stet).

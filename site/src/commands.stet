@@ -28,7 +28,7 @@ pub fn hear(event: KeyEvent) {
     :drop_drag => game.drop_drag()
     :knife => take_to_board(:knife)
     :pencil => take_to_board(:pencil)
-    :paper => take_to_board(:paper(((game.held_paper else -1) + 1) % game.sketch.papers.size))
+    :paper => take_to_board(:paper(((game.held_sheet else -1) + 1) % game.sketch.placings.size))
     :turn => game.turn()
     :flip => game.flip()
     :cut_out => game.cut_it_out()

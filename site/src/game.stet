@@ -15,8 +15,7 @@ import ./saved_sketches
 
 const flight_time = 1800ms
 
-// Paper 0 is the teal sheet, and paper 1 is the plum one.
-pub type Tool = knife | pencil | paper(Int)
+pub type Tool = knife | pencil | paper(sheet: Int)
 
 // The sketch as a drag that's still held has left it. `is_shading` is what the pencil did to its
 // first cell.
@@ -48,8 +47,8 @@ pub live race = @kept.race
 pub live cut = @stroke?.cut() else @kept
 pub live sketch = @draft?.sketch else @kept_sketch
 pub live readiness = tracing.readiness(@sketch)
-pub live held_paper = if @tool is :paper(paper) { some(paper) } else { none }
-pub live holds_laid_paper = @held_paper is some(paper) and @sketch.papers[paper] is not none
+pub live held_sheet = if @tool is :paper(sheet) { some(sheet) } else { none }
+pub live holds_laid_sheet = @held_sheet is some(sheet) and @sketch.placings[sheet] is not none
 pub live stroke_tip = @stroke?.tip()
 pub live can_undo = @history.can_undo()
 
@@ -73,7 +72,7 @@ pub fn open(number: RaceNumber) {
 }
 
 fn load(next: Race) {
-  lay_out(saved_cuts.load(next))
+  reset_board(saved_cuts.load(next))
   @kept_sketch = saved_sketches.load(@race)
   @hint = :nothing
   @last_try = []
@@ -126,10 +125,10 @@ pub fn shade_across(cells: [Cell]) {
 }
 
 // The slide is the whole drag's, so a sheet that was held back by the outline catches up again.
-pub fn slide_draft(paper: Int, by: Corner) {
+pub fn slide_draft(sheet: Int, by: Corner) {
   if edit @draft is some(draft) {
     draft.sketch = @kept_sketch
-    draft.sketch.slide(paper, by.q, by.r)
+    draft.sketch.slide(sheet, by.q, by.r)
   }
 }
 
@@ -153,21 +152,21 @@ pub fn toggle_shading(cell: Cell) {
 }
 
 pub fn slide(way: Direction) {
-  move_paper((edit sketch, paper) => sketch.slide(paper, way.q, way.r))
+  move_sheet((edit sketch, sheet) => sketch.slide(sheet, way.q, way.r))
 }
 
 pub fn lay_or_lift() {
-  move_paper((edit sketch, paper) => sketch.lay_or_lift(paper))
+  move_sheet((edit sketch, sheet) => sketch.lay_or_lift(sheet))
 }
 
-pub fn turn() { move_paper((edit sketch, paper) => sketch.turn(paper)) }
-pub fn flip() { move_paper((edit sketch, paper) => sketch.flip(paper)) }
+pub fn turn() { move_sheet((edit sketch, sheet) => sketch.turn(sheet)) }
+pub fn flip() { move_sheet((edit sketch, sheet) => sketch.flip(sheet)) }
 
-fn move_paper(move: fn(edit Sketch, Int)) {
-  paper = @held_paper else return
+fn move_sheet(move: fn(edit Sketch, Int)) {
+  sheet = @held_sheet else return
   finish_draft()
   var changed = @kept_sketch
-  move(edit changed, paper)
+  move(edit changed, sheet)
   keep_sketch(changed)
 }
 
@@ -212,11 +211,11 @@ fn this_step() -> Step { Step { cut: @kept, sketch: @kept_sketch } }
 
 pub fn start_again() {
   @last_try = @kept.edges
-  lay_out(Cut(@race))
+  reset_board(Cut(@race))
   saved_cuts.save(@kept)
 }
 
-fn lay_out(take next: Cut) {
+fn reset_board(take next: Cut) {
   drop_drag()
   @kept = next
   @tool = :knife
@@ -231,7 +230,7 @@ fn return_to_board() {
 
 pub fn give_hint() { @hint = @hint.next() }
 
-pub fn lay_over() { playback.play(flight_time * (@race.hedgehogs - 1)) }
+pub fn play_flight() { playback.play(flight_time * (@race.hedgehogs - 1)) }
 
 fn keep(take changed: Cut) {
   drop_drag()
@@ -241,7 +240,7 @@ fn keep(take changed: Cut) {
   is_win = @verdict?.is_win() == true
   reward(@kept, is_win)
   if is_win { set_sketch(Sketch(@race)) }
-  if @kept.is_finished() { lay_over() }
+  if @kept.is_finished() { play_flight() }
 }
 
 // The pencil and the paper make all their changes through this.

@@ -1,6 +1,6 @@
 import ../rules/grid { corners_of, inner_edges }
 import ../rules/motion { Motion }
-import ../rules/paper { settled }
+import ../rules/placing { settled }
 import ../rules/races { Race, last_race }
 
 test "the arrows reach every corner of every race without cutting" {

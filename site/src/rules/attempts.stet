@@ -1,5 +1,5 @@
 // The hare's working for a pair of pieces: how close he can get with each turn and flip.
-import ./fit { Fit, all_fits, are_all_fits, lay, some_fit_covers_a_cell }
+import ./fit { Fit, all_fits, are_all_fits, fit_for, some_fit_covers_a_cell }
 import ./motion { Motion, Pose, all_poses }
 import ./pieces { Piece }
 import ./verdict { is_closest_fit, twin_mismatches, twins_add_up }
@@ -40,7 +40,7 @@ fn best_in(pose: Pose, fits: [Fit], target: Piece, piece: Piece, preferred: Moti
   best = fits
       .filter(fit => fit.motion.pose == pose)
       .min_by(fit => (-fit.covered.size, fit.motion != preferred))
-    else lay(target.cells, piece.cells, Motion { pose })
+    else fit_for(target.cells, piece.cells, Motion { pose })
   proof twins_add_up(target, piece)
   proof some_fit_covers_a_cell(target.cells, piece.cells)
   cells = target.cells.size + piece.cells.size

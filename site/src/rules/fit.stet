@@ -40,7 +40,7 @@ pub fn best_fit(target: [Cell], piece: [Cell]) -> Fit {
   claim result.covered == under(target, piece, result.motion)
   claim every motion: Motion { under(target, piece, motion).size <= result.covered.size }
 
-  all_fits(target, piece).min_by(fit => -fit.covered.size) else lay(target, piece, Motion {})
+  all_fits(target, piece).min_by(fit => -fit.covered.size) else fit_for(target, piece, Motion {})
 }
 
 // The two motions are chosen together. Each piece's own best fit may cover a different part of the
@@ -88,7 +88,7 @@ spec fn is_as_good(best: DoubleFit, covered: Int, spilled: Int) -> Bool {
 }
 
 // Whether the fit has the right cells for its motion.
-spec fn is_laid(fit: Fit, target: [Cell], piece: [Cell]) -> Bool {
+spec fn is_fit_of(fit: Fit, target: [Cell], piece: [Cell]) -> Bool {
   overhang = piece.filter(cell => not lands_in(fit.motion, cell, target))
   fit.covered == under(target, piece, fit.motion)
     and fit.outside.size == overhang.size
@@ -120,7 +120,7 @@ fn improve(edit best: DoubleFit, first: Fit, seconds: [Fit]) {
 
 // Whether these are each way of laying the piece down that covers any of the target.
 pub spec fn are_all_fits(fits: [Fit], target: [Cell], piece: [Cell]) -> Bool {
-  (every fit in fits { is_laid(fit, target, piece) }) and every motion: Motion {
+  (every fit in fits { is_fit_of(fit, target, piece) }) and every motion: Motion {
     under(target, piece, motion).size == 0 or any fit in fits { fit.motion == motion }
   }
 }
@@ -128,7 +128,7 @@ pub spec fn are_all_fits(fits: [Fit], target: [Cell], piece: [Cell]) -> Bool {
 pub fn all_fits(target: [Cell], piece: [Cell]) -> List<Fit> {
   claim are_all_fits(result, target, piece)
 
-  touching_motions(target, piece).keys().map(motion => lay(target, piece, motion))
+  touching_motions(target, piece).keys().map(motion => fit_for(target, piece, motion))
 }
 
 fn touching_motions(target: [Cell], piece: [Cell]) -> Set<Motion> {
@@ -172,8 +172,8 @@ spec fn meets(target: [Cell], piece: [Cell], motion: Motion) -> Bool {
   any cell in target { covers(piece, motion, cell) }
 }
 
-pub fn lay(target: [Cell], piece: [Cell], motion: Motion) -> Fit {
-  claim result.motion == motion and is_laid(result, target, piece)
+pub fn fit_for(target: [Cell], piece: [Cell], motion: Motion) -> Fit {
+  claim result.motion == motion and is_fit_of(result, target, piece)
 
   moved = piece.map(cell => motion.move(cell))
   prove every cell in target { moved.has(cell) == covers(piece, motion, cell) }
@@ -183,12 +183,18 @@ pub fn lay(target: [Cell], piece: [Cell], motion: Motion) -> Fit {
   Fit { motion, covered, outside: overhang.map(cell => motion.move(cell)) }
 }
 
-pub fn lay_both(target: [Cell], first: [Cell], a: Motion, second: [Cell], b: Motion) -> DoubleFit {
+pub fn double_fit_for(
+  target: [Cell],
+  first: [Cell],
+  a: Motion,
+  second: [Cell],
+  b: Motion,
+) -> DoubleFit {
   claim result.first == a and result.second == b
   claim result.covered == under(under(target, first, a), second, b)
   claim result.spilled == spill(target, first, a, second, b)
 
-  (one, other) = (lay(target, first, a), lay(target, second, b))
+  (one, other) = (fit_for(target, first, a), fit_for(target, second, b))
   proof count_pair(target, first, one, second, other)
   covered = one.covered.filter(cell => other.covered.has(cell))
   spilled = one.outside.size + other.outside.count(cell => not one.outside.has(cell))

@@ -2,51 +2,54 @@
 import ./fit { covers }
 import ./grid { Cell }
 import ./motion { Motion, undoes }
-import ./paper { can_lie, overlaps, pivot, settled }
+import ./placing { is_on_outline, overlaps, pivot, settled }
 import ./races { Race }
 
-// `papers` has the teal sheet, and for triplets the plum one. Each is none until it's laid.
+// Sheet 0 is the teal one, and triplets have a plum sheet 1. Each has a placing, which is none
+// while it's lifted.
 pub type Sketch {
   pub readonly race: Race,
   pub readonly shading: List<Cell>,
-  pub readonly papers: List<Motion?>,
+  pub readonly placings: List<Motion?>,
 }
-  claim is_sound(@race, @shading, @papers)
+  claim is_sound(@race, @shading, @placings)
 
-pub spec fn is_sound(race: Race, shading: [Cell], papers: [Motion?]) -> Bool {
+pub spec fn is_sound(race: Race, shading: [Cell], placings: [Motion?]) -> Bool {
   shading.all_distinct(cell => cell)
     and (every cell in shading { race.shape.has(cell) })
-    and papers.size == race.hedgehogs - 1
-    and every paper in papers {
-      if paper is some(lie) { overlaps(lie, race.shape) }
+    and placings.size == race.hedgehogs - 1
+    and every placing in placings {
+      if placing is some(motion) { overlaps(motion, race.shape) }
     }
 }
 
 pub fn Sketch.new(race: Race) -> Sketch {
   claim result.race == race and result.is_blank()
 
-  Sketch { race, shading: [], papers: List.filled(race.hedgehogs - 1, none) }
+  Sketch { race, shading: [], placings: List.filled(race.hedgehogs - 1, none) }
 }
 
 // Takes up a sketch that was left. Anything that isn't one gives a blank sketch.
-pub fn Sketch.resume(race: Race, shading: [Cell], papers: [Motion?]) -> Sketch {
+pub fn Sketch.resume(race: Race, shading: [Cell], placings: [Motion?]) -> Sketch {
   claim result.race == race
-  claim if is_sound(race, shading, papers) {
-    result.shading == shading and result.papers == papers
+  claim if is_sound(race, shading, placings) {
+    result.shading == shading and result.placings == placings
   } else {
     result.is_blank()
   }
 
   is_inside = shading.all(cell => race.shape.has(cell)) and Set.of(shading).size == shading.size
-  if not is_inside or papers.size != race.hedgehogs - 1 { return Sketch(race) }
-  if papers.any(paper => paper is some(lie) and not can_lie(lie, race.shape)) {
+  if not is_inside or placings.size != race.hedgehogs - 1 { return Sketch(race) }
+  if placings.any(placing => placing is some(motion) and not is_on_outline(motion, race.shape)) {
     return Sketch(race)
   }
 
-  Sketch { race, shading, papers }
+  Sketch { race, shading, placings }
 }
 
-pub fn Sketch.is_blank(self) -> Bool { @shading.is_empty() and @papers.all(paper => paper is none) }
+pub fn Sketch.is_blank(self) -> Bool {
+  @shading.is_empty() and @placings.all(placing => placing is none)
+}
 
 // Shades a cell or rubs it out. The pencil leaves no mark outside the outline.
 pub fn Sketch.shade(edit self, cell: Cell, is_shaded: Bool) {
@@ -55,7 +58,7 @@ pub fn Sketch.shade(edit self, cell: Cell, is_shaded: Bool) {
     other == cell or @shading.has(other) == (old @shading).has(other)
   }
 
-  claim @race == old @race and @papers == old @papers
+  claim @race == old @race and @placings == old @placings
 
   if not is_shaded {
     @shading.retain(other => other != cell)
@@ -65,55 +68,55 @@ pub fn Sketch.shade(edit self, cell: Cell, is_shaded: Bool) {
 }
 
 // Lays a sheet, or moves it. It goes just where it's wanted, unless that's off the outline.
-pub fn Sketch.lay(edit self, paper: Int, wanted: Motion) {
-  require 0 <= paper < @papers.size
-  claim @papers[paper] is some(lie)
-    and lie.pose == wanted.pose
-    and (lie == wanted) == overlaps(wanted, @race.shape)
-  claim every at, other in old @papers { at == paper or @papers[at] == other }
+pub fn Sketch.lay(edit self, sheet: Int, wanted: Motion) {
+  require 0 <= sheet < @placings.size
+  claim @placings[sheet] is some(placing)
+    and placing.pose == wanted.pose
+    and (placing == wanted) == overlaps(wanted, @race.shape)
+  claim every at, other in old @placings { at == sheet or @placings[at] == other }
   claim @race == old @race and @shading == old @shading
 
-  @papers[paper] = settled(wanted, @race.shape)
+  @placings[sheet] = settled(wanted, @race.shape)
 }
 
-pub fn Sketch.lay_or_lift(edit self, paper: Int) {
-  if @papers[paper] is none { @lay(paper, Motion {}) } else { @papers[paper] = none }
+pub fn Sketch.lay_or_lift(edit self, sheet: Int) {
+  if @placings[sheet] is none { @lay(sheet, Motion {}) } else { @placings[sheet] = none }
 }
 
 // A sheet that isn't laid yet slides from where it's first laid, which is squarely on the outline.
-pub fn Sketch.slide(edit self, paper: Int, q: Int, r: Int) {
-  lie = @papers[paper] else Motion {}
-  @lay(paper, Motion { ..lie, q: lie.q + q, r: lie.r + r })
+pub fn Sketch.slide(edit self, sheet: Int, q: Int, r: Int) {
+  placing = @placings[sheet] else Motion {}
+  @lay(sheet, Motion { ..placing, q: placing.q + q, r: placing.r + r })
 }
 
-pub fn Sketch.turn(edit self, paper: Int) {
-  lie = @papers[paper] else return
-  @lay(paper, lie.reposed(lie.pose.turned(), pivot(@race.shape)))
+pub fn Sketch.turn(edit self, sheet: Int) {
+  placing = @placings[sheet] else return
+  @lay(sheet, placing.reposed(placing.pose.turned(), pivot(@race.shape)))
 }
 
-pub fn Sketch.flip(edit self, paper: Int) {
-  lie = @papers[paper] else return
-  @lay(paper, lie.reposed(lie.pose.mirrored(), pivot(@race.shape)))
+pub fn Sketch.flip(edit self, sheet: Int) {
+  placing = @placings[sheet] else return
+  @lay(sheet, placing.reposed(placing.pose.mirrored(), pivot(@race.shape)))
 }
 
 // The motions that take each sheet's copy back onto the shading. It has none while a sheet is
 // lifted.
 pub fn Sketch.own_fit(self) -> List<Motion> {
-  claim result.size == if @papers.has(none) { 0 } else { @papers.size }
-  claim every at, back in result { @papers[at] is some(lie) and undoes(back, lie) }
+  claim result.size == if @placings.has(none) { 0 } else { @placings.size }
+  claim every at, back in result { @placings[at] is some(placing) and undoes(back, placing) }
 
-  if @papers.has(none) { return [] }
-  @papers.map(paper => (paper else panic("every sheet is laid")).reversed())
+  if @placings.has(none) { return [] }
+  @placings.map(placing => (placing else panic("every sheet is laid")).reversed())
 }
 
 // Color 0 is the gold of the shading, and the others are its copies. A sheet that isn't laid colors
 // nothing.
 pub spec fn Sketch.has_color(self, cell: Cell, color: Int) -> Bool {
-  if color == 0 { @shading.has(cell) } else { is_copy(cell, @shading, @papers[color - 1]) }
+  if color == 0 { @shading.has(cell) } else { is_copy(cell, @shading, @placings[color - 1]) }
 }
 
-spec fn is_copy(cell: Cell, shading: [Cell], paper: Motion?) -> Bool {
-  paper is some(lie) and covers(shading, lie, cell)
+spec fn is_copy(cell: Cell, shading: [Cell], placing: Motion?) -> Bool {
+  placing is some(motion) and covers(shading, motion, cell)
 }
 
 pub spec fn Sketch.is_colored(self, cell: Cell) -> Bool {
@@ -132,14 +135,14 @@ pub fn Sketch.colors(self) -> List<List<Cell>> {
     every cell: Cell { cells.has(cell) == @has_color(cell, color) }
   }
 
-  [@shading] + @papers.map(paper => copied(@shading, paper))
+  [@shading] + @placings.map(placing => copied(@shading, placing))
 }
 
-fn copied(shading: [Cell], paper: Motion?) -> List<Cell> {
-  claim every cell: Cell { result.has(cell) == is_copy(cell, shading, paper) }
+fn copied(shading: [Cell], placing: Motion?) -> List<Cell> {
+  claim every cell: Cell { result.has(cell) == is_copy(cell, shading, placing) }
 
-  lie = paper else return []
-  shading.map(cell => lie.move(cell))
+  motion = placing else return []
+  shading.map(cell => motion.move(cell))
 }
 
 pub fn Sketch.clashes(self) -> List<Cell> {

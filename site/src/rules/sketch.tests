@@ -12,7 +12,9 @@ fn counts(sketch: Sketch) -> (Int, Int, Int) {
   (sketch.shading.size, sketch.clashes().size, sketch.bare().size)
 }
 
-fn lie_of(sketch: Sketch, paper: Int) -> Motion { sketch.papers[paper] else panic("not laid") }
+fn placing_of(sketch: Sketch, sheet: Int) -> Motion {
+  sketch.placings[sheet] else panic("not laid")
+}
 
 test "a copy clashes with the shading that it covers, and wherever it's off the outline" {
   race = Race(1)
@@ -30,16 +32,16 @@ test "a copy clashes with the shading that it covers, and wherever it's off the 
 test "a triangle with three colors, or with two outside the outline, is one clash" {
   race = Race(8)
   var sketch = shaded(race, rows_of(race.shape)[0])
-  for paper in 0..2 { sketch.lay_or_lift(paper) }
+  for sheet in 0..2 { sketch.lay_or_lift(sheet) }
   expect counts(sketch) == (1, 1, 41)
-  for paper in 0..2 { sketch.slide(paper, 1, 0) }
+  for sheet in 0..2 { sketch.slide(sheet, 1, 0) }
   expect counts(sketch) == (1, 1, 41) and not race.shape.has(sketch.clashes()[0])
 }
 
 // Where the first sheet has a dot, seen from its pivot: half edges to the right, and rows down.
 fn seen(sketch: Sketch, dot: Corner) -> (Int, Int) {
-  lie = lie_of(sketch, 0)
-  (from, to) = (lie.move_corner(pivot(sketch.race.shape)), lie.move_corner(dot))
+  placing = placing_of(sketch, 0)
+  (from, to) = (placing.move_corner(pivot(sketch.race.shape)), placing.move_corner(dot))
   (2 * (to.q - from.q) + to.r - from.r, to.r - from.r)
 }
 
@@ -53,17 +55,17 @@ test "however a sheet lies, Turn goes 60° clockwise and Flip goes left to right
   flipped.flip(0)
   expect seen(turned, dot) == ((x - 3 * y) / 2, (x + y) / 2) and seen(flipped, dot) == (-x, y)
   for moved in [turned, flipped] {
-    expect lie_of(moved, 0).move_corner(middle) == lie_of(sketch, 0).move_corner(middle)
+    expect placing_of(moved, 0).move_corner(middle) == placing_of(sketch, 0).move_corner(middle)
   }
 }
 
 test "a sheet that's pulled far away stays on that side of the outline, through any turn or flip" {
   shape = Race(each(1, 8, 66, last_race)).shape
   (q, r) = each((50, 0), (-50, 0), (-25, 50), (25, -50))
-  var lie = settled(Motion { q, r }, shape)
-  expect (2 * lie.q + lie.r) * (2 * q + r) + 3 * lie.r * r > 0
+  var placing = settled(Motion { q, r }, shape)
+  expect (2 * placing.q + placing.r) * (2 * q + r) + 3 * placing.r * r > 0
   for pose in motion.all_poses() {
-    lie = settled(lie.reposed(pose, pivot(shape)), shape)
-    expect lie.pose == pose and shape.any(cell => shape.has(lie.move(cell)))
+    placing = settled(placing.reposed(pose, pivot(shape)), shape)
+    expect placing.pose == pose and shape.any(cell => shape.has(placing.move(cell)))
   }
 }

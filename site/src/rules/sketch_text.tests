@@ -3,8 +3,8 @@ import ./motion { Pose }
 const top_cell = `{"q":2,"r":-4}`
 const mirror = `{"pose":{"is_flipped":true,"turns":0},"q":-1,"r":2}`
 
-fn saved(shading: Str, papers: Str, race: Int = 1) -> Text {
-  "\{\"race\":{race},\"shading\":[{shading}],\"papers\":[{papers}]}"
+fn saved(shading: Str, placings: Str, race: Int = 1) -> Text {
+  "\{\"race\":{race},\"shading\":[{shading}],\"papers\":[{placings}]}"
 }
 
 const triplets = Race(8)
@@ -16,8 +16,8 @@ test "a sketch comes back with its sheets, and only in its own race" (
 ) {
   var sketch = Sketch(triplets)
   for at in cells { sketch.shade(triplets.shape[at % 42], true) }
-  for paper, lie in [teal, plum] {
-    if lie is some((pose, q, r)) { sketch.lay(paper, Motion { pose, q, r }) }
+  for sheet, placing in [teal, plum] {
+    if placing is some((pose, q, r)) { sketch.lay(sheet, Motion { pose, q, r }) }
   }
 
   expect from_text(triplets, to_text(sketch)) == sketch

@@ -3,7 +3,7 @@ import ./coats { are_coated, cells_colored }
 import ./fit { covers, lands_in }
 import ./grid { Cell }
 import ./motion { Motion, lands, undoes }
-import ./paper { overlaps }
+import ./placing { overlaps }
 import ./pieces {
   Piece, are_parts_of, borders_of, borders_split_off_the_parts, is_one_piece, one_piece,
 }
@@ -23,7 +23,7 @@ pub type Readiness = unfinished | scattered | ready
 
 // Whether every sheet is laid, each of the outline's cells has one color, and no other has any.
 spec fn fills_outline(sketch: Sketch) -> Bool {
-  (every paper in sketch.papers { paper is not none })
+  (every placing in sketch.placings { placing is not none })
     and (every cell: Cell { sketch.is_colored(cell) == sketch.race.shape.has(cell) })
     and every cell: Cell { not sketch.has_several_colors(cell) }
 }
@@ -35,9 +35,9 @@ spec fn divides_outline(sketch: Sketch) -> Bool {
 
 // Whether each laid sheet has a copy of every shaded cell in the outline.
 spec fn copies_are_whole(sketch: Sketch) -> Bool {
-  every paper in sketch.papers {
-    if paper is some(lie) {
-      every cell in sketch.shading { lands_in(lie, cell, sketch.race.shape) }
+  every placing in sketch.placings {
+    if placing is some(motion) {
+      every cell in sketch.shading { lands_in(motion, cell, sketch.race.shape) }
     }
   }
 }
@@ -50,7 +50,7 @@ pub fn readiness(sketch: Sketch) -> Readiness {
   claim (result == :ready) == divides_outline(sketch)
   claim (result == :unfinished) == not fills_outline(sketch)
 
-  is_laid = sketch.papers.all(paper => paper is not none)
+  is_laid = sketch.placings.all(placing => placing is not none)
   (clashes, bare) = (sketch.clashes(), sketch.bare())
   prove clashes.is_empty() or clashes.has(clashes[0])
   prove bare.is_empty() or bare.has(bare[0])
@@ -87,8 +87,8 @@ pub proof fn cutting_out_keeps_the_sketch(sketch: Sketch, cut: Cut, verdict: Ver
     every cell: Cell { layer.cells.has(cell) == sketch.has_color(cell, color) }
   }
 
-  claim verdict.layers[0].motion == Motion {} and every at, paper in sketch.papers {
-    paper is some(lie) and undoes(verdict.layers[at + 1].motion, lie)
+  claim verdict.layers[0].motion == Motion {} and every at, placing in sketch.placings {
+    placing is some(motion) and undoes(verdict.layers[at + 1].motion, motion)
   }
 
   colors_get_their_coats(sketch, cut.pieces, verdict.pieces)
@@ -101,26 +101,26 @@ fn hedgehogs(sketch: Sketch, gold: Piece) -> List<Piece> {
   claim every color, piece in result { is_color(piece, sketch, color) }
   claim copies_are_whole(sketch)
 
-  lies = [Motion {}] + sketch.papers.map(paper => paper else panic("every cut is laid"))
-  pieces = lies.map(lie => gold.moved(lie))
-  prove every color, piece in pieces { is_copy_of(piece, gold.cells, lies[color]) }
+  placings = [Motion {}] + sketch.placings.map(placing => placing else panic("every sheet is laid"))
+  pieces = placings.map(placing => gold.moved(placing))
+  prove every color, piece in pieces { is_copy_of(piece, gold.cells, placings[color]) }
   prove every color, piece in pieces { is_color(piece, sketch, color) } by {
-    a_copy_is_a_color(sketch, gold, lies[color], piece, color)
+    a_copy_is_a_color(sketch, gold, placings[color], piece, color)
   }
 
   proof colors_are_parts(sketch, pieces)
-  prove every at, paper in sketch.papers {
-    if paper is some(lie) {
-      every cell in sketch.shading { lands_in(lie, cell, sketch.race.shape) }
+  prove every at, placing in sketch.placings {
+    if placing is some(motion) {
+      every cell in sketch.shading { lands_in(motion, cell, sketch.race.shape) }
     }
   } by {
-    a_copy_is_whole(sketch, gold, lies[at + 1], pieces[at + 1])
+    a_copy_is_whole(sketch, gold, placings[at + 1], pieces[at + 1])
   }
 
   prove every i, a in pieces {
     every j, b in pieces { are_identical(a, b) }
   } by {
-    copies_are_identical(gold.cells, a, lies[i], b, lies[j])
+    copies_are_identical(gold.cells, a, placings[i], b, placings[j])
   }
 
   pieces
@@ -140,17 +140,18 @@ pub fn traced(cut: Cut, verdict: Verdict) -> Sketch {
 
   gold = verdict.pieces[0]
   var sketch = shaded_in(gold, cut.race)
-  for paper in 0..cut.race.hedgehogs - 1 {
-    motion = verdict.layers[paper + 1].motion
-    lie = motion.reversed()
+  for sheet in 0..cut.race.hedgehogs - 1 {
+    motion = verdict.layers[sheet + 1].motion
+    placing = motion.reversed()
     prove if verdict.is_win() {
-      is_copy_of(verdict.pieces[paper + 1], gold.cells, lie) and overlaps(lie, cut.race.shape)
+      is_copy_of(verdict.pieces[sheet + 1], gold.cells, placing)
+        and overlaps(placing, cut.race.shape)
     } by {
-      a_win_coincides(verdict, verdict.pieces, paper + 1)
-      the_way_back_makes_a_copy(gold, verdict.pieces[paper + 1], motion, lie, cut.race.shape)
+      a_win_coincides(verdict, verdict.pieces, sheet + 1)
+      the_way_back_makes_a_copy(gold, verdict.pieces[sheet + 1], motion, placing, cut.race.shape)
     }
 
-    sketch.lay(paper, lie)
+    sketch.lay(sheet, placing)
   }
 
   prove if verdict.is_win() {

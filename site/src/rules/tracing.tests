@@ -5,23 +5,23 @@ import ./shapes { rows_of }
 import ./sketch { shaded }
 
 // Brings a sheet to a place with just Lay, Flip, Turn and one drag.
-fn lay_by_hand(edit sketch: Sketch, paper: Int, wanted: Motion) {
-  sketch.lay_or_lift(paper)
-  if wanted.pose.is_flipped { sketch.flip(paper) }
+fn lay_by_hand(edit sketch: Sketch, sheet: Int, wanted: Motion) {
+  sketch.lay_or_lift(sheet)
+  if wanted.pose.is_flipped { sketch.flip(sheet) }
   for _ in 0..5 {
-    if sketch.papers[paper]?.pose != wanted.pose { sketch.turn(paper) }
+    if sketch.placings[sheet]?.pose != wanted.pose { sketch.turn(sheet) }
   }
 
-  lie = sketch.papers[paper] else panic("not laid")
-  sketch.slide(paper, wanted.q - lie.q, wanted.r - lie.r)
+  placing = sketch.placings[sheet] else panic("not laid")
+  sketch.slide(sheet, wanted.q - placing.q, wanted.r - placing.r)
 }
 
 test "every race's plan can be sketched by hand, and cutting it out cuts just its seam, and wins" {
   race = Race(each(1..=last_race))
   var sketch = shaded(race, race.plan.body)
-  for paper, motion in race.plan.motions[1..] {
+  for sheet, motion in race.plan.motions[1..] {
     expect readiness(sketch) == :unfinished and cut_out(sketch) is none
-    lay_by_hand(edit sketch, paper, motion)
+    lay_by_hand(edit sketch, sheet, motion)
   }
 
   cut = cut_out(sketch) else panic("not ready")
@@ -63,7 +63,7 @@ test "the first race is cut out in four edges, and the eighth in eight" {
   (number, edges) = each((1, 4), (8, 8))
   race = Race(number)
   var sketch = shaded(race, race.plan.body)
-  for paper, motion in race.plan.motions[1..] { sketch.lay(paper, motion) }
+  for sheet, motion in race.plan.motions[1..] { sketch.lay(sheet, motion) }
   cut = cut_out(sketch)?.edges else panic("not ready")
   expect cut.size == edges
   if number == 1 {
@@ -87,10 +87,11 @@ test "each hedgehog can be the shaded one, keeps its color, and goes back the wa
   var others = List.filled_by(race.hedgehogs, i => i).filter(i => i != gold)
   if each(false, true) { others.reverse() }
   var sketch = shaded(race, planned[gold])
-  for paper, other in others {
-    lies = motion.all_poses().filter_map(pose => pose.carrying(planned[gold][0], planned[other][0]))
-    lie = lies.first_where(it => planned[gold].map(cell => it.move(cell)) == planned[other])
-    sketch.lay(paper, lie else panic("not alike"))
+  for sheet, other in others {
+    placings =
+      motion.all_poses().filter_map(pose => pose.carrying(planned[gold][0], planned[other][0]))
+    placing = placings.first_where(it => planned[gold].map(cell => it.move(cell)) == planned[other])
+    sketch.lay(sheet, placing else panic("not alike"))
   }
 
   verdict = cut_out(sketch)?.verdict(sketch) else panic("not ready")

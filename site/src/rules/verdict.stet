@@ -3,8 +3,8 @@
 // A cell is matched if every other piece has a cell in the same place, and is left over otherwise.
 // A place that has any leftovers is shown as one red triangle.
 import ./fit {
-  DoubleFit, Fit, best_double_fit, best_fit, covers, lands_in, lands_on, lay, lay_both, spill,
-  under,
+  DoubleFit, Fit, best_double_fit, best_fit, covers, double_fit_for, fit_for, lands_in, lands_on,
+  spill, under,
 }
 import ./grid { Cell }
 import ./motion { Motion, a_motion_leads_between_any_two, lands, leads_between }
@@ -74,7 +74,7 @@ fn twins_as_close(closest: Verdict, a: Piece, b: Piece, for_b: Motion) -> Verdic
       and is_closest_for_twins(own, a, b)
   }
 
-  own = stack_twins(a, b, lay(a.cells, b.cells, for_b))
+  own = stack_twins(a, b, fit_for(a.cells, b.cells, for_b))
   if own.mismatches == closest.mismatches { own } else { none }
 }
 
@@ -96,8 +96,8 @@ fn triplets_as_close(
   }
 
   (best_b, best_c) = (closest.layers[1].motion, closest.layers[2].motion)
-  best = lay_both(a.cells, b.cells, best_b, c.cells, best_c)
-  own = lay_both(a.cells, b.cells, for_b, c.cells, for_c)
+  best = double_fit_for(a.cells, b.cells, best_b, c.cells, best_c)
+  own = double_fit_for(a.cells, b.cells, for_b, c.cells, for_c)
   proof count_triplets(a, b, best_b, c, best_c)
   proof count_triplets(a, b, for_b, c, for_c)
   proof count_reds(a, b, best_b, c, best_c)

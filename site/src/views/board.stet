@@ -53,7 +53,7 @@ pub view Board() {
     match game.tool {
       :knife => game.start_stroke(nearest_corner(start))
       :pencil => game.shade_across([cell_at(start)])
-      :paper(paper) => game.slide_draft(paper, Corner { q: 0, r: 0 })
+      :paper(sheet) => game.slide_draft(sheet, Corner { q: 0, r: 0 })
     }
   }
 
@@ -70,7 +70,7 @@ pub view Board() {
           game.pull_stroke(corner)
         }
         :pencil => game.shade_across(cells_crossed(press.reached, point))
-        :paper(paper) => game.slide_draft(paper, nearest_corner(point.minus(press.start)))
+        :paper(sheet) => game.slide_draft(sheet, nearest_corner(point.minus(press.start)))
       }
 
       press.reached = point
@@ -110,7 +110,7 @@ pub view Board() {
     is_used = match game.tool {
       :knife => work_knife(key)
       :pencil => work_pencil(key, event.repeat)
-      :paper(paper) => work_paper(paper, key, event.repeat)
+      :paper(sheet) => work_paper(sheet, key, event.repeat)
     }
 
     if not is_used { return }
@@ -135,12 +135,12 @@ pub view Board() {
     true
   }
 
-  fn work_paper(paper: Int, key: Str, is_repeat: Bool) -> Bool {
+  fn work_paper(sheet: Int, key: Str, is_repeat: Bool) -> Bool {
     if key is " " | "Enter" {
       if not is_repeat { game.lay_or_lift() }
     } else {
-      lie = game.sketch.papers[paper] else Motion {}
-      game.slide(slide_direction(key, Corner { q: lie.q, r: lie.r }) else return false)
+      placing = game.sketch.placings[sheet] else Motion {}
+      game.slide(slide_direction(key, Corner { q: placing.q, r: placing.r }) else return false)
     }
 
     true
@@ -150,7 +150,7 @@ pub view Board() {
     id="board"
     viewBox={@frame.view_box()}
     class="by-{@input.name}"
-    class.sliding={game.held_paper is not none}
+    class.sliding={game.held_sheet is not none}
     tabindex="0"
     role="application"
     aria-label="The outline. {words.keys_for(game.tool)}"

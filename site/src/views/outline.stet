@@ -22,7 +22,7 @@ pub view Outline(frame: Frame) {
       <Facets cells={piece.cells}/>
     </g>
   }
-  <Shading sketch={game.sketch} held={game.held_paper} frame={frame}/>
+  <Shading sketch={game.sketch} held_sheet={game.held_sheet} frame={frame}/>
   if game.hint.shows_noses() { <Noses/> }
   <path class="last-try" d={paths.lines(game.last_try)}/>
   <path class="hinted" d={paths.lines(game.hint.edges(game.race))}/>

@@ -4,15 +4,15 @@ import ../geometry/plane { Frame, center_of }
 import ../rules/grid { Cell }
 import ../rules/sketch { Sketch }
 
-pub view Shading(sketch: Sketch, held: Int?, frame: Frame) {
+pub view Shading(sketch: Sketch, held_sheet: Int?, frame: Frame) {
   live colors = sketch.colors()
   live clashes = sketch.clashes()
   live unseen = @clashes.filter(cell => not frame.has(center_of(cell)))
 
-  for i, paper in sketch.papers key i {
-    lie = paper else continue
-    cells = sketch.race.shape.map(cell => lie.move(cell))
-    <g class="paper coat-{i + 1}" class.held={held == i}>
+  for sheet in 0..sketch.placings.size {
+    placing = sketch.placings[sheet] else continue
+    cells = sketch.race.shape.map(cell => placing.move(cell))
+    <g class="paper coat-{sheet + 1}" class.held={held_sheet == sheet}>
       <path class="tissue" d={paths.area(cells)}/>
       <path class="hem" d={paths.outline(cells)}/>
     </g>

@@ -117,7 +117,7 @@ view WaysOn(is_win: Bool) {
 
 view AfterVerdict(verdict: Verdict) {
   <div class="replay">
-    <button class="ghost" on.click={game.lay_over()}><Icon name={icons.play}/>"Replay"</button>
+    <button class="ghost" on.click={game.play_flight()}><Icon name={icons.play}/>"Replay"</button>
     <input
       type="range"
       aria-label="Lay the pieces over"

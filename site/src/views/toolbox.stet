@@ -14,25 +14,25 @@ pub view Toolbox() {
           <Icon name={icons.sticky_note}/>"Paper"
         </ToolButton>
       } else {
-        for paper, color in ["Teal", "Plum"] key paper {
-          <ToolButton tool={:paper(paper)} class="coat-{paper + 1}" aria-label="{color} paper">
+        for sheet, color in ["Teal", "Plum"] key sheet {
+          <ToolButton tool={:paper(sheet)} class="coat-{sheet + 1}" aria-label="{color} paper">
             <Icon name={icons.sticky_note}/>{color}
           </ToolButton>
         }
       }
     </div>
     <div class="tools" role="group" aria-label="The sheet that’s held">
-      <button disabled={game.held_paper is none} on.click={game.lay_or_lift()}>
-        if game.holds_laid_paper {
+      <button disabled={game.held_sheet is none} on.click={game.lay_or_lift()}>
+        if game.holds_laid_sheet {
           <Icon name={icons.arrow_up_from_line}/>"Lift"
         } else {
           <Icon name={icons.arrow_down_to_line}/>"Lay"
         }
       </button>
-      <button disabled={not game.holds_laid_paper} on.click={game.turn()}>
+      <button disabled={not game.holds_laid_sheet} on.click={game.turn()}>
         <Icon name={icons.rotate_cw}/>"Turn"
       </button>
-      <button disabled={not game.holds_laid_paper} on.click={game.flip()}>
+      <button disabled={not game.holds_laid_sheet} on.click={game.flip()}>
         <Icon name={icons.flip_vertical_2}/>"Flip"
       </button>
     </div>

@@ -23,8 +23,8 @@ spec fn is_as_good_as_all(best: DoubleFit, first: Fit, seconds: [Fit]) -> Bool {
 }
 
 proof fn pairs_add_up(target: [Cell], first: [Cell], ones: [Fit], second: [Cell], others: [Fit]) {
-  require every one in ones { is_laid(one, target, first) }
-  require every other in others { is_laid(other, target, second) }
+  require every one in ones { is_fit_of(one, target, first) }
+  require every other in others { is_fit_of(other, target, second) }
   claim every one in ones {
     every other in others { pair_adds_up(target, first, one, second, other) }
   } by {
@@ -39,7 +39,7 @@ spec fn pair_adds_up(target: [Cell], first: [Cell], one: Fit, second: [Cell], ot
 }
 
 proof fn count_pair(target: [Cell], first: [Cell], one: Fit, second: [Cell], other: Fit) {
-  require is_laid(one, target, first) and is_laid(other, target, second)
+  require is_fit_of(one, target, first) and is_fit_of(other, target, second)
   claim pair_adds_up(target, first, one, second, other)
 
   (a, b) = (one.motion, other.motion)
@@ -53,7 +53,7 @@ proof fn shares_no_more(target: [Cell], first: [Cell], a: Motion, second: [Cell]
 }
 
 proof fn count_spill(target: [Cell], first: [Cell], one: Fit, second: [Cell], other: Fit) {
-  require is_laid(one, target, first) and is_laid(other, target, second)
+  require is_fit_of(one, target, first) and is_fit_of(other, target, second)
   claim spilled_by(one, other) == spill(target, first, one.motion, second, other.motion)
 
   (a, b) = (one.motion, other.motion)
@@ -73,7 +73,7 @@ proof fn count_spill(target: [Cell], first: [Cell], one: Fit, second: [Cell], ot
 }
 
 proof fn meet_outside(target: [Cell], first: [Cell], one: Fit, cell: Cell, b: Motion, onto: Cell) {
-  require is_laid(one, target, first) and lands(b, cell, onto) and not lands_in(b, cell, target)
+  require is_fit_of(one, target, first) and lands(b, cell, onto) and not lands_in(b, cell, target)
   claim one.outside.has(onto) == lands_on(b, cell, first, one.motion)
 
   overhang = first.filter(from => not lands_in(one.motion, from, target))

@@ -1,23 +1,23 @@
 // Shows that a sketch's colors are pieces, just when it fills the outline.
 part of tracing
 
-proof fn a_copy_is_a_color(sketch: Sketch, gold: Piece, lie: Motion, piece: Piece, color: Int) {
+proof fn a_copy_is_a_color(sketch: Sketch, gold: Piece, placing: Motion, piece: Piece, color: Int) {
   require 0 <= color < sketch.race.hedgehogs and is_color(gold, sketch, 0)
-  require if color == 0 { lie == Motion {} } else { sketch.papers[color - 1] == lie }
-  require is_copy_of(piece, gold.cells, lie)
+  require if color == 0 { placing == Motion {} } else { sketch.placings[color - 1] == placing }
+  require is_copy_of(piece, gold.cells, placing)
   claim is_color(piece, sketch, color)
 
   prove every cell: Cell { gold.cells.has(cell) == sketch.shading.has(cell) }
   prove every cell: Cell {
-    covers(gold.cells, lie, cell) == covers(sketch.shading, lie, cell)
+    covers(gold.cells, placing, cell) == covers(sketch.shading, placing, cell)
   }
 }
 
-proof fn a_copy_is_whole(sketch: Sketch, gold: Piece, lie: Motion, piece: Piece) {
-  require is_color(gold, sketch, 0) and is_copy_of(piece, gold.cells, lie)
+proof fn a_copy_is_whole(sketch: Sketch, gold: Piece, placing: Motion, piece: Piece) {
+  require is_color(gold, sketch, 0) and is_copy_of(piece, gold.cells, placing)
   require every cell in piece.cells { sketch.race.shape.has(cell) }
-  claim every cell in sketch.shading { lands_in(lie, cell, sketch.race.shape) } by {
-    prove gold.cells.has(cell) and lands_in(lie, cell, piece.cells)
+  claim every cell in sketch.shading { lands_in(placing, cell, sketch.race.shape) } by {
+    prove gold.cells.has(cell) and lands_in(placing, cell, piece.cells)
   }
 }
 
@@ -54,15 +54,16 @@ proof fn the_way_back_makes_a_copy(
 proof fn copies_divide_the_outline(sketch: Sketch, pieces: [Piece]) {
   require pieces.size == sketch.race.hedgehogs and are_parts_of(pieces, sketch.race.shape)
   require is_color(pieces[0], sketch, 0)
-  require every laid in 0..pieces.size - 1 {
-    sketch.papers[laid] is some(lie) and is_copy_of(pieces[laid + 1], pieces[0].cells, lie)
+  require every sheet in 0..pieces.size - 1 {
+    sketch.placings[sheet] is some(placing)
+      and is_copy_of(pieces[sheet + 1], pieces[0].cells, placing)
   }
 
   claim divides_outline(sketch) and every color, piece in pieces { is_color(piece, sketch, color) }
 
   prove every color, piece in pieces { is_color(piece, sketch, color) } by {
-    if color > 0 and sketch.papers[color - 1] is some(lie) {
-      a_copy_is_a_color(sketch, pieces[0], lie, piece, color)
+    if color > 0 and sketch.placings[color - 1] is some(placing) {
+      a_copy_is_a_color(sketch, pieces[0], placing, piece, color)
     }
   }
 
@@ -131,30 +132,38 @@ proof fn a_copy_goes_back(
   sketch: Sketch,
   gold: Piece,
   piece: Piece,
-  paper: Int,
-  lie: Motion,
+  sheet: Int,
+  placing: Motion,
   back: Motion,
 ) {
-  require 0 <= paper < sketch.papers.size and sketch.papers[paper] == lie and undoes(back, lie)
-  require is_color(gold, sketch, 0) and is_color(piece, sketch, paper + 1)
+  require 0 <= sheet < sketch.placings.size
+    and sketch.placings[sheet] == placing
+    and undoes(back, placing)
+  require is_color(gold, sketch, 0) and is_color(piece, sketch, sheet + 1)
   require copies_are_whole(sketch)
   claim coincide(gold, piece, back)
 
   prove every cell: Cell { gold.cells.has(cell) == sketch.shading.has(cell) }
-  prove every cell: Cell { piece.cells.has(cell) == covers(sketch.shading, lie, cell) }
-  prove every cell in gold.cells { lands_in(lie, cell, sketch.race.shape) }
+  prove every cell: Cell {
+    piece.cells.has(cell) == covers(sketch.shading, placing, cell)
+  }
+
+  prove every cell in gold.cells { lands_in(placing, cell, sketch.race.shape) }
 }
 
 proof fn own_fit_is_closest(sketch: Sketch, motions: [Motion], pieces: [Piece]) {
   require pieces.size == sketch.race.hedgehogs and motions.size == pieces.size - 1
   require copies_are_whole(sketch)
   require every color, piece in pieces { is_color(piece, sketch, color) }
-  require every at, back in motions { sketch.papers[at] is some(lie) and undoes(back, lie) }
+  require every at, back in motions {
+    sketch.placings[at] is some(placing) and undoes(back, placing)
+  }
+
   claim is_closest_fit(motions, pieces)
 
   prove every at, back in motions { coincide(pieces[0], pieces[at + 1], back) } by {
-    if sketch.papers[at] is some(lie) {
-      a_copy_goes_back(sketch, pieces[0], pieces[at + 1], at, lie, back)
+    if sketch.placings[at] is some(placing) {
+      a_copy_goes_back(sketch, pieces[0], pieces[at + 1], at, placing, back)
     }
   }
 

@@ -1,19 +1,20 @@
-// Where a sheet of tracing paper, which is a copy of the outline, can lie.
+// Where a sheet of tracing paper can lie. A sheet is a copy of the outline, and its placing is the
+// motion that takes the outline onto it.
 import ./grid { Cell, Corner, corners_of, length_squared }
 import ./motion { Motion, Pose, lands }
 
 // Whether the sheet shares a cell with the outline. That keeps it in view.
-pub spec fn overlaps(lie: Motion, shape: [Cell]) -> Bool {
+pub spec fn overlaps(placing: Motion, shape: [Cell]) -> Bool {
   any from in shape {
-    any onto in shape { lands(lie, from, onto) }
+    any onto in shape { lands(placing, from, onto) }
   }
 }
 
 // This does no sums on the motion, which may be so far away that they would overflow.
-pub fn can_lie(lie: Motion, shape: [Cell]) -> Bool {
-  claim result == overlaps(lie, shape)
+pub fn is_on_outline(placing: Motion, shape: [Cell]) -> Bool {
+  claim result == overlaps(placing, shape)
 
-  shape.any(from => shape.any(onto => lie.pose.carrying(from, onto) == lie))
+  shape.any(from => shape.any(onto => placing.pose.carrying(from, onto) == placing))
 }
 
 // If the sheet would be off the outline, this slides it the shortest way back on.
@@ -21,10 +22,10 @@ pub fn settled(wanted: Motion, shape: [Cell]) -> Motion {
   claim overlaps(result, shape) and result.pose == wanted.pose
   claim if overlaps(wanted, shape) { result == wanted }
 
-  if can_lie(wanted, shape) { return wanted }
+  if is_on_outline(wanted, shape) { return wanted }
   shape
       .flat_map(from => shape.filter_map(onto => wanted.pose.carrying(from, onto)))
-      .min_by(lie => length_squared(lie.q - wanted.q, lie.r - wanted.r))
+      .min_by(placing => length_squared(placing.q - wanted.q, placing.r - wanted.r))
     else panic("an outline has cells that point each way")
 }
 
