@@ -1,6 +1,6 @@
 import ./commands
 import ./double_press
-import ./game
+import ./game/work
 import ./progress
 import ./rules/races { last_race }
 import ./saved_cuts
@@ -25,13 +25,13 @@ view Page() {
     <Masthead/>
     <main>
       <hgroup class="race-title">
-        <p>"Race {game.race.number} of {last_race}"</p><h2>{game.race.name}</h2>
+        <p>"Race {work.race.number} of {last_race}"</p><h2>{work.race.name}</h2>
       </hgroup>
       <div class="table">
-        if game.verdict is some(verdict) {
+        if work.verdict is some(verdict) {
           <Stack verdict={verdict}/>
         } else {
-          <Board key={game.race.number}/>
+          <Board key={work.race.number}/>
         }
       </div>
       <Telling/>

@@ -1,6 +1,8 @@
 // The shortcuts that work wherever the focus is.
 import widgets/shortcuts { Command }
 import ./game
+import ./game/drag
+import ./game/work
 import ./keys
 
 pub type Action = undo | hint | drop_drag | knife | pencil | paper | turn | flip | cut_out
@@ -21,14 +23,15 @@ var listener = shortcuts.Listener()
 
 pub fn hear(event: KeyEvent) {
   chosen = @listener.press(KeyEvent { ..event, key: keys.counted(event) }, @all) else return
-  if chosen != :undo and (game.verdict is not none or event.repeat) { return }
+  if chosen != :undo and (work.verdict is not none or event.repeat) { return }
   match chosen {
     :undo => game.take_back()
     :hint => game.give_hint()
-    :drop_drag => game.drop_drag()
+    :drop_drag => drag.drop()
     :knife => take_to_board(:knife)
     :pencil => take_to_board(:pencil)
-    :paper => take_to_board(:paper(((game.held_sheet else -1) + 1) % game.sketch.placings.size))
+    :paper =>
+      take_to_board(:paper(((game.held_sheet else -1) + 1) % drag.shown_sketch.placings.size))
     :turn => game.turn()
     :flip => game.flip()
     :cut_out => game.cut_it_out()

@@ -1,7 +1,7 @@
 // A press on a button, or one that closes a dialog, can leave the board under the pointer. If that
 // was the start of a double click or tap, the rest of it wasn't meant for the board.
 import browser
-import ./game
+import ./game/drag
 
 // A press that comes this many milliseconds after another, or later, is a new one.
 const pause = 500.0
@@ -25,7 +25,7 @@ pub fn hear_mouse_down(event: PointerEvent) {
   event.prevent_default()
 
   // A mouse may be set to a slower double click, but its count only comes after the drag has begun.
-  game.drop_drag()
+  drag.drop()
 }
 
 pub fn follows_on(event: PointerEvent) -> Bool {

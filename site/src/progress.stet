@@ -1,8 +1,8 @@
 // The races that have been won, which the browser keeps.
 import json { Json }
 import storage
-import ./rules/races { RaceNumber, last_race }
 import ./rules/cut { Cut }
+import ./rules/races { RaceNumber, last_race }
 
 data Wins { races: Set<RaceNumber> = Set() }
 Wins is Json

@@ -1,8 +1,8 @@
 // The unfinished cut of each race, which the browser keeps. Each race has a key of its own, so that
 // neither another tab nor a damaged text can cost any other race its cut.
+import ./rules/cut { Cut }
 import ./rules/cut_text
 import ./rules/races { Race, RaceNumber }
-import ./rules/cut { Cut }
 import ./shelf
 
 fn key_for(number: RaceNumber) -> Text { "cut/{number}" }

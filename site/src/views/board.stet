@@ -2,6 +2,8 @@
 import browser
 import ../double_press
 import ../game
+import ../game/drag
+import ../game/work
 import ../geometry/paths
 import ../geometry/plane {
   Frame, Point, cell_at, cells_crossed, center_of, corners_passed, nearest_corner, nearest_edge,
@@ -30,11 +32,11 @@ data Press { pointer: Int, start: Point, reached: Point, is_tap: Bool = true }
 // lifted.
 pub fn drop_drag_for_second_finger(event: PointerEvent) {
   is_primary = browser.event_of(event.handle)?.as<browser.PointerEvent>()?.is_primary
-  if event.touch and is_primary == false { game.drop_drag() }
+  if event.touch and is_primary == false { drag.drop() }
 }
 
 pub view Board() {
-  live frame = Frame.around(game.race.shape)
+  live frame = Frame.around(work.race.shape)
   var press: Press? = none
   var hovered: Corner? = none
   var input = Input.unknown
@@ -49,11 +51,11 @@ pub view Board() {
     @input = :pointer
     start = point_under(event)
     @press = Press { pointer: event.id, start, reached: start }
-    if game.tool != :knife { game.start_draft() }
+    if game.tool != :knife { drag.start_sketching() }
     match game.tool {
-      :knife => game.start_stroke(nearest_corner(start))
-      :pencil => game.shade_across([cell_at(start)])
-      :paper(sheet) => game.slide_draft(sheet, Corner { q: 0, r: 0 })
+      :knife => drag.start_cutting(nearest_corner(start))
+      :pencil => drag.shade_across([cell_at(start)])
+      :paper(sheet) => drag.slide_sheet(sheet, Corner { q: 0, r: 0 })
     }
   }
 
@@ -67,10 +69,10 @@ pub view Board() {
       // A quick hand can go past several corners or cells between one event and the next.
       match game.tool {
         :knife => for corner in corners_passed(press.reached, point, snap_distance) {
-          game.pull_stroke(corner)
+          drag.pull_knife(corner)
         }
-        :pencil => game.shade_across(cells_crossed(press.reached, point))
-        :paper(sheet) => game.slide_draft(sheet, nearest_corner(point.minus(press.start)))
+        :pencil => drag.shade_across(cells_crossed(press.reached, point))
+        :paper(sheet) => drag.slide_sheet(sheet, nearest_corner(point.minus(press.start)))
       }
 
       press.reached = point
@@ -80,16 +82,16 @@ pub view Board() {
   fn lift(event: PointerEvent) {
     if @press?.pointer != event.id { return }
     ended = @press.take() else return
-    if game.tool != :knife { return game.finish_draft() }
+    if game.tool != :knife { return game.finish_sketching() }
 
     // The stroke is gone if it was dropped while the pointer was still down.
-    corner = game.stroke_tip else return
-    if not ended.is_tap { return game.finish_stroke() }
-    game.drop_drag()
+    corner = drag.knife_tip else return
+    if not ended.is_tap { return game.finish_cutting() }
+    drag.drop()
 
     // A tap on a corner could mean any of six edges.
     if point_of(corner).distance_to(ended.start) > tap_distance {
-      game.toggle(nearest_edge(ended.start))
+      game.toggle_edge(nearest_edge(ended.start))
     }
   }
 
@@ -97,7 +99,7 @@ pub view Board() {
   fn cancel(event: PointerEvent) {
     if @press?.pointer != event.id { return }
     @press = none
-    game.drop_drag()
+    drag.drop()
   }
 
   fn press_key(event: KeyEvent) {
@@ -120,7 +122,7 @@ pub view Board() {
 
   fn work_knife(key: Str) -> Bool {
     move = steer(game.keyboard_knife, key, @frame) else return false
-    if move.is_cut { game.toggle(game.keyboard_knife.edge_to(move.to)) }
+    if move.is_cut { game.toggle_edge(game.keyboard_knife.edge_to(move.to)) }
     game.move_knife(move.to)
     true
   }
@@ -139,7 +141,7 @@ pub view Board() {
     if key is " " | "Enter" {
       if not is_repeat { game.lay_or_lift() }
     } else {
-      placing = game.sketch.placings[sheet] else Motion {}
+      placing = drag.shown_sketch.placings[sheet] else Motion {}
       game.slide(slide_direction(key, Corner { q: placing.q, r: placing.r }) else return false)
     }
 
@@ -165,7 +167,7 @@ pub view Board() {
     <path class="backdrop" d={paths.backdrop(@frame)}/>
     <Outline frame={@frame}/>
     if game.tool == :knife {
-      if (game.stroke_tip else @hovered) is some(corner) {
+      if (drag.knife_tip else @hovered) is some(corner) {
         <circle class="knife" cx={point_of(corner).x} cy={point_of(corner).y} r="14"/>
       }
       <KeyboardKnife corner={game.keyboard_knife}/>

@@ -1,5 +1,6 @@
 // The turnip field along the bottom of the page, where each verdict is acted out.
 import ../game
+import ../game/work
 import ../geometry/anatomy { Anatomy }
 import ../rules/motion { Motion }
 import ../words
@@ -29,7 +30,7 @@ pub view Field() {
       <div class="hare">
         <div class="figure"><Hare/></div>
         if not @is_racing {
-          <p class="bubble">{words.hare_says(game.race, game.shown_verdict)}</p>
+          <p class="bubble">{words.hare_says(work.race, game.shown_verdict)}</p>
         }
       </div>
     </div>

@@ -1,5 +1,7 @@
 // The silhouette, with the sketch, the hints and the cut that are on it.
 import ../game
+import ../game/drag
+import ../game/work
 import ../geometry/anatomy { Anatomy }
 import ../geometry/flight
 import ../geometry/paths
@@ -10,34 +12,38 @@ import ./facets { Facets }
 import ./shading { Shading }
 
 pub view Outline(frame: Frame) {
-  live dots = paths.dots(corners_of(game.race.shape))
+  live dots = paths.dots(corners_of(work.race.shape))
 
-  <path class="bristles" d={paths.bristles(game.race.shape)}/>
-  for i, piece in game.cut.pieces key i {
+  <path class="bristles" d={paths.bristles(work.race.shape)}/>
+  for i, piece in drag.shown_cut.pieces key i {
     <g
       class="piece coat-{i}"
-      class.whole={game.cut.pieces.size == 1}
-      class.dimmed={not game.sketch.is_blank()}
+      class.whole={drag.shown_cut.pieces.size == 1}
+      class.dimmed={not drag.shown_sketch.is_blank()}
     >
       <Facets cells={piece.cells}/>
     </g>
   }
-  <Shading sketch={game.sketch} held_sheet={game.held_sheet} frame={frame}/>
+  <Shading sketch={drag.shown_sketch} held_sheet={game.held_sheet} frame={frame}/>
   if game.hint.shows_noses() { <Noses/> }
   <path class="last-try" d={paths.lines(game.last_try)}/>
-  <path class="hinted" d={paths.lines(game.hint.edges(game.race))}/>
+  <path class="hinted" d={paths.lines(game.hint.edges(work.race))}/>
   <path class="dot-rims" d={@dots}/>
-  <path class="cut-rim" d={paths.lines(game.cut.edges)}/>
+  <path class="cut-rim" d={paths.lines(drag.shown_cut.edges)}/>
   <path class="dots" d={@dots}/>
-  <path class="cut" d={paths.lines(game.cut.edges)}/>
+  <path class="cut" d={paths.lines(drag.shown_cut.edges)}/>
 }
 
 view Noses() {
-  body = Anatomy(game.race.plan.body, Motion {})
+  body = Anatomy(work.race.plan.body, Motion {})
 
-  for i, motion in game.race.plan.motions key i {
+  for i, motion in work.race.plan.motions key i {
     <g class="peeking" transform={flight.in_flight(body.cells, motion, 1.0).svg()}>
-      <path class="face" class.see-through={not game.sketch.is_blank()} d={paths.area(body.face)}/>
+      <path
+        class="face"
+        class.see-through={not drag.shown_sketch.is_blank()}
+        d={paths.area(body.face)}
+      />
       <circle cx={body.nose.x} cy={body.nose.y} r="15"/>
       <circle cx={body.eye.x} cy={body.eye.y} r="11"/>
     </g>

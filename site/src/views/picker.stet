@@ -1,6 +1,6 @@
 // The list of races. None is locked, so that being stuck on one doesn't end the game.
 import icons { Icon }
-import ../game
+import ../game/work
 import ../geometry/paths
 import ../geometry/plane { Frame }
 import ../progress
@@ -70,7 +70,7 @@ view RaceButton(number: RaceNumber, has_work: Bool, children: view(), ...button)
     class.won={@is_won}
     aria-label="Race {number}{if @is_won { ", won" } else { "" }}"
     title={if has_work { "Work kept" }}
-    aria-current={if number == game.race.number { "true" }}
+    aria-current={if number == work.race.number { "true" }}
     ...
   >
     children()

@@ -4,6 +4,8 @@ import icons { Icon }
 import notices { Notices }
 import page
 import ../game
+import ../game/drag
+import ../game/work
 import ../keys { ignore_held_enter }
 import ../playback
 import ../rules/races { RaceNumber }
@@ -15,31 +17,31 @@ import ./working { Working }
 
 pub view Telling() {
   <section class="telling">
-    if game.verdict is none { <Toolbox/> }
+    if work.verdict is none { <Toolbox/> }
     for status in [false, true] { <Notices status={status} show={Notice}/> }
     <div class="status-text" role="status">
       if game.shown_verdict is some(verdict) {
         <h3 class.won={verdict.is_win()}>{words.headline(verdict)}</h3>
         <p>{words.explanation(verdict)}</p>
         if verdict.is_win() {
-          for remark in words.remarks_on_win(game.race, game.cut.edges) {
+          for remark in words.remarks_on_win(work.race, drag.shown_cut.edges) {
             <p class="remark">{remark}</p>
           }
         }
-      } else if game.verdict is not none {
+      } else if work.verdict is not none {
         <p>"The hare tries every turn and flip…"</p>
       } else {
-        <p>{words.task_for(game.race)}</p>
-        if game.hint != :nothing { <p class="remark">{words.kinship_hint(game.race)}</p> }
+        <p>{words.task_for(work.race)}</p>
+        if game.hint != :nothing { <p class="remark">{words.kinship_hint(work.race)}</p> }
       }
     </div>
     <Tally/>
-    if game.verdict is none or playback.has_landed { <Buttons/> }
+    if work.verdict is none or playback.has_landed { <Buttons/> }
     if game.shown_verdict is some(verdict) {
       <AfterVerdict verdict={verdict}/>
-    } else if game.verdict is none {
+    } else if work.verdict is none {
       <p class="advice">{words.advice(game.tool)}</p>
-      <p class="story">{story.chapter(game.race.number).lines}</p>
+      <p class="story">{story.chapter(work.race.number).lines}</p>
     }
   </section>
 }
@@ -55,11 +57,11 @@ view Notice(notice: notices.Notice) {
 
 view Tally() {
   <ul class="tally" aria-label="Cells">
-    if game.cut.pieces.size == 1 {
-      cells = game.race.shape.size
-      <li class="whole">"{cells} cells, so {cells / game.race.hedgehogs} each"</li>
+    if drag.shown_cut.pieces.size == 1 {
+      cells = work.race.shape.size
+      <li class="whole">"{cells} cells, so {cells / work.race.hedgehogs} each"</li>
     } else {
-      for i, piece in (game.verdict?.pieces else game.cut.pieces) key i {
+      for i, piece in (work.verdict?.pieces else drag.shown_cut.pieces) key i {
         <li class="coat-{i}">"{piece.cells.size} {words.coats[i]}"</li>
       }
     }
@@ -70,8 +72,8 @@ view Tally() {
 // column.
 view Buttons() {
   <div class="row">
-    if game.verdict?.is_win() != true { <Undo/> }
-    if game.verdict is some(verdict) {
+    if work.verdict?.is_win() != true { <Undo/> }
+    if work.verdict is some(verdict) {
       <div class="row ways-on"><WaysOn is_win={verdict.is_win()}/></div>
     } else {
       <button disabled={not game.can_clear} on.click={game.clear()}>
@@ -95,7 +97,7 @@ view Undo() {
 
   fn step_back() {
     game.take_back(keeps_focus: @has_brought_back_verdict)
-    @has_brought_back_verdict = game.verdict is not none
+    @has_brought_back_verdict = work.verdict is not none
   }
 
   <button id="undo" disabled={not game.can_undo} on.click={step_back()}>
@@ -105,7 +107,7 @@ view Undo() {
 
 view WaysOn(is_win: Bool) {
   if is_win {
-    if RaceNumber.of(game.race.number + 1) is some(next) {
+    if RaceNumber.of(work.race.number + 1) is some(next) {
       <NextStep on.click={game.open(next)}>"Next race" <Icon name={icons.arrow_right}/></NextStep>
     }
     <button on.click={game.start_again()}><Icon name={icons.scissors}/>"Cut again"</button>

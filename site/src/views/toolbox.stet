@@ -1,6 +1,8 @@
 // The tools, and what the sketch adds up to.
 import icons { Icon }
 import ../game { Tool }
+import ../game/drag
+import ../game/work
 import ../keys { ignore_held_enter }
 import ../words
 
@@ -9,7 +11,7 @@ pub view Toolbox() {
     <div class="tools" role="group" aria-label="Tools">
       <ToolButton tool={:knife}><Icon name={icons.slice}/>"Knife"</ToolButton>
       <ToolButton tool={:pencil} class="coat-0"><Icon name={icons.pencil}/>"Pencil"</ToolButton>
-      if game.race.hedgehogs == 2 {
+      if work.race.hedgehogs == 2 {
         <ToolButton tool={:paper(0)} class="coat-1">
           <Icon name={icons.sticky_note}/>"Paper"
         </ToolButton>
@@ -39,7 +41,7 @@ pub view Toolbox() {
     <div class="reckoning">
       <div role="status">
         <p class="counts">
-          for i, count in words.counts(game.sketch) key i {
+          for i, count in words.counts(drag.shown_sketch) key i {
             if i > 0 { ", " }
             <span>{count}</span>
           }
