@@ -1,7 +1,9 @@
 // The shortcuts that work wherever the focus is.
 import widgets/shortcuts { Command }
-import ./game
+import ./game/clues
 import ./game/drag
+import ./game/steps
+import ./game/tools
 import ./game/work
 import ./keys
 
@@ -25,20 +27,20 @@ pub fn hear(event: KeyEvent) {
   chosen = @listener.press(KeyEvent { ..event, key: keys.counted(event) }, @all) else return
   if chosen != :undo and (work.verdict is not none or event.repeat) { return }
   match chosen {
-    :undo => game.take_back()
-    :hint => game.give_hint()
+    :undo => steps.take_back()
+    :hint => clues.give_hint()
     :drop_drag => drag.drop()
     :knife => take_to_board(:knife)
     :pencil => take_to_board(:pencil)
     :paper =>
-      take_to_board(:paper(((game.held_sheet else -1) + 1) % drag.shown_sketch.placings.size))
-    :turn => game.turn()
-    :flip => game.flip()
-    :cut_out => game.cut_it_out()
+      take_to_board(:paper(((tools.held_sheet else -1) + 1) % drag.shown_sketch.placings.size))
+    :turn => tools.turn()
+    :flip => tools.flip()
+    :cut_out => tools.cut_it_out()
   }
 }
 
-fn take_to_board(tool: game.Tool) {
-  game.take_up(tool)
+fn take_to_board(tool: tools.Tool) {
+  tools.take_up(tool)
   Window.focus("board")
 }

@@ -1,5 +1,5 @@
 // What the page says about a race and a verdict.
-import ./game { Tool }
+import ./game/tools { Tool }
 import ./rules/grid { Edge }
 import ./rules/motion { Pose }
 import ./rules/races { Race, last_race, races_in_tale }

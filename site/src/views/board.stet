@@ -1,8 +1,8 @@
 // Turns the pointer and the keys into cuts and sketches.
 import browser
 import ../double_press
-import ../game
 import ../game/drag
+import ../game/tools
 import ../game/work
 import ../geometry/paths
 import ../geometry/plane {
@@ -51,8 +51,8 @@ pub view Board() {
     @input = :pointer
     start = point_under(event)
     @press = Press { pointer: event.id, start, reached: start }
-    if game.tool != :knife { drag.start_sketching() }
-    match game.tool {
+    if tools.held != :knife { drag.start_sketching() }
+    match tools.held {
       :knife => drag.start_cutting(nearest_corner(start))
       :pencil => drag.shade_across([cell_at(start)])
       :paper(sheet) => drag.slide_sheet(sheet, Corner { q: 0, r: 0 })
@@ -67,7 +67,7 @@ pub view Board() {
       if press.is_tap { return }
 
       // A quick hand can go past several corners or cells between one event and the next.
-      match game.tool {
+      match tools.held {
         :knife => for corner in corners_passed(press.reached, point, snap_distance) {
           drag.pull_knife(corner)
         }
@@ -82,16 +82,16 @@ pub view Board() {
   fn lift(event: PointerEvent) {
     if @press?.pointer != event.id { return }
     ended = @press.take() else return
-    if game.tool != :knife { return game.finish_sketching() }
+    if tools.held != :knife { return tools.finish_sketching() }
 
     // The stroke is gone if it was dropped while the pointer was still down.
     corner = drag.knife_tip else return
-    if not ended.is_tap { return game.finish_cutting() }
+    if not ended.is_tap { return tools.finish_cutting() }
     drag.drop()
 
     // A tap on a corner could mean any of six edges.
     if point_of(corner).distance_to(ended.start) > tap_distance {
-      game.toggle_edge(nearest_edge(ended.start))
+      tools.toggle_edge(nearest_edge(ended.start))
     }
   }
 
@@ -109,7 +109,7 @@ pub view Board() {
     if event.key == " " or event.key.starts_with("Arrow") { event.prevent_default() }
     if @press is not none { return }
     key = keys.counted(event)
-    is_used = match game.tool {
+    is_used = match tools.held {
       :knife => work_knife(key)
       :pencil => work_pencil(key, event.repeat)
       :paper(sheet) => work_paper(sheet, key, event.repeat)
@@ -121,17 +121,17 @@ pub view Board() {
   }
 
   fn work_knife(key: Str) -> Bool {
-    move = steer(game.keyboard_knife, key, @frame) else return false
-    if move.is_cut { game.toggle_edge(game.keyboard_knife.edge_to(move.to)) }
-    game.move_knife(move.to)
+    move = steer(tools.keyboard_knife, key, @frame) else return false
+    if move.is_cut { tools.toggle_edge(tools.keyboard_knife.edge_to(move.to)) }
+    tools.move_knife(move.to)
     true
   }
 
   fn work_pencil(key: Str, is_repeat: Bool) -> Bool {
     if key is " " | "Enter" {
-      if not is_repeat { game.toggle_shading(game.keyboard_pencil) }
+      if not is_repeat { tools.toggle_shading(tools.keyboard_pencil) }
     } else {
-      game.move_pencil(steer_pencil(game.keyboard_pencil, key, @frame) else return false)
+      tools.move_pencil(steer_pencil(tools.keyboard_pencil, key, @frame) else return false)
     }
 
     true
@@ -139,10 +139,10 @@ pub view Board() {
 
   fn work_paper(sheet: Int, key: Str, is_repeat: Bool) -> Bool {
     if key is " " | "Enter" {
-      if not is_repeat { game.lay_or_lift() }
+      if not is_repeat { tools.lay_or_lift() }
     } else {
       placing = drag.shown_sketch.placings[sheet] else Motion {}
-      game.slide(slide_direction(key, Corner { q: placing.q, r: placing.r }) else return false)
+      tools.slide(slide_direction(key, Corner { q: placing.q, r: placing.r }) else return false)
     }
 
     true
@@ -152,10 +152,10 @@ pub view Board() {
     id="board"
     viewBox={@frame.view_box()}
     class="by-{@input.name}"
-    class.sliding={game.held_sheet is not none}
+    class.sliding={tools.held_sheet is not none}
     tabindex="0"
     role="application"
-    aria-label="The outline. {words.keys_for(game.tool)}"
+    aria-label="The outline. {words.keys_for(tools.held)}"
     on.keydown={press_key(event)}
     on.pointerdown={put_down(event)}
     on.pointermove={follow(event)}
@@ -166,13 +166,13 @@ pub view Board() {
   >
     <path class="backdrop" d={paths.backdrop(@frame)}/>
     <Outline frame={@frame}/>
-    if game.tool == :knife {
+    if tools.held == :knife {
       if (drag.knife_tip else @hovered) is some(corner) {
         <circle class="knife" cx={point_of(corner).x} cy={point_of(corner).y} r="14"/>
       }
-      <KeyboardKnife corner={game.keyboard_knife}/>
-    } else if game.tool == :pencil {
-      <g class="keyboard-pencil" transform="translate({center_of(game.keyboard_pencil).svg()})">
+      <KeyboardKnife corner={tools.keyboard_knife}/>
+    } else if tools.held == :pencil {
+      <g class="keyboard-pencil" transform="translate({center_of(tools.keyboard_pencil).svg()})">
         <circle class="rim" r="17"/>
         <circle r="17"/>
       </g>

@@ -1,5 +1,5 @@
 // The turnip field along the bottom of the page, where each verdict is acted out.
-import ../game
+import ../game/playback
 import ../game/work
 import ../geometry/anatomy { Anatomy }
 import ../rules/motion { Motion }
@@ -8,12 +8,12 @@ import ./hare { Hare }
 import ./hedgehog { StandingHedgehog }
 
 pub view Field() {
-  live is_racing = game.shown_verdict?.is_win() == true
+  live is_racing = playback.shown_verdict?.is_win() == true
 
   <div class="field" class.racing={@is_racing}>
     <Scenery/>
     <div class="furrow">
-      if game.shown_verdict is some(verdict) {
+      if playback.shown_verdict is some(verdict) {
         for i, layer in verdict.layers key i {
           <div class="runner post-{i} coat-{i}">
             // Identical pieces land on the same cells, so they're drawn alike to the last quill.
@@ -30,7 +30,7 @@ pub view Field() {
       <div class="hare">
         <div class="figure"><Hare/></div>
         if not @is_racing {
-          <p class="bubble">{words.hare_says(work.race, game.shown_verdict)}</p>
+          <p class="bubble">{words.hare_says(work.race, playback.shown_verdict)}</p>
         }
       </div>
     </div>

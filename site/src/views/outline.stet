@@ -1,6 +1,7 @@
 // The silhouette, with the sketch, the hints and the cut that are on it.
-import ../game
+import ../game/clues
 import ../game/drag
+import ../game/tools
 import ../game/work
 import ../geometry/anatomy { Anatomy }
 import ../geometry/flight
@@ -24,10 +25,10 @@ pub view Outline(frame: Frame) {
       <Facets cells={piece.cells}/>
     </g>
   }
-  <Shading sketch={drag.shown_sketch} held_sheet={game.held_sheet} frame={frame}/>
-  if game.hint.shows_noses() { <Noses/> }
-  <path class="last-try" d={paths.lines(game.last_try)}/>
-  <path class="hinted" d={paths.lines(game.hint.edges(work.race))}/>
+  <Shading sketch={drag.shown_sketch} held_sheet={tools.held_sheet} frame={frame}/>
+  if clues.hint.shows_noses() { <Noses/> }
+  <path class="last-try" d={paths.lines(clues.last_try)}/>
+  <path class="hinted" d={paths.lines(clues.hint.edges(work.race))}/>
   <path class="dot-rims" d={@dots}/>
   <path class="cut-rim" d={paths.lines(drag.shown_cut.edges)}/>
   <path class="dots" d={@dots}/>

@@ -1,10 +1,10 @@
 // The pieces of a finished cut, as they're laid over each other.
 import math { tau }
+import ../game/playback
 import ../geometry/anatomy { Anatomy }
 import ../geometry/flight
 import ../geometry/paths
 import ../geometry/plane { Frame, Point, center_of }
-import ../playback
 import ../rules/verdict { Layer, Verdict }
 import ./facets { Facets }
 import ./hedgehog { Hedgehog }

@@ -4,10 +4,13 @@ import icons { Icon }
 import notices { Notices }
 import page
 import ../game
+import ../game/clues
 import ../game/drag
+import ../game/playback
+import ../game/steps
+import ../game/tools
 import ../game/work
 import ../keys { ignore_held_enter }
-import ../playback
 import ../rules/races { RaceNumber }
 import ../rules/verdict { Verdict }
 import ../story
@@ -20,7 +23,7 @@ pub view Telling() {
     if work.verdict is none { <Toolbox/> }
     for status in [false, true] { <Notices status={status} show={Notice}/> }
     <div class="status-text" role="status">
-      if game.shown_verdict is some(verdict) {
+      if playback.shown_verdict is some(verdict) {
         <h3 class.won={verdict.is_win()}>{words.headline(verdict)}</h3>
         <p>{words.explanation(verdict)}</p>
         if verdict.is_win() {
@@ -32,15 +35,15 @@ pub view Telling() {
         <p>"The hare tries every turn and flip…"</p>
       } else {
         <p>{words.task_for(work.race)}</p>
-        if game.hint != :nothing { <p class="remark">{words.kinship_hint(work.race)}</p> }
+        if clues.hint != :nothing { <p class="remark">{words.kinship_hint(work.race)}</p> }
       }
     </div>
     <Tally/>
     if work.verdict is none or playback.has_landed { <Buttons/> }
-    if game.shown_verdict is some(verdict) {
+    if playback.shown_verdict is some(verdict) {
       <AfterVerdict verdict={verdict}/>
     } else if work.verdict is none {
-      <p class="advice">{words.advice(game.tool)}</p>
+      <p class="advice">{words.advice(tools.held)}</p>
       <p class="story">{story.chapter(work.race.number).lines}</p>
     }
   </section>
@@ -76,15 +79,15 @@ view Buttons() {
     if work.verdict is some(verdict) {
       <div class="row ways-on"><WaysOn is_win={verdict.is_win()}/></div>
     } else {
-      <button disabled={not game.can_clear} on.click={game.clear()}>
+      <button disabled={not tools.can_clear} on.click={tools.clear()}>
         <Icon name={icons.eraser}/>"Clear"
       </button>
       <button
-        disabled={game.hint == :whole_cut}
-        on.click={game.give_hint()}
+        disabled={clues.hint == :whole_cut}
+        on.click={clues.give_hint()}
         on.keydown={ignore_held_enter(event)}
       >
-        <Icon name={icons.lightbulb}/>{game.hint.offer}
+        <Icon name={icons.lightbulb}/>{clues.hint.offer}
       </button>
     }
   </div>
@@ -96,11 +99,11 @@ view Undo() {
   var has_brought_back_verdict = false
 
   fn step_back() {
-    game.take_back(keeps_focus: @has_brought_back_verdict)
+    steps.take_back(keeps_focus: @has_brought_back_verdict)
     @has_brought_back_verdict = work.verdict is not none
   }
 
-  <button id="undo" disabled={not game.can_undo} on.click={step_back()}>
+  <button id="undo" disabled={not steps.can_undo} on.click={step_back()}>
     <Icon name={icons.undo_2}/>"Undo"
   </button>
 }
@@ -110,16 +113,18 @@ view WaysOn(is_win: Bool) {
     if RaceNumber.of(work.race.number + 1) is some(next) {
       <NextStep on.click={game.open(next)}>"Next race" <Icon name={icons.arrow_right}/></NextStep>
     }
-    <button on.click={game.start_again()}><Icon name={icons.scissors}/>"Cut again"</button>
+    <button on.click={game.cut_again()}><Icon name={icons.scissors}/>"Cut again"</button>
   } else {
-    <NextStep on.click={game.start_again()}><Icon name={icons.scissors}/>"Cut again"</NextStep>
+    <NextStep on.click={game.cut_again()}><Icon name={icons.scissors}/>"Cut again"</NextStep>
     <button on.click={game.sketch_it()}><Icon name={icons.pencil}/>"Sketch it"</button>
   }
 }
 
 view AfterVerdict(verdict: Verdict) {
   <div class="replay">
-    <button class="ghost" on.click={game.play_flight()}><Icon name={icons.play}/>"Replay"</button>
+    <button class="ghost" on.click={playback.play_flight()}>
+      <Icon name={icons.play}/>"Replay"
+    </button>
     <input
       type="range"
       aria-label="Lay the pieces over"

@@ -1,7 +1,7 @@
 // The tools, and what the sketch adds up to.
 import icons { Icon }
-import ../game { Tool }
 import ../game/drag
+import ../game/tools { Tool }
 import ../game/work
 import ../keys { ignore_held_enter }
 import ../words
@@ -24,17 +24,17 @@ pub view Toolbox() {
       }
     </div>
     <div class="tools" role="group" aria-label="The sheet that’s held">
-      <button disabled={game.held_sheet is none} on.click={game.lay_or_lift()}>
-        if game.holds_laid_sheet {
+      <button disabled={tools.held_sheet is none} on.click={tools.lay_or_lift()}>
+        if tools.holds_laid_sheet {
           <Icon name={icons.arrow_up_from_line}/>"Lift"
         } else {
           <Icon name={icons.arrow_down_to_line}/>"Lay"
         }
       </button>
-      <button disabled={not game.holds_laid_sheet} on.click={game.turn()}>
+      <button disabled={not tools.holds_laid_sheet} on.click={tools.turn()}>
         <Icon name={icons.rotate_cw}/>"Turn"
       </button>
-      <button disabled={not game.holds_laid_sheet} on.click={game.flip()}>
+      <button disabled={not tools.holds_laid_sheet} on.click={tools.flip()}>
         <Icon name={icons.flip_vertical_2}/>"Flip"
       </button>
     </div>
@@ -46,14 +46,14 @@ pub view Toolbox() {
             <span>{count}</span>
           }
         </p>
-        if game.readiness == :scattered {
+        if tools.readiness == :scattered {
           <p class="scattered">"The shading isn’t in one piece."</p>
         }
       </div>
       <button
-        class.primary={game.readiness == :ready}
-        disabled={game.readiness != :ready}
-        on.click={game.cut_it_out()}
+        class.primary={tools.readiness == :ready}
+        disabled={tools.readiness != :ready}
+        on.click={tools.cut_it_out()}
       >
         "Cut it out"
       </button>
@@ -62,7 +62,7 @@ pub view Toolbox() {
 }
 
 view ToolButton(tool: Tool, children: view(), ...button) {
-  <button class="plain tool" aria-pressed={game.tool == tool} on.click={game.take_up(tool)} ...>
+  <button class="plain tool" aria-pressed={tools.held == tool} on.click={tools.take_up(tool)} ...>
     children()
   </button>
 }
