@@ -2,7 +2,7 @@
 import widgets/shortcuts { Command }
 import ./game/clues
 import ./game/drag
-import ./game/steps
+import ./game/focus
 import ./game/tools
 import ./game/work
 import ./keys
@@ -27,7 +27,7 @@ pub fn hear(event: KeyEvent) {
   chosen = @listener.press(KeyEvent { ..event, key: keys.counted(event) }, @all) else return
   if chosen != :undo and (work.verdict is not none or event.repeat) { return }
   match chosen {
-    :undo => steps.take_back()
+    :undo => focus.undo_by_shortcut()
     :hint => clues.give_hint()
     :drop_drag => drag.drop()
     :knife => take_to_board(:knife)
@@ -42,5 +42,5 @@ pub fn hear(event: KeyEvent) {
 
 fn take_to_board(tool: tools.Tool) {
   tools.take_up(tool)
-  Window.focus("board")
+  focus.to_board()
 }

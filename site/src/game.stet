@@ -1,6 +1,7 @@
 // The ways to start afresh on the board, and what each one resets. The state itself is in game/.
 import router
 import ./game/clues
+import ./game/focus
 import ./game/playback
 import ./game/steps
 import ./game/tools { Tool }
@@ -49,5 +50,5 @@ pub fn sketch_it() {
 fn return_to_board(tool: Tool) {
   tools.take_up(tool)
   playback.reset()
-  Window.focus("board")
+  focus.to_board()
 }

@@ -10,6 +10,8 @@ pub var time = 0.0
 // The verdict is held back until this is true, and it stays true through a replay.
 pub var has_landed = false
 
+// This is only the first flight, and not a replay.
+pub live is_in_flight = work.verdict is not none and not @has_landed
 pub live shown_verdict = if @has_landed { work.verdict } else { none }
 
 pub action play_flight() {

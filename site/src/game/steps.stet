@@ -55,13 +55,9 @@ pub fn trace_verdict() {
   work.set_sketch(traced)
 }
 
-pub fn take_back(keeps_focus: Bool = false) {
+pub fn take_back() {
   if drag.is_held { return drag.drop() }
-  if work.kept_cut.is_finished() {
-    playback.reset()
-    if not keeps_focus { Window.focus("board") }
-  }
-
+  if work.kept_cut.is_finished() { playback.reset() }
   var step = this_step()
   @history.undo(edit step)
 

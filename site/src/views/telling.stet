@@ -2,10 +2,10 @@
 import browser
 import icons { Icon }
 import notices { Notices }
-import page
 import ../game
 import ../game/clues
 import ../game/drag
+import ../game/focus
 import ../game/playback
 import ../game/steps
 import ../game/tools
@@ -31,7 +31,7 @@ pub view Telling() {
             <p class="remark">{remark}</p>
           }
         }
-      } else if work.verdict is not none {
+      } else if playback.is_in_flight {
         <p>"The hare tries every turn and flip…"</p>
       } else {
         <p>{words.task_for(work.race)}</p>
@@ -39,7 +39,7 @@ pub view Telling() {
       }
     </div>
     <Tally/>
-    if work.verdict is none or playback.has_landed { <Buttons/> }
+    if not playback.is_in_flight { <Buttons/> }
     if playback.shown_verdict is some(verdict) {
       <AfterVerdict verdict={verdict}/>
     } else if work.verdict is none {
@@ -75,7 +75,11 @@ view Tally() {
 // column.
 view Buttons() {
   <div class="row">
-    if work.verdict?.is_win() != true { <Undo/> }
+    if work.verdict?.is_win() != true {
+      <button id="undo" disabled={not steps.can_undo} on.click={focus.undo_by_button()}>
+        <Icon name={icons.undo_2}/>"Undo"
+      </button>
+    }
     if work.verdict is some(verdict) {
       <div class="row ways-on"><WaysOn is_win={verdict.is_win()}/></div>
     } else {
@@ -91,21 +95,6 @@ view Buttons() {
       </button>
     }
   </div>
-}
-
-// Undo at a verdict hands the focus to the board, unless the player is stepping back through it.
-// Their next Enter would then shade a cell.
-view Undo() {
-  var has_brought_back_verdict = false
-
-  fn step_back() {
-    steps.take_back(keeps_focus: @has_brought_back_verdict)
-    @has_brought_back_verdict = work.verdict is not none
-  }
-
-  <button id="undo" disabled={not steps.can_undo} on.click={step_back()}>
-    <Icon name={icons.undo_2}/>"Undo"
-  </button>
 }
 
 view WaysOn(is_win: Bool) {
@@ -139,13 +128,11 @@ view AfterVerdict(verdict: Verdict) {
   }
 }
 
-// This takes the focus as it appears, though never from Undo. On a short screen, `autofocus` would
-// also scroll to it, and away from the pieces that have just landed. An Enter that's still held
-// from the last button, such as Cut it out, mustn't press it.
+// An Enter that's still held from the last button, such as Cut it out, mustn't press this.
 view NextStep(children: view(), ...button) {
   <button
     class="primary"
-    on.mount={if not page.exists("#undo:focus") { element.focus(prevent_scroll: true) }}
+    on.mount={focus.to_next_step(element)}
     on.keydown={ignore_held_enter(event)}
     ...
   >
