@@ -1,11 +1,11 @@
-import ./commands
-import ./double_press
 import ./game/work
+import ./input/commands
+import ./input/presses
 import ./progress
 import ./rules/races { last_race }
 import ./saved_cuts
 import ./saved_sketches
-import ./views/board { Board, drop_drag_for_second_finger }
+import ./views/board { Board }
 import ./views/field { Field }
 import ./views/masthead { Masthead }
 import ./views/stack { Stack }
@@ -19,8 +19,8 @@ view Page() {
   <div
     class="page light"
     on.keydown={commands.hear(event)}
-    on.pointerdown={drop_drag_for_second_finger(event)}
-    on.mousedown={double_press.hear_mouse_down(event)}
+    on.pointerdown={presses.hear_pointer_down(event)}
+    on.mousedown={presses.hear_mouse_down(event)}
   >
     <Masthead/>
     <main>

@@ -1,6 +1,4 @@
 // Turns the pointer and the keys into cuts and sketches.
-import browser
-import ../double_press
 import ../game/drag
 import ../game/tools
 import ../game/work
@@ -10,7 +8,8 @@ import ../geometry/plane {
   point_of,
 }
 import ../geometry/steering { cutting_key, slide_direction, steer, steer_pencil }
-import ../keys
+import ../input/keys
+import ../input/presses
 import ../rules/grid { Corner, Direction }
 import ../rules/motion { Motion }
 import ../words
@@ -27,14 +26,6 @@ type Input = unknown | pointer | keyboard
 // The tool has followed the pointer from `start` as far as `reached`.
 data Press { pointer: Int, start: Point, reached: Point, is_tap: Bool = true }
 
-// The whole page hears this, after the board has. Two fingers zoom even if one is beside the board,
-// and the browser doesn't cancel a drag that's under way. No finger is primary until all have
-// lifted.
-pub fn drop_drag_for_second_finger(event: PointerEvent) {
-  is_primary = browser.event_of(event.handle)?.as<browser.PointerEvent>()?.is_primary
-  if event.touch and is_primary == false { drag.drop() }
-}
-
 pub view Board() {
   live frame = Frame.around(work.race.shape)
   var press: Press? = none
@@ -46,8 +37,7 @@ pub view Board() {
   }
 
   fn put_down(event: PointerEvent) {
-    is_other_pointer = @press is some(press) and press.pointer != event.id
-    if event.button != 0 or is_other_pointer or double_press.follows_on(event) { return }
+    if not presses.counts(event, @press?.pointer) { return }
     @input = :pointer
     start = point_under(event)
     @press = Press { pointer: event.id, start, reached: start }

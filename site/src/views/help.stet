@@ -1,5 +1,5 @@
 import widgets/shortcuts
-import ../commands
+import ../input/commands
 import ../words
 
 pub view Help() {

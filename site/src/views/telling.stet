@@ -10,7 +10,7 @@ import ../game/playback
 import ../game/steps
 import ../game/tools
 import ../game/work
-import ../keys { ignore_held_enter }
+import ../input/keys { ignore_held_enter }
 import ../rules/races { RaceNumber }
 import ../rules/verdict { Verdict }
 import ../story

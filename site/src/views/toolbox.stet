@@ -3,7 +3,7 @@ import icons { Icon }
 import ../game/drag
 import ../game/tools { Tool }
 import ../game/work
-import ../keys { ignore_held_enter }
+import ../input/keys { ignore_held_enter }
 import ../words
 
 pub view Toolbox() {

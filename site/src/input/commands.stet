@@ -1,10 +1,10 @@
 // The shortcuts that work wherever the focus is.
 import widgets/shortcuts { Command }
-import ./game/clues
-import ./game/drag
-import ./game/focus
-import ./game/tools
-import ./game/work
+import ../game/clues
+import ../game/drag
+import ../game/focus
+import ../game/tools
+import ../game/work
 import ./keys
 
 pub type Action = undo | hint | drop_drag | knife | pencil | paper | turn | flip | cut_out
