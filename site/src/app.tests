@@ -1,7 +1,9 @@
 import test_tabs { css, wait }
-import ./player {
-  cut_and_wait, cut_below_second_row, cut_length, drag, mirror_cut, open_game, status,
+import ./page_tests/helpers/cuts {
+  cut_below_second_row, first_triplet_cut, mirror_cut, second_triplet_cut,
 }
+import ./page_tests/helpers/player { cut_and_wait, drag, drag_and_hold, open_game }
+import ./page_tests/helpers/reading { board, cells_drawn, cut_length, drawn, status }
 import ./rules/shapes { picture, published_race }
 
 with test_tabs
@@ -19,7 +21,7 @@ test "the browser grows the published outline for every race" {
   for number in 1..=74 {
     tab.visit("/?race={number}")
     hedgehogs = if status(tab)[0].starts_with("There are two") { 2 } else { 3 }
-    outline = picture(player.cells_drawn(tab, "#board .facets"))
+    outline = picture(cells_drawn(tab, "#board .facets"))
     expect "{number} {hedgehogs} {outline}" == published_race(number)
   }
 }
@@ -58,10 +60,10 @@ test "a stray slit in a twin or a triplet doesn't spoil the win" {
   expect status(tab)[0] == "The hare is fooled!" and status(tab).size == 2
 
   tab.visit("/?race=8")
-  drag(tab, player.first_triplet_cut)
+  drag(tab, first_triplet_cut)
   drag(tab, [(2, 2), (2, 3)])
   expect cut_length(tab) == 5 and tab.count(css("#board .piece")) == 2
-  cut_and_wait(tab, player.second_triplet_cut)
+  cut_and_wait(tab, second_triplet_cut)
   expect status(tab)[0] == "The hare is fooled!" and status(tab).size == 2
   expect tab.is_visible("2 won")
 }
@@ -85,13 +87,13 @@ test "a win is saved under its own race's number, once the winning stroke is let
   // Neither the first race's cut nor its Undo comes along, and two pieces aren't a win here.
   tab.press("ctrl+z")
   expect cut_length(tab) == 0 and tab.is_visible("Race 8 of 74")
-  drag(tab, player.first_triplet_cut)
-  player.drag_and_hold(tab, player.second_triplet_cut)
+  drag(tab, first_triplet_cut)
+  drag_and_hold(tab, second_triplet_cut)
   expect tab.count(css("#board .piece")) == 3
   tab.press("escape")
   tab.pointer_up()
   expect tab.stored(:local, "wins") is none
-  drag(tab, player.second_triplet_cut)
+  drag(tab, second_triplet_cut)
   expect tab.stored(:local, "wins") == `{"races":[8]}`
 
   // A win isn't lost to Undo, or to a later failure.
@@ -103,7 +105,7 @@ test "a win is saved under its own race's number, once the winning stroke is let
 
 test "a winning stroke that's still held when the race changes wins neither race" {
   tab = open_game("/")
-  player.drag_and_hold(tab, mirror_cut)
+  drag_and_hold(tab, mirror_cut)
   expect tab.count(css("#board .piece")) == 2
   tab.press_in("Races", "enter")
   tab.press_in("Race 2", "enter")
@@ -162,8 +164,8 @@ test "following the last hint wins the tale's last race, and the last rematch" {
   set_time_limit(120s)
   tab = open_game("/?race={number}")
   for _ in 0..4 { tab.press("h") }
-  for line in player.drawn(tab, ".hinted").chunks(4) {
-    tab.point_at(player.board(), (line[0] + line[2]) / 2.0, (line[1] + line[3]) / 2.0)
+  for line in drawn(tab, ".hinted").chunks(4) {
+    tab.point_at(board(), (line[0] + line[2]) / 2.0, (line[1] + line[3]) / 2.0)
     tab.pointer_down()
     tab.pointer_up()
   }

@@ -1,5 +1,7 @@
 import test_tabs { BrowserTab, css, wait }
-import ./player { board, cut_and_wait, cut_length, middle_of, open_game, press_at }
+import ./page_tests/helpers/cuts { cut_below_second_row, mirror_cut }
+import ./page_tests/helpers/player { cut_and_wait, double_press, open_game, press_at }
+import ./page_tests/helpers/reading { board, cut_length, middle_of }
 
 with test_tabs
 
@@ -15,8 +17,8 @@ fn after_pressing(label: Str, tool: Str, times: Int, is_finger: Bool) -> (Text, 
   if is_finger { tab.resize(360, 550) }
   tab.set_reduced_motion(true)
   match label {
-    "Next race" => cut_and_wait(tab, player.mirror_cut)
-    "Cut again" | "Sketch it" => cut_and_wait(tab, player.cut_below_second_row)
+    "Next race" => cut_and_wait(tab, mirror_cut)
+    "Cut again" | "Sketch it" => cut_and_wait(tab, cut_below_second_row)
     else => for step in [tool, "Races"] { tab.click(step) }
   }
 
@@ -58,7 +60,7 @@ test "a tap in the same place works after a pause, and so do quick taps on the b
   tab = open_game("/?race=1")
   tab.click("Races")
   at = middle_of(tab, "Race 9")
-  player.double_press(tab, "Race 9", is_finger)
+  double_press(tab, "Race 9", is_finger)
   wait(600ms)
   for edges in [1, 0, 1] {
     press_at(tab, at, is_finger)

@@ -1,8 +1,11 @@
 // How a verdict follows the sketch that was on the board.
 import test_tabs { BrowserTab, css, wait }
-import ./player {
-  cells_drawn, counts, cover_outline, cut_and_wait, drag, drawn, landed, marked, open_game, rows,
-  status, sweep,
+import ./page_tests/helpers/cuts { cut_below_second_row }
+import ./page_tests/helpers/player {
+  cover_outline, cut_and_wait, drag, drag_and_hold, open_game, sweep,
+}
+import ./page_tests/helpers/reading {
+  cells_drawn, counts, drawn, landed, marked, paper, rows, status,
 }
 import ./rules/grid { Cell }
 
@@ -102,7 +105,7 @@ fn fail_race_4(shaded_rows: [Int]) -> BrowserTab {
   tab.click("Knife")
 
   // The board doesn't follow the sketch, even when the last edge has been cut.
-  player.drag_and_hold(tab, [(0, 1), (3, -2)])
+  drag_and_hold(tab, [(0, 1), (3, -2)])
   expect tally(tab) == ["13 gold", "15 teal"]
   expect cells_drawn(tab, "#board .piece.coat-0 .facets").size == 13
   tab.pointer_up()
@@ -177,7 +180,7 @@ fn shade_top_two_rows() -> BrowserTab {
 
 fn cut_them_off(tab: BrowserTab) {
   tab.click("Knife")
-  cut_and_wait(tab, player.cut_below_second_row)
+  cut_and_wait(tab, cut_below_second_row)
   expect status(tab)[0] == "The hare notices 16 cells."
 }
 
@@ -188,14 +191,14 @@ test "a failed cut is shown in the player's own fit, and Sketch it leaves the sh
   lay_sheet(tab, is_flipped: true, turns: 3)
   cover_outline(tab)
   expect counts(tab) == (8, 0, 16)
-  sheet = player.paper(tab, 1)
+  sheet = paper(tab, 1)
   cut_them_off(tab)
   expect status(tab)[1].starts_with("The closest fit has the teal piece flipped over.")
   expect marked_picture(tab) == ["flip 180°"]
   expect Set.of(cells_drawn(tab, ".leftovers .coat-1 path")) == cells_of(row[2..4])
   seen = twins_verdict(tab)
   tab.click("Sketch it")
-  expect counts(tab) == (8, 0, 16) and player.paper(tab, 1) == sheet
+  expect counts(tab) == (8, 0, 16) and paper(tab, 1) == sheet
   tab.click("Undo")
   expect twins_verdict(tab) == seen
 }

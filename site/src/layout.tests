@@ -1,6 +1,10 @@
 // Where the board and the verdict are, in windows of every size.
 import test_tabs { BrowserTab, css, role, wait }
-import ./player { Dot, board, cut_and_wait, cut_below_second_row, open_game }
+import ./page_tests/helpers/cuts { Dot, cut_below_second_row, mirror_cut }
+import ./page_tests/helpers/player {
+  choose_race, cut_and_wait, drag, open_game, sketch_mirror_halves, sweep,
+}
+import ./page_tests/helpers/reading { board, rows }
 
 with test_tabs
 
@@ -42,14 +46,14 @@ const stages: List<(Int, List<List<Dot>>)> = [
   (9, []),
   (9, [[(-3, -1), (0, -1), (0, -2), (1, -2), (1, -3)], [(-1, -1), (-1, -3)]]),
   (1, [cut_below_second_row]),
-  (1, [player.mirror_cut]),
+  (1, [mirror_cut]),
 ]
 
 test "every window that's big enough shows the whole board, and a verdict's headline with it" {
   (race, cuts) = each(stages)
   set_time_limit(180s)
   tab = open_game("/?race={race}")
-  for cut in cuts { player.drag(tab, cut) }
+  for cut in cuts { drag(tab, cut) }
   wait(5s)
   expect tab.count(css("h3")) == min(cuts.size, 1)
   misfits = windows().filter(((width, height)) => {
@@ -67,7 +71,7 @@ test "a small phone shows the whole board with the tools, Turn, Flip and the cou
   (width, height) = each((568, 320), (360, 550))
   tab = open_game("/?race=8")
   tab.resize(width, height)
-  player.drag(tab, [(-1, 2), (3, 2)])
+  drag(tab, [(-1, 2), (3, 2)])
   cut_and_wait(tab, [(2, -1), (-1, 2)])
   for step in ["Sketch it", "Teal paper"] { tab.click(step) }
   wanted = [board(), "Knife", "Pencil", "Teal paper", "Plum paper", "Turn", "Flip", css(".counts")]
@@ -91,9 +95,9 @@ test "every window that's big enough shows the tools and the counts, whatever el
   tab = open_game(if is_scattered { "/?race=1" } else { "/?race=9" })
   tab.press("h")
   if is_scattered {
-    player.sketch_mirror_halves(tab)
+    sketch_mirror_halves(tab)
     tab.click("Pencil")
-    for row in [0, 5] { player.sweep(tab, player.rows(tab)[row][..1]) }
+    for row in [0, 5] { sweep(tab, rows(tab)[row][..1]) }
   }
 
   expect tab.count(css(".scattered")) == Int(is_scattered)
@@ -159,7 +163,7 @@ test "a phone shows at once that a win couldn't be saved, and then all of the wi
   tab = open_game("/")
   tab.resize(width, height)
   tab.set_storage_full(true)
-  player.drag(tab, player.mirror_cut)
+  drag(tab, mirror_cut)
   expect tab.is_visible(unsaved) and shows_without_scrolling(tab, role(:alert), width, height)
   wait(3s)
   expect tab.texts(css("h3")) == ["The hare is fooled!"]
@@ -173,10 +177,10 @@ test "in every window, a notice neither covers nor pushes out anything that has 
   set_time_limit(180s)
   tab = open_game("/?race=2")
   tab.set_storage_full(true)
-  player.drag(tab, [(0, -1), (0, 4)])
-  player.choose_race(tab, race)
+  drag(tab, [(0, -1), (0, 4)])
+  choose_race(tab, race)
   tab.press("h")
-  for cut in cuts { player.drag(tab, cut) }
+  for cut in cuts { drag(tab, cut) }
   wait(5s)
   expect tab.is_visible(unsaved) and tab.count(css("h3")) == min(cuts.size, 1)
   promised = css(".table > svg, h3, {tools_and_counts}")
@@ -196,6 +200,6 @@ test "a window that's too small for everything scrolls to a new notice" {
   tab = open_game("/")
   tab.resize(400, 300)
   tab.set_storage_full(true)
-  player.drag(tab, player.mirror_cut)
+  drag(tab, mirror_cut)
   expect is_in_window(tab, css(".notice span"), 400, 300)
 }

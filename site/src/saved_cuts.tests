@@ -1,8 +1,7 @@
 import test_tabs { BrowserTab, css, wait }
-import ./player {
-  Dot, choose_race, cut_and_wait, cut_below_second_row, cut_length, drag, drawn, first_triplet_cut,
-  mirror_cut, open_game, status,
-}
+import ./page_tests/helpers/cuts { Dot, cut_below_second_row, first_triplet_cut, mirror_cut }
+import ./page_tests/helpers/player { choose_race, cut_and_wait, drag, drag_and_hold, open_game }
+import ./page_tests/helpers/reading { board, cut_length, drawn, status }
 
 with test_tabs
 
@@ -14,7 +13,7 @@ fn tally(tab: BrowserTab) -> List<Text> { tab.texts(css(".tally li")) }
 // How many edges the race has cut when it's opened in a new tab.
 fn edges_kept(race: Int) -> Int {
   tab = open_game("/?race={race}")
-  expect tab.count(player.board()) == 1
+  expect tab.count(board()) == 1
   edges = cut_length(tab)
   tab.close()
   edges
@@ -68,7 +67,7 @@ test "a held drag, hints, the last try and Undo's steps aren't kept" {
   tab.click("Cut again")
   tab.click("Hint")
   drag(tab, half_cut)
-  player.drag_and_hold(tab, [(0, 1), (1, 1)])
+  drag_and_hold(tab, [(0, 1), (1, 1)])
   expect cut_length(tab) == 3 and status(tab).size == 2 and not drawn(tab, ".last-try").is_empty()
   if each(true, false) {
     tab.reload()

@@ -1,8 +1,9 @@
 import test_tabs { BrowserTab, css, wait }
-import ./player {
-  Dot, choose_race, counts, cut_and_wait, cut_length, drag, held, open_game, rows,
-  sketch_mirror_halves, sweep,
+import ./page_tests/helpers/cuts { Dot, cut_below_second_row, mirror_cut }
+import ./page_tests/helpers/player {
+  choose_race, cut_and_wait, drag, open_game, sketch_mirror_halves, sweep, sweep_and_hold,
 }
+import ./page_tests/helpers/reading { counts, cut_length, held, paper, rows }
 
 with test_tabs
 
@@ -25,13 +26,13 @@ test "a race keeps its whole sketch, which wins nothing by itself, and damage to
   tab = open_game("/?race=1")
   drag(tab, half_cut)
   sketch_mirror_halves(tab)
-  sheet = player.paper(tab, 1)
+  sheet = paper(tab, 1)
   choose_race(tab, 2)
   expect counts(tab) == (0, 0, 36) and tab.count(css(".paper")) == 0
   tab.reload()
   choose_race(tab, 1)
   wait(3s)
-  expect cut_length(tab) == 2 and counts(tab) == (16, 0, 0) and player.paper(tab, 1) == sheet
+  expect cut_length(tab) == 2 and counts(tab) == (16, 0, 0) and paper(tab, 1) == sheet
   expect held(tab) == "Knife" and tab.is_disabled("Undo") and tab.is_enabled("Cut it out")
   expect tab.count(css("h3")) == 0 and tab.stored(:local, "wins") is none
 
@@ -48,20 +49,20 @@ test "Undo, Clear, Sketch it and a win change the sketch that's kept, and a held
   set_time_limit(120s)
   tab = open_game("/?race=1")
   shade_row(tab, 1)
-  player.sweep_and_hold(tab, rows(tab)[2])
+  sweep_and_hold(tab, rows(tab)[2])
   expect counts(tab).0 == 14 and work_kept() == (0, 6)
   tab.press("escape")
   tab.pointer_up()
   tab.click("Clear")
   expect work_kept() == (0, 0)
   for step in ["Undo", "Knife"] { tab.click(step) }
-  cut_and_wait(tab, player.cut_below_second_row)
+  cut_and_wait(tab, cut_below_second_row)
   expect work_kept() == (0, 6)
   tab.click("Sketch it")
   expect work_kept() == (0, 8)
   for step in ["Undo", "Cut again"] { tab.click(step) }
   expect work_kept() == (0, 6)
-  cut_and_wait(tab, player.mirror_cut)
+  cut_and_wait(tab, mirror_cut)
   expect work_kept() == (0, 0)
   tab.press("ctrl+z")
   expect work_kept() == (0, 6)

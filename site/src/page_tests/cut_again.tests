@@ -1,6 +1,8 @@
 // What Cut again clears, and what it leaves.
 import test_tabs { css }
-import ../player { cut_and_wait, cut_below_second_row, drawn, marked, open_game, rows, status }
+import ./helpers/cuts { cut_below_second_row }
+import ./helpers/player { cut_and_wait, open_game }
+import ./helpers/reading { dot_at, drawn, marked, rows, status }
 
 with test_tabs
 
@@ -22,9 +24,10 @@ test "the faint last try has the latest cut, and nothing of the one before" {
   expect status(tab)[0] == "The hare notices 4 cells."
   expect tab.texts(css(".bubble")) == ["Same size, but I know those bristles!"]
   tab.click("Cut again")
-  edges = drawn(tab, ".last-try").chunks(4).list().map(it => {
-    [player.dot_at(it[0], it[1]), player.dot_at(it[2], it[3])].sorted()
-  })
+  edges = drawn(tab, ".last-try")
+    .chunks(4)
+    .list()
+    .map(it => { [dot_at(it[0], it[1]), dot_at(it[2], it[3])].sorted() })
 
   expect edges == [
     [(-2, 1), (-1, 1)],

@@ -1,6 +1,8 @@
 // Where the focus goes as a verdict comes and goes.
 import test_tabs { BrowserTab }
-import ../player { board, cut_and_wait, drag, drawn, open_game, status, tab_to_undo }
+import ./helpers/cuts { cut_below_second_row }
+import ./helpers/player { cut_and_wait, drag, open_game, tab_to_undo }
+import ./helpers/reading { board, drawn, status }
 
 with test_tabs
 
@@ -25,7 +27,7 @@ test "Undo at a fresh verdict gives the focus to the board, where Enter changes 
 test "a verdict is fresh even if Undo has brought back an earlier one" {
   tab = fail_in_two_drags()
   for step in ["Sketch it", "Undo", "Cut again"] { tab.click(step) }
-  cut_and_wait(tab, player.cut_below_second_row)
+  cut_and_wait(tab, cut_below_second_row)
   expect tab.is_focused("Cut again")
   tab.press_in("Undo", "enter")
   expect tab.is_focused(board())

@@ -1,6 +1,7 @@
 // Playing by the keys.
 import test_tabs { css }
-import ../player { drawn, held, open_game }
+import ./helpers/player { open_game }
+import ./helpers/reading { drawn, held }
 
 with test_tabs
 

@@ -1,6 +1,10 @@
 // The first outline's mirror line runs from (-2, 1) to (2, 1).
 import test_tabs { BrowserTab, css, open_blank_tab, open_tab, wait }
-import ../player { Dot, board, cut_length, drag, drag_and_hold, drawn, place, point_to }
+import ../page_tests/helpers/cuts { Dot }
+import ../page_tests/helpers/player { choose_race, drag, drag_and_hold, open_game, point_to }
+import ../page_tests/helpers/reading {
+  board, counts, cut_length, dot_at, drawn, held, numbers, paper, place, rows, status, way_home,
+}
 import ../rules/grid { Cell, Direction }
 
 with test_tabs
@@ -165,12 +169,12 @@ test "a press that's taken away cuts nothing, and leaves the keys and the next d
 }
 
 fn translation(tab: BrowserTab, selector: Str) -> List<F64> {
-  player.numbers((tab.attribute(css(selector), "transform") else "").replace("translate(", ""))
+  numbers((tab.attribute(css(selector), "transform") else "").replace("translate(", ""))
 }
 
 fn knife_at(tab: BrowserTab) -> Dot {
   [x, y] = translation(tab, ".keyboard-knife") else panic("no knife")
-  player.dot_at(x, y)
+  dot_at(x, y)
 }
 
 // This goes down a row and cuts to the right. From the first corner, it ends at (2, 0).
@@ -180,7 +184,7 @@ fn cut_across_by_keys(tab: BrowserTab) {
 }
 
 test "after Undo at a verdict, the knife is where the cut ended" {
-  tab = player.open_game("/")
+  tab = open_game("/")
   cut_across_by_keys(tab)
   wait(3s)
   expect tab.is_visible("The hare notices 16 cells.")
@@ -195,7 +199,7 @@ type Leaving = undo | undo_in_flight | cut_again | same_race | other_race | relo
 
 test "the knife stays where it was through any verdict, until the race changes or is reloaded" {
   (is_win, leaving) = (each(false, true), each(Leaving.all))
-  tab = player.open_game("/?race=1")
+  tab = open_game("/?race=1")
   tab.focus(board())
   if is_win { tab.press("down") }
   cut_across_by_keys(tab)
@@ -205,10 +209,10 @@ test "the knife stays where it was through any verdict, until the race changes o
     :undo | :undo_in_flight => tab.press("ctrl+z")
     :cut_again => tab.press_in("Cut again", "enter")
     :same_race => {
-      player.choose_race(tab, 1)
+      choose_race(tab, 1)
       tab.press("ctrl+z")
     }
-    :other_race => for number in [8, 1] { player.choose_race(tab, number) }
+    :other_race => for number in [8, 1] { choose_race(tab, number) }
     :reload => tab.reload()
   }
 
@@ -223,7 +227,7 @@ test "the knife stays where it was through any verdict, until the race changes o
 // Walks the keyboard's pencil to a cell with the arrows.
 fn walk_pencil(tab: BrowserTab, to: Cell) {
   [x, y] = translation(tab, ".keyboard-pencil") else panic("no pencil")
-  (q, r) = player.dot_at(3.0 * x, 3.0 * y)
+  (q, r) = dot_at(3.0 * x, 3.0 * y)
   down = to.r.floor_div(3) - r.floor_div(3)
   across = (2 * (to.q - q) + to.r - r) / 3
   for _ in 0..down.abs() {
@@ -237,8 +241,8 @@ fn walk_pencil(tab: BrowserTab, to: Cell) {
 
 test "a cut that wasn't planned is sketched and cut out by the keys alone" {
   set_time_limit(120s)
-  tab = player.open_game("/?race=2")
-  row = player.rows(tab)
+  tab = open_game("/?race=2")
+  row = rows(tab)
   tab.press("p")
   for cell in row[0] + row[1] + row[2] + row[3][4..] {
     walk_pencil(tab, cell)
@@ -247,7 +251,7 @@ test "a cut that wasn't planned is sketched and cut out by the keys alone" {
 
   expect tab.is_visible(css(".keyboard-pencil")) and not tab.is_visible(css(".keyboard-knife"))
   for key in ["c", "t", "enter", "r", "r", "r", "d", "down", "down"] { tab.press(key) }
-  (q, r) = player.way_home(tab)
+  (q, r) = way_home(tab)
   for _ in 0..q.abs() {
     tab.press(if q > 0 { "right" } else { "left" })
   }
@@ -256,23 +260,23 @@ test "a cut that wasn't planned is sketched and cut out by the keys alone" {
     tab.press(if r > 0 { "x" } else { "w" })
   }
 
-  expect player.counts(tab) == (18, 0, 0) and cut_length(tab) == 0
+  expect counts(tab) == (18, 0, 0) and cut_length(tab) == 0
   tab.press("c")
   wait(3s)
-  expect player.status(tab)[2] == "Even the hedgehogs hadn’t thought of that cut."
+  expect status(tab)[2] == "Even the hedgehogs hadn’t thought of that cut."
 
   // The tools' keys do nothing at a verdict.
   for key in ["k", "r", "f", "c", "ctrl+z"] { tab.press(key) }
-  expect player.counts(tab) == (18, 0, 0) and player.held(tab) == "Paper"
+  expect counts(tab) == (18, 0, 0) and held(tab) == "Paper"
 }
 
 test "T takes up each sheet in turn, the knife's letters only cut with the knife, and a held key acts once" {
-  tab = player.open_game("/?race=8")
+  tab = open_game("/?race=8")
   for (key, tool) in [
     ("t", "Teal paper"), ("t", "Plum paper"), ("t", "Teal paper"), ("p", "Pencil"),
   ] {
     tab.press(key)
-    expect player.held(tab) == tool and tab.is_focused(board())
+    expect held(tab) == tool and tab.is_focused(board())
   }
 
   for key in ["space", "t", "space", "f"] {
@@ -281,9 +285,9 @@ test "T takes up each sheet in turn, the knife's letters only cut with the knife
     tab.key_up(key)
   }
 
-  expect player.counts(tab).0 == 1 and player.held(tab) == "Teal paper"
+  expect counts(tab).0 == 1 and held(tab) == "Teal paper"
   tab.press("f")
-  expect Set.of(player.paper(tab, 1)) == Set.of(player.rows(tab).flat_map(row => row))
+  expect Set.of(paper(tab, 1)) == Set.of(rows(tab).flat_map(row => row))
   for key in ["d", "x", "p", "d", "x"] { tab.press(key) }
   expect cut_length(tab) == 0
   for key in ["k", "right", "d"] { tab.press(key) }
@@ -299,14 +303,14 @@ test "a finger shades and slides, and a canceled touch changes nothing" {
   tab.finger_down(board(), start.0, start.1)
   tab.finger_move(board(), end.0, end.1)
   tab.finger_up()
-  expect player.counts(tab) == (8, 0, 24)
+  expect counts(tab) == (8, 0, 24)
 
   tab.tap("Paper")
   for is_canceled in [true, false] {
     tab.finger_down(board(), 0.0, 0.0)
     tab.finger_move(board(), 50.0, 86.6)
     if is_canceled { tab.cancel_touch() } else { tab.finger_up() }
-    expect player.counts(tab) == if is_canceled { (8, 0, 24) } else { (8, 1, 17) }
+    expect counts(tab) == if is_canceled { (8, 0, 24) } else { (8, 1, 17) }
   }
 }
 
@@ -334,7 +338,7 @@ test "a second finger drops the drag, and the next drag of one finger works" {
   tab.finger_move(board(), end.0, end.1)
   tab.finger_up()
   wait(3s)
-  expect player.status(tab)[0] == "The hare is fooled!"
+  expect status(tab)[0] == "The hare is fooled!"
 }
 
 // The browser may or may not cancel the first finger, depending on how far it had gone. A finger
@@ -358,7 +362,7 @@ test "once two fingers are down, nothing changes until they have all lifted" {
   tab.finger_down(board(), 50.0, 0.0, finger: 3)
   for finger in [3, 3 - lifted] { tab.finger_up(finger: finger) }
   expect tab.is_disabled("Undo") and tab.stored_keys(:local) == []
-  expect cut_length(tab) == 0 and player.counts(tab) == (0, 0, 32) and tab.count(css(".paper")) == 0
+  expect cut_length(tab) == 0 and counts(tab) == (0, 0, 32) and tab.count(css(".paper")) == 0
 
   tab.finger_down(board(), 50.0, 0.0)
   tab.finger_up()
@@ -374,7 +378,7 @@ fn hold(tab: BrowserTab, key: Str, presses: Int) {
 fn has_scrolled(tab: BrowserTab) -> Bool { tab.bounding_box(css(".page")).y != 0.0 }
 
 test "the knife stops at the board's edge, with the board in view" {
-  tab = player.open_game("/?race=1")
+  tab = open_game("/?race=1")
   tab.resize(640, 400)
   tab.press("k")
   hold(tab, "down", 15)
@@ -385,7 +389,7 @@ test "the knife stops at the board's edge, with the board in view" {
 
 test "the pencil stops at the board's edge too" {
   (width, height) = each((640, 400), (568, 320), (360, 550))
-  tab = player.open_game("/?race=1")
+  tab = open_game("/?race=1")
   tab.resize(width, height)
   tab.press("p")
   hold(tab, "down", 15)
@@ -396,7 +400,7 @@ test "the pencil stops at the board's edge too" {
 test "no arrow or Space scrolls from the board, whatever is held, but other keys still do" {
   set_time_limit(120s)
   (tool, is_dragging) = (each("k", "p", "t"), each(false, true))
-  tab = player.open_game("/?race=1")
+  tab = open_game("/?race=1")
   tab.resize(640, 400)
   tab.press(tool)
   tab.scroll_by(board(), 0.0, 20.0)
@@ -415,7 +419,7 @@ test "no arrow or Space scrolls from the board, whatever is held, but other keys
 }
 
 test "the arrows and Space still scroll when the board hasn't the focus" {
-  tab = player.open_game("/?race=1")
+  tab = open_game("/?race=1")
   tab.resize(640, 400)
   tab.press(each("down", "space"))
   expect has_scrolled(tab)

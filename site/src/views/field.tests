@@ -1,5 +1,9 @@
 import test_tabs { css }
-import ../player { cut_and_wait, cut_below_second_row, drag, drawn, mirror_cut, open_game, status }
+import ../page_tests/helpers/cuts {
+  cut_below_second_row, first_triplet_cut, mirror_cut, second_triplet_cut,
+}
+import ../page_tests/helpers/player { cut_and_wait, drag, open_game }
+import ../page_tests/helpers/reading { drawn, status }
 
 with test_tabs
 
@@ -23,7 +27,7 @@ test "after a failure, the hare stays put and says what he saw" {
 
 test "the hare names the fattest of three" {
   tab = open_game("/?race=8")
-  drag(tab, player.first_triplet_cut)
+  drag(tab, first_triplet_cut)
   cut_and_wait(tab, [(1, 1), (1, 4)])
   expect tab.texts(css(".tally li")) == ["14 gold", "8 teal", "20 plum"]
   expect status(tab)[0] == "The hare notices 18 cells."
@@ -32,8 +36,8 @@ test "the hare names the fattest of three" {
 
 test "after a win, each triplet calls out, and the hare says nothing" {
   tab = open_game("/?race=8")
-  drag(tab, player.first_triplet_cut)
-  cut_and_wait(tab, player.second_triplet_cut)
+  drag(tab, first_triplet_cut)
+  cut_and_wait(tab, second_triplet_cut)
   expect tab.texts(css(".runner .bubble"))
     == ["I’m already here!", "I’m already here!", "And here!"]
   expect tab.count(css(".hare .bubble")) == 0

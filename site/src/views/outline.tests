@@ -1,5 +1,7 @@
 import test_tabs { BrowserTab, css }
-import ../player { cut_and_wait, cut_below_second_row, cut_length, drawn, open_game, status }
+import ../page_tests/helpers/cuts { cut_below_second_row }
+import ../page_tests/helpers/player { cut_and_wait, drag, open_game }
+import ../page_tests/helpers/reading { cut_length, drawn, status }
 
 with test_tabs
 
@@ -76,7 +78,7 @@ test "each press of a key gives one hint, however long it's held" {
 
 test "holding the key for Undo goes on taking steps back" {
   tab = open_game("/")
-  for q in -2..1 { player.drag(tab, [(q, 1), (q + 1, 1)]) }
+  for q in -2..1 { drag(tab, [(q, 1), (q + 1, 1)]) }
   tab.key_down("control")
   hold(tab, "z", 1)
   expect cut_length(tab) == 1

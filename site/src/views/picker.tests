@@ -1,5 +1,9 @@
 import test_tabs { BrowserTab, css, wait }
-import ../player { cut_length, drag, drawn, mirror_cut, open_game }
+import ../page_tests/helpers/cuts { first_triplet_cut, mirror_cut }
+import ../page_tests/helpers/player {
+  choose_race, double_press, drag, open_game, sketch_mirror_halves,
+}
+import ../page_tests/helpers/reading { cells_drawn, cut_length, drawn }
 import ../rules/shapes { picture, published_race }
 
 with test_tabs
@@ -32,7 +36,7 @@ test "each rematch shows its own outline" {
   tab = open_game("/")
   tab.click("Races")
   for number in 13..=74 {
-    cells = player.cells_drawn(tab, ".race[aria-label='Race {number}'] .thumbnail path")
+    cells = cells_drawn(tab, ".race[aria-label='Race {number}'] .thumbnail path")
     expect published_race(number).ends_with(" {picture(cells)}")
   }
 }
@@ -50,11 +54,11 @@ test "a race is marked just while it would open with a cut or a sketch" {
   tab = open_game("/")
   expect with_work_kept(tab) == []
   drag(tab, [(-2, 1), (0, 1)])
-  player.sketch_mirror_halves(tab)
-  player.choose_race(tab, 40)
+  sketch_mirror_halves(tab)
+  choose_race(tab, 40)
   for step in ["Paper", "Lay"] { tab.click(step) }
-  player.choose_race(tab, 8)
-  drag(tab, player.first_triplet_cut)
+  choose_race(tab, 8)
+  drag(tab, first_triplet_cut)
   tab.store(:local, "cut/2", `{"race":2,"edges":[{"q":41,"r":2}]}`)
   tab.store(:local, "sketch/3", `{"race":3,"shading":[{"q":31,"r":1}],"papers":[null]}`)
   tab.reload()
@@ -62,7 +66,7 @@ test "a race is marked just while it would open with a cut or a sketch" {
   expect not tab.is_visible("1 won")
 
   tab.click("Clear")
-  player.choose_race(tab, 1)
+  choose_race(tab, 1)
   tab.click("Cut it out")
   expect with_work_kept(tab) == ["40"] and tab.is_visible("1 won")
 }
@@ -73,7 +77,7 @@ test "a double click or tap opens a race uncut" {
   tab = open_game("/?race=1")
   if is_finger { tab.resize(390, 844) }
   tab.click("Races")
-  player.double_press(tab, "Race {race}", is_finger)
+  double_press(tab, "Race {race}", is_finger)
   expect tab.is_visible("Race {race} of 74") and tab.has_text(css(".tally"), tally)
   expect cut_length(tab) == 0 and tab.is_disabled("Undo") and with_work_kept(tab) == []
 }

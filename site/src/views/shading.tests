@@ -1,8 +1,12 @@
 // The pencil and the paper. The first outline has rows of 2, 6, 8, 8, 6 and 2 cells.
 import test_tabs { BrowserTab, css }
-import ../player {
-  board, counts, cut_and_wait, cut_length, drag, held, marked, open_game, point_in, point_to, rows,
-  sweep, sweep_and_hold,
+import ../page_tests/helpers/cuts { cut_below_second_row, mirror_cut }
+import ../page_tests/helpers/player {
+  choose_race, cut_and_wait, drag, drag_and_hold, open_game, point_in, point_to, sweep,
+  sweep_and_hold,
+}
+import ../page_tests/helpers/reading {
+  board, counts, cut_length, drawn, held, marked, paper, place, rows,
 }
 import ../rules/grid { Cell }
 
@@ -84,13 +88,13 @@ test "a failed verdict and Cut again leave the sketch, and the knife's win wipes
   (tab, row) = with_pencil()
   sweep(tab, row[2])
   tab.click("Knife")
-  cut_and_wait(tab, player.cut_below_second_row)
+  cut_and_wait(tab, cut_below_second_row)
   tab.click("Cut again")
   expect counts(tab) == (8, 0, 24)
-  cut_and_wait(tab, player.mirror_cut)
+  cut_and_wait(tab, mirror_cut)
   tab.press("ctrl+z")
   expect counts(tab) == (8, 0, 24) and cut_length(tab) == 0
-  cut_and_wait(tab, player.mirror_cut)
+  cut_and_wait(tab, mirror_cut)
   tab.click("Cut again")
   expect counts(tab) == (0, 0, 32)
 }
@@ -98,7 +102,7 @@ test "a failed verdict and Cut again leave the sketch, and the knife's win wipes
 test "another race opens with the knife, and without the sketch" {
   (tab, row) = with_pencil()
   sweep(tab, row[2])
-  player.choose_race(tab, 2)
+  choose_race(tab, 2)
   expect held(tab) == "Knife" and tab.is_visible("0 shaded of 18, 0 clashes, 36 bare")
 }
 
@@ -127,7 +131,7 @@ test "a sheet is laid squarely, snaps to the grid, copies later shading, and is 
   tab.click("Paper")
   expect tab.is_disabled("Turn") and tab.is_disabled("Flip") and tab.is_disabled("Undo")
   tab.click("Lay")
-  expect Set.of(player.paper(tab, 1)) == Set.of(row.flat_map(cells => cells))
+  expect Set.of(paper(tab, 1)) == Set.of(row.flat_map(cells => cells))
 
   // This goes most of the way to the next dot down and to the right.
   tab.point_at(board(), 10.0, 20.0)
@@ -151,12 +155,12 @@ test "a sheet can't be dragged off the outline, and clashes that are out of view
   tab.click("Paper")
   for _ in 0..3 { drag(tab, [(-2, 1), (2, 1)]) }
   outline = row.flat_map(cells => cells)
-  expect player.paper(tab, 1).any(cell => outline.has(cell))
+  expect paper(tab, 1).any(cell => outline.has(cell))
   clashes = marked(tab, ".clashes")
   expect clashes.size == counts(tab).1 and clashes.size >= 7
-  [left, top, side, _] = player.drawn(tab, "#board", attribute: "viewBox") else panic("no view box")
-  unseen = clashes.count(cell => player.place(F64(cell.q) / 3.0, F64(cell.r) / 3.0).0 > left + side)
-  arrows = player.drawn(tab, ".unseen")
+  [left, top, side, _] = drawn(tab, "#board", attribute: "viewBox") else panic("no view box")
+  unseen = clashes.count(cell => place(F64(cell.q) / 3.0, F64(cell.r) / 3.0).0 > left + side)
+  arrows = drawn(tab, ".unseen")
   expect unseen > 0 and arrows.size == 6 * unseen
   for it in arrows.chunks(2) {
     expect left < it[0] < left + side and top < it[1] < top + side
@@ -166,13 +170,13 @@ test "a sheet can't be dragged off the outline, and clashes that are out of view
 test "Turn during a drag ends the drag where it is, as a step of its own" {
   (tab, row) = with_pencil()
   for step in ["Paper", "Lay"] { tab.click(step) }
-  player.drag_and_hold(tab, [(0, 1), (1, 1)])
-  slid = player.paper(tab, 1)
+  drag_and_hold(tab, [(0, 1), (1, 1)])
+  slid = paper(tab, 1)
   tab.press_in("Turn", "enter")
-  turned = player.paper(tab, 1)
+  turned = paper(tab, 1)
   point_to(tab, (-1, 1))
   tab.pointer_up()
-  expect player.paper(tab, 1) == turned and turned != slid
+  expect paper(tab, 1) == turned and turned != slid
   tab.click("Undo")
-  expect player.paper(tab, 1) == slid
+  expect paper(tab, 1) == slid
 }

@@ -1,7 +1,10 @@
 import test_tabs { BrowserTab, css, wait }
-import ../player {
-  Dot, cells_drawn, cut_and_wait, cut_below_second_row, cut_length, drag, drawn, landed, mirror_cut,
-  open_game, status,
+import ../page_tests/helpers/cuts {
+  Dot, cut_below_second_row, first_triplet_cut, mirror_cut, second_triplet_cut,
+}
+import ../page_tests/helpers/player { cut_and_wait, drag, open_game }
+import ../page_tests/helpers/reading {
+  cells_drawn, cut_length, dot_at, drawn, landed, place, status,
 }
 import ../rules/grid { Cell }
 
@@ -72,9 +75,9 @@ test "after a failure, Undo takes back the last stroke and Cut again takes back 
 
 test "triplets aren't judged until there are three pieces" {
   tab = open_game("/?race=8")
-  drag(tab, player.first_triplet_cut)
+  drag(tab, first_triplet_cut)
   expect tab.texts(css(".tally li")) == ["14 gold", "28 teal"] and tab.count(css(".layer")) == 0
-  cut_and_wait(tab, player.second_triplet_cut)
+  cut_and_wait(tab, second_triplet_cut)
   expect status(tab)[1]
     == "They match cell for cell, with the teal piece slid across and the plum piece slid across."
   expect layer(tab, 0).size == 14
@@ -84,7 +87,7 @@ test "triplets aren't judged until there are three pieces" {
 
 test "a triplet's cell is left over unless both of the others have it" {
   tab = open_game("/?race=8")
-  drag(tab, player.first_triplet_cut)
+  drag(tab, first_triplet_cut)
 
   // Cutting one corner off the true line moves a cell from one hedgehog to another.
   cut_and_wait(tab, [(3, 1), (2, 2), (0, 4)])
@@ -155,7 +158,7 @@ fn cell_under_spot(tab: BrowserTab, n: Int) -> Cell {
     else panic("not two")
   r = (3.0 * y / 86.6).round()
   q = (3.0 * x / 100.0 - r / 2.0).round()
-  center = player.place(q / 3.0, r / 3.0)
+  center = place(q / 3.0, r / 3.0)
   expect (center.0 - x).hypot(center.1 - y) < 12.5
   Cell { q: q.to_int_clamped(), r: r.to_int_clamped() }
 }
@@ -182,7 +185,7 @@ fn nose(tab: BrowserTab, i: Int) -> (Int, Int) {
     drawn(tab, ".layer .coat-{i}", attribute: "transform") else panic("no matrix")
   [x, y] = ["cx", "cy"].map(name => drawn(tab, ".layer .coat-{i} .nose", attribute: name)[0])
     else panic("not two")
-  player.dot_at(a * x + c * y + e, b * x + d * y + f)
+  dot_at(a * x + c * y + e, b * x + d * y + f)
 }
 
 // `first` cuts one piece off, and `winning` or `failing` then parts the other two. `moves` is how
@@ -280,8 +283,8 @@ test "no verdict takes the picture out of view, and the keyboard is ready for th
 const endings: List<(Int, List<List<Dot>>, Text)> = [
   (1, [mirror_cut], "Next race"),
   (1, [cut_below_second_row], "Cut again"),
-  (8, [player.first_triplet_cut, player.second_triplet_cut], "Next race"),
-  (8, [player.first_triplet_cut, [(3, 1), (2, 2), (0, 4)]], "Cut again"),
+  (8, [first_triplet_cut, second_triplet_cut], "Next race"),
+  (8, [first_triplet_cut, [(3, 1), (2, 2), (0, 4)]], "Cut again"),
 ]
 
 fn height_in_view(tab: BrowserTab, window_height: Int) -> F64 {

@@ -1,6 +1,8 @@
 // Pressing Undo again and again.
 import test_tabs { BrowserTab, css, wait }
-import ../player { counts, cut_and_wait, cut_length, drag, open_game, status, tab_to_undo }
+import ../page_tests/helpers/cuts { cut_below_second_row }
+import ../page_tests/helpers/player { cut_and_wait, drag, open_game, press_at, sweep, tab_to_undo }
+import ../page_tests/helpers/reading { counts, cut_length, middle_of, rows, status }
 
 with test_tabs
 
@@ -28,9 +30,9 @@ test "a second click or tap where Undo was isn't Cut again" {
   cut_and_wait(tab, [(2, -1), (-1, 2)])
   tab.click("Sketch it")
   tab.hover("Undo")
-  place = player.middle_of(tab, "Undo")
+  place = middle_of(tab, "Undo")
   for _ in 0..2 {
-    player.press_at(tab, place, is_finger)
+    press_at(tab, place, is_finger)
     wait(pause)
   }
 
@@ -57,9 +59,9 @@ test "however the work was made, pressing one key on Undo retraces every step of
     tab.click(if move == :shade { "Pencil" } else { "Knife" })
     match move {
       :slit => drag(tab, [(0, 2), (i / 2, 1)])
-      :shade => player.sweep(tab, player.rows(tab)[2 + i])
+      :shade => sweep(tab, rows(tab)[2 + i])
       :fail_and_sketch => {
-        cut_and_wait(tab, player.cut_below_second_row)
+        cut_and_wait(tab, cut_below_second_row)
         earlier.push(work(tab))
         tab.click("Sketch it")
       }

@@ -1,8 +1,10 @@
 // From a sketch to a cut, and from a failed cut to a sketch.
 import test_tabs { BrowserTab, css, wait }
-import ../player {
-  counts, cover_outline, cut_and_wait, cut_length, drag, drawn, held, marked, open_game, rows,
-  status, sweep,
+import ../page_tests/helpers/player {
+  cover_outline, cut_and_wait, drag, open_game, sketch_mirror_halves, sweep,
+}
+import ../page_tests/helpers/reading {
+  cells_drawn, counts, cut_length, drawn, held, marked, rows, status,
 }
 
 with test_tabs
@@ -36,8 +38,7 @@ test "a hedgehog is sketched, its twin grows, and only Cut it out cuts or wins" 
   expect counts(tab) == (16, 0, 0) and cut_length(tab) == 0 and tab.stored(:local, "wins") is none
 
   cut_it_out(tab)
-  expect Set.of(player.cells_drawn(tab, ".layer .coat-0 .facets"))
-    == Set.of(row[0] + row[1] + row[2])
+  expect Set.of(cells_drawn(tab, ".layer .coat-0 .facets")) == Set.of(row[0] + row[1] + row[2])
   tab.reload()
   expect tab.is_visible("1 won") and cut_length(tab) == 0 and counts(tab) == (0, 0, 32)
 }
@@ -45,7 +46,7 @@ test "a hedgehog is sketched, its twin grows, and only Cut it out cuts or wins" 
 test "shading that's in two pieces, or has no sheet, can't be cut out" {
   tab = open_game("/")
   row = rows(tab)
-  player.sketch_mirror_halves(tab)
+  sketch_mirror_halves(tab)
   expect tab.is_enabled("Cut it out") and not tab.is_visible(in_pieces)
   tab.click("Pencil")
   sweep(tab, row[0][..1])

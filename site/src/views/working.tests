@@ -1,5 +1,7 @@
 import test_tabs { BrowserTab, css }
-import ../player { cells_drawn, cut_and_wait, drawn, mirror_cut, open_game, status }
+import ../page_tests/helpers/cuts { cut_below_second_row, mirror_cut }
+import ../page_tests/helpers/player { cut_and_wait, open_game }
+import ../page_tests/helpers/reading { cells_drawn, drawn, status }
 import ../rules/grid { Cell }
 import ../rules/shapes { picture }
 
@@ -38,7 +40,7 @@ test "each count is the number of cells that stick out in its picture" {
 
 test "each picture keeps the gold piece where it was cut, and moves the teal one" {
   tab = open_game("/")
-  cut_and_wait(tab, player.cut_below_second_row)
+  cut_and_wait(tab, cut_below_second_row)
   gold = triangles(tab, ".layer .coat-0 .facets")
   for n in 1..=12 {
     expect triangles(tab, ".working li:nth-child({n}) .coat-0") == gold

@@ -1,0 +1,100 @@
+// What the page tests do to a tab.
+import test_tabs { BrowserTab, becomes_true, css, open_tab, wait }
+import ../../rules/grid { Cell }
+import ./cuts { Dot }
+import ./reading { board, middle_of, paper, place, rows, way_home }
+
+// Every frame has to be drawn, so a low rate keeps the tests quick.
+pub fn open_game(address: Str, browser: Str = "tab") -> BrowserTab {
+  tab = open_tab(address, browser: browser)
+  tab.set_frame_rate(4)
+  tab
+}
+
+pub fn point_to(tab: BrowserTab, dot: Dot) {
+  (x, y) = place(F64(dot.0), F64(dot.1))
+  tab.point_at(board(), x, y)
+}
+
+pub fn drag_and_hold(tab: BrowserTab, dots: [Dot]) {
+  point_to(tab, dots[0])
+  tab.pointer_down()
+  for dot in dots[1..] { point_to(tab, dot) }
+}
+
+pub fn drag(tab: BrowserTab, dots: [Dot]) {
+  drag_and_hold(tab, dots)
+  tab.pointer_up()
+}
+
+// Clicks or taps whatever is at this place in the window.
+pub fn press_at(tab: BrowserTab, at: (F64, F64), is_finger: Bool) {
+  front = css(if tab.count(css("dialog")) > 0 { "dialog" } else { ".page" })
+  box = tab.bounding_box(front)
+  (x, y) = (at.0 - box.x, at.1 - box.y)
+  if is_finger {
+    tab.finger_down(front, x, y)
+    tab.finger_up()
+  } else {
+    tab.point_at(front, x, y)
+    tab.pointer_down()
+    tab.pointer_up()
+  }
+}
+
+pub fn double_press(tab: BrowserTab, target: Str, is_finger: Bool) {
+  tab.hover(target)
+  at = middle_of(tab, target)
+  press_at(tab, at, is_finger)
+  wait(150ms)
+  press_at(tab, at, is_finger)
+}
+
+pub fn cut_and_wait(tab: BrowserTab, dots: [Dot]) {
+  drag(tab, dots)
+  expect becomes_true(5s, () => tab.count(css("h3")) == 1)
+}
+
+pub fn choose_race(tab: BrowserTab, number: Int) {
+  tab.click("Races")
+  tab.click(css(".race[aria-label='Race {number}'], .race[aria-label='Race {number}, won']"))
+}
+
+pub fn point_in(tab: BrowserTab, cell: Cell) {
+  (x, y) = place(F64(cell.q) / 3.0, F64(cell.r) / 3.0)
+  tab.point_at(board(), x, y)
+}
+
+// Presses in the first of these cells, which are in one row, and goes straight to the last.
+pub fn sweep_and_hold(tab: BrowserTab, cells: [Cell]) {
+  point_in(tab, cells[0])
+  tab.pointer_down()
+  point_in(tab, cells[cells.size - 1])
+}
+
+pub fn sweep(tab: BrowserTab, cells: [Cell]) {
+  sweep_and_hold(tab, cells)
+  tab.pointer_up()
+}
+
+pub fn cover_outline(tab: BrowserTab) {
+  (q, r) = way_home(tab)
+  drag(tab, [(-q / 2, 1 - r / 2), (q - q / 2, 1 + r - r / 2)])
+  expect Set.of(paper(tab, 1)) == Set.of(rows(tab).flat_map(row => row))
+}
+
+// Shades the top half of the first outline, and lays the sheet so that it colors the bottom half.
+pub fn sketch_mirror_halves(tab: BrowserTab) {
+  tab.click("Pencil")
+  for row in rows(tab)[..3] { sweep(tab, row) }
+  for step in ["Paper", "Lay", "Flip", "Turn", "Turn", "Turn"] { tab.click(step) }
+  cover_outline(tab)
+}
+
+pub fn tab_to_undo(tab: BrowserTab) {
+  for _ in 0..12 {
+    if not tab.is_focused("Undo") { tab.press("tab") }
+  }
+
+  expect tab.is_focused("Undo")
+}

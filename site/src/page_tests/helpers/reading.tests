@@ -1,0 +1,96 @@
+// How the page tests read the page and its drawings. The sums here are kept apart from the page's
+// own geometry, so that they can disagree with it.
+import test_tabs { BrowserTab, css }
+import ../../rules/grid { Cell }
+import ../../rules/shapes { rows_of }
+import ./cuts { Dot }
+
+pub fn board() -> Text { css("#board") }
+
+pub fn numbers(text: Str) -> List<F64> {
+  var spaced = Text(text)
+  for mark in ["matrix(", ")", "M", "L", "Z"] { spaced = spaced.replace(mark, " ") }
+  spaced.words().list().filter_map(word => word.to_float())
+}
+
+pub fn drawn(tab: BrowserTab, selector: Str, attribute: Str = "d") -> List<F64> {
+  numbers(tab.attribute(css(selector), attribute) else "")
+}
+
+pub fn cut_length(tab: BrowserTab) -> Int { drawn(tab, ".cut").size / 4 }
+
+// Where a place on the grid is in the board's drawing.
+pub fn place(q: F64, r: F64) -> (F64, F64) { (100.0 * q + 50.0 * r, 86.6 * r) }
+
+// The cells that a path draws, once the matrix has moved them. Each has to lie on the grid.
+pub fn cells_drawn(
+  tab: BrowserTab,
+  selector: Str,
+  matrix: [F64] = [1.0, 0.0, 0.0, 1.0, 0.0, 0.0],
+) -> List<Cell> {
+  [a, b, c, d, e, f] = matrix else panic("not a matrix")
+  drawn(tab, selector).chunks(6).list().map(triangle => {
+    corners = triangle.chunks(2)
+      .list()
+      .map(it => { dot_at(a * it[0] + c * it[1] + e, b * it[0] + d * it[1] + f) })
+
+    Cell { q: corners.sum(dot => dot.0), r: corners.sum(dot => dot.1) }
+  })
+}
+
+// The cells of a moving path, where they are now.
+pub fn landed(tab: BrowserTab, group: Str, path: Str) -> Set<Cell> {
+  Set.of(cells_drawn(tab, "{group} {path}", matrix: drawn(tab, group, attribute: "transform")))
+}
+
+pub fn dot_at(x: F64, y: F64) -> Dot {
+  r = (y / 86.6).round()
+  q = (x / 100.0 - r / 2.0).round()
+  expect place(q, r).0.is_near(x, 1.0) and place(q, r).1.is_near(y, 1.0)
+  (q.to_int_clamped(), r.to_int_clamped())
+}
+
+// This is in pixels, from the window's top left corner.
+pub fn middle_of(tab: BrowserTab, target: Str) -> (F64, F64) {
+  box = tab.bounding_box(target)
+  (box.x + box.width / 2.0, box.y + box.height / 2.0)
+}
+
+pub fn status(tab: BrowserTab) -> List<Text> { tab.texts(css(".status-text > *")) }
+
+// The outline's cells, in rows from the top.
+pub fn rows(tab: BrowserTab) -> List<List<Cell>> {
+  pieces = List.filled_by(tab.count(css("#board .piece")), i => i)
+  rows_of(pieces.flat_map(i => cells_drawn(tab, "#board .piece.coat-{i} .facets")))
+}
+
+// The cells that a path has a smaller triangle in.
+pub fn marked(tab: BrowserTab, selector: Str) -> Set<Cell> {
+  Set.of(drawn(tab, selector).chunks(6).list().map(it => {
+    (q, r) = dot_at(it[0] + it[2] + it[4], it[1] + it[3] + it[5])
+    Cell { q, r }
+  }))
+}
+
+// How many cells the page says are shaded, clash and are bare.
+pub fn counts(tab: BrowserTab) -> (Int, Int, Int) {
+  [shaded, _, clashes, bare] = numbers(tab.texts(css(".counts"))[0].replace(",", ""))
+      .map(number => number.to_int_clamped())
+    else panic("no counts")
+  (shaded, clashes, bare)
+}
+
+pub fn held(tab: BrowserTab) -> Text { tab.name_of(css(".tool[aria-pressed=true]")) }
+
+// The cells of the teal sheet, whose coat is 1, or of the plum one.
+pub fn paper(tab: BrowserTab, coat: Int) -> List<Cell> {
+  cells_drawn(tab, ".paper.coat-{coat} .tissue")
+}
+
+// How far the teal sheet has to slide, to have its middle on the outline's.
+pub fn way_home(tab: BrowserTab) -> Dot {
+  (outline, sheet) = (rows(tab).flat_map(row => row), paper(tab, 1))
+  q = outline.sum(cell => cell.q) - sheet.sum(cell => cell.q)
+  r = outline.sum(cell => cell.r) - sheet.sum(cell => cell.r)
+  (q / (3 * sheet.size), r / (3 * sheet.size))
+}
