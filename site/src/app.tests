@@ -3,7 +3,7 @@ import ./page_tests/helpers/cuts {
   cut_below_second_row, first_triplet_cut, mirror_cut, second_triplet_cut,
 }
 import ./page_tests/helpers/player { cut_and_wait, drag, drag_and_hold, open_game }
-import ./page_tests/helpers/reading { board, cells_drawn, cut_length, drawn, status }
+import ./page_tests/helpers/reading { board, cells_drawn, cut_length, drawn, status, tally }
 import ./rules/shapes { picture, published_race }
 
 with test_tabs
@@ -74,7 +74,7 @@ test "leaving while a piece is in the air keeps the win, and doesn't disturb the
   tab.click("Races")
   tab.click("Race 8")
   wait(3s)
-  expect tab.texts(css(".tally li")) == ["42 cells, so 14 each"]
+  expect tally(tab) == ["42 cells, so 14 each"]
   expect status(tab)[0].starts_with("There are three") and tab.is_visible("1 won")
 }
 
@@ -111,7 +111,7 @@ test "a winning stroke that's still held when the race changes wins neither race
   tab.press_in("Race 2", "enter")
   expect tab.is_visible("Race 2 of 74") and cut_length(tab) == 0
   tab.pointer_up()
-  expect tab.texts(css(".tally li")) == ["36 cells, so 18 each"]
+  expect tally(tab) == ["36 cells, so 18 each"]
   expect tab.stored(:local, "wins") is none
 }
 

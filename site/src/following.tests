@@ -2,10 +2,10 @@
 import test_tabs { BrowserTab, css, wait }
 import ./page_tests/helpers/cuts { cut_below_second_row }
 import ./page_tests/helpers/player {
-  cover_outline, cut_and_wait, drag, drag_and_hold, open_game, sweep,
+  cover_outline, cut_and_wait, cut_it_out, drag, drag_and_hold, lay_sheet, open_game, shade,
 }
 import ./page_tests/helpers/reading {
-  cells_drawn, counts, drawn, landed, marked, paper, rows, status,
+  cells_drawn, counts, drawn, landing, marked, rows, sheet_cells, status, tally,
 }
 import ./rules/grid { Cell }
 
@@ -16,12 +16,7 @@ fn piece(tab: BrowserTab, coat: Int) -> Set<Cell> {
   Set.of(cells_drawn(tab, ".layer .coat-{coat} .facets"))
 }
 
-fn landing(tab: BrowserTab, coat: Int) -> Set<Cell> {
-  landed(tab, ".layer .coat-{coat}", ".facets")
-}
-
 fn cells_of(rows: [List<Cell>]) -> Set<Cell> { Set.of(rows.flat_map(row => row)) }
-fn tally(tab: BrowserTab) -> List<Text> { tab.texts(css(".tally li")) }
 
 // The marked picture's label. That picture has to show just the fit that's on the board.
 fn marked_picture(tab: BrowserTab) -> List<Text> {
@@ -36,23 +31,6 @@ fn marked_picture(tab: BrowserTab) -> List<Text> {
 fn twins_verdict(tab: BrowserTab) -> (List<Text>, List<Set<Cell>>) {
   said = status(tab) + tally(tab) + marked_picture(tab) + tab.texts(css(".bubble"))
   (said, [piece(tab, 0), piece(tab, 1), landing(tab, 0), landing(tab, 1)])
-}
-
-fn shade(tab: BrowserTab, rows: [List<Cell>]) {
-  tab.click("Pencil")
-  for row in rows { sweep(tab, row) }
-}
-
-fn lay_sheet(tab: BrowserTab, is_flipped: Bool = false, turns: Int = 0) {
-  for step in ["Paper", "Lay"] { tab.click(step) }
-  if is_flipped { tab.click("Flip") }
-  for _ in 0..turns { tab.click("Turn") }
-}
-
-fn cut_it_out(tab: BrowserTab) {
-  tab.click("Cut it out")
-  wait(5s)
-  expect status(tab)[0] == "The hare is fooled!"
 }
 
 test "the shaded hedgehog stays gold and stays put, though the win wipes the sketch" {
@@ -97,7 +75,7 @@ test "triplets keep the colors of the shading and of both sheets" {
 
 fn slid(cell: Cell, q: Int, r: Int) -> Cell { Cell { q: cell.q + 3 * q, r: cell.r + 3 * r } }
 
-fn fail_race_4(shaded_rows: [Int]) -> BrowserTab {
+fn shade_and_just_miss(shaded_rows: [Int]) -> BrowserTab {
   tab = open_game("/?race=4")
   row = rows(tab)
   shade(tab, shaded_rows.map(at => row[at]))
@@ -117,7 +95,7 @@ fn fail_race_4(shaded_rows: [Int]) -> BrowserTab {
 
 test "one shaded cell settles the coats of a failed cut, and Undo brings back the same verdict" {
   set_time_limit(120s)
-  tab = fail_race_4([5])
+  tab = shade_and_just_miss([5])
   expect tab.texts(css(".bubble")) == ["Ha! The gold one is fatter."]
   expect tally(tab) == ["15 gold", "13 teal"] and marked_picture(tab) == ["turn ↻60°"]
   expect [0, 1].map(coat => drawn(tab, ".spot-rings.coat-{coat}").size / 4) == [2, 0]
@@ -142,7 +120,7 @@ test "one shaded cell settles the coats of a failed cut, and Undo brings back th
 
 test "pieces that tie get the coats that they would with no sketch" {
   set_time_limit(120s)
-  tab = fail_race_4(each<List<Int>>([0, 5], []))
+  tab = shade_and_just_miss(each<List<Int>>([0, 5], []))
   expect tally(tab) == ["13 gold", "15 teal"] and marked_picture(tab) == ["turn ↺60°"]
 }
 
@@ -191,14 +169,14 @@ test "a failed cut is shown in the player's own fit, and Sketch it leaves the sh
   lay_sheet(tab, is_flipped: true, turns: 3)
   cover_outline(tab)
   expect counts(tab) == (8, 0, 16)
-  sheet = paper(tab, 1)
+  sheet = sheet_cells(tab, 1)
   cut_them_off(tab)
   expect status(tab)[1].starts_with("The closest fit has the teal piece flipped over.")
   expect marked_picture(tab) == ["flip 180°"]
   expect Set.of(cells_drawn(tab, ".leftovers .coat-1 path")) == cells_of(row[2..4])
   seen = twins_verdict(tab)
   tab.click("Sketch it")
-  expect counts(tab) == (8, 0, 16) and paper(tab, 1) == sheet
+  expect counts(tab) == (8, 0, 16) and sheet_cells(tab, 1) == sheet
   tab.click("Undo")
   expect twins_verdict(tab) == seen
 }

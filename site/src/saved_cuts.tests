@@ -1,23 +1,11 @@
-import test_tabs { BrowserTab, css, wait }
-import ./page_tests/helpers/cuts { Dot, cut_below_second_row, first_triplet_cut, mirror_cut }
-import ./page_tests/helpers/player { choose_race, cut_and_wait, drag, drag_and_hold, open_game }
-import ./page_tests/helpers/reading { board, cut_length, drawn, status }
+import test_tabs { css, wait }
+import ./page_tests/helpers/cuts { cut_below_second_row, first_triplet_cut, half_cut, mirror_cut }
+import ./page_tests/helpers/player {
+  choose_race, cut_and_wait, drag, drag_and_hold, open_game, work_kept,
+}
+import ./page_tests/helpers/reading { cut_length, drawn, status, tally }
 
 with test_tabs
-
-// This is the left half of the first race's winning cut.
-const half_cut: List<Dot> = [(-2, 1), (0, 1)]
-
-fn tally(tab: BrowserTab) -> List<Text> { tab.texts(css(".tally li")) }
-
-// How many edges the race has cut when it's opened in a new tab.
-fn edges_kept(race: Int) -> Int {
-  tab = open_game("/?race={race}")
-  expect tab.count(board()) == 1
-  edges = cut_length(tab)
-  tab.close()
-  edges
-}
 
 test "each race keeps its own cut through a reload or a visit to another, until it's won" {
   tab = open_game("/")
@@ -46,19 +34,19 @@ test "Undo, Clear and Cut again change what's kept, and a verdict keeps nothing"
   tab = open_game("/")
   drag(tab, half_cut)
   tab.click("Clear")
-  expect edges_kept(1) == 0
+  expect work_kept(race: 1) == (0, 0)
   tab.click("Undo")
-  expect edges_kept(1) == 2
+  expect work_kept(race: 1) == (2, 0)
   cut_and_wait(tab, [(0, 1), (0, 3)])
-  expect edges_kept(1) == 0
+  expect work_kept(race: 1) == (0, 0)
   tab.click("Undo")
-  expect edges_kept(1) == 2
+  expect work_kept(race: 1) == (2, 0)
 
   cut_and_wait(tab, [(0, 1), (0, 3)])
   drag(open_game("/"), half_cut)
-  expect edges_kept(1) == 2
+  expect work_kept(race: 1) == (2, 0)
   tab.click("Cut again")
-  expect edges_kept(1) == 0
+  expect work_kept(race: 1) == (0, 0)
 }
 
 test "a held drag, hints, the last try and Undo's steps aren't kept" {
@@ -89,16 +77,16 @@ test "a tab never drops another race's cut" {
   expect cut_length(third) == 2
   third.click("Clear")
   third.reload()
-  expect cut_length(third) == 0 and edges_kept(8) == 4
+  expect cut_length(third) == 0 and work_kept(race: 8) == (4, 0)
 }
 
 test "with two tabs on one race, the later change is kept, and nothing else counts as a change" {
   (first, second) = (open_game("/"), open_game("/"))
   drag(first, half_cut)
   drag(second, [(0, 0), (1, 0)])
-  expect edges_kept(1) == 1
+  expect work_kept(race: 1) == (1, 0)
   first.click("Undo")
-  expect edges_kept(1) == 0
+  expect work_kept(race: 1) == (0, 0)
   drag(second, [(1, 0), (2, 0)])
 
   // There's nothing left to undo, and this drag is along the outline.
@@ -121,7 +109,7 @@ test "a kept cut that's finished or damaged wins nothing, and harms nothing else
   expect tally(tab) == ["32 cells, so 16 each"] and cut_length(tab) == 0
   expect tab.count(css("h3")) == 0 and tab.stored(:local, "wins") == `{"races":[3]}`
   cut_and_wait(tab, mirror_cut)
-  expect tab.stored(:local, "wins") == `{"races":[3,1]}` and edges_kept(8) == 4
+  expect tab.stored(:local, "wins") == `{"races":[3,1]}` and work_kept(race: 8) == (4, 0)
 }
 
 test "when storage is full, a cut lasts until a reload, and no earlier one comes back" {

@@ -1,38 +1,24 @@
-import test_tabs { BrowserTab, css, wait }
-import ./page_tests/helpers/cuts { Dot, cut_below_second_row, mirror_cut }
+import test_tabs { css, wait }
+import ./page_tests/helpers/cuts { cut_below_second_row, half_cut, mirror_cut }
 import ./page_tests/helpers/player {
-  choose_race, cut_and_wait, drag, open_game, sketch_mirror_halves, sweep, sweep_and_hold,
+  choose_race, cut_and_wait, drag, open_game, shade, sketch_mirror_halves, sweep_and_hold,
+  work_kept,
 }
-import ./page_tests/helpers/reading { counts, cut_length, held, paper, rows }
+import ./page_tests/helpers/reading { counts, cut_length, held, rows, sheet_cells }
 
 with test_tabs
-
-const half_cut: List<Dot> = [(-2, 1), (0, 1)]
-
-// How many edges are cut and how many cells are shaded, when the first race is opened in a new tab.
-fn work_kept() -> (Int, Int) {
-  tab = open_game("/?race=1")
-  work = (cut_length(tab), counts(tab).0)
-  tab.close()
-  work
-}
-
-fn shade_row(tab: BrowserTab, row: Int) {
-  tab.click("Pencil")
-  sweep(tab, rows(tab)[row])
-}
 
 test "a race keeps its whole sketch, which wins nothing by itself, and damage to it spares the cut" {
   tab = open_game("/?race=1")
   drag(tab, half_cut)
   sketch_mirror_halves(tab)
-  sheet = paper(tab, 1)
+  sheet = sheet_cells(tab, 1)
   choose_race(tab, 2)
   expect counts(tab) == (0, 0, 36) and tab.count(css(".paper")) == 0
   tab.reload()
   choose_race(tab, 1)
   wait(3s)
-  expect cut_length(tab) == 2 and counts(tab) == (16, 0, 0) and paper(tab, 1) == sheet
+  expect cut_length(tab) == 2 and counts(tab) == (16, 0, 0) and sheet_cells(tab, 1) == sheet
   expect held(tab) == "Knife" and tab.is_disabled("Undo") and tab.is_enabled("Cut it out")
   expect tab.count(css("h3")) == 0 and tab.stored(:local, "wins") is none
 
@@ -48,53 +34,53 @@ test "a race keeps its whole sketch, which wins nothing by itself, and damage to
 test "Undo, Clear, Sketch it and a win change the sketch that's kept, and a held drag doesn't" {
   set_time_limit(120s)
   tab = open_game("/?race=1")
-  shade_row(tab, 1)
+  shade(tab, [rows(tab)[1]])
   sweep_and_hold(tab, rows(tab)[2])
-  expect counts(tab).0 == 14 and work_kept() == (0, 6)
+  expect counts(tab).0 == 14 and work_kept(race: 1) == (0, 6)
   tab.press("escape")
   tab.pointer_up()
   tab.click("Clear")
-  expect work_kept() == (0, 0)
+  expect work_kept(race: 1) == (0, 0)
   for step in ["Undo", "Knife"] { tab.click(step) }
   cut_and_wait(tab, cut_below_second_row)
-  expect work_kept() == (0, 6)
+  expect work_kept(race: 1) == (0, 6)
   tab.click("Sketch it")
-  expect work_kept() == (0, 8)
+  expect work_kept(race: 1) == (0, 8)
   for step in ["Undo", "Cut again"] { tab.click(step) }
-  expect work_kept() == (0, 6)
+  expect work_kept(race: 1) == (0, 6)
   cut_and_wait(tab, mirror_cut)
-  expect work_kept() == (0, 0)
+  expect work_kept(race: 1) == (0, 0)
   tab.press("ctrl+z")
-  expect work_kept() == (0, 6)
+  expect work_kept(race: 1) == (0, 6)
 }
 
 test "with two tabs on one race, one's sketching never touches the other's cut, nor the reverse" {
   set_time_limit(120s)
   (cutter, sketcher) = (open_game("/"), open_game("/"))
   drag(cutter, half_cut)
-  for row in [0, 1] { shade_row(sketcher, row) }
+  for row in [0, 1] { shade(sketcher, [rows(sketcher)[row]]) }
   sketcher.click("Undo")
-  expect work_kept() == (2, 2)
+  expect work_kept(race: 1) == (2, 2)
   drag(cutter, [(0, 1), (1, 1)])
   cutter.click("Undo")
-  expect work_kept() == (2, 2)
-  shade_row(cutter, 2)
-  expect work_kept() == (2, 8)
+  expect work_kept(race: 1) == (2, 2)
+  shade(cutter, [rows(cutter)[2]])
+  expect work_kept(race: 1) == (2, 8)
 
   // A win wipes the sketch, even one that the winning tab never saw.
   cutter.click("Undo")
-  shade_row(sketcher, 1)
+  shade(sketcher, [rows(sketcher)[1]])
   cutter.click("Knife")
   drag(cutter, [(0, 1), (2, 1)])
-  expect work_kept() == (0, 0)
+  expect work_kept(race: 1) == (0, 0)
 }
 
 test "when storage is full, a sketch lasts until a reload, and the cut that was saved stays" {
   tab = open_game("/?race=1")
   drag(tab, half_cut)
-  shade_row(tab, 0)
+  shade(tab, [rows(tab)[0]])
   tab.set_storage_full(true)
-  shade_row(tab, 1)
+  shade(tab, [rows(tab)[1]])
   for race in [8, 1] { choose_race(tab, race) }
   expect counts(tab) == (8, 0, 24)
   tab.reload()

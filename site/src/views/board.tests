@@ -1,9 +1,10 @@
 // The first outline's mirror line runs from (-2, 1) to (2, 1).
 import test_tabs { BrowserTab, css, open_blank_tab, open_tab, wait }
 import ../page_tests/helpers/cuts { Dot }
-import ../page_tests/helpers/player { choose_race, drag, drag_and_hold, open_game, point_to }
+import ../page_tests/helpers/player { choose_race, drag, drag_and_hold, hold, open_game, point_to }
 import ../page_tests/helpers/reading {
-  board, counts, cut_length, dot_at, drawn, held, numbers, paper, place, rows, status, way_home,
+  board, counts, cut_length, dot_at, drawn, held, numbers, place, rows, sheet_cells, status,
+  way_home,
 }
 import ../rules/grid { Cell, Direction }
 
@@ -62,9 +63,7 @@ test "Escape drops a stroke, even one that has gone right across" {
 }
 
 test "a touch that's canceled cuts nothing" {
-  tab = open_blank_tab()
-  tab.add_touch_screen()
-  tab.visit("/")
+  tab = open_phone()
   (start, middle, other) = (place(-2.0, 1.0), place(0.0, 1.0), place(1.0, 0.5))
   tab.finger_down(board(), start.0, start.1)
   tab.finger_move(board(), middle.0, middle.1)
@@ -279,15 +278,10 @@ test "T takes up each sheet in turn, the knife's letters only cut with the knife
     expect held(tab) == tool and tab.is_focused(board())
   }
 
-  for key in ["space", "t", "space", "f"] {
-    tab.key_down(key)
-    tab.key_repeat(key)
-    tab.key_up(key)
-  }
-
+  for key in ["space", "t", "space", "f"] { hold(tab, key, repeats: 1) }
   expect counts(tab).0 == 1 and held(tab) == "Teal paper"
   tab.press("f")
-  expect Set.of(paper(tab, 1)) == Set.of(rows(tab).flat_map(row => row))
+  expect Set.of(sheet_cells(tab, 1)) == Set.of(rows(tab).flat_map(row => row))
   for key in ["d", "x", "p", "d", "x"] { tab.press(key) }
   expect cut_length(tab) == 0
   for key in ["k", "right", "d"] { tab.press(key) }
@@ -295,9 +289,7 @@ test "T takes up each sheet in turn, the knife's letters only cut with the knife
 }
 
 test "a finger shades and slides, and a canceled touch changes nothing" {
-  tab = open_blank_tab()
-  tab.add_touch_screen()
-  tab.visit("/")
+  tab = open_phone()
   tab.tap("Pencil")
   (start, end) = (place(-1.33, 0.67), place(2.33, 0.33))
   tab.finger_down(board(), start.0, start.1)
@@ -369,19 +361,13 @@ test "once two fingers are down, nothing changes until they have all lifted" {
   expect tab.is_enabled("Undo")
 }
 
-fn hold(tab: BrowserTab, key: Str, presses: Int) {
-  tab.key_down(key)
-  for _ in 1..presses { tab.key_repeat(key) }
-  tab.key_up(key)
-}
-
 fn has_scrolled(tab: BrowserTab) -> Bool { tab.bounding_box(css(".page")).y != 0.0 }
 
 test "the knife stops at the board's edge, with the board in view" {
   tab = open_game("/?race=1")
   tab.resize(640, 400)
   tab.press("k")
-  hold(tab, "down", 15)
+  hold(tab, "down", repeats: 14)
   expect knife_at(tab) == (-4, 4) and not has_scrolled(tab)
   for key in ["space", "up", "up", "up", "d"] { tab.press(key) }
   expect drawn(tab, ".cut") == [-150.0, 86.6, -50.0, 86.6] and not has_scrolled(tab)
@@ -392,7 +378,7 @@ test "the pencil stops at the board's edge too" {
   tab = open_game("/?race=1")
   tab.resize(width, height)
   tab.press("p")
-  hold(tab, "down", 15)
+  hold(tab, "down", repeats: 14)
   expect not has_scrolled(tab)
 }
 
@@ -408,7 +394,7 @@ test "no arrow or Space scrolls from the board, whatever is held, but other keys
   page = tab.bounding_box(css(".page"))
   expect page.y == -20.0
   for key in ["up", "left", "down", "right", "space"] {
-    hold(tab, key, 16)
+    hold(tab, key, repeats: 15)
     expect tab.bounding_box(css(".page")) == page
     tab.press("shift+{key}")
     expect tab.bounding_box(css(".page")) == page

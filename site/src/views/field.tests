@@ -3,7 +3,7 @@ import ../page_tests/helpers/cuts {
   cut_below_second_row, first_triplet_cut, mirror_cut, second_triplet_cut,
 }
 import ../page_tests/helpers/player { cut_and_wait, drag, open_game }
-import ../page_tests/helpers/reading { drawn, status }
+import ../page_tests/helpers/reading { drawn, status, tally }
 
 with test_tabs
 
@@ -29,7 +29,7 @@ test "the hare names the fattest of three" {
   tab = open_game("/?race=8")
   drag(tab, first_triplet_cut)
   cut_and_wait(tab, [(1, 1), (1, 4)])
-  expect tab.texts(css(".tally li")) == ["14 gold", "8 teal", "20 plum"]
+  expect tally(tab) == ["14 gold", "8 teal", "20 plum"]
   expect status(tab)[0] == "The hare notices 18 cells."
   expect tab.texts(css(".bubble")) == ["Ha! The plum one is fatter."]
 }

@@ -1,6 +1,6 @@
 import test_tabs { BrowserTab, css }
 import ../page_tests/helpers/cuts { cut_below_second_row }
-import ../page_tests/helpers/player { cut_and_wait, drag, open_game }
+import ../page_tests/helpers/player { cut_and_wait, drag, hold, open_game }
 import ../page_tests/helpers/reading { cut_length, drawn, status }
 
 with test_tabs
@@ -41,15 +41,9 @@ test "a failed cut leaves a faint trace, until the race changes" {
   expect drawn(tab, ".last-try").is_empty()
 }
 
-fn hold(tab: BrowserTab, key: Str, repeats: Int) {
-  tab.key_down(key)
-  for _ in 0..repeats { tab.key_repeat(key) }
-  tab.key_up(key)
-}
-
 test "holding H gives one hint, and pressing it again gives the next" {
   tab = open_game("/")
-  hold(tab, "h", 10)
+  hold(tab, "h", repeats: 10)
   expect status(tab)[1] == "One hedgehog is the other, flipped over."
   expect tab.is_visible("Show noses")
   expect tab.count(css(".peeking")) == 0 and drawn(tab, ".hinted").is_empty()
@@ -80,7 +74,7 @@ test "holding the key for Undo goes on taking steps back" {
   tab = open_game("/")
   for q in -2..1 { drag(tab, [(q, 1), (q + 1, 1)]) }
   tab.key_down("control")
-  hold(tab, "z", 1)
+  hold(tab, "z", repeats: 1)
   expect cut_length(tab) == 1
 }
 

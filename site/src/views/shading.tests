@@ -6,7 +6,7 @@ import ../page_tests/helpers/player {
   sweep_and_hold,
 }
 import ../page_tests/helpers/reading {
-  board, counts, cut_length, drawn, held, marked, paper, place, rows,
+  board, counts, cut_length, drawn, held, marked, place, rows, sheet_cells,
 }
 import ../rules/grid { Cell }
 
@@ -131,7 +131,7 @@ test "a sheet is laid squarely, snaps to the grid, copies later shading, and is 
   tab.click("Paper")
   expect tab.is_disabled("Turn") and tab.is_disabled("Flip") and tab.is_disabled("Undo")
   tab.click("Lay")
-  expect Set.of(paper(tab, 1)) == Set.of(row.flat_map(cells => cells))
+  expect Set.of(sheet_cells(tab, 1)) == Set.of(row.flat_map(cells => cells))
 
   // This goes most of the way to the next dot down and to the right.
   tab.point_at(board(), 10.0, 20.0)
@@ -155,7 +155,7 @@ test "a sheet can't be dragged off the outline, and clashes that are out of view
   tab.click("Paper")
   for _ in 0..3 { drag(tab, [(-2, 1), (2, 1)]) }
   outline = row.flat_map(cells => cells)
-  expect paper(tab, 1).any(cell => outline.has(cell))
+  expect sheet_cells(tab, 1).any(cell => outline.has(cell))
   clashes = marked(tab, ".clashes")
   expect clashes.size == counts(tab).1 and clashes.size >= 7
   [left, top, side, _] = drawn(tab, "#board", attribute: "viewBox") else panic("no view box")
@@ -171,12 +171,12 @@ test "Turn during a drag ends the drag where it is, as a step of its own" {
   (tab, row) = with_pencil()
   for step in ["Paper", "Lay"] { tab.click(step) }
   drag_and_hold(tab, [(0, 1), (1, 1)])
-  slid = paper(tab, 1)
+  slid = sheet_cells(tab, 1)
   tab.press_in("Turn", "enter")
-  turned = paper(tab, 1)
+  turned = sheet_cells(tab, 1)
   point_to(tab, (-1, 1))
   tab.pointer_up()
-  expect paper(tab, 1) == turned and turned != slid
+  expect sheet_cells(tab, 1) == turned and turned != slid
   tab.click("Undo")
-  expect paper(tab, 1) == slid
+  expect sheet_cells(tab, 1) == slid
 }

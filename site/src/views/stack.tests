@@ -4,35 +4,22 @@ import ../page_tests/helpers/cuts {
 }
 import ../page_tests/helpers/player { cut_and_wait, drag, open_game }
 import ../page_tests/helpers/reading {
-  cells_drawn, cut_length, dot_at, drawn, landed, place, status,
+  cells_drawn, cut_length, dot_at, drawn, landing, place, reds, status, tally,
 }
 import ../rules/grid { Cell }
 
 with test_tabs
 
-// The centers of the triangles in a moving path, to the nearest 25 units of the drawing.
-fn places(tab: BrowserTab, group: Str, path: Str) -> Set<(Int, Int)> {
-  [a, b, c, d, e, f] = drawn(tab, group, attribute: "transform") else panic("not a matrix")
-  Set.of(drawn(tab, "{group} {path}").chunks(6).list().map(it => {
-    (x, y) = ((it[0] + it[2] + it[4]) / 3.0, (it[1] + it[3] + it[5]) / 3.0)
-    (rounded(a * x + c * y + e), rounded(b * x + d * y + f))
-  }))
-}
-
-fn rounded(length: F64) -> Int { (length / 25.0).round().to_int_clamped() }
-fn layer(tab: BrowserTab, i: Int) -> Set<(Int, Int)> { places(tab, ".layer .coat-{i}", ".facets") }
-fn reds(tab: BrowserTab, i: Int) -> Set<(Int, Int)> { places(tab, ".leftovers .coat-{i}", "path") }
-
 test "a valid cut wins, once one piece has settled on the other" {
   tab = open_game("/")
-  expect tab.texts(css(".tally li")) == ["32 cells, so 16 each"]
+  expect tally(tab) == ["32 cells, so 16 each"]
   drag(tab, mirror_cut)
   expect status(tab) == ["The hare tries every turn and flip…"]
   wait(3s)
   expect status(tab)
     == ["The hare is fooled!", "They match cell for cell, with the teal piece flipped over."]
-  expect tab.texts(css(".tally li")) == ["16 gold", "16 teal"]
-  expect layer(tab, 0).size == 16 and layer(tab, 1) == layer(tab, 0)
+  expect tally(tab) == ["16 gold", "16 teal"]
+  expect landing(tab, 0).size == 16 and landing(tab, 1) == landing(tab, 0)
   expect tab.count(css(".spot")) == 0
 }
 
@@ -40,9 +27,9 @@ test "a failed cut is shown in its best fit, and just the cells that stick out a
   tab = open_game("/")
   cut_and_wait(tab, cut_below_second_row)
   expect status(tab)[0] == "The hare notices 16 cells."
-  expect tab.texts(css(".tally li")) == ["8 gold", "24 teal"]
-  expect layer(tab, 1).has_all(layer(tab, 0))
-  expect reds(tab, 1) == layer(tab, 1).difference(layer(tab, 0))
+  expect tally(tab) == ["8 gold", "24 teal"]
+  expect landing(tab, 1).has_all(landing(tab, 0))
+  expect reds(tab, 1) == landing(tab, 1).difference(landing(tab, 0))
   expect reds(tab, 0).is_empty() and tab.count(css(".spot")) == 16
 }
 
@@ -54,10 +41,10 @@ test "the slider takes the pieces apart, and Replay puts them back" {
   expect tab.value("Lay the pieces over") != "0"
   tab.type("Lay the pieces over", "0")
   wait(1s)
-  expect not layer(tab, 1).has_any(layer(tab, 0))
+  expect not landing(tab, 1).has_any(landing(tab, 0))
   tab.click("Replay")
   wait(3s)
-  expect layer(tab, 1) == layer(tab, 0)
+  expect landing(tab, 1) == landing(tab, 0)
 }
 
 test "after a failure, Undo takes back the last stroke and Cut again takes back all" {
@@ -76,13 +63,13 @@ test "after a failure, Undo takes back the last stroke and Cut again takes back 
 test "triplets aren't judged until there are three pieces" {
   tab = open_game("/?race=8")
   drag(tab, first_triplet_cut)
-  expect tab.texts(css(".tally li")) == ["14 gold", "28 teal"] and tab.count(css(".layer")) == 0
+  expect tally(tab) == ["14 gold", "28 teal"] and tab.count(css(".layer")) == 0
   cut_and_wait(tab, second_triplet_cut)
   expect status(tab)[1]
     == "They match cell for cell, with the teal piece slid across and the plum piece slid across."
-  expect layer(tab, 0).size == 14
-    and layer(tab, 1) == layer(tab, 0)
-    and layer(tab, 2) == layer(tab, 0)
+  expect landing(tab, 0).size == 14
+    and landing(tab, 1) == landing(tab, 0)
+    and landing(tab, 2) == landing(tab, 0)
 }
 
 test "a triplet's cell is left over unless both of the others have it" {
@@ -91,10 +78,10 @@ test "a triplet's cell is left over unless both of the others have it" {
 
   // Cutting one corner off the true line moves a cell from one hedgehog to another.
   cut_and_wait(tab, [(3, 1), (2, 2), (0, 4)])
-  expect tab.texts(css(".tally li")) == ["14 gold", "15 teal", "13 plum"]
+  expect tally(tab) == ["14 gold", "15 teal", "13 plum"]
   expect status(tab)[0] == "The hare notices 3 cells." and tab.count(css(".spot")) == 3
-  shared = layer(tab, 0).intersection(layer(tab, 1)).intersection(layer(tab, 2))
-  for i in 0..3 { expect reds(tab, i) == layer(tab, i).difference(shared) }
+  shared = landing(tab, 0).intersection(landing(tab, 1)).intersection(landing(tab, 2))
+  for i in 0..3 { expect reds(tab, i) == landing(tab, i).difference(shared) }
 }
 
 test "each spot is on a leftover cell, and stays in view when a piece lands outside the outline" {
@@ -102,12 +89,12 @@ test "each spot is on a leftover cell, and stays in view when a piece lands outs
   left_strip: List<Dot> = [(0, -1), (0, 0), (-2, 2), (-2, 3)]
   cut_and_wait(tab, each(cut_below_second_row, left_strip, [(-1, 0), (0, -1)]))
   [left, top, side, _] = drawn(tab, "#stack", attribute: "viewBox") else panic("no view box")
-  var spots = Set<(Int, Int)>()
+  var spots = Set<Cell>()
   for n in 1..=tab.count(css(".spot")) {
     [x, y] = ["cx", "cy"].map(name => drawn(tab, ".spot:nth-of-type({n})", attribute: name)[0])
       else panic("not two")
     expect left + 50.0 < x < left + side - 50.0 and top + 50.0 < y < top + side - 50.0
-    spots.add((rounded(x), rounded(y)))
+    spots.add(cell_under_spot(tab, n))
   }
 
   expect spots == reds(tab, 0).union(reds(tab, 1))
@@ -118,7 +105,7 @@ test "the words give the angle that the piece is drawn at" {
   cut_and_wait(tab, [(0, 1), (2, -1), (3, -1), (3, -2)])
   expect status(tab)[1] == "They match cell for cell, with the teal piece turned by 60°."
   expect drawn(tab, ".layer .coat-1", attribute: "transform")[..4] == [0.5, -0.866, 0.866, 0.5]
-  expect layer(tab, 1) == layer(tab, 0)
+  expect landing(tab, 1) == landing(tab, 0)
 }
 
 // Checks that the layers are the outline's pieces, and that the red cells and the spots are just
@@ -129,11 +116,11 @@ fn count_leftovers(tab: BrowserTab, outline: [Cell]) -> Int {
   starts = indexes.flat_map(i => cells_drawn(tab, ".layer .coat-{i} .facets"))
   expect starts.size == outline.size and Set.of(starts) == Set.of(outline)
 
-  layers = indexes.map(i => landed(tab, ".layer .coat-{i}", ".facets"))
+  layers = indexes.map(i => landing(tab, i))
   var spots = 0
   for i, cells in layers {
     leftovers = cells.filter(cell => not layers.all(other => other.has(cell)))
-    expect landed(tab, ".leftovers .coat-{i}", "path") == leftovers
+    expect reds(tab, i) == leftovers
     spotted = List.filled_by(leftovers.size, n => cell_under_spot(tab, spots + n + 1))
     expect Set.of(spotted) == leftovers
     rings = drawn(tab, ".spot-rings.coat-{i}").chunks(4).list()
@@ -247,7 +234,7 @@ test "a loop round a dot leaves a piece with a hole, which is drawn and judged w
   outline = cells_drawn(tab, "#board .facets")
   rim = drawn(tab, "#board .rim").size / 4
   cut_and_wait(tab, [(1, 1), (0, 2), (-1, 2), (-1, 1), (0, 0), (1, 0), (1, 1)])
-  expect tab.texts(css(".tally li")) == ["26 gold", "6 teal"]
+  expect tally(tab) == ["26 gold", "6 teal"]
   expect drawn(tab, ".layer .coat-0 .rim").size / 4 == rim + 6
   expect drawn(tab, ".layer .coat-1 .rim").size / 4 == 6
 
@@ -301,7 +288,7 @@ test "failed triplets turn as few triangles red as their count allows" {
   outline = cells_drawn(tab, "#board .facets")
   drag(tab, [(-1, 2), (3, 2)])
   cut_and_wait(tab, [(2, -1), (-1, 2)])
-  expect tab.texts(css(".tally li")) == ["9 gold", "17 teal", "16 plum"]
+  expect tally(tab) == ["9 gold", "17 teal", "16 plum"]
   expect status(tab)[0] == "The hare notices 15 cells."
   expect count_leftovers(tab, outline) == 15 and red_triangles(tab) == 8
 

@@ -2,7 +2,7 @@
 import test_tabs { BrowserTab, css, wait }
 import ../page_tests/helpers/cuts { cut_below_second_row }
 import ../page_tests/helpers/player { cut_and_wait, drag, open_game, press_at, sweep, tab_to_undo }
-import ../page_tests/helpers/reading { counts, cut_length, middle_of, rows, status }
+import ../page_tests/helpers/reading { counts, cut_length, middle_of, rows, status, tally }
 
 with test_tabs
 
@@ -37,7 +37,7 @@ test "a second click or tap where Undo was isn't Cut again" {
   }
 
   expect status(tab)[0] == "The hare notices 15 cells."
-    or (cut_length(tab) == 4 and tab.texts(css(".tally li")) == ["26 gold", "16 teal"])
+    or (cut_length(tab) == 4 and tally(tab) == ["26 gold", "16 teal"])
   expect tab.is_enabled("Undo")
 }
 

@@ -1,21 +1,15 @@
 // From a sketch to a cut, and from a failed cut to a sketch.
 import test_tabs { BrowserTab, css, wait }
 import ../page_tests/helpers/player {
-  cover_outline, cut_and_wait, drag, open_game, sketch_mirror_halves, sweep,
+  cover_outline, cut_and_wait, cut_it_out, drag, hold, open_game, sketch_mirror_halves, sweep,
 }
 import ../page_tests/helpers/reading {
-  cells_drawn, counts, cut_length, drawn, held, marked, rows, status,
+  cells_drawn, counts, cut_length, drawn, held, marked, rows, status, tally,
 }
 
 with test_tabs
 
 const in_pieces = "The shading isn’t in one piece."
-
-fn cut_it_out(tab: BrowserTab) {
-  tab.click("Cut it out")
-  wait(5s)
-  expect status(tab)[0] == "The hare is fooled!" and not tab.is_visible("Sketch it")
-}
 
 test "a hedgehog is sketched, its twin grows, and only Cut it out cuts or wins" {
   tab = open_game("/?race=1")
@@ -114,7 +108,7 @@ test "Sketch it turns a near miss into a sketch, which one tap mends" {
     == [row[2][4], row[5][0]]
   tab.click("Undo")
   expect status(tab)[0] == "The hare notices 2 cells." and tab.count(css(".spot")) == 2
-  expect tab.texts(css(".tally li")) == ["13 gold", "15 teal"]
+  expect tally(tab) == ["13 gold", "15 teal"]
   tab.click("Sketch it")
   sweep(tab, row[2][4..5])
   expect counts(tab) == (14, 0, 0)
@@ -136,8 +130,6 @@ test "an Enter that's held on Lay lays the sheet once" {
   tab = open_game("/")
   tab.click("Paper")
   tab.focus("Lay")
-  tab.key_down("enter")
-  tab.key_repeat("enter")
-  tab.key_up("enter")
+  hold(tab, "enter", repeats: 1)
   expect tab.count(css(".paper")) == 1
 }

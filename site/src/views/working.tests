@@ -1,7 +1,7 @@
-import test_tabs { BrowserTab, css }
+import test_tabs { css }
 import ../page_tests/helpers/cuts { cut_below_second_row, mirror_cut }
 import ../page_tests/helpers/player { cut_and_wait, open_game }
-import ../page_tests/helpers/reading { cells_drawn, drawn, status }
+import ../page_tests/helpers/reading { cells_drawn, status, tally }
 import ../rules/grid { Cell }
 import ../rules/shapes { picture }
 
@@ -18,22 +18,18 @@ test "mirror images only match by one flip, which is singled out" {
 test "pieces of the same size can fail, and the verdict is the least of the twelve counts" {
   tab = open_game("/")
   cut_and_wait(tab, [(-2, 1), (-1, 1), (0, 0), (0, 2), (1, 1), (2, 1)])
-  expect tab.texts(css(".tally li")) == ["16 gold", "16 teal"]
+  expect tally(tab) == ["16 gold", "16 teal"]
   least = tab.texts(css(".working .count")).filter_map(count => count.to_int()).min() else 0
   expect least > 0 and status(tab)[0] == "The hare notices {least} cells."
   expect tab.texts(css(".working .best .count")) == ["{least}"]
-}
-
-fn triangles(tab: BrowserTab, selector: Str) -> Set<Text> {
-  Set.of(drawn(tab, selector).chunks(6).list().map(it => it.map(n => n.to_fixed(0)).join(" ")))
 }
 
 test "each count is the number of cells that stick out in its picture" {
   tab = open_game("/")
   cut_and_wait(tab, mirror_cut)
   for i, count in tab.texts(css(".working .count")) {
-    gold = triangles(tab, ".working li:nth-child({i + 1}) .coat-0")
-    teal = triangles(tab, ".working li:nth-child({i + 1}) .coat-1")
+    gold = Set.of(cells_drawn(tab, ".working li:nth-child({i + 1}) .coat-0"))
+    teal = Set.of(cells_drawn(tab, ".working li:nth-child({i + 1}) .coat-1"))
     expect count == "{gold.difference(teal).size + teal.difference(gold).size}"
   }
 }
@@ -41,10 +37,10 @@ test "each count is the number of cells that stick out in its picture" {
 test "each picture keeps the gold piece where it was cut, and moves the teal one" {
   tab = open_game("/")
   cut_and_wait(tab, cut_below_second_row)
-  gold = triangles(tab, ".layer .coat-0 .facets")
+  gold = Set.of(cells_drawn(tab, ".layer .coat-0 .facets"))
   for n in 1..=12 {
-    expect triangles(tab, ".working li:nth-child({n}) .coat-0") == gold
-    expect triangles(tab, ".working li:nth-child({n}) .coat-1").size == 24
+    expect Set.of(cells_drawn(tab, ".working li:nth-child({n}) .coat-0")) == gold
+    expect Set.of(cells_drawn(tab, ".working li:nth-child({n}) .coat-1")).size == 24
   }
 }
 

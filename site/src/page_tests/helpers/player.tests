@@ -2,7 +2,9 @@
 import test_tabs { BrowserTab, becomes_true, css, open_tab, wait }
 import ../../rules/grid { Cell }
 import ./cuts { Dot }
-import ./reading { board, middle_of, paper, place, rows, way_home }
+import ./reading {
+  board, counts, cut_length, middle_of, place, rows, sheet_cells, status, way_home,
+}
 
 // Every frame has to be drawn, so a low rate keeps the tests quick.
 pub fn open_game(address: Str, browser: Str = "tab") -> BrowserTab {
@@ -80,14 +82,13 @@ pub fn sweep(tab: BrowserTab, cells: [Cell]) {
 pub fn cover_outline(tab: BrowserTab) {
   (q, r) = way_home(tab)
   drag(tab, [(-q / 2, 1 - r / 2), (q - q / 2, 1 + r - r / 2)])
-  expect Set.of(paper(tab, 1)) == Set.of(rows(tab).flat_map(row => row))
+  expect Set.of(sheet_cells(tab, 1)) == Set.of(rows(tab).flat_map(row => row))
 }
 
 // Shades the top half of the first outline, and lays the sheet so that it colors the bottom half.
 pub fn sketch_mirror_halves(tab: BrowserTab) {
-  tab.click("Pencil")
-  for row in rows(tab)[..3] { sweep(tab, row) }
-  for step in ["Paper", "Lay", "Flip", "Turn", "Turn", "Turn"] { tab.click(step) }
+  shade(tab, rows(tab)[..3])
+  lay_sheet(tab, is_flipped: true, turns: 3)
   cover_outline(tab)
 }
 
@@ -97,4 +98,36 @@ pub fn tab_to_undo(tab: BrowserTab) {
   }
 
   expect tab.is_focused("Undo")
+}
+
+pub fn shade(tab: BrowserTab, rows: [List<Cell>]) {
+  tab.click("Pencil")
+  for row in rows { sweep(tab, row) }
+}
+
+pub fn lay_sheet(tab: BrowserTab, is_flipped: Bool = false, turns: Int = 0) {
+  for step in ["Paper", "Lay"] { tab.click(step) }
+  if is_flipped { tab.click("Flip") }
+  for _ in 0..turns { tab.click("Turn") }
+}
+
+pub fn cut_it_out(tab: BrowserTab) {
+  tab.click("Cut it out")
+  wait(5s)
+  expect status(tab)[0] == "The hare is fooled!" and not tab.is_visible("Sketch it")
+}
+
+pub fn hold(tab: BrowserTab, key: Str, repeats: Int) {
+  tab.key_down(key)
+  for _ in 0..repeats { tab.key_repeat(key) }
+  tab.key_up(key)
+}
+
+// How many edges are cut and how many cells are shaded, when a race is opened in a new tab.
+pub fn work_kept(race: Int) -> (Int, Int) {
+  tab = open_game("/?race={race}")
+  expect tab.count(board()) == 1
+  work = (cut_length(tab), counts(tab).0)
+  tab.close()
+  work
 }

@@ -38,11 +38,6 @@ pub fn cells_drawn(
   })
 }
 
-// The cells of a moving path, where they are now.
-pub fn landed(tab: BrowserTab, group: Str, path: Str) -> Set<Cell> {
-  Set.of(cells_drawn(tab, "{group} {path}", matrix: drawn(tab, group, attribute: "transform")))
-}
-
 pub fn dot_at(x: F64, y: F64) -> Dot {
   r = (y / 86.6).round()
   q = (x / 100.0 - r / 2.0).round()
@@ -83,14 +78,31 @@ pub fn counts(tab: BrowserTab) -> (Int, Int, Int) {
 pub fn held(tab: BrowserTab) -> Text { tab.name_of(css(".tool[aria-pressed=true]")) }
 
 // The cells of the teal sheet, whose coat is 1, or of the plum one.
-pub fn paper(tab: BrowserTab, coat: Int) -> List<Cell> {
+pub fn sheet_cells(tab: BrowserTab, coat: Int) -> List<Cell> {
   cells_drawn(tab, ".paper.coat-{coat} .tissue")
 }
 
 // How far the teal sheet has to slide, to have its middle on the outline's.
 pub fn way_home(tab: BrowserTab) -> Dot {
-  (outline, sheet) = (rows(tab).flat_map(row => row), paper(tab, 1))
+  (outline, sheet) = (rows(tab).flat_map(row => row), sheet_cells(tab, 1))
   q = outline.sum(cell => cell.q) - sheet.sum(cell => cell.q)
   r = outline.sum(cell => cell.r) - sheet.sum(cell => cell.r)
   (q / (3 * sheet.size), r / (3 * sheet.size))
+}
+
+pub fn tally(tab: BrowserTab) -> List<Text> { tab.texts(css(".tally li")) }
+
+// The cells that the piece with this coat has landed on.
+pub fn landing(tab: BrowserTab, coat: Int) -> Set<Cell> {
+  moved_cells(tab, ".layer .coat-{coat}", ".facets")
+}
+
+// Those of them that are marked as left over.
+pub fn reds(tab: BrowserTab, coat: Int) -> Set<Cell> {
+  moved_cells(tab, ".leftovers .coat-{coat}", "path")
+}
+
+// The cells of a moving path, where they are now.
+fn moved_cells(tab: BrowserTab, group: Str, path: Str) -> Set<Cell> {
+  Set.of(cells_drawn(tab, "{group} {path}", matrix: drawn(tab, group, attribute: "transform")))
 }
