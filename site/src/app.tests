@@ -1,6 +1,7 @@
 import test_tabs { css, wait }
 import ./page_tests/helpers/cuts {
-  cut_below_second_row, first_triplet_cut, mirror_cut, second_triplet_cut,
+  cut_below_second_row, first_triplet_cut, mirror_cut, race_2_unplanned_cut, second_triplet_cut,
+  second_triplet_near_miss,
 }
 import ./page_tests/helpers/player { cut_and_wait, drag, drag_and_hold, open_game }
 import ./page_tests/helpers/reading { board, cells_drawn, cut_length, drawn, status, tally }
@@ -47,7 +48,7 @@ test "a cut that wasn't planned wins too" {
   cut_and_wait(tab, [(-1, 0), (-1, 1), (0, 1), (0, 2), (1, 2), (1, 3)])
   expect status(tab)[0] == "The hare is fooled!" and status(tab).size == 2
   tab.click("Cut again")
-  cut_and_wait(tab, [(0, -1), (0, 4)])
+  cut_and_wait(tab, race_2_unplanned_cut)
   expect status(tab)[0] == "The hare is fooled!"
   expect status(tab)[2] == "Even the hedgehogs hadn’t thought of that cut."
 }
@@ -98,7 +99,7 @@ test "a win is saved under its own race's number, once the winning stroke is let
 
   // A win isn't lost to Undo, or to a later failure.
   tab.press("ctrl+z")
-  cut_and_wait(tab, [(3, 1), (2, 2), (0, 4)])
+  cut_and_wait(tab, second_triplet_near_miss)
   expect status(tab)[0] == "The hare notices 3 cells."
   expect tab.stored(:local, "wins") == `{"races":[8]}`
 }
@@ -134,7 +135,7 @@ test "a win that the browser has no room for is still shown, and the player is t
 test "wins in two tabs are both kept" {
   (first, second) = (open_game("/"), open_game("/?race=2"))
   drag(first, mirror_cut)
-  drag(second, [(0, -1), (0, 4)])
+  drag(second, race_2_unplanned_cut)
   first.reload()
   expect first.is_visible("2 won")
 }

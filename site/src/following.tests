@@ -1,6 +1,6 @@
 // How a verdict follows the sketch that was on the board.
 import test_tabs { BrowserTab, css, wait }
-import ./page_tests/helpers/cuts { cut_below_second_row }
+import ./page_tests/helpers/cuts { cut_below_second_row, race_4_near_miss }
 import ./page_tests/helpers/player {
   cover_outline, cut_and_wait, cut_it_out, drag, drag_and_hold, lay_sheet, open_game, shade,
 }
@@ -83,7 +83,7 @@ fn shade_and_just_miss(shaded_rows: [Int]) -> BrowserTab {
   tab.click("Knife")
 
   // The board doesn't follow the sketch, even when the last edge has been cut.
-  drag_and_hold(tab, [(0, 1), (3, -2)])
+  drag_and_hold(tab, race_4_near_miss)
   expect tally(tab) == ["13 gold", "15 teal"]
   expect cells_drawn(tab, "#board .piece.coat-0 .facets").size == 13
   tab.pointer_up()
@@ -112,7 +112,7 @@ test "one shaded cell settles the coats of a failed cut, and Undo brings back th
 
   // A verdict on another sketch comes between, and doesn't linger.
   for step in ["Sketch it", "Clear", "Knife"] { tab.click(step) }
-  cut_and_wait(tab, [(0, 1), (3, -2)])
+  cut_and_wait(tab, race_4_near_miss)
   expect tally(tab) == ["13 gold", "15 teal"]
   for _ in 0..3 { tab.click("Undo") }
   expect twins_verdict(tab) == seen

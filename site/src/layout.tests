@@ -1,8 +1,10 @@
 // Where the board and the verdict are, in windows of every size.
 import test_tabs { BrowserTab, css, role, wait }
-import ./page_tests/helpers/cuts { Dot, cut_below_second_row, mirror_cut }
+import ./page_tests/helpers/cuts {
+  Dot, cut_below_second_row, mirror_cut, race_2_unplanned_cut, race_9_first_cut, race_9_second_miss,
+}
 import ./page_tests/helpers/player {
-  choose_race, cut_and_wait, drag, open_game, sketch_mirror_halves, sweep,
+  choose_race, cut_and_wait, drag, fail_race_8, open_game, sketch_mirror_halves, sweep,
 }
 import ./page_tests/helpers/reading { board, rows }
 
@@ -44,7 +46,7 @@ fn windows() -> List<(Int, Int)> {
 // Race 9 has the longest name, and failed twins have the most beside their headline.
 const stages: List<(Int, List<List<Dot>>)> = [
   (9, []),
-  (9, [[(-3, -1), (0, -1), (0, -2), (1, -2), (1, -3)], [(-1, -1), (-1, -3)]]),
+  (9, [race_9_first_cut, race_9_second_miss]),
   (1, [cut_below_second_row]),
   (1, [mirror_cut]),
 ]
@@ -71,8 +73,7 @@ test "a small phone shows the whole board with the tools, Turn, Flip and the cou
   (width, height) = each((568, 320), (360, 550))
   tab = open_game("/?race=8")
   tab.resize(width, height)
-  drag(tab, [(-1, 2), (3, 2)])
-  cut_and_wait(tab, [(2, -1), (-1, 2)])
+  fail_race_8(tab)
   for step in ["Sketch it", "Teal paper"] { tab.click(step) }
   wanted = [board(), "Knife", "Pencil", "Teal paper", "Plum paper", "Turn", "Flip", css(".counts")]
 
@@ -177,7 +178,7 @@ test "in every window, a notice neither covers nor pushes out anything that has 
   set_time_limit(180s)
   tab = open_game("/?race=2")
   tab.set_storage_full(true)
-  drag(tab, [(0, -1), (0, 4)])
+  drag(tab, race_2_unplanned_cut)
   choose_race(tab, race)
   tab.press("h")
   for cut in cuts { drag(tab, cut) }

@@ -1,6 +1,6 @@
 // What Cut again clears, and what it leaves.
 import test_tabs { css }
-import ./helpers/cuts { cut_below_second_row }
+import ./helpers/cuts { cut_below_second_row, unlike_halves_cut }
 import ./helpers/player { cut_and_wait, open_game }
 import ./helpers/reading { dot_at, drawn, marked, rows, status }
 
@@ -20,7 +20,7 @@ test "the faint last try has the latest cut, and nothing of the one before" {
   tab = open_game("/?race=1")
   cut_and_wait(tab, cut_below_second_row)
   tab.click("Cut again")
-  cut_and_wait(tab, [(-2, 1), (-1, 1), (0, 0), (0, 2), (1, 1), (2, 1)])
+  cut_and_wait(tab, unlike_halves_cut)
   expect status(tab)[0] == "The hare notices 4 cells."
   expect tab.texts(css(".bubble")) == ["Same size, but I know those bristles!"]
   tab.click("Cut again")

@@ -1,6 +1,6 @@
 // The first outline's mirror line runs from (-2, 1) to (2, 1).
 import test_tabs { BrowserTab, css, open_blank_tab, open_tab, wait }
-import ../page_tests/helpers/cuts { Dot }
+import ../page_tests/helpers/cuts { Dot, half_cut, mirror_cut }
 import ../page_tests/helpers/player { choose_race, drag, drag_and_hold, hold, open_game, point_to }
 import ../page_tests/helpers/reading {
   board, counts, cut_length, dot_at, drawn, held, numbers, place, rows, sheet_cells, status,
@@ -19,7 +19,7 @@ fn click_at(tab: BrowserTab, q: F64, r: F64) {
 
 test "a drag cuts along the grid, and dragging back mends it" {
   tab = open_tab("/")
-  drag_and_hold(tab, [(-2, 1), (0, 1)])
+  drag_and_hold(tab, half_cut)
   expect drawn(tab, ".cut") == [-150.0, 86.6, -50.0, 86.6, -50.0, 86.6, 50.0, 86.6]
   point_to(tab, (-1, 1))
   tab.pointer_up()
@@ -54,7 +54,7 @@ test "Undo takes back a whole stroke, or a Clear" {
 
 test "Escape drops a stroke, even one that has gone right across" {
   tab = open_tab("/")
-  drag_and_hold(tab, [(-2, 1), (2, 1)])
+  drag_and_hold(tab, mirror_cut)
   expect tab.count(css("#board .piece")) == 2
   tab.press("escape")
   point_to(tab, (0, 1))

@@ -1,5 +1,5 @@
 import test_tabs { BrowserTab, css, wait }
-import ../page_tests/helpers/cuts { first_triplet_cut, mirror_cut }
+import ../page_tests/helpers/cuts { first_triplet_cut, half_cut, mirror_cut }
 import ../page_tests/helpers/player {
   choose_race, double_press, drag, open_game, sketch_mirror_halves,
 }
@@ -23,7 +23,7 @@ test "the list shows each outline, and only gives away the cuts that have been f
 
 test "choosing the race that's open keeps its cut, and another race doesn't get it" {
   tab = open_game("/")
-  drag(tab, [(-2, 1), (0, 1)])
+  drag(tab, half_cut)
   tab.click("Races")
   tab.click("Race 1")
   expect cut_length(tab) == 2
@@ -53,7 +53,7 @@ fn with_work_kept(tab: BrowserTab) -> List<Text> {
 test "a race is marked just while it would open with a cut or a sketch" {
   tab = open_game("/")
   expect with_work_kept(tab) == []
-  drag(tab, [(-2, 1), (0, 1)])
+  drag(tab, half_cut)
   sketch_mirror_halves(tab)
   choose_race(tab, 40)
   for step in ["Paper", "Lay"] { tab.click(step) }

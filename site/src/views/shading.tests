@@ -1,6 +1,6 @@
 // The pencil and the paper. The first outline has rows of 2, 6, 8, 8, 6 and 2 cells.
 import test_tabs { BrowserTab, css }
-import ../page_tests/helpers/cuts { cut_below_second_row, mirror_cut }
+import ../page_tests/helpers/cuts { cut_below_second_row, half_cut, mirror_cut }
 import ../page_tests/helpers/player {
   choose_race, cut_and_wait, drag, drag_and_hold, open_game, point_in, point_to, sweep,
   sweep_and_hold,
@@ -75,7 +75,7 @@ test "Clear clears only the work of the tool that's held" {
   sweep(tab, row[2])
   tab.click("Knife")
   expect tab.is_disabled("Clear")
-  drag(tab, [(-2, 1), (0, 1)])
+  drag(tab, half_cut)
   tab.click("Clear")
   expect cut_length(tab) == 0 and gold(tab).size == 8
   tab.click("Undo")
@@ -108,7 +108,7 @@ test "another race opens with the knife, and without the sketch" {
 
 test "Undo steps back through the cut, the shading and the sheet in one order" {
   tab = open_game("/")
-  drag(tab, [(-2, 1), (0, 1)])
+  drag(tab, half_cut)
   tab.click("Pencil")
   sweep(tab, rows(tab)[2])
   for step in ["Paper", "Lay", "Pencil", "Clear"] { tab.click(step) }

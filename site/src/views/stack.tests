@@ -1,8 +1,9 @@
 import test_tabs { BrowserTab, css, wait }
 import ../page_tests/helpers/cuts {
-  Dot, cut_below_second_row, first_triplet_cut, mirror_cut, second_triplet_cut,
+  Dot, cut_below_second_row, first_triplet_cut, half_cut, mirror_cut, race_9_first_cut,
+  race_9_second_miss, second_triplet_cut, second_triplet_near_miss,
 }
-import ../page_tests/helpers/player { cut_and_wait, drag, open_game }
+import ../page_tests/helpers/player { cut_and_wait, drag, fail_race_8, open_game }
 import ../page_tests/helpers/reading {
   cells_drawn, cut_length, dot_at, drawn, landing, place, reds, status, tally,
 }
@@ -49,7 +50,7 @@ test "the slider takes the pieces apart, and Replay puts them back" {
 
 test "after a failure, Undo takes back the last stroke and Cut again takes back all" {
   tab = open_game("/")
-  drag(tab, [(-2, 1), (0, 1)])
+  drag(tab, half_cut)
   cut_and_wait(tab, [(0, 1), (0, 3)])
   tab.click("Undo")
   expect cut_length(tab) == 2
@@ -75,9 +76,7 @@ test "triplets aren't judged until there are three pieces" {
 test "a triplet's cell is left over unless both of the others have it" {
   tab = open_game("/?race=8")
   drag(tab, first_triplet_cut)
-
-  // Cutting one corner off the true line moves a cell from one hedgehog to another.
-  cut_and_wait(tab, [(3, 1), (2, 2), (0, 4)])
+  cut_and_wait(tab, second_triplet_near_miss)
   expect tally(tab) == ["14 gold", "15 teal", "13 plum"]
   expect status(tab)[0] == "The hare notices 3 cells." and tab.count(css(".spot")) == 3
   shared = landing(tab, 0).intersection(landing(tab, 1)).intersection(landing(tab, 2))
@@ -182,9 +181,9 @@ data Triplets { race: Int, first: List<Dot>, winning: List<Dot>, failing: List<D
 const turned_triplets: List<Triplets> = [
   Triplets {
     race: 9,
-    first: [(-3, -1), (0, -1), (0, -2), (1, -2), (1, -3)],
+    first: race_9_first_cut,
     winning: [(-1, 0), (0, -1)],
-    failing: [(-1, -1), (-1, -3)],
+    failing: race_9_second_miss,
     moves: "the teal piece turned halfway round and the plum piece turned by 120°",
   },
   Triplets {
@@ -271,7 +270,7 @@ const endings: List<(Int, List<List<Dot>>, Text)> = [
   (1, [mirror_cut], "Next race"),
   (1, [cut_below_second_row], "Cut again"),
   (8, [first_triplet_cut, second_triplet_cut], "Next race"),
-  (8, [first_triplet_cut, [(3, 1), (2, 2), (0, 4)]], "Cut again"),
+  (8, [first_triplet_cut, second_triplet_near_miss], "Cut again"),
 ]
 
 fn height_in_view(tab: BrowserTab, window_height: Int) -> F64 {
@@ -286,10 +285,8 @@ fn red_triangles(tab: BrowserTab) -> Int {
 test "failed triplets turn as few triangles red as their count allows" {
   tab = open_game("/?race=8")
   outline = cells_drawn(tab, "#board .facets")
-  drag(tab, [(-1, 2), (3, 2)])
-  cut_and_wait(tab, [(2, -1), (-1, 2)])
+  fail_race_8(tab)
   expect tally(tab) == ["9 gold", "17 teal", "16 plum"]
-  expect status(tab)[0] == "The hare notices 15 cells."
   expect count_leftovers(tab, outline) == 15 and red_triangles(tab) == 8
 
   tab.click("Cut again")
@@ -300,8 +297,7 @@ test "failed triplets turn as few triangles red as their count allows" {
 
 test "each spot shows its coat, and two in one triangle are explained just when there are any" {
   tab = open_game("/?race=8")
-  drag(tab, [(-1, 2), (3, 2)])
-  cut_and_wait(tab, [(2, -1), (-1, 2)])
+  fail_race_8(tab)
   expect tab.count(css(".spot")) == 15
   expect [0, 1, 2].map(i => drawn(tab, ".spot-rings.coat-{i}").size / 4) == [0, 8, 7]
   expect status(tab)[1].ends_with(

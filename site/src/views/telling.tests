@@ -1,7 +1,9 @@
 // Pressing Undo again and again.
 import test_tabs { BrowserTab, css, wait }
 import ../page_tests/helpers/cuts { cut_below_second_row }
-import ../page_tests/helpers/player { cut_and_wait, drag, open_game, press_at, sweep, tab_to_undo }
+import ../page_tests/helpers/player {
+  cut_and_wait, drag, fail_race_8, open_game, press_at, sweep, tab_to_undo,
+}
 import ../page_tests/helpers/reading { counts, cut_length, middle_of, rows, status, tally }
 
 with test_tabs
@@ -26,8 +28,7 @@ test "a second click or tap where Undo was isn't Cut again" {
   (is_finger, pause) = (each(false, true), each(550ms, 3s))
   tab = open_game("/?race=8")
   if is_finger { tab.resize(390, 844) }
-  drag(tab, [(-1, 2), (3, 2)])
-  cut_and_wait(tab, [(2, -1), (-1, 2)])
+  fail_race_8(tab)
   tab.click("Sketch it")
   tab.hover("Undo")
   place = middle_of(tab, "Undo")

@@ -1,7 +1,7 @@
 // From a sketch to a cut, and from a failed cut to a sketch.
-import test_tabs { BrowserTab, css, wait }
+import test_tabs { css, wait }
 import ../page_tests/helpers/player {
-  cover_outline, cut_and_wait, cut_it_out, drag, hold, open_game, sketch_mirror_halves, sweep,
+  cover_outline, cut_it_out, drag, fail_race_4, hold, open_game, sketch_mirror_halves, sweep,
 }
 import ../page_tests/helpers/reading {
   cells_drawn, counts, cut_length, drawn, held, marked, rows, status, tally,
@@ -90,15 +90,9 @@ test "triplets are cut out in place of a slit, and Undo brings back the slit and
   expect tab.stored(:local, "wins") == `{"races":[8]}`
 }
 
-fn fail_race_4() -> BrowserTab {
-  tab = open_game("/?race=4")
-  cut_and_wait(tab, [(0, 1), (3, -2)])
-  expect status(tab)[0] == "The hare notices 2 cells."
-  tab
-}
-
 test "Sketch it turns a near miss into a sketch, which one tap mends" {
-  tab = fail_race_4()
+  tab = open_game("/?race=4")
+  fail_race_4(tab)
   tab.click("Sketch it")
   expect cut_length(tab) == 0 and held(tab) == "Pencil"
   expect tab.is_visible("13 shaded of 14, 0 clashes, 2 bare")
@@ -116,7 +110,8 @@ test "Sketch it turns a near miss into a sketch, which one tap mends" {
 }
 
 test "an Enter that's held on Undo stops at the verdict that it brings back" {
-  tab = fail_race_4()
+  tab = open_game("/?race=4")
+  fail_race_4(tab)
   tab.click("Sketch it")
   tab.focus("Undo")
   tab.key_down("enter")

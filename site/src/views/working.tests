@@ -1,6 +1,6 @@
 import test_tabs { css }
-import ../page_tests/helpers/cuts { cut_below_second_row, mirror_cut }
-import ../page_tests/helpers/player { cut_and_wait, open_game }
+import ../page_tests/helpers/cuts { cut_below_second_row, mirror_cut, unlike_halves_cut }
+import ../page_tests/helpers/player { cut_and_wait, fail_race_4, open_game }
 import ../page_tests/helpers/reading { cells_drawn, status, tally }
 import ../rules/grid { Cell }
 import ../rules/shapes { picture }
@@ -17,7 +17,7 @@ test "mirror images only match by one flip, which is singled out" {
 
 test "pieces of the same size can fail, and the verdict is the least of the twelve counts" {
   tab = open_game("/")
-  cut_and_wait(tab, [(-2, 1), (-1, 1), (0, 0), (0, 2), (1, 1), (2, 1)])
+  cut_and_wait(tab, unlike_halves_cut)
   expect tally(tab) == ["16 gold", "16 teal"]
   least = tab.texts(css(".working .count")).filter_map(count => count.to_int()).min() else 0
   expect least > 0 and status(tab)[0] == "The hare notices {least} cells."
@@ -55,7 +55,7 @@ fn form(cells: [Cell], is_flipped: Bool = false, clockwise: Int = 0) -> Text {
 
 test "each picture has a label of its own, which says what was done to the teal piece" {
   tab = open_game("/?race=4")
-  cut_and_wait(tab, [(0, 1), (3, -2)])
+  fail_race_4(tab)
   teal = cells_drawn(tab, ".layer .coat-1 .facets")
   labels = tab.texts(css(".working .pose"))
   expect Set.of(labels).size == 12

@@ -1,7 +1,7 @@
 // What the page tests do to a tab.
 import test_tabs { BrowserTab, becomes_true, css, open_tab, wait }
 import ../../rules/grid { Cell }
-import ./cuts { Dot }
+import ./cuts { Dot, race_4_near_miss, race_8_wide_miss }
 import ./reading {
   board, counts, cut_length, middle_of, place, rows, sheet_cells, status, way_home,
 }
@@ -130,4 +130,15 @@ pub fn work_kept(race: Int) -> (Int, Int) {
   work = (cut_length(tab), counts(tab).0)
   tab.close()
   work
+}
+
+pub fn fail_race_4(tab: BrowserTab) {
+  cut_and_wait(tab, race_4_near_miss)
+  expect status(tab)[0] == "The hare notices 2 cells."
+}
+
+pub fn fail_race_8(tab: BrowserTab) {
+  drag(tab, race_8_wide_miss[0])
+  cut_and_wait(tab, race_8_wide_miss[1])
+  expect status(tab)[0] == "The hare notices 15 cells."
 }
