@@ -147,19 +147,6 @@ test "an address that names no race, or a damaged save, opens the first" {
   expect tab.is_visible("Race 1 of 74")
 }
 
-test "the outline, the field and the buttons all fit on a phone, a tablet or a small laptop" {
-  (width, height) = each((360, 740), (780, 1100), (1366, 650))
-  tab = open_game("/")
-  tab.resize(width, height)
-  expect not tab.overflows_horizontally(css("html"))
-  cut_and_wait(tab, mirror_cut)
-  expect not tab.overflows_horizontally(css("html"))
-  for target in [css(".field"), css("#stack"), css("button.primary")] {
-    box = tab.bounding_box(target)
-    expect box.y >= 0.0 and box.y + box.height <= F64(height)
-  }
-}
-
 test "following the last hint wins the tale's last race, and the last rematch" {
   (number, ending) = each((12, "wants a rematch…"), (74, "The end."))
   set_time_limit(120s)

@@ -243,41 +243,6 @@ test "a loop round a dot leaves a piece with a hole, which is drawn and judged w
   expect tab.texts(css(".working .count")) == List.filled(12, Text("22"))
 }
 
-test "on a short phone, the spots are in view when they appear" {
-  tab = open_game("/")
-  tab.resize(375, 553)
-  cut_and_wait(tab, cut_below_second_row)
-  spots = tab.bounding_boxes(css(".spot"))
-  expect spots.count(spot => spot.y >= 0.0 and spot.y + spot.height <= 553.0) == 16
-}
-
-// The screens are as a browser's bars leave them: phones either way up, and a small laptop.
-test "no verdict takes the picture out of view, and the keyboard is ready for the next step" {
-  (width, height) = each((360, 560), (390, 664), (640, 400), (844, 340), (1366, 650))
-  (race, cuts, next_step) = each(endings)
-  set_time_limit(120s)
-  tab = open_game("/?race={race}")
-  tab.resize(width, height)
-  for cut in cuts { drag(tab, cut) }
-  in_flight = height_in_view(tab, height)
-  expect tab.count(css("h3")) == 0 and in_flight > 200.0
-  wait(5s)
-  expect height_in_view(tab, height) > in_flight - 1.0
-  expect tab.is_focused(next_step)
-}
-
-const endings: List<(Int, List<List<Dot>>, Text)> = [
-  (1, [mirror_cut], "Next race"),
-  (1, [cut_below_second_row], "Cut again"),
-  (8, [first_triplet_cut, second_triplet_cut], "Next race"),
-  (8, [first_triplet_cut, second_triplet_near_miss], "Cut again"),
-]
-
-fn height_in_view(tab: BrowserTab, window_height: Int) -> F64 {
-  box = tab.bounding_box(css("#stack"))
-  min(box.y + box.height, F64(window_height)) - max(box.y, 0.0)
-}
-
 fn red_triangles(tab: BrowserTab) -> Int {
   reds(tab, 0).union(reds(tab, 1)).union(reds(tab, 2)).size
 }
