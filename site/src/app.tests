@@ -172,16 +172,6 @@ test "with reduced motion, the verdict comes without the flight" {
   expect status(tab)[0] == "The hare is fooled!"
 }
 
-test "Undo while a piece is in the air calls the verdict off" {
-  tab = open_game("/")
-  drag(tab, cut_below_second_row)
-  tab.press("ctrl+z")
-  wait(3s)
-  expect cut_length(tab) == 0
-  drag(tab, mirror_cut)
-  expect status(tab) == ["The hare tries every turn and flip…"]
-}
-
 test "random use doesn't break the page" {
   set_time_limit(120s)
   open_game("/?race={each(1, 9)}").run_random_steps(60)

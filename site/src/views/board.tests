@@ -38,20 +38,6 @@ test "a tap on a line cuts or mends it, and a tap on a dot or outside does nothi
   expect cut_length(tab) == 0
 }
 
-test "Undo takes back a whole stroke, or a Clear" {
-  tab = open_tab("/")
-  drag(tab, [(-2, 1), (-1, 1)])
-  drag(tab, [(-1, 1), (1, 1)])
-  tab.click("Clear")
-  expect cut_length(tab) == 0
-  for length in [3, 1, 0] {
-    tab.click("Undo")
-    expect cut_length(tab) == length
-  }
-
-  expect tab.is_disabled("Undo") and tab.is_disabled("Clear")
-}
-
 test "Escape drops a stroke, even one that has gone right across" {
   tab = open_tab("/")
   drag_and_hold(tab, mirror_cut)

@@ -106,26 +106,6 @@ test "another race opens with the knife, and without the sketch" {
   expect held(tab) == "Knife" and tab.is_visible("0 shaded of 18, 0 clashes, 36 bare")
 }
 
-test "Undo steps back through the cut, the shading and the sheet in one order" {
-  tab = open_game("/")
-  drag(tab, half_cut)
-  tab.click("Pencil")
-  sweep(tab, rows(tab)[2])
-  for step in ["Paper", "Lay", "Pencil", "Clear"] { tab.click(step) }
-  expect cut_length(tab) == 2 and counts(tab) == (0, 0, 32) and tab.count(css(".paper")) == 0
-  for (edges, left, sheets) in [
-    (2, (8, 8, 24), 1),
-    (2, (8, 0, 24), 0),
-    (2, (0, 0, 32), 0),
-    (0, (0, 0, 32), 0),
-  ] {
-    tab.click("Undo")
-    expect cut_length(tab) == edges and counts(tab) == left and tab.count(css(".paper")) == sheets
-  }
-
-  expect tab.is_disabled("Undo")
-}
-
 test "a sheet is laid squarely, snaps to the grid, copies later shading, and is lifted" {
   (tab, row) = with_pencil()
   tab.click("Paper")

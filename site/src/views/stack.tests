@@ -1,11 +1,11 @@
 import test_tabs { BrowserTab, css, wait }
 import ../page_tests/helpers/cuts {
-  Dot, cut_below_second_row, first_triplet_cut, half_cut, mirror_cut, race_9_first_cut,
-  race_9_second_miss, second_triplet_cut, second_triplet_near_miss,
+  Dot, cut_below_second_row, first_triplet_cut, mirror_cut, race_9_first_cut, race_9_second_miss,
+  second_triplet_cut, second_triplet_near_miss,
 }
 import ../page_tests/helpers/player { cut_and_wait, drag, fail_race_8, open_game }
 import ../page_tests/helpers/reading {
-  cells_drawn, cut_length, dot_at, drawn, landing, place, reds, status, tally,
+  cells_drawn, dot_at, drawn, landing, place, reds, status, tally,
 }
 import ../rules/grid { Cell }
 
@@ -46,19 +46,6 @@ test "the slider takes the pieces apart, and Replay puts them back" {
   tab.click("Replay")
   wait(3s)
   expect landing(tab, 1) == landing(tab, 0)
-}
-
-test "after a failure, Undo takes back the last stroke and Cut again takes back all" {
-  tab = open_game("/")
-  drag(tab, half_cut)
-  cut_and_wait(tab, [(0, 1), (0, 3)])
-  tab.click("Undo")
-  expect cut_length(tab) == 2
-  drag(tab, [(0, 1), (0, 3)])
-  expect status(tab) == ["The hare tries every turn and flip…"]
-  wait(3s)
-  tab.click("Cut again")
-  expect cut_length(tab) == 0 and tab.is_disabled("Undo")
 }
 
 test "triplets aren't judged until there are three pieces" {

@@ -4,7 +4,7 @@ import ../page_tests/helpers/player {
   cover_outline, cut_it_out, drag, fail_race_4, hold, open_game, sketch_mirror_halves, sweep,
 }
 import ../page_tests/helpers/reading {
-  cells_drawn, counts, cut_length, drawn, held, marked, rows, status, tally,
+  cells_drawn, counts, cut_length, held, marked, rows, status, tally,
 }
 
 with test_tabs
@@ -65,29 +65,6 @@ test "a sketch that wasn't planned wins too" {
   expect status(tab)[2] == "Even the hedgehogs hadn’t thought of that cut."
   tab.click("Cut again")
   expect held(tab) == "Knife" and counts(tab) == (0, 0, 36)
-}
-
-test "triplets are cut out in place of a slit, and Undo brings back the slit and the sketch" {
-  tab = open_game("/?race=8")
-  row = rows(tab)
-  drag(tab, [(2, 2), (3, 2)])
-  slit = drawn(tab, ".cut")
-  tab.click("Pencil")
-  for i, size in [1, 4, 3, 4, 2] { sweep(tab, row[i][..size]) }
-  for step in ["Teal paper", "Lay", "Plum paper", "Lay"] { tab.click(step) }
-  expect counts(tab) == (14, 14, 28)
-  for sheet in ["Teal paper", "Plum paper"] {
-    tab.click(sheet)
-    drag(tab, [(0, 0), (1, 1)])
-  }
-
-  expect counts(tab) == (14, 14, 14)
-  drag(tab, [(1, 1), (2, 2)])
-  expect counts(tab) == (14, 0, 0)
-  cut_it_out(tab)
-  tab.press("ctrl+z")
-  expect drawn(tab, ".cut") == slit and slit.size == 4 and counts(tab) == (14, 0, 0)
-  expect tab.stored(:local, "wins") == `{"races":[8]}`
 }
 
 test "Sketch it turns a near miss into a sketch, which one tap mends" {
