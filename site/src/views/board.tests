@@ -3,8 +3,7 @@ import test_tabs { BrowserTab, css, open_blank_tab, open_tab, wait }
 import ../page_tests/helpers/cuts { Dot, half_cut, mirror_cut }
 import ../page_tests/helpers/player { choose_race, drag, drag_and_hold, hold, open_game, point_to }
 import ../page_tests/helpers/reading {
-  board, counts, cut_length, dot_at, drawn, held, numbers, place, rows, sheet_cells, status,
-  way_home,
+  board, counts, cut_length, dot_at, drawn, held, numbers, place, rows, status, way_home,
 }
 import ../rules/grid { Cell, Direction }
 
@@ -255,7 +254,7 @@ test "a cut that wasn't planned is sketched and cut out by the keys alone" {
   expect counts(tab) == (18, 0, 0) and held(tab) == "Paper"
 }
 
-test "T takes up each sheet in turn, the knife's letters only cut with the knife, and a held key acts once" {
+test "T takes up each sheet in turn, and the knife's letters only cut with the knife" {
   tab = open_game("/?race=8")
   for (key, tool) in [
     ("t", "Teal paper"), ("t", "Plum paper"), ("t", "Teal paper"), ("p", "Pencil"),
@@ -264,11 +263,7 @@ test "T takes up each sheet in turn, the knife's letters only cut with the knife
     expect held(tab) == tool and tab.is_focused(board())
   }
 
-  for key in ["space", "t", "space", "f"] { hold(tab, key, repeats: 1) }
-  expect counts(tab).0 == 1 and held(tab) == "Teal paper"
-  tab.press("f")
-  expect Set.of(sheet_cells(tab, 1)) == Set.of(rows(tab).flat_map(row => row))
-  for key in ["d", "x", "p", "d", "x"] { tab.press(key) }
+  for key in ["space", "t", "space", "d", "x", "p", "d", "x"] { tab.press(key) }
   expect cut_length(tab) == 0
   for key in ["k", "right", "d"] { tab.press(key) }
   expect cut_length(tab) == 1

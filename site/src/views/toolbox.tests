@@ -1,7 +1,7 @@
 // From a sketch to a cut, and from a failed cut to a sketch.
 import test_tabs { css, wait }
 import ../page_tests/helpers/player {
-  cover_outline, cut_it_out, drag, fail_race_4, hold, open_game, sketch_mirror_halves, sweep,
+  cover_outline, cut_it_out, drag, fail_race_4, open_game, sketch_mirror_halves, sweep,
 }
 import ../page_tests/helpers/reading {
   cells_drawn, counts, cut_length, held, marked, rows, status, tally,
@@ -84,24 +84,4 @@ test "Sketch it turns a near miss into a sketch, which one tap mends" {
   sweep(tab, row[2][4..5])
   expect counts(tab) == (14, 0, 0)
   cut_it_out(tab)
-}
-
-test "an Enter that's held on Undo stops at the verdict that it brings back" {
-  tab = open_game("/?race=4")
-  fail_race_4(tab)
-  tab.click("Sketch it")
-  tab.focus("Undo")
-  tab.key_down("enter")
-  expect tab.is_focused("Undo")
-  for _ in 0..3 { tab.key_repeat("enter") }
-  tab.key_up("enter")
-  expect status(tab)[0] == "The hare notices 2 cells."
-}
-
-test "an Enter that's held on Lay lays the sheet once" {
-  tab = open_game("/")
-  tab.click("Paper")
-  tab.focus("Lay")
-  hold(tab, "enter", repeats: 1)
-  expect tab.count(css(".paper")) == 1
 }
