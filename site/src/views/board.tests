@@ -1,9 +1,10 @@
 // The first outline's mirror line runs from (-2, 1) to (2, 1).
-import test_tabs { BrowserTab, css, open_blank_tab, open_tab, wait }
-import ../page_tests/helpers/cuts { Dot, half_cut, mirror_cut }
-import ../page_tests/helpers/player { choose_race, drag, drag_and_hold, hold, open_game, point_to }
+import test_tabs { BrowserTab, css, open_tab, wait }
+import ../page_tests/helpers/cuts { Dot, half_cut }
+import ../page_tests/helpers/player { choose_race, drag_and_hold, open_game, point_to }
 import ../page_tests/helpers/reading {
-  board, counts, cut_length, dot_at, drawn, held, numbers, place, rows, status, way_home,
+  board, counts, cut_length, dot_at, drawn, held, knife_at, place, rows, status, translation,
+  way_home,
 }
 import ../rules/grid { Cell, Direction }
 
@@ -35,30 +36,6 @@ test "a tap on a line cuts or mends it, and a tap on a dot or outside does nothi
   expect drawn(tab, ".cut") == [0.0, 0.0, 50.0, 86.6]
   click_at(tab, 0.0, 0.5)
   expect cut_length(tab) == 0
-}
-
-test "Escape drops a stroke, even one that has gone right across" {
-  tab = open_tab("/")
-  drag_and_hold(tab, mirror_cut)
-  expect tab.count(css("#board .piece")) == 2
-  tab.press("escape")
-  point_to(tab, (0, 1))
-  tab.pointer_up()
-  expect cut_length(tab) == 0 and tab.count(css("#board .piece")) == 1
-}
-
-test "a touch that's canceled cuts nothing" {
-  tab = open_phone()
-  (start, middle, other) = (place(-2.0, 1.0), place(0.0, 1.0), place(1.0, 0.5))
-  tab.finger_down(board(), start.0, start.1)
-  tab.finger_move(board(), middle.0, middle.1)
-  expect cut_length(tab) == 2
-  tab.cancel_touch()
-  expect cut_length(tab) == 0
-
-  tab.finger_down(board(), other.0, other.1)
-  tab.finger_up()
-  expect cut_length(tab) == 1
 }
 
 test "a race can be won, and the next begun, by the keys alone" {
@@ -121,44 +98,6 @@ test "a drag cuts the same edges however fast it goes, in every direction" {
     expect not slow.is_empty()
     for moves in 1..=3 { expect cut_by_sweep(tab, from, by, moves) == slow }
   }
-}
-
-// A menu that opens during a press takes the release for itself. All that the page hears is that
-// it has lost the pointer.
-test "the knife doesn't go on cutting after a menu has taken the mouse" {
-  tab = open_tab("/")
-  drag_and_hold(tab, [(-2, 1), (-1, 1)])
-  tab.fire_event(board(), "lostpointercapture")
-  point_to(tab, (1, 1))
-  expect cut_length(tab) == 0
-}
-
-// The browser has these two ways to say that no release is coming. The press may not have moved
-// yet, or may have gone part or all of the way across.
-test "a press that's taken away cuts nothing, and leaves the keys and the next drag working" {
-  (loss, reached) = (each("pointercancel", "lostpointercapture"), each(-2, -1, 2))
-  tab = open_tab("/")
-  drag(tab, [(0, 0), (1, 0)])
-  before = drawn(tab, ".cut")
-  drag_and_hold(tab, [(-2, 1), (reached, 1)])
-  tab.fire_event(board(), loss)
-  point_to(tab, (1, 1))
-  expect drawn(tab, ".cut") == before
-
-  for key in ["down", "down", "d", "d"] { tab.press(key) }
-  expect cut_length(tab) == 3
-  tab.pointer_up()
-  drag(tab, [(0, 2), (-1, 2)])
-  expect cut_length(tab) == 4
-}
-
-fn translation(tab: BrowserTab, selector: Str) -> List<F64> {
-  numbers((tab.attribute(css(selector), "transform") else "").replace("translate(", ""))
-}
-
-fn knife_at(tab: BrowserTab) -> Dot {
-  [x, y] = translation(tab, ".keyboard-knife") else panic("no knife")
-  dot_at(x, y)
 }
 
 // This goes down a row and cuts to the right. From the first corner, it ends at (2, 0).
@@ -267,127 +206,4 @@ test "T takes up each sheet in turn, and the knife's letters only cut with the k
   expect cut_length(tab) == 0
   for key in ["k", "right", "d"] { tab.press(key) }
   expect cut_length(tab) == 1
-}
-
-test "a finger shades and slides, and a canceled touch changes nothing" {
-  tab = open_phone()
-  tab.tap("Pencil")
-  (start, end) = (place(-1.33, 0.67), place(2.33, 0.33))
-  tab.finger_down(board(), start.0, start.1)
-  tab.finger_move(board(), end.0, end.1)
-  tab.finger_up()
-  expect counts(tab) == (8, 0, 24)
-
-  tab.tap("Paper")
-  for is_canceled in [true, false] {
-    tab.finger_down(board(), 0.0, 0.0)
-    tab.finger_move(board(), 50.0, 86.6)
-    if is_canceled { tab.cancel_touch() } else { tab.finger_up() }
-    expect counts(tab) == if is_canceled { (8, 0, 24) } else { (8, 1, 17) }
-  }
-}
-
-fn open_phone() -> BrowserTab {
-  tab = open_blank_tab()
-  tab.add_touch_screen()
-  tab.visit("/?race=1")
-  tab.set_frame_rate(4)
-  tab
-}
-
-test "a second finger drops the drag, and the next drag of one finger works" {
-  tab = open_phone()
-  (start, middle, end) = (place(-2.0, 1.0), place(0.0, 1.0), place(2.0, 1.0))
-  tab.finger_down(board(), start.0, start.1)
-  tab.finger_move(board(), middle.0, middle.1)
-  expect cut_length(tab) == 2
-  tab.finger_down(board(), 0.0, 200.0, finger: 2)
-  tab.finger_up(finger: 2)
-  tab.finger_move(board(), end.0, end.1)
-  tab.finger_up()
-  expect tab.count(board()) == 1 and cut_length(tab) == 0 and tab.is_disabled("Undo")
-
-  tab.finger_down(board(), start.0, start.1)
-  tab.finger_move(board(), end.0, end.1)
-  tab.finger_up()
-  wait(3s)
-  expect status(tab)[0] == "The hare is fooled!"
-}
-
-// The browser may or may not cancel the first finger, depending on how far it had gone. A finger
-// beside the board zooms too, and one that lands while any other is down is no fresh start.
-test "once two fingers are down, nothing changes until they have all lifted" {
-  set_time_limit(120s)
-  (tool, has_moved) = (each("Knife", "Pencil", "Paper"), each(false, true))
-  (target, x, y, lifted) = each(
-    (board(), 0.0, 200.0, 1),
-    (board(), 0.0, 200.0, 2),
-    (css(".story"), 9.0, 30.0, 1),
-    ("Hint", 20.0, 20.0, 2),
-  )
-  tab = open_phone()
-  tab.tap(tool)
-  tab.finger_down(board(), -100.0, 86.6)
-  if has_moved { tab.finger_move(board(), 50.0, 86.6) }
-  tab.finger_down(target, x, y, finger: 2)
-  if has_moved { tab.finger_move(board(), 150.0, 86.6) }
-  tab.finger_up(finger: lifted)
-  tab.finger_down(board(), 50.0, 0.0, finger: 3)
-  for finger in [3, 3 - lifted] { tab.finger_up(finger: finger) }
-  expect tab.is_disabled("Undo") and tab.stored_keys(:local) == []
-  expect cut_length(tab) == 0 and counts(tab) == (0, 0, 32) and tab.count(css(".paper")) == 0
-
-  tab.finger_down(board(), 50.0, 0.0)
-  tab.finger_up()
-  expect tab.is_enabled("Undo")
-}
-
-fn has_scrolled(tab: BrowserTab) -> Bool { tab.bounding_box(css(".page")).y != 0.0 }
-
-test "the knife stops at the board's edge, with the board in view" {
-  tab = open_game("/?race=1")
-  tab.resize(640, 400)
-  tab.press("k")
-  hold(tab, "down", repeats: 14)
-  expect knife_at(tab) == (-4, 4) and not has_scrolled(tab)
-  for key in ["space", "up", "up", "up", "d"] { tab.press(key) }
-  expect drawn(tab, ".cut") == [-150.0, 86.6, -50.0, 86.6] and not has_scrolled(tab)
-}
-
-test "the pencil stops at the board's edge too" {
-  (width, height) = each((640, 400), (568, 320), (360, 550))
-  tab = open_game("/?race=1")
-  tab.resize(width, height)
-  tab.press("p")
-  hold(tab, "down", repeats: 14)
-  expect not has_scrolled(tab)
-}
-
-// The page starts a little way down, so that it could scroll either way.
-test "no arrow or Space scrolls from the board, whatever is held, but other keys still do" {
-  set_time_limit(120s)
-  (tool, is_dragging) = (each("k", "p", "t"), each(false, true))
-  tab = open_game("/?race=1")
-  tab.resize(640, 400)
-  tab.press(tool)
-  tab.scroll_by(board(), 0.0, 20.0)
-  if is_dragging { drag_and_hold(tab, [(-2, 1), (-1, 1)]) }
-  page = tab.bounding_box(css(".page"))
-  expect page.y == -20.0
-  for key in ["up", "left", "down", "right", "space"] {
-    hold(tab, key, repeats: 15)
-    expect tab.bounding_box(css(".page")) == page
-    tab.press("shift+{key}")
-    expect tab.bounding_box(css(".page")) == page
-  }
-
-  tab.press("end")
-  expect tab.bounding_box(css(".page")).y < page.y
-}
-
-test "the arrows and Space still scroll when the board hasn't the focus" {
-  tab = open_game("/?race=1")
-  tab.resize(640, 400)
-  tab.press(each("down", "space"))
-  expect has_scrolled(tab)
 }

@@ -1,25 +1,15 @@
 // The pencil and the paper. The first outline has rows of 2, 6, 8, 8, 6 and 2 cells.
-import test_tabs { BrowserTab, css }
+import test_tabs { css }
 import ../page_tests/helpers/cuts { cut_below_second_row, half_cut, mirror_cut }
 import ../page_tests/helpers/player {
-  choose_race, cut_and_wait, drag, drag_and_hold, open_game, point_in, point_to, sweep,
-  sweep_and_hold,
+  choose_race, cut_and_wait, drag, point_in, sweep, sweep_and_hold, with_pencil,
 }
 import ../page_tests/helpers/reading {
-  board, counts, cut_length, drawn, held, marked, place, rows, sheet_cells,
+  board, counts, cut_length, drawn, gold, held, marked, place, sheet_cells,
 }
 import ../rules/grid { Cell }
 
 with test_tabs
-
-fn with_pencil() -> (BrowserTab, List<List<Cell>>) {
-  tab = open_game("/")
-  expect held(tab) == "Knife"
-  tab.click("Pencil")
-  (tab, rows(tab))
-}
-
-fn gold(tab: BrowserTab) -> Set<Cell> { marked(tab, ".shading.coat-0") }
 
 test "a tap shades a cell or rubs it out, and does nothing outside the outline" {
   (tab, row) = with_pencil()
@@ -43,31 +33,6 @@ test "a drag does to every cell that it crosses what it did to the first" {
   point_in(tab, row[2][1])
   tab.pointer_up()
   expect gold(tab) == Set.of(row[2][6..])
-}
-
-type Dropping = escape | undo | pointercancel | lostpointercapture | other_tool
-
-test "a drag of the pencil or the paper that's dropped leaves no mark, and no step" {
-  set_time_limit(120s)
-  (tool, while_held) = each(("Pencil", (6, 0, 26)), ("Paper", (2, 2, 30)))
-  (tab, row) = with_pencil()
-  sweep(tab, row[0])
-  tab.click(tool)
-  sweep_and_hold(tab, row[2][..if tool == "Pencil" { 4 } else { 5 }])
-  expect counts(tab) == while_held
-  match each(Dropping.all) {
-    :escape => tab.press("escape")
-    :undo => tab.press("ctrl+z")
-    :pointercancel => tab.fire_event(board(), "pointercancel")
-    :lostpointercapture => tab.fire_event(board(), "lostpointercapture")
-    :other_tool => tab.press_in("Knife", "enter")
-  }
-
-  point_to(tab, (2, 1))
-  tab.pointer_up()
-  expect gold(tab) == Set.of(row[0]) and cut_length(tab) == 0 and tab.count(css(".paper")) == 0
-  tab.click("Undo")
-  expect gold(tab).is_empty() and tab.is_disabled("Undo")
 }
 
 test "Clear clears only the work of the tool that's held" {
@@ -145,18 +110,4 @@ test "a sheet can't be dragged off the outline, and clashes that are out of view
   for it in arrows.chunks(2) {
     expect left < it[0] < left + side and top < it[1] < top + side
   }
-}
-
-test "Turn during a drag ends the drag where it is, as a step of its own" {
-  (tab, row) = with_pencil()
-  for step in ["Paper", "Lay"] { tab.click(step) }
-  drag_and_hold(tab, [(0, 1), (1, 1)])
-  slid = sheet_cells(tab, 1)
-  tab.press_in("Turn", "enter")
-  turned = sheet_cells(tab, 1)
-  point_to(tab, (-1, 1))
-  tab.pointer_up()
-  expect sheet_cells(tab, 1) == turned and turned != slid
-  tab.click("Undo")
-  expect sheet_cells(tab, 1) == slid
 }

@@ -3,7 +3,7 @@ import test_tabs { BrowserTab, becomes_true, css, open_tab, wait }
 import ../../rules/grid { Cell }
 import ./cuts { Dot, race_4_near_miss, race_8_wide_miss }
 import ./reading {
-  board, counts, cut_length, middle_of, place, rows, sheet_cells, status, way_home,
+  board, counts, cut_length, held, middle_of, place, rows, sheet_cells, status, way_home,
 }
 
 // Every frame has to be drawn, so a low rate keeps the tests quick.
@@ -141,4 +141,11 @@ pub fn fail_race_8(tab: BrowserTab) {
   drag(tab, race_8_wide_miss[0])
   cut_and_wait(tab, race_8_wide_miss[1])
   expect status(tab)[0] == "The hare notices 15 cells."
+}
+
+pub fn with_pencil() -> (BrowserTab, List<List<Cell>>) {
+  tab = open_game("/")
+  expect held(tab) == "Knife"
+  tab.click("Pencil")
+  (tab, rows(tab))
 }

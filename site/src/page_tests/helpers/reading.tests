@@ -106,3 +106,14 @@ pub fn reds(tab: BrowserTab, coat: Int) -> Set<Cell> {
 fn moved_cells(tab: BrowserTab, group: Str, path: Str) -> Set<Cell> {
   Set.of(cells_drawn(tab, "{group} {path}", matrix: drawn(tab, group, attribute: "transform")))
 }
+
+pub fn translation(tab: BrowserTab, selector: Str) -> List<F64> {
+  numbers((tab.attribute(css(selector), "transform") else "").replace("translate(", ""))
+}
+
+pub fn knife_at(tab: BrowserTab) -> Dot {
+  [x, y] = translation(tab, ".keyboard-knife") else panic("no knife")
+  dot_at(x, y)
+}
+
+pub fn gold(tab: BrowserTab) -> Set<Cell> { marked(tab, ".shading.coat-0") }
