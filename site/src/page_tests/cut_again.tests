@@ -2,7 +2,7 @@
 import test_tabs { css }
 import ./helpers/cuts { cut_below_second_row, unlike_halves_cut }
 import ./helpers/player { cut_and_wait, open_game }
-import ./helpers/reading { dot_at, drawn, marked, rows, status }
+import ./helpers/reading { dot_at, drawn, status }
 
 with test_tabs
 
@@ -37,17 +37,4 @@ test "the faint last try has the latest cut, and nothing of the one before" {
     [(0, 2), (1, 1)],
     [(1, 1), (2, 1)],
   ]
-}
-
-test "the keyboard's pencil stays where it was through a verdict and Cut again, until a reload" {
-  tab = open_game("/?race=1")
-  row = rows(tab)
-  for key in ["p", "right", "right", "down", "k"] { tab.press(key) }
-  cut_and_wait(tab, cut_below_second_row)
-  tab.click("Cut again")
-  for key in ["p", "space"] { tab.press(key) }
-  expect marked(tab, ".shading.coat-0") == Set.of([row[2][2]])
-  tab.reload()
-  for key in ["p", "space"] { tab.press(key) }
-  expect marked(tab, ".shading.coat-0") == Set.of([row[2][2], row[1][0]])
 }

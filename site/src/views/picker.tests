@@ -1,7 +1,7 @@
-import test_tabs { BrowserTab, css, wait }
+import test_tabs { css }
 import ../page_tests/helpers/cuts { first_triplet_cut, half_cut, mirror_cut }
 import ../page_tests/helpers/player {
-  choose_race, double_press, drag, open_game, sketch_mirror_halves,
+  choose_race, drag, open_game, sketch_mirror_halves, with_work_kept,
 }
 import ../page_tests/helpers/reading { cells_drawn, cut_length, drawn }
 import ../rules/shapes { picture, published_race }
@@ -41,15 +41,6 @@ test "each rematch shows its own outline" {
   }
 }
 
-fn with_work_kept(tab: BrowserTab) -> List<Text> {
-  tab.click("Races")
-  wait(2s)
-  names = tab.texts(css(".race[title='Work kept']:has(.begun)"))
-  expect tab.count(css(".begun")) == names.size
-  tab.click("Close")
-  names
-}
-
 test "a race is marked just while it would open with a cut or a sketch" {
   tab = open_game("/")
   expect with_work_kept(tab) == []
@@ -69,15 +60,4 @@ test "a race is marked just while it would open with a cut or a sketch" {
   choose_race(tab, 1)
   tab.click("Cut it out")
   expect with_work_kept(tab) == ["40"] and tab.is_visible("1 won")
-}
-
-test "a double click or tap opens a race uncut" {
-  (race, tally, is_finger) =
-    each((9, "39 cells, so 13 each", false), (7, "cells, so", false), (5, "cells, so", true))
-  tab = open_game("/?race=1")
-  if is_finger { tab.resize(390, 844) }
-  tab.click("Races")
-  double_press(tab, "Race {race}", is_finger)
-  expect tab.is_visible("Race {race} of 74") and tab.has_text(css(".tally"), tally)
-  expect cut_length(tab) == 0 and tab.is_disabled("Undo") and with_work_kept(tab) == []
 }

@@ -149,3 +149,12 @@ pub fn with_pencil() -> (BrowserTab, List<List<Cell>>) {
   tab.click("Pencil")
   (tab, rows(tab))
 }
+
+pub fn with_work_kept(tab: BrowserTab) -> List<Text> {
+  tab.click("Races")
+  wait(2s)
+  names = tab.texts(css(".race[title='Work kept']:has(.begun)"))
+  expect tab.count(css(".begun")) == names.size
+  tab.click("Close")
+  names
+}

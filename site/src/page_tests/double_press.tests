@@ -1,9 +1,21 @@
+// The rest of a double click or tap stays off the board. test/slow_double_click.mjs has a slow one.
 import test_tabs { BrowserTab, css, wait }
-import ./page_tests/helpers/cuts { cut_below_second_row, mirror_cut }
-import ./page_tests/helpers/player { cut_and_wait, double_press, open_game, press_at }
-import ./page_tests/helpers/reading { board, cut_length, middle_of }
+import ./helpers/cuts { cut_below_second_row, mirror_cut }
+import ./helpers/player { cut_and_wait, double_press, open_game, press_at, with_work_kept }
+import ./helpers/reading { board, cut_length, middle_of }
 
 with test_tabs
+
+test "a double click or tap opens a race uncut" {
+  (race, tally, is_finger) =
+    each((9, "39 cells, so 13 each", false), (7, "cells, so", false), (5, "cells, so", true))
+  tab = open_game("/?race=1")
+  if is_finger { tab.resize(390, 844) }
+  tab.click("Races")
+  double_press(tab, "Race {race}", is_finger)
+  expect tab.is_visible("Race {race} of 74") and tab.has_text(css(".tally"), tally)
+  expect cut_length(tab) == 0 and tab.is_disabled("Undo") and with_work_kept(tab) == []
+}
 
 // All that the page says and keeps, and whether the keys would work the board.
 fn outcome(tab: BrowserTab) -> (Text, List<Text?>, Bool) {
