@@ -1,7 +1,8 @@
+// What each hint shows, and how long it lasts.
 import test_tabs { css }
-import ../page_tests/helpers/cuts { cut_below_second_row }
-import ../page_tests/helpers/player { cut_and_wait, open_game }
-import ../page_tests/helpers/reading { cut_length, drawn, status }
+import ./helpers/cuts { cut_below_second_row }
+import ./helpers/player { cut_and_wait, open_game }
+import ./helpers/reading { cut_length, drawn, status }
 
 with test_tabs
 
@@ -30,24 +31,12 @@ test "each hint gives away more, cuts nothing, and is gone in another race" {
     == "Compared with one of them, another is turned halfway round and the third is flipped over."
 }
 
-test "a failed cut leaves a faint trace, until the race changes" {
-  tab = open_game("/")
+test "the hints that were given stay through a verdict and Cut again, and H gives none meanwhile" {
+  tab = open_game("/?race=1")
+  for step in ["Hint", "Show noses"] { tab.click(step) }
   cut_and_wait(tab, cut_below_second_row)
+  tab.press("h")
   tab.click("Cut again")
-  expect drawn(tab, ".last-try")
-    == [-100.0, 0.0, 0.0, 0.0, 0.0, 0.0, 100.0, 0.0, 100.0, 0.0, 200.0, 0.0]
-  tab.click("Races")
-  tab.click("Race 2")
-  expect drawn(tab, ".last-try").is_empty()
-}
-
-test "the sketch is drawn over the pieces and under the cut and the hints, whichever tool is held" {
-  tab = open_game("/")
-  for key in ["p", "space", "t", "space", "h", "h", "h", each("k", "p", "t")] { tab.press(key) }
-  for mark in [".paper", ".shading.coat-0", ".shading.coat-1", ".clashes"] {
-    expect tab.is_visible(css(".piece ~ {mark}"))
-    for over in [".cut", ".hinted", ".peeking + .peeking"] {
-      expect tab.count(css("{mark} ~ {over}")) == 1
-    }
-  }
+  expect tab.count(css(".peeking")) == 2 and drawn(tab, ".hinted").is_empty()
+  expect tab.is_visible("Show half")
 }

@@ -1,11 +1,7 @@
-// From a sketch to a cut, and from a failed cut to a sketch.
-import test_tabs { css, wait }
-import ../page_tests/helpers/player {
-  cover_outline, cut_it_out, drag, fail_race_4, open_game, sketch_mirror_halves, sweep,
-}
-import ../page_tests/helpers/reading {
-  cells_drawn, counts, cut_length, held, marked, rows, status, tally,
-}
+// From a sketch to a cut.
+import test_tabs { wait }
+import ./helpers/player { cover_outline, cut_it_out, drag, open_game, sketch_mirror_halves, sweep }
+import ./helpers/reading { cells_drawn, counts, cut_length, held, marked, rows, status }
 
 with test_tabs
 
@@ -65,23 +61,4 @@ test "a sketch that wasn't planned wins too" {
   expect status(tab)[2] == "Even the hedgehogs hadn’t thought of that cut."
   tab.click("Cut again")
   expect held(tab) == "Knife" and counts(tab) == (0, 0, 36)
-}
-
-test "Sketch it turns a near miss into a sketch, which one tap mends" {
-  tab = open_game("/?race=4")
-  fail_race_4(tab)
-  tab.click("Sketch it")
-  expect cut_length(tab) == 0 and held(tab) == "Pencil"
-  expect tab.is_visible("13 shaded of 14, 0 clashes, 2 bare")
-  row = rows(tab)
-  colored = marked(tab, ".shading.coat-0").union(marked(tab, ".shading.coat-1"))
-  expect row.flat_map(cells => cells.filter(cell => not colored.has(cell)))
-    == [row[2][4], row[5][0]]
-  tab.click("Undo")
-  expect status(tab)[0] == "The hare notices 2 cells." and tab.count(css(".spot")) == 2
-  expect tally(tab) == ["13 gold", "15 teal"]
-  tab.click("Sketch it")
-  sweep(tab, row[2][4..5])
-  expect counts(tab) == (14, 0, 0)
-  cut_it_out(tab)
 }

@@ -1,13 +1,8 @@
-// The pencil and the paper. The first outline has rows of 2, 6, 8, 8, 6 and 2 cells.
+// Shading, and moving a sheet. The first outline has rows of 2, 6, 8, 8, 6 and 2 cells.
 import test_tabs { css }
-import ../page_tests/helpers/cuts { cut_below_second_row, half_cut, mirror_cut }
-import ../page_tests/helpers/player {
-  choose_race, cut_and_wait, drag, point_in, sweep, sweep_and_hold, with_pencil,
-}
-import ../page_tests/helpers/reading {
-  board, counts, cut_length, drawn, gold, held, marked, place, sheet_cells,
-}
 import ../rules/grid { Cell }
+import ./helpers/player { drag, open_game, point_in, sweep, sweep_and_hold, with_pencil }
+import ./helpers/reading { board, counts, cut_length, drawn, gold, marked, place, sheet_cells }
 
 with test_tabs
 
@@ -33,42 +28,6 @@ test "a drag does to every cell that it crosses what it did to the first" {
   point_in(tab, row[2][1])
   tab.pointer_up()
   expect gold(tab) == Set.of(row[2][6..])
-}
-
-test "Clear clears only the work of the tool that's held" {
-  (tab, row) = with_pencil()
-  sweep(tab, row[2])
-  tab.click("Knife")
-  expect tab.is_disabled("Clear")
-  drag(tab, half_cut)
-  tab.click("Clear")
-  expect cut_length(tab) == 0 and gold(tab).size == 8
-  tab.click("Undo")
-  tab.click("Pencil")
-  tab.click("Clear")
-  expect cut_length(tab) == 2 and gold(tab).is_empty() and tab.is_disabled("Clear")
-}
-
-test "a failed verdict and Cut again leave the sketch, and the knife's win wipes it" {
-  (tab, row) = with_pencil()
-  sweep(tab, row[2])
-  tab.click("Knife")
-  cut_and_wait(tab, cut_below_second_row)
-  tab.click("Cut again")
-  expect counts(tab) == (8, 0, 24)
-  cut_and_wait(tab, mirror_cut)
-  tab.press("ctrl+z")
-  expect counts(tab) == (8, 0, 24) and cut_length(tab) == 0
-  cut_and_wait(tab, mirror_cut)
-  tab.click("Cut again")
-  expect counts(tab) == (0, 0, 32)
-}
-
-test "another race opens with the knife, and without the sketch" {
-  (tab, row) = with_pencil()
-  sweep(tab, row[2])
-  choose_race(tab, 2)
-  expect held(tab) == "Knife" and tab.is_visible("0 shaded of 18, 0 clashes, 36 bare")
 }
 
 test "a sheet is laid squarely, snaps to the grid, copies later shading, and is lifted" {
@@ -109,5 +68,16 @@ test "a sheet can't be dragged off the outline, and clashes that are out of view
   expect unseen > 0 and arrows.size == 6 * unseen
   for it in arrows.chunks(2) {
     expect left < it[0] < left + side and top < it[1] < top + side
+  }
+}
+
+test "the sketch is drawn over the pieces and under the cut and the hints, whichever tool is held" {
+  tab = open_game("/")
+  for key in ["p", "space", "t", "space", "h", "h", "h", each("k", "p", "t")] { tab.press(key) }
+  for mark in [".paper", ".shading.coat-0", ".shading.coat-1", ".clashes"] {
+    expect tab.is_visible(css(".piece ~ {mark}"))
+    for over in [".cut", ".hinted", ".peeking + .peeking"] {
+      expect tab.count(css("{mark} ~ {over}")) == 1
+    }
   }
 }
