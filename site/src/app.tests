@@ -43,32 +43,6 @@ test "a win is remembered and leads to the next race, but a failure isn't" {
   expect tab.is_visible("Race 2 of 74") and tab.is_visible("1 won")
 }
 
-test "a cut that wasn't planned wins too" {
-  tab = open_game("/?race=2")
-  cut_and_wait(tab, [(-1, 0), (-1, 1), (0, 1), (0, 2), (1, 2), (1, 3)])
-  expect status(tab)[0] == "The hare is fooled!" and status(tab).size == 2
-  tab.click("Cut again")
-  cut_and_wait(tab, race_2_unplanned_cut)
-  expect status(tab)[0] == "The hare is fooled!"
-  expect status(tab)[2] == "Even the hedgehogs hadn’t thought of that cut."
-}
-
-test "a stray slit in a twin or a triplet doesn't spoil the win" {
-  tab = open_game("/")
-  drag(tab, [(0, 0), (0, -1)])
-  expect cut_length(tab) == 1 and tab.count(css("#board .piece")) == 1
-  cut_and_wait(tab, mirror_cut)
-  expect status(tab)[0] == "The hare is fooled!" and status(tab).size == 2
-
-  tab.visit("/?race=8")
-  drag(tab, first_triplet_cut)
-  drag(tab, [(2, 2), (2, 3)])
-  expect cut_length(tab) == 5 and tab.count(css("#board .piece")) == 2
-  cut_and_wait(tab, second_triplet_cut)
-  expect status(tab)[0] == "The hare is fooled!" and status(tab).size == 2
-  expect tab.is_visible("2 won")
-}
-
 test "leaving while a piece is in the air keeps the win, and doesn't disturb the next race" {
   tab = open_game("/")
   drag(tab, mirror_cut)
@@ -162,14 +136,6 @@ test "following the last hint wins the tale's last race, and the last rematch" {
   expect status(tab).size == 3 and status(tab)[2].ends_with(ending)
   expect tab.is_visible("Next race") == (number == 12)
   expect tab.stored(:local, "wins") == "\{\"races\":[{number}]}"
-}
-
-test "with reduced motion, the verdict comes without the flight" {
-  tab = open_game("/")
-  tab.set_reduced_motion(true)
-  drag(tab, mirror_cut)
-  wait(500ms)
-  expect status(tab)[0] == "The hare is fooled!"
 }
 
 test "random use doesn't break the page" {

@@ -117,3 +117,45 @@ pub fn knife_at(tab: BrowserTab) -> Dot {
 }
 
 pub fn gold(tab: BrowserTab) -> Set<Cell> { marked(tab, ".shading.coat-0") }
+
+// Checks that the layers are the outline's pieces, and that the red cells and the spots are just
+// the cells that some layer lacks, with each spot ringed in its own layer's coat. It returns how
+// many there are.
+pub fn count_leftovers(tab: BrowserTab, outline: [Cell]) -> Int {
+  indexes = List.filled_by(tab.count(css(".layer")), i => i)
+  starts = indexes.flat_map(i => cells_drawn(tab, ".layer .coat-{i} .facets"))
+  expect starts.size == outline.size and Set.of(starts) == Set.of(outline)
+
+  layers = indexes.map(i => landing(tab, i))
+  var spots = 0
+  for i, cells in layers {
+    leftovers = cells.filter(cell => not layers.all(other => other.has(cell)))
+    expect reds(tab, i) == leftovers
+    spotted = List.filled_by(leftovers.size, n => cell_under_spot(tab, spots + n + 1))
+    expect Set.of(spotted) == leftovers
+    rings = drawn(tab, ".spot-rings.coat-{i}").chunks(4).list()
+    expect rings.size == leftovers.size
+    for n, ring in rings {
+      for axis, name in ["cx", "cy"] {
+        spot = drawn(tab, ".spot:nth-of-type({spots + n + 1})", attribute: name)
+        expect ring[axis].is_near(spot[0], 0.1)
+      }
+    }
+
+    spots += leftovers.size
+  }
+
+  expect tab.count(css(".spot")) == spots
+  spots
+}
+
+// The spot has to be near the cell's center, though triplets' spots are a little to one side.
+pub fn cell_under_spot(tab: BrowserTab, n: Int) -> Cell {
+  [x, y] = ["cx", "cy"].map(name => drawn(tab, ".spot:nth-of-type({n})", attribute: name)[0])
+    else panic("not two")
+  r = (3.0 * y / 86.6).round()
+  q = (3.0 * x / 100.0 - r / 2.0).round()
+  center = place(q / 3.0, r / 3.0)
+  expect (center.0 - x).hypot(center.1 - y) < 12.5
+  Cell { q: q.to_int_clamped(), r: r.to_int_clamped() }
+}
