@@ -1,8 +1,8 @@
 // What each hint shows, and how long it lasts.
-import test_tabs { css }
+import test_tabs { css, wait }
 import ./helpers/cuts { cut_below_second_row }
 import ./helpers/player { cut_and_wait, open_game }
-import ./helpers/reading { cut_length, drawn, status }
+import ./helpers/reading { board, cut_length, drawn, status }
 
 with test_tabs
 
@@ -39,4 +39,21 @@ test "the hints that were given stay through a verdict and Cut again, and H give
   tab.click("Cut again")
   expect tab.count(css(".peeking")) == 2 and drawn(tab, ".hinted").is_empty()
   expect tab.is_visible("Show half")
+}
+
+test "following the last hint wins the tale's last race, and the last rematch" {
+  (number, ending) = each((12, "wants a rematch…"), (74, "The end."))
+  set_time_limit(120s)
+  tab = open_game("/?race={number}")
+  for _ in 0..4 { tab.press("h") }
+  for line in drawn(tab, ".hinted").chunks(4) {
+    tab.point_at(board(), (line[0] + line[2]) / 2.0, (line[1] + line[3]) / 2.0)
+    tab.pointer_down()
+    tab.pointer_up()
+  }
+
+  wait(5s)
+  expect status(tab).size == 3 and status(tab)[2].ends_with(ending)
+  expect tab.is_visible("Next race") == (number == 12)
+  expect tab.stored(:local, "wins") == "\{\"races\":[{number}]}"
 }

@@ -1,9 +1,8 @@
+// What the hare and the hedgehogs do and say.
 import test_tabs { css }
-import ../page_tests/helpers/cuts {
-  cut_below_second_row, first_triplet_cut, mirror_cut, second_triplet_cut,
-}
-import ../page_tests/helpers/player { cut_and_wait, drag, open_game }
-import ../page_tests/helpers/reading { drawn, status, tally }
+import ./helpers/cuts { cut_below_second_row, first_triplet_cut, mirror_cut, second_triplet_cut }
+import ./helpers/player { cut_and_wait, drag, open_game }
+import ./helpers/reading { drawn, status, tally }
 
 with test_tabs
 

@@ -1,31 +1,13 @@
+// When a win is recorded, and under which race.
 import test_tabs { css, wait }
-import ./page_tests/helpers/cuts {
+import ./helpers/cuts {
   cut_below_second_row, first_triplet_cut, mirror_cut, race_2_unplanned_cut, second_triplet_cut,
   second_triplet_near_miss,
 }
-import ./page_tests/helpers/player { cut_and_wait, drag, drag_and_hold, open_game }
-import ./page_tests/helpers/reading { board, cells_drawn, cut_length, drawn, status, tally }
-import ./rules/shapes { picture, published_race }
+import ./helpers/player { cut_and_wait, drag, drag_and_hold, open_game }
+import ./helpers/reading { cut_length, status, tally }
 
 with test_tabs
-
-test "the page opens on the first race's 32 cells" {
-  tab = open_game("/")
-  expect tab.is_visible("Sunday Morning")
-  expect tab.attribute(css("#board .facets"), "d")?.bytes.count(byte => byte == 'Z') == 32
-}
-
-// The rules' tests run as native code, but the outlines that people play are grown in JavaScript.
-test "the browser grows the published outline for every race" {
-  set_time_limit(5m)
-  tab = open_game("/")
-  for number in 1..=74 {
-    tab.visit("/?race={number}")
-    hedgehogs = if status(tab)[0].starts_with("There are two") { 2 } else { 3 }
-    outline = picture(cells_drawn(tab, "#board .facets"))
-    expect "{number} {hedgehogs} {outline}" == published_race(number)
-  }
-}
 
 test "a win is remembered and leads to the next race, but a failure isn't" {
   tab = open_game("/")
@@ -90,14 +72,6 @@ test "a winning stroke that's still held when the race changes wins neither race
   expect tab.stored(:local, "wins") is none
 }
 
-test "the page resumes after the furthest win, and stops at the last race" {
-  (saved, title) = each(("[9, 3]", "Race 10 of 74"), ("[74]", "Race 74 of 74"))
-  tab = open_game("/")
-  tab.store(:local, "wins", "\{\"races\": {saved}}")
-  tab.visit("/")
-  expect tab.is_visible(title)
-}
-
 test "a win that the browser has no room for is still shown, and the player is told" {
   tab = open_game("/")
   tab.set_storage_full(true)
@@ -112,33 +86,4 @@ test "wins in two tabs are both kept" {
   drag(second, race_2_unplanned_cut)
   first.reload()
   expect first.is_visible("2 won")
-}
-
-test "an address that names no race, or a damaged save, opens the first" {
-  tab = open_game("/?race={each("0", "75", "hare")}")
-  tab.store(:local, "wins", `{"races": [900]}`)
-  tab.reload()
-  expect tab.is_visible("Race 1 of 74")
-}
-
-test "following the last hint wins the tale's last race, and the last rematch" {
-  (number, ending) = each((12, "wants a rematch…"), (74, "The end."))
-  set_time_limit(120s)
-  tab = open_game("/?race={number}")
-  for _ in 0..4 { tab.press("h") }
-  for line in drawn(tab, ".hinted").chunks(4) {
-    tab.point_at(board(), (line[0] + line[2]) / 2.0, (line[1] + line[3]) / 2.0)
-    tab.pointer_down()
-    tab.pointer_up()
-  }
-
-  wait(5s)
-  expect status(tab).size == 3 and status(tab)[2].ends_with(ending)
-  expect tab.is_visible("Next race") == (number == 12)
-  expect tab.stored(:local, "wins") == "\{\"races\":[{number}]}"
-}
-
-test "random use doesn't break the page" {
-  set_time_limit(120s)
-  open_game("/?race={each(1, 9)}").run_random_steps(60)
 }

@@ -1,13 +1,13 @@
 // How a verdict follows the sketch that was on the board.
 import test_tabs { BrowserTab, css, wait }
-import ./page_tests/helpers/cuts { cut_below_second_row, race_4_near_miss }
-import ./page_tests/helpers/player {
+import ../rules/grid { Cell }
+import ./helpers/cuts { cut_below_second_row, race_4_near_miss }
+import ./helpers/player {
   cover_outline, cut_and_wait, cut_it_out, drag, drag_and_hold, lay_sheet, open_game, shade,
 }
-import ./page_tests/helpers/reading {
+import ./helpers/reading {
   cells_drawn, counts, drawn, landing, marked, rows, sheet_cells, status, tally,
 }
-import ./rules/grid { Cell }
 
 with test_tabs
 

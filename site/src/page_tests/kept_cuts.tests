@@ -1,9 +1,8 @@
+// How the browser keeps each race's unfinished cut. test/history.mjs has Back and Forward.
 import test_tabs { css, wait }
-import ./page_tests/helpers/cuts { cut_below_second_row, first_triplet_cut, half_cut, mirror_cut }
-import ./page_tests/helpers/player {
-  choose_race, cut_and_wait, drag, drag_and_hold, open_game, work_kept,
-}
-import ./page_tests/helpers/reading { cut_length, drawn, status, tally }
+import ./helpers/cuts { cut_below_second_row, first_triplet_cut, half_cut, mirror_cut }
+import ./helpers/player { choose_race, cut_and_wait, drag, drag_and_hold, open_game, work_kept }
+import ./helpers/reading { cut_length, drawn, status, tally }
 
 with test_tabs
 

@@ -1,10 +1,9 @@
+// What Races shows, and what choosing one does.
 import test_tabs { css }
-import ../page_tests/helpers/cuts { first_triplet_cut, half_cut, mirror_cut }
-import ../page_tests/helpers/player {
-  choose_race, drag, open_game, sketch_mirror_halves, with_work_kept,
-}
-import ../page_tests/helpers/reading { cells_drawn, cut_length, drawn }
 import ../rules/shapes { picture, published_race }
+import ./helpers/cuts { first_triplet_cut, half_cut, mirror_cut }
+import ./helpers/player { choose_race, drag, open_game, sketch_mirror_halves, with_work_kept }
+import ./helpers/reading { cells_drawn, cut_length, drawn }
 
 with test_tabs
 

@@ -1,9 +1,10 @@
+// The small picture of each turn and flip, after a verdict on twins.
 import test_tabs { css }
-import ../page_tests/helpers/cuts { cut_below_second_row, mirror_cut, unlike_halves_cut }
-import ../page_tests/helpers/player { cut_and_wait, fail_race_4, open_game }
-import ../page_tests/helpers/reading { cells_drawn, status, tally }
 import ../rules/grid { Cell }
 import ../rules/shapes { picture }
+import ./helpers/cuts { cut_below_second_row, mirror_cut, unlike_halves_cut }
+import ./helpers/player { cut_and_wait, fail_race_4, open_game }
+import ./helpers/reading { cells_drawn, status, tally }
 
 with test_tabs
 

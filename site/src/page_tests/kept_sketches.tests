@@ -1,10 +1,11 @@
+// How the browser keeps each race's sketch.
 import test_tabs { css, wait }
-import ./page_tests/helpers/cuts { cut_below_second_row, half_cut, mirror_cut }
-import ./page_tests/helpers/player {
+import ./helpers/cuts { cut_below_second_row, half_cut, mirror_cut }
+import ./helpers/player {
   choose_race, cut_and_wait, drag, open_game, shade, sketch_mirror_halves, sweep_and_hold,
   work_kept,
 }
-import ./page_tests/helpers/reading { counts, cut_length, held, rows, sheet_cells }
+import ./helpers/reading { counts, cut_length, held, rows, sheet_cells }
 
 with test_tabs
 
