@@ -2,7 +2,7 @@
 import test_tabs { css }
 import ./helpers/cuts { cut_below_second_row, half_cut, mirror_cut, unlike_halves_cut }
 import ./helpers/player { choose_race, cut_and_wait, drag, open_game, sweep, with_pencil }
-import ./helpers/reading { counts, cut_length, dot_at, drawn, gold, held, status }
+import ./helpers/reading { counts, cut_length, dot_at, drawn, gold_cells, held, status }
 
 with test_tabs
 
@@ -13,11 +13,11 @@ test "Clear clears only the work of the tool that's held" {
   expect tab.is_disabled("Clear")
   drag(tab, half_cut)
   tab.click("Clear")
-  expect cut_length(tab) == 0 and gold(tab).size == 8
+  expect cut_length(tab) == 0 and gold_cells(tab).size == 8
   tab.click("Undo")
   tab.click("Pencil")
   tab.click("Clear")
-  expect cut_length(tab) == 2 and gold(tab).is_empty() and tab.is_disabled("Clear")
+  expect cut_length(tab) == 2 and gold_cells(tab).is_empty() and tab.is_disabled("Clear")
 }
 
 test "a failed verdict and Cut again leave the sketch, and the knife's win wipes it" {

@@ -1,7 +1,7 @@
 // The rest of a double click or tap stays off the board. test/slow_double_click.mjs has a slow one.
 import test_tabs { BrowserTab, css, wait }
 import ./helpers/cuts { cut_below_second_row, mirror_cut }
-import ./helpers/player { cut_and_wait, double_press, open_game, press_at, with_work_kept }
+import ./helpers/player { cut_and_wait, double_press, open_game, press_at, races_marked }
 import ./helpers/reading { board, cut_length, middle_of }
 
 with test_tabs
@@ -14,7 +14,7 @@ test "a double click or tap opens a race uncut" {
   tab.click("Races")
   double_press(tab, "Race {race}", is_finger)
   expect tab.is_visible("Race {race} of 74") and tab.has_text(css(".tally"), tally)
-  expect cut_length(tab) == 0 and tab.is_disabled("Undo") and with_work_kept(tab) == []
+  expect cut_length(tab) == 0 and tab.is_disabled("Undo") and races_marked(tab) == []
 }
 
 // All that the page says and keeps, and whether the keys would work the board.

@@ -2,7 +2,7 @@
 import test_tabs { css, open_tab }
 import ./helpers/cuts { mirror_cut }
 import ./helpers/player { drag, drag_and_hold, point_to, sweep, sweep_and_hold, with_pencil }
-import ./helpers/reading { board, counts, cut_length, drawn, gold, sheet_cells }
+import ./helpers/reading { board, counts, cut_length, drawn, gold_cells, sheet_cells }
 
 with test_tabs
 
@@ -65,9 +65,11 @@ test "a drag of the pencil or the paper that's dropped leaves no mark, and no st
 
   point_to(tab, (2, 1))
   tab.pointer_up()
-  expect gold(tab) == Set.of(row[0]) and cut_length(tab) == 0 and tab.count(css(".paper")) == 0
+  expect gold_cells(tab) == Set.of(row[0])
+    and cut_length(tab) == 0
+    and tab.count(css(".paper")) == 0
   tab.click("Undo")
-  expect gold(tab).is_empty() and tab.is_disabled("Undo")
+  expect gold_cells(tab).is_empty() and tab.is_disabled("Undo")
 }
 
 test "Turn during a drag ends the drag where it is, as a step of its own" {

@@ -2,7 +2,7 @@
 import test_tabs { css }
 import ../rules/shapes { picture, published_race }
 import ./helpers/cuts { first_triplet_cut, half_cut, mirror_cut }
-import ./helpers/player { choose_race, drag, open_game, sketch_mirror_halves, with_work_kept }
+import ./helpers/player { choose_race, drag, open_game, races_marked, sketch_mirror_halves }
 import ./helpers/reading { cells_drawn, cut_length, drawn }
 
 with test_tabs
@@ -42,7 +42,7 @@ test "each rematch shows its own outline" {
 
 test "a race is marked just while it would open with a cut or a sketch" {
   tab = open_game("/")
-  expect with_work_kept(tab) == []
+  expect races_marked(tab) == []
   drag(tab, half_cut)
   sketch_mirror_halves(tab)
   choose_race(tab, 40)
@@ -52,11 +52,11 @@ test "a race is marked just while it would open with a cut or a sketch" {
   tab.store(:local, "cut/2", `{"race":2,"edges":[{"q":41,"r":2}]}`)
   tab.store(:local, "sketch/3", `{"race":3,"shading":[{"q":31,"r":1}],"papers":[null]}`)
   tab.reload()
-  expect with_work_kept(tab) == ["1. Sunday Morning", "8. A Cousin Calls", "40"]
+  expect races_marked(tab) == ["1. Sunday Morning", "8. A Cousin Calls", "40"]
   expect not tab.is_visible("1 won")
 
   tab.click("Clear")
   choose_race(tab, 1)
   tab.click("Cut it out")
-  expect with_work_kept(tab) == ["40"] and tab.is_visible("1 won")
+  expect races_marked(tab) == ["40"] and tab.is_visible("1 won")
 }

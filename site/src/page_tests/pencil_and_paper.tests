@@ -2,7 +2,9 @@
 import test_tabs { css }
 import ../rules/grid { Cell }
 import ./helpers/player { drag, open_game, point_in, sweep, sweep_and_hold, with_pencil }
-import ./helpers/reading { board, counts, cut_length, drawn, gold, marked, place, sheet_cells }
+import ./helpers/reading {
+  board, counts, cut_length, drawn, gold_cells, marked, place, sheet_cells,
+}
 
 with test_tabs
 
@@ -11,23 +13,23 @@ test "a tap shades a cell or rubs it out, and does nothing outside the outline" 
   sweep(tab, [Cell { q: -5, r: -2 }])
   expect counts(tab) == (0, 0, 32) and tab.is_disabled("Undo")
   sweep(tab, row[1][2..3])
-  expect gold(tab) == Set.of(row[1][2..3]) and counts(tab) == (1, 0, 31)
+  expect gold_cells(tab) == Set.of(row[1][2..3]) and counts(tab) == (1, 0, 31)
   sweep(tab, row[1][2..3])
-  expect gold(tab).is_empty() and cut_length(tab) == 0
+  expect gold_cells(tab).is_empty() and cut_length(tab) == 0
 }
 
 test "a drag does to every cell that it crosses what it did to the first" {
   (tab, row) = with_pencil()
   sweep(tab, row[2][2..5])
   sweep(tab, row[2])
-  expect tab.is_visible("8 shaded of 16, 0 clashes, 24 bare") and gold(tab) == Set.of(row[2])
+  expect tab.is_visible("8 shaded of 16, 0 clashes, 24 bare") and gold_cells(tab) == Set.of(row[2])
   sweep(tab, row[2][3..4])
 
   // This begins outside the outline, and goes back over its own track.
   sweep_and_hold(tab, [Cell { q: -8, r: 1 }, row[2][5]])
   point_in(tab, row[2][1])
   tab.pointer_up()
-  expect gold(tab) == Set.of(row[2][6..])
+  expect gold_cells(tab) == Set.of(row[2][6..])
 }
 
 test "a sheet is laid squarely, snaps to the grid, copies later shading, and is lifted" {
@@ -50,7 +52,8 @@ test "a sheet is laid squarely, snaps to the grid, copies later shading, and is 
   expect counts(tab) == (1, 0, 31) and tab.count(css(".paper")) == 0
   tab.click("Lay")
   expect tab.is_visible("1 shaded of 16, 1 clash, 31 bare")
-  expect marked(tab, ".clashes") == gold(tab) and marked(tab, ".shading.coat-1") == gold(tab)
+  expect marked(tab, ".clashes") == gold_cells(tab)
+    and marked(tab, ".shading.coat-1") == gold_cells(tab)
 }
 
 test "a sheet can't be dragged off the outline, and clashes that are out of view count, with arrows" {

@@ -13,20 +13,28 @@ pub fn open_game(address: Str, browser: Str = "tab") -> BrowserTab {
   tab
 }
 
-pub fn point_to(tab: BrowserTab, dot: Dot) {
-  (x, y) = place(F64(dot.0), F64(dot.1))
-  tab.point_at(board(), x, y)
+pub fn choose_race(tab: BrowserTab, number: Int) {
+  tab.click("Races")
+  tab.click(css(".race[aria-label='Race {number}'], .race[aria-label='Race {number}, won']"))
 }
 
-pub fn drag_and_hold(tab: BrowserTab, dots: [Dot]) {
-  point_to(tab, dots[0])
-  tab.pointer_down()
-  for dot in dots[1..] { point_to(tab, dot) }
+// How many edges are cut and how many cells are shaded, when a race is opened in a new tab.
+pub fn work_kept(race: Int) -> (Int, Int) {
+  tab = open_game("/?race={race}")
+  expect tab.count(board()) == 1
+  work = (cut_length(tab), counts(tab).0)
+  tab.close()
+  work
 }
 
-pub fn drag(tab: BrowserTab, dots: [Dot]) {
-  drag_and_hold(tab, dots)
-  tab.pointer_up()
+// The races that the list marks as having work kept.
+pub fn races_marked(tab: BrowserTab) -> List<Text> {
+  tab.click("Races")
+  wait(2s)
+  names = tab.texts(css(".race[title='Work kept']:has(.begun)"))
+  expect tab.count(css(".begun")) == names.size
+  tab.click("Close")
+  names
 }
 
 // Clicks or taps whatever is at this place in the window.
@@ -52,44 +60,10 @@ pub fn double_press(tab: BrowserTab, target: Str, is_finger: Bool) {
   press_at(tab, at, is_finger)
 }
 
-pub fn cut_and_wait(tab: BrowserTab, dots: [Dot]) {
-  drag(tab, dots)
-  expect becomes_true(5s, () => tab.count(css("h3")) == 1)
-}
-
-pub fn choose_race(tab: BrowserTab, number: Int) {
-  tab.click("Races")
-  tab.click(css(".race[aria-label='Race {number}'], .race[aria-label='Race {number}, won']"))
-}
-
-pub fn point_in(tab: BrowserTab, cell: Cell) {
-  (x, y) = place(F64(cell.q) / 3.0, F64(cell.r) / 3.0)
-  tab.point_at(board(), x, y)
-}
-
-// Presses in the first of these cells, which are in one row, and goes straight to the last.
-pub fn sweep_and_hold(tab: BrowserTab, cells: [Cell]) {
-  point_in(tab, cells[0])
-  tab.pointer_down()
-  point_in(tab, cells[cells.size - 1])
-}
-
-pub fn sweep(tab: BrowserTab, cells: [Cell]) {
-  sweep_and_hold(tab, cells)
-  tab.pointer_up()
-}
-
-pub fn cover_outline(tab: BrowserTab) {
-  (q, r) = way_home(tab)
-  drag(tab, [(-q / 2, 1 - r / 2), (q - q / 2, 1 + r - r / 2)])
-  expect Set.of(sheet_cells(tab, 1)) == Set.of(rows(tab).flat_map(row => row))
-}
-
-// Shades the top half of the first outline, and lays the sheet so that it colors the bottom half.
-pub fn sketch_mirror_halves(tab: BrowserTab) {
-  shade(tab, rows(tab)[..3])
-  lay_sheet(tab, is_flipped: true, turns: 3)
-  cover_outline(tab)
+pub fn hold(tab: BrowserTab, key: Str, repeats: Int) {
+  tab.key_down(key)
+  for _ in 0..repeats { tab.key_repeat(key) }
+  tab.key_up(key)
 }
 
 pub fn tab_to_undo(tab: BrowserTab) {
@@ -100,36 +74,25 @@ pub fn tab_to_undo(tab: BrowserTab) {
   expect tab.is_focused("Undo")
 }
 
-pub fn shade(tab: BrowserTab, rows: [List<Cell>]) {
-  tab.click("Pencil")
-  for row in rows { sweep(tab, row) }
+pub fn point_to(tab: BrowserTab, dot: Dot) {
+  (x, y) = place(F64(dot.0), F64(dot.1))
+  tab.point_at(board(), x, y)
 }
 
-pub fn lay_sheet(tab: BrowserTab, is_flipped: Bool = false, turns: Int = 0) {
-  for step in ["Paper", "Lay"] { tab.click(step) }
-  if is_flipped { tab.click("Flip") }
-  for _ in 0..turns { tab.click("Turn") }
+pub fn drag_and_hold(tab: BrowserTab, dots: [Dot]) {
+  point_to(tab, dots[0])
+  tab.pointer_down()
+  for dot in dots[1..] { point_to(tab, dot) }
 }
 
-pub fn cut_it_out(tab: BrowserTab) {
-  tab.click("Cut it out")
-  wait(5s)
-  expect status(tab)[0] == "The hare is fooled!" and not tab.is_visible("Sketch it")
+pub fn drag(tab: BrowserTab, dots: [Dot]) {
+  drag_and_hold(tab, dots)
+  tab.pointer_up()
 }
 
-pub fn hold(tab: BrowserTab, key: Str, repeats: Int) {
-  tab.key_down(key)
-  for _ in 0..repeats { tab.key_repeat(key) }
-  tab.key_up(key)
-}
-
-// How many edges are cut and how many cells are shaded, when a race is opened in a new tab.
-pub fn work_kept(race: Int) -> (Int, Int) {
-  tab = open_game("/?race={race}")
-  expect tab.count(board()) == 1
-  work = (cut_length(tab), counts(tab).0)
-  tab.close()
-  work
+pub fn cut_and_wait(tab: BrowserTab, dots: [Dot]) {
+  drag(tab, dots)
+  expect becomes_true(5s, () => tab.count(css("h3")) == 1)
 }
 
 pub fn fail_race_4(tab: BrowserTab) {
@@ -150,11 +113,49 @@ pub fn with_pencil() -> (BrowserTab, List<List<Cell>>) {
   (tab, rows(tab))
 }
 
-pub fn with_work_kept(tab: BrowserTab) -> List<Text> {
-  tab.click("Races")
-  wait(2s)
-  names = tab.texts(css(".race[title='Work kept']:has(.begun)"))
-  expect tab.count(css(".begun")) == names.size
-  tab.click("Close")
-  names
+pub fn point_in(tab: BrowserTab, cell: Cell) {
+  (x, y) = place(F64(cell.q) / 3.0, F64(cell.r) / 3.0)
+  tab.point_at(board(), x, y)
+}
+
+// Presses in the first of these cells, which are in one row, and goes straight to the last.
+pub fn sweep_and_hold(tab: BrowserTab, cells: [Cell]) {
+  point_in(tab, cells[0])
+  tab.pointer_down()
+  point_in(tab, cells[cells.size - 1])
+}
+
+pub fn sweep(tab: BrowserTab, cells: [Cell]) {
+  sweep_and_hold(tab, cells)
+  tab.pointer_up()
+}
+
+pub fn shade(tab: BrowserTab, rows: [List<Cell>]) {
+  tab.click("Pencil")
+  for row in rows { sweep(tab, row) }
+}
+
+pub fn lay_sheet(tab: BrowserTab, is_flipped: Bool = false, turns: Int = 0) {
+  for step in ["Paper", "Lay"] { tab.click(step) }
+  if is_flipped { tab.click("Flip") }
+  for _ in 0..turns { tab.click("Turn") }
+}
+
+pub fn cover_outline(tab: BrowserTab) {
+  (q, r) = way_home(tab)
+  drag(tab, [(-q / 2, 1 - r / 2), (q - q / 2, 1 + r - r / 2)])
+  expect Set.of(sheet_cells(tab, 1)) == Set.of(rows(tab).flat_map(row => row))
+}
+
+// Shades the top half of the first outline, and lays the sheet so that it colors the bottom half.
+pub fn sketch_mirror_halves(tab: BrowserTab) {
+  shade(tab, rows(tab)[..3])
+  lay_sheet(tab, is_flipped: true, turns: 3)
+  cover_outline(tab)
+}
+
+pub fn cut_it_out(tab: BrowserTab) {
+  tab.click("Cut it out")
+  wait(5s)
+  expect status(tab)[0] == "The hare is fooled!" and not tab.is_visible("Sketch it")
 }

@@ -6,6 +6,24 @@ import ../../rules/shapes { rows_of }
 import ./cuts { Dot }
 
 pub fn board() -> Text { css("#board") }
+pub fn status(tab: BrowserTab) -> List<Text> { tab.texts(css(".status-text > *")) }
+pub fn tally(tab: BrowserTab) -> List<Text> { tab.texts(css(".tally li")) }
+
+// How many cells the page says are shaded, clash and are bare.
+pub fn counts(tab: BrowserTab) -> (Int, Int, Int) {
+  [shaded, _, clashes, bare] = numbers(tab.texts(css(".counts"))[0].replace(",", ""))
+      .map(number => number.to_int_clamped())
+    else panic("no counts")
+  (shaded, clashes, bare)
+}
+
+pub fn held(tab: BrowserTab) -> Text { tab.name_of(css(".tool[aria-pressed=true]")) }
+
+// This is in pixels, from the window's top left corner.
+pub fn middle_of(tab: BrowserTab, target: Str) -> (F64, F64) {
+  box = tab.bounding_box(target)
+  (box.x + box.width / 2.0, box.y + box.height / 2.0)
+}
 
 pub fn numbers(text: Str) -> List<F64> {
   var spaced = Text(text)
@@ -17,10 +35,19 @@ pub fn drawn(tab: BrowserTab, selector: Str, attribute: Str = "d") -> List<F64> 
   numbers(tab.attribute(css(selector), attribute) else "")
 }
 
-pub fn cut_length(tab: BrowserTab) -> Int { drawn(tab, ".cut").size / 4 }
+pub fn translation(tab: BrowserTab, selector: Str) -> List<F64> {
+  numbers((tab.attribute(css(selector), "transform") else "").replace("translate(", ""))
+}
 
 // Where a place on the grid is in the board's drawing.
 pub fn place(q: F64, r: F64) -> (F64, F64) { (100.0 * q + 50.0 * r, 86.6 * r) }
+
+pub fn dot_at(x: F64, y: F64) -> Dot {
+  r = (y / 86.6).round()
+  q = (x / 100.0 - r / 2.0).round()
+  expect place(q, r).0.is_near(x, 1.0) and place(q, r).1.is_near(y, 1.0)
+  (q.to_int_clamped(), r.to_int_clamped())
+}
 
 // The cells that a path draws, once the matrix has moved them. Each has to lie on the grid.
 pub fn cells_drawn(
@@ -38,27 +65,6 @@ pub fn cells_drawn(
   })
 }
 
-pub fn dot_at(x: F64, y: F64) -> Dot {
-  r = (y / 86.6).round()
-  q = (x / 100.0 - r / 2.0).round()
-  expect place(q, r).0.is_near(x, 1.0) and place(q, r).1.is_near(y, 1.0)
-  (q.to_int_clamped(), r.to_int_clamped())
-}
-
-// This is in pixels, from the window's top left corner.
-pub fn middle_of(tab: BrowserTab, target: Str) -> (F64, F64) {
-  box = tab.bounding_box(target)
-  (box.x + box.width / 2.0, box.y + box.height / 2.0)
-}
-
-pub fn status(tab: BrowserTab) -> List<Text> { tab.texts(css(".status-text > *")) }
-
-// The outline's cells, in rows from the top.
-pub fn rows(tab: BrowserTab) -> List<List<Cell>> {
-  pieces = List.filled_by(tab.count(css("#board .piece")), i => i)
-  rows_of(pieces.flat_map(i => cells_drawn(tab, "#board .piece.coat-{i} .facets")))
-}
-
 // The cells that a path has a smaller triangle in.
 pub fn marked(tab: BrowserTab, selector: Str) -> Set<Cell> {
   Set.of(drawn(tab, selector).chunks(6).list().map(it => {
@@ -67,15 +73,20 @@ pub fn marked(tab: BrowserTab, selector: Str) -> Set<Cell> {
   }))
 }
 
-// How many cells the page says are shaded, clash and are bare.
-pub fn counts(tab: BrowserTab) -> (Int, Int, Int) {
-  [shaded, _, clashes, bare] = numbers(tab.texts(css(".counts"))[0].replace(",", ""))
-      .map(number => number.to_int_clamped())
-    else panic("no counts")
-  (shaded, clashes, bare)
+// The outline's cells, in rows from the top.
+pub fn rows(tab: BrowserTab) -> List<List<Cell>> {
+  pieces = List.filled_by(tab.count(css("#board .piece")), i => i)
+  rows_of(pieces.flat_map(i => cells_drawn(tab, "#board .piece.coat-{i} .facets")))
 }
 
-pub fn held(tab: BrowserTab) -> Text { tab.name_of(css(".tool[aria-pressed=true]")) }
+pub fn cut_length(tab: BrowserTab) -> Int { drawn(tab, ".cut").size / 4 }
+
+pub fn knife_at(tab: BrowserTab) -> Dot {
+  [x, y] = translation(tab, ".keyboard-knife") else panic("no knife")
+  dot_at(x, y)
+}
+
+pub fn gold_cells(tab: BrowserTab) -> Set<Cell> { marked(tab, ".shading.coat-0") }
 
 // The cells of the teal sheet, whose coat is 1, or of the plum one.
 pub fn sheet_cells(tab: BrowserTab, coat: Int) -> List<Cell> {
@@ -90,7 +101,10 @@ pub fn way_home(tab: BrowserTab) -> Dot {
   (q / (3 * sheet.size), r / (3 * sheet.size))
 }
 
-pub fn tally(tab: BrowserTab) -> List<Text> { tab.texts(css(".tally li")) }
+// The cells of a moving path, where they are now.
+fn moved_cells(tab: BrowserTab, group: Str, path: Str) -> Set<Cell> {
+  Set.of(cells_drawn(tab, "{group} {path}", matrix: drawn(tab, group, attribute: "transform")))
+}
 
 // The cells that the piece with this coat has landed on.
 pub fn landing(tab: BrowserTab, coat: Int) -> Set<Cell> {
@@ -101,22 +115,6 @@ pub fn landing(tab: BrowserTab, coat: Int) -> Set<Cell> {
 pub fn reds(tab: BrowserTab, coat: Int) -> Set<Cell> {
   moved_cells(tab, ".leftovers .coat-{coat}", "path")
 }
-
-// The cells of a moving path, where they are now.
-fn moved_cells(tab: BrowserTab, group: Str, path: Str) -> Set<Cell> {
-  Set.of(cells_drawn(tab, "{group} {path}", matrix: drawn(tab, group, attribute: "transform")))
-}
-
-pub fn translation(tab: BrowserTab, selector: Str) -> List<F64> {
-  numbers((tab.attribute(css(selector), "transform") else "").replace("translate(", ""))
-}
-
-pub fn knife_at(tab: BrowserTab) -> Dot {
-  [x, y] = translation(tab, ".keyboard-knife") else panic("no knife")
-  dot_at(x, y)
-}
-
-pub fn gold(tab: BrowserTab) -> Set<Cell> { marked(tab, ".shading.coat-0") }
 
 // Checks that the layers are the outline's pieces, and that the red cells and the spots are just
 // the cells that some layer lacks, with each spot ringed in its own layer's coat. It returns how
