@@ -1,16 +1,38 @@
 # Two Identical Hedgehogs
 
-A puzzle after the tale of the hare and the hedgehog. Cut one bristly outline into two pieces of exactly the same shape, then watch one turn over and settle onto the other. If they differ, red spots show what the hare would notice. Twelve races tell the tale, with triplets from the eighth, and rematches go on to race 74.
+This is a puzzle that you play in a browser. In the old tale, two identical hedgehogs fool a hare by waiting at opposite ends of a race. Here they're curled up together in one outline, on a grid of triangular cells. You cut the outline into two pieces of exactly the same shape, and then watch one turn over and settle onto the other. There are 74 races, and from the eighth on, some hide triplets.
 
-    stet run    # serves the page, and prints its address
+## How to start it
 
-- **Drag** from dot to dot to cut, and drag back before you let go to mend. **Tap** a line to cut or mend just that one.
-- **With a keyboard,** tab to the outline. The arrows move the knife, and W, E, A, D, Z and X cut. K, P and T take up the tools, and How to play has their keys.
-- **Pencil and Paper** let you shade one hedgehog and watch its twin grow on a tracing, which you slide, turn and flip. **Cut it out** cuts between the colors, the verdict follows your sketch, and **Sketch it** turns a failed cut into a sketch.
-- **Hint** first says how the hedgehogs lie, then shows their noses, half the cut, and all of it.
-- **Races** opens any race, as does an address such as `?race=8`. The browser remembers your wins, and each race's unfinished cut and sketch.
+You need Stet, and node 22.15 or later. Run this in the project's folder, and open the address that it prints:
 
-It's written in Stet, whose pages are experimental, and it has only been tried in Chromium. It needs eyesight, since a screen reader is given the verdicts but not the outline.
+    stet run
+
+The page has only been tried in Chromium. It needs eyesight, since a screen reader is given the verdicts but not the outline.
+
+## How to win race 1
+
+Your first visit opens race 1, which looks like this:
+
+          o   o
+         / \ / \
+    o---o   o   o
+     \           \
+      o   o   o   o---o
+     /               /
+    A   o   o   o   B
+     \               \
+      o   o   o   o---o
+     /           /
+    o---o   o   o
+         \ / \ /
+          o   o
+
+Its top half is a mirror image of its bottom half. Press on the dot at A, drag straight across to B, and let go. One half flips onto the other, and the page says "The hare is fooled!" To win with the keyboard instead, press K, then the Down arrow twice, and then D four times.
+
+If your pieces differ, red spots show what the hare would notice, and you can choose Cut again. To mend a cut, drag back before you let go, or tap the line.
+
+When you're stuck, Hint says how the hedgehogs lie, and then shows their noses, half the cut, and all of it. You can also shade one hedgehog with the Pencil, and see its twin appear on the tracing Paper. How to play explains the tools and their keys. Races opens any race, as does an address that ends in `?race=8`.
 
 ## Rules that must always hold
 
