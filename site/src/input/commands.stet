@@ -32,13 +32,14 @@ pub fn hear(event: KeyEvent) {
     :drop_drag => drag.drop()
     :knife => take_to_board(:knife)
     :pencil => take_to_board(:pencil)
-    :paper =>
-      take_to_board(:paper(((tools.held_sheet else -1) + 1) % drag.shown_sketch.placings.size))
+    :paper => take_to_board(:paper(next_sheet()))
     :turn => tools.turn()
     :flip => tools.flip()
     :cut_out => tools.cut_it_out()
   }
 }
+
+fn next_sheet() -> Int { ((tools.held_sheet else -1) + 1) % work.kept_sketch.placings.size }
 
 fn take_to_board(tool: tools.Tool) {
   tools.take_up(tool)

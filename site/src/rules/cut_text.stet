@@ -1,8 +1,8 @@
 // A race's unfinished cut, as the text that the browser keeps.
 import json { Json }
+import ./cut { Cut }
 import ./grid { Edge }
 import ./races { Race, RaceNumber }
-import ./cut { Cut }
 
 data SavedCut { race: RaceNumber, edges: List<Edge> }
 SavedCut is Json { is_saved = true }

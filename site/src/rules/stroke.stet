@@ -1,6 +1,6 @@
 // One pull of the knife from corner to corner, which can be drawn back until it's let go.
-import ./grid { Corner, length_squared }
 import ./cut { Cut }
+import ./grid { Corner, length_squared }
 
 // Each stop keeps the cut as it was there, so that going back only has to drop the later stops.
 data Stop { corner: Corner, cut: Cut }

@@ -1,5 +1,6 @@
 // Turns a sketch into a cut, and a verdict into a sketch.
 import ./coats { are_coated, cells_colored }
+import ./cut { Cut }
 import ./fit { covers, lands_in }
 import ./grid { Cell }
 import ./motion { Motion, lands, undoes }
@@ -8,7 +9,6 @@ import ./pieces {
   Piece, are_parts_of, borders_of, borders_split_off_the_parts, is_one_piece, one_piece,
 }
 import ./races { Race }
-import ./cut { Cut }
 import ./sketch { Sketch }
 import ./verdict {
   Verdict, a_win_coincides, are_identical, coincide, coinciding_is_closest, copies_are_identical,

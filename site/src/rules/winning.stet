@@ -1,10 +1,10 @@
 // Shows that every valid cut can be made, and wins: the knife never refuses an edge that the cut
 // needs, and never stops at pieces other than the cut's. Cut it out calls this, and the knife makes
 // the same calls of Cut, one edge at a time.
+import ./cut { Cut }
 import ./grid { Edge }
 import ./pieces { Piece, cutting_more_only_divides, have_same_cells, is_part_of, is_split, split }
 import ./races { Race }
-import ./cut { Cut }
 import ./verdict { are_all_identical, are_identical, depends_only_on_cells }
 
 // Cuts these edges, in this order. They may include repeats, slits that separate nothing, and edges
