@@ -39,7 +39,9 @@ pub fn hear(event: KeyEvent) {
   }
 }
 
-fn next_sheet() -> Int { ((tools.held_sheet else -1) + 1) % work.kept_sketch.placings.size }
+fn next_sheet() -> Int {
+  ((tools.held_sheet else -1) + 1) % work.kept_sketch.placings.size
+}
 
 fn take_to_board(tool: tools.Tool) {
   tools.take_up(tool)
